@@ -1,0 +1,152 @@
+// A hotel at one moment: all that the planner is told.
+import json { Json }
+import ./clock { Time }
+
+// A plan is for one day, so nothing in it takes longer than that.
+pub type Minutes = Int where 0 <= it <= 24 * 60
+pub type TaskMinutes = Int where 1 <= it <= 24 * 60
+pub type Floor = i32
+pub type Name = Text where not it.is_blank(), "can't be blank"
+
+pub data Hotel {
+  now: Time,
+  rooms: List<Room>,
+  parties: List<Party> = [],
+  attendants: List<Attendant> = [],
+  policy: Policy = Policy {},
+}
+
+pub Hotel is Json
+
+pub data Room {
+  number: Name,
+  floor: Floor,
+  state: RoomState,
+  features: List<Text> = [],
+  cleaning_minutes: TaskMinutes = 30,
+}
+
+pub type RoomState =
+  | ready            // cleaned and inspected
+  | cleaned(Time)    // finished at this time, and not yet inspected
+  | dirty            // empty, though an attendant may be in it
+  | departing(Time)  // occupied until this time
+  | unavailable      // occupied tonight, or out of order
+
+pub data Party {
+  name: Name,
+  arrival: Time,  // when they came, or when they're expected
+  is_here: Bool = false,
+  promised: Time? = none,
+  needs: List<Text> = [],  // features that their room must have
+  room: Name? = none,      // the only room that will do
+}
+
+pub data Attendant {
+  name: Name,
+  floor: Floor,
+  work_minutes_left: Minutes,  // until their workload limit, counting the room that they're in
+  floor_changes_left: Size = 2,
+  unfinished: Unfinished? = none,
+  list: List<Name> = [],  // the rooms that they expect to clean next, in order
+}
+
+// The room that an attendant is in.
+pub data Unfinished { room: Name, minutes_left: TaskMinutes }
+
+pub data Policy {
+  inspection_minutes: TaskMinutes = 10,
+  floor_change_minutes: Minutes = 5,
+  overstay_minutes: TaskMinutes = 30,  // how much longer a guest who should have left will stay
+  redirect_minutes: Minutes = 20,      // the waiting that has to be saved to redirect an attendant
+}
+
+// A way in which a Hotel contradicts itself.
+pub type Problem =
+  | duplicate_room(Text)
+  | duplicate_party(Text)
+  | duplicate_attendant(Text)
+  | unknown_room(Text)
+  | listed_twice(Text)
+  | cleaned_in_future(Text)
+  | here_before_arrival(Text)
+  | unfinished_not_dirty(Text)
+  | on_wrong_floor(Text)
+
+pub Problem is Shown {
+  fn text(self) -> Text {
+    match self {
+      :duplicate_room(number) => "there are two rooms numbered {number}"
+      :duplicate_party(name) => "there are two parties named {name}"
+      :duplicate_attendant(name) => "there are two attendants named {name}"
+      :unknown_room(number) => "there's no room {number}"
+      :listed_twice(number) => "room {number} is given to attendants twice"
+      :cleaned_in_future(number) => "room {number} was cleaned at a time that hasn't come"
+      :here_before_arrival(name) => "{name} is here, but arrives later"
+      :unfinished_not_dirty(number) => "room {number} is unfinished, so it has to be dirty"
+      :on_wrong_floor(name) => "{name} isn't on the floor of their unfinished room"
+    }
+  }
+}
+
+// Returns the position in `rooms` of the room with this number.
+pub fn Hotel.find_room(self, number: Str) -> Size? {
+  @rooms.find_where(room => room.number == number)
+}
+
+// Fails with the first Problem that the hotel has.
+pub fn Hotel.validate(self) {
+  if first_repeat(@rooms.map(room => room.number)) is some(number) {
+    fail Problem.duplicate_room(number)
+  }
+
+  if first_repeat(@parties.map(party => party.name)) is some(name) {
+    fail Problem.duplicate_party(name)
+  }
+
+  if first_repeat(@attendants.map(attendant => attendant.name)) is some(name) {
+    fail Problem.duplicate_attendant(name)
+  }
+
+  for room in @rooms {
+    if room.state is :cleaned(at) and at > @now { fail Problem.cleaned_in_future(room.number) }
+  }
+
+  for party in @parties {
+    if party.is_here and party.arrival > @now { fail Problem.here_before_arrival(party.name) }
+    if party.room is some(number) { _ = @known_room(number) }
+  }
+
+  @validate_lists()
+}
+
+fn Hotel.validate_lists(self) {
+  var listed = List<Name>()
+  for attendant in @attendants {
+    if attendant.unfinished is some(unfinished) {
+      room = @rooms[@known_room(unfinished.room)]
+      if room.state is not :dirty { fail Problem.unfinished_not_dirty(room.number) }
+      if room.floor != attendant.floor { fail Problem.on_wrong_floor(attendant.name) }
+      listed.push(room.number)
+    }
+
+    for number in attendant.list { _ = @known_room(number) }
+    listed.extend(attendant.list)
+  }
+
+  if first_repeat(listed) is some(number) { fail Problem.listed_twice(number) }
+}
+
+fn Hotel.known_room(self, number: Str) -> Size {
+  @find_room(number) else fail Problem.unknown_room(number)
+}
+
+fn first_repeat(names: [Name]) -> Text? {
+  var seen = Set<Text>()
+  for name in names {
+    if seen.has(name) { return name }
+    seen.add(name)
+  }
+
+  none
+}

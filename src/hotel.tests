@@ -1,0 +1,36 @@
+import json
+
+const sample: Str = embed "../test/small.json"
+
+fn read_changed(from: Str, to: Str) -> Hotel { json.decode_strict<Hotel>(sample.replace(from, to)) }
+
+test "a hotel is read from JSON" {
+  hotel = json.decode_strict<Hotel>(sample)
+  hotel.validate()
+  expect hotel.rooms[1].state == :departing(Time(13 * 60))
+  expect hotel.parties[1].promised == Time(14 * 60)
+  expect hotel.find_room("201") == 2 and hotel.find_room("999") is none
+}
+
+test "a value that's out of range is refused as it's read" {
+  expect read_changed("12:00", "noon") fails json.Error { path: "now", .. }
+  expect read_changed(": 25", ": 0") fails json.Error { path: "rooms[0].cleaning_minutes", .. }
+  expect read_changed("Ito", " ") fails json.Error { path: "parties[0].name", .. }
+}
+
+test "a hotel that contradicts itself is refused" {
+  expect read_changed(`"number": "201"`, `"number": "101"`).validate() fails :duplicate_room("101")
+  expect read_changed("Roy", "Ito").validate() fails :duplicate_party("Ito")
+  expect read_changed("Ben", "Ana").validate() fails :duplicate_attendant("Ana")
+  expect read_changed(`"room": "201"`, `"room": "9"`).validate() fails :unknown_room("9")
+  expect read_changed(`"room": "101"`, `"room": "9"`).validate() fails :unknown_room("9")
+  expect read_changed(`["102"]`, `["9"]`).validate() fails :unknown_room("9")
+  expect read_changed(`["102"]`, `["101"]`).validate() fails :listed_twice("101")
+  expect read_changed("60}", `60, "list": ["102"]}`).validate() fails :listed_twice("102")
+  expect read_changed("11:55", "12:01").validate() fails :cleaned_in_future("201")
+  expect read_changed("11:30", "12:01").validate() fails :here_before_arrival("Ito")
+  expect read_changed("dirty", "ready").validate() fails :unfinished_not_dirty("101")
+  expect read_changed(`"Ana", "floor": 1`, `"Ana", "floor": 2`).validate() fails :on_wrong_floor(
+    "Ana"
+  )
+}
