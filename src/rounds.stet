@@ -1,0 +1,122 @@
+// Turns lists of rooms into timed rounds that stay within each attendant's limits.
+//
+// Rooms and attendants are known by their positions in the Hotel, and times are minutes after
+// midnight.
+import ./hotel { Attendant, Floor, Hotel, Room }
+
+pub data Stop { room: Size, start: Int, finish: Int }
+
+// What one attendant does after the room that they're in. The work includes that room.
+pub data Round { stops: List<Stop>, work_minutes: Int, floor_changes: Int }
+
+// A round for each attendant, and for each room the time when it will have passed inspection. That
+// is none for a room that nobody will clean, or that can't be had today.
+pub data Schedule { rounds: List<Round>, ready_at: List<Int?> }
+
+// An attendant partway through a round.
+pub data Progress { time: Int, floor: Floor, work_minutes: Int, floor_changes: Int }
+
+pub fn Progress.new(hotel: Hotel, attendant: Attendant) -> Progress {
+  busy_minutes = attendant.unfinished?.minutes_left else 0
+  Progress {
+    time: Int(hotel.now) + busy_minutes,
+    floor: attendant.floor,
+    work_minutes: busy_minutes,
+    floor_changes: 0,
+  }
+}
+
+// Cleans a room next. Returns none, and changes nothing, if the room needs no cleaning or would
+// take the attendant past a limit.
+pub fn Progress.clean(edit self, hotel: Hotel, attendant: Attendant, index: Size) -> Stop? {
+  room = hotel.rooms[index]
+  empty_at = try cleanable_from(hotel, room)
+  changes = if room.floor == @floor { 0 } else { 1 }
+  travel_minutes = changes * hotel.policy.floor_change_minutes
+  work_minutes = @work_minutes + travel_minutes + room.cleaning_minutes
+  if work_minutes > attendant.work_minutes_left { return none }
+  if @floor_changes + changes > attendant.floor_changes_left { return none }
+
+  start = max(@time + travel_minutes, empty_at)
+  self = Progress {
+    time: start + room.cleaning_minutes,
+    floor: room.floor,
+    work_minutes,
+    floor_changes: @floor_changes + changes,
+  }
+
+  Stop { room: index, start, finish: @time }
+}
+
+// Returns when an attendant can first go into a room, or none if it needs no cleaning.
+pub fn cleanable_from(hotel: Hotel, room: Room) -> Int? {
+  match room.state {
+    :dirty => Int(hotel.now)
+    :departing(at) if at > hotel.now => Int(at)
+    :departing(_) => Int(hotel.now) + hotel.policy.overstay_minutes
+    :ready | :cleaned(_) | :unavailable => none
+  }
+}
+
+// Returns when a room will be ready if nobody starts on another, or none if it won't be.
+fn ready_unaided(hotel: Hotel, room: Room) -> Int? {
+  now = Int(hotel.now)
+  match room.state {
+    :ready => now
+    // However overdue its inspection is, the room isn't ready yet.
+    :cleaned(at) => max(Int(at) + hotel.policy.inspection_minutes, now + 1)
+    :dirty => {
+      cleaner = try hotel.attendants.first_where(attendant => is_in(attendant, room))
+      Progress(hotel, cleaner).time + hotel.policy.inspection_minutes
+    }
+    :departing(_) | :unavailable => none
+  }
+}
+
+fn is_in(attendant: Attendant, room: Room) -> Bool {
+  attendant.unfinished is some(unfinished) and unfinished.room == room.number
+}
+
+// The part of a schedule that no list can change. It's worked out once, since a search lays out
+// thousands of lists.
+pub type Housekeeping { pub readonly hotel: Hotel, unaided: List<Int?> }
+
+pub fn Housekeeping.new(take hotel: Hotel) -> Housekeeping {
+  unaided = hotel.rooms.map(room => ready_unaided(hotel, room))
+  Housekeeping { hotel, unaided }
+}
+
+// Returns whether a room has to be on a list if it's to be ready today.
+pub fn Housekeeping.needs_attendant(self, room: Size) -> Bool {
+  @unaided[room] is none and cleanable_from(@hotel, @hotel.rooms[room]) is not none
+}
+
+// Times a list of rooms for each attendant. Any lists will do, since a room is passed over if it
+// needs no cleaning, if someone else has it, or if it doesn't fit in the attendant's limits.
+pub fn Housekeeping.lay_out(self, lists: [List<Size>]) -> Schedule {
+  require lists.size == @hotel.attendants.size
+
+  var rounds = List<Round>(), ready_at = @unaided
+  for index, attendant in @hotel.attendants {
+    rounds.push(walk(@hotel, attendant, lists[index], edit ready_at))
+  }
+
+  Schedule { rounds, ready_at }
+}
+
+fn walk(hotel: Hotel, attendant: Attendant, list: [Size], edit ready_at: List<Int?>) -> Round {
+  var progress = Progress(hotel, attendant), stops = List<Stop>()
+  for room in list {
+    if ready_at[room] is not none { continue }
+    stop = progress.clean(hotel, attendant, room) else continue
+    ready_at[room] = stop.finish + hotel.policy.inspection_minutes
+    stops.push(stop)
+  }
+
+  Round { stops, work_minutes: progress.work_minutes, floor_changes: progress.floor_changes }
+}
+
+// Returns the rooms of each attendant's round.
+pub fn Schedule.lists(self) -> List<List<Size>> {
+  @rounds.map(round => round.stops.map(stop => stop.room))
+}
