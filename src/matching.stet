@@ -1,0 +1,97 @@
+// Pairs parties with rooms, and moves them about to make space for one another.
+
+// The deadline of a party that can wait as long as it has to.
+pub const any_time = Int.max_value()
+
+pub data Offer { room: Size, ready_at: Int }
+
+// Parties with the same needs form a group, and each group has one list of offers, earliest first.
+// A party that has a room never loses it, except for another that's ready by its deadline.
+pub type Matching {
+  pub readonly group_of: List<Size>,
+  pub readonly offers: List<List<Offer>>,
+  pub readonly held: List<Offer?>,   // for each party
+  pub readonly deadline: List<Int>,  // for each party
+  pub readonly holder: List<Size?>,  // for each room
+}
+
+data Move { party: Size, offer: Offer }
+
+// A way to make space: the move into `free_room` frees another room, and so on back to the party
+// that asked.
+data Chain { move_into: List<Move?>, free_room: Size }
+
+pub fn Matching.new(
+  take group_of: List<Size>,
+  take offers: List<List<Offer>>,
+  room_count: Size,
+) -> Matching {
+  party_count = group_of.size
+  Matching {
+    group_of,
+    offers,
+    held: List.filled(party_count, none),
+    deadline: List.filled(party_count, any_time),
+    holder: List.filled(room_count, none),
+  }
+}
+
+// From now on, the party's room is ready by this time, or no later than the one that it has.
+pub fn Matching.protect(edit self, party: Size, time: Int) {
+  offer = @held[party] else return
+  @deadline[party] = min(@deadline[party], max(time, offer.ready_at))
+}
+
+// Gives the party a room that's ready by `time`, if the others can be moved to make space. Another
+// party accepts a room that's no later than its own, or is ready by both `patience(other)` and its
+// deadline. Returns false, and changes nothing, if there's no way.
+pub fn Matching.place(edit self, party: Size, time: Int, patience: pure fn(Size) -> Int) -> Bool {
+  chain = @find_chain(party, time, patience) else return false
+  _ = @release(party)
+  var room = chain.free_room
+  loop {
+    move = chain.move_into[room] else panic("each room in a chain has a move")
+    freed = @release(move.party)
+    @held[move.party] = move.offer
+    @holder[room] = move.party
+    room = freed else return true
+  }
+}
+
+// Returns the room that the party had.
+fn Matching.release(edit self, party: Size) -> Size? {
+  offer = try @held[party]
+  @held[party] = none
+  @holder[offer.room] = none
+  offer.room
+}
+
+// A breadth-first search for an augmenting path, so as few parties as possible are moved.
+fn Matching.find_chain(self, party: Size, time: Int, patience: pure fn(Size) -> Int) -> Chain? {
+  var move_into: List<Move?> = List.filled(@holder.size, none)
+  var movers: List<Size> = [party], next = 0
+
+  // An offer that one party has tried needn't be tried by the rest of its group.
+  var tried = List.filled(@offers.size, Size(0))
+  while movers.get(next) is some(mover) {
+    next += 1
+    limit = if mover == party { time } else { max(patience(mover), @ready_at(mover) else time) }
+    latest = min(limit, @deadline[mover])
+    group = @group_of[mover]
+    while @offers[group].get(tried[group]) is some(offer) and offer.ready_at <= latest {
+      tried[group] += 1
+      if move_into[offer.room] is not none { continue }
+      move_into[offer.room] = Move { party: mover, offer }
+      if @holder[offer.room] is some(other) and other != party {
+        movers.push(other)
+      } else {
+        return Chain { move_into, free_room: offer.room }
+      }
+    }
+  }
+
+  none
+}
+
+// Returns when the party's room will be ready, or none if it has no room.
+pub fn Matching.ready_at(self, party: Size) -> Int? { @held[party]?.ready_at }
