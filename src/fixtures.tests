@@ -1,6 +1,7 @@
 // Short ways to write hotels in tests. It's noon in all of them.
+import random { Rng }
 import ./clock { Time }
-import ./hotel { Attendant, Floor, Hotel, Minutes, Party, Room, RoomState }
+import ./hotel { Attendant, Floor, Hotel, Minutes, Party, Room, RoomState, TaskMinutes, Unfinished }
 
 pub fn time(text: Str) -> Time { clock.parse(text) else panic("a test has a bad time") }
 
@@ -26,4 +27,88 @@ pub fn attendant(
   left: Minutes = 240,
 ) -> Attendant {
   Attendant { name, floor, work_minutes_left: left, list: list.map(number => hotel.Name(number)) }
+}
+
+pub fn waiting(name: Str, since: Str, take needs: List<Text> = []) -> Party {
+  Party { name, arrival: time(since), is_here: true, needs }
+}
+
+pub fn expected(name: Str, at: Str, take needs: List<Text> = []) -> Party {
+  Party { name, arrival: time(at), needs }
+}
+
+pub fn promised(name: Str, at: Str, take needs: List<Text> = []) -> Party {
+  Party { name, arrival: time(at), promised: time(at), needs }
+}
+
+// A busy hotel with a little of everything. Times are on a coarse grid, so that ties are common.
+pub fn random_hotel(seed: Int, room_count: Int, party_count: Int, attendant_count: Int) -> Hotel {
+  var rng = random.new(seed), hotel = at_noon([])
+  for index in 0..room_count {
+    hotel.rooms.push(Room {
+      number: "{index}",
+      floor: Floor(rng.below(3 + room_count / 20)),
+      state: random_state(edit rng),
+      features: random_features(edit rng, 0.5),
+      cleaning_minutes: TaskMinutes(10 * rng.between(1, 4)),
+    })
+  }
+
+  for index in 0..party_count {
+    is_here = rng.chance(0.5)
+    hotel.parties.push(Party {
+      name: "party {index}",
+      arrival: if is_here { near_noon(edit rng, -60, 0) } else { near_noon(edit rng, -10, 120) },
+      is_here,
+      promised: if rng.chance(0.5) { near_noon(edit rng, -10, 120) } else { none },
+      needs: random_features(edit rng, 0.25),
+      room: if rng.chance(0.1) { hotel.rooms[rng.below(room_count)].number } else { none },
+    })
+  }
+
+  var unlisted = copy hotel.rooms
+  rng.shuffle(edit unlisted)
+  for index in 0..attendant_count {
+    hotel.attendants.push(random_attendant(edit rng, "attendant {index}", edit unlisted))
+  }
+
+  hotel
+}
+
+fn near_noon(edit rng: Rng, earliest: Int, latest: Int) -> Time {
+  Time(12 * 60 + 10 * rng.between(earliest / 10, latest / 10))
+}
+
+fn random_state(edit rng: Rng) -> RoomState {
+  match rng.below(12) {
+    0..=2 => :ready
+    3 => :cleaned(near_noon(edit rng, -20, 0))
+    4 => :unavailable
+    5..=6 => :departing(near_noon(edit rng, -10, 90))
+    else => :dirty
+  }
+}
+
+fn random_features(edit rng: Rng, chance: F64) -> List<Text> {
+  var features = List<Text>()
+  for feature in ["king", "view", "accessible"] {
+    if rng.chance(chance) { features.push(feature) }
+  }
+
+  features
+}
+
+fn random_attendant(edit rng: Rng, name: Str, edit unlisted: List<Room>) -> Attendant {
+  var made = attendant(name, Floor(rng.below(3)), left: Minutes(5 * rng.below(40)))
+  made.floor_changes_left = Size(rng.below(4))
+  if unlisted.pop() is some(first) and first.state is :dirty {
+    made.floor = first.floor
+    made.unfinished = Unfinished {
+      room: first.number,
+      minutes_left: TaskMinutes(rng.between(1, 30)),
+    }
+  }
+
+  for _ in 0..rng.below(5) { made.list.push((unlisted.pop() else break).number) }
+  made
 }

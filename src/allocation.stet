@@ -1,0 +1,131 @@
+// Decides who gets which room, given when each room will be ready.
+//
+// Promises are served first, as if there were no other guests. Everyone else shares what that
+// leaves open.
+import ./hotel { Hotel, Party, Room }
+import ./matching { Matching, Offer, any_time }
+
+// What the parties want. None of it depends on the schedule, so it's worked out once.
+pub type Demand {
+  pub readonly group_of: List<Size>,
+  pub readonly suitable: List<List<Size>>,  // the rooms that meet each group's needs
+  pub readonly due: List<Int?>,             // for each party
+  pub readonly waits_from: List<Int>,       // for each party
+  pub readonly promised: List<Size>,        // the parties with promises, earliest first
+  pub readonly arrivals: List<Size>,        // all the parties, earliest first
+  room_count: Size,
+}
+
+pub fn Demand.new(hotel: Hotel) -> Demand {
+  var group_of = List<Size>(), suitable = List<List<Size>>()
+  for index, party in hotel.parties {
+    if hotel.parties[..index].find_where(other => has_same_needs(party, other)) is some(twin) {
+      group_of.push(group_of[twin])
+    } else {
+      group_of.push(suitable.size)
+      suitable.push(suitable_rooms(hotel, party))
+    }
+  }
+
+  due = hotel.parties.map(party => due_time(hotel, party))
+  waits_from = hotel.parties.map(party => waiting_start(hotel, party))
+  arrivals = positions(hotel.parties.size).sorted_by(party => waits_from[party])
+  promised =
+    arrivals.filter(party => due[party] is not none).sorted_by(party => due[party] else any_time)
+  Demand { group_of, suitable, due, waits_from, promised, arrivals, room_count: hotel.rooms.size }
+}
+
+fn positions(count: Size) -> List<Size> { List.filled_by(count, index => index) }
+
+fn has_same_needs(a: Party, b: Party) -> Bool { a.needs == b.needs and a.room == b.room }
+
+pub fn suits(room: Room, party: Party) -> Bool {
+  if party.room is some(number) and number != room.number { return false }
+  party.needs.all(need => room.features.has(need))
+}
+
+// The plainest come first, which saves special rooms for guests who haven't been heard of yet.
+fn suitable_rooms(hotel: Hotel, party: Party) -> List<Size> {
+  positions(hotel.rooms.size)
+    .filter(room => suits(hotel.rooms[room], party))
+    .sorted_by(room => hotel.rooms[room].features.size)
+}
+
+// Returns when the room has to be ready to keep the party's promise, or none if they have none. A
+// guest who comes after the promised time is only let down if the room isn't ready by then.
+pub fn due_time(hotel: Hotel, party: Party) -> Int? {
+  max(Int(try party.promised), Int(if party.is_here { party.arrival } else { hotel.now }))
+}
+
+// An overdue party may come at any moment, but hasn't been waiting.
+pub fn waiting_start(hotel: Hotel, party: Party) -> Int {
+  Int(if party.is_here { party.arrival } else { max(party.arrival, hotel.now) })
+}
+
+// Keeps as many promises as can be kept, and then makes the missed ones as little late as it can.
+pub fn Demand.serve_promises(self, ready_at: [Int?]) -> Matching {
+  var matching = Matching(@group_of, @offers(ready_at), @room_count)
+  for party in @promised {
+    due = @due_of(party)
+    if matching.place(party, due, _ => any_time) { matching.protect(party, due) }
+  }
+
+  share(edit matching, @promised, party => @due_of(party))
+  for party in @promised { matching.protect(party, @due_of(party)) }
+  matching
+}
+
+// Finds rooms for everyone else, and lets in the promised guests who are early.
+pub fn Demand.serve_arrivals(self, edit matching: Matching) {
+  share(edit matching, @arrivals, party => @waits_from[party])
+}
+
+pub fn Demand.due_of(self, party: Size) -> Int {
+  @due[party] else panic("only a party with a promise is due")
+}
+
+fn Demand.offers(self, ready_at: [Int?]) -> List<List<Offer>> {
+  @suitable.map(rooms => {
+    var offers = rooms.filter_map(room => Offer { room, ready_at: try ready_at[room] })
+    offers.sort_by_int(offer => offer.ready_at)
+    offers
+  })
+}
+
+// Gives a room to as many of the queue as it can, and then evens out their waits.
+fn share(edit matching: Matching, queue: [Size], waits_from: pure fn(Size) -> Int) {
+  for party in queue {
+    if matching.held[party] is none { _ = matching.place(party, any_time, _ => any_time) }
+  }
+
+  // The longest wait is shortened first, at the cost of any wait that stays shorter than it was.
+  // So like guests are served in order, and a rare room is saved for a guest who'd wait long for
+  // another. Each step lowers the sorted list of waits, so the loop ends.
+  var unsettled = copy queue
+  while longest_wait(matching, unsettled, waits_from) is some((position, wait)) {
+    party = unsettled[position]
+    is_shortened = matching.place(party, waits_from(party) + wait - 1, other => {
+      // Of two equal waits, the party that's listed later takes the longer.
+      waits_from(other) + if other > party { wait } else { wait - 1 }
+    })
+
+    if not is_shortened { _ = unsettled.swap_remove(position) }
+  }
+}
+
+// Returns the position in `parties` of the one with the longest wait for its room, and that wait.
+fn longest_wait(
+  matching: Matching,
+  parties: [Size],
+  waits_from: pure fn(Size) -> Int,
+) -> (Size, Int)? {
+  var longest: (Size, Int)? = none
+  for position, party in parties {
+    wait = (matching.ready_at(party) else continue) - waits_from(party)
+    if wait <= 0 { continue }
+    if longest is some((at, most)) and (wait, parties[at]) < (most, party) { continue }
+    longest = (position, wait)
+  }
+
+  longest
+}

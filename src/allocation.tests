@@ -1,0 +1,135 @@
+import random
+import ./fixtures { at_noon, expected, minute, promised, random_hotel, room, time, waiting }
+
+fn serve_all(hotel: Hotel, ready_at: [Int?]) -> Matching {
+  demand = Demand(hotel)
+  var matching = demand.serve_promises(ready_at)
+  demand.serve_arrivals(edit matching)
+  matching
+}
+
+// Takes each room's ready time and its one feature, if any. Returns each party's room.
+fn rooms_for(take parties: List<Party>, supply: [(Str, Str)]) -> List<Size?> {
+  rooms = supply.map(((_, feature)) => room("101", :dirty, feature.words().map(word => "{word}")))
+  ready_at: List<Int?> = supply.map(((at, _)) => minute(at))
+  serve_all(at_noon(rooms, parties), ready_at).held.map(offer => offer?.room)
+}
+
+test "like guests are served in the order that they came, and then as they're listed" {
+  parties = [
+    waiting("b", "11:30"),
+    waiting("c", "11:30"),
+    waiting("a", "11:00"),
+    expected("d", "12:10"),
+  ]
+  expect rooms_for(parties, [("13:00", ""), ("12:30", ""), ("12:00", "")]) == [1, 0, 2, none]
+}
+
+test "an early guest has the ready room only if the promise can be kept with another" {
+  parties = [waiting("early", "09:00"), promised("later", "13:00")]
+  expect rooms_for(parties, [("12:00", ""), ("13:00", "")]) == [0, 1]
+  expect rooms_for(parties, [("12:00", ""), ("13:01", "")]) == [1, 0]
+  expect rooms_for(parties, [("12:00", "")]) == [none, 0]
+}
+
+test "a promise doesn't let an early guest break another" {
+  early = Party { ..waiting("early", "09:00"), promised: time("15:00") }
+  expect rooms_for([early, promised("later", "13:00")], [("12:00", ""), ("14:00", "")]) == [1, 0]
+}
+
+test "a missed promise comes after those that can be kept, and before early guests" {
+  missed = Party { ..waiting("missed", "11:00"), promised: time("11:30") }
+  parties = [waiting("early", "09:00"), missed, promised("later", "12:10")]
+  expect rooms_for(parties, [("12:00", ""), ("12:30", ""), ("13:00", "")]) == [2, 1, 0]
+}
+
+test "a promised guest who is overdue keeps their room" {
+  parties = [waiting("early", "09:00"), promised("overdue", "11:00"), promised("later", "12:10")]
+  expect rooms_for(parties, [("12:00", "")]) == [none, 0, none]
+}
+
+test "a rare room is saved for a later guest who'd wait longer for another" {
+  parties = [waiting("any", "11:50"), expected("wheelchair", "12:30", ["accessible"])]
+  expect rooms_for(parties, [("12:00", "accessible"), ("20:00", "")]) == [1, 0]
+  expect rooms_for(parties, [("12:00", "accessible"), ("12:20", ""), ("17:00", "accessible")])
+    == [1, 0]
+  expect rooms_for(parties, [("12:00", "accessible"), ("13:20", ""), ("12:40", "accessible")])
+    == [0, 2]
+}
+
+test "the plainest room goes first" {
+  expect rooms_for([waiting("a", "11:00")], [("12:00", "view"), ("12:00", "")]) == [1]
+}
+
+// Every way to give the parties different rooms that they can use, or no room, as ready times.
+fn all_outcomes(hotel: Hotel, parties: [Party], ready_at: [Int?]) -> List<List<Int?>> {
+  party = parties.last() else return [[]]
+  others = parties[..parties.size - 1]
+  var outcomes = all_outcomes(hotel, others, ready_at).map(outcome => outcome + [none])
+  for index, candidate in hotel.rooms {
+    at = ready_at[index] else continue
+    if (party.room else candidate.number) != candidate.number { continue }
+    if party.needs.any(need => not candidate.features.has(need)) { continue }
+    var rest = copy ready_at
+    rest[index] = none
+    for outcome in all_outcomes(hotel, others, rest) { outcomes.push(outcome + [at]) }
+  }
+
+  outcomes
+}
+
+fn promises_kept(hotel: Hotel, outcome: [Int?]) -> Int {
+  var kept = 0
+  for index, party in hotel.parties {
+    promise = party.promised else continue
+    at = outcome[index] else continue
+    if at <= Int(promise) or at <= Int(if party.is_here { party.arrival } else { hotel.now }) {
+      kept += 1
+    }
+  }
+
+  kept
+}
+
+fn waits_longest_first(hotel: Hotel, outcome: [Int?]) -> List<Int> {
+  var waits = List<Int>()
+  for index, party in hotel.parties {
+    since = if party.is_here or party.arrival > hotel.now { party.arrival } else { hotel.now }
+    if outcome[index] is some(at) { waits.push(max(at - Int(since), 0)) }
+  }
+
+  waits.sorted().reversed()
+}
+
+fn random_ready_times(seed: Int) -> List<Int?> {
+  var rng = random.new(seed)
+  List.filled_by(5, _ => if rng.chance(0.2) { none } else { 12 * 60 + 20 * rng.below(6) })
+}
+
+test "no other way keeps more promises" {
+  for seed in 0..1000 {
+    hotel = random_hotel(seed, 5, 5, 0)
+    ready_at = random_ready_times(seed + 1)
+    outcome = serve_all(hotel, ready_at).held.map(offer => offer?.ready_at)
+    others = all_outcomes(hotel, hotel.parties, ready_at)
+    expect others.has(outcome)
+    expect others.all(other => promises_kept(hotel, other) <= promises_kept(hotel, outcome))
+  }
+}
+
+test "without promises, no other way houses more parties, or the same with a shorter longest wait" {
+  for seed in 0..1000 {
+    var hotel = random_hotel(seed, 5, 5, 0)
+    for edit party in hotel.parties { party.promised = none }
+    ready_at = random_ready_times(seed + 1)
+    outcome = serve_all(hotel, ready_at).held.map(offer => offer?.ready_at)
+    waits = waits_longest_first(hotel, outcome)
+    for other in all_outcomes(hotel, hotel.parties, ready_at) {
+      other_waits = waits_longest_first(hotel, other)
+      expect other_waits.size <= waits.size
+      if other.map(at => at is none) == outcome.map(at => at is none) {
+        expect other_waits.first_items(1) >= waits.first_items(1)
+      }
+    }
+  }
+}
