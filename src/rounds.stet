@@ -120,3 +120,22 @@ fn walk(hotel: Hotel, attendant: Attendant, list: [Size], edit ready_at: List<In
 pub fn Schedule.lists(self) -> List<List<Size>> {
   @rounds.map(round => round.stops.map(stop => stop.room))
 }
+
+// Returns the lists that the attendants already have, less what `lay_out` passes over.
+pub fn Housekeeping.standing_lists(self) -> List<List<Size>> {
+  lists = @hotel.attendants.map(attendant => {
+    attendant.list.map(number => @hotel.find_room(number) else panic("the hotel was validated"))
+  })
+
+  @lay_out(lists).lists()
+}
+
+// Returns the rooms that need cleaning and are on nobody's round.
+pub fn Housekeeping.left_dirty(self, schedule: Schedule) -> List<Size> {
+  var rooms = List<Size>()
+  for room, ready_at in schedule.ready_at {
+    if ready_at is none and @needs_attendant(room) { rooms.push(room) }
+  }
+
+  rooms
+}

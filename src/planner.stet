@@ -1,0 +1,60 @@
+// The library's entry point: `plan` takes a Hotel, and says who gets which room and who cleans
+// what.
+import ./allocation { Demand }
+import ./hotel { Hotel, Party }
+import ./matching { Offer }
+import ./rounds { Housekeeping, Round }
+
+// Rooms are given by their positions in the Hotel, and times as minutes after midnight.
+pub data Plan {
+  answers: List<Answer>,  // for each party
+  rounds: List<Round>,    // for each attendant
+  left_dirty: List<Size>,
+}
+
+// What the desk can tell a party.
+pub type Answer =
+  | placed(Placement)
+  | none_left   // every room that would do is taken, or can't be made ready
+  | none_suits  // the hotel has no room that meets their needs
+
+pub data Placement {
+  room: Size,
+  ready_at: Int,
+  gets_key: Bool,     // If not, the room is an estimate, which a later plan may change.
+  wait_minutes: Int,  // from now, or from when they're expected
+  late_minutes: Int,  // past their promise, or 0 if they have none
+}
+
+// Fails with a hotel.Problem if the hotel contradicts itself.
+pub fn plan(hotel: Hotel) -> Plan {
+  hotel.validate()
+  housekeeping = Housekeeping(hotel)
+  demand = Demand(hotel)
+  schedule = housekeeping.lay_out(housekeeping.standing_lists())
+  var matching = demand.serve_promises(schedule.ready_at)
+  demand.serve_arrivals(edit matching)
+
+  var answers = List<Answer>()
+  for index, party in hotel.parties { answers.push(answer(hotel, party, matching.held[index])) }
+  Plan { answers, rounds: schedule.rounds, left_dirty: housekeeping.left_dirty(schedule) }
+}
+
+fn answer(hotel: Hotel, party: Party, held: Offer?) -> Answer {
+  offer = held else {
+    return if hotel.rooms.any(room => allocation.suits(room, party)) {
+      :none_left
+    } else {
+      :none_suits
+    }
+  }
+
+  due = allocation.due_time(hotel, party)
+  :placed(Placement {
+    room: offer.room,
+    ready_at: offer.ready_at,
+    gets_key: party.is_here and offer.ready_at <= Int(hotel.now),
+    wait_minutes: max(offer.ready_at - Int(max(party.arrival, hotel.now)), 0),
+    late_minutes: if due is some(time) { max(offer.ready_at - time, 0) } else { 0 },
+  })
+}
