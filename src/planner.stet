@@ -1,9 +1,11 @@
 // The library's entry point: `plan` takes a Hotel, and says who gets which room and who cleans
 // what.
-import ./allocation { Demand }
+import ./allocation
+import ./drafts { Day }
 import ./hotel { Hotel, Party }
 import ./matching { Offer }
-import ./rounds { Housekeeping, Round }
+import ./rounds { Round }
+import ./search
 
 // Rooms are given by their positions in the Hotel, and times as minutes after midnight.
 pub data Plan {
@@ -29,15 +31,19 @@ pub data Placement {
 // Fails with a hotel.Problem if the hotel contradicts itself.
 pub fn plan(hotel: Hotel) -> Plan {
   hotel.validate()
-  housekeeping = Housekeeping(hotel)
-  demand = Demand(hotel)
-  schedule = housekeeping.lay_out(housekeeping.standing_lists())
-  var matching = demand.serve_promises(schedule.ready_at)
-  demand.serve_arrivals(edit matching)
+  day = Day(hotel)
+  draft = search.best_draft(day)
 
   var answers = List<Answer>()
-  for index, party in hotel.parties { answers.push(answer(hotel, party, matching.held[index])) }
-  Plan { answers, rounds: schedule.rounds, left_dirty: housekeeping.left_dirty(schedule) }
+  for index, party in hotel.parties {
+    answers.push(answer(hotel, party, draft.matching.held[index]))
+  }
+
+  Plan {
+    answers,
+    rounds: draft.schedule.rounds,
+    left_dirty: day.housekeeping.left_dirty(draft.schedule),
+  }
 }
 
 fn answer(hotel: Hotel, party: Party, held: Offer?) -> Answer {
