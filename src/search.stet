@@ -1,9 +1,50 @@
-// Chooses the cleaning lists.
-import ./drafts { Day, Draft, Goal }
+// Chooses the cleaning lists, by improving the standing ones a move at a time.
+import ./drafts { Cost, Day, Draft, Goal }
+import ./moves { Scope }
 import ./spare_time
 
+// How many of the best estimates for a party are worked out in full.
+const moves_tried = 4
+
+// The promises are settled before any early guest is looked at, so none can affect them.
 pub fn best_draft(day: Day) -> Draft {
-  promises = day.draft(Goal.promises(day.demand), day.standing)
+  promises = improve(day, Goal.promises(day.demand), day.standing)
   goal = Goal.everyone(day.demand, promises.matching)
-  day.draft(goal, spare_time.fill(day, promises.lists))
+  everyone = improve(day, goal, promises.lists)
+  filled = day.draft(goal, spare_time.fill(day, everyone.lists))
+
+  // More clean rooms change who gets which, and that mustn't cost a promise either.
+  if filled.guest_cost.missed_deadlines == 0 { filled } else { everyone }
+}
+
+// Does all that it can without a redirection first, so that one only gets credit for the rest.
+fn improve(day: Day, goal: Goal, lists: [List<Size>]) -> Draft {
+  var draft = day.draft(goal, lists)
+  for may_redirect in [false, true] {
+    // Each move lowers the cost, so this ends.
+    var is_improving = true
+    while is_improving {
+      is_improving = false
+      for party in goal.parties {
+        draft = help(Scope { day, goal, draft, may_redirect }, party) else continue
+        is_improving = true
+      }
+    }
+  }
+
+  draft
+}
+
+// Returns a better draft, if a move for this party makes one.
+fn help(scope: Scope, party: Size) -> Draft? {
+  hotel = scope.day.housekeeping.hotel
+  ready_at = scope.draft.matching.ready_at(party)
+  if ready_at == Int(hotel.now) or scope.goal.cost(party, ready_at) == Cost {} { return none }
+
+  for move in scope.best_moves(party, moves_tried) {
+    after = scope.day.draft(scope.goal, scope.lists_after(move))
+    if drafts.is_improvement(scope.draft, after, hotel.policy.redirect_minutes) { return after }
+  }
+
+  none
 }

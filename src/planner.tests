@@ -1,0 +1,96 @@
+import ./fixtures { at_noon, attendant, minute, promised, room, time, waiting }
+import ./hotel { Attendant, Unfinished }
+
+fn lists(hotel: Hotel) -> List<Text> {
+  plan(hotel).rounds.map(round => round.stops.map(stop => hotel.rooms[stop.room].number).join(" "))
+}
+
+fn placement(hotel: Hotel, party: Size) -> Placement {
+  :placed(found) = plan(hotel).answers[party] else panic("the party has no room")
+  found
+}
+
+// The room with a view is last on Ana's list, and would be ready at 13:40.
+fn view_last(take parties: List<Party>) -> Hotel {
+  rooms = [room("101", :dirty), room("102", :dirty), room("103", :dirty, ["view"])]
+  at_noon(rooms, parties, [attendant("Ana", 1, ["101", "102", "103"])])
+}
+
+test "the desk is told why a party has no room" {
+  parties = [waiting("a", "11:00"), waiting("b", "11:10"), waiting("c", "11:20", ["pool"])]
+  expect plan(at_noon([room("101", :ready), room("102", :dirty)], parties)) == Plan {
+    answers: [
+      :placed(Placement {
+        room: 0,
+        ready_at: minute("12:00"),
+        gets_key: true,
+        wait_minutes: 0,
+        late_minutes: 0,
+      }),
+      :none_left,
+      :none_suits,
+    ],
+    rounds: [],
+    left_dirty: [1],
+  }
+}
+
+test "an attendant is redirected only for a large enough gain" {
+  var hotel = view_last([waiting("early", "11:00", ["view"])])
+  hotel.policy.redirect_minutes = 60
+  expect lists(hotel) == ["103 101 102"] and placement(hotel, 0).wait_minutes == 40
+  hotel.policy.redirect_minutes = 61
+  expect lists(hotel) == ["101 102 103"] and placement(hotel, 0).wait_minutes == 100
+}
+
+test "an attendant is redirected to keep a promise, and not if it's safe" {
+  var hotel = view_last([promised("later", "13:39", ["view"])])
+  hotel.policy.redirect_minutes = 1440
+  expect lists(hotel) == ["103 101 102"] and placement(hotel, 0).late_minutes == 0
+  expect lists(view_last([promised("later", "13:40", ["view"])])) == ["101 102 103"]
+}
+
+test "an idle attendant is used before a busy one is redirected" {
+  var hotel = view_last([waiting("early", "11:00", ["view"])])
+  hotel.attendants = [attendant("Ana", 1, ["101", "102"]), attendant("Ben", 3)]
+  expect lists(hotel) == ["101 102", "103"]
+}
+
+test "even for a promise, an attendant finishes the room that they're in" {
+  var hotel = view_last([promised("later", "12:45", ["view"])])
+  hotel.attendants = [
+    Attendant {
+      ..attendant("Ana", 1, ["102", "103"]),
+      unfinished: Unfinished { room: "101", minutes_left: 20 },
+    },
+  ]
+
+  expect lists(hotel) == ["103 102"] and placement(hotel, 0).late_minutes == 15
+}
+
+test "even for a promise, an attendant stays within their limits" {
+  (left, changes) = each((34, 2), (240, 0))
+  var hotel = view_last([promised("later", "13:00", ["view"])])
+  hotel.attendants = [Attendant { ..attendant("Ana", 2, left: left), floor_changes_left: changes }]
+  expect plan(hotel).answers == [:none_left]
+}
+
+test "a room that's needed pushes a spare one off a full list" {
+  var hotel = view_last([waiting("early", "11:00", ["view"])])
+  hotel.attendants = [attendant("Ana", 1, ["101", "102"], left: 60)]
+  expect lists(hotel) == ["103 101"] and plan(hotel).left_dirty == [1]
+}
+
+test "an early guest's room isn't cleaned ahead of a promised one that it would make late" {
+  (at, list) = each(("13:09", "103 101"), ("13:10", "101 103"))
+  early = Party { ..waiting("early", "09:00"), room: "101" }
+  var hotel = view_last([early, promised("later", at, ["view"])])
+  hotel.attendants = [attendant("Ana", 1, left: 60)]
+  expect lists(hotel) == [list]
+}
+
+test "times can run past midnight" {
+  var hotel = view_last([promised("night", "24:30", ["view"])])
+  hotel.now = time("23:45")
+  expect placement(hotel, 0).ready_at == minute("24:25")
+}
