@@ -30,8 +30,11 @@ pub fn Demand.new(hotel: Hotel) -> Demand {
   due = hotel.parties.map(party => due_time(hotel, party))
   waits_from = hotel.parties.map(party => waiting_start(hotel, party))
   arrivals = positions(hotel.parties.size).sorted_by(party => waits_from[party])
-  promised =
-    arrivals.filter(party => due[party] is not none).sorted_by(party => due[party] else any_time)
+
+  // Equal promises stay in the order that they're listed, so coming early can't win one.
+  promised = positions(hotel.parties.size)
+    .filter(party => due[party] is not none)
+    .sorted_by(party => due[party] else any_time)
   Demand { group_of, suitable, due, waits_from, promised, arrivals, room_count: hotel.rooms.size }
 }
 

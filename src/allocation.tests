@@ -37,6 +37,11 @@ test "a promise doesn't let an early guest break another" {
   expect rooms_for([early, promised("later", "13:00")], [("12:00", ""), ("14:00", "")]) == [1, 0]
 }
 
+test "coming early doesn't decide between equal promises" {
+  early = Party { ..waiting("early", "09:00"), promised: time("13:00") }
+  expect rooms_for([promised("first", "13:00"), early], [("12:00", "")]) == [0, none]
+}
+
 test "a missed promise comes after those that can be kept, and before early guests" {
   missed = Party { ..waiting("missed", "11:00"), promised: time("11:30") }
   parties = [waiting("early", "09:00"), missed, promised("later", "12:10")]

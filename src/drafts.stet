@@ -27,7 +27,8 @@ pub fn Cost.minus(self, other: Cost) -> Cost {
 
 // Whose waits count, and by when each of them must have a room.
 pub data Goal {
-  parties: List<Size>,    // in the order that they're helped
+  parties: List<Size>,
+  helped: List<Size>,     // those that the search finds moves for, in order
   deadline: List<Int?>,   // for each party in the hotel
   waits_from: List<Int>,  // for each party in the hotel
   has_early_guests: Bool,
@@ -37,7 +38,13 @@ pub data Goal {
 pub fn Goal.promises(demand: Demand) -> Goal {
   waits_from =
     List.filled_by(demand.due.size, party => demand.due[party] else demand.waits_from[party])
-  Goal { parties: demand.promised, deadline: demand.due, waits_from, has_early_guests: false }
+  Goal {
+    parties: demand.promised,
+    helped: demand.promised,
+    deadline: demand.due,
+    waits_from,
+    has_early_guests: false,
+  }
 }
 
 // Everyone's wait counts, but no promised guest may do worse than in `promises`.
@@ -47,7 +54,18 @@ pub fn Goal.everyone(demand: Demand, promises: Matching) -> Goal {
     promises.ready_at(party).map(time => max(time, due))
   })
 
-  Goal { parties: demand.arrivals, deadline, waits_from: demand.waits_from, has_early_guests: true }
+  early = demand.arrivals.filter(party => {
+    due = demand.due[party] else return true
+    demand.waits_from[party] < due
+  })
+
+  Goal {
+    parties: demand.arrivals,
+    helped: early,
+    deadline,
+    waits_from: demand.waits_from,
+    has_early_guests: true,
+  }
 }
 
 // Returns what it costs for a party's room to be ready at this time, or never.

@@ -8,13 +8,20 @@ const moves_tried = 4
 
 // The promises are settled before any early guest is looked at, so none can affect them.
 pub fn best_draft(day: Day) -> Draft {
-  promises = improve(day, Goal.promises(day.demand), day.standing)
-  goal = Goal.everyone(day.demand, promises.matching)
-  everyone = improve(day, goal, promises.lists)
-  filled = day.draft(goal, spare_time.fill(day, everyone.lists))
+  promises = settle(day, Goal.promises(day.demand), day.standing)
+  settle(day, Goal.everyone(day.demand, promises.matching), promises.lists)
+}
+
+fn settle(day: Day, goal: Goal, lists: [List<Size>]) -> Draft {
+  improved = improve(day, goal, lists)
+  filled = day.draft(goal, spare_time.fill(day, improved.lists))
 
   // More clean rooms change who gets which, and that mustn't cost a promise either.
-  if filled.guest_cost.missed_deadlines == 0 { filled } else { everyone }
+  if filled.guest_cost.missed_deadlines <= improved.guest_cost.missed_deadlines {
+    filled
+  } else {
+    improved
+  }
 }
 
 // Does all that it can without a redirection first, so that one only gets credit for the rest.
@@ -25,7 +32,7 @@ fn improve(day: Day, goal: Goal, lists: [List<Size>]) -> Draft {
     var is_improving = true
     while is_improving {
       is_improving = false
-      for party in goal.parties {
+      for party in goal.helped {
         draft = help(Scope { day, goal, draft, may_redirect }, party) else continue
         is_improving = true
       }

@@ -1,0 +1,107 @@
+// Checks the rules in NOTES.md on random hotels. The checks are written from the spec, and use
+// nothing of the planner's but `plan`.
+import ./fixtures { random_hotel }
+import ./hotel { Attendant, Hotel, Party }
+import ./planner { Placement, Plan, plan }
+import ./rounds { Round }
+
+// Small hotels are the likeliest to be short of something, and larger ones have longer chains.
+fn for_each_hotel<E>(check: fn(Hotel) fails E) {
+  for seed in 0..600 { check(random_hotel(seed, 8, 5, 2)) }
+  for seed in 0..60 { check(random_hotel(seed, 30, 16, 5)) }
+}
+
+fn placement_of(made: Plan, party: Size) -> Placement? {
+  if made.answers[party] is :placed(placement) { placement } else { none }
+}
+
+// Follows an attendant through their round, and notes when each room is finished.
+fn check_round(hotel: Hotel, attendant: Attendant, round: Round, edit finished: Map<Text, Int>) {
+  var clock = Int(hotel.now), floor = attendant.floor, work = 0, changes = 0
+  if attendant.unfinished is some(unfinished) {
+    clock += unfinished.minutes_left
+    work += unfinished.minutes_left
+    expect not finished.has(unfinished.room)
+    finished[unfinished.room] = clock
+  }
+
+  for stop in round.stops {
+    room = hotel.rooms[stop.room]
+    if room.floor != floor {
+      floor = room.floor
+      changes += 1
+      clock += hotel.policy.floor_change_minutes
+      work += hotel.policy.floor_change_minutes
+    }
+
+    expect room.state is :dirty or room.state is :departing(leaves) and stop.start >= Int(leaves)
+    expect stop.start >= clock and stop.finish == stop.start + room.cleaning_minutes
+    expect not finished.has(room.number)
+    clock = stop.finish
+    work += room.cleaning_minutes
+    finished[room.number] = clock
+    expect work <= attendant.work_minutes_left and changes <= attendant.floor_changes_left
+  }
+
+  expect round.work_minutes == work and round.floor_changes == changes
+}
+
+fn check_placement(hotel: Hotel, party: Party, placement: Placement, finished: Map<Text, Int>) {
+  room = hotel.rooms[placement.room]
+  expect Set.of(room.features).has_all(Set.of(party.needs))
+  expect party.room is none or party.room == room.number
+  expect placement.gets_key == (party.is_here and room.state is :ready)
+  match room.state {
+    :ready => expect placement.ready_at == Int(hotel.now)
+    :cleaned(at) => expect placement.ready_at >= Int(at) + hotel.policy.inspection_minutes
+    else => expect finished.get(room.number) == placement.ready_at - hotel.policy.inspection_minutes
+  }
+}
+
+fn check_plan(hotel: Hotel) {
+  made = plan(hotel)
+  var finished = Map<Text, Int>(), given = Set<Size>()
+  for index, attendant in hotel.attendants {
+    check_round(hotel, attendant, made.rounds[index], edit finished)
+  }
+
+  for index, party in hotel.parties {
+    placement = placement_of(made, index) else continue
+    check_placement(hotel, party, placement, finished)
+    expect not given.has(placement.room)
+    given.add(placement.room)
+  }
+
+  for index, room in hotel.rooms {
+    expect made.left_dirty.has(index)
+      == (room.state is :dirty | :departing(_) and not finished.has(room.number))
+  }
+}
+
+test "every plan can be carried out, within the limits" { for_each_hotel(check_plan) }
+
+test "that holds under any policy" (seed: Int, policy: hotel.Policy) {
+  check_plan(Hotel { ..random_hotel(seed, 12, 8, 3), policy })
+}
+
+test "no promised guest would have been less late if nobody had come early" {
+  for_each_hotel(hotel => {
+    var punctual = copy hotel
+    punctual.parties.retain(party => party.promised is not none)
+    for edit party in punctual.parties {
+      if party.promised is some(time) and time > party.arrival {
+        party.arrival = time
+        party.is_here = party.is_here and time <= hotel.now
+      }
+    }
+
+    with_early = plan(hotel)
+    without = plan(punctual)
+    for index, party in punctual.parties {
+      best = placement_of(without, index) else continue
+      same = hotel.parties.find_where(other => other.name == party.name) else panic("it was copied")
+      expect placement_of(with_early, same) is some(actual)
+        and actual.late_minutes <= best.late_minutes
+    }
+  })
+}
