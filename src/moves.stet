@@ -8,10 +8,13 @@ import ./rounds { Progress }
 // A draft, and what a move may do to it.
 pub data Scope { day: read Day, goal: read Goal, draft: read Draft, may_redirect: Bool }
 
+// A party to clean a room for, and what others would gain if it gave up the room that it has.
+data Taker { party: Size, relief: Cost }
+
 // A room that could be cleaned for a party.
 data Lead {
   room: Size,
-  party: Size,
+  taker: Taker,
   donor: Size?,  // the attendant whose list it's on now
   cost: Cost,    // of taking it from them
 }
@@ -58,24 +61,57 @@ pub fn Scope.lists_after(self, move: Move) -> List<List<Size>> {
   lists
 }
 
-// Returns the rooms that suit the party and that nobody else has.
+// Returns the rooms that could be cleaned for the party, or for someone who is in its way.
 fn Scope.leads(self, party: Size) -> List<Lead> {
   var leads = List<Lead>()
-  for room in @day.demand.suitable[@day.demand.group_of[party]] {
-    if not @day.housekeeping.needs_attendant(room) { continue }
-    if (@draft.matching.holder[room] else party) != party { continue }
-    donor = @draft.lists.find_where(list => list.has(room))
-    is_standing = donor is some(attendant) and @day.standing[attendant].has(room)
-    cost = if is_standing and donor is some(attendant) {
-      @redirect_cost(attendant) else continue
-    } else {
-      Cost {}
-    }
+  for taker in @takers(party) {
+    for room in @day.demand.suitable[@day.demand.group_of[taker.party]] {
+      if not @day.housekeeping.needs_attendant(room) { continue }
+      if @draft.matching.holder[room] is some(holder)
+          and (holder != party or taker.party != party) {
+        continue
+      }
 
-    leads.push(Lead { room, party, donor, cost })
+      donor = @draft.lists.find_where(list => list.has(room))
+      cost = if donor is some(attendant) and @day.standing[attendant].has(room) {
+        @redirect_cost(attendant) else continue
+      } else {
+        Cost {}
+      }
+
+      leads.push(Lead { room, taker, donor, cost })
+    }
   }
 
   leads
+}
+
+// Returns the party, and then those whose rooms it could have if they had others, directly or along
+// a chain. They'd all take the same rooms, so one from each group is enough: the one that's in the
+// least hurry.
+fn Scope.takers(self, party: Size) -> List<Taker> {
+  matching = @draft.matching
+  var takers: List<Taker> = [Taker { party, relief: Cost {} }], next = 0
+  var is_seen = List.filled(matching.offers.size, false)
+  is_seen[matching.group_of[party]] = true
+  while takers.get(next) is some(taker) {
+    next += 1
+    var blockers = List<Taker>()
+    for offer in matching.offers[matching.group_of[taker.party]] {
+      relief = taker.relief.plus(@change(taker.party, offer.ready_at))
+      if relief >= Cost {} { break }
+      if matching.holder[offer.room] is some(holder) and not is_seen[matching.group_of[holder]] {
+        blockers.push(Taker { party: holder, relief })
+      }
+    }
+
+    blockers.sort_by(blocker => (blocker.relief.missed_deadlines, -@goal.waits_from[blocker.party]))
+    for blocker in blockers {
+      if not replace(edit is_seen[matching.group_of[blocker.party]], true) { takers.push(blocker) }
+    }
+  }
+
+  takers
 }
 
 // Returns none if the attendant may not be redirected.
@@ -124,12 +160,15 @@ fn Scope.each_insertion(self, base: Base, lead: Lead, visit: fn([Size], Estimate
     var after = copy before
     if position >= base.fixed and after.clean(hotel, attendant, lead.room) is some(stop) {
       ready_at = stop.finish + hotel.policy.inspection_minutes
-      gain = @change(lead.party, ready_at)
+      gain = lead.taker.relief.plus(@change(lead.taker.party, ready_at))
       if gain >= Cost {} { return }
 
       minutes_added = after.time - before.time
       var cost = cost_before.plus(gain)
-      for room in rooms[position..] { cost = cost.plus(@clean(edit after, base, room, lead.party)) }
+      for room in rooms[position..] {
+        cost = cost.plus(@clean(edit after, base, room, lead.taker.party))
+      }
+
       floor_changes = after.floor_changes - @draft.schedule.rounds[base.attendant].floor_changes
       visit(rooms[..position] + [lead.room] + rooms[position..], Estimate {
         cost,
@@ -140,7 +179,7 @@ fn Scope.each_insertion(self, base: Base, lead: Lead, visit: fn([Size], Estimate
     }
 
     if rooms.get(position) is some(room) {
-      cost_before = cost_before.plus(@clean(edit before, base, room, lead.party))
+      cost_before = cost_before.plus(@clean(edit before, base, room, lead.taker.party))
     }
   }
 }

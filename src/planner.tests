@@ -89,6 +89,18 @@ test "an early guest's room isn't cleaned ahead of a promised one that it would 
   expect lists(hotel) == [list]
 }
 
+test "a room is cleaned for a later guest, to free the ready one for an early guest" {
+  rooms = [
+    room("101", :ready, ["king", "view"]),
+    room("102", :dirty, ["twin"]),
+    room("103", :dirty, ["king"]),
+  ]
+  parties = [waiting("early", "11:00", ["view"]), promised("later", "13:00", ["king"])]
+  hotel = at_noon(rooms, parties, [attendant("Ana", 1, ["102", "103"])])
+  expect lists(hotel) == ["103 102"] and placement(hotel, 0).gets_key
+  expect placement(hotel, 1).room == 2 and placement(hotel, 1).late_minutes == 0
+}
+
 test "times can run past midnight" {
   var hotel = view_last([promised("night", "24:30", ["view"])])
   hotel.now = time("23:45")
