@@ -37,6 +37,11 @@ pub data Move { room: Size, attendant: Size, list: List<Size>, estimate: Estimat
 
 // Returns up to `count` moves that help the party, best first.
 pub fn Scope.best_moves(self, party: Size, count: Size) -> List<Move> {
+  ready_at = @draft.matching.ready_at(party)
+  if ready_at == Int(@day.housekeeping.hotel.now) or @goal.cost(party, ready_at) == Cost {} {
+    return []
+  }
+
   leads = @leads(party)
   var best = List<Move>()
   for base in @bases() {

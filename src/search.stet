@@ -1,5 +1,5 @@
 // Chooses the cleaning lists, by improving the standing ones a move at a time.
-import ./drafts { Cost, Day, Draft, Goal }
+import ./drafts { Day, Draft, Goal }
 import ./moves { Scope }
 import ./spare_time
 
@@ -44,14 +44,30 @@ fn improve(day: Day, goal: Goal, lists: [List<Size>]) -> Draft {
 
 // Returns a better draft, if a move for this party makes one.
 fn help(scope: Scope, party: Size) -> Draft? {
-  hotel = scope.day.housekeeping.hotel
-  ready_at = scope.draft.matching.ready_at(party)
-  if ready_at == Int(hotel.now) or scope.goal.cost(party, ready_at) == Cost {} { return none }
-
   for move in scope.best_moves(party, moves_tried) {
     after = scope.day.draft(scope.goal, scope.lists_after(move))
-    if drafts.is_improvement(scope.draft, after, hotel.policy.redirect_minutes) { return after }
+    if is_improved(scope, after) { return after }
+
+    // Keeping one promise may break another, which a second move can sometimes mend.
+    if not is_missed(scope.goal, scope.draft, party) { continue }
+    loser = scope.goal.parties.first_where(other => {
+      is_missed(scope.goal, after, other) and not is_missed(scope.goal, scope.draft, other)
+    }) else continue
+
+    second = Scope { ..scope, draft: after }
+    for repair in second.best_moves(loser, moves_tried) {
+      mended = scope.day.draft(scope.goal, second.lists_after(repair))
+      if is_improved(scope, mended) { return mended }
+    }
   }
 
   none
+}
+
+fn is_missed(goal: Goal, draft: Draft, party: Size) -> Bool {
+  goal.cost(party, draft.matching.ready_at(party)).missed_deadlines > 0
+}
+
+fn is_improved(scope: Scope, after: Draft) -> Bool {
+  drafts.is_improvement(scope.draft, after, scope.day.housekeeping.hotel.policy.redirect_minutes)
 }

@@ -1,0 +1,55 @@
+import ./fixtures { random_hotel }
+import ./drafts { Cost }
+
+// Returns the least cost of any lists that have these rooms anywhere in them, or leave them out.
+fn least_cost(day: Day, goal: Goal, lists: [List<Size>], rooms: [Size]) -> Cost {
+  room = rooms.first() else return day.draft(goal, lists).cost(20)
+  var least = least_cost(day, goal, lists, rooms[1..])
+  for attendant, list in lists {
+    for position in 0..=list.size {
+      var longer = copy lists
+      longer[attendant].insert(position, room)
+      least = min(least, least_cost(day, goal, longer, rooms[1..]))
+    }
+  }
+
+  least
+}
+
+// Visits hotels that are small enough to try all lists for, with their dirty rooms.
+fn for_each_small_day(count: Int, check: fn(Day, [Size])) {
+  for seed in 0..count {
+    day = Day(random_hotel(seed, 7, 5, 2))
+    rooms = day.housekeeping.left_dirty(day.housekeeping.lay_out([[], []]))
+    if rooms.size <= 5 { check(day, rooms) }
+  }
+}
+
+test "in small hotels, no other lists keep more promises" {
+  set_time_limit(120s)
+  for_each_small_day(3000, (day, rooms) => {
+    goal = Goal.promises(day.demand)
+    expect day.draft(goal, best_draft(day).lists).guest_cost.missed_deadlines
+      == least_cost(day, goal, [[], []], rooms).missed_deadlines
+  })
+}
+
+// The search isn't exact, so this only keeps it from getting worse.
+test "in small hotels, the waits are within 1% of the best, and at most 1 in 50 could house more" {
+  set_time_limit(120s)
+  var minutes = 0, least_minutes = 0, could_house_more = 0
+  for_each_small_day(1000, (day, rooms) => {
+    found = best_draft(day)
+    goal = Goal.everyone(day.demand, found.matching)
+    cost = day.draft(goal, found.lists).cost(20)
+    least = least_cost(day, goal, [[], []], rooms)
+    if cost.roomless > least.roomless {
+      could_house_more += 1
+    } else {
+      minutes += cost.minutes
+      least_minutes += least.minutes
+    }
+  })
+
+  expect minutes * 100 <= least_minutes * 101 and could_house_more <= 20
+}
