@@ -46,9 +46,18 @@ pub fn Scope.best_moves(self, party: Size, count: Size) -> List<Move> {
   var best = List<Move>()
   for base in @bases() {
     for lead in leads {
-      @each_insertion(base, lead, (list, estimate) => {
+      @each_insertion(base, lead, (position, estimate) => {
+        if best.size == count and best.last() is some(worst) and worst.estimate <= estimate {
+          return
+        }
+
+        var list = copy base.rooms
+        list.insert(position, lead.room)
+        if base.rooms.find(lead.room) is some(was) {
+          _ = list.remove(if was < position { was } else { was + 1 })
+        }
+
         rank = best.partition_point(move => move.estimate <= estimate)
-        if rank == count { return }
         best.insert(rank, Move { room: lead.room, attendant: base.attendant, list, estimate })
         best.truncate(count)
       })
@@ -152,49 +161,46 @@ fn Scope.wanted(self, rooms: [Size]) -> List<Size> {
   rooms.filter(room => @draft.matching.holder[room] is not none)
 }
 
-// Visits each place in the list where the room would help its party.
-fn Scope.each_insertion(self, base: Base, lead: Lead, visit: fn([Size], Estimate)) {
-  if base.rooms[..base.fixed].has(lead.room) { return }
+// Visits each position in the list where the room would help. Once it doesn't fit or doesn't help,
+// it won't any later.
+fn Scope.each_insertion(self, base: Base, lead: Lead, visit: fn(Size, Estimate)) {
   hotel = @day.housekeeping.hotel
   attendant = hotel.attendants[base.attendant]
-  rooms = base.rooms.filter(room => room != lead.room)
-  var before = Progress(hotel, attendant), cost_before = base.cost
-  if lead.donor != base.attendant { cost_before = cost_before.plus(lead.cost) }
+  is_own = lead.donor == base.attendant
+  if is_own and base.rooms[..base.fixed].has(lead.room) { return }
+  var before = Progress(hotel, attendant)
+  var cost_before = if is_own { base.cost } else { base.cost.plus(lead.cost) }
 
-  for position in 0..=rooms.size {
+  for position in 0..=base.rooms.size {
+    if position > 0 {
+      if base.rooms[position - 1] == lead.room { continue }
+      cost_before = cost_before.plus(@clean(edit before, base, base.rooms[position - 1], lead))
+    }
+
+    if position < base.fixed { continue }
     var after = copy before
-    if position >= base.fixed and after.clean(hotel, attendant, lead.room) is some(stop) {
-      ready_at = stop.finish + hotel.policy.inspection_minutes
-      gain = lead.taker.relief.plus(@change(lead.taker.party, ready_at))
-      if gain >= Cost {} { return }
+    stop = after.clean(hotel, attendant, lead.room) else return
+    ready_at = stop.finish + hotel.policy.inspection_minutes
+    gain = lead.taker.relief.plus(@change(lead.taker.party, ready_at))
+    if gain >= Cost {} { return }
 
-      minutes_added = after.time - before.time
-      var cost = cost_before.plus(gain)
-      for room in rooms[position..] {
-        cost = cost.plus(@clean(edit after, base, room, lead.taker.party))
-      }
-
-      floor_changes = after.floor_changes - @draft.schedule.rounds[base.attendant].floor_changes
-      visit(rooms[..position] + [lead.room] + rooms[position..], Estimate {
-        cost,
-        floor_changes,
-        minutes_added,
-        ready_at,
-      })
+    minutes_added = after.time - before.time
+    var cost = cost_before.plus(gain)
+    for room in base.rooms[position..] {
+      if room != lead.room { cost = cost.plus(@clean(edit after, base, room, lead)) }
     }
 
-    if rooms.get(position) is some(room) {
-      cost_before = cost_before.plus(@clean(edit before, base, room, lead.taker.party))
-    }
+    floor_changes = after.floor_changes - @draft.schedule.rounds[base.attendant].floor_changes
+    visit(position, Estimate { cost, floor_changes, minutes_added, ready_at })
   }
 }
 
 // Cleans a room next, and returns what its new time costs whoever is waiting for it.
-fn Scope.clean(self, edit progress: Progress, base: Base, room: Size, leaving: Size) -> Cost {
+fn Scope.clean(self, edit progress: Progress, base: Base, room: Size, lead: Lead) -> Cost {
   hotel = @day.housekeeping.hotel
   stop = progress.clean(hotel, hotel.attendants[base.attendant], room)
   holder = @draft.matching.holder[room] else return Cost {}
-  if holder == leaving { return Cost {} }
+  if holder == lead.taker.party { return Cost {} }
   @change(holder, stop.map(made => made.finish + hotel.policy.inspection_minutes))
 }
 

@@ -1,10 +1,14 @@
 // Chooses the cleaning lists, by improving the standing ones a move at a time.
-import ./drafts { Day, Draft, Goal }
+import ./drafts { Cost, Day, Draft, Goal }
 import ./moves { Scope }
 import ./spare_time
 
 // How many of the best estimates for a party are worked out in full.
 const moves_tried = 4
+
+// Parties with the same needs are helped by much the same moves. So once this many of a group
+// couldn't be helped, the rest are passed over, apart from those whose promises are at stake.
+const failures_per_group = 6
 
 // The promises are settled before any early guest is looked at, so none can affect them.
 pub fn best_draft(day: Day) -> Draft {
@@ -29,17 +33,29 @@ fn improve(day: Day, goal: Goal, lists: [List<Size>]) -> Draft {
   var draft = day.draft(goal, lists)
   for may_redirect in [false, true] {
     // Each move lowers the cost, so this ends.
-    var is_improving = true
-    while is_improving {
-      is_improving = false
-      for party in goal.helped {
-        draft = help(Scope { day, goal, draft, may_redirect }, party) else continue
-        is_improving = true
-      }
-    }
+    while sweep(day, goal, edit draft, may_redirect) {}
   }
 
   draft
+}
+
+// Tries to help each party, the worst off first. Returns whether the draft changed.
+fn sweep(day: Day, goal: Goal, edit draft: Draft, may_redirect: Bool) -> Bool {
+  var is_changed = false, failures = List.filled(day.demand.suitable.size, 0)
+  worst_first =
+    goal.helped.sorted_by(party => Cost {}.minus(goal.cost(party, draft.matching.ready_at(party))))
+  for party in worst_first {
+    group = day.demand.group_of[party]
+    if failures[group] >= failures_per_group and not is_missed(goal, draft, party) { continue }
+    if help(Scope { day, goal, draft, may_redirect }, party) is some(better) {
+      draft = better
+      is_changed = true
+    } else {
+      failures[group] += 1
+    }
+  }
+
+  is_changed
 }
 
 // Returns a better draft, if a move for this party makes one.
