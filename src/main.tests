@@ -3,6 +3,8 @@ import server/scenarios { CommandResult, run_command }
 
 const small: Str = embed "../test/small.json"
 const small_plan: Str = embed "../test/small.out"
+const noon: Str = embed "../test/noon.json"
+const noon_plan: Str = embed "../test/noon.out"
 
 fn with_tool(scene: fn()) {
   scenarios.run(main, autostart: false, files: [("small.json", small)], scene)
@@ -18,6 +20,23 @@ test "a hotel is read from a file or from standard input" with scenarios {
     expect run_command("", input: small) == CommandResult { stdout: small_plan }
     expect run_command("", input: `{"now": "9:00", "rooms": []}`)
       == CommandResult { stdout: "Desk at 09:00\n" }
+  })
+}
+
+test "the example in the README" with scenarios {
+  with_tool(() => expect run_command("", input: noon) == CommandResult { stdout: noon_plan })
+}
+
+test "the desk is told of each promise that can't be kept" with scenarios {
+  with_tool(() => {
+    (from, to, line) = each(
+      (`"promised": "13:30"`, `"promised": "12:50"`, "promised 12:50, LATE by 10 min"),
+      (`"room": "301"`, `"room": "101"`, "no room left promised 13:30, BROKEN"),
+      (`["accessible"]`, `["pool"]`, "no room suits promised 13:00, BROKEN"),
+    )
+
+    stdout = run_command("", input: noon.replace(from, to)).stdout
+    expect stdout.words().list().join(" ").contains(line)
   })
 }
 

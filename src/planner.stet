@@ -9,8 +9,9 @@ import ./search
 
 // Rooms are given by their positions in the Hotel, and times as minutes after midnight.
 pub data Plan {
-  answers: List<Answer>,  // for each party
-  rounds: List<Round>,    // for each attendant
+  answers: List<Answer>,   // for each party
+  rounds: List<Round>,     // for each attendant
+  redirected: List<Bool>,  // for each attendant: is their list changed, other than at its end?
   left_dirty: List<Size>,
 }
 
@@ -42,6 +43,7 @@ pub fn plan(hotel: Hotel) -> Plan {
   Plan {
     answers,
     rounds: draft.schedule.rounds,
+    redirected: draft.redirected,
     left_dirty: day.housekeeping.left_dirty(draft.schedule),
   }
 }

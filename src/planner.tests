@@ -31,6 +31,7 @@ test "the desk is told why a party has no room" {
       :none_suits,
     ],
     rounds: [],
+    redirected: [],
     left_dirty: [1],
   }
 }

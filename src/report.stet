@@ -12,7 +12,7 @@ pub fn render(hotel: Hotel, plan: Plan) -> Text {
 
   var text = section("Desk at {hotel.now}", rows)
   for index, attendant in hotel.attendants {
-    text += "\n" + round_section(hotel, attendant, plan.rounds[index])
+    text += "\n" + round_section(hotel, attendant, plan.rounds[index], plan.redirected[index])
   }
 
   if not plan.left_dirty.is_empty() {
@@ -53,7 +53,7 @@ fn promise_status(answer: Answer) -> Text {
   if placement.late_minutes == 0 { "kept" } else { "LATE by {placement.late_minutes} min" }
 }
 
-fn round_section(hotel: Hotel, attendant: Attendant, round: Round) -> Text {
+fn round_section(hotel: Hotel, attendant: Attendant, round: Round, is_redirected: Bool) -> Text {
   var rows = List<List<Text>>()
   if attendant.unfinished is some(unfinished) {
     finish = Int(hotel.now) + unfinished.minutes_left
@@ -68,7 +68,8 @@ fn round_section(hotel: Hotel, attendant: Attendant, round: Round) -> Text {
     floor = room.floor
   }
 
-  section("{attendant.name}: {round.work_minutes} of {attendant.work_minutes_left} min", rows)
+  title = "{attendant.name}: {round.work_minutes} of {attendant.work_minutes_left} min"
+  section(if is_redirected { "{title}, REDIRECTED" } else { title }, rows)
 }
 
 fn span(start: Int, finish: Int) -> Text { "{clock.format(start)}-{clock.format(finish)}" }

@@ -1,7 +1,7 @@
 // Checks the rules in NOTES.md on random hotels. The checks are written from the spec, and use
 // nothing of the planner's but `plan`.
 import ./fixtures { random_hotel }
-import ./hotel { Attendant, Hotel, Party }
+import ./hotel { Attendant, Hotel, Name, Party, Policy }
 import ./planner { Placement, Plan, plan }
 import ./rounds { Round }
 
@@ -103,5 +103,57 @@ test "no promised guest would have been less late if nobody had come early" {
       expect placement_of(with_early, same) is some(actual)
         and actual.late_minutes <= best.late_minutes
     }
+  })
+}
+
+fn rooms_of(hotel: Hotel, round: Round) -> List<Text> {
+  round.stops.map(stop => hotel.rooms[stop.room].number)
+}
+
+// Gives each attendant the list that they'd have in a hotel with no parties, so that it's in
+// limits.
+fn with_workable_lists(take hotel: Hotel) -> Hotel {
+  quiet = plan(Hotel { ..hotel, parties: [] })
+  lists = quiet.rounds.map(round => rooms_of(hotel, round))
+  for index, edit attendant in hotel.attendants {
+    attendant.list = lists[index].map(number => Name(number))
+  }
+
+  hotel
+}
+
+test "an attendant is marked as redirected exactly when their list changes before its end" {
+  for_each_hotel(given => {
+    hotel = with_workable_lists(given)
+    made = plan(hotel)
+    for index, attendant in hotel.attendants {
+      start = rooms_of(hotel, made.rounds[index]).first_items(attendant.list.size).join(" ")
+      expect made.redirected[index] == (start != attendant.list.join(" "))
+    }
+  })
+}
+
+test "without promises, redirections house more parties or save their cost in waiting" {
+  for_each_hotel(given => {
+    var hotel = with_workable_lists(given)
+    for edit party in hotel.parties { party.promised = none }
+    made = plan(hotel)
+    waits = made.answers.filter_map(answer => if answer is :placed(stay) {
+      stay.wait_minutes
+    } else {
+      none
+    })
+
+    // The same hotel, in which no wait is worth a redirection.
+    steady = plan(Hotel { ..hotel, policy: Policy { redirect_minutes: 1440 } })
+    if steady.redirected.has(true) or not made.redirected.has(true) { return }
+    steady_waits = steady.answers.filter_map(answer => if answer is :placed(stay) {
+      stay.wait_minutes
+    } else {
+      none
+    })
+
+    cost = made.redirected.count(is_redirected => is_redirected) * hotel.policy.redirect_minutes
+    expect waits.size > steady_waits.size or waits.sum() + cost <= steady_waits.sum()
   })
 }
