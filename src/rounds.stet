@@ -3,6 +3,7 @@
 // Rooms and attendants are known by their positions in the Hotel, and times are minutes after
 // midnight.
 import ./hotel { Attendant, Floor, Hotel, Room }
+import ./rules
 
 pub data Stop { room: Size, start: Int, finish: Int }
 
@@ -65,11 +66,11 @@ fn ready_unaided(hotel: Hotel, room: Room) -> Int? {
     :ready => now
     // However overdue its inspection is, the room isn't ready yet.
     :cleaned(at) => max(Int(at) + hotel.policy.inspection_minutes, now + 1)
-    :dirty => {
+    :dirty | :departing(_) => {
       cleaner = try hotel.attendants.first_where(attendant => is_in(attendant, room))
       Progress(hotel, cleaner).time + hotel.policy.inspection_minutes
     }
-    :departing(_) | :unavailable => none
+    :unavailable => none
   }
 }
 
@@ -80,6 +81,16 @@ fn is_in(attendant: Attendant, room: Room) -> Bool {
 // The part of a schedule that no list can change. It's worked out once, since a search lays out
 // thousands of lists.
 pub type Housekeeping { pub readonly hotel: Hotel, unaided: List<Int?> }
+  claim rules.is_honest(@hotel, @unaided) and covers_unfinished(@hotel, @unaided)
+
+// Each unfinished room already has a time, which is what keeps it off every list.
+spec fn covers_unfinished(hotel: Hotel, ready_at: [Int?]) -> Bool {
+  ready_at.size == hotel.rooms.size and every room in 0..ready_at.size {
+    if ready_at[room] is none and hotel.rooms[room].state is :dirty | :departing(_) {
+      not rules.is_unfinished(hotel, hotel.rooms[room])
+    }
+  }
+}
 
 pub fn Housekeeping.new(take hotel: Hotel) -> Housekeeping {
   unaided = hotel.rooms.map(room => ready_unaided(hotel, room))
@@ -95,9 +106,17 @@ pub fn Housekeeping.needs_attendant(self, room: Size) -> Bool {
 // needs no cleaning, if someone else has it, or if it doesn't fit in the attendant's limits.
 pub fn Housekeeping.lay_out(self, lists: [List<Size>]) -> Schedule {
   require lists.size == @hotel.attendants.size
+  claim rules.are_fair_rounds(@hotel, result.rounds)
+  claim rules.is_honest(@hotel, result.ready_at)
 
   var rounds = List<Round>(), ready_at = @unaided
   for index, attendant in @hotel.attendants {
+    invariant rules.is_honest(@hotel, ready_at) and covers_unfinished(@hotel, ready_at)
+    invariant rounds.size == index
+    invariant every done in 0..index {
+      rules.is_fair_round(@hotel, @hotel.attendants[done], rounds[done])
+    }
+
     rounds.push(walk(@hotel, attendant, lists[index], edit ready_at))
   }
 
@@ -105,8 +124,20 @@ pub fn Housekeeping.lay_out(self, lists: [List<Size>]) -> Schedule {
 }
 
 fn walk(hotel: Hotel, attendant: Attendant, list: [Size], edit ready_at: List<Int?>) -> Round {
+  proved require rules.is_honest(hotel, ready_at) and covers_unfinished(hotel, ready_at)
+  claim rules.is_honest(hotel, ready_at) and covers_unfinished(hotel, ready_at)
+  claim rules.is_fair_round(hotel, attendant, result)
+
   var progress = Progress(hotel, attendant), stops = List<Stop>()
   for room in list {
+    invariant rules.is_honest(hotel, ready_at) and covers_unfinished(hotel, ready_at)
+    invariant rules.is_within_limits(hotel, attendant, stops)
+    invariant rules.leaves_unfinished_alone(hotel, attendant, stops)
+    invariant progress.time >= Int(hotel.now) + rules.busy_minutes(attendant)
+    invariant progress.floor == rules.floor_after(hotel, attendant, stops)
+    invariant progress.floor_changes == rules.floor_changes(hotel, attendant, stops)
+    invariant progress.work_minutes == rules.workload(hotel, attendant, stops)
+
     if ready_at[room] is not none { continue }
     stop = progress.clean(hotel, attendant, room) else continue
     ready_at[room] = stop.finish + hotel.policy.inspection_minutes

@@ -1,0 +1,70 @@
+// The rules of NOTES.md, as terms for claims. They read only the hotel and the answer, and share no
+// code with the planner.
+import ./hotel { Attendant, Hotel, Party, Room }
+import ./rounds { Round, Stop }
+
+pub spec fn meets_needs(room: Room, party: Party) -> Bool {
+  (every need in party.needs { room.features.has(need) })
+    and (party.room is none or party.room == room.number)
+}
+
+// A room is never said to be ready in the past, and is ready now only if it has passed inspection.
+pub spec fn is_honest(hotel: Hotel, ready_at: [Int?]) -> Bool {
+  ready_at.size == hotel.rooms.size and every room in 0..ready_at.size {
+    if ready_at[room] is some(time) {
+      time > Int(hotel.now) or time == Int(hotel.now) and hotel.rooms[room].state is :ready
+    }
+  }
+}
+
+pub spec fn busy_minutes(attendant: Attendant) -> Int {
+  if attendant.unfinished is some(unfinished) { unfinished.minutes_left } else { 0 }
+}
+
+pub spec fn floor_after(hotel: Hotel, attendant: Attendant, stops: [Stop]) -> Int {
+  last = stops.last() else return attendant.floor
+  hotel.rooms.get(last.room)?.floor else attendant.floor
+}
+
+pub spec fn floor_changes(hotel: Hotel, attendant: Attendant, stops: [Stop]) -> Int {
+  if stops.is_empty() { return 0 }
+  before = stops[..stops.size - 1]
+  is_same = floor_after(hotel, attendant, before) == floor_after(hotel, attendant, stops)
+  floor_changes(hotel, attendant, before) + if is_same { 0 } else { 1 }
+}
+
+pub spec fn workload(hotel: Hotel, attendant: Attendant, stops: [Stop]) -> Int {
+  busy_minutes(attendant)
+    + stops.sum(stop => hotel.rooms.get(stop.room)?.cleaning_minutes else 0)
+    + floor_changes(hotel, attendant, stops) * hotel.policy.floor_change_minutes
+}
+
+// An attendant whose unfinished room is already too much is given nothing.
+pub spec fn is_within_limits(hotel: Hotel, attendant: Attendant, stops: [Stop]) -> Bool {
+  (stops.is_empty() or workload(hotel, attendant, stops) <= attendant.work_minutes_left)
+    and floor_changes(hotel, attendant, stops) <= attendant.floor_changes_left
+}
+
+pub spec fn is_unfinished(hotel: Hotel, room: Room) -> Bool {
+  any attendant in hotel.attendants { attendant.unfinished?.room == room.number }
+}
+
+// The attendant finishes their own room first, and isn't sent to anyone else's.
+pub spec fn leaves_unfinished_alone(hotel: Hotel, attendant: Attendant, stops: [Stop]) -> Bool {
+  every stop in stops {
+    stop.start >= Int(hotel.now) + busy_minutes(attendant)
+      and stop.room < hotel.rooms.size
+      and not is_unfinished(hotel, hotel.rooms[stop.room])
+  }
+}
+
+pub spec fn is_fair_round(hotel: Hotel, attendant: Attendant, round: Round) -> Bool {
+  is_within_limits(hotel, attendant, round.stops)
+    and leaves_unfinished_alone(hotel, attendant, round.stops)
+}
+
+pub spec fn are_fair_rounds(hotel: Hotel, rounds: [Round]) -> Bool {
+  rounds.size == hotel.attendants.size and every index in 0..rounds.size {
+    is_fair_round(hotel, hotel.attendants[index], rounds[index])
+  }
+}
