@@ -14,6 +14,27 @@ pub type Matching {
   pub readonly deadline: List<Int>,  // for each party
   pub readonly holder: List<Size?>,  // for each room
 }
+  claim @held.size == @group_of.size and @deadline.size == @group_of.size
+  claim every party in 0..@held.size {
+    if @held[party] is some(offer) {
+      offer.room < @holder.size
+        and @holder[offer.room] == party
+        and is_open_to(@offers, @group_of[party], offer)
+        and offer.ready_at <= @deadline[party]
+    }
+  }
+  claim every room in 0..@holder.size {
+    if @holder[room] is some(party) { party < @held.size and @held[party]?.room == room }
+  }
+
+spec fn is_open_to(offers: [List<Offer>], group: Size, offer: Offer) -> Bool {
+  group < offers.size and offers[group].has(offer)
+}
+
+pub spec fn nobody_loses(before: [Offer?], after: [Offer?]) -> Bool {
+  after.size == before.size
+    and every party in 0..before.size { before[party] is none or after[party] is not none }
+}
 
 data Move { party: Size, offer: Offer }
 
@@ -46,10 +67,17 @@ pub fn Matching.protect(edit self, party: Size, time: Int) {
 // party accepts a room that's no later than its own, or is ready by both `patience(other)` and its
 // deadline. Returns false, and changes nothing, if there's no way.
 pub fn Matching.place(edit self, party: Size, time: Int, patience: pure fn(Size) -> Int) -> Bool {
+  claim nobody_loses(old @held, @held)
+
   chain = @find_chain(party, time, patience) else return false
   _ = @release(party)
   var room = chain.free_room
   loop {
+    invariant room < @holder.size and @holder[room] is none
+    invariant every other in 0..@held.size {
+      other == party or (old @held)[other] is none or @held[other] is not none
+    }
+
     move = chain.move_into[room] else panic("each room in a chain has a move")
     freed = @release(move.party)
     @held[move.party] = move.offer
@@ -66,19 +94,47 @@ fn Matching.release(edit self, party: Size) -> Size? {
   offer.room
 }
 
+spec fn Matching.are_allowed(self, move_into: [Move?], asker: Size) -> Bool {
+  every room in 0..move_into.size {
+    if move_into[room] is some(move) {
+      move.offer.room == room
+        and move.party < @group_of.size
+        and is_open_to(@offers, @group_of[move.party], move.offer)
+        and move.offer.ready_at <= @deadline[move.party]
+        and (move.party == asker or @held[move.party] is not none)
+    }
+  }
+}
+
 // A breadth-first search for an augmenting path, so as few parties as possible are moved.
 fn Matching.find_chain(self, party: Size, time: Int, patience: pure fn(Size) -> Int) -> Chain? {
+  claim if result is some(chain) {
+    @are_allowed(chain.move_into, party)
+      and chain.free_room < @holder.size
+      and (@holder[chain.free_room] else party) == party
+  }
+
   var move_into: List<Move?> = List.filled(@holder.size, none)
   var movers: List<Size> = [party], next = 0
 
   // An offer that one party has tried needn't be tried by the rest of its group.
   var tried = List.filled(@offers.size, Size(0))
   while movers.get(next) is some(mover) {
+    invariant @are_allowed(move_into, party)
+    invariant every other in movers {
+      other == party or other < @held.size and @held[other] is not none
+    }
+
     next += 1
     limit = if mover == party { time } else { max(patience(mover), @ready_at(mover) else time) }
     latest = min(limit, @deadline[mover])
     group = @group_of[mover]
     while @offers[group].get(tried[group]) is some(offer) and offer.ready_at <= latest {
+      invariant @are_allowed(move_into, party)
+      invariant every other in movers {
+        other == party or other < @held.size and @held[other] is not none
+      }
+
       tried[group] += 1
       if move_into[offer.room] is not none { continue }
       move_into[offer.room] = Move { party: mover, offer }
