@@ -4,6 +4,7 @@
 // leaves open.
 import ./hotel { Hotel, Party, Room }
 import ./matching { Matching, Offer, any_time }
+import ./rules
 
 // What the parties want. None of it depends on the schedule, so it's worked out once.
 pub type Demand {
@@ -16,9 +17,46 @@ pub type Demand {
   room_count: Size,
 }
 
+// Each party's group has only rooms that meet its needs.
+pub spec fn groups_suit(hotel: Hotel, group_of: [Size], suitable: [List<Size>]) -> Bool {
+  group_of.size <= hotel.parties.size and every party in 0..group_of.size {
+    group_of[party] < suitable.size
+      and all_suit(hotel, suitable[group_of[party]], hotel.parties[party])
+  }
+}
+
+spec fn all_suit(hotel: Hotel, rooms: [Size], party: Party) -> Bool {
+  every room in rooms {
+    room < hotel.rooms.size and rules.meets_needs(hotel.rooms[room], party)
+  }
+}
+
+pub spec fn Demand.is_for(self, hotel: Hotel) -> Bool {
+  @group_of.size == hotel.parties.size and groups_suit(hotel, @group_of, @suitable)
+}
+
+// The matching's offers are of suitable rooms, at these times.
+pub spec fn Demand.made(self, matching: Matching, ready_at: [Int?]) -> Bool {
+  matching.group_of == @group_of and @are_true_offers(matching.offers, ready_at)
+}
+
+spec fn Demand.are_true_offers(self, offers: [List<Offer>], ready_at: [Int?]) -> Bool {
+  offers.size == @suitable.size and every group in 0..offers.size {
+    every offer in offers[group] {
+      @suitable[group].has(offer.room)
+        and offer.room < ready_at.size
+        and ready_at[offer.room] == offer.ready_at
+    }
+  }
+}
+
 pub fn Demand.new(hotel: Hotel) -> Demand {
+  claim result.is_for(hotel)
+
   var group_of = List<Size>(), suitable = List<List<Size>>()
   for index, party in hotel.parties {
+    invariant group_of.size == index and groups_suit(hotel, group_of, suitable)
+
     if hotel.parties[..index].find_where(other => has_same_needs(party, other)) is some(twin) {
       group_of.push(group_of[twin])
     } else {
@@ -49,6 +87,8 @@ pub fn suits(room: Room, party: Party) -> Bool {
 
 // The plainest come first, which saves special rooms for guests who haven't been heard of yet.
 fn suitable_rooms(hotel: Hotel, party: Party) -> List<Size> {
+  claim all_suit(hotel, result, party)
+
   positions(hotel.rooms.size)
     .filter(room => suits(hotel.rooms[room], party))
     .sorted_by(room => hotel.rooms[room].features.size)
@@ -67,6 +107,8 @@ pub fn waiting_start(hotel: Hotel, party: Party) -> Int {
 
 // Keeps as many promises as can be kept, and then makes the missed ones as little late as it can.
 pub fn Demand.serve_promises(self, ready_at: [Int?]) -> Matching {
+  claim @made(result, ready_at)
+
   var matching = Matching(@group_of, @offers(ready_at), @room_count)
   for party in @promised {
     due = @due_of(party)
@@ -88,6 +130,8 @@ pub fn Demand.due_of(self, party: Size) -> Int {
 }
 
 fn Demand.offers(self, ready_at: [Int?]) -> List<List<Offer>> {
+  claim @are_true_offers(result, ready_at)
+
   @suitable.map(rooms => {
     var offers = rooms.filter_map(room => Offer { room, ready_at: try ready_at[room] })
     offers.sort_by_int(offer => offer.ready_at)

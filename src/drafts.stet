@@ -3,6 +3,7 @@ import ./allocation { Demand }
 import ./hotel { Hotel }
 import ./matching { Matching }
 import ./rounds { Housekeeping, Schedule }
+import ./rules
 
 // Lower is better, and each field outweighs those after it.
 pub data Cost { missed_deadlines: Int = 0, roomless: Int = 0, minutes: Int = 0 }
@@ -80,9 +81,16 @@ pub fn Goal.cost(self, party: Size, ready_at: Int?) -> Cost {
 }
 
 // What stays the same throughout a search.
-pub data Day { housekeeping: Housekeeping, demand: Demand, standing: List<List<Size>> }
+pub type Day {
+  pub readonly housekeeping: Housekeeping,
+  pub readonly demand: Demand,
+  pub readonly standing: List<List<Size>>,
+}
+  claim @demand.is_for(@housekeeping.hotel)
 
 pub fn Day.new(hotel: Hotel) -> Day {
+  claim result.housekeeping.hotel == hotel
+
   housekeeping = Housekeeping(hotel)
   Day { standing: housekeeping.standing_lists(), housekeeping, demand: Demand(hotel) }
 }
@@ -100,7 +108,16 @@ pub data Draft {
   redirected: List<Bool>,  // for each attendant
 }
 
+pub spec fn Day.is_sound(self, draft: Draft) -> Bool {
+  rules.are_fair_rounds(@housekeeping.hotel, draft.schedule.rounds)
+    and rules.is_honest(@housekeeping.hotel, draft.schedule.ready_at)
+    and @demand.made(draft.matching, draft.schedule.ready_at)
+}
+
+// Any lists will do, so nothing that the search proposes can break a rule.
 pub fn Day.draft(self, goal: Goal, proposed: [List<Size>]) -> Draft {
+  claim @is_sound(result)
+
   schedule = @housekeeping.lay_out(proposed)
   var matching = @demand.serve_promises(schedule.ready_at)
   if goal.has_early_guests { @demand.serve_arrivals(edit matching) }

@@ -3,8 +3,9 @@
 import ./allocation
 import ./drafts { Day }
 import ./hotel { Hotel, Party }
-import ./matching { Offer }
+import ./matching { Matching, Offer }
 import ./rounds { Round }
+import ./rules
 import ./search
 
 // Rooms are given by their positions in the Hotel, and times as minutes after midnight.
@@ -31,24 +32,42 @@ pub data Placement {
 
 // Fails with a hotel.Problem if the hotel contradicts itself.
 pub fn plan(hotel: Hotel) -> Plan {
+  claim if succeeds { rules.shares_rooms_properly(hotel, result.answers) }
+  claim if succeeds { rules.gives_keys_to_ready_rooms(hotel, result.answers) }
+  claim if succeeds { rules.are_fair_rounds(hotel, result.rounds) }
+
   hotel.validate()
   day = Day(hotel)
   draft = search.best_draft(day)
 
-  var answers = List<Answer>()
-  for index, party in hotel.parties {
-    answers.push(answer(hotel, party, draft.matching.held[index]))
-  }
-
   Plan {
-    answers,
+    answers: answers(hotel, draft.matching),
     rounds: draft.schedule.rounds,
     redirected: draft.redirected,
     left_dirty: day.housekeeping.left_dirty(draft.schedule),
   }
 }
 
+fn answers(hotel: Hotel, matching: Matching) -> List<Answer> {
+  require matching.held.size == hotel.parties.size
+  claim result.size == hotel.parties.size
+  claim every party in 0..result.size { tells_of(hotel, result[party], matching.held[party]) }
+
+  List.filled_by(
+    hotel.parties.size,
+    party => answer(hotel, hotel.parties[party], matching.held[party]),
+  )
+}
+
+spec fn tells_of(hotel: Hotel, answer: Answer, held: Offer?) -> Bool {
+  :placed(placement) = answer else return held is none
+  held == Offer { room: placement.room, ready_at: placement.ready_at }
+    and (not placement.gets_key or placement.ready_at <= Int(hotel.now))
+}
+
 fn answer(hotel: Hotel, party: Party, held: Offer?) -> Answer {
+  claim tells_of(hotel, result, held)
+
   offer = held else {
     return if hotel.rooms.any(room => allocation.suits(room, party)) {
       :none_left

@@ -1,6 +1,7 @@
 // The rules of NOTES.md, as terms for claims. They read only the hotel and the answer, and share no
 // code with the planner.
 import ./hotel { Attendant, Hotel, Party, Room }
+import ./planner { Answer }
 import ./rounds { Round, Stop }
 
 pub spec fn meets_needs(room: Room, party: Party) -> Bool {
@@ -66,5 +67,26 @@ pub spec fn is_fair_round(hotel: Hotel, attendant: Attendant, round: Round) -> B
 pub spec fn are_fair_rounds(hotel: Hotel, rounds: [Round]) -> Bool {
   rounds.size == hotel.attendants.size and every index in 0..rounds.size {
     is_fair_round(hotel, hotel.attendants[index], rounds[index])
+  }
+}
+
+// No room goes to two parties, and each party's room meets their needs.
+pub spec fn shares_rooms_properly(hotel: Hotel, answers: [Answer]) -> Bool {
+  answers.size == hotel.parties.size and every party in 0..answers.size {
+    if answers[party] is :placed(placement) {
+      placement.room < hotel.rooms.size
+        and meets_needs(hotel.rooms[placement.room], hotel.parties[party])
+        and every other in 0..party {
+          not (answers[other] is :placed(theirs) and theirs.room == placement.room)
+        }
+    }
+  }
+}
+
+pub spec fn gives_keys_to_ready_rooms(hotel: Hotel, answers: [Answer]) -> Bool {
+  every answer in answers {
+    if answer is :placed(placement) and placement.gets_key {
+      placement.room < hotel.rooms.size and hotel.rooms[placement.room].state is :ready
+    }
   }
 }

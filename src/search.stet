@@ -12,11 +12,15 @@ const failures_per_group = 6
 
 // The promises are settled before any early guest is looked at, so none can affect them.
 pub fn best_draft(day: Day) -> Draft {
+  claim day.is_sound(result)
+
   promises = settle(day, Goal.promises(day.demand), day.standing)
   settle(day, Goal.everyone(day.demand, promises.matching), promises.lists)
 }
 
 fn settle(day: Day, goal: Goal, lists: [List<Size>]) -> Draft {
+  claim day.is_sound(result)
+
   improved = improve(day, goal, lists)
   filled = day.draft(goal, spare_time.fill(day, improved.lists))
 
@@ -30,6 +34,8 @@ fn settle(day: Day, goal: Goal, lists: [List<Size>]) -> Draft {
 
 // Does all that it can without a redirection first, so that one only gets credit for the rest.
 fn improve(day: Day, goal: Goal, lists: [List<Size>]) -> Draft {
+  claim day.is_sound(result)
+
   var draft = day.draft(goal, lists)
   for may_redirect in [false, true] {
     // Each move lowers the cost, so this ends.
@@ -41,6 +47,9 @@ fn improve(day: Day, goal: Goal, lists: [List<Size>]) -> Draft {
 
 // Tries to help each party, the worst off first. Returns whether the draft changed.
 fn sweep(day: Day, goal: Goal, edit draft: Draft, may_redirect: Bool) -> Bool {
+  proved require day.is_sound(draft)
+  claim day.is_sound(draft)
+
   var is_changed = false, failures = List.filled(day.demand.suitable.size, 0)
   worst_first =
     goal.helped.sorted_by(party => Cost {}.minus(goal.cost(party, draft.matching.ready_at(party))))
@@ -60,6 +69,8 @@ fn sweep(day: Day, goal: Goal, edit draft: Draft, may_redirect: Bool) -> Bool {
 
 // Returns a better draft, if a move for this party makes one.
 fn help(scope: Scope, party: Size) -> Draft? {
+  claim if result is some(better) { scope.day.is_sound(better) }
+
   for move in scope.best_moves(party, moves_tried) {
     after = scope.day.draft(scope.goal, scope.lists_after(move))
     if is_improved(scope, after) { return after }
