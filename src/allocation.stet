@@ -3,7 +3,7 @@
 // Promises are served first, as if there were no other guests. Everyone else shares what that
 // leaves open.
 import ./hotel { Hotel, Party, Room }
-import ./matching { Matching, Offer, any_time }
+import ./matching { Matching, Offer, any_time, nobody_loses }
 import ./rules
 
 // What the parties want. None of it depends on the schedule, so it's worked out once.
@@ -32,7 +32,17 @@ spec fn all_suit(hotel: Hotel, rooms: [Size], party: Party) -> Bool {
 }
 
 pub spec fn Demand.is_for(self, hotel: Hotel) -> Bool {
-  @group_of.size == hotel.parties.size and groups_suit(hotel, @group_of, @suitable)
+  @group_of.size == hotel.parties.size
+    and groups_suit(hotel, @group_of, @suitable)
+    and @due.size == hotel.parties.size
+    and every party in 0..@due.size { is_due_at(hotel, hotel.parties[party], @due[party]) }
+}
+
+// A promise is never put off to a time that's still to come.
+spec fn is_due_at(hotel: Hotel, party: Party, due: Int?) -> Bool {
+  promise = party.promised else return true
+  due is some(time)
+    and (time <= max(Int(promise), Int(hotel.now)) or party.is_here and party.arrival > hotel.now)
 }
 
 // The matching's offers are of suitable rooms, at these times.
@@ -116,16 +126,37 @@ pub fn Demand.serve_promises(self, ready_at: [Int?]) -> Matching {
   }
 
   share(edit matching, @promised, party => @due_of(party))
-  for party in @promised { matching.protect(party, @due_of(party)) }
   matching
 }
 
 // Finds rooms for everyone else, and lets in the promised guests who are early.
 pub fn Demand.serve_arrivals(self, edit matching: Matching) {
+  require matching.held.size == @due.size
+  claim spares_all(@due, (old matching).held, matching.held)
+
+  for party, due in @due {
+    invariant every done in 0..party {
+      if @due[done] is some(time) and matching.held[done] is some(offer) {
+        matching.deadline[done] <= max(time, offer.ready_at)
+      }
+    }
+
+    if due is some(time) { matching.protect(party, time) }
+  }
+
   share(edit matching, @arrivals, party => @waits_from[party])
 }
 
-pub fn Demand.due_of(self, party: Size) -> Int {
+// No party with a promise loses its room, or is made late, or later than it was.
+pub spec fn spares_all(due: [Int?], before: [Offer?], after: [Offer?]) -> Bool {
+  before.size == due.size and after.size == due.size and every party in 0..due.size {
+    if due[party] is some(time) and before[party] is some(had) {
+      after[party] is some(offer) and offer.ready_at <= max(time, had.ready_at)
+    }
+  }
+}
+
+fn Demand.due_of(self, party: Size) -> Int {
   @due[party] else panic("only a party with a promise is due")
 }
 
@@ -141,6 +172,8 @@ fn Demand.offers(self, ready_at: [Int?]) -> List<List<Offer>> {
 
 // Gives a room to as many of the queue as it can, and then evens out their waits.
 fn share(edit matching: Matching, queue: [Size], waits_from: pure fn(Size) -> Int) {
+  claim nobody_loses((old matching).held, matching.held)
+
   for party in queue {
     if matching.held[party] is none { _ = matching.place(party, any_time, _ => any_time) }
   }

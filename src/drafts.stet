@@ -61,7 +61,7 @@ pub fn Goal.everyone(demand: Demand, promises: Matching) -> Goal {
   })
 
   Goal {
-    parties: demand.arrivals,
+    parties: List.filled_by(demand.due.size, party => party),
     helped: early,
     deadline,
     waits_from: demand.waits_from,
@@ -80,6 +80,19 @@ pub fn Goal.cost(self, party: Size, ready_at: Int?) -> Cost {
   }
 }
 
+fn Goal.total_cost(self, matching: Matching) -> Cost {
+  claim counts_misses(self, @parties, matching, result.missed_deadlines)
+
+  var total = Cost {}
+  for done, party in @parties {
+    invariant counts_misses(self, @parties[..done], matching, total.missed_deadlines)
+
+    total = total.plus(@cost(party, matching.ready_at(party)))
+  }
+
+  total
+}
+
 // What stays the same throughout a search.
 pub type Day {
   pub readonly housekeeping: Housekeeping,
@@ -95,6 +108,8 @@ pub fn Day.new(hotel: Hotel) -> Day {
   Day { standing: housekeeping.standing_lists(), housekeeping, demand: Demand(hotel) }
 }
 
+pub fn Day.redirect_minutes(self) -> Int { @housekeeping.hotel.policy.redirect_minutes }
+
 // Adding rooms to the end of a list interrupts nobody. Any other change does.
 pub fn Day.redirects(self, attendant: Size, list: [Size]) -> Bool {
   list.first_items(@standing[attendant].size) != @standing[attendant]
@@ -108,33 +123,67 @@ pub data Draft {
   redirected: List<Bool>,  // for each attendant
 }
 
-pub spec fn Day.is_sound(self, draft: Draft) -> Bool {
-  rules.are_fair_rounds(@housekeeping.hotel, draft.schedule.rounds)
-    and rules.is_honest(@housekeeping.hotel, draft.schedule.ready_at)
-    and @demand.made(draft.matching, draft.schedule.ready_at)
+pub spec fn Day.is_feasible(self, schedule: Schedule, matching: Matching) -> Bool {
+  rules.are_fair_rounds(@housekeeping.hotel, schedule.rounds)
+    and rules.is_honest(@housekeeping.hotel, schedule.ready_at)
+    and @demand.made(matching, schedule.ready_at)
+}
+
+pub spec fn Day.is_sound(self, goal: Goal, draft: Draft) -> Bool {
+  @is_feasible(draft.schedule, draft.matching)
+    and counts_misses(goal, goal.parties, draft.matching, draft.guest_cost.missed_deadlines)
+}
+
+// The count is zero exactly when all these parties have rooms by their deadlines.
+spec fn counts_misses(goal: Goal, parties: [Size], matching: Matching, count: Int) -> Bool {
+  count >= 0 and (count == 0) == every party in parties { is_in_time(goal, matching, party) }
+}
+
+pub spec fn is_in_time(goal: Goal, matching: Matching, party: Size) -> Bool {
+  some(some(deadline)) = goal.deadline.get(party) else return true
+  matching.held.get(party) is some(some(offer)) and offer.ready_at <= deadline
 }
 
 // Any lists will do, so nothing that the search proposes can break a rule.
 pub fn Day.draft(self, goal: Goal, proposed: [List<Size>]) -> Draft {
-  claim @is_sound(result)
+  claim @is_sound(goal, result)
 
   schedule = @housekeeping.lay_out(proposed)
-  var matching = @demand.serve_promises(schedule.ready_at)
-  if goal.has_early_guests { @demand.serve_arrivals(edit matching) }
+  @complete(goal, schedule, @demand.serve_promises(schedule.ready_at))
+}
 
-  var guest_cost = Cost {}
-  for party in goal.parties {
-    guest_cost = guest_cost.plus(goal.cost(party, matching.ready_at(party)))
+// Makes a draft from a schedule whose promises have been served.
+pub fn Day.complete(self, goal: Goal, take schedule: Schedule, take matching: Matching) -> Draft {
+  claim if @is_feasible(old schedule, old matching) { @is_sound(goal, result) }
+  claim if goal.has_early_guests {
+    allocation.spares_all(@demand.due, (old matching).held, result.matching.held)
   }
 
+  if goal.has_early_guests { @demand.serve_arrivals(edit matching) }
+  guest_cost = goal.total_cost(matching)
   lists = schedule.lists()
   redirected = List.filled_by(lists.size, attendant => @redirects(attendant, lists[attendant]))
   Draft { lists, schedule, matching, guest_cost, redirected }
 }
 
+// The guests are better off in `after`, by at least the price of the extra redirections.
+pub spec fn is_justified(before: Draft, after: Draft, redirect_minutes: Int) -> Bool {
+  (was, now) = (before.guest_cost, after.guest_cost)
+  if now.missed_deadlines != was.missed_deadlines {
+    return now.missed_deadlines < was.missed_deadlines
+  }
+
+  if now.roomless != was.roomless { return now.roomless < was.roomless }
+  extra = after.redirected.count(is_redirected => is_redirected)
+    - before.redirected.count(is_redirected => is_redirected)
+  was.minutes - now.minutes >= extra * redirect_minutes
+}
+
 // The rule for interruptions: each has to be paid for with `redirect_minutes` of waiting saved,
 // unless it keeps a promise or finds a party a room.
 pub fn is_improvement(before: Draft, after: Draft, redirect_minutes: Int) -> Bool {
+  claim if result { is_justified(before, after, redirect_minutes) }
+
   (after.cost(redirect_minutes), after.guest_cost)
     < (before.cost(redirect_minutes), before.guest_cost)
 }

@@ -96,6 +96,10 @@ pub fn Hotel.find_room(self, number: Str) -> Size? {
 
 // Fails with the first Problem that the hotel has.
 pub fn Hotel.validate(self) {
+  claim if succeeds {
+    every party in @parties { not party.is_here or party.arrival <= @now }
+  }
+
   if first_repeat(@rooms.map(room => room.number)) is some(number) {
     fail Problem.duplicate_room(number)
   }

@@ -132,7 +132,7 @@ fn Scope.takers(self, party: Size) -> List<Taker> {
 fn Scope.redirect_cost(self, attendant: Size) -> Cost? {
   if @draft.redirected[attendant] { return Cost {} }
   if not @may_redirect { return none }
-  Cost { minutes: @day.housekeeping.hotel.policy.redirect_minutes }
+  Cost { minutes: @day.redirect_minutes() }
 }
 
 fn Scope.bases(self) -> List<Base> {

@@ -34,6 +34,10 @@ pub data Placement {
 pub fn plan(hotel: Hotel) -> Plan {
   claim if succeeds { rules.shares_rooms_properly(hotel, result.answers) }
   claim if succeeds { rules.gives_keys_to_ready_rooms(hotel, result.answers) }
+  claim if succeeds {
+    rules.spares_promises(hotel, search.promises_alone(Day(hotel)).matching.held, result.answers)
+  }
+
   claim if succeeds { rules.are_fair_rounds(hotel, result.rounds) }
 
   hotel.validate()

@@ -1,6 +1,7 @@
 // The rules of NOTES.md, as terms for claims. They read only the hotel and the answer, and share no
 // code with the planner.
 import ./hotel { Attendant, Hotel, Party, Room }
+import ./matching { Offer }
 import ./planner { Answer }
 import ./rounds { Round, Stop }
 
@@ -87,6 +88,16 @@ pub spec fn gives_keys_to_ready_rooms(hotel: Hotel, answers: [Answer]) -> Bool {
   every answer in answers {
     if answer is :placed(placement) and placement.gets_key {
       placement.room < hotel.rooms.size and hotel.rooms[placement.room].state is :ready
+    }
+  }
+}
+
+// Each promised party that has a room in `alone` has one in the answers too. It's ready by the
+// promised time, or at least no later than in `alone`.
+pub spec fn spares_promises(hotel: Hotel, alone: [Offer?], answers: [Answer]) -> Bool {
+  alone.size == hotel.parties.size and answers.size == alone.size and every party in 0..alone.size {
+    if hotel.parties[party].promised is some(time) and alone[party] is some(offer) {
+      answers[party] is :placed(placement) and placement.ready_at <= max(Int(time), offer.ready_at)
     }
   }
 }

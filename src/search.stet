@@ -1,5 +1,6 @@
 // Chooses the cleaning lists, by improving the standing ones a move at a time.
-import ./drafts { Cost, Day, Draft, Goal }
+import ./allocation
+import ./drafts { Cost, Day, Draft, Goal, is_justified }
 import ./moves { Scope }
 import ./spare_time
 
@@ -12,16 +13,32 @@ const failures_per_group = 6
 
 // The promises are settled before any early guest is looked at, so none can affect them.
 pub fn best_draft(day: Day) -> Draft {
-  claim day.is_sound(result)
+  claim day.is_feasible(result.schedule, result.matching)
+  claim allocation.spares_all(
+    day.demand.due,
+    promises_alone(day).matching.held,
+    result.matching.held,
+  )
 
-  promises = settle(day, Goal.promises(day.demand), day.standing)
-  settle(day, Goal.everyone(day.demand, promises.matching), promises.lists)
+  promises = promises_alone(day)
+  goal = Goal.everyone(day.demand, promises.matching)
+  settle(day, goal, day.complete(goal, promises.schedule, promises.matching))
 }
 
-fn settle(day: Day, goal: Goal, lists: [List<Size>]) -> Draft {
-  claim day.is_sound(result)
+// Returns the draft for a day on which nobody comes before a promised time, or without one.
+pub fn promises_alone(day: Day) -> Draft {
+  claim day.is_feasible(result.schedule, result.matching)
 
-  improved = improve(day, goal, lists)
+  goal = Goal.promises(day.demand)
+  settle(day, goal, day.draft(goal, day.standing))
+}
+
+fn settle(day: Day, goal: Goal, start: Draft) -> Draft {
+  proved require day.is_sound(goal, start)
+  claim day.is_sound(goal, result)
+  claim result.guest_cost.missed_deadlines <= start.guest_cost.missed_deadlines
+
+  improved = improve(day, goal, start)
   filled = day.draft(goal, spare_time.fill(day, improved.lists))
 
   // More clean rooms change who gets which, and that mustn't cost a promise either.
@@ -33,13 +50,20 @@ fn settle(day: Day, goal: Goal, lists: [List<Size>]) -> Draft {
 }
 
 // Does all that it can without a redirection first, so that one only gets credit for the rest.
-fn improve(day: Day, goal: Goal, lists: [List<Size>]) -> Draft {
-  claim day.is_sound(result)
+fn improve(day: Day, goal: Goal, start: Draft) -> Draft {
+  proved require day.is_sound(goal, start)
+  claim day.is_sound(goal, result) and is_justified(start, result, day.redirect_minutes())
 
-  var draft = day.draft(goal, lists)
+  var draft = start
   for may_redirect in [false, true] {
+    invariant day.is_sound(goal, draft) and is_justified(start, draft, day.redirect_minutes())
+
     // Each move lowers the cost, so this ends.
-    while sweep(day, goal, edit draft, may_redirect) {}
+    loop {
+      invariant day.is_sound(goal, draft) and is_justified(start, draft, day.redirect_minutes())
+
+      if not sweep(day, goal, edit draft, may_redirect) { break }
+    }
   }
 
   draft
@@ -47,13 +71,15 @@ fn improve(day: Day, goal: Goal, lists: [List<Size>]) -> Draft {
 
 // Tries to help each party, the worst off first. Returns whether the draft changed.
 fn sweep(day: Day, goal: Goal, edit draft: Draft, may_redirect: Bool) -> Bool {
-  proved require day.is_sound(draft)
-  claim day.is_sound(draft)
+  proved require day.is_sound(goal, draft)
+  claim day.is_sound(goal, draft) and is_justified(old draft, draft, day.redirect_minutes())
 
   var is_changed = false, failures = List.filled(day.demand.suitable.size, 0)
   worst_first =
     goal.helped.sorted_by(party => Cost {}.minus(goal.cost(party, draft.matching.ready_at(party))))
   for party in worst_first {
+    invariant day.is_sound(goal, draft) and is_justified(old draft, draft, day.redirect_minutes())
+
     group = day.demand.group_of[party]
     if failures[group] >= failures_per_group and not is_missed(goal, draft, party) { continue }
     if help(Scope { day, goal, draft, may_redirect }, party) is some(better) {
@@ -69,7 +95,10 @@ fn sweep(day: Day, goal: Goal, edit draft: Draft, may_redirect: Bool) -> Bool {
 
 // Returns a better draft, if a move for this party makes one.
 fn help(scope: Scope, party: Size) -> Draft? {
-  claim if result is some(better) { scope.day.is_sound(better) }
+  claim if result is some(better) {
+    scope.day.is_sound(scope.goal, better)
+      and is_justified(scope.draft, better, scope.day.redirect_minutes())
+  }
 
   for move in scope.best_moves(party, moves_tried) {
     after = scope.day.draft(scope.goal, scope.lists_after(move))
@@ -96,5 +125,5 @@ fn is_missed(goal: Goal, draft: Draft, party: Size) -> Bool {
 }
 
 fn is_improved(scope: Scope, after: Draft) -> Bool {
-  drafts.is_improvement(scope.draft, after, scope.day.housekeeping.hotel.policy.redirect_minutes)
+  drafts.is_improvement(scope.draft, after, scope.day.redirect_minutes())
 }
