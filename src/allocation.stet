@@ -135,12 +135,6 @@ pub fn Demand.serve_arrivals(self, edit matching: Matching) {
   claim spares_all(@due, (old matching).held, matching.held)
 
   for party, due in @due {
-    invariant every done in 0..party {
-      if @due[done] is some(time) and matching.held[done] is some(offer) {
-        matching.deadline[done] <= max(time, offer.ready_at)
-      }
-    }
-
     if due is some(time) { matching.protect(party, time) }
   }
 

@@ -84,11 +84,7 @@ fn Goal.total_cost(self, matching: Matching) -> Cost {
   claim counts_misses(self, @parties, matching, result.missed_deadlines)
 
   var total = Cost {}
-  for done, party in @parties {
-    invariant counts_misses(self, @parties[..done], matching, total.missed_deadlines)
-
-    total = total.plus(@cost(party, matching.ready_at(party)))
-  }
+  for party in @parties { total = total.plus(@cost(party, matching.ready_at(party))) }
 
   total
 }

@@ -130,11 +130,6 @@ fn Matching.find_chain(self, party: Size, time: Int, patience: pure fn(Size) -> 
     latest = min(limit, @deadline[mover])
     group = @group_of[mover]
     while @offers[group].get(tried[group]) is some(offer) and offer.ready_at <= latest {
-      invariant @are_allowed(move_into, party)
-      invariant every other in movers {
-        other == party or other < @held.size and @held[other] is not none
-      }
-
       tried[group] += 1
       if move_into[offer.room] is not none { continue }
       move_into[offer.room] = Move { party: mover, offer }

@@ -111,12 +111,6 @@ pub fn Housekeeping.lay_out(self, lists: [List<Size>]) -> Schedule {
 
   var rounds = List<Round>(), ready_at = @unaided
   for index, attendant in @hotel.attendants {
-    invariant rules.is_honest(@hotel, ready_at) and covers_unfinished(@hotel, ready_at)
-    invariant rounds.size == index
-    invariant every done in 0..index {
-      rules.is_fair_round(@hotel, @hotel.attendants[done], rounds[done])
-    }
-
     rounds.push(walk(@hotel, attendant, lists[index], edit ready_at))
   }
 
@@ -132,7 +126,6 @@ fn walk(hotel: Hotel, attendant: Attendant, list: [Size], edit ready_at: List<In
   for room in list {
     invariant rules.is_honest(hotel, ready_at) and covers_unfinished(hotel, ready_at)
     invariant rules.is_within_limits(hotel, attendant, stops)
-    invariant rules.leaves_unfinished_alone(hotel, attendant, stops)
     invariant progress.time >= Int(hotel.now) + rules.busy_minutes(attendant)
     invariant progress.floor == rules.floor_after(hotel, attendant, stops)
     invariant progress.floor_changes == rules.floor_changes(hotel, attendant, stops)

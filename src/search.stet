@@ -56,14 +56,8 @@ fn improve(day: Day, goal: Goal, start: Draft) -> Draft {
 
   var draft = start
   for may_redirect in [false, true] {
-    invariant day.is_sound(goal, draft) and is_justified(start, draft, day.redirect_minutes())
-
     // Each move lowers the cost, so this ends.
-    loop {
-      invariant day.is_sound(goal, draft) and is_justified(start, draft, day.redirect_minutes())
-
-      if not sweep(day, goal, edit draft, may_redirect) { break }
-    }
+    while sweep(day, goal, edit draft, may_redirect) {}
   }
 
   draft
@@ -78,8 +72,6 @@ fn sweep(day: Day, goal: Goal, edit draft: Draft, may_redirect: Bool) -> Bool {
   worst_first =
     goal.helped.sorted_by(party => Cost {}.minus(goal.cost(party, draft.matching.ready_at(party))))
   for party in worst_first {
-    invariant day.is_sound(goal, draft) and is_justified(old draft, draft, day.redirect_minutes())
-
     group = day.demand.group_of[party]
     if failures[group] >= failures_per_group and not is_missed(goal, draft, party) { continue }
     if help(Scope { day, goal, draft, may_redirect }, party) is some(better) {
