@@ -16,3 +16,26 @@
 4. No attendant is given more work, or more changes of floor, than they have left.
 5. No attendant is pulled from an unfinished room.
 6. An attendant is only redirected when the gain justifies it.
+
+## Other rules
+- An early guest is one with no promise, or one who comes before the promised time.
+- A promise is due at its time, even if the guest is expected later. If they come after it, or are
+  overdue, it counts as kept so long as a room is ready when they come.
+- Equal promises go in the order that they're listed, so coming early can't win one.
+- Guests whose promises are missed are served before early guests.
+- If rooms run short, those without promises get them in order of arrival. A guest may be kept
+  waiting so that a later one with special needs has a room at all.
+- The longest wait, counted from arrival, is shortened first. So like guests are served in order,
+  and a rare room is held for a later guest who would wait longer for another.
+- Of rooms that are ready together, the one with the fewest features is tried first.
+- Only a room whose key is given is final. Any other may change in the next plan.
+- Cleaning and changing floors count as work. Waiting for a guest to leave doesn't. A change of floor
+  takes the same time however far it is.
+- Inspection takes a fixed time, and isn't an attendant's work. If it's overdue, the room is expected
+  in a minute.
+- A guest who is still in a room at their departure time is expected to stay `overstay_minutes` more.
+- An attendant is redirected if their list changes anywhere but by adding to its end. It doesn't
+  count when a room is dropped for needing no cleaning, or for being past their limits.
+- Spare time goes to the other dirty rooms, with their own floor preferred. Rooms that are occupied
+  tonight are never put on a list.
+- A field that the command doesn't know is refused, and so is a duration of over a day.
