@@ -1,5 +1,6 @@
 import ./fixtures { at_noon, attendant, minute, promised, room, time, waiting }
 import ./hotel { Attendant, Unfinished }
+import ./report
 
 fn lists(hotel: Hotel) -> List<Text> {
   plan(hotel).rounds.map(round => round.stops.map(stop => hotel.rooms[stop.room].number).join(" "))
@@ -106,4 +107,21 @@ test "times can run past midnight" {
   var hotel = view_last([promised("night", "24:30", ["view"])])
   hotel.now = time("23:45")
   expect placement(hotel, 0).ready_at == minute("24:25")
+}
+
+fn printed(hotel: Hotel) -> Text { report.render(hotel, plan(hotel)).trim_end() }
+
+// The only accessible room is ready, and a plain one will be at 12:05. Ito is here, and can use
+// either.
+fn one_accessible(ito_promised: Str, take other: Party) -> Hotel {
+  rooms = [room("101", :ready, ["accessible"]), room("102", :cleaned(time("11:55")))]
+  at_noon(rooms, [Party { ..waiting("Ito", "11:50"), promised: time(ito_promised) }, other])
+}
+
+test "when one of two promises has to be missed, both parties still get rooms" {
+  expect printed(one_accessible("12:00", promised("Okafor", "15:00", ["accessible"]))) == """
+    Desk at 12:00
+      Ito     here 11:50  102  ready 12:05, wait 5 min  promised 12:00, LATE by 5 min
+      Okafor  due 15:00   101  ready, hold it           promised 15:00, kept
+    """
 }
