@@ -1,5 +1,9 @@
 import random
-import ./fixtures { at_noon, expected, minute, promised, random_hotel, room, time, waiting }
+import ./fixtures {
+  at_noon, crowded_hotel, expected, minute, promised, random_hotel, room, time, waiting,
+}
+import ./planner
+import ./rounds { Housekeeping }
 
 fn serve_all(hotel: Hotel, ready_at: [Int?]) -> Matching {
   demand = Demand(hotel)
@@ -83,17 +87,14 @@ fn all_outcomes(hotel: Hotel, parties: [Party], ready_at: [Int?]) -> List<List<I
   outcomes
 }
 
-fn promises_kept(hotel: Hotel, outcome: [Int?]) -> Int {
-  var kept = 0
-  for index, party in hotel.parties {
-    promise = party.promised else continue
-    at = outcome[index] else continue
-    if at <= Int(promise) or at <= Int(if party.is_here { party.arrival } else { hotel.now }) {
-      kept += 1
-    }
-  }
+fn is_kept(hotel: Hotel, party: Party, ready_at: Int?) -> Bool {
+  promise = party.promised else return false
+  at = ready_at else return false
+  at <= Int(promise) or at <= Int(if party.is_here { party.arrival } else { hotel.now })
+}
 
-  kept
+fn promises_kept(hotel: Hotel, outcome: [Int?]) -> Int {
+  positions(outcome.size).count(party => is_kept(hotel, hotel.parties[party], outcome[party]))
 }
 
 fn waits_longest_first(hotel: Hotel, outcome: [Int?]) -> List<Int> {
@@ -137,4 +138,49 @@ test "without promises, no other way houses more parties, or the same with a sho
       }
     }
   }
+}
+
+// Visits what each of some crowded hotels is told, and every way to share the rooms that its plan
+// makes ready.
+fn for_each_plan(check: fn(Hotel, [Int?], [List<Int?>])) {
+  for seed in 0..2000 {
+    hotel = crowded_hotel(seed, 6, 6, seed % 3)
+    made = planner.plan(hotel)
+    lists = made.rounds.map(round => round.stops.map(stop => stop.room))
+    told = made.answers.map(answer => if answer is :placed(stay) { stay.ready_at } else { none })
+    check(
+      hotel,
+      told,
+      all_outcomes(hotel, hotel.parties, Housekeeping(hotel).lay_out(lists).ready_at),
+    )
+  }
+}
+
+// Higher is better, and each field outweighs those after it.
+data Merit {
+  kept: Int,
+  housed: Int,
+  fates: List<(Bool, Bool)>,  // is each promise kept, and is there a room? The earliest is first.
+}
+
+Merit is Ordered
+
+fn merit(hotel: Hotel, outcome: [Int?]) -> Merit {
+  fates = positions(outcome.size)
+    .filter_map(party => (Int(try hotel.parties[party].promised), party))
+    .sorted()
+    .map(
+      ((_, party)) => (
+        is_kept(hotel, hotel.parties[party], outcome[party]),
+        outcome[party] is not none,
+      )
+    )
+  Merit { kept: fates.count(fate => fate.0), housed: fates.count(fate => fate.1), fates }
+}
+
+test "the most promises are kept, then the most of their parties have rooms, then the earlier wins" {
+  set_time_limit(120s)
+  for_each_plan((hotel, told, others) => {
+    expect merit(hotel, told) == others.map(other => merit(hotel, other)).max()
+  })
 }

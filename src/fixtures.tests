@@ -75,6 +75,16 @@ pub fn random_hotel(seed: Int, room_count: Int, party_count: Int, attendant_coun
   hotel
 }
 
+// A hotel where most parties have promises, and so soon that they compete.
+pub fn crowded_hotel(seed: Int, room_count: Int, party_count: Int, attendant_count: Int) -> Hotel {
+  var rng = random.new(~seed), hotel = random_hotel(seed, room_count, party_count, attendant_count)
+  for edit party in hotel.parties {
+    party.promised = if rng.chance(0.7) { near_noon(edit rng, -20, 60) } else { none }
+  }
+
+  hotel
+}
+
 fn near_noon(edit rng: Rng, earliest: Int, latest: Int) -> Time {
   Time(12 * 60 + 10 * rng.between(earliest / 10, latest / 10))
 }
