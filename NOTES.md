@@ -1,27 +1,27 @@
 # Notes
 
 ## Open questions
-- **The room that an attendant is in would take them past their limit.** The spec forbids both the
-  overwork and pulling them out. They finish that room, and are given nothing more.
-- **Two promises, and a room for only one.** As many promises are kept as can be, the earlier ones
-  first. The winner may have the room before its promised time, since the other couldn't have had it
-  anyway. A promise that's already missed never costs one that can still be kept.
-- **What gain justifies an interruption?** One more promise kept, one more party with a room, or
-  `redirect_minutes` of waiting saved for each attendant who is redirected.
+- **Which is the earlier of two promises that have both passed?** The one with the earlier promised
+  time, whichever guest came first.
 
 ## Rules that must always hold
 1. No room goes to two parties, and nobody gets a room that lacks what they need.
 2. Nobody gets a key until the room has been cleaned and inspected.
 3. An early guest never takes a room if that breaks another guest's promised time.
-4. No attendant is given more work, or more changes of floor, than they have left.
+4. No attendant is given more work, or more changes of floor, than they have left. An unfinished room
+   that's past the limit is finished, and nothing more is given.
 5. No attendant is pulled from an unfinished room.
-6. An attendant is only redirected when the gain justifies it.
+6. An attendant is only redirected when the gain justifies it: one more promise kept, one more party
+   with a room, or `redirect_minutes` of waiting saved for each attendant who is redirected.
+7. The rooms that the plan makes ready keep as many promises as they can. Among the ways to do that,
+   as many promised parties as possible have rooms. Only then does the earlier promise win, and of
+   equal ones the first listed. Parties without a promise have no say in this.
 
 ## Other rules
 - An early guest is one with no promise, or one who comes before the promised time.
 - A promise is due at its time, even if the guest is expected later. If they come after it, or are
   overdue, it counts as kept so long as a room is ready when they come.
-- Equal promises go in the order that they're listed, so coming early can't win one.
+- Of two promises that compete, the winner may have the room before its promised time.
 - Guests whose promises are missed are served before early guests.
 - If rooms run short, those without promises get them in order of arrival. A guest may be kept
   waiting so that a later one with special needs has a room at all.

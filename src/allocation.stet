@@ -2,6 +2,7 @@
 //
 // Promises are served first, as if there were no other guests. Everyone else shares what that
 // leaves open.
+import ./contest
 import ./hotel { Hotel, Party, Room }
 import ./matching { Matching, Offer, any_time, nobody_loses }
 import ./rules
@@ -82,7 +83,7 @@ pub fn Demand.new(hotel: Hotel) -> Demand {
   // Equal promises stay in the order that they're listed, so coming early can't win one.
   promised = positions(hotel.parties.size)
     .filter(party => due[party] is not none)
-    .sorted_by(party => due[party] else any_time)
+    .sorted_by(party => hotel.parties[party].promised.map(time => Int(time)) else any_time)
   Demand { group_of, suitable, due, waits_from, promised, arrivals, room_count: hotel.rooms.size }
 }
 
@@ -115,17 +116,29 @@ pub fn waiting_start(hotel: Hotel, party: Party) -> Int {
   Int(if party.is_here { party.arrival } else { max(party.arrival, hotel.now) })
 }
 
-// Keeps as many promises as can be kept, and then makes the missed ones as little late as it can.
+// Keeps as many promises as can be kept, and then gives rooms to as many promised parties as it
+// can. The earlier promise wins any choice that's left, and the missed ones are as little late as
+// can be.
 pub fn Demand.serve_promises(self, ready_at: [Int?]) -> Matching {
   claim @made(result, ready_at)
 
+  var matching = @keep(@promised, ready_at)
+  if contest.better_choice(self, matching) is some(chosen) { matching = @keep(chosen, ready_at) }
+  even_out(edit matching, @promised, party => @due_of(party))
+  matching
+}
+
+// Keeps the promise of each of these parties in turn if it can, and then finds the rest rooms.
+fn Demand.keep(self, parties: [Size], ready_at: [Int?]) -> Matching {
+  claim @made(result, ready_at)
+
   var matching = Matching(@group_of, @offers(ready_at), @room_count)
-  for party in @promised {
+  for party in parties {
     due = @due_of(party)
     if matching.place(party, due, _ => any_time) { matching.protect(party, due) }
   }
 
-  share(edit matching, @promised, party => @due_of(party))
+  house(edit matching, @promised)
   matching
 }
 
@@ -138,7 +151,8 @@ pub fn Demand.serve_arrivals(self, edit matching: Matching) {
     if due is some(time) { matching.protect(party, time) }
   }
 
-  share(edit matching, @arrivals, party => @waits_from[party])
+  house(edit matching, @arrivals)
+  even_out(edit matching, @arrivals, party => @waits_from[party])
 }
 
 // No party with a promise loses its room, or is made late, or later than it was.
@@ -150,7 +164,7 @@ pub spec fn spares_all(due: [Int?], before: [Offer?], after: [Offer?]) -> Bool {
   }
 }
 
-fn Demand.due_of(self, party: Size) -> Int {
+pub fn Demand.due_of(self, party: Size) -> Int {
   @due[party] else panic("only a party with a promise is due")
 }
 
@@ -164,17 +178,22 @@ fn Demand.offers(self, ready_at: [Int?]) -> List<List<Offer>> {
   })
 }
 
-// Gives a room to as many of the queue as it can, and then evens out their waits.
-fn share(edit matching: Matching, queue: [Size], waits_from: pure fn(Size) -> Int) {
+// Gives a room to as many of the queue as it can, in order.
+fn house(edit matching: Matching, queue: [Size]) {
   claim nobody_loses((old matching).held, matching.held)
 
   for party in queue {
     if matching.held[party] is none { _ = matching.place(party, any_time, _ => any_time) }
   }
+}
 
-  // The longest wait is shortened first, at the cost of any wait that stays shorter than it was.
-  // So like guests are served in order, and a rare room is saved for a guest who'd wait long for
-  // another. Each step lowers the sorted list of waits, so the loop ends.
+// The longest wait is shortened first, at the cost of any wait that stays shorter than it was. So
+// like guests are served in order, and a rare room is saved for a guest who'd wait long for
+// another.
+fn even_out(edit matching: Matching, queue: [Size], waits_from: pure fn(Size) -> Int) {
+  claim nobody_loses((old matching).held, matching.held)
+
+  // Each step lowers the sorted list of waits, so the loop ends.
   var unsettled = copy queue
   while longest_wait(matching, unsettled, waits_from) is some((position, wait)) {
     party = unsettled[position]

@@ -46,6 +46,20 @@ test "coming early doesn't decide between equal promises" {
   expect rooms_for([promised("first", "13:00"), early], [("12:00", "")]) == [0, none]
 }
 
+test "of two promises that have passed, the earlier wins, whoever came first" {
+  first = Party { ..waiting("first", "11:20"), promised: time("11:30") }
+  earlier = Party { ..waiting("earlier", "11:50"), promised: time("11:00") }
+  expect rooms_for([first, earlier], [("12:00", "")]) == [none, 0]
+}
+
+test "the earlier promise still wins after another has given way to house one more party" {
+  parties = [("a", "12:00"), ("b", "12:00"), ("c", "12:20"), ("d", "12:20"), ("e", "12:30")].map(
+    ((name, at)) => promised(name, at, [name])
+  )
+  supply = [("12:00", "a b c"), ("12:20", "a b c d"), ("12:40", "a"), ("13:20", "b e")]
+  expect rooms_for(parties, supply) == [2, 0, 1, none, 3]
+}
+
 test "a missed promise comes after those that can be kept, and before early guests" {
   missed = Party { ..waiting("missed", "11:00"), promised: time("11:30") }
   parties = [waiting("early", "09:00"), missed, promised("later", "12:10")]
@@ -183,4 +197,29 @@ test "the most promises are kept, then the most of their parties have rooms, the
   for_each_plan((hotel, told, others) => {
     expect merit(hotel, told) == others.map(other => merit(hotel, other)).max()
   })
+}
+
+// Each party needs a feature of its own, so that any pattern of suitable rooms can come up.
+fn tangled_hotel(seed: Int) -> Hotel {
+  var rng = random.new(seed), hotel = crowded_hotel(seed, 5, 7, 0)
+  for edit party in hotel.parties {
+    party.room = none
+    party.needs = [party.name]
+    for edit room in hotel.rooms {
+      if rng.chance(0.35) { room.features.push(party.name) }
+    }
+  }
+
+  hotel
+}
+
+test "that holds however the needs overlap, and whenever the rooms are ready" {
+  set_time_limit(120s)
+  for seed in 0..4000 {
+    hotel = tangled_hotel(seed)
+    ready_at = random_ready_times(seed + 1)
+    outcome = serve_all(hotel, ready_at).held.map(offer => offer?.ready_at)
+    others = all_outcomes(hotel, hotel.parties, ready_at)
+    expect merit(hotel, outcome) == others.map(other => merit(hotel, other)).max()
+  }
 }
