@@ -1,4 +1,4 @@
-import ./fixtures { at_noon, attendant, minute, promised, room, time, waiting }
+import ./fixtures { at_noon, attendant, expected, minute, promised, room, time, waiting }
 import ./hotel { Attendant, Unfinished }
 import ./report
 
@@ -123,5 +123,45 @@ test "when one of two promises has to be missed, both parties still get rooms" {
     Desk at 12:00
       Ito     here 11:50  102  ready 12:05, wait 5 min  promised 12:00, LATE by 5 min
       Okafor  due 15:00   101  ready, hold it           promised 15:00, kept
+    """
+}
+
+test "a guest whose promise is missed anyway waits longer, so that another has a room" {
+  expect printed(one_accessible("11:50", expected("Okafor", "15:00", ["accessible"]))) == """
+    Desk at 12:00
+      Ito     here 11:50  102  ready 12:05, wait 5 min  promised 11:50, LATE by 15 min
+      Okafor  due 15:00   101  ready, hold it
+    """
+}
+
+test "a promise that's kept isn't given up for a party without one" {
+  expect printed(one_accessible("12:00", expected("Okafor", "15:00", ["accessible"]))) == """
+    Desk at 12:00
+      Ito     here 11:50  101  give the key  promised 12:00, kept
+      Okafor  due 15:00   -    no room left
+    """
+}
+
+test "a late guest waits no longer if the other can have a room anyway" {
+  var hotel = one_accessible("11:50", expected("Okafor", "15:00", ["accessible"]))
+  hotel.rooms.push(room("103", :dirty, ["accessible"]))
+  hotel.attendants.push(attendant("Ana", 1))
+  expect printed(hotel) == """
+    Desk at 12:00
+      Ito     here 11:50  101  give the key          promised 11:50, LATE by 10 min
+      Okafor  due 15:00   103  ready 12:40, no wait
+
+    Ana: 30 of 240 min
+      12:00-12:30  103
+    """
+}
+
+test "a late guest doesn't lose their room to a party without a promise" {
+  var hotel = one_accessible("11:50", expected("Okafor", "15:00", ["accessible"]))
+  hotel.rooms.truncate(1)
+  expect printed(hotel) == """
+    Desk at 12:00
+      Ito     here 11:50  101  give the key  promised 11:50, LATE by 10 min
+      Okafor  due 15:00   -    no room left
     """
 }
