@@ -199,6 +199,39 @@ test "the most promises are kept, then the most of their parties have rooms, the
   })
 }
 
+fn housed(outcome: [Int?]) -> Int { outcome.count(at => at is not none) }
+
+test "nobody is told that no room is left, if there's a way to keep the same promises and house more" {
+  set_time_limit(120s)
+  for_each_plan((hotel, told, others) => {
+    for other in others {
+      if merit(hotel, other) == merit(hotel, told) { expect housed(other) <= housed(told) }
+    }
+  })
+}
+
+// Returns how late each party is whose promise is missed, and 0 for the rest.
+fn lateness(hotel: Hotel, outcome: [Int?]) -> List<Int> {
+  List.filled_by(outcome.size, party => {
+    promise = hotel.parties[party].promised else return 0
+    at = outcome[party] else return 0
+    if is_kept(hotel, hotel.parties[party], at) { 0 } else { at - Int(promise) }
+  })
+}
+
+test "no guest could be less late, unless another were later or fewer had rooms" {
+  set_time_limit(120s)
+  for_each_plan((hotel, told, others) => {
+    late = lateness(hotel, told)
+    for other in others {
+      if housed(other) < housed(told) or merit(hotel, other) != merit(hotel, told) { continue }
+      other_late = lateness(hotel, other)
+      expect other_late == late
+        or positions(late.size).any(party => other_late[party] > late[party])
+    }
+  })
+}
+
 // Each party needs a feature of its own, so that any pattern of suitable rooms can come up.
 fn tangled_hotel(seed: Int) -> Hotel {
   var rng = random.new(seed), hotel = crowded_hotel(seed, 5, 7, 0)
@@ -213,7 +246,7 @@ fn tangled_hotel(seed: Int) -> Hotel {
   hotel
 }
 
-test "that holds however the needs overlap, and whenever the rooms are ready" {
+test "promises go in that order however the needs overlap, and whenever the rooms are ready" {
   set_time_limit(120s)
   for seed in 0..4000 {
     hotel = tangled_hotel(seed)
