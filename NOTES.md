@@ -7,7 +7,7 @@
 ## Rules that must always hold
 1. No room goes to two parties, and nobody gets a room that lacks what they need.
 2. Nobody gets a key until the room has been cleaned and inspected.
-3. An early guest never takes a room if that breaks another guest's promised time.
+3. An early guest never takes a room if that breaks a promise that would otherwise be kept.
 4. No attendant is given more work, or more changes of floor, than they have left. An unfinished room
    that's past the limit is finished, and nothing more is given.
 5. No attendant is pulled from an unfinished room.
@@ -16,13 +16,19 @@
 7. The rooms that the plan makes ready keep as many promises as they can. Among the ways to do that,
    as many promised parties as possible have rooms. Only then does the earlier promise win, and of
    equal ones the first listed. Parties without a promise have no say in this.
+8. Nobody is told "no room left" if the planned rooms could be shared so that they had one, with
+   everyone else still housed and the same promises kept.
+9. A party without a promise makes a missed promise later only if one more party then has a room.
 
 ## Other rules
 - An early guest is one with no promise, or one who comes before the promised time.
 - A promise is due at its time, even if the guest is expected later. If they come after it, or are
   overdue, it counts as kept so long as a room is ready when they come.
 - Of two promises that compete, the winner may have the room before its promised time.
-- Guests whose promises are missed are served before early guests.
+- Guests whose promises are missed are served before early guests, unless waiting longer gives one
+  more party a room. Redirecting an attendant to find that room is tried first.
+- If a late guest has to wait longer, the longest lateness is kept as short as can be, even if that
+  houses a later arrival in place of an earlier one.
 - If rooms run short, those without promises get them in order of arrival. A guest may be kept
   waiting so that a later one with special needs has a room at all.
 - The longest wait, counted from arrival, is shortened first. So like guests are served in order,

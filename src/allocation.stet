@@ -7,6 +7,9 @@ import ./hotel { Hotel, Party, Room }
 import ./matching { Matching, Offer, any_time, nobody_loses }
 import ./rules
 
+// Later than any room is ready, and still safe to add a wait to.
+pub const far_off = any_time / 2
+
 // What the parties want. None of it depends on the schedule, so it's worked out once.
 pub type Demand {
   pub readonly group_of: List<Size>,
@@ -39,11 +42,8 @@ pub spec fn Demand.is_for(self, hotel: Hotel) -> Bool {
     and every party in 0..@due.size { is_due_at(hotel, hotel.parties[party], @due[party]) }
 }
 
-// A promise is never put off to a time that's still to come.
 spec fn is_due_at(hotel: Hotel, party: Party, due: Int?) -> Bool {
-  promise = party.promised else return true
-  due is some(time)
-    and (time <= max(Int(promise), Int(hotel.now)) or party.is_here and party.arrival > hotel.now)
+  party.promised is none or due is some(time) and time == rules.due_at(hotel, party)
 }
 
 // The matching's offers are of suitable rooms, at these times.
@@ -122,23 +122,49 @@ pub fn waiting_start(hotel: Hotel, party: Party) -> Int {
 pub fn Demand.serve_promises(self, ready_at: [Int?]) -> Matching {
   claim @made(result, ready_at)
 
-  var matching = @keep(@promised, ready_at)
+  var matching = @keep(@due, ready_at)
   if contest.better_choice(self, matching) is some(chosen) { matching = @keep(chosen, ready_at) }
   even_out(edit matching, @promised, party => @due_of(party))
   matching
 }
 
-// Keeps the promise of each of these parties in turn if it can, and then finds the rest rooms.
-fn Demand.keep(self, parties: [Size], ready_at: [Int?]) -> Matching {
+// Gives each promised party in turn a room by its deadline if it can, and then finds the rest
+// rooms.
+fn Demand.keep(self, deadlines: [Int?], ready_at: [Int?]) -> Matching {
   claim @made(result, ready_at)
 
   var matching = Matching(@group_of, @offers(ready_at), @room_count)
-  for party in parties {
-    due = @due_of(party)
-    if matching.place(party, due, _ => any_time) { matching.protect(party, due) }
+  for party in @promised {
+    deadline = deadlines[party] else continue
+    if matching.place(party, deadline, _ => any_time) { matching.protect(party, deadline) }
   }
 
   house(edit matching, @promised)
+  matching
+}
+
+// Returns when each promised party's room has to be ready, if it's to do no worse than it does
+// here.
+pub fn Demand.deadlines(self, matching: Matching) -> List<Int?> {
+  List.filled_by(@due.size, party => max(try @due[party], try matching.ready_at(party)))
+}
+
+// Does the job of `serve_arrivals`, but the parties whose promises are missed wait as much longer
+// as it takes to give rooms to the most parties.
+pub fn Demand.serve_most(self, take promises: Matching, ready_at: [Int?]) -> Matching {
+  claim @made(result, ready_at)
+
+  // There's an imaginary room for each party that has to be left out. So as the late parties take
+  // back the earlier rooms, they may change who is left out, but not how many.
+  var trial = promises
+  house(edit trial, @arrivals)
+  left_out = @arrivals.filter(party => @due[party] is none and trial.held[party] is none)
+  trial.add_rooms(left_out.size, far_off)
+  house(edit trial, left_out)
+  even_out(edit trial, @promised, party => @due[party] else far_off)
+
+  var matching = @keep(@deadlines(trial), ready_at)
+  @let_in(edit matching)
   matching
 }
 
@@ -151,6 +177,10 @@ pub fn Demand.serve_arrivals(self, edit matching: Matching) {
     if due is some(time) { matching.protect(party, time) }
   }
 
+  @let_in(edit matching)
+}
+
+fn Demand.let_in(self, edit matching: Matching) {
   house(edit matching, @arrivals)
   even_out(edit matching, @arrivals, party => @waits_from[party])
 }
@@ -160,6 +190,15 @@ pub spec fn spares_all(due: [Int?], before: [Offer?], after: [Offer?]) -> Bool {
   before.size == due.size and after.size == due.size and every party in 0..due.size {
     if due[party] is some(time) and before[party] is some(had) {
       after[party] is some(offer) and offer.ready_at <= max(time, had.ready_at)
+    }
+  }
+}
+
+// No party with a promise loses its room, and no promise that was kept is missed.
+pub spec fn keeps_all(due: [Int?], before: [Offer?], after: [Offer?]) -> Bool {
+  before.size == due.size and after.size == due.size and every party in 0..due.size {
+    if due[party] is some(time) and before[party] is some(had) {
+      after[party] is some(offer) and (had.ready_at > time or offer.ready_at <= time)
     }
   }
 }

@@ -27,9 +27,9 @@ type Contest {
   is_contested: List<Bool>,  // for each room
 }
 
-// Takes a matching that keeps the most promises. Returns the parties whose promises to keep
+// Takes a matching that keeps the most promises. Returns the due times of the promises to keep
 // instead, or none if no other choice would give more of the promised parties rooms.
-pub fn better_choice(demand: Demand, matching: Matching) -> List<Size>? {
+pub fn better_choice(demand: Demand, matching: Matching) -> List<Int?>? {
   roomless = demand.promised.filter(party => matching.held[party] is none)
   if roomless.is_empty() { return none }
 
@@ -47,7 +47,11 @@ pub fn better_choice(demand: Demand, matching: Matching) -> List<Size>? {
     if not contest.is_kept(party) and not contest.reseat(party) { contest.role[party] = :contender }
   }
 
-  demand.promised.filter(party => contest.is_kept(party))
+  List.filled_by(demand.due.size, party => if contest.is_kept(party) {
+    demand.due[party]
+  } else {
+    none
+  })
 }
 
 fn Contest.new(demand: Demand, matching: Matching) -> Contest {

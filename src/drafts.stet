@@ -1,7 +1,7 @@
 // Scores a set of cleaning lists by what they'd mean for the guests and the attendants.
-import ./allocation { Demand }
+import ./allocation { Demand, far_off }
 import ./hotel { Hotel }
-import ./matching { Matching }
+import ./matching { Matching, any_time }
 import ./rounds { Housekeeping, Schedule }
 import ./rules
 
@@ -33,6 +33,7 @@ pub data Goal {
   deadline: List<Int?>,   // for each party in the hotel
   waits_from: List<Int>,  // for each party in the hotel
   has_early_guests: Bool,
+  may_delay: Bool = false,  // may a missed promise be later still, to give another party a room?
 }
 
 // Only the promises count, and nobody is waiting until their room is due.
@@ -50,11 +51,6 @@ pub fn Goal.promises(demand: Demand) -> Goal {
 
 // Everyone's wait counts, but no promised guest may do worse than in `promises`.
 pub fn Goal.everyone(demand: Demand, promises: Matching) -> Goal {
-  deadline = List.filled_by(demand.due.size, party => {
-    due = demand.due[party] else return none
-    promises.ready_at(party).map(time => max(time, due))
-  })
-
   early = demand.arrivals.filter(party => {
     due = demand.due[party] else return true
     demand.waits_from[party] < due
@@ -63,9 +59,29 @@ pub fn Goal.everyone(demand: Demand, promises: Matching) -> Goal {
   Goal {
     parties: List.filled_by(demand.due.size, party => party),
     helped: early,
-    deadline,
+    deadline: demand.deadlines(promises),
     waits_from: demand.waits_from,
     has_early_guests: true,
+  }
+}
+
+// Everyone's room counts, but only the waits past a promise. Each promised party keeps a room, and
+// is on time if it is in `before`.
+pub fn Goal.most_rooms(demand: Demand, before: Matching) -> Goal {
+  deadline: List<Int?> = List.filled_by(demand.due.size, party => {
+    due = try demand.due[party]
+    if (try before.ready_at(party)) <= due { due } else { any_time }
+  })
+
+  Goal {
+    parties: List.filled_by(demand.due.size, party => party),
+    helped: demand.arrivals.filter(
+      party => demand.due[party] is none or deadline[party] == any_time
+    ),
+    deadline,
+    waits_from: demand.due.map(due => due else far_off),
+    has_early_guests: true,
+    may_delay: true,
   }
 }
 
@@ -119,6 +135,8 @@ pub data Draft {
   redirected: List<Bool>,  // for each attendant
 }
 
+pub fn Draft.housed(self) -> Int { @matching.held.count(offer => offer is not none) }
+
 pub spec fn Day.is_feasible(self, schedule: Schedule, matching: Matching) -> Bool {
   rules.are_fair_rounds(@housekeeping.hotel, schedule.rounds)
     and rules.is_honest(@housekeeping.hotel, schedule.ready_at)
@@ -151,11 +169,16 @@ pub fn Day.draft(self, goal: Goal, proposed: [List<Size>]) -> Draft {
 // Makes a draft from a schedule whose promises have been served.
 pub fn Day.complete(self, goal: Goal, take schedule: Schedule, take matching: Matching) -> Draft {
   claim if @is_feasible(old schedule, old matching) { @is_sound(goal, result) }
-  claim if goal.has_early_guests {
+  claim if goal.has_early_guests and not goal.may_delay {
     allocation.spares_all(@demand.due, (old matching).held, result.matching.held)
   }
 
-  if goal.has_early_guests { @demand.serve_arrivals(edit matching) }
+  if goal.may_delay {
+    matching = @demand.serve_most(matching, schedule.ready_at)
+  } else if goal.has_early_guests {
+    @demand.serve_arrivals(edit matching)
+  }
+
   guest_cost = goal.total_cost(matching)
   lists = schedule.lists()
   redirected = List.filled_by(lists.size, attendant => @redirects(attendant, lists[attendant]))

@@ -57,6 +57,13 @@ pub fn Matching.new(
   }
 }
 
+// Adds rooms that suit every group, and are ready later than all the others.
+pub fn Matching.add_rooms(edit self, count: Size, ready_at: Int) {
+  added = List.filled_by(count, index => Offer { room: @holder.size + index, ready_at })
+  @offers = @offers.map(offers => offers + added)
+  @holder.grow_by(count, none)
+}
+
 // From now on, the party's room is ready by this time, or no later than the one that it has.
 pub fn Matching.protect(edit self, party: Size, time: Int) {
   offer = @held[party] else return

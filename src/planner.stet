@@ -35,7 +35,12 @@ pub fn plan(hotel: Hotel) -> Plan {
   claim if succeeds { rules.shares_rooms_properly(hotel, result.answers) }
   claim if succeeds { rules.gives_keys_to_ready_rooms(hotel, result.answers) }
   claim if succeeds {
+    rules.keeps_promises(hotel, search.promises_alone(Day(hotel)).matching.held, result.answers)
+  }
+
+  claim if succeeds {
     rules.spares_promises(hotel, search.promises_alone(Day(hotel)).matching.held, result.answers)
+      or rules.housed(result.answers) > search.undelayed(Day(hotel)).housed()
   }
 
   claim if succeeds { rules.are_fair_rounds(hotel, result.rounds) }

@@ -1,5 +1,5 @@
 import ./fixtures { at_noon, attendant, expected, minute, promised, room, time, waiting }
-import ./hotel { Attendant, Unfinished }
+import ./hotel { Attendant, Minutes, Unfinished }
 import ./report
 
 fn lists(hotel: Hotel) -> List<Text> {
@@ -164,4 +164,24 @@ test "a late guest doesn't lose their room to a party without a promise" {
       Ito     here 11:50  101  give the key  promised 11:50, LATE by 10 min
       Okafor  due 15:00   -    no room left
     """
+}
+
+test "an attendant is redirected to find the other a room, sooner than a late guest waits longer" {
+  var hotel = one_accessible("11:50", expected("Okafor", "15:00", ["accessible"]))
+  hotel.rooms += [room("103", :dirty, ["accessible"]), room("104", :dirty)]
+  hotel.attendants.push(attendant("Ana", 1, ["104"], left: 30))
+  expect lists(hotel) == ["103"] and placement(hotel, 0).gets_key
+}
+
+test "a room is cleaned for a late guest who gives theirs up, and as soon as can be" {
+  (list, left) = each((List<Text>(), Minutes(240)), (["102", "103"], 240), (["102"], 30))
+  rooms = [
+    room("101", :ready, ["king", "accessible"]),
+    room("102", :dirty),
+    room("103", :dirty, ["king"]),
+  ]
+  late = Party { ..waiting("late", "11:50", ["king"]), promised: time("11:50") }
+  parties = [late, expected("Okafor", "15:00", ["accessible"])]
+  hotel = at_noon(rooms, parties, [attendant("Ana", 1, list, left)])
+  expect placement(hotel, 0).ready_at == minute("12:40") and placement(hotel, 1).room == 0
 }

@@ -92,6 +92,27 @@ pub spec fn gives_keys_to_ready_rooms(hotel: Hotel, answers: [Answer]) -> Bool {
   }
 }
 
+// A promise counts as kept if the room is ready by this time.
+pub spec fn due_at(hotel: Hotel, party: Party) -> Int {
+  max(
+    Int(party.promised else hotel.now),
+    Int(if party.is_here { party.arrival } else { hotel.now }),
+  )
+}
+
+// Each promised party that has a room in `alone` has one in the answers too, and each promise
+// that's kept there is still kept.
+pub spec fn keeps_promises(hotel: Hotel, alone: [Offer?], answers: [Answer]) -> Bool {
+  alone.size == hotel.parties.size and answers.size == alone.size and every party in 0..alone.size {
+    if hotel.parties[party].promised is not none and alone[party] is some(offer) {
+      due = due_at(hotel, hotel.parties[party])
+      answers[party] is :placed(placement) and (offer.ready_at > due or placement.ready_at <= due)
+    }
+  }
+}
+
+pub spec fn housed(answers: [Answer]) -> Int { answers.count(answer => answer is :placed(_)) }
+
 // Each promised party that has a room in `alone` has one in the answers too. It's ready by the
 // promised time, or at least no later than in `alone`.
 pub spec fn spares_promises(hotel: Hotel, alone: [Offer?], answers: [Answer]) -> Bool {

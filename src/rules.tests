@@ -84,7 +84,63 @@ test "that holds under any policy" (seed: Int, policy: hotel.Policy) {
   check_plan(Hotel { ..random_hotel(seed, 12, 8, 3), policy })
 }
 
-test "no promised guest would have been less late if nobody had come early" {
+fn ready_times(hotel: Hotel, made: Plan) -> List<Int?> {
+  var finished = Map<Text, Int>()
+  for index, attendant in hotel.attendants {
+    check_round(hotel, attendant, made.rounds[index], edit finished)
+  }
+
+  hotel.rooms.map(room => match room.state {
+    :ready => Int(hotel.now)
+    :cleaned(at) => max(Int(at) + hotel.policy.inspection_minutes, Int(hotel.now) + 1)
+    else => finished.get(room.number).map(time => time + hotel.policy.inspection_minutes)
+  })
+}
+
+// Finds the party one of its options, moving others to another of theirs.
+fn seat(
+  party: Size,
+  options: [List<Size>],
+  edit holder: Map<Size, Size>,
+  edit seen: Set<Size>,
+) -> Bool {
+  for room in options[party] {
+    if seen.has(room) { continue }
+    seen.add(room)
+    if holder.get(room) is some(other) and not seat(other, options, edit holder, edit seen) {
+      continue
+    }
+
+    holder[room] = party
+    return true
+  }
+
+  false
+}
+
+// Could the plan's rooms house as many parties, if each of these had one by this time?
+fn could_house_as_many(hotel: Hotel, made: Plan, latest: Map<Size, Int>) -> Bool {
+  ready_at = ready_times(hotel, made)
+  options = List.filled_by(hotel.parties.size, index => {
+    party = hotel.parties[index]
+    List.filled_by(ready_at.size, room => Size(room)).filter(room => {
+      (ready_at[room] else return false) <= (latest.get(index) else Int.max_value())
+        and Set.of(hotel.rooms[room].features).has_all(Set.of(party.needs))
+        and (party.room is none or party.room == hotel.rooms[room].number)
+    })
+  })
+
+  var holder = Map<Size, Size>()
+  for party in latest.keys()
+      + List.filled_by(options.size, party => Size(party)).filter(party => not latest.has(party)) {
+    var seen = Set<Size>()
+    if not seat(party, options, edit holder, edit seen) and latest.has(party) { return false }
+  }
+
+  holder.size >= made.answers.count(answer => answer is :placed(_))
+}
+
+test "an early guest breaks no promise, and only makes a missed one later to house more parties" {
   for_each_hotel(hotel => {
     var punctual = copy hotel
     punctual.parties.retain(party => party.promised is not none)
@@ -97,12 +153,17 @@ test "no promised guest would have been less late if nobody had come early" {
 
     with_early = plan(hotel)
     without = plan(punctual)
+    var latest = Map<Size, Int>(), is_anyone_later = false
     for index, party in punctual.parties {
       best = placement_of(without, index) else continue
       same = hotel.parties.find_where(other => other.name == party.name) else panic("it was copied")
-      expect placement_of(with_early, same) is some(actual)
-        and actual.late_minutes <= best.late_minutes
+      actual = placement_of(with_early, same) else panic("a promised party lost its room")
+      expect actual.late_minutes == 0 or best.late_minutes > 0
+      if actual.late_minutes > best.late_minutes { is_anyone_later = true }
+      latest[same] = max(best.ready_at, Int(party.promised else panic("the rest were removed")))
     }
+
+    expect not is_anyone_later or not could_house_as_many(hotel, with_early, latest)
   })
 }
 

@@ -1,6 +1,7 @@
 // Chooses the cleaning lists, by improving the standing ones a move at a time.
 import ./allocation
 import ./drafts { Cost, Day, Draft, Goal, is_justified }
+import ./matching { any_time }
 import ./moves { Scope }
 import ./spare_time
 
@@ -11,8 +12,52 @@ const moves_tried = 4
 // couldn't be helped, the rest are passed over, apart from those whose promises are at stake.
 const failures_per_group = 6
 
-// The promises are settled before any early guest is looked at, so none can affect them.
+// A guest whose promise is missed is only made later once all else has failed to find others rooms.
 pub fn best_draft(day: Day) -> Draft {
+  claim day.is_feasible(result.schedule, result.matching)
+  claim allocation.keeps_all(
+    day.demand.due,
+    promises_alone(day).matching.held,
+    result.matching.held,
+  )
+  claim allocation.spares_all(
+    day.demand.due,
+    promises_alone(day).matching.held,
+    result.matching.held,
+  ) or result.housed() > undelayed(day).housed()
+
+  var draft = undelayed(day)
+  while house_more(day, draft) is some(better) { draft = better }
+
+  draft
+}
+
+// Returns a draft with rooms for more parties, if the late ones can make way by waiting longer.
+fn house_more(day: Day, draft: Draft) -> Draft? {
+  proved require day.is_feasible(draft.schedule, draft.matching)
+  claim if result is some(better) {
+    day.is_feasible(better.schedule, better.matching)
+      and allocation.keeps_all(day.demand.due, draft.matching.held, better.matching.held)
+      and better.housed() > draft.housed()
+  }
+
+  goal = Goal.most_rooms(day.demand, draft.matching)
+  if draft.guest_cost.roomless == 0 or not goal.deadline.has(any_time) { return none }
+  fuller = settle(day, goal, day.draft(goal, draft.lists))
+  if not houses_more(fuller, draft) { return none }
+
+  waits = Goal { ..Goal.everyone(day.demand, fuller.matching), may_delay: true }
+  better = settle(day, waits, day.draft(waits, fuller.lists))
+  if houses_more(better, draft) { better } else { fuller }
+}
+
+fn houses_more(after: Draft, before: Draft) -> Bool {
+  after.guest_cost.missed_deadlines == 0 and after.housed() > before.housed()
+}
+
+// Returns the draft in which no promised guest does worse for anyone else. The promises are settled
+// before any early guest is looked at, so none can affect them.
+pub fn undelayed(day: Day) -> Draft {
   claim day.is_feasible(result.schedule, result.matching)
   claim allocation.spares_all(
     day.demand.due,
@@ -41,8 +86,10 @@ fn settle(day: Day, goal: Goal, start: Draft) -> Draft {
   improved = improve(day, goal, start)
   filled = day.draft(goal, spare_time.fill(day, improved.lists))
 
-  // More clean rooms change who gets which, and that mustn't cost a promise either.
-  if filled.guest_cost.missed_deadlines <= improved.guest_cost.missed_deadlines {
+  // More clean rooms change who gets which, and that mustn't cost a promise either, or a room that
+  // a late guest was delayed for.
+  if filled.guest_cost.missed_deadlines <= improved.guest_cost.missed_deadlines
+      and not (goal.may_delay and filled.housed() < improved.housed()) {
     filled
   } else {
     improved
