@@ -1,5 +1,5 @@
 import ./fixtures { at_noon, attendant, expected, minute, promised, room, time, waiting }
-import ./hotel { Attendant, Minutes, Unfinished }
+import ./hotel { Attendant, Floor, Minutes, Room, Unfinished }
 import ./report
 
 fn lists(hotel: Hotel) -> List<Text> {
@@ -184,4 +184,70 @@ test "a room is cleaned for a late guest who gives theirs up, and as soon as can
   parties = [late, expected("Okafor", "15:00", ["accessible"])]
   hotel = at_noon(rooms, parties, [attendant("Ana", 1, list, left)])
   expect placement(hotel, 0).ready_at == minute("12:40") and placement(hotel, 1).room == 0
+}
+
+// Ana is to wait for 201's guest to leave, and only then clean 202.
+fn idle_until_departure() -> Hotel {
+  rooms = [room("201", :departing(time("12:30")), ["king"]), room("202", :dirty, ["king"])]
+  parties = [promised("Roy", "13:00", ["king"]), promised("Silva", "14:00", ["king"])]
+  at_noon(rooms, parties, [attendant("Ana", 2, ["201", "202"])])
+}
+
+const both_kept = """
+  Desk at 12:00
+    Roy    due 13:00  202  ready 12:40, no wait  promised 13:00, kept
+    Silva  due 14:00  201  ready 13:10, no wait  promised 14:00, kept
+
+  Ana: 60 of 240 min, REDIRECTED
+    12:00-12:30  202
+    12:30-13:00  201
+  """
+
+test "an attendant doesn't stand idle while a promise is missed" {
+  expect printed(idle_until_departure()) == both_kept
+}
+
+// Adds three floors of rooms that nobody needs, each with an attendant who can't leave it.
+fn with_more_floors(take hotel: Hotel) -> Hotel {
+  for (name, floor) in [("Ben", Floor(3)), ("Cleo", 4), ("Dev", 5)] {
+    numbers: List<Text> = ["{floor}01", "{floor}02"]
+    hotel.rooms += numbers.map(number => room(number, :dirty, ["twin"]))
+    hotel.attendants.push(attendant(name, floor, numbers))
+  }
+
+  for edit each_one in hotel.attendants { each_one.floor_changes_left = 0 }
+  hotel
+}
+
+test "nor in a larger hotel, where the other attendants are left alone" {
+  expect printed(with_more_floors(idle_until_departure())) == both_kept + "\n\n" + """
+    Ben: 60 of 240 min
+      12:00-12:30  301
+      12:30-13:00  302
+
+    Cleo: 60 of 240 min
+      12:00-12:30  401
+      12:30-13:00  402
+
+    Dev: 60 of 240 min
+      12:00-12:30  501
+      12:30-13:00  502
+    """
+}
+
+test "an attendant takes over a short room, so that another has time for a long one" {
+  rooms = [Room { ..room("301", :dirty), cleaning_minutes: 45 }, room("302", :dirty, ["view"])]
+  parties = [promised("Roy", "13:00"), promised("Silva", "14:00", ["view"])]
+  attendants = [attendant("Ana", 3, left: 30), attendant("Ben", 3, ["302"], left: 60)]
+  expect printed(at_noon(rooms, parties, attendants)) == """
+    Desk at 12:00
+      Roy    due 13:00  301  ready 12:55, no wait  promised 13:00, kept
+      Silva  due 14:00  302  ready 12:40, no wait  promised 14:00, kept
+
+    Ana: 30 of 30 min
+      12:00-12:30  302
+
+    Ben: 45 of 60 min, REDIRECTED
+      12:00-12:45  301
+    """
 }
