@@ -85,6 +85,38 @@ pub fn crowded_hotel(seed: Int, room_count: Int, party_count: Int, attendant_cou
   hotel
 }
 
+// A hotel in which the promises need every dirty room, and the attendants have little time to spare.
+pub fn rushed_hotel(seed: Int, dirty_count: Int, attendant_count: Int) -> Hotel {
+  var rng = random.new(seed), hotel = at_noon([])
+  for index in 0..attendant_count {
+    var made = attendant("attendant {index}", Floor(rng.below(2)), left: Minutes(15 * rng.between(2, 8)))
+    made.floor_changes_left = Size(rng.below(3))
+    hotel.attendants.push(made)
+  }
+
+  for index in 0..dirty_count + rng.below(2) {
+    hotel.rooms.push(Room {
+      number: "{index}",
+      floor: Floor(rng.below(2)),
+      state: if index == dirty_count {
+        :ready
+      } else if rng.chance(0.3) {
+        :departing(near_noon(edit rng, 10, 60))
+      } else {
+        :dirty
+      },
+      features: random_features(edit rng, 0.5),
+      cleaning_minutes: TaskMinutes(15 * rng.between(1, 3)),
+    })
+
+    needs = hotel.rooms[index].features.filter(_ => rng.chance(0.5))
+    hotel.parties.push(promised("party {index}", "{near_noon(edit rng, 30, 120)}", needs))
+    if rng.chance(0.7) { hotel.attendants[rng.below(attendant_count)].list.push("{index}") }
+  }
+
+  hotel
+}
+
 fn near_noon(edit rng: Rng, earliest: Int, latest: Int) -> Time {
   Time(12 * 60 + 10 * rng.between(earliest / 10, latest / 10))
 }

@@ -1,4 +1,4 @@
-import ./fixtures { random_hotel }
+import ./fixtures { random_hotel, rushed_hotel }
 import ./drafts { Cost }
 
 // Returns the least cost of any lists that have these rooms anywhere in them, or leave them out.
@@ -32,6 +32,73 @@ test "in small hotels, no other lists keep more promises" {
     expect day.draft(goal, best_draft(day).lists).guest_cost.missed_deadlines
       == least_cost(day, goal, [[], []], rooms).missed_deadlines
   })
+}
+
+fn missed_with(day: Day, lists: [List<Size>]) -> Int {
+  day.draft(Goal.promises(day.demand), lists).guest_cost.missed_deadlines
+}
+
+fn waiting_rooms(day: Day) -> List<Size> {
+  List
+    .filled_by(day.housekeeping.hotel.rooms.size, room => Size(room))
+    .filter(room => day.housekeeping.needs_attendant(room))
+}
+
+test "nor when the promises need every room, with up to three attendants and five dirty rooms" {
+  set_time_limit(120s)
+  for seed in 0..1200 {
+    day = Day(rushed_hotel(seed, 2 + seed % 4, 1 + seed % 3))
+    no_lists = day.standing.map(_ => List<Size>())
+    expect missed_with(day, best_draft(day).lists)
+      == least_cost(day, Goal.promises(day.demand), no_lists, waiting_rooms(day)).missed_deadlines
+  }
+}
+
+// Returns every way to move the room to any place on any list.
+fn with_room_moved(lists: [List<Size>], room: Size) -> List<List<List<Size>>> {
+  without = lists.map(list => list.filter(other => other != room))
+  var ways = List<List<List<Size>>>()
+  for attendant, list in without {
+    for position in 0..=list.size {
+      var moved = copy without
+      moved[attendant].insert(position, room)
+      ways.push(moved)
+    }
+  }
+
+  ways
+}
+
+test "in larger hotels, no promise is missed that moving one room would keep" {
+  set_time_limit(120s)
+  for seed in 0..300 {
+    day = Day(rushed_hotel(seed, 10, 5))
+    lists = best_draft(day).lists
+    missed = missed_with(day, lists)
+    for room in waiting_rooms(day) {
+      expect with_room_moved(lists, room).all(moved => missed_with(day, moved) >= missed)
+    }
+  }
+}
+
+test "nor one that's kept if an attendant hands a room over, and cleans another in its place" {
+  set_time_limit(120s)
+  for seed in 0..300 {
+    day = Day(rushed_hotel(seed, 10, 5))
+    lists = best_draft(day).lists
+    missed = missed_with(day, lists)
+    for handed in lists.flat_map(list => list) {
+      for room in waiting_rooms(day).filter(room => room != handed) {
+        swapped = lists.map(list => {
+          list
+            .filter(other => other != room)
+            .map(other => if other == handed { room } else { other })
+        })
+
+        expect with_room_moved(swapped, handed).all(moved => missed_with(day, moved) >= missed)
+      }
+    }
+  }
 }
 
 // The search isn't exact, so this only keeps it from getting worse.
