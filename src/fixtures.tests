@@ -85,11 +85,13 @@ pub fn crowded_hotel(seed: Int, room_count: Int, party_count: Int, attendant_cou
   hotel
 }
 
-// A hotel in which the promises need every dirty room, and the attendants have little time to spare.
+// A hotel in which the promises need every dirty room, and the attendants have little time to
+// spare.
 pub fn rushed_hotel(seed: Int, dirty_count: Int, attendant_count: Int) -> Hotel {
   var rng = random.new(seed), hotel = at_noon([])
   for index in 0..attendant_count {
-    var made = attendant("attendant {index}", Floor(rng.below(2)), left: Minutes(15 * rng.between(2, 8)))
+    var made =
+      attendant("attendant {index}", Floor(rng.below(2)), left: Minutes(15 * rng.between(2, 8)))
     made.floor_changes_left = Size(rng.below(3))
     hotel.attendants.push(made)
   }
@@ -111,7 +113,9 @@ pub fn rushed_hotel(seed: Int, dirty_count: Int, attendant_count: Int) -> Hotel 
 
     needs = hotel.rooms[index].features.filter(_ => rng.chance(0.5))
     hotel.parties.push(promised("party {index}", "{near_noon(edit rng, 30, 120)}", needs))
-    if rng.chance(0.7) { hotel.attendants[rng.below(attendant_count)].list.push("{index}") }
+    if rng.chance(0.7) {
+      hotel.attendants[rng.below(attendant_count)].list.push("{index}")
+    }
   }
 
   hotel

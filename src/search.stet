@@ -3,6 +3,7 @@ import ./allocation
 import ./drafts { Cost, Day, Draft, Goal, is_justified }
 import ./matching { any_time }
 import ./moves { Scope }
+import ./rescue
 import ./spare_time
 
 // How many of the best estimates for a party are worked out in full.
@@ -75,7 +76,29 @@ pub fn promises_alone(day: Day) -> Draft {
   claim day.is_feasible(result.schedule, result.matching)
 
   goal = Goal.promises(day.demand)
-  settle(day, goal, day.draft(goal, day.standing))
+  var draft = settle(day, goal, day.draft(goal, day.standing))
+  while keep_more(day, goal, draft) is some(better) { draft = settle(day, goal, better) }
+
+  draft
+}
+
+// Returns a draft that keeps more promises, in ways that no one move leads to.
+fn keep_more(day: Day, goal: Goal, start: Draft) -> Draft? {
+  claim if result is some(better) {
+    day.is_sound(goal, better) and is_justified(start, better, day.redirect_minutes())
+  }
+
+  var best: Draft? = none
+  while rescue.lists_keeping_more(day, best else start) is some(lists) {
+    better = day.draft(goal, lists)
+    if better.guest_cost.missed_deadlines >= (best else start).guest_cost.missed_deadlines {
+      panic("a chain keeps one more promise")
+    }
+
+    best = better
+  }
+
+  best
 }
 
 fn settle(day: Day, goal: Goal, start: Draft) -> Draft {

@@ -1,0 +1,181 @@
+// Keeps one more promise by a chain of changes, none of which would pay by itself.
+//
+// A party whose promise is missed is given a room in time. That may take the room from another
+// party, or push another's room off a list. That party is then given a room in the same way, and so
+// on, until nobody is displaced.
+import ./drafts { Day, Draft }
+import ./rounds { Progress }
+
+// A chain so far. It keeps as many promises as the draft did, and `party` is next to need a room.
+data Chain {
+  party: Size,
+  lists: List<List<Size>>,
+  holder: List<Size?>,    // for each room: the party whose promise it keeps
+  touched: List<Size>,    // the attendants whose lists or deadlines have changed
+  dropped: Size? = none,  // the party's room, if that was pushed off a list
+}
+
+// A list that a room could be put into, without the rooms that keep no promise.
+data Opening {
+  attendant: Size,
+  rooms: List<Size>,
+  fixed: Size = 0,        // how many rooms at its front have to stay there
+  dropped: Size? = none,  // a room that keeps a promise, and has been taken off to make space
+}
+
+// A breadth-first search. It stays quick by displacing a room's party only once in each way.
+type Search {
+  day: read Day,
+  chains: Deque<Chain>,
+  was_taken: List<Bool>,    // for each room
+  was_dropped: List<Bool>,  // for each room
+  tried_by: List<Int>,      // for each room: the latest deadline that it's been fitted in for
+}
+
+// Returns lists that keep more promises than the draft's, or none if it finds none.
+pub fn lists_keeping_more(day: Day, draft: Draft) -> List<List<Size>>? {
+  holder =
+    draft.matching.holder.map(party => if is_kept(day, draft, try party) { party } else { none })
+  var search = Search {
+    day,
+    chains: Deque(),
+    was_taken: List.filled(holder.size, false),
+    was_dropped: List.filled(holder.size, false),
+    tried_by: List.filled(holder.size, 0),
+  }
+
+  for party in reverse day.demand.promised {
+    if is_kept(day, draft, party) { continue }
+    search.chains.push_back(Chain { party, lists: draft.lists, holder, touched: [] })
+  }
+
+  while search.chains.pop_front() is some(chain) {
+    if search.extend(chain) is some(lists) { return lists }
+  }
+
+  none
+}
+
+fn is_kept(day: Day, draft: Draft, party: Size) -> Bool {
+  draft.matching.ready_at(party) is some(time) and time <= day.demand.due_of(party)
+}
+
+// Queues each way to give the chain's party a room. Returns the lists of one that displaces nobody.
+fn Search.extend(edit self, chain: Chain) -> List<List<Size>>? {
+  due = @day.demand.due_of(chain.party)
+  ready_at = @day.housekeeping.lay_out(chain.lists).ready_at
+  var too_late = List<Size>()
+  for room in @day.demand.suitable[@day.demand.group_of[chain.party]] {
+    if ready_at[room] is some(time) and time <= due {
+      if @give(chain, room, chain.lists, none) { return chain.lists }
+    } else if @day.housekeeping.needs_attendant(room) {
+      too_late.push(room)
+    }
+  }
+
+  untried = too_late.filter(room => room == chain.dropped or @tried_by[room] < due)
+  for room in untried { @tried_by[room] = max(@tried_by[room], due) }
+
+  for opening in @openings(chain) {
+    for room in if chain.touched.has(opening.attendant) { too_late } else { untried } {
+      if opening.dropped is some(dropped) and @was_dropped[dropped] { break }
+      if chain.holder[room] is not none and (opening.dropped is not none or @was_taken[room]) {
+        continue
+      }
+
+      list = @fit(chain, opening, room) else continue
+      var lists = chain.lists.map(rooms => rooms.filter(other => other != room))
+      lists[opening.attendant] = list
+      if @give(chain, room, lists, opening.dropped) { return lists }
+    }
+  }
+
+  none
+}
+
+// Gives the chain's party a room that these lists make ready in time. Returns true if that
+// displaces nobody, and otherwise queues whoever it does.
+fn Search.give(edit self, chain: Chain, room: Size, lists: [List<Size>], dropped: Size?) -> Bool {
+  lost = dropped else room
+  party = chain.holder[lost] else return true
+  edit was_lost = if dropped is none { @was_taken } else { @was_dropped }
+  if replace(edit was_lost[lost], true) { return false }
+
+  var next = Chain {
+    party,
+    lists: copy lists,
+    holder: chain.holder,
+    touched: chain.touched,
+    dropped,
+  }
+
+  next.holder[lost] = none
+  next.holder[room] = chain.party
+  for attendant, list in lists {
+    if list.has(room) or list != chain.lists[attendant] { next.touched.push_unique(attendant) }
+  }
+
+  @chains.push_back(next)
+  false
+}
+
+// Those that redirect nobody come first, and those that drop a room last.
+fn Search.openings(self, chain: Chain) -> List<Opening> {
+  var free = List<Opening>(), redirecting = List<Opening>(), dropping = List<Opening>()
+  for attendant, list in chain.lists {
+    fixed = if @day.redirects(attendant, list) { 0 } else { @day.standing[attendant].size }
+    free.push(Opening { attendant, rooms: list[..fixed] + chain.needed(list[fixed..]), fixed })
+    rooms = chain.needed(list)
+    if fixed > 0 { redirecting.push(Opening { attendant, rooms }) }
+    for dropped in rooms {
+      if @was_dropped[dropped] { continue }
+      dropping.push(Opening { attendant, rooms: rooms.filter(room => room != dropped), dropped })
+    }
+  }
+
+  free + redirecting + dropping
+}
+
+fn Chain.needed(self, rooms: [Size]) -> List<Size> {
+  rooms.filter(room => @holder[room] is not none)
+}
+
+// Returns the opening's list with the room in it for the chain's party, and every promise on it
+// kept.
+fn Search.fit(self, chain: Chain, opening: Opening, room: Size) -> List<Size>? {
+  if opening.rooms[..opening.fixed].has(room) { return none }
+  hotel = @day.housekeeping.hotel
+  var before = Progress(hotel, hotel.attendants[opening.attendant])
+  for position in 0..=opening.rooms.size {
+    if position > 0 and opening.rooms[position - 1] != room {
+      _ = @clean(edit before, opening, opening.rooms[position - 1], none)
+    }
+
+    if position < opening.fixed { continue }
+
+    // Once the room doesn't fit or is late, it will be at any later position too.
+    var after = copy before
+    if not @clean(edit after, opening, room, chain.party) { return none }
+    var is_in_time = true
+    for other in opening.rooms[position..] {
+      is_in_time =
+        is_in_time and (other == room or @clean(edit after, opening, other, chain.holder[other]))
+    }
+
+    if is_in_time {
+      return opening.rooms[..position].filter(other => other != room)
+        + [room]
+        + opening.rooms[position..].filter(other => other != room)
+    }
+  }
+
+  none
+}
+
+// Cleans a room next. Returns whether it fits in the limits, and is in time for its party if any.
+fn Search.clean(self, edit progress: Progress, opening: Opening, room: Size, party: Size?) -> Bool {
+  hotel = @day.housekeeping.hotel
+  stop = progress.clean(hotel, hotel.attendants[opening.attendant], room) else return false
+  party is not some(waiting)
+    or stop.finish + hotel.policy.inspection_minutes <= @day.demand.due_of(waiting)
+}
