@@ -19,6 +19,9 @@
 8. Nobody is told "no room left" if the planned rooms could be shared so that they had one, with
    everyone else still housed and the same promises kept.
 9. A party without a promise makes a missed promise later only if one more party then has a room.
+10. With at most three attendants, and at most five rooms still waiting for one, no other lists keep
+    more promises. In a larger hotel, no promise is missed that would be kept by moving one room, or
+    by handing one to another attendant and cleaning a room that was left dirty.
 
 ## Other rules
 - An early guest is one with no promise, or one who comes before the promised time.

@@ -54,6 +54,13 @@ pub fn better_choice(demand: Demand, matching: Matching) -> List<Int?>? {
   })
 }
 
+// Takes a matching that keeps the most promises. It misses as many as there are more contenders
+// than contested rooms.
+pub fn contenders(demand: Demand, matching: Matching) -> List<Size> {
+  role = Contest(demand, matching).role
+  demand.promised.filter(party => role[party] is :contender)
+}
+
 fn Contest.new(demand: Demand, matching: Matching) -> Contest {
   var contest = Contest {
     demand,
@@ -64,13 +71,13 @@ fn Contest.new(demand: Demand, matching: Matching) -> Contest {
     is_contested: List.filled(matching.holder.size, false),
   }
 
-  var contenders = demand.promised.filter(party => not contest.is_kept(party))
-  while contenders.pop() is some(party) {
+  var unvisited = demand.promised.filter(party => not contest.is_kept(party))
+  while unvisited.pop() is some(party) {
     contest.role[party] = :contender
     for offer in matching.offers[demand.group_of[party]] {
       if offer.ready_at > demand.due_of(party) { break }
       if replace(edit contest.is_contested[offer.room], true) { continue }
-      contenders.push(matching.holder[offer.room] else panic("it could keep one more promise"))
+      unvisited.push(matching.holder[offer.room] else panic("it could keep one more promise"))
     }
   }
 

@@ -3,6 +3,7 @@
 // Rooms and attendants are known by their positions in the Hotel, and times are minutes after
 // midnight.
 import ./hotel { Attendant, Floor, Hotel, Room }
+import ./matching { Offer }
 import ./rules
 
 pub data Stop { room: Size, start: Int, finish: Int }
@@ -100,6 +101,28 @@ pub fn Housekeeping.new(take hotel: Hotel) -> Housekeeping {
 // Returns whether a room has to be on a list if it's to be ready today.
 pub fn Housekeeping.needs_attendant(self, room: Size) -> Bool {
   @unaided[room] is none and cleanable_from(@hotel, @hotel.rooms[room]) is not none
+}
+
+pub fn Housekeeping.waiting_rooms(self) -> List<Size> {
+  List.filled_by(@unaided.size, room => Size(room)).filter(room => @needs_attendant(room))
+}
+
+// No list makes a waiting room ready sooner than this.
+pub fn Housekeeping.soonest(self, index: Size) -> Offer {
+  room = @hotel.rooms[index]
+  start = cleanable_from(@hotel, room) else panic("the room is waiting to be cleaned")
+  Offer { room: index, ready_at: start + room.cleaning_minutes + @hotel.policy.inspection_minutes }
+}
+
+// Returns the waiting rooms that one attendant's list makes ready, less any that don't fit.
+pub fn Housekeeping.offers(self, attendant: Size, list: [Size]) -> List<Offer> {
+  var progress = Progress(@hotel, @hotel.attendants[attendant]), offers = List<Offer>()
+  for room in list {
+    stop = progress.clean(@hotel, @hotel.attendants[attendant], room) else continue
+    offers.push(Offer { room, ready_at: stop.finish + @hotel.policy.inspection_minutes })
+  }
+
+  offers
 }
 
 // Times a list of rooms for each attendant. Any lists will do, since a room is passed over if it

@@ -1,6 +1,9 @@
 // Chooses the cleaning lists, by improving the standing ones a move at a time.
 import ./allocation
 import ./drafts { Cost, Day, Draft, Goal, is_justified }
+import ./exhaustive
+import ./bottlenecks { Trial }
+import ./handovers
 import ./matching { any_time }
 import ./moves { Scope }
 import ./rescue
@@ -89,16 +92,30 @@ fn keep_more(day: Day, goal: Goal, start: Draft) -> Draft? {
   }
 
   var best: Draft? = none
-  while rescue.lists_keeping_more(day, best else start) is some(lists) {
+  while lists_keeping_more(day, goal, best else start) is some(lists) {
     better = day.draft(goal, lists)
     if better.guest_cost.missed_deadlines >= (best else start).guest_cost.missed_deadlines {
-      panic("a chain keeps one more promise")
+      panic("the lists were to keep more promises")
     }
 
     best = better
   }
 
   best
+}
+
+fn lists_keeping_more(day: Day, goal: Goal, draft: Draft) -> List<List<Size>>? {
+  if draft.guest_cost.missed_deadlines == 0 { return none }
+  var trial = Trial(day, goal, draft)
+  if exhaustive.is_small(day) {
+    exhaustive.try_all(edit trial)
+  } else if rescue.lists_keeping_more(day, draft) is some(lists) {
+    return lists
+  } else {
+    handovers.try_all(edit trial)
+  }
+
+  trial.best?.lists
 }
 
 fn settle(day: Day, goal: Goal, start: Draft) -> Draft {

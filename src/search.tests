@@ -81,21 +81,21 @@ test "in larger hotels, no promise is missed that moving one room would keep" {
   }
 }
 
-test "nor one that's kept if an attendant hands a room over, and cleans another in its place" {
+test "nor one that's kept if an attendant hands a room over, and cleans one that was left dirty" {
   set_time_limit(120s)
-  for seed in 0..300 {
-    day = Day(rushed_hotel(seed, 10, 5))
-    lists = best_draft(day).lists
-    missed = missed_with(day, lists)
-    for handed in lists.flat_map(list => list) {
-      for room in waiting_rooms(day).filter(room => room != handed) {
-        swapped = lists.map(list => {
-          list
-            .filter(other => other != room)
-            .map(other => if other == handed { room } else { other })
-        })
-
-        expect with_room_moved(swapped, handed).all(moved => missed_with(day, moved) >= missed)
+  for seed in 0..600 {
+    day = Day(if seed % 2 == 0 { rushed_hotel(seed, 10, 5) } else { rushed_hotel(seed, 7, 2) })
+    best = best_draft(day)
+    missed = missed_with(day, best.lists)
+    for giver, list in best.lists {
+      for room in day.housekeeping.left_dirty(best.schedule) {
+        for longer in with_room_moved(best.lists, room).filter(lists => lists[giver].has(room)) {
+          for handed in list {
+            handovers =
+              with_room_moved(longer, handed).filter(lists => not lists[giver].has(handed))
+            expect handovers.all(lists => missed_with(day, lists) >= missed)
+          }
+        }
       }
     }
   }

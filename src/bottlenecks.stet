@@ -1,0 +1,93 @@
+// Tells whether lists keep more promises than a draft does, mostly without sharing out the rooms.
+//
+// That is too slow to do for thousands of lists. So each set of lists that turns out no better
+// leaves a Bottleneck, which rules out the others that would fail for the same reason.
+import ./contest
+import ./drafts { Day, Draft, Goal }
+import ./matching { Offer }
+
+// Some promised parties that have too few rooms between them. However the rooms are shared, each
+// room keeps at most one of their promises, and only if it's ready by the time that it's needed.
+pub type Bottleneck {
+  needed_by: List<Int?>,       // for each room
+  pub readonly shortage: Int,  // how many more parties than such rooms, with the starting lists
+}
+
+fn Bottleneck.new(day: Day, found_in: Draft, start: Draft) -> Bottleneck {
+  parties = contest.contenders(day.demand, found_in.matching)
+  var needed_by: List<Int?> = List.filled(start.schedule.ready_at.size, none)
+  for party in parties {
+    due = day.demand.due_of(party)
+    for room in day.demand.suitable[day.demand.group_of[party]] {
+      needed_by[room] = max(needed_by[room] else due, due)
+    }
+  }
+
+  var made = Bottleneck { needed_by, shortage: parties.size }
+  for room, ready_at in start.schedule.ready_at {
+    if ready_at is some(time) and made.is_eased_by(Offer { room, ready_at: time }) {
+      made.shortage -= 1
+    }
+  }
+
+  made
+}
+
+pub fn Bottleneck.is_eased_by(self, offer: Offer) -> Bool {
+  @needed_by[offer.room] is some(due) and offer.ready_at <= due
+}
+
+// The rooms that some attendants make ready with the starting lists, and with changed ones.
+pub data Change { before: List<Offer> = [], after: List<Offer> = [] }
+
+// Returns how much the change takes off the shortage.
+pub fn Bottleneck.relief(self, change: Change) -> Int {
+  change.after.count(offer => @is_eased_by(offer))
+    - change.before.count(offer => @is_eased_by(offer))
+}
+
+// Keeps the best of the lists that it's shown, of those that keep more promises than at the start.
+pub type Trial {
+  pub readonly day: read Day,
+  pub readonly start: read Draft,
+  pub readonly bottlenecks: List<Bottleneck>,  // The first is the start's own.
+  pub readonly best: Draft? = none,
+  goal: read Goal,
+}
+
+// The goal is the promises, and `start` is a draft for it.
+pub fn Trial.new(day: Day, goal: Goal, start: Draft) -> Trial {
+  Trial { day, goal, start, bottlenecks: [Bottleneck(day, start, start)] }
+}
+
+// Lists that miss more promises than this are of no use.
+pub fn Trial.max_missed(self) -> Int {
+  @best?.guest_cost.missed_deadlines else (@start.guest_cost.missed_deadlines - 1)
+}
+
+pub fn Trial.rules_out(self, relief: fn(Bottleneck) -> Int) -> Bool {
+  max_missed = @max_missed()
+  @bottlenecks.any(bottleneck => bottleneck.shortage - relief(bottleneck) > max_missed)
+}
+
+pub fn Trial.change_to(self, lists: [List<Size>]) -> Change {
+  var change = Change {}
+  for attendant, list in lists {
+    change.before += @day.housekeeping.offers(attendant, @start.lists[attendant])
+    change.after += @day.housekeeping.offers(attendant, list)
+  }
+
+  change
+}
+
+pub fn Trial.consider(edit self, lists: [List<Size>]) {
+  change = @change_to(lists)
+  if @rules_out(bottleneck => bottleneck.relief(change)) { return }
+
+  draft = @day.draft(@goal, lists)
+  if draft.guest_cost.missed_deadlines > @max_missed() {
+    @bottlenecks.push(Bottleneck(@day, draft, @start))
+  } else if @best is not some(best) or drafts.is_improvement(best, draft, @day.redirect_minutes()) {
+    @best = draft
+  }
+}

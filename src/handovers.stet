@@ -1,0 +1,164 @@
+// Tries moving one room to any place on any list, and handing one over so that its attendant can
+// clean another. Unlike a chain in rescue.stet, these may move any number of parties to other
+// rooms.
+import ./bottlenecks { Change, Trial }
+import ./matching { Offer }
+
+// A new list for one attendant. Any room that's new to it comes off its old list.
+data Step { attendant: Size, list: List<Size>, change: Change }
+
+// A room that could ease the draft's own bottleneck, and doesn't yet. Some such room has to, if any
+// more promises are to be kept.
+data Wanted {
+  room: Size,
+  release: Step?,  // takes it off the list that it's on now
+}
+
+// Stops at the first lists that keep more promises.
+pub fn try_all(edit trial: Trial) {
+  wanted = wanted_rooms(trial)
+  if wanted.is_empty() { return }
+
+  var moves = List<Step>()
+  for attendant, list in trial.start.lists { moves += bring_in(trial, attendant, list, wanted) }
+
+  for move in gentlest_first(trial, moves) {
+    if try_steps(edit trial, [move]) { return }
+  }
+
+  for giver, list in copy trial.start.lists {
+    for room in list {
+      if try_handing_over(edit trial, giver, room, wanted) { return }
+    }
+  }
+}
+
+fn wanted_rooms(trial: Trial) -> List<Wanted> {
+  (housekeeping, start, bottleneck) = (trial.day.housekeeping, trial.start, trial.bottlenecks[0])
+  housekeeping.waiting_rooms().filter_map(room => {
+    if not bottleneck.is_eased_by(housekeeping.soonest(room)) { return none }
+    if start.schedule.ready_at[room] is some(ready_at)
+        and bottleneck.is_eased_by(Offer { room, ready_at }) {
+      return none
+    }
+
+    donor = start.lists.find_where(list => list.has(room))
+    Wanted {
+      room,
+      release: donor.map(from => step_to(trial, from, without(start.lists[from], room))),
+    }
+  })
+}
+
+fn try_handing_over(edit trial: Trial, giver: Size, room: Size, wanted: [Wanted]) -> Bool {
+  rest = without(trial.start.lists[giver], room)
+  var gives = [step_to(trial, giver, rest)] + bring_in(trial, giver, rest, wanted)
+
+  // If the handover brings a wanted room forward, any other room may make up for what it costs.
+  if wanted.any(one => one.release?.attendant == giver) {
+    for dirty in trial.day.housekeeping.left_dirty(trial.start.schedule) {
+      gives += insertions(trial, giver, rest, dirty, _ => true)
+    }
+  }
+
+  at_best = Change { after: [trial.day.housekeeping.soonest(room)] }
+  gives.retain(give => {
+    not give.list.has(room)
+      and not trial.rules_out(
+        bottleneck => bottleneck.relief(give.change) + bottleneck.relief(at_best)
+      )
+  })
+
+  if gives.is_empty() { return false }
+
+  // Perhaps nobody has to take it.
+  for give in gives {
+    if try_steps(edit trial, [give]) { return true }
+  }
+
+  var takeovers = List<Step>()
+  for taker, list in trial.start.lists {
+    if taker != giver { takeovers += insertions(trial, taker, list, room, _ => true) }
+  }
+
+  for takeover in gentlest_first(trial, takeovers) {
+    for give in gives {
+      if try_steps(edit trial, [takeover, give]) { return true }
+    }
+  }
+
+  // The giver may also just put the room off.
+  for step in insertions(trial, giver, rest, room, _ => true) {
+    if try_steps(edit trial, [step]) { return true }
+  }
+
+  false
+}
+
+// Returns each way to put a wanted room into the list in time.
+fn bring_in(trial: Trial, attendant: Size, list: [Size], wanted: [Wanted]) -> List<Step> {
+  wanted.flat_map(one => {
+    var steps = insertions(trial, attendant, without(list, one.room), one.room, offer => {
+      trial.bottlenecks[0].is_eased_by(offer)
+    })
+
+    if one.release is some(release) and release.attendant != attendant {
+      for edit step in steps {
+        step.change.before += release.change.before
+        step.change.after += release.change.after
+      }
+    }
+
+    steps
+  })
+}
+
+// Once the room doesn't fit or isn't in time, it won't be at any later position.
+fn insertions(
+  trial: Trial,
+  attendant: Size,
+  list: [Size],
+  room: Size,
+  is_in_time: fn(Offer) -> Bool,
+) -> List<Step> {
+  var steps = List<Step>()
+  for position in 0..=list.size {
+    step = step_to(trial, attendant, list[..position] + [room] + list[position..])
+    offer = step.change.after.first_where(offer => offer.room == room) else break
+    if not is_in_time(offer) { break }
+    steps.push(step)
+  }
+
+  steps
+}
+
+fn step_to(trial: Trial, attendant: Size, take list: List<Size>) -> Step {
+  before = trial.day.housekeeping.offers(attendant, trial.start.lists[attendant])
+  after = trial.day.housekeeping.offers(attendant, list)
+  Step { attendant, list, change: Change { before, after } }
+}
+
+fn without(list: [Size], room: Size) -> List<Size> { list.filter(other => other != room) }
+
+// Those that redirect one more attendant come last.
+fn gentlest_first(trial: Trial, steps: [Step]) -> List<Step> {
+  steps.sorted_by(step => {
+    trial.day.redirects(step.attendant, step.list) and not trial.start.redirected[step.attendant]
+  })
+}
+
+// Returns whether the steps keep more promises.
+fn try_steps(edit trial: Trial, steps: [Step]) -> Bool {
+  if trial.rules_out(bottleneck => steps.sum(step => bottleneck.relief(step.change))) {
+    return false
+  }
+
+  var lists = copy trial.start.lists
+  for step in steps {
+    for edit list in lists { list.retain(room => not step.list.has(room)) }
+    lists[step.attendant] = step.list
+  }
+
+  trial.consider(lists)
+  trial.best is not none
+}
