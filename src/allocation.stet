@@ -221,8 +221,13 @@ fn Demand.offers(self, ready_at: [Int?]) -> List<List<Offer>> {
 fn house(edit matching: Matching, queue: [Size]) {
   claim nobody_loses((old matching).held, matching.held)
 
+  // If there's no room for one party, there's none for a later one with the same needs.
+  var is_full = List.filled(matching.offers.size, false)
   for party in queue {
-    if matching.held[party] is none { _ = matching.place(party, any_time, _ => any_time) }
+    group = matching.group_of[party]
+    if matching.held[party] is none and not is_full[group] {
+      is_full[group] = not matching.place(party, any_time, _ => any_time)
+    }
   }
 }
 

@@ -9,8 +9,8 @@ import ./matching { Offer }
 // Some promised parties that have too few rooms between them. However the rooms are shared, each
 // room keeps at most one of their promises, and only if it's ready by the time that it's needed.
 pub type Bottleneck {
-  needed_by: List<Int?>,       // for each room
-  pub readonly shortage: Int,  // how many more parties than such rooms, with the starting lists
+  needed_by: List<Int?>,  // for each room
+  shortage: Int,          // how many more parties than such rooms, with the starting lists
 }
 
 fn Bottleneck.new(day: Day, found_in: Draft, start: Draft) -> Bottleneck {
@@ -61,13 +61,17 @@ pub fn Trial.new(day: Day, goal: Goal, start: Draft) -> Trial {
 }
 
 // Lists that miss more promises than this are of no use.
-pub fn Trial.max_missed(self) -> Int {
+fn Trial.max_missed(self) -> Int {
   @best?.guest_cost.missed_deadlines else (@start.guest_cost.missed_deadlines - 1)
 }
 
+// Could lists that take this much off the bottleneck's shortage be of use?
+pub fn Trial.allows(self, bottleneck: Bottleneck, relief: Int) -> Bool {
+  bottleneck.shortage - relief <= @max_missed()
+}
+
 pub fn Trial.rules_out(self, relief: fn(Bottleneck) -> Int) -> Bool {
-  max_missed = @max_missed()
-  @bottlenecks.any(bottleneck => bottleneck.shortage - relief(bottleneck) > max_missed)
+  not @bottlenecks.all(bottleneck => @allows(bottleneck, relief(bottleneck)))
 }
 
 pub fn Trial.change_to(self, lists: [List<Size>]) -> Change {

@@ -81,6 +81,13 @@ fn try_handing_over(edit trial: Trial, giver: Size, room: Size, wanted: [Wanted]
     if taker != giver { takeovers += insertions(trial, taker, list, room, _ => true) }
   }
 
+  // Most fail even with the give that suits them best, and needn't be paired with each.
+  for bottleneck in trial.bottlenecks {
+    most = gives.map(give => bottleneck.relief(give.change)).max() else panic("there are some")
+    takeovers.retain(step => trial.allows(bottleneck, bottleneck.relief(step.change) + most))
+    if takeovers.is_empty() { break }
+  }
+
   for takeover in gentlest_first(trial, takeovers) {
     for give in gives {
       if try_steps(edit trial, [takeover, give]) { return true }

@@ -16,6 +16,9 @@ const moves_tried = 4
 // couldn't be helped, the rest are passed over, apart from those whose promises are at stake.
 const failures_per_group = 6
 
+// Many parties suggest the same move, so one that has failed isn't tried again on the same draft.
+data Attempt { attendant: Size, list: List<Size>, may_repair: Bool }
+
 // A guest whose promise is missed is only made later once all else has failed to find others rooms.
 pub fn best_draft(day: Day) -> Draft {
   claim day.is_feasible(result.schedule, result.matching)
@@ -144,14 +147,21 @@ fn improve(day: Day, goal: Goal, start: Draft) -> Draft {
   var draft = start
   for may_redirect in [false, true] {
     // Each move lowers the cost, so this ends.
-    while sweep(day, goal, edit draft, may_redirect) {}
+    var failed = Set<Attempt>()
+    while sweep(day, goal, edit draft, may_redirect, edit failed) {}
   }
 
   draft
 }
 
 // Tries to help each party, the worst off first. Returns whether the draft changed.
-fn sweep(day: Day, goal: Goal, edit draft: Draft, may_redirect: Bool) -> Bool {
+fn sweep(
+  day: Day,
+  goal: Goal,
+  edit draft: Draft,
+  may_redirect: Bool,
+  edit failed: Set<Attempt>,
+) -> Bool {
   proved require day.is_sound(goal, draft)
   claim day.is_sound(goal, draft) and is_justified(old draft, draft, day.redirect_minutes())
 
@@ -161,8 +171,9 @@ fn sweep(day: Day, goal: Goal, edit draft: Draft, may_redirect: Bool) -> Bool {
   for party in worst_first {
     group = day.demand.group_of[party]
     if failures[group] >= failures_per_group and not is_missed(goal, draft, party) { continue }
-    if help(Scope { day, goal, draft, may_redirect }, party) is some(better) {
+    if help(Scope { day, goal, draft, may_redirect }, party, edit failed) is some(better) {
       draft = better
+      failed.clear()
       is_changed = true
     } else {
       failures[group] += 1
@@ -173,18 +184,27 @@ fn sweep(day: Day, goal: Goal, edit draft: Draft, may_redirect: Bool) -> Bool {
 }
 
 // Returns a better draft, if a move for this party makes one.
-fn help(scope: Scope, party: Size) -> Draft? {
+fn help(scope: Scope, party: Size, edit failed: Set<Attempt>) -> Draft? {
   claim if result is some(better) {
     scope.day.is_sound(scope.goal, better)
       and is_justified(scope.draft, better, scope.day.redirect_minutes())
   }
 
   for move in scope.best_moves(party, moves_tried) {
+    attempt = Attempt {
+      attendant: move.attendant,
+      list: move.list,
+      may_repair: is_missed(scope.goal, scope.draft, party),
+    }
+
+    if failed.has(attempt) { continue }
+    failed.add(attempt)
+
     after = scope.day.draft(scope.goal, scope.lists_after(move))
     if is_improved(scope, after) { return after }
 
     // Keeping one promise may break another, which a second move can sometimes mend.
-    if not is_missed(scope.goal, scope.draft, party) { continue }
+    if not attempt.may_repair { continue }
     loser = scope.goal.parties.first_where(other => {
       is_missed(scope.goal, after, other) and not is_missed(scope.goal, scope.draft, other)
     }) else continue
