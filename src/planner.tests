@@ -235,11 +235,15 @@ test "nor in a larger hotel, where the other attendants are left alone" {
     """
 }
 
-test "an attendant takes over a short room, so that another has time for a long one" {
+// Ana has no work, and too little time for 301. Ben has time for either room, but not for both.
+fn idle_beside_dirty_room() -> Hotel {
   rooms = [Room { ..room("301", :dirty), cleaning_minutes: 45 }, room("302", :dirty, ["view"])]
   parties = [promised("Roy", "13:00"), promised("Silva", "14:00", ["view"])]
-  attendants = [attendant("Ana", 3, left: 30), attendant("Ben", 3, ["302"], left: 60)]
-  expect printed(at_noon(rooms, parties, attendants)) == """
+  at_noon(rooms, parties, [attendant("Ana", 3, left: 30), attendant("Ben", 3, ["302"], left: 60)])
+}
+
+test "an attendant takes over a short room, so that another has time for a long one" {
+  expect printed(idle_beside_dirty_room()) == """
     Desk at 12:00
       Roy    due 13:00  301  ready 12:55, no wait  promised 13:00, kept
       Silva  due 14:00  302  ready 12:40, no wait  promised 14:00, kept
@@ -250,4 +254,48 @@ test "an attendant takes over a short room, so that another has time for a long 
     Ben: 45 of 60 min, REDIRECTED
       12:00-12:45  301
     """
+}
+
+// Repeats a hotel's one floor. Nobody may change floors, but any party may have a room on any.
+fn with_floors(one: Hotel, count: Int) -> Hotel {
+  var hotel = at_noon([])
+  for floor in 0..count {
+    hotel.rooms += one.rooms.map(room => Room {
+      ..room,
+      number: "{floor}-{room.number}",
+      floor: Floor(floor),
+    })
+
+    hotel.parties += one.parties.map(party => Party { ..party, name: "{floor}-{party.name}" })
+    hotel.attendants += one.attendants.map(given => Attendant {
+      ..attendant(
+        "{floor}-{given.name}",
+        Floor(floor),
+        given.list.map(number => "{floor}-{number}"),
+        given.work_minutes_left,
+      ),
+      floor_changes_left: 0,
+    })
+  }
+
+  hotel
+}
+
+fn kept_and_redirected(hotel: Hotel) -> (Int, Int) {
+  made = plan(hotel)
+  (
+    made.answers.count(answer => answer is :placed(stay) and stay.late_minutes == 0),
+    made.redirected.count(is_redirected => is_redirected),
+  )
+}
+
+test "both mistakes are mended on every floor of a large hotel" {
+  expect kept_and_redirected(with_floors(idle_beside_dirty_room(), 20)) == (40, 20)
+  expect kept_and_redirected(with_floors(idle_until_departure(), 20)) == (40, 20)
+}
+
+test "the one floor where a handover helps is found among many where it doesn't" {
+  var hotel = with_floors(idle_beside_dirty_room(), 20)
+  hotel.attendants.retain(one => one.name.ends_with("Ben") or one.floor == 13)
+  expect kept_and_redirected(hotel) == (21, 1)
 }
