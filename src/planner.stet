@@ -38,9 +38,9 @@ pub fn plan(hotel: Hotel) -> Plan {
     rules.keeps_promises(hotel, search.promises_alone(Day(hotel)).matching.held, result.answers)
   }
 
-  claim if succeeds {
+  claim if succeeds and search.undelayed(Day(hotel)) returns undelayed {
     rules.spares_promises(hotel, search.promises_alone(Day(hotel)).matching.held, result.answers)
-      or rules.housed(result.answers) > search.undelayed(Day(hotel)).housed()
+      or rules.housed(result.answers) > undelayed.housed()
   }
 
   claim if succeeds { rules.are_fair_rounds(hotel, result.rounds) }
@@ -61,6 +61,7 @@ fn answers(hotel: Hotel, matching: Matching) -> List<Answer> {
   require matching.held.size == hotel.parties.size
   claim result.size == hotel.parties.size
   claim every party in 0..result.size { tells_of(hotel, result[party], matching.held[party]) }
+  claim rules.housed(result) == matching.held.count(offer => offer is not none)
 
   List.filled_by(
     hotel.parties.size,
