@@ -1,6 +1,6 @@
 // Checks the rules in NOTES.md on random hotels. The checks are written from the spec, and use
 // nothing of the planner's but `plan`.
-import ./fixtures { random_hotel }
+import ./fixtures { crowded_hotel, random_hotel }
 import ./hotel { Attendant, Hotel, Name, Party, Policy }
 import ./planner { Placement, Plan, plan }
 import ./rounds { Round }
@@ -140,31 +140,46 @@ fn could_house_as_many(hotel: Hotel, made: Plan, latest: Map<Size, Int>) -> Bool
   holder.size >= made.answers.count(answer => answer is :placed(_))
 }
 
+fn check_early_guests(hotel: Hotel) {
+  var punctual = copy hotel
+  punctual.parties.retain(party => party.promised is not none)
+  for edit party in punctual.parties {
+    if party.promised is some(time) and time > party.arrival {
+      party.arrival = time
+      party.is_here = party.is_here and time <= hotel.now
+    }
+  }
+
+  with_early = plan(hotel)
+  without = plan(punctual)
+  var latest = Map<Size, Int>(), is_anyone_later = false
+  for index, party in punctual.parties {
+    same = hotel.parties.find_where(other => other.name == party.name) else panic("it was copied")
+    expect placement_of(with_early, same) is not none or placement_of(without, index) is none
+    actual = placement_of(with_early, same) else continue
+    best = placement_of(without, index) else actual
+    expect actual.late_minutes == 0 or best.late_minutes > 0
+    if actual.late_minutes > best.late_minutes { is_anyone_later = true }
+
+    // A delay may also be shared out differently, so that another late guest does better.
+    promise = party.promised else panic("the rest were removed")
+    latest[same] = max(Int(promise), min(best.ready_at, actual.ready_at))
+  }
+
+  expect not is_anyone_later or not could_house_as_many(hotel, with_early, latest)
+}
+
 test "an early guest breaks no promise, and only makes a missed one later to house more parties" {
-  for_each_hotel(hotel => {
-    var punctual = copy hotel
-    punctual.parties.retain(party => party.promised is not none)
-    for edit party in punctual.parties {
-      if party.promised is some(time) and time > party.arrival {
-        party.arrival = time
-        party.is_here = party.is_here and time <= hotel.now
-      }
-    }
+  for_each_hotel(check_early_guests)
+}
 
-    with_early = plan(hotel)
-    without = plan(punctual)
-    var latest = Map<Size, Int>(), is_anyone_later = false
-    for index, party in punctual.parties {
-      best = placement_of(without, index) else continue
-      same = hotel.parties.find_where(other => other.name == party.name) else panic("it was copied")
-      actual = placement_of(with_early, same) else panic("a promised party lost its room")
-      expect actual.late_minutes == 0 or best.late_minutes > 0
-      if actual.late_minutes > best.late_minutes { is_anyone_later = true }
-      latest[same] = max(best.ready_at, Int(party.promised else panic("the rest were removed")))
-    }
+test "that holds where promises compete" {
+  set_time_limit(120s)
+  for seed in 0..1000 { check_early_guests(crowded_hotel(seed, 9, 9, 1 + seed % 4)) }
 
-    expect not is_anyone_later or not could_house_as_many(hotel, with_early, latest)
-  })
+  // In the first, a promised party could lose its room. In the second, late guests share a delay.
+  check_early_guests(crowded_hotel(627, 30, 26, 5))
+  check_early_guests(crowded_hotel(12731, 9, 9, 4))
 }
 
 fn rooms_of(hotel: Hotel, round: Round) -> List<Text> {

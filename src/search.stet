@@ -49,10 +49,14 @@ fn house_more(day: Day, draft: Draft) -> Draft? {
   }
 
   goal = Goal.most_rooms(day.demand, draft.matching)
-  if draft.guest_cost.roomless == 0 or not goal.deadline.has(any_time) { return none }
+  is_anyone_late = goal.deadline.has(any_time)
+  is_anyone_left_out = goal.helped.any(party => draft.matching.held[party] is none)
+  if not is_anyone_late or not is_anyone_left_out { return none }
+
   fuller = settle(day, goal, day.draft(goal, draft.lists))
   if not houses_more(fuller, draft) { return none }
 
+  // The others' waits didn't count in that, and now they do.
   waits = Goal { ..Goal.everyone(day.demand, fuller.matching), may_delay: true }
   better = settle(day, waits, day.draft(waits, fuller.lists))
   if houses_more(better, draft) { better } else { fuller }
