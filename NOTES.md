@@ -20,13 +20,16 @@
    everyone else still housed and the same promises kept.
 9. A party without a promise makes a missed promise later only if one more party then has a room.
 10. With at most three attendants, and at most five rooms still waiting for one, no other lists keep
-    more promises. In a larger hotel, no promise is missed that would be kept by moving one room, or
-    by handing one to another attendant and cleaning a room that was left dirty.
+    more promises.
 
 ## Other rules
 - An early guest is one with no promise, or one who comes before the promised time.
 - A promise is due at its time, even if the guest is expected later. If they come after it, or are
   overdue, it counts as kept so long as a room is ready when they come.
+- In a larger hotel, the promises are settled only when no more would be kept by moving one room, or
+  by handing one to another attendant and cleaning a room that was left dirty.
+- Rules 7 and 8 are about the rooms that get cleaned. No attendant is redirected just so that an
+  earlier promise is kept in place of a later one.
 - Of two promises that compete, the winner may have the room before its promised time.
 - Guests whose promises are missed are served before early guests, unless waiting longer gives one
   more party a room. Redirecting an attendant to find that room is tried first.

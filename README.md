@@ -70,9 +70,17 @@ pub fn keys_to_give(text: Str) -> List<Text> {
 }
 ```
 
-It first plans for the promises alone, and then fits in the early guests. Each stage improves the
-attendants' lists a move at a time (search.stet, moves.stet), timing them (rounds.stet) and sharing
-out the rooms again (allocation.stet, matching.stet) to see whether the move paid.
+It first plans for the promises alone, and then fits in the early guests. If that leaves one of them
+out, it last lets the guests whose promises are missed wait longer, where that houses more parties.
+Each stage improves the attendants' lists a move at a time (search.stet, moves.stet), timing them
+(rounds.stet) and sharing out the rooms again (allocation.stet, matching.stet, contest.stet) to see
+whether the move paid.
+
+If a promise is still missed, the first stage looks further. **With at most three attendants, and at
+most five rooms still waiting for one,** it tries all possible lists (exhaustive.stet), so no others
+keep more promises. In a larger hotel it tries chains of changes (rescue.stet), every move of one
+room, and handing a room over so that one that was left dirty is cleaned (handovers.stet). There it
+may miss a promise that only a larger change would keep.
 
 With half as many parties as rooms, 300 rooms take about half a second, 1,000 take 7 s, and 2,000
 take 40 s. Hundreds of promises that can't be kept make it about five times slower.
@@ -82,7 +90,10 @@ These hold for every plan that `plan` returns. src/rules.stet has their exact te
 - No room goes to two parties, and each party's room meets their needs.
 - A key is only given for a room whose state is ready.
 - Each promised party that has a room in the plan for the promises alone still has one once the early
-  guests are let in. It's on time, or at least no later than it was.
+  guests are let in, and each promise that's kept there is still kept.
+- A promise that's missed there is no later in the end, unless more parties have rooms than in the
+  plan that makes nobody later. Any plan from the last stage is checked for this rule and the one
+  above, on every call.
 - No attendant's round takes more work or floor changes than they have left. If their unfinished
   room is already too much, they get nothing more.
 - No attendant starts a room before their unfinished one is done, or is sent to an unfinished room.
@@ -91,11 +102,16 @@ It's also proved that the search only keeps a move if, by its own count, fewer p
 or else more parties have rooms, or else `redirect_minutes` are saved for each extra redirection.
 
 ## What's only tested
-- That early guests have no effect on the plan for the promises alone, and that it keeps as many as
-  can be kept. It matches a search of all possible lists in some 2,900 small hotels. But it's a local
-  search, so in other hotels it may miss a way to keep a promise.
-- That waits are short. In small hotels they total within 1% of the best, and about 1 in 100 could
-  have found a room for one more party. In large ones, a search that took ten times as long saved
+- That early guests have no effect on the plan for the promises alone.
+- That within the limit above, no other lists keep more promises. The plan matches a search of all
+  possible lists in some 4,000 small hotels. In some hundreds of larger ones, no single move or
+  handover keeps more.
+- That the planned rooms keep the most promises, then house the most promised parties, and only then
+  favor the earlier promise. Also that nobody is left out who could be housed with the same promises
+  kept, and that no guest is later than that takes. Plans are compared with every way to share their
+  rooms in 2,000 small hotels.
+- That waits are short. In small hotels they total within 1% of the best, and in at most 1 in 50
+  other lists would house one more party. In large ones, a search that took ten times as long saved
   about a tenth of the waiting.
 - That the search counts waits and redirections rightly.
 - The estimated times, and that no room is on two rounds. Whole afternoons are played out too, with

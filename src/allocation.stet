@@ -1,7 +1,7 @@
 // Decides who gets which room, given when each room will be ready.
 //
 // Promises are served first, as if there were no other guests. Everyone else shares what that
-// leaves open.
+// leaves open, though `serve_most` lets a missed promise be later still to house more of them.
 import ./contest
 import ./hotel { Hotel, Party, Room }
 import ./matching { Matching, Offer, any_time, nobody_loses }

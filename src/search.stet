@@ -1,8 +1,8 @@
 // Chooses the cleaning lists, by improving the standing ones a move at a time.
 import ./allocation
+import ./bottlenecks { Trial }
 import ./drafts { Cost, Day, Draft, Goal, is_justified }
 import ./exhaustive
-import ./bottlenecks { Trial }
 import ./handovers
 import ./matching { any_time }
 import ./moves { Scope }
