@@ -2,8 +2,8 @@ import random
 import ./fixtures {
   at_noon, crowded_hotel, expected, minute, promised, random_hotel, room, time, waiting,
 }
+import ./model
 import ./planner
-import ./rounds { Housekeeping }
 
 fn serve_all(hotel: Hotel, ready_at: [Int?]) -> Matching {
   demand = Demand(hotel)
@@ -160,13 +160,9 @@ fn for_each_plan(check: fn(Hotel, [Int?], [List<Int?>])) {
   for seed in 0..2000 {
     hotel = crowded_hotel(seed, 6, 6, seed % 3)
     made = planner.plan(hotel)
-    lists = made.rounds.map(round => round.stops.map(stop => stop.room))
+    ready_at = model.ready_times(hotel, model.lists_of(made))
     told = made.answers.map(answer => if answer is :placed(stay) { stay.ready_at } else { none })
-    check(
-      hotel,
-      told,
-      all_outcomes(hotel, hotel.parties, Housekeeping(hotel).lay_out(lists).ready_at),
-    )
+    check(hotel, told, all_outcomes(hotel, hotel.parties, ready_at))
   }
 }
 

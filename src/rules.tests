@@ -2,6 +2,7 @@
 // nothing of the planner's but `plan`.
 import ./fixtures { crowded_hotel, random_hotel }
 import ./hotel { Attendant, Hotel, Name, Party, Policy }
+import ./model { lists_of, ready_times, seat }
 import ./planner { Placement, Plan, plan }
 import ./rounds { Round }
 
@@ -84,43 +85,9 @@ test "that holds under any policy" (seed: Int, policy: hotel.Policy) {
   check_plan(Hotel { ..random_hotel(seed, 12, 8, 3), policy })
 }
 
-fn ready_times(hotel: Hotel, made: Plan) -> List<Int?> {
-  var finished = Map<Text, Int>()
-  for index, attendant in hotel.attendants {
-    check_round(hotel, attendant, made.rounds[index], edit finished)
-  }
-
-  hotel.rooms.map(room => match room.state {
-    :ready => Int(hotel.now)
-    :cleaned(at) => max(Int(at) + hotel.policy.inspection_minutes, Int(hotel.now) + 1)
-    else => finished.get(room.number).map(time => time + hotel.policy.inspection_minutes)
-  })
-}
-
-// Finds the party one of its options, moving others to another of theirs.
-fn seat(
-  party: Size,
-  options: [List<Size>],
-  edit holder: Map<Size, Size>,
-  edit seen: Set<Size>,
-) -> Bool {
-  for room in options[party] {
-    if seen.has(room) { continue }
-    seen.add(room)
-    if holder.get(room) is some(other) and not seat(other, options, edit holder, edit seen) {
-      continue
-    }
-
-    holder[room] = party
-    return true
-  }
-
-  false
-}
-
 // Could the plan's rooms house as many parties, if each of these had one by this time?
 fn could_house_as_many(hotel: Hotel, made: Plan, latest: Map<Size, Int>) -> Bool {
-  ready_at = ready_times(hotel, made)
+  ready_at = ready_times(hotel, lists_of(made))
   options = List.filled_by(hotel.parties.size, index => {
     party = hotel.parties[index]
     List.filled_by(ready_at.size, room => Size(room)).filter(room => {

@@ -1,82 +1,45 @@
-import ./fixtures { random_hotel, rushed_hotel }
-import ./drafts { Cost }
+import ./fixtures { crowded_hotel, random_hotel, rushed_hotel }
+import ./hotel { Hotel }
+import ./model { all_lists, lists_of, most_kept, promises_kept, waiting_rooms, with_room_moved }
+import ./planner { plan }
 
-// Returns the least cost of any lists that have these rooms anywhere in them, or leave them out.
-fn least_cost(day: Day, goal: Goal, lists: [List<Size>], rooms: [Size]) -> Cost {
-  room = rooms.first() else return day.draft(goal, lists).cost(20)
-  var least = least_cost(day, goal, lists, rooms[1..])
-  for attendant, list in lists {
-    for position in 0..=list.size {
-      var longer = copy lists
-      longer[attendant].insert(position, room)
-      least = min(least, least_cost(day, goal, longer, rooms[1..]))
-    }
+// Visits hotels that are small enough to try all lists for.
+fn for_each_small_hotel(count: Int, check: fn(Hotel)) {
+  for seed in 0..count {
+    hotel = random_hotel(seed, 7, 5, 2)
+    if waiting_rooms(hotel).size <= 5 { check(hotel) }
   }
-
-  least
 }
 
-// Visits hotels that are small enough to try all lists for, with their dirty rooms.
-fn for_each_small_day(count: Int, check: fn(Day, [Size])) {
-  for seed in 0..count {
-    day = Day(random_hotel(seed, 7, 5, 2))
-    rooms = day.housekeeping.left_dirty(day.housekeeping.lay_out([[], []]))
-    if rooms.size <= 5 { check(day, rooms) }
-  }
+fn check_no_lists_keep_more(hotel: Hotel) {
+  expect promises_kept(hotel, plan(hotel))
+    == all_lists(hotel).map(lists => most_kept(hotel, lists)).max()
 }
 
 test "in small hotels, no other lists keep more promises" {
   set_time_limit(120s)
-  for_each_small_day(3000, (day, rooms) => {
-    goal = Goal.promises(day.demand)
-    expect day.draft(goal, best_draft(day).lists).guest_cost.missed_deadlines
-      == least_cost(day, goal, [[], []], rooms).missed_deadlines
-  })
-}
-
-fn missed_with(day: Day, lists: [List<Size>]) -> Int {
-  day.draft(Goal.promises(day.demand), lists).guest_cost.missed_deadlines
-}
-
-fn waiting_rooms(day: Day) -> List<Size> {
-  List
-    .filled_by(day.housekeeping.hotel.rooms.size, room => Size(room))
-    .filter(room => day.housekeeping.needs_attendant(room))
+  for_each_small_hotel(3000, check_no_lists_keep_more)
 }
 
 test "nor when the promises need every room, with up to three attendants and five dirty rooms" {
   set_time_limit(120s)
   for seed in 0..1200 {
-    day = Day(rushed_hotel(seed, 2 + seed % 4, 1 + seed % 3))
-    no_lists = day.standing.map(_ => List<Size>())
-    expect missed_with(day, best_draft(day).lists)
-      == least_cost(day, Goal.promises(day.demand), no_lists, waiting_rooms(day)).missed_deadlines
+    check_no_lists_keep_more(rushed_hotel(seed, 2 + seed % 4, 1 + seed % 3))
   }
 }
 
-// Returns every way to move the room to any place on any list.
-fn with_room_moved(lists: [List<Size>], room: Size) -> List<List<List<Size>>> {
-  without = lists.map(list => list.filter(other => other != room))
-  var ways = List<List<List<Size>>>()
-  for attendant, list in without {
-    for position in 0..=list.size {
-      var moved = copy without
-      moved[attendant].insert(position, room)
-      ways.push(moved)
-    }
-  }
-
-  ways
+test "nor when the promises compete, under any policy" (seed: Int, policy: hotel.Policy) {
+  check_no_lists_keep_more(Hotel { ..crowded_hotel(seed, 5, 6, 3), policy })
 }
 
 test "in larger hotels, no promise is missed that moving one room would keep" {
   set_time_limit(120s)
   for seed in 0..300 {
-    day = Day(rushed_hotel(seed, 10, 5))
-    lists = best_draft(day).lists
-    missed = missed_with(day, lists)
-    for room in waiting_rooms(day) {
-      expect with_room_moved(lists, room).all(moved => missed_with(day, moved) >= missed)
+    hotel = rushed_hotel(seed, 10, 5)
+    made = plan(hotel)
+    kept = promises_kept(hotel, made)
+    for room in waiting_rooms(hotel) {
+      expect with_room_moved(lists_of(made), room).all(moved => most_kept(hotel, moved) <= kept)
     }
   }
 }
@@ -84,16 +47,16 @@ test "in larger hotels, no promise is missed that moving one room would keep" {
 test "nor one that's kept if an attendant hands a room over, and cleans one that was left dirty" {
   set_time_limit(120s)
   for seed in 0..600 {
-    day = Day(if seed % 2 == 0 { rushed_hotel(seed, 10, 5) } else { rushed_hotel(seed, 7, 2) })
-    best = best_draft(day)
-    missed = missed_with(day, best.lists)
-    for giver, list in best.lists {
-      for room in day.housekeeping.left_dirty(best.schedule) {
-        for longer in with_room_moved(best.lists, room).filter(lists => lists[giver].has(room)) {
+    hotel = if seed % 2 == 0 { rushed_hotel(seed, 10, 5) } else { rushed_hotel(seed, 7, 2) }
+    made = plan(hotel)
+    (best, kept) = (lists_of(made), promises_kept(hotel, made))
+    for giver, list in best {
+      for room in made.left_dirty {
+        for longer in with_room_moved(best, room).filter(lists => lists[giver].has(room)) {
           for handed in list {
             handovers =
               with_room_moved(longer, handed).filter(lists => not lists[giver].has(handed))
-            expect handovers.all(lists => missed_with(day, lists) >= missed)
+            expect handovers.all(lists => most_kept(hotel, lists) <= kept)
           }
         }
       }
@@ -101,15 +64,18 @@ test "nor one that's kept if an attendant hands a room over, and cleans one that
   }
 }
 
-// The search isn't exact, so this only keeps it from getting worse.
+// The search isn't exact, so this only keeps it from getting worse. It's no rule, and the other
+// lists are scored as the search scores them.
 test "in small hotels, the waits are within 1% of the best, and at most 1 in 50 could house more" {
   set_time_limit(120s)
   var minutes = 0, least_minutes = 0, could_house_more = 0
-  for_each_small_day(1000, (day, rooms) => {
+  for_each_small_hotel(1000, hotel => {
+    day = Day(hotel)
     found = best_draft(day)
     goal = Goal.everyone(day.demand, found.matching)
     cost = day.draft(goal, found.lists).cost(20)
-    least = least_cost(day, goal, [[], []], rooms)
+    least = all_lists(hotel).map(lists => day.draft(goal, lists).cost(20)).min()
+      else panic("there are some")
     if cost.roomless > least.roomless {
       could_house_more += 1
     } else {

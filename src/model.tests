@@ -1,0 +1,165 @@
+// A slow, plain model of a hotel, written from NOTES.md. It shares no code with the planner, so
+// that a slip there can't change what the planner is compared with.
+import ./fixtures
+import ./hotel { Hotel, Party, Room }
+import ./planner { Answer, Plan }
+
+pub fn indexes(count: Size) -> List<Size> { List.filled_by(count, index => index) }
+
+pub fn lists_of(made: Plan) -> List<List<Size>> {
+  made.rounds.map(round => round.stops.map(stop => stop.room))
+}
+
+// Returns the rooms that need cleaning, and that no attendant is in.
+pub fn waiting_rooms(hotel: Hotel) -> List<Size> {
+  indexes(hotel.rooms.size).filter(index => {
+    room = hotel.rooms[index]
+    room.state is :dirty | :departing(_)
+      and not hotel.attendants.any(attendant => attendant.unfinished?.room == room.number)
+  })
+}
+
+// Returns when each room passes inspection, if the attendants follow these lists of waiting rooms.
+// They pass over a room that's past their limits.
+pub fn ready_times(hotel: Hotel, lists: [List<Size>]) -> List<Int?> {
+  (now, policy) = (Int(hotel.now), hotel.policy)
+  var ready_at: List<Int?> = hotel.rooms.map(room => match room.state {
+    :ready => now
+    :cleaned(at) => max(Int(at) + policy.inspection_minutes, now + 1)
+    else => none
+  })
+
+  for index, attendant in hotel.attendants {
+    var clock = now, floor = attendant.floor
+    var work_left = Int(attendant.work_minutes_left)
+    var changes_left = Int(attendant.floor_changes_left)
+    if attendant.unfinished is some(unfinished) {
+      clock += unfinished.minutes_left
+      work_left -= unfinished.minutes_left
+      inside = hotel.rooms.find_where(room => room.number == unfinished.room) else panic("no room")
+      ready_at[inside] = clock + policy.inspection_minutes
+    }
+
+    for next in lists[index] {
+      room = hotel.rooms[next]
+      (changes, travel) = if room.floor == floor {
+        (0, 0)
+      } else {
+        (1, Int(policy.floor_change_minutes))
+      }
+
+      if changes > changes_left or travel + room.cleaning_minutes > work_left { continue }
+      changes_left -= changes
+      work_left -= travel + room.cleaning_minutes
+      floor = room.floor
+      clock += travel
+      if room.state is :departing(at) {
+        clock = max(clock, if Int(at) > now { Int(at) } else { now + policy.overstay_minutes })
+      }
+
+      clock += room.cleaning_minutes
+      ready_at[next] = clock + policy.inspection_minutes
+    }
+  }
+
+  ready_at
+}
+
+// Returns when the room has to be ready if the party's promise is to be kept.
+pub fn due(hotel: Hotel, party: Party) -> Int? {
+  promised = try party.promised
+  if party.is_here and party.arrival > promised { return Int(party.arrival) }
+  if not party.is_here and hotel.now > promised { return Int(hotel.now) }
+  Int(promised)
+}
+
+pub fn is_kept(hotel: Hotel, party: Party, answer: Answer) -> Bool {
+  answer is :placed(stay) and due(hotel, party) is some(time) and stay.ready_at <= time
+}
+
+pub fn promises_kept(hotel: Hotel, made: Plan) -> Int {
+  indexes(hotel.parties.size)
+    .count(party => is_kept(hotel, hotel.parties[party], made.answers[party]))
+}
+
+fn will_do(room: Room, party: Party) -> Bool {
+  (party.room else room.number) == room.number and party.needs.all(need => room.features.has(need))
+}
+
+// Returns the most parties that can have different rooms, each by its time in `latest`. A party
+// that has no such time isn't counted.
+pub fn most_served(hotel: Hotel, ready_at: [Int?], latest: [Int?]) -> Int {
+  options = List.filled_by(hotel.parties.size, party => {
+    indexes(ready_at.size).filter(room => {
+      ready_at[room] is some(time)
+        and latest[party] is some(limit)
+        and time <= limit
+        and will_do(hotel.rooms[room], hotel.parties[party])
+    })
+  })
+
+  var holder = Map<Size, Size>()
+  for party in 0..options.size {
+    var seen = Set<Size>()
+    _ = seat(party, options, edit holder, edit seen)
+  }
+
+  holder.size
+}
+
+// Finds the party one of its options, moving others to another of theirs.
+pub fn seat(
+  party: Size,
+  options: [List<Size>],
+  edit holder: Map<Size, Size>,
+  edit seen: Set<Size>,
+) -> Bool {
+  for room in options[party] {
+    if seen.has(room) { continue }
+    seen.add(room)
+    if holder.get(room) is some(other) and not seat(other, options, edit holder, edit seen) {
+      continue
+    }
+
+    holder[room] = party
+    return true
+  }
+
+  false
+}
+
+// Returns the most promises that can be kept with these lists.
+pub fn most_kept(hotel: Hotel, lists: [List<Size>]) -> Int {
+  most_served(hotel, ready_times(hotel, lists), hotel.parties.map(party => due(hotel, party)))
+}
+
+// Returns every way to move the room to any place on any list.
+pub fn with_room_moved(lists: [List<Size>], room: Size) -> List<List<List<Size>>> {
+  without = lists.map(list => list.filter(other => other != room))
+  var ways = List<List<List<Size>>>()
+  for attendant, list in without {
+    for position in 0..=list.size {
+      var moved = copy without
+      moved[attendant].insert(position, room)
+      ways.push(moved)
+    }
+  }
+
+  ways
+}
+
+// Returns every set of lists that has each waiting room anywhere in it, or leaves it out.
+pub fn all_lists(hotel: Hotel) -> List<List<List<Size>>> {
+  var ways: List<List<List<Size>>> = [hotel.attendants.map(_ => List<Size>())]
+  for room in waiting_rooms(hotel) { ways += ways.flat_map(lists => with_room_moved(lists, room)) }
+
+  ways
+}
+
+test "the model tries every order, and moves a party over to keep another's promise" {
+  rooms = [fixtures.room("101", :dirty, ["view"]), fixtures.room("201", :dirty)]
+  parties = [fixtures.promised("any", "13:15"), fixtures.promised("view", "12:40", ["view"])]
+  hotel = fixtures.at_noon(rooms, parties, [fixtures.attendant("Ana", 1)])
+  expect all_lists(hotel) == [[[]], [[0]], [[1]], [[1, 0]], [[0, 1]]]
+  expect all_lists(hotel).map(lists => most_kept(hotel, lists)) == [0, 1, 1, 1, 2]
+}
