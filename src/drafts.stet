@@ -139,6 +139,7 @@ pub fn Draft.housed(self) -> Int { @matching.held.count(offer => offer is not no
 
 pub spec fn Day.is_feasible(self, schedule: Schedule, matching: Matching) -> Bool {
   rules.are_fair_rounds(@housekeeping.hotel, schedule.rounds)
+    and rules.cleans_rooms_once(schedule.rounds)
     and rules.is_honest(@housekeeping.hotel, schedule.ready_at)
     and @demand.made(matching, schedule.ready_at)
 }

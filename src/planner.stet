@@ -44,6 +44,7 @@ pub fn plan(hotel: Hotel) -> Plan {
   }
 
   claim if succeeds { rules.are_fair_rounds(hotel, result.rounds) }
+  claim if succeeds { rules.cleans_rooms_once(result.rounds) }
 
   hotel.validate()
   day = Day(hotel)

@@ -131,25 +131,51 @@ pub fn Housekeeping.lay_out(self, lists: [List<Size>]) -> Schedule {
   require lists.size == @hotel.attendants.size
   claim rules.are_fair_rounds(@hotel, result.rounds)
   claim rules.is_honest(@hotel, result.ready_at)
+  claim rules.cleans_rooms_once(result.rounds)
 
   var rounds = List<Round>(), ready_at = @unaided
   for index, attendant in @hotel.attendants {
+    invariant rules.cleans_rooms_once(rounds)
+    invariant every round in rounds { are_noted(@hotel, round.stops, ready_at) }
+
     rounds.push(walk(@hotel, attendant, lists[index], edit ready_at))
   }
 
   Schedule { rounds, ready_at }
 }
 
+// Each stop's room is ready once it has been inspected.
+spec fn are_noted(hotel: Hotel, stops: [Stop], ready_at: [Int?]) -> Bool {
+  every stop in stops {
+    stop.room < ready_at.size
+      and ready_at[stop.room] is some(time)
+      and time == stop.finish + hotel.policy.inspection_minutes
+  }
+}
+
+// The stops are of rooms that had no time, and no other room's time has changed.
+spec fn adds_only(stops: [Stop], before: [Int?], after: [Int?]) -> Bool {
+  after.size == before.size and every room in 0..before.size {
+    if rules.visits(stops, room) { before[room] is none } else { after[room] == before[room] }
+  }
+}
+
 fn walk(hotel: Hotel, attendant: Attendant, list: [Size], edit ready_at: List<Int?>) -> Round {
   proved require rules.is_honest(hotel, ready_at) and covers_unfinished(hotel, ready_at)
   claim rules.is_honest(hotel, ready_at) and covers_unfinished(hotel, ready_at)
-  claim rules.is_fair_round(hotel, attendant, result)
+  claim rules.is_fair_round(hotel, attendant, result) and rules.has_no_repeats(result.stops)
+  claim are_noted(hotel, result.stops, ready_at) and adds_only(result.stops, old ready_at, ready_at)
 
   var progress = Progress(hotel, attendant), stops = List<Stop>()
   for room in list {
     invariant rules.is_honest(hotel, ready_at) and covers_unfinished(hotel, ready_at)
     invariant rules.is_within_limits(hotel, attendant, stops)
+    invariant rules.can_be_walked(hotel, attendant, stops)
+    invariant rules.are_apart(stops) and rules.has_no_repeats(stops)
+    invariant are_noted(hotel, stops, ready_at) and adds_only(stops, old ready_at, ready_at)
+    invariant every stop in stops { stop.finish <= progress.time }
     invariant progress.time >= Int(hotel.now) + rules.busy_minutes(attendant)
+    invariant progress.time == rules.free_after(hotel, attendant, stops)
     invariant progress.floor == rules.floor_after(hotel, attendant, stops)
     invariant progress.floor_changes == rules.floor_changes(hotel, attendant, stops)
     invariant progress.work_minutes == rules.workload(hotel, attendant, stops)

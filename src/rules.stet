@@ -60,14 +60,69 @@ pub spec fn leaves_unfinished_alone(hotel: Hotel, attendant: Attendant, stops: [
   }
 }
 
+// The room needs cleaning, and its guest has gone. One who should have left already will overstay.
+pub spec fn may_enter(hotel: Hotel, room: Room, time: Int) -> Bool {
+  :departing(leaves) = room.state else return room.state is :dirty
+  time >= Int(leaves)
+    and (leaves > hotel.now or time >= Int(hotel.now) + hotel.policy.overstay_minutes)
+}
+
+pub spec fn free_after(hotel: Hotel, attendant: Attendant, stops: [Stop]) -> Int {
+  stops.last()?.finish else (Int(hotel.now) + busy_minutes(attendant))
+}
+
+// There's time to finish the stops before this one, to get to its floor, and to clean the room.
+pub spec fn can_follow(hotel: Hotel, attendant: Attendant, before: [Stop], stop: Stop) -> Bool {
+  room = hotel.rooms.get(stop.room) else return false
+  is_same_floor = room.floor == floor_after(hotel, attendant, before)
+  travel_minutes = if is_same_floor { 0 } else { hotel.policy.floor_change_minutes }
+  stop.start >= free_after(hotel, attendant, before) + travel_minutes
+    and may_enter(hotel, room, stop.start)
+    and stop.finish == stop.start + room.cleaning_minutes
+}
+
+pub spec fn can_be_walked(hotel: Hotel, attendant: Attendant, stops: [Stop]) -> Bool {
+  every index in 0..stops.size { can_follow(hotel, attendant, stops[..index], stops[index]) }
+}
+
+// No attendant is in two rooms at once.
+pub spec fn are_apart(stops: [Stop]) -> Bool {
+  every later in 0..stops.size {
+    every earlier in 0..later { stops[earlier].finish <= stops[later].start }
+  }
+}
+
 pub spec fn is_fair_round(hotel: Hotel, attendant: Attendant, round: Round) -> Bool {
   is_within_limits(hotel, attendant, round.stops)
     and leaves_unfinished_alone(hotel, attendant, round.stops)
+    and can_be_walked(hotel, attendant, round.stops)
+    and are_apart(round.stops)
+    and round.work_minutes == workload(hotel, attendant, round.stops)
+    and round.floor_changes == floor_changes(hotel, attendant, round.stops)
 }
 
 pub spec fn are_fair_rounds(hotel: Hotel, rounds: [Round]) -> Bool {
   rounds.size == hotel.attendants.size and every index in 0..rounds.size {
     is_fair_round(hotel, hotel.attendants[index], rounds[index])
+  }
+}
+
+pub spec fn visits(stops: [Stop], room: Int) -> Bool {
+  any stop in stops { stop.room == room }
+}
+
+pub spec fn has_no_repeats(stops: [Stop]) -> Bool {
+  every later in 0..stops.size {
+    every earlier in 0..later { stops[earlier].room != stops[later].room }
+  }
+}
+
+// No room is on two rounds, or twice on one.
+pub spec fn cleans_rooms_once(rounds: [Round]) -> Bool {
+  every later in 0..rounds.size {
+    has_no_repeats(rounds[later].stops) and every earlier in 0..later {
+      every stop in rounds[later].stops { not visits(rounds[earlier].stops, stop.room) }
+    }
   }
 }
 
