@@ -140,6 +140,7 @@ pub fn Draft.housed(self) -> Int { @matching.held.count(offer => offer is not no
 pub spec fn Day.is_feasible(self, schedule: Schedule, matching: Matching) -> Bool {
   rules.are_fair_rounds(@housekeeping.hotel, schedule.rounds)
     and rules.cleans_rooms_once(schedule.rounds)
+    and rounds.are_ready_times(@housekeeping.hotel, schedule.rounds, schedule.ready_at)
     and rules.is_honest(@housekeeping.hotel, schedule.ready_at)
     and @demand.made(matching, schedule.ready_at)
 }

@@ -34,6 +34,12 @@ pub data Placement {
 pub fn plan(hotel: Hotel) -> Plan {
   claim if succeeds { rules.shares_rooms_properly(hotel, result.answers) }
   claim if succeeds { rules.gives_keys_to_ready_rooms(hotel, result.answers) }
+  claim if succeeds { rules.gives_keys_to_those_here(hotel, result.answers) }
+  claim if succeeds {
+    rules.has_true_ready_times(hotel, result.rounds, result.answers)
+  }
+
+  claim if succeeds { rules.are_true_answers(hotel, result.answers) }
   claim if succeeds {
     rules.keeps_promises(hotel, search.promises_alone(Day(hotel)).matching.held, result.answers)
   }
@@ -45,6 +51,9 @@ pub fn plan(hotel: Hotel) -> Plan {
 
   claim if succeeds { rules.are_fair_rounds(hotel, result.rounds) }
   claim if succeeds { rules.cleans_rooms_once(result.rounds) }
+  claim if succeeds {
+    rules.are_left_dirty(hotel, result.rounds, result.left_dirty)
+  }
 
   hotel.validate()
   day = Day(hotel)
@@ -60,8 +69,11 @@ pub fn plan(hotel: Hotel) -> Plan {
 
 fn answers(hotel: Hotel, matching: Matching) -> List<Answer> {
   require matching.held.size == hotel.parties.size
-  claim result.size == hotel.parties.size
-  claim every party in 0..result.size { tells_of(hotel, result[party], matching.held[party]) }
+  claim rules.are_true_answers(hotel, result)
+  claim every party in 0..result.size {
+    tells_of(hotel, hotel.parties[party], result[party], matching.held[party])
+  }
+
   claim rules.housed(result) == matching.held.count(offer => offer is not none)
 
   List.filled_by(
@@ -70,14 +82,14 @@ fn answers(hotel: Hotel, matching: Matching) -> List<Answer> {
   )
 }
 
-spec fn tells_of(hotel: Hotel, answer: Answer, held: Offer?) -> Bool {
+spec fn tells_of(hotel: Hotel, party: Party, answer: Answer, held: Offer?) -> Bool {
   :placed(placement) = answer else return held is none
   held == Offer { room: placement.room, ready_at: placement.ready_at }
-    and (not placement.gets_key or placement.ready_at <= Int(hotel.now))
+    and placement.gets_key == (party.is_here and placement.ready_at <= Int(hotel.now))
 }
 
 fn answer(hotel: Hotel, party: Party, held: Offer?) -> Answer {
-  claim tells_of(hotel, result, held)
+  claim tells_of(hotel, party, result, held) and rules.is_true_answer(hotel, party, result)
 
   offer = held else {
     return if hotel.rooms.any(room => allocation.suits(room, party)) {

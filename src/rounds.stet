@@ -62,6 +62,8 @@ pub fn cleanable_from(hotel: Hotel, room: Room) -> Int? {
 
 // Returns when a room will be ready if nobody starts on another, or none if it won't be.
 fn ready_unaided(hotel: Hotel, room: Room) -> Int? {
+  claim result == rules.unaided_time(hotel, room)
+
   now = Int(hotel.now)
   match room.state {
     :ready => now
@@ -83,6 +85,9 @@ fn is_in(attendant: Attendant, room: Room) -> Bool {
 // thousands of lists.
 pub type Housekeeping { pub readonly hotel: Hotel, unaided: List<Int?> }
   claim rules.is_honest(@hotel, @unaided) and covers_unfinished(@hotel, @unaided)
+  claim every room in 0..@unaided.size {
+    @unaided[room] == rules.unaided_time(@hotel, @hotel.rooms[room])
+  }
 
 // Each unfinished room already has a time, which is what keeps it off every list.
 spec fn covers_unfinished(hotel: Hotel, ready_at: [Int?]) -> Bool {
@@ -132,16 +137,28 @@ pub fn Housekeeping.lay_out(self, lists: [List<Size>]) -> Schedule {
   claim rules.are_fair_rounds(@hotel, result.rounds)
   claim rules.is_honest(@hotel, result.ready_at)
   claim rules.cleans_rooms_once(result.rounds)
+  claim are_ready_times(@hotel, result.rounds, result.ready_at)
 
   var rounds = List<Round>(), ready_at = @unaided
   for index, attendant in @hotel.attendants {
     invariant rules.cleans_rooms_once(rounds)
-    invariant every round in rounds { are_noted(@hotel, round.stops, ready_at) }
+    invariant are_ready_times(@hotel, rounds, ready_at)
 
     rounds.push(walk(@hotel, attendant, lists[index], edit ready_at))
   }
 
   Schedule { rounds, ready_at }
+}
+
+// The times are exactly those that follow from the rounds.
+pub spec fn are_ready_times(hotel: Hotel, rounds: [Round], ready_at: [Int?]) -> Bool {
+  ready_at.size == hotel.rooms.size
+    and (every round in rounds { are_noted(hotel, round.stops, ready_at) })
+    and every room in 0..ready_at.size {
+      unaided = rules.unaided_time(hotel, hotel.rooms[room])
+      is_visited = any round in rounds { rules.visits(round.stops, room) }
+      if is_visited { unaided is none } else { ready_at[room] == unaided }
+    }
 }
 
 // Each stop's room is ready once it has been inspected.
@@ -205,6 +222,10 @@ pub fn Housekeeping.standing_lists(self) -> List<List<Size>> {
 
 // Returns the rooms that need cleaning and are on nobody's round.
 pub fn Housekeeping.left_dirty(self, schedule: Schedule) -> List<Size> {
+  claim if are_ready_times(@hotel, schedule.rounds, schedule.ready_at) {
+    rules.are_left_dirty(@hotel, schedule.rounds, result)
+  }
+
   var rooms = List<Size>()
   for room, ready_at in schedule.ready_at {
     if ready_at is none and @needs_attendant(room) { rooms.push(room) }

@@ -2,7 +2,7 @@
 // code with the planner.
 import ./hotel { Attendant, Hotel, Party, Room }
 import ./matching { Offer }
-import ./planner { Answer }
+import ./planner { Answer, Placement }
 import ./rounds { Round, Stop }
 
 pub spec fn meets_needs(room: Room, party: Party) -> Bool {
@@ -126,6 +126,41 @@ pub spec fn cleans_rooms_once(rounds: [Round]) -> Bool {
   }
 }
 
+// When a room passes inspection if it's on no round, or none if it won't.
+pub spec fn unaided_time(hotel: Hotel, room: Room) -> Int? {
+  (now, inspection_minutes) = (Int(hotel.now), hotel.policy.inspection_minutes)
+  match room.state {
+    :ready => now
+    :cleaned(at) => max(Int(at) + inspection_minutes, now + 1)
+    :dirty | :departing(_) => {
+      cleaner = try hotel.attendants.first_where(one => one.unfinished?.room == room.number)
+      now + busy_minutes(cleaner) + inspection_minutes
+    }
+    :unavailable => none
+  }
+}
+
+// If the rounds are followed, this is when the room will have been cleaned and inspected.
+pub spec fn is_ready_at(hotel: Hotel, rounds: [Round], room: Size, time: Int) -> Bool {
+  if room >= hotel.rooms.size { return false }
+  if unaided_time(hotel, hotel.rooms[room]) is some(unaided) { return time == unaided }
+  any round in rounds {
+    any stop in round.stops {
+      stop.room == room and time == stop.finish + hotel.policy.inspection_minutes
+    }
+  }
+}
+
+// The rooms are exactly those that need cleaning, and that nobody is in or will go to.
+pub spec fn are_left_dirty(hotel: Hotel, rounds: [Round], rooms: [Size]) -> Bool {
+  (every room in rooms { room < hotel.rooms.size }) and every index, room in hotel.rooms {
+    rooms.has(index)
+      == (room.state is :dirty | :departing(_)
+        and not is_unfinished(hotel, room)
+        and not any round in rounds { visits(round.stops, index) })
+  }
+}
+
 // No room goes to two parties, and each party's room meets their needs.
 pub spec fn shares_rooms_properly(hotel: Hotel, answers: [Answer]) -> Bool {
   answers.size == hotel.parties.size and every party in 0..answers.size {
@@ -144,6 +179,42 @@ pub spec fn gives_keys_to_ready_rooms(hotel: Hotel, answers: [Answer]) -> Bool {
     if answer is :placed(placement) and placement.gets_key {
       placement.room < hotel.rooms.size and hotel.rooms[placement.room].state is :ready
     }
+  }
+}
+
+// A party gets a key exactly when they're here and their room is ready.
+pub spec fn gives_keys_to_those_here(hotel: Hotel, answers: [Answer]) -> Bool {
+  answers.size == hotel.parties.size and every party in 0..answers.size {
+    if answers[party] is :placed(placement) {
+      placement.room < hotel.rooms.size
+        and placement.gets_key
+          == (hotel.parties[party].is_here and hotel.rooms[placement.room].state is :ready)
+    }
+  }
+}
+
+pub spec fn has_true_ready_times(hotel: Hotel, rounds: [Round], answers: [Answer]) -> Bool {
+  every answer in answers {
+    if answer is :placed(placement) {
+      is_ready_at(hotel, rounds, placement.room, placement.ready_at)
+    }
+  }
+}
+
+// A party's wait and lateness follow from when its room is ready. It's only told that no room suits
+// if none does.
+pub spec fn is_true_answer(hotel: Hotel, party: Party, answer: Answer) -> Bool {
+  :placed(placement) = answer
+    else return (answer is :none_left) == any room in hotel.rooms { meets_needs(room, party) }
+
+  late_minutes = if party.promised is none { 0 } else { placement.ready_at - due_at(hotel, party) }
+  placement.wait_minutes == max(placement.ready_at - max(Int(party.arrival), Int(hotel.now)), 0)
+    and placement.late_minutes == max(late_minutes, 0)
+}
+
+pub spec fn are_true_answers(hotel: Hotel, answers: [Answer]) -> Bool {
+  answers.size == hotel.parties.size and every party in 0..answers.size {
+    is_true_answer(hotel, hotel.parties[party], answers[party])
   }
 }
 
