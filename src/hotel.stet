@@ -1,6 +1,7 @@
 // A hotel at one moment: all that the planner is told.
 import json { Json }
 import ./clock { Time }
+import ./rules
 
 // A plan is for one day, so nothing in it takes longer than that.
 pub type Minutes = Int where 0 <= it <= 24 * 60
@@ -96,9 +97,7 @@ pub fn Hotel.find_room(self, number: Str) -> Size? {
 
 // Fails with the first Problem that the hotel has.
 pub fn Hotel.validate(self) {
-  claim if succeeds {
-    every party in @parties { not party.is_here or party.arrival <= @now }
-  }
+  claim succeeds == rules.is_consistent(self)
 
   if first_repeat(@rooms.map(room => room.number)) is some(number) {
     fail Problem.duplicate_room(number)
@@ -125,6 +124,8 @@ pub fn Hotel.validate(self) {
 }
 
 fn Hotel.validate_lists(self) {
+  claim succeeds == rules.has_consistent_lists(self)
+
   var listed = List<Name>()
   for attendant in @attendants {
     if attendant.unfinished is some(unfinished) {
@@ -146,8 +147,12 @@ fn Hotel.known_room(self, number: Str) -> Size {
 }
 
 fn first_repeat(names: [Name]) -> Text? {
+  claim (result is none) == names.all_distinct(name => name)
+
   var seen = Set<Text>()
-  for name in names {
+  for index, name in names {
+    invariant every one in seen { names[..index].has(one) }
+
     if seen.has(name) { return name }
     seen.add(name)
   }

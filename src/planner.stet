@@ -32,6 +32,7 @@ pub data Placement {
 
 // Fails with a hotel.Problem if the hotel contradicts itself.
 pub fn plan(hotel: Hotel) -> Plan {
+  claim succeeds == rules.is_consistent(hotel)
   claim if succeeds { rules.shares_rooms_properly(hotel, result.answers) }
   claim if succeeds { rules.gives_keys_to_ready_rooms(hotel, result.answers) }
   claim if succeeds { rules.gives_keys_to_those_here(hotel, result.answers) }

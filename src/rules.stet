@@ -1,9 +1,48 @@
 // The rules of NOTES.md, as terms for claims. They read only the hotel and the answer, and share no
 // code with the planner.
-import ./hotel { Attendant, Hotel, Party, Room }
+import ./hotel { Attendant, Hotel, Name, Party, Room }
 import ./matching { Offer }
 import ./planner { Answer, Placement }
 import ./rounds { Round, Stop }
+
+// The hotel doesn't contradict itself, so it has to be given a plan.
+pub spec fn is_consistent(hotel: Hotel) -> Bool {
+  hotel.rooms.all_distinct(room => room.number)
+    and hotel.parties.all_distinct(party => party.name)
+    and hotel.attendants.all_distinct(attendant => attendant.name)
+    and (every room in hotel.rooms { not (room.state is :cleaned(at) and at > hotel.now) })
+    and (every party in hotel.parties {
+      (not party.is_here or party.arrival <= hotel.now)
+        and (party.room is not some(number) or has_room(hotel, number))
+    })
+    and has_consistent_lists(hotel)
+}
+
+spec fn has_room(hotel: Hotel, number: Name) -> Bool {
+  any room in hotel.rooms { room.number == number }
+}
+
+pub spec fn rooms_given_to(attendant: Attendant) -> [Name] {
+  if attendant.unfinished is some(unfinished) {
+    [unfinished.room] + attendant.list
+  } else {
+    attendant.list
+  }
+}
+
+// Each attendant's rooms exist and are nobody else's. The one that they're in is dirty, and is on
+// their floor.
+pub spec fn has_consistent_lists(hotel: Hotel) -> Bool {
+  hotel.attendants.flat_map(attendant => rooms_given_to(attendant)).all_distinct(number => number)
+    and every attendant in hotel.attendants {
+      (every number in attendant.list { has_room(hotel, number) })
+        and if attendant.unfinished is some(unfinished) {
+          hotel.rooms.first_where(room => room.number == unfinished.room) is some(room)
+            and room.state is :dirty
+            and room.floor == attendant.floor
+        }
+    }
+}
 
 pub spec fn meets_needs(room: Room, party: Party) -> Bool {
   (every need in party.needs { room.features.has(need) })
