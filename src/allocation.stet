@@ -143,6 +143,28 @@ fn Demand.keep(self, deadlines: [Int?], ready_at: [Int?]) -> Matching {
   matching
 }
 
+// Gives each of these parties the room that's at the same position in `held`.
+pub fn Demand.adopt(self, parties: [Size], held: [Offer?], ready_at: [Int?]) -> Matching {
+  require held.size == parties.size
+  proved require parties.all_distinct(party => party)
+  proved require every party in parties { party < @group_of.size }
+  claim @made(result, ready_at)
+  claim every index, party in parties {
+    party < result.held.size and result.held[party] == held[index]
+  }
+
+  var matching = Matching(@group_of, @offers(ready_at), @room_count)
+  for index, party in parties {
+    invariant every at, other in parties {
+      matching.held[other] == if at < index { held[at] } else { none }
+    }
+
+    if held[index] is some(offer) { matching.give(party, offer) }
+  }
+
+  matching
+}
+
 // Returns when each promised party's room has to be ready, if it's to do no worse than it does
 // here.
 pub fn Demand.deadlines(self, matching: Matching) -> List<Int?> {

@@ -64,6 +64,15 @@ pub fn Matching.add_rooms(edit self, count: Size, ready_at: Int) {
   @holder.grow_by(count, none)
 }
 
+// Gives a party that has no room one of its offers that nobody holds.
+pub fn Matching.give(edit self, party: Size, offer: Offer) {
+  require @held[party] is none and @holder[offer.room] is none
+  require @offers[@group_of[party]].has(offer) and offer.ready_at <= @deadline[party]
+
+  @held[party] = offer
+  @holder[offer.room] = party
+}
+
 // From now on, the party's room is ready by this time, or no later than the one that it has.
 pub fn Matching.protect(edit self, party: Size, time: Int) {
   offer = @held[party] else return

@@ -1,7 +1,8 @@
 // The library's entry point: `plan` takes a Hotel, and says who gets which room and who cleans
 // what.
 import ./allocation
-import ./drafts { Day }
+import ./drafts { Day, Draft }
+import ./early_guests
 import ./hotel { Hotel, Party }
 import ./matching { Matching, Offer }
 import ./rounds { Round }
@@ -41,13 +42,19 @@ pub fn plan(hotel: Hotel) -> Plan {
   }
 
   claim if succeeds { rules.are_true_answers(hotel, result.answers) }
+  claim if succeeds { promises_alone(hotel) returns _ }
   claim if succeeds {
-    rules.keeps_promises(hotel, search.promises_alone(Day(hotel)).matching.held, result.answers)
+    rules.keeps_promises(hotel, promises_alone(hotel).matching.held, result.answers)
   }
 
-  claim if succeeds and search.undelayed(Day(hotel)) returns undelayed {
-    rules.spares_promises(hotel, search.promises_alone(Day(hotel)).matching.held, result.answers)
-      or rules.housed(result.answers) > undelayed.housed()
+  claim if succeeds and not early_guests.are_in(hotel) {
+    tell_of(hotel, result.answers, promises_alone(hotel).matching.held)
+  }
+
+  claim if succeeds and early_guests.are_in(hotel) {
+    promises = early_guests.carry_over(Day(hotel), promises_alone(hotel))
+    rules.spares_promises(hotel, promises_alone(hotel).matching.held, result.answers)
+      or rules.housed(result.answers) > search.undelayed(Day(hotel), promises).housed()
   }
 
   claim if succeeds { rules.are_fair_rounds(hotel, result.rounds) }
@@ -58,10 +65,78 @@ pub fn plan(hotel: Hotel) -> Plan {
 
   hotel.validate()
   day = Day(hotel)
-  draft = search.best_draft(day)
+  alone = promises_alone(hotel)
+  promises = early_guests.carry_over(day, alone)
+  if not early_guests.are_in(hotel) { return publish(day, promises) }
+
+  draft = search.best_draft(day, promises)
+  made = publish(day, draft)
+  proof passes_on(
+    day, alone.matching.held, promises.matching.held, draft.matching.held, made.answers,
+  )
+  made
+}
+
+fn promises_alone(hotel: Hotel) -> Draft { search.promises_alone(Day(early_guests.remove(hotel))) }
+
+// What the search has proved of its drafts holds of the answers too.
+proof fn passes_on(
+  day: Day,
+  alone: [Offer?],
+  promises: [Offer?],
+  held: [Offer?],
+  answers: [Answer],
+) {
+  spec hotel = day.housekeeping.hotel
+
+  require early_guests.has_same_rooms(hotel, alone, promises)
+  require tell_of(hotel, answers, held)
+  require rules.is_consistent(hotel)
+  require every offer in promises { offer is not some(had) or had.ready_at >= Int(hotel.now) }
+
+  claim if allocation.keeps_all(day.demand.due, promises, held) {
+    rules.keeps_promises(hotel, alone, answers)
+  }
+
+  claim if allocation.spares_all(day.demand.due, promises, held) {
+    rules.spares_promises(hotel, alone, answers)
+  }
+}
+
+// Compares the plan with the one that the hotel would get if no guest came early.
+pub proof fn early_guests_break_no_promise(hotel: Hotel, punctual: Hotel) {
+  require rules.lacks_only_early_guests(punctual, hotel)
+  claim if plan(hotel) returns actual and plan(punctual) returns ideal {
+    rules.breaks_no_promise(hotel, ideal.answers, actual.answers)
+  }
+
+  if plan(hotel) returns actual and plan(punctual) returns ideal {
+    prove not early_guests.are_in(punctual)
+    prove early_guests.remove(hotel) == punctual
+    prove early_guests.remove(punctual) == punctual
+    prove every index, party in rules.promised_parties(hotel.parties) {
+      rules.due_at(hotel, hotel.parties[party]) == rules.due_at(punctual, punctual.parties[index])
+    }
+
+    prove rules.breaks_no_promise(hotel, ideal.answers, actual.answers)
+  }
+}
+
+fn publish(day: Day, draft: Draft) -> Plan {
+  proved require day.is_feasible(draft.schedule, draft.matching)
+  spec hotel = day.housekeeping.hotel
+  claim result.rounds == draft.schedule.rounds and result.redirected == draft.redirected
+  claim tell_of(hotel, result.answers, draft.matching.held)
+  claim rules.housed(result.answers) == draft.housed()
+  claim rules.shares_rooms_properly(hotel, result.answers)
+  claim rules.gives_keys_to_ready_rooms(hotel, result.answers)
+  claim rules.gives_keys_to_those_here(hotel, result.answers)
+  claim rules.has_true_ready_times(hotel, result.rounds, result.answers)
+  claim rules.are_true_answers(hotel, result.answers)
+  claim rules.are_left_dirty(hotel, result.rounds, result.left_dirty)
 
   Plan {
-    answers: answers(hotel, draft.matching),
+    answers: answers(day.housekeeping.hotel, draft.matching),
     rounds: draft.schedule.rounds,
     redirected: draft.redirected,
     left_dirty: day.housekeeping.left_dirty(draft.schedule),
@@ -71,16 +146,19 @@ pub fn plan(hotel: Hotel) -> Plan {
 fn answers(hotel: Hotel, matching: Matching) -> List<Answer> {
   require matching.held.size == hotel.parties.size
   claim rules.are_true_answers(hotel, result)
-  claim every party in 0..result.size {
-    tells_of(hotel, hotel.parties[party], result[party], matching.held[party])
-  }
-
+  claim tell_of(hotel, result, matching.held)
   claim rules.housed(result) == matching.held.count(offer => offer is not none)
 
   List.filled_by(
     hotel.parties.size,
     party => answer(hotel, hotel.parties[party], matching.held[party]),
   )
+}
+
+spec fn tell_of(hotel: Hotel, answers: [Answer], held: [Offer?]) -> Bool {
+  answers.size == hotel.parties.size and held.size == answers.size and every party in 0..held.size {
+    tells_of(hotel, hotel.parties[party], answers[party], held[party])
+  }
 }
 
 spec fn tells_of(hotel: Hotel, party: Party, answer: Answer, held: Offer?) -> Bool {

@@ -265,15 +265,70 @@ pub spec fn due_at(hotel: Hotel, party: Party) -> Int {
   )
 }
 
-// Each promised party that has a room in `alone` has one in the answers too, and each promise
-// that's kept there is still kept.
-pub spec fn keeps_promises(hotel: Hotel, alone: [Offer?], answers: [Answer]) -> Bool {
-  alone.size == hotel.parties.size and answers.size == alone.size and every party in 0..alone.size {
-    if hotel.parties[party].promised is not none and alone[party] is some(offer) {
-      due = due_at(hotel, hotel.parties[party])
-      answers[party] is :placed(placement) and (offer.ready_at > due or placement.ready_at <= due)
-    }
+pub spec fn is_early(party: Party) -> Bool {
+  party.promised is not some(time) or party.arrival < time
+}
+
+// The positions of the parties that have promises, in order.
+pub spec fn promised_parties(parties: [Party]) -> [Int] {
+  claim every party in result {
+    0 <= party < parties.size and parties[party].promised is not none
   }
+
+  claim result.all_distinct(party => party)
+  claim every party in 0..parties.size { parties[party].promised is none or result.has(party) }
+  claim if (every party in parties { party.promised is not none }) {
+    result == range_list(0, parties.size)
+  }
+
+  last = parties.last() else return []
+  before = promised_parties(parties[..parties.size - 1])
+  if last.promised is none { before } else { before + [parties.size - 1] }
+}
+
+// The party comes at its promised time, if it would have come before.
+pub spec fn when_due(hotel: Hotel, party: Party) -> Party {
+  some(time) = party.promised else return party
+  if party.arrival >= time { return party }
+  Party { ..party, arrival: time, is_here: party.is_here and time <= hotel.now }
+}
+
+// `punctual` is the same hotel, except that only the promised parties come, and none is early.
+pub spec fn lacks_only_early_guests(punctual: Hotel, hotel: Hotel) -> Bool {
+  promised = promised_parties(hotel.parties)
+  punctual == Hotel { ..hotel, parties: punctual.parties }
+    and punctual.parties.size == promised.size
+    and every index, party in promised {
+      punctual.parties[index] == when_due(hotel, hotel.parties[party])
+    }
+}
+
+// Each party that has a room when no guest is early has one in the answers too, and each promise
+// that's kept then is still kept.
+pub spec fn breaks_no_promise(hotel: Hotel, if_punctual: [Answer], answers: [Answer]) -> Bool {
+  promised = promised_parties(hotel.parties)
+  answers.size == hotel.parties.size
+    and if_punctual.size == promised.size
+    and every index, party in promised {
+      if if_punctual[index] is :placed(then) {
+        answers[party] is :placed(placement)
+          and (then.late_minutes > 0 or placement.late_minutes == 0)
+      }
+    }
+}
+
+// Each promised party that has a room in `alone` has one in the answers too, and each promise
+// that's kept there is still kept. `alone` has an item for each promised party.
+pub spec fn keeps_promises(hotel: Hotel, alone: [Offer?], answers: [Answer]) -> Bool {
+  promised = promised_parties(hotel.parties)
+  alone.size == promised.size
+    and answers.size == hotel.parties.size
+    and every index, party in promised {
+      if alone[index] is some(offer) {
+        due = due_at(hotel, hotel.parties[party])
+        answers[party] is :placed(placement) and (offer.ready_at > due or placement.ready_at <= due)
+      }
+    }
 }
 
 pub spec fn housed(answers: [Answer]) -> Int { answers.count(answer => answer is :placed(_)) }
@@ -281,9 +336,13 @@ pub spec fn housed(answers: [Answer]) -> Int { answers.count(answer => answer is
 // Each promised party that has a room in `alone` has one in the answers too. It's ready by the
 // promised time, or at least no later than in `alone`.
 pub spec fn spares_promises(hotel: Hotel, alone: [Offer?], answers: [Answer]) -> Bool {
-  alone.size == hotel.parties.size and answers.size == alone.size and every party in 0..alone.size {
-    if hotel.parties[party].promised is some(time) and alone[party] is some(offer) {
-      answers[party] is :placed(placement) and placement.ready_at <= max(Int(time), offer.ready_at)
+  promised = promised_parties(hotel.parties)
+  alone.size == promised.size
+    and answers.size == hotel.parties.size
+    and every index, party in promised {
+      if hotel.parties[party].promised is some(time) and alone[index] is some(offer) {
+        answers[party] is :placed(placement)
+          and placement.ready_at <= max(Int(time), offer.ready_at)
+      }
     }
-  }
 }

@@ -19,21 +19,17 @@ const failures_per_group = 6
 // Many parties suggest the same move, so one that has failed isn't tried again on the same draft.
 data Attempt { attendant: Size, list: List<Size>, may_repair: Bool }
 
-// A guest whose promise is missed is only made later once all else has failed to find others rooms.
-pub fn best_draft(day: Day) -> Draft {
+// Fits the early guests into a draft for the promises alone. A guest whose promise is missed is
+// only made later once all else has failed to find others rooms.
+pub fn best_draft(day: Day, promises: Draft) -> Draft {
+  proved require day.is_feasible(promises.schedule, promises.matching)
   claim day.is_feasible(result.schedule, result.matching)
-  claim allocation.keeps_all(
-    day.demand.due,
-    promises_alone(day).matching.held,
-    result.matching.held,
-  )
-  claim allocation.spares_all(
-    day.demand.due,
-    promises_alone(day).matching.held,
-    result.matching.held,
-  ) or result.housed() > undelayed(day).housed()
+  claim allocation.keeps_all(day.demand.due, promises.matching.held, result.matching.held)
+  claim allocation.spares_all(day.demand.due, promises.matching.held, result.matching.held)
+    or result.housed() > undelayed(day, promises).housed()
+  claim undelayed(day, promises) returns _
 
-  var draft = undelayed(day)
+  var draft = undelayed(day, promises)
   while house_more(day, draft) is some(better) { draft = better }
 
   draft
@@ -66,17 +62,12 @@ fn houses_more(after: Draft, before: Draft) -> Bool {
   after.guest_cost.missed_deadlines == 0 and after.housed() > before.housed()
 }
 
-// Returns the draft in which no promised guest does worse for anyone else. The promises are settled
-// before any early guest is looked at, so none can affect them.
-pub fn undelayed(day: Day) -> Draft {
+// Returns the draft in which no promised guest does worse for anyone else.
+pub fn undelayed(day: Day, promises: Draft) -> Draft {
+  proved require day.is_feasible(promises.schedule, promises.matching)
   claim day.is_feasible(result.schedule, result.matching)
-  claim allocation.spares_all(
-    day.demand.due,
-    promises_alone(day).matching.held,
-    result.matching.held,
-  )
+  claim allocation.spares_all(day.demand.due, promises.matching.held, result.matching.held)
 
-  promises = promises_alone(day)
   goal = Goal.everyone(day.demand, promises.matching)
   settle(day, goal, day.complete(goal, promises.schedule, promises.matching))
 }

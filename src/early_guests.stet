@@ -1,0 +1,61 @@
+// Takes the early guests out of a hotel. The promises are planned for in what's left, so an early
+// guest has no way to sway that plan.
+import ./drafts { Day, Draft, Goal }
+import ./hotel { Hotel, Party }
+import ./matching { Offer }
+import ./rules
+
+// An early guest has no promise, or comes before the promised time.
+pub fn are_in(hotel: Hotel) -> Bool {
+  claim result == any party in hotel.parties { rules.is_early(party) }
+
+  hotel.parties.any(party => party.promised is not some(time) or party.arrival < time)
+}
+
+// Returns the positions of the parties that `remove` leaves in the hotel.
+fn promised_parties(hotel: Hotel) -> List<Size> {
+  claim result == rules.promised_parties(hotel.parties)
+
+  var positions = List<Size>()
+  for index, party in hotel.parties {
+    invariant positions == rules.promised_parties(hotel.parties[..index])
+
+    if party.promised is not none { positions.push(index) }
+  }
+
+  positions
+}
+
+// Returns the hotel as it would be if only the promised parties came, and none before its time.
+pub fn remove(hotel: Hotel) -> Hotel {
+  claim rules.lacks_only_early_guests(result, hotel)
+
+  Hotel {
+    ..hotel,
+    parties: promised_parties(hotel).map(party => on_time(hotel, hotel.parties[party])),
+  }
+}
+
+fn on_time(hotel: Hotel, party: Party) -> Party {
+  promised = party.promised else panic("only the promised parties are left")
+  if party.arrival >= promised { return party }
+  Party { ..party, arrival: promised, is_here: party.is_here and promised <= hotel.now }
+}
+
+// Takes a draft for the hotel that `remove` left, and returns the same draft for the whole hotel.
+pub fn carry_over(day: Day, punctual: Draft) -> Draft {
+  claim day.is_feasible(result.schedule, result.matching)
+  claim has_same_rooms(day.housekeeping.hotel, punctual.matching.held, result.matching.held)
+
+  parties = promised_parties(day.housekeeping.hotel)
+  schedule = day.housekeeping.lay_out(punctual.lists)
+  matching = day.demand.adopt(parties, punctual.matching.held, schedule.ready_at)
+  day.complete(Goal.promises(day.demand), schedule, matching)
+}
+
+pub spec fn has_same_rooms(hotel: Hotel, punctual: [Offer?], held: [Offer?]) -> Bool {
+  promised = rules.promised_parties(hotel.parties)
+  punctual.size == promised.size
+    and held.size == hotel.parties.size
+    and every index, party in promised { held[party] == punctual[index] }
+}
