@@ -207,6 +207,19 @@ fn Demand.let_in(self, edit matching: Matching) {
   even_out(edit matching, @arrivals, party => @waits_from[party])
 }
 
+pub fn Demand.spares(self, before: [Offer?], after: [Offer?]) -> Bool {
+  require before.size == @due.size and after.size == @due.size
+  claim result == spares_all(@due, before, after)
+
+  for party, due in @due {
+    (some(time), some(had)) = (due, before[party]) else continue
+    offer = after[party] else return false
+    if offer.ready_at > max(time, had.ready_at) { return false }
+  }
+
+  true
+}
+
 // No party with a promise loses its room, or is made late, or later than it was.
 pub spec fn spares_all(due: [Int?], before: [Offer?], after: [Offer?]) -> Bool {
   before.size == due.size and after.size == due.size and every party in 0..due.size {

@@ -137,6 +137,8 @@ pub data Draft {
 
 pub fn Draft.housed(self) -> Int { @matching.held.count(offer => offer is not none) }
 
+pub fn Draft.redirections(self) -> Int { @redirected.count(is_redirected => is_redirected) }
+
 pub spec fn Day.is_feasible(self, schedule: Schedule, matching: Matching) -> Bool {
   rules.are_fair_rounds(@housekeeping.hotel, schedule.rounds)
     and rules.cleans_rooms_once(schedule.rounds)
@@ -210,7 +212,5 @@ pub fn is_improvement(before: Draft, after: Draft, redirect_minutes: Int) -> Boo
 }
 
 pub fn Draft.cost(self, redirect_minutes: Int) -> Cost {
-  @guest_cost.plus(Cost {
-    minutes: @redirected.count(is_redirected => is_redirected) * redirect_minutes,
-  })
+  @guest_cost.plus(Cost { minutes: @redirections() * redirect_minutes })
 }

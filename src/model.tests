@@ -65,6 +65,23 @@ pub fn ready_times(hotel: Hotel, lists: [List<Size>]) -> List<Int?> {
   ready_at
 }
 
+// Returns whether each list is a redirection. A room that needs no cleaning, or is past the
+// attendant's limits, doesn't count as part of the list that they had.
+pub fn redirected(hotel: Hotel, lists: [List<Size>]) -> List<Bool> {
+  waiting = waiting_rooms(hotel)
+  given = hotel.attendants.map(attendant => {
+    attendant.list.filter_map(
+      number => waiting.first_where(room => hotel.rooms[room].number == number)
+    )
+  })
+
+  ready_at = ready_times(hotel, given)
+  indexes(lists.size).map(attendant => {
+    had = given[attendant].filter(room => ready_at[room] is not none)
+    lists[attendant].first_items(had.size) != had
+  })
+}
+
 // Returns when the room has to be ready if the party's promise is to be kept.
 pub fn due(hotel: Hotel, party: Party) -> Int? {
   promised = try party.promised
@@ -131,6 +148,17 @@ pub fn seat(
 // Returns the most promises that can be kept with these lists.
 pub fn most_kept(hotel: Hotel, lists: [List<Size>]) -> Int {
   most_served(hotel, ready_times(hotel, lists), hotel.parties.map(party => due(hotel, party)))
+}
+
+// Returns the most parties that can have rooms with these lists, if each promise that these ready
+// times keep is still kept.
+pub fn most_housed(hotel: Hotel, lists: [List<Size>], told: [Int?]) -> Int {
+  latest: List<Int?> = indexes(told.size).map(party => {
+    time = due(hotel, hotel.parties[party]) else return Int.max_value()
+    if told[party] is some(ready_at) and ready_at <= time { time } else { Int.max_value() }
+  })
+
+  most_served(hotel, ready_times(hotel, lists), latest)
 }
 
 // Returns every way to move the room to any place on any list.

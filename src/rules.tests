@@ -176,6 +176,13 @@ test "an attendant is marked as redirected exactly when their list changes befor
   })
 }
 
+test "that holds when their list has rooms that need no cleaning, or are past their limits" {
+  for_each_hotel(hotel => {
+    made = plan(hotel)
+    expect made.redirected == model.redirected(hotel, lists_of(made))
+  })
+}
+
 test "without promises, redirections house more parties or save their cost in waiting" {
   for_each_hotel(given => {
     var hotel = with_workable_lists(given)

@@ -4,8 +4,9 @@ import ./bottlenecks { Trial }
 import ./drafts { Cost, Day, Draft, Goal, is_justified }
 import ./exhaustive
 import ./handovers
-import ./matching { any_time }
+import ./matching { Offer, any_time }
 import ./moves { Scope }
+import ./redirections
 import ./rescue
 import ./spare_time
 
@@ -32,7 +33,7 @@ pub fn best_draft(day: Day, promises: Draft) -> Draft {
   var draft = undelayed(day, promises)
   while house_more(day, draft) is some(better) { draft = better }
 
-  draft
+  redirections.drop_unpaid(day, draft, promises.matching.held)
 }
 
 // Returns a draft with rooms for more parties, if the late ones can make way by waiting longer.
@@ -78,9 +79,15 @@ pub fn promises_alone(day: Day) -> Draft {
 
   goal = Goal.promises(day.demand)
   var draft = settle(day, goal, day.draft(goal, day.standing))
-  while keep_more(day, goal, draft) is some(better) { draft = settle(day, goal, better) }
+  nobody_held: List<Offer?> = List.filled(draft.matching.held.size, none)
+  loop {
+    while keep_more(day, goal, draft) is some(better) { draft = settle(day, goal, better) }
 
-  draft
+    // Other lists may open the way to keeping another promise.
+    paid = redirections.drop_unpaid(day, draft, nobody_held)
+    if paid.lists == draft.lists { return paid }
+    draft = paid
+  }
 }
 
 // Returns a draft that keeps more promises, in ways that no one move leads to.

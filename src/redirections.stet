@@ -1,0 +1,97 @@
+// Takes back the redirections that a finished draft turns out not to need.
+//
+// Each one paid when the search made it. But later moves and the rooms that fill spare time change
+// who gets which room, and can undo the gain or bring it about anyway.
+import ./drafts { Day, Draft, Goal }
+import ./early_guests
+import ./matching { Offer }
+import ./spare_time
+
+// Returns a draft whose redirections pay, compared with each of its rivals. They also count as paid
+// if a promised guest would do worse with the rival than both in the draft and in `promises`.
+pub fn drop_unpaid(day: Day, start: Draft, promises: [Offer?]) -> Draft {
+  var draft = start
+
+  // Each new draft redirects fewer attendants, so this ends.
+  while better_rival(day, draft, promises) is some(rival) { draft = rival }
+
+  draft
+}
+
+fn better_rival(day: Day, draft: Draft, promises: [Offer?]) -> Draft? {
+  for rival in take rivals(day, draft.lists) {
+    if pays(day, draft, rival) { continue }
+    held = rival.matching.held
+    if day.demand.spares(promises, held) or day.demand.spares(draft.matching.held, held) {
+      return rival
+    }
+  }
+
+  none
+}
+
+// Returns the drafts in which one redirected attendant is put back on their list, or all of them
+// are.
+pub fn rivals(day: Day, lists: [List<Size>]) -> List<Draft> {
+  redirected = List
+    .filled_by(lists.size, attendant => Size(attendant))
+    .filter(attendant => day.redirects(attendant, lists[attendant]))
+  var found = List<Draft>()
+  for attendant in redirected { found.push(share(day, put_back(day, lists, [attendant]))) }
+  if redirected.size > 1 { found.push(share(day, put_back(day, lists, redirected))) }
+
+  found
+}
+
+// The attendants get back the lists that they had, and any other rooms of theirs come after those.
+fn put_back(day: Day, lists: [List<Size>], attendants: [Size]) -> List<List<Size>> {
+  returned = Set.of(attendants.flat_map(attendant => day.standing[attendant]))
+  var restored = lists.map(list => list.filter(room => not returned.has(room)))
+  for attendant in attendants {
+    rest = replace(edit restored[attendant], day.standing[attendant])
+    restored[attendant] += rest
+  }
+
+  spare_time.fill(day, restored)
+}
+
+// Shares out the rooms as the last stage of the search does.
+fn share(day: Day, lists: [List<Size>]) -> Draft {
+  has_early_guests = early_guests.are_in(day.housekeeping.hotel)
+  day.draft(
+    Goal { ..Goal.promises(day.demand), has_early_guests, may_delay: has_early_guests },
+    lists,
+  )
+}
+
+// What the guests are told. A guest who is past their promise counts as waiting, even if they
+// haven't come.
+data Tally { kept: Int = 0, housed: Int = 0, minutes: Int = 0 }
+
+fn tally(day: Day, held: [Offer?]) -> Tally {
+  hotel = day.housekeeping.hotel
+  var total = Tally {}
+  for index, party in hotel.parties {
+    offer = held[index] else continue
+    var since = Int(max(party.arrival, hotel.now))
+    if day.demand.due[index] is some(due) {
+      if offer.ready_at <= due { total.kept += 1 }
+      since = min(since, due)
+    }
+
+    total.housed += 1
+    total.minutes += max(offer.ready_at - since, 0)
+  }
+
+  total
+}
+
+// Does the draft gain enough over the rival for the attendants that it redirects as well?
+fn pays(day: Day, draft: Draft, rival: Draft) -> Bool {
+  extra = draft.redirections() - rival.redirections()
+  (ours, theirs) = (tally(day, draft.matching.held), tally(day, rival.matching.held))
+  if extra <= 0 or ours.kept > theirs.kept or ours.housed > theirs.housed { return true }
+  ours.kept == theirs.kept
+    and ours.housed == theirs.housed
+    and theirs.minutes - ours.minutes >= extra * day.redirect_minutes()
+}

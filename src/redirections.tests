@@ -1,0 +1,91 @@
+import json
+import ./fixtures { at_noon, attendant, crowded_hotel, promised, random_hotel, room }
+import ./hotel { Hotel }
+import ./model { indexes, lists_of }
+import ./planner { plan }
+import ./report
+
+fn printed(hotel: Hotel) -> Text { report.render(hotel, plan(hotel)).trim_end() }
+
+// Redirecting Ana seems to pay while 302 is left dirty. Once Ben has it, Ito waits 75 minutes.
+const gain_lost_to_spare_room = `
+  {"now":"12:00",
+   "rooms":[{"number":"201","floor":2,"state":"dirty","cleaning_minutes":20},
+            {"number":"301","floor":3,"state":{"departing":"12:20"},"cleaning_minutes":20},
+            {"number":"202","floor":2,"state":"ready"},
+            {"number":"302","floor":3,"state":{"departing":"12:30"},"features":["king"]},
+            {"number":"303","floor":3,"state":"dirty","cleaning_minutes":20},
+            {"number":"203","floor":2,"state":"ready","features":["king"]}],
+   "parties":[{"name":"Ito","arrival":"12:10","needs":["king"]},
+              {"name":"Roy","arrival":"13:10"},
+              {"name":"Silva","arrival":"11:10","is_here":true},
+              {"name":"Okafor","arrival":"11:10","is_here":true},
+              {"name":"Weber","arrival":"11:40"}],
+   "attendants":[{"name":"Ana","floor":3,"work_minutes_left":240,"floor_changes_left":1,
+                  "list":["302","201"]},
+                 {"name":"Ben","floor":2,"work_minutes_left":240,"floor_changes_left":3}]}
+  `
+
+test "an attendant isn't redirected for a gain that a spare room then takes away" {
+  expect printed(json.decode_strict<Hotel>(gain_lost_to_spare_room)) == """
+    Desk at 12:00
+      Ito     due 12:10   302  ready 13:10, wait 60 min
+      Roy     due 13:10   301  ready 12:55, no wait
+      Silva   here 11:10  202  give the key
+      Okafor  here 11:10  203  give the key
+      Weber   due 11:40   303  ready 12:35, wait 35 min
+
+    Ana: 55 of 240 min
+      12:30-13:00  302
+      13:05-13:25  201  go to floor 2
+
+    Ben: 45 of 240 min
+      12:05-12:25  303  go to floor 3
+      12:25-12:45  301
+    """
+}
+
+// Ben has to be redirected for Silva. Redirecting Ana as well gets Roy a room five minutes sooner.
+test "a promise that's kept pays for one redirection, and not for another beside it" {
+  (redirect_minutes, redirected, late_minutes) = each((5, [true, true], 20), (6, [false, true], 25))
+  rooms = [room("101", :dirty), room("102", :dirty, ["view"]), room("201", :dirty)]
+  parties = [promised("Roy", "12:20"), promised("Silva", "12:50", ["view"])]
+  var hotel =
+    at_noon(rooms, parties, [attendant("Ana", 1, ["201"]), attendant("Ben", 2, ["101", "102"])])
+  hotel.policy.redirect_minutes = redirect_minutes
+  made = plan(hotel)
+  expect made.redirected == redirected
+  expect made.answers[0] is :placed(roy) and roy.late_minutes == late_minutes
+}
+
+// A rival that still redirected the attendant, or that housed nobody, would let any plan pass.
+test "each rival puts back its attendants, redirects no others, and makes full use of its rooms" {
+  var count = 0
+  for seed in 0..1000 {
+    hotel = if seed % 2 == 0 {
+      random_hotel(seed, 14, 10, 4)
+    } else {
+      crowded_hotel(seed, 14, 10, 4)
+    }
+
+    made = plan(hotel)
+    moved = indexes(4).filter(index => made.redirected[index])
+    found = rivals(Day(hotel), lists_of(made))
+    sent_back = moved.map(one => List.filled(1, one)) + if moved.size > 1 { [moved] } else { [] }
+    expect found.size == sent_back.size
+    for position, rival in found {
+      // Giving a room back may leave another attendant with their own list too.
+      for index, is_redirected in model.redirected(hotel, rival.lists) {
+        expect not is_redirected or made.redirected[index] and not sent_back[position].has(index)
+      }
+
+      count += 1
+      told = tally(Day(hotel), rival.matching.held)
+      expect told.kept == model.most_kept(hotel, rival.lists)
+      expect told.housed
+        == model.most_housed(hotel, rival.lists, rival.matching.held.map(offer => offer?.ready_at))
+    }
+  }
+
+  expect count > 400
+}
