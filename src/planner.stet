@@ -69,7 +69,7 @@ pub fn plan(hotel: Hotel) -> Plan {
   promises = early_guests.carry_over(day, alone)
   if not early_guests.are_in(hotel) { return publish(day, promises) }
 
-  draft = search.best_draft(day, promises)
+  draft = search.best_draft(day, promises, search.steady_lists(hotel))
   made = publish(day, draft)
   proof passes_on(
     day, alone.matching.held, promises.matching.held, draft.matching.held, made.answers,
@@ -77,7 +77,11 @@ pub fn plan(hotel: Hotel) -> Plan {
   made
 }
 
-fn promises_alone(hotel: Hotel) -> Draft { search.promises_alone(Day(early_guests.remove(hotel))) }
+// Returns the draft for the hotel without its early guests.
+pub fn promises_alone(hotel: Hotel) -> Draft {
+  punctual = early_guests.remove(hotel)
+  search.promises_alone(Day(punctual), search.steady_lists(punctual))
+}
 
 // What the search has proved of its drafts holds of the answers too.
 proof fn passes_on(

@@ -9,17 +9,17 @@ import ./spare_time
 
 // Returns a draft whose redirections pay, compared with each of its rivals. They also count as paid
 // if a promised guest would do worse with the rival than both in the draft and in `promises`.
-pub fn drop_unpaid(day: Day, start: Draft, promises: [Offer?]) -> Draft {
+pub fn drop_unpaid(day: Day, start: Draft, steady: List<List<Size>>?, promises: [Offer?]) -> Draft {
   var draft = start
 
   // Each new draft redirects fewer attendants, so this ends.
-  while better_rival(day, draft, promises) is some(rival) { draft = rival }
+  while better_rival(day, draft, steady, promises) is some(rival) { draft = rival }
 
   draft
 }
 
-fn better_rival(day: Day, draft: Draft, promises: [Offer?]) -> Draft? {
-  for rival in take rivals(day, draft.lists) {
+fn better_rival(day: Day, draft: Draft, steady: List<List<Size>>?, promises: [Offer?]) -> Draft? {
+  for rival in take rivals(day, draft.lists, steady) {
     if pays(day, draft, rival) { continue }
     held = rival.matching.held
     if day.demand.spares(promises, held) or day.demand.spares(draft.matching.held, held) {
@@ -31,14 +31,15 @@ fn better_rival(day: Day, draft: Draft, promises: [Offer?]) -> Draft? {
 }
 
 // Returns the drafts in which one redirected attendant is put back on their list, or all of them
-// are.
-pub fn rivals(day: Day, lists: [List<Size>]) -> List<Draft> {
+// are, and the draft for the `steady` lists if there are any.
+pub fn rivals(day: Day, lists: [List<Size>], steady: List<List<Size>>?) -> List<Draft> {
   redirected = List
     .filled_by(lists.size, attendant => Size(attendant))
     .filter(attendant => day.redirects(attendant, lists[attendant]))
   var found = List<Draft>()
   for attendant in redirected { found.push(share(day, put_back(day, lists, [attendant]))) }
   if redirected.size > 1 { found.push(share(day, put_back(day, lists, redirected))) }
+  if steady is some(other) { found.push(share(day, other)) }
 
   found
 }

@@ -1,6 +1,8 @@
 import json
-import ./fixtures { at_noon, attendant, crowded_hotel, promised, random_hotel, room }
-import ./hotel { Hotel }
+import ./fixtures {
+  at_noon, attendant, crowded_hotel, expected, promised, random_hotel, room, waiting,
+}
+import ./hotel { Attendant, Hotel, Room }
 import ./model { indexes, lists_of }
 import ./planner { plan }
 import ./report
@@ -58,6 +60,34 @@ test "a promise that's kept pays for one redirection, and not for another beside
   expect made.answers[0] is :placed(roy) and roy.late_minutes == late_minutes
 }
 
+// Adds parties that no room suits.
+fn with_party_count(take hotel: Hotel, count: Size) -> Hotel {
+  for index in hotel.parties.size..count {
+    hotel.parties.push(expected("{index}", "15:00", ["pool"]))
+  }
+
+  hotel
+}
+
+test "a redirection is taken back however many parties there are" {
+  hotel = with_party_count(json.decode_strict<Hotel>(gain_lost_to_spare_room), 200)
+  expect plan(hotel).redirected == [false, false]
+}
+
+// The first search redirects both, and it doesn't help to put either of them back.
+test "with up to 50 parties, a plan that redirects fewer is found by searching again" {
+  rooms = [
+    Room { ..room("101", :dirty), cleaning_minutes: 10 },
+    room("102", :dirty, ["king"]),
+    room("201", :dirty),
+  ]
+  parties = [waiting("Ito", "11:40"), waiting("Roy", "11:50"), expected("Silva", "11:50", ["king"])]
+  ben = Attendant { ..attendant("Ben", 1, ["201"]), floor_changes_left: 1 }
+  hotel = at_noon(rooms, parties, [attendant("Ana", 1, ["102", "101"], left: 35), ben])
+  made = plan(with_party_count(hotel, each(3, 50)))
+  expect made.redirected == [false, true] and lists_of(made) == [[1], [0, 2]]
+}
+
 // A rival that still redirected the attendant, or that housed nobody, would let any plan pass.
 test "each rival puts back its attendants, redirects no others, and makes full use of its rooms" {
   var count = 0
@@ -70,7 +100,7 @@ test "each rival puts back its attendants, redirects no others, and makes full u
 
     made = plan(hotel)
     moved = indexes(4).filter(index => made.redirected[index])
-    found = rivals(Day(hotel), lists_of(made))
+    found = rivals(Day(hotel), lists_of(made), none)
     sent_back = moved.map(one => List.filled(1, one)) + if moved.size > 1 { [moved] } else { [] }
     expect found.size == sent_back.size
     for position, rival in found {

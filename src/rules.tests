@@ -183,27 +183,66 @@ test "that holds when their list has rooms that need no cleaning, or are past th
   })
 }
 
-test "without promises, redirections house more parties or save their cost in waiting" {
-  for_each_hotel(given => {
-    var hotel = with_workable_lists(given)
-    for edit party in hotel.parties { party.promised = none }
-    made = plan(hotel)
-    waits = made.answers.filter_map(answer => if answer is :placed(stay) {
-      stay.wait_minutes
-    } else {
-      none
-    })
-
-    // The same hotel, in which no wait is worth a redirection.
-    steady = plan(Hotel { ..hotel, policy: Policy { redirect_minutes: 1440 } })
-    if steady.redirected.has(true) or not made.redirected.has(true) { return }
-    steady_waits = steady.answers.filter_map(answer => if answer is :placed(stay) {
-      stay.wait_minutes
-    } else {
-      none
-    })
-
-    cost = made.redirected.count(is_redirected => is_redirected) * hotel.policy.redirect_minutes
-    expect waits.size > steady_waits.size or waits.sum() + cost <= steady_waits.sum()
+// A guest who is past their promise counts as waiting, even if they haven't come.
+fn minutes_waited(made: Plan) -> Int {
+  made.answers.sum(answer => if answer is :placed(stay) {
+    max(stay.wait_minutes, stay.late_minutes)
+  } else {
+    0
   })
+}
+
+// Does a promised party lose its room with the other plan, or have it later past its promise?
+fn lets_anyone_down(hotel: Hotel, made: Plan, other: Plan) -> Bool {
+  model.indexes(hotel.parties.size).any(party => {
+    stay = placement_of(made, party) else return false
+    hotel.parties[party].promised is not none
+      and (placement_of(other, party)?.late_minutes else Int.max_value()) > stay.late_minutes
+  })
+}
+
+// Compares the plan with that for the same hotel, in which no wait is worth a redirection.
+fn check_redirections(hotel: Hotel) {
+  made = plan(hotel)
+  steady = plan(Hotel { ..hotel, policy: Policy { ..hotel.policy, redirect_minutes: 1440 } })
+  extra = made.redirected.count(flag => flag) - steady.redirected.count(flag => flag)
+  if extra <= 0 { return }
+
+  // Early guests may not cost a promised one anything, even to spare an attendant.
+  has_early_guests = hotel.parties.any(party => (party.promised else return true) > party.arrival)
+  if has_early_guests and lets_anyone_down(hotel, made, steady) { return }
+
+  (housed, steady_housed) =
+    (made.answers.count(one => one is :placed(_)), steady.answers.count(one => one is :placed(_)))
+  expect model.promises_kept(hotel, made) > model.promises_kept(hotel, steady)
+    or housed > steady_housed
+    or minutes_waited(made) + extra * hotel.policy.redirect_minutes <= minutes_waited(steady)
+}
+
+fn without_promises(take hotel: Hotel) -> Hotel {
+  for edit party in hotel.parties { party.promised = none }
+  hotel
+}
+
+test "without promises, redirections house more parties or save their cost in waiting" {
+  set_time_limit(120s)
+  for_each_hotel(given => check_redirections(without_promises(with_workable_lists(given))))
+  for seed in 0..5000 {
+    check_redirections(without_promises(random_hotel(seed, 12, 10, 3)))
+  }
+}
+
+test "with promises, they keep more or do the same, unless a promised guest depends on them" {
+  set_time_limit(120s)
+  for_each_hotel(given => check_redirections(with_workable_lists(given)))
+  for seed in 0..2000 {
+    check_redirections(crowded_hotel(seed, 12, 8, 1 + seed % 4))
+    check_redirections(fixtures.rushed_hotel(seed, 6, 3))
+  }
+}
+
+test "redirections pay under any policy" (seed: Int, policy: hotel.Policy) {
+  hotel = Hotel { ..random_hotel(seed, 12, 8, 3), policy }
+  check_redirections(hotel)
+  check_redirections(without_promises(hotel))
 }

@@ -2,8 +2,10 @@
 import ./allocation
 import ./bottlenecks { Trial }
 import ./drafts { Cost, Day, Draft, Goal, is_justified }
+import ./early_guests
 import ./exhaustive
 import ./handovers
+import ./hotel { Hotel, Policy }
 import ./matching { Offer, any_time }
 import ./moves { Scope }
 import ./redirections
@@ -17,12 +19,18 @@ const moves_tried = 4
 // couldn't be helped, the rest are passed over, apart from those whose promises are at stake.
 const failures_per_group = 6
 
+// A second search can take as long as the first, so it's left out where that would be noticed.
+const max_parties_searched_twice = 50
+
+// The highest `redirect_minutes` that a policy can have.
+const whole_day = 24 * 60
+
 // Many parties suggest the same move, so one that has failed isn't tried again on the same draft.
 data Attempt { attendant: Size, list: List<Size>, may_repair: Bool }
 
 // Fits the early guests into a draft for the promises alone. A guest whose promise is missed is
 // only made later once all else has failed to find others rooms.
-pub fn best_draft(day: Day, promises: Draft) -> Draft {
+pub fn best_draft(day: Day, promises: Draft, steady: List<List<Size>>?) -> Draft {
   proved require day.is_feasible(promises.schedule, promises.matching)
   claim day.is_feasible(result.schedule, result.matching)
   claim allocation.keeps_all(day.demand.due, promises.matching.held, result.matching.held)
@@ -33,7 +41,19 @@ pub fn best_draft(day: Day, promises: Draft) -> Draft {
   var draft = undelayed(day, promises)
   while house_more(day, draft) is some(better) { draft = better }
 
-  redirections.drop_unpaid(day, draft, promises.matching.held)
+  redirections.drop_unpaid(day, draft, steady, promises.matching.held)
+}
+
+// Returns the lists that the hotel would get if a redirection had to save a whole day of waiting.
+// That search takes another path, and may find nearly the same gain with fewer redirections.
+pub fn steady_lists(hotel: Hotel) -> List<List<Size>>? {
+  if hotel.parties.size > max_parties_searched_twice { return none }
+  if hotel.policy.redirect_minutes == whole_day { return none }
+
+  reluctant = Hotel { ..hotel, policy: Policy { ..hotel.policy, redirect_minutes: whole_day } }
+  day = Day(reluctant)
+  promises = early_guests.carry_over(day, promises_alone(Day(early_guests.remove(reluctant)), none))
+  if early_guests.are_in(hotel) { best_draft(day, promises, none).lists } else { promises.lists }
 }
 
 // Returns a draft with rooms for more parties, if the late ones can make way by waiting longer.
@@ -74,7 +94,7 @@ pub fn undelayed(day: Day, promises: Draft) -> Draft {
 }
 
 // Returns the draft for a day on which nobody comes before a promised time, or without one.
-pub fn promises_alone(day: Day) -> Draft {
+pub fn promises_alone(day: Day, steady: List<List<Size>>?) -> Draft {
   claim day.is_feasible(result.schedule, result.matching)
 
   goal = Goal.promises(day.demand)
@@ -84,7 +104,7 @@ pub fn promises_alone(day: Day) -> Draft {
     while keep_more(day, goal, draft) is some(better) { draft = settle(day, goal, better) }
 
     // Other lists may open the way to keeping another promise.
-    paid = redirections.drop_unpaid(day, draft, nobody_held)
+    paid = redirections.drop_unpaid(day, draft, steady, nobody_held)
     if paid.lists == draft.lists { return paid }
     draft = paid
   }

@@ -71,7 +71,8 @@ test "in small hotels, the waits are within 1% of the best, and at most 1 in 50 
   var minutes = 0, least_minutes = 0, could_house_more = 0
   for_each_small_hotel(1000, hotel => {
     day = Day(hotel)
-    found = best_draft(day, promises_alone(day))
+    promises = early_guests.carry_over(day, planner.promises_alone(hotel))
+    found = best_draft(day, promises, steady_lists(hotel))
     goal = Goal.everyone(day.demand, found.matching)
     cost = day.draft(goal, found.lists).cost(20)
     least = all_lists(hotel).map(lists => day.draft(goal, lists).cost(20)).min()
