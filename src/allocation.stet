@@ -43,7 +43,11 @@ pub spec fn Demand.is_for(self, hotel: Hotel) -> Bool {
 }
 
 spec fn is_due_at(hotel: Hotel, party: Party, due: Int?) -> Bool {
-  party.promised is none or due is some(time) and time == rules.due_at(hotel, party)
+  if party.promised is none {
+    due is none
+  } else {
+    due is some(time) and time == rules.due_at(hotel, party)
+  }
 }
 
 // The matching's offers are of suitable rooms, at these times.

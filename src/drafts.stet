@@ -112,6 +112,7 @@ pub type Day {
   pub readonly standing: List<List<Size>>,
 }
   claim @demand.is_for(@housekeeping.hotel)
+  claim @standing.size == @housekeeping.hotel.attendants.size
 
 pub fn Day.new(hotel: Hotel) -> Day {
   claim result.housekeeping.hotel == hotel
@@ -124,6 +125,8 @@ pub fn Day.redirect_minutes(self) -> Int { @housekeeping.hotel.policy.redirect_m
 
 // Adding rooms to the end of a list interrupts nobody. Any other change does.
 pub fn Day.redirects(self, attendant: Size, list: [Size]) -> Bool {
+  claim result == not @standing[attendant].is_prefix_of(list)
+
   list.first_items(@standing[attendant].size) != @standing[attendant]
 }
 
@@ -147,8 +150,15 @@ pub spec fn Day.is_feasible(self, schedule: Schedule, matching: Matching) -> Boo
     and @demand.made(matching, schedule.ready_at)
 }
 
-pub spec fn Day.is_sound(self, goal: Goal, draft: Draft) -> Bool {
+// The draft's lists and marks agree with its rounds.
+pub spec fn Day.is_valid(self, draft: Draft) -> Bool {
   @is_feasible(draft.schedule, draft.matching)
+    and rounds.are_lists_of(draft.schedule.rounds, draft.lists)
+    and rules.marks_redirections(@standing, draft.schedule.rounds, draft.redirected)
+}
+
+pub spec fn Day.is_sound(self, goal: Goal, draft: Draft) -> Bool {
+  @is_valid(draft)
     and counts_misses(goal, goal.parties, draft.matching, draft.guest_cost.missed_deadlines)
 }
 

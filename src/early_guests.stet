@@ -44,7 +44,7 @@ fn on_time(hotel: Hotel, party: Party) -> Party {
 
 // Takes a draft for the hotel that `remove` left, and returns the same draft for the whole hotel.
 pub fn carry_over(day: Day, punctual: Draft) -> Draft {
-  claim day.is_feasible(result.schedule, result.matching)
+  claim day.is_valid(result)
   claim has_same_rooms(day.housekeeping.hotel, punctual.matching.held, result.matching.held)
 
   parties = promised_parties(day.housekeeping.hotel)

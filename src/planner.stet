@@ -5,6 +5,7 @@ import ./drafts { Day, Draft }
 import ./early_guests
 import ./hotel { Hotel, Party }
 import ./matching { Matching, Offer }
+import ./redirections { is_paid, rivals }
 import ./rounds { Round }
 import ./rules
 import ./search
@@ -63,14 +64,36 @@ pub fn plan(hotel: Hotel) -> Plan {
     rules.are_left_dirty(hotel, result.rounds, result.left_dirty)
   }
 
+  claim if succeeds {
+    rules.marks_redirections(Day(hotel).standing, result.rounds, result.redirected)
+  }
+
+  claim if succeeds and not early_guests.are_in(hotel) {
+    every rival in rivals(Day(hotel), rounds.lists_of(result.rounds), search.steady_lists(hotel)) {
+      is_paid(hotel, rules.offers_in(result.answers), result.redirected, rival, [])
+    }
+  }
+
+  claim if succeeds and early_guests.are_in(hotel) {
+    promises = early_guests.carry_over(Day(hotel), promises_alone(hotel)).matching.held
+    every rival in rivals(Day(hotel), rounds.lists_of(result.rounds), search.steady_lists(hotel)) {
+      is_paid(hotel, rules.offers_in(result.answers), result.redirected, rival, promises)
+    }
+  }
+
   hotel.validate()
   day = Day(hotel)
   alone = promises_alone(hotel)
-  promises = early_guests.carry_over(day, alone)
-  if not early_guests.are_in(hotel) { return publish(day, promises) }
+  if not early_guests.are_in(hotel) {
+    prove early_guests.remove(hotel) == hotel
+    prove rounds.lists_of(alone.schedule.rounds) == alone.lists
+    return publish(day, alone)
+  }
 
+  promises = early_guests.carry_over(day, alone)
   draft = search.best_draft(day, promises, search.steady_lists(hotel))
   made = publish(day, draft)
+  prove rounds.lists_of(made.rounds) == draft.lists
   proof passes_on(
     day, alone.matching.held, promises.matching.held, draft.matching.held, made.answers,
   )
@@ -127,10 +150,11 @@ pub proof fn early_guests_break_no_promise(hotel: Hotel, punctual: Hotel) {
 }
 
 fn publish(day: Day, draft: Draft) -> Plan {
-  proved require day.is_feasible(draft.schedule, draft.matching)
+  proved require day.is_valid(draft)
   spec hotel = day.housekeeping.hotel
   claim result.rounds == draft.schedule.rounds and result.redirected == draft.redirected
   claim tell_of(hotel, result.answers, draft.matching.held)
+  claim rules.offers_in(result.answers) == draft.matching.held
   claim rules.housed(result.answers) == draft.housed()
   claim rules.shares_rooms_properly(hotel, result.answers)
   claim rules.gives_keys_to_ready_rooms(hotel, result.answers)

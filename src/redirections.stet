@@ -2,14 +2,31 @@
 //
 // Each one paid when the search made it. But later moves and the rooms that fill spare time change
 // who gets which room, and can undo the gain or bring it about anyway.
+import ./allocation { keeps_all, spares_all }
 import ./drafts { Day, Draft, Goal }
 import ./early_guests
+import ./hotel { Hotel }
 import ./matching { Offer }
+import ./rules
 import ./spare_time
 
 // Returns a draft whose redirections pay, compared with each of its rivals. They also count as paid
 // if a promised guest would do worse with the rival than both in the draft and in `promises`.
 pub fn drop_unpaid(day: Day, start: Draft, steady: List<List<Size>>?, promises: [Offer?]) -> Draft {
+  proved require day.is_valid(start)
+  claim day.is_valid(result) and result.housed() >= start.housed()
+  claim if keeps_all(day.demand.due, promises, start.matching.held) {
+    keeps_all(day.demand.due, promises, result.matching.held)
+  }
+
+  claim if spares_all(day.demand.due, promises, start.matching.held) {
+    spares_all(day.demand.due, promises, result.matching.held)
+  }
+
+  claim every rival in rivals(day, result.lists, steady) {
+    is_paid(day.housekeeping.hotel, result.matching.held, result.redirected, rival, promises)
+  }
+
   var draft = start
 
   // Each new draft redirects fewer attendants, so this ends.
@@ -18,7 +35,34 @@ pub fn drop_unpaid(day: Day, start: Draft, steady: List<List<Size>>?, promises: 
   draft
 }
 
+// Rule 6, for a plan with these rooms and these attendants redirected.
+pub spec fn is_paid(
+  hotel: Hotel,
+  held: [Offer?],
+  redirected: [Bool],
+  rival: Draft,
+  promises: [Offer?],
+) -> Bool {
+  extra = redirected.count(is_redirected => is_redirected)
+    - rival.redirected.count(is_redirected => is_redirected)
+  rules.is_worth(hotel, extra, held, rival.matching.held)
+    or rules.lets_down(hotel, held, rival.matching.held)
+      and rules.lets_down(hotel, promises, rival.matching.held)
+}
+
 fn better_rival(day: Day, draft: Draft, steady: List<List<Size>>?, promises: [Offer?]) -> Draft? {
+  proved require day.is_valid(draft)
+  claim if result is some(rival) {
+    day.is_valid(rival)
+      and rival.housed() >= draft.housed()
+      and (spares_all(day.demand.due, promises, rival.matching.held)
+        or spares_all(day.demand.due, draft.matching.held, rival.matching.held))
+  } else {
+    every rival in rivals(day, draft.lists, steady) {
+      is_paid(day.housekeeping.hotel, draft.matching.held, draft.redirected, rival, promises)
+    }
+  }
+
   for rival in take rivals(day, draft.lists, steady) {
     if pays(day, draft, rival) { continue }
     held = rival.matching.held
@@ -33,6 +77,8 @@ fn better_rival(day: Day, draft: Draft, steady: List<List<Size>>?, promises: [Of
 // Returns the drafts in which one redirected attendant is put back on their list, or all of them
 // are, and the draft for the `steady` lists if there are any.
 pub fn rivals(day: Day, lists: [List<Size>], steady: List<List<Size>>?) -> List<Draft> {
+  claim every rival in result { day.is_valid(rival) }
+
   redirected = List
     .filled_by(lists.size, attendant => Size(attendant))
     .filter(attendant => day.redirects(attendant, lists[attendant]))
@@ -70,9 +116,19 @@ fn share(day: Day, lists: [List<Size>]) -> Draft {
 data Tally { kept: Int = 0, housed: Int = 0, minutes: Int = 0 }
 
 fn tally(day: Day, held: [Offer?]) -> Tally {
+  require held.size == day.demand.due.size
+  claim result.kept == rules.promises_kept(day.housekeeping.hotel, held)
+  claim result.housed == held.count(offer => offer is not none)
+  claim result.minutes == rules.total_wait(day.housekeeping.hotel, held)
+
   hotel = day.housekeeping.hotel
   var total = Tally {}
   for index, party in hotel.parties {
+    invariant total.kept == range_list(0, index).count(one => rules.is_kept(hotel, held, one))
+    invariant total.housed == held[..index].count(offer => offer is not none)
+    invariant total.minutes
+      == range_list(0, index).sum(one => rules.minutes_waited(hotel, held, one))
+
     offer = held[index] else continue
     var since = Int(max(party.arrival, hotel.now))
     if day.demand.due[index] is some(due) {
@@ -89,6 +145,13 @@ fn tally(day: Day, held: [Offer?]) -> Tally {
 
 // Does the draft gain enough over the rival for the attendants that it redirects as well?
 fn pays(day: Day, draft: Draft, rival: Draft) -> Bool {
+  claim result == rules.is_worth(
+    day.housekeeping.hotel,
+    draft.redirections() - rival.redirections(),
+    draft.matching.held,
+    rival.matching.held,
+  )
+
   extra = draft.redirections() - rival.redirections()
   (ours, theirs) = (tally(day, draft.matching.held), tally(day, rival.matching.held))
   if extra <= 0 or ours.kept > theirs.kept or ours.housed > theirs.housed { return true }

@@ -207,9 +207,18 @@ fn walk(hotel: Hotel, attendant: Attendant, list: [Size], edit ready_at: List<In
 }
 
 // Returns the rooms of each attendant's round.
-pub fn Schedule.lists(self) -> List<List<Size>> {
-  @rounds.map(round => round.stops.map(stop => stop.room))
+pub fn lists_of(rounds: [Round]) -> List<List<Size>> {
+  claim are_lists_of(rounds, result)
+
+  rounds.map(round => round.stops.map(stop => stop.room))
 }
+
+pub spec fn are_lists_of(rounds: [Round], lists: [List<Size>]) -> Bool {
+  lists.size == rounds.size
+    and every index in 0..lists.size { lists[index] == rules.rooms_of(rounds[index]) }
+}
+
+pub fn Schedule.lists(self) -> List<List<Size>> { lists_of(@rounds) }
 
 // Returns the lists that the attendants already have, less what `lay_out` passes over.
 pub fn Housekeeping.standing_lists(self) -> List<List<Size>> {

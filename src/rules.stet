@@ -346,3 +346,66 @@ pub spec fn spares_promises(hotel: Hotel, alone: [Offer?], answers: [Answer]) ->
       }
     }
 }
+
+pub spec fn rooms_of(round: Round) -> [Size] { round.stops.map(stop => stop.room) }
+
+// An attendant is marked exactly when their round doesn't begin with their standing list.
+pub spec fn marks_redirections(standing: [List<Size>], rounds: [Round], marks: [Bool]) -> Bool {
+  standing.size == rounds.size and marks.size == rounds.size and every index in 0..rounds.size {
+    marks[index] == not standing[index].is_prefix_of(rooms_of(rounds[index]))
+  }
+}
+
+pub spec fn offers_in(answers: [Answer]) -> [Offer?] { answers.map(answer => offer_in(answer)) }
+
+spec fn offer_in(answer: Answer) -> Offer? {
+  :placed(placement) = answer else return none
+  Offer { room: placement.room, ready_at: placement.ready_at }
+}
+
+pub spec fn is_kept(hotel: Hotel, held: [Offer?], index: Int) -> Bool {
+  (some(party), some(some(offer))) = (hotel.parties.get(index), held.get(index)) else return false
+  party.promised is not none and offer.ready_at <= due_at(hotel, party)
+}
+
+// A party's wait, or how late its room is if that's more.
+pub spec fn minutes_waited(hotel: Hotel, held: [Offer?], index: Int) -> Int {
+  (some(party), some(some(offer))) = (hotel.parties.get(index), held.get(index)) else return 0
+  wait_minutes = max(offer.ready_at - max(Int(party.arrival), Int(hotel.now)), 0)
+  if party.promised is none {
+    wait_minutes
+  } else {
+    max(wait_minutes, offer.ready_at - due_at(hotel, party))
+  }
+}
+
+pub spec fn promises_kept(hotel: Hotel, held: [Offer?]) -> Int {
+  range_list(0, hotel.parties.size).count(party => is_kept(hotel, held, party))
+}
+
+pub spec fn total_wait(hotel: Hotel, held: [Offer?]) -> Int {
+  range_list(0, hotel.parties.size).sum(party => minutes_waited(hotel, held, party))
+}
+
+// Compared with `theirs`, these rooms are worth this many more redirections.
+pub spec fn is_worth(hotel: Hotel, extra: Int, ours: [Offer?], theirs: [Offer?]) -> Bool {
+  more_kept = promises_kept(hotel, ours) - promises_kept(hotel, theirs)
+  more_housed = ours.count(offer => offer is not none) - theirs.count(offer => offer is not none)
+  minutes_saved = total_wait(hotel, theirs) - total_wait(hotel, ours)
+  extra <= 0
+    or more_kept > 0
+    or more_housed > 0
+    or more_kept == 0
+      and more_housed == 0
+      and minutes_saved >= extra * hotel.policy.redirect_minutes
+}
+
+// Some promised party loses its room, or is made late, or later than it was.
+pub spec fn lets_down(hotel: Hotel, before: [Offer?], after: [Offer?]) -> Bool {
+  any index, party in hotel.parties {
+    party.promised is not none
+      and before.get(index) is some(some(had))
+      and not (after.get(index) is some(some(offer))
+        and offer.ready_at <= max(due_at(hotel, party), had.ready_at))
+  }
+}

@@ -31,12 +31,18 @@ data Attempt { attendant: Size, list: List<Size>, may_repair: Bool }
 // Fits the early guests into a draft for the promises alone. A guest whose promise is missed is
 // only made later once all else has failed to find others rooms.
 pub fn best_draft(day: Day, promises: Draft, steady: List<List<Size>>?) -> Draft {
-  proved require day.is_feasible(promises.schedule, promises.matching)
-  claim day.is_feasible(result.schedule, result.matching)
+  proved require day.is_valid(promises)
+  claim day.is_valid(result)
   claim allocation.keeps_all(day.demand.due, promises.matching.held, result.matching.held)
   claim allocation.spares_all(day.demand.due, promises.matching.held, result.matching.held)
     or result.housed() > undelayed(day, promises).housed()
   claim undelayed(day, promises) returns _
+  claim every rival in redirections.rivals(day, result.lists, steady) {
+    redirections.is_paid(
+      day.housekeeping.hotel, result.matching.held, result.redirected, rival,
+      promises.matching.held,
+    )
+  }
 
   var draft = undelayed(day, promises)
   while house_more(day, draft) is some(better) { draft = better }
@@ -58,9 +64,9 @@ pub fn steady_lists(hotel: Hotel) -> List<List<Size>>? {
 
 // Returns a draft with rooms for more parties, if the late ones can make way by waiting longer.
 fn house_more(day: Day, draft: Draft) -> Draft? {
-  proved require day.is_feasible(draft.schedule, draft.matching)
+  proved require day.is_valid(draft)
   claim if result is some(better) {
-    day.is_feasible(better.schedule, better.matching)
+    day.is_valid(better)
       and allocation.keeps_all(day.demand.due, draft.matching.held, better.matching.held)
       and better.housed() > draft.housed()
   }
@@ -85,8 +91,8 @@ fn houses_more(after: Draft, before: Draft) -> Bool {
 
 // Returns the draft in which no promised guest does worse for anyone else.
 pub fn undelayed(day: Day, promises: Draft) -> Draft {
-  proved require day.is_feasible(promises.schedule, promises.matching)
-  claim day.is_feasible(result.schedule, result.matching)
+  proved require day.is_valid(promises)
+  claim day.is_valid(result)
   claim allocation.spares_all(day.demand.due, promises.matching.held, result.matching.held)
 
   goal = Goal.everyone(day.demand, promises.matching)
@@ -95,7 +101,10 @@ pub fn undelayed(day: Day, promises: Draft) -> Draft {
 
 // Returns the draft for a day on which nobody comes before a promised time, or without one.
 pub fn promises_alone(day: Day, steady: List<List<Size>>?) -> Draft {
-  claim day.is_feasible(result.schedule, result.matching)
+  claim day.is_valid(result)
+  claim every rival in redirections.rivals(day, result.lists, steady) {
+    redirections.is_paid(day.housekeeping.hotel, result.matching.held, result.redirected, rival, [])
+  }
 
   goal = Goal.promises(day.demand)
   var draft = settle(day, goal, day.draft(goal, day.standing))
