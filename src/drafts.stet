@@ -1,7 +1,7 @@
 // Scores a set of cleaning lists by what they'd mean for the guests and the attendants.
 import ./allocation { Demand, far_off }
 import ./hotel { Hotel }
-import ./matching { Matching, any_time }
+import ./matching { Matching, Offer, any_time }
 import ./rounds { Housekeeping, Schedule }
 import ./rules
 
@@ -123,11 +123,45 @@ pub fn Day.new(hotel: Hotel) -> Day {
 
 pub fn Day.redirect_minutes(self) -> Int { @housekeeping.hotel.policy.redirect_minutes }
 
+pub fn Day.standing_schedule(self) -> Schedule { @housekeeping.lay_out(@standing) }
+
 // Adding rooms to the end of a list interrupts nobody. Any other change does.
 pub fn Day.redirects(self, attendant: Size, list: [Size]) -> Bool {
   claim result == not @standing[attendant].is_prefix_of(list)
 
   list.first_items(@standing[attendant].size) != @standing[attendant]
+}
+
+// What the guests are told. A guest who is past their promise counts as waiting, even if they
+// haven't come.
+pub data Tally { kept: Int = 0, housed: Int = 0, minutes: Int = 0 }
+
+pub fn Day.tally(self, held: [Offer?]) -> Tally {
+  require held.size == @demand.due.size
+  claim result.kept == rules.promises_kept(@housekeeping.hotel, held)
+  claim result.housed == held.count(offer => offer is not none)
+  claim result.minutes == rules.total_wait(@housekeeping.hotel, held)
+
+  hotel = @housekeeping.hotel
+  var total = Tally {}
+  for index, party in hotel.parties {
+    invariant total.kept == range_list(0, index).count(one => rules.is_kept(hotel, held, one))
+    invariant total.housed == held[..index].count(offer => offer is not none)
+    invariant total.minutes
+      == range_list(0, index).sum(one => rules.minutes_waited(hotel, held, one))
+
+    offer = held[index] else continue
+    var since = Int(max(party.arrival, hotel.now))
+    if @demand.due[index] is some(due) {
+      if offer.ready_at <= due { total.kept += 1 }
+      since = min(since, due)
+    }
+
+    total.housed += 1
+    total.minutes += max(offer.ready_at - since, 0)
+  }
+
+  total
 }
 
 pub data Draft {

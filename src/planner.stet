@@ -1,6 +1,7 @@
 // The library's entry point: `plan` takes a Hotel, and says who gets which room and who cleans
 // what.
 import ./allocation
+import ./ceiling
 import ./drafts { Day, Draft }
 import ./early_guests
 import ./hotel { Hotel, Party }
@@ -43,6 +44,12 @@ pub fn plan(hotel: Hotel) -> Plan {
   }
 
   claim if succeeds { rules.are_true_answers(hotel, result.answers) }
+  claim if succeeds {
+    kept = rules.promises_kept(hotel, rules.offers_in(result.answers))
+    rules.none_keeps_more(hotel, result.rounds, kept)
+      and rules.none_keeps_more(hotel, Day(hotel).standing_schedule().rounds, kept)
+  }
+
   claim if succeeds { promises_alone(hotel) returns _ }
   claim if succeeds {
     rules.keeps_promises(hotel, promises_alone(hotel).matching.held, result.answers)
@@ -162,7 +169,14 @@ fn publish(day: Day, draft: Draft) -> Plan {
   claim rules.has_true_ready_times(hotel, result.rounds, result.answers)
   claim rules.are_true_answers(hotel, result.answers)
   claim rules.are_left_dirty(hotel, result.rounds, result.left_dirty)
+  claim rules.none_keeps_more(hotel, result.rounds, rules.promises_kept(hotel, draft.matching.held))
+  claim rules.none_keeps_more(
+    hotel,
+    day.standing_schedule().rounds,
+    rules.promises_kept(hotel, draft.matching.held),
+  )
 
+  ceiling.check(day, draft)
   Plan {
     answers: answers(day.housekeeping.hotel, draft.matching),
     rounds: draft.schedule.rounds,

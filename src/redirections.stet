@@ -111,38 +111,6 @@ fn share(day: Day, lists: [List<Size>]) -> Draft {
   )
 }
 
-// What the guests are told. A guest who is past their promise counts as waiting, even if they
-// haven't come.
-data Tally { kept: Int = 0, housed: Int = 0, minutes: Int = 0 }
-
-fn tally(day: Day, held: [Offer?]) -> Tally {
-  require held.size == day.demand.due.size
-  claim result.kept == rules.promises_kept(day.housekeeping.hotel, held)
-  claim result.housed == held.count(offer => offer is not none)
-  claim result.minutes == rules.total_wait(day.housekeeping.hotel, held)
-
-  hotel = day.housekeeping.hotel
-  var total = Tally {}
-  for index, party in hotel.parties {
-    invariant total.kept == range_list(0, index).count(one => rules.is_kept(hotel, held, one))
-    invariant total.housed == held[..index].count(offer => offer is not none)
-    invariant total.minutes
-      == range_list(0, index).sum(one => rules.minutes_waited(hotel, held, one))
-
-    offer = held[index] else continue
-    var since = Int(max(party.arrival, hotel.now))
-    if day.demand.due[index] is some(due) {
-      if offer.ready_at <= due { total.kept += 1 }
-      since = min(since, due)
-    }
-
-    total.housed += 1
-    total.minutes += max(offer.ready_at - since, 0)
-  }
-
-  total
-}
-
 // Does the draft gain enough over the rival for the attendants that it redirects as well?
 fn pays(day: Day, draft: Draft, rival: Draft) -> Bool {
   claim result == rules.is_worth(
@@ -153,7 +121,7 @@ fn pays(day: Day, draft: Draft, rival: Draft) -> Bool {
   )
 
   extra = draft.redirections() - rival.redirections()
-  (ours, theirs) = (tally(day, draft.matching.held), tally(day, rival.matching.held))
+  (ours, theirs) = (day.tally(draft.matching.held), day.tally(rival.matching.held))
   if extra <= 0 or ours.kept > theirs.kept or ours.housed > theirs.housed { return true }
   ours.kept == theirs.kept
     and ours.housed == theirs.housed

@@ -110,7 +110,7 @@ test "each rival puts back its attendants, redirects no others, and makes full u
       }
 
       count += 1
-      told = tally(Day(hotel), rival.matching.held)
+      told = Day(hotel).tally(rival.matching.held)
       expect told.kept == model.most_kept(hotel, rival.lists)
       expect told.housed
         == model.most_housed(hotel, rival.lists, rival.matching.held.map(offer => offer?.ready_at))

@@ -383,6 +383,24 @@ pub spec fn promises_kept(hotel: Hotel, held: [Offer?]) -> Int {
   range_list(0, hotel.parties.size).count(party => is_kept(hotel, held, party))
 }
 
+// One way to give the parties different rooms that meet their needs, if the rounds are followed.
+pub spec fn is_sharing(hotel: Hotel, rounds: [Round], held: [Offer?]) -> Bool {
+  held.size == hotel.parties.size and every party in 0..held.size {
+    if held[party] is some(offer) {
+      is_ready_at(hotel, rounds, offer.room, offer.ready_at)
+        and meets_needs(hotel.rooms[offer.room], hotel.parties[party])
+        and every other in 0..party { held[other]?.room != offer.room }
+    }
+  }
+}
+
+// However the rooms that these rounds make ready are shared, at most this many promises are kept.
+pub spec fn none_keeps_more(hotel: Hotel, rounds: [Round], count: Int) -> Bool {
+  every held: List<Offer?> {
+    if is_sharing(hotel, rounds, held) { promises_kept(hotel, held) <= count }
+  }
+}
+
 pub spec fn total_wait(hotel: Hotel, held: [Offer?]) -> Int {
   range_list(0, hotel.parties.size).sum(party => minutes_waited(hotel, held, party))
 }
