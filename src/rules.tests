@@ -246,3 +246,20 @@ test "redirections pay under any policy" (seed: Int, policy: hotel.Policy) {
   check_redirections(hotel)
   check_redirections(without_promises(hotel))
 }
+
+// The tests in allocation.tests try every sharing, so their hotels are too small for long chains.
+test "in larger hotels too, nobody is left out who could be housed with the same promises kept" {
+  set_time_limit(120s)
+  for seed in 0..300 {
+    hotel = crowded_hotel(seed, 30, 26, 5)
+    made = plan(hotel)
+    told = model.indexes(26).map(party => placement_of(made, party)?.ready_at)
+    expect told.count(time => time is not none) == model.most_housed(hotel, lists_of(made), told)
+
+    // Nor does a party without a promise have a room that one with a promise goes without.
+    promised = model.indexes(26).filter(party => hotel.parties[party].promised is not none)
+    fewer = Hotel { ..hotel, parties: promised.map(party => hotel.parties[party]) }
+    expect promised.count(party => told[party] is not none)
+      == model.most_housed(fewer, lists_of(made), promised.map(party => told[party]))
+  }
+}
