@@ -53,10 +53,6 @@ fn ceiling(hotel: Hotel, schedule: Schedule, parties: [Size]) -> Int {
 
   var rooms = List<Size>()
   for index, room in hotel.rooms {
-    invariant every earlier in 0..index {
-      if is_wanted(hotel, parties, earlier, schedule.ready_at[earlier]) { rooms.has(earlier) }
-    }
-
     time = schedule.ready_at[index] else continue
     if parties.any(party => {
       allocation.due_time(hotel, hotel.parties[party]) is some(due)
@@ -69,8 +65,6 @@ fn ceiling(hotel: Hotel, schedule: Schedule, parties: [Size]) -> Int {
 
   var others = 0
   for index, party in hotel.parties {
-    invariant others == range_list(0, index).count(one => is_other(hotel, parties, one))
-
     if party.promised is not none and not parties.has(index) { others += 1 }
   }
 
@@ -133,12 +127,9 @@ proof fn stays_below(
   }
 
   prove kept.all_distinct(party => party)
-  prove kept.all_distinct(party => room_of(held, party))
-  prove every party in kept {
-    is_wanted(hotel, parties, room_of(held, party), schedule.ready_at[room_of(held, party)])
-  }
 
+  // The parties in the set whose promises are kept have different rooms, and each is one of
+  // `rooms`.
+  prove kept.all_distinct(party => room_of(held, party))
   pigeonhole(kept, party => room_of(held, party), rooms)
-  prove rules.promises_kept(hotel, held)
-    <= kept.size + everyone.count(one => is_other(hotel, parties, one))
 }

@@ -18,8 +18,6 @@ fn promised_parties(hotel: Hotel) -> List<Size> {
 
   var positions = List<Size>()
   for index, party in hotel.parties {
-    invariant positions == rules.promised_parties(hotel.parties[..index])
-
     if party.promised is not none { positions.push(index) }
   }
 

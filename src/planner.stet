@@ -36,6 +36,8 @@ pub data Placement {
 // Fails with a hotel.Problem if the hotel contradicts itself.
 pub fn plan(hotel: Hotel) -> Plan {
   claim succeeds == rules.is_consistent(hotel)
+
+  // What the desk is told is true, which includes rules 1 and 2 of NOTES.md.
   claim if succeeds { rules.shares_rooms_properly(hotel, result.answers) }
   claim if succeeds { rules.gives_keys_to_ready_rooms(hotel, result.answers) }
   claim if succeeds { rules.gives_keys_to_those_here(hotel, result.answers) }
@@ -44,6 +46,8 @@ pub fn plan(hotel: Hotel) -> Plan {
   }
 
   claim if succeeds { rules.are_true_answers(hotel, result.answers) }
+
+  // Rules 3, 7 and 9. `early_guests_break_no_promise` states rule 3 without naming any draft.
   claim if succeeds {
     kept = rules.promises_kept(hotel, rules.offers_in(result.answers))
     rules.none_keeps_more(hotel, result.rounds, kept)
@@ -65,12 +69,14 @@ pub fn plan(hotel: Hotel) -> Plan {
       or rules.housed(result.answers) > search.undelayed(Day(hotel), promises).housed()
   }
 
+  // The rounds can be carried out, which includes rules 4 and 5.
   claim if succeeds { rules.are_fair_rounds(hotel, result.rounds) }
   claim if succeeds { rules.cleans_rooms_once(result.rounds) }
   claim if succeeds {
     rules.are_left_dirty(hotel, result.rounds, result.left_dirty)
   }
 
+  // Rule 6.
   claim if succeeds {
     rules.marks_redirections(Day(hotel).standing, result.rounds, result.redirected)
   }
@@ -156,6 +162,7 @@ pub proof fn early_guests_break_no_promise(hotel: Hotel, punctual: Hotel) {
   }
 }
 
+// Checks the draft, and says what it means for each party and attendant.
 fn publish(day: Day, draft: Draft) -> Plan {
   proved require day.is_valid(draft)
   spec hotel = day.housekeeping.hotel

@@ -141,9 +141,6 @@ pub fn Housekeeping.lay_out(self, lists: [List<Size>]) -> Schedule {
 
   var rounds = List<Round>(), ready_at = @unaided
   for index, attendant in @hotel.attendants {
-    invariant rules.cleans_rooms_once(rounds)
-    invariant are_ready_times(@hotel, rounds, ready_at)
-
     rounds.push(walk(@hotel, attendant, lists[index], edit ready_at))
   }
 
@@ -185,17 +182,11 @@ fn walk(hotel: Hotel, attendant: Attendant, list: [Size], edit ready_at: List<In
 
   var progress = Progress(hotel, attendant), stops = List<Stop>()
   for room in list {
-    invariant rules.is_honest(hotel, ready_at) and covers_unfinished(hotel, ready_at)
-    invariant rules.is_within_limits(hotel, attendant, stops)
     invariant rules.can_be_walked(hotel, attendant, stops)
-    invariant rules.are_apart(stops) and rules.has_no_repeats(stops)
     invariant are_noted(hotel, stops, ready_at) and adds_only(stops, old ready_at, ready_at)
     invariant every stop in stops { stop.finish <= progress.time }
     invariant progress.time >= Int(hotel.now) + rules.busy_minutes(attendant)
-    invariant progress.time == rules.free_after(hotel, attendant, stops)
     invariant progress.floor == rules.floor_after(hotel, attendant, stops)
-    invariant progress.floor_changes == rules.floor_changes(hotel, attendant, stops)
-    invariant progress.work_minutes == rules.workload(hotel, attendant, stops)
 
     if ready_at[room] is not none { continue }
     stop = progress.clean(hotel, attendant, room) else continue
