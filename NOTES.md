@@ -3,6 +3,11 @@
 ## Open questions
 - **Which is the earlier of two promises that have both passed?** The one with the earlier promised
   time, whichever guest came first.
+- **What is a redirection's gain measured against?** The plans that put that attendant, or all the
+  redirected ones, back on their lists. With at most 50 parties, also the plan for a
+  `redirect_minutes` of 1440. A larger hotel isn't searched twice, since that can double the time.
+- **May a redirection that helps a promised guest make early guests wait longer than it saves?**
+  Yes. It has to pay in the plan for the promises alone, and rules 3 and 9 then come before rule 6.
 
 ## Rules that must always hold
 1. No room goes to two parties, and nobody gets a room that lacks what they need.
@@ -48,6 +53,8 @@
 - A guest who is still in a room at their departure time is expected to stay `overstay_minutes` more.
 - An attendant is redirected if their list changes anywhere but by adding to its end. It doesn't
   count when a room is dropped for needing no cleaning, or for being past their limits.
+- In judging a redirection, a guest whose promise is missed counts as waiting from the promised time,
+  even if they're expected later.
 - Spare time goes to the other dirty rooms, with their own floor preferred. Rooms that are occupied
   tonight are never put on a list.
 - A field that the command doesn't know is refused, and so is a duration of over a day.

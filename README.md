@@ -70,8 +70,9 @@ pub fn keys_to_give(text: Str) -> List<Text> {
 }
 ```
 
-It first plans for the promises alone, and then fits in the early guests. If that leaves one of them
-out, it last lets the guests whose promises are missed wait longer, where that houses more parties.
+It first takes the early guests out (early_guests.stet) and plans for the promises alone, and then
+fits them in. If that leaves one of them out, it last lets the guests whose promises are missed wait
+longer, where that houses more parties.
 Each stage improves the attendants' lists a move at a time (search.stet, moves.stet), timing them
 (rounds.stet) and sharing out the rooms again (allocation.stet, matching.stet, contest.stet) to see
 whether the move paid.
@@ -82,39 +83,77 @@ keep more promises. In a larger hotel it tries chains of changes (rescue.stet), 
 room, and handing a room over so that one that was left dirty is cleaned (handovers.stet). There it
 may miss a promise that only a larger change would keep.
 
+The plan for the promises and the finished plan are each compared with their **rivals**
+(redirections.stet), and give way to one that redirects fewer attendants and does nearly as well. A
+rival puts one redirected attendant back on their list, or all of them. **With at most 50 parties,**
+the lists that the hotel would get with a `redirect_minutes` of 1440 are a rival too.
+
 With half as many parties as rooms, 300 rooms take about half a second, 1,000 take 7 s, and 2,000
 take 40 s. Hundreds of promises that can't be kept make it about five times slower.
 
 ## What's proved
-These hold for every plan that `plan` returns. src/rules.stet has their exact terms.
-- No room goes to two parties, and each party's room meets their needs.
-- A key is only given for a room whose state is ready.
-- Each promised party that has a room in the plan for the promises alone still has one once the early
-  guests are let in, and each promise that's kept there is still kept.
-- A promise that's missed there is no later in the end, unless more parties have rooms than in the
-  plan that makes nobody later. Any plan from the last stage is checked for this rule and the one
-  above, on every call.
-- No attendant's round takes more work or floor changes than they have left. If their unfinished
-  room is already too much, they get nothing more.
-- No attendant starts a room before their unfinished one is done, or is sent to an unfinished room.
+These hold whenever `plan` returns. Its claims are in src/planner.stet, and src/rules.stet has their
+terms. The proofs end at the `Plan`, so they don't cover reading the input or printing.
 
-It's also proved that the search only keeps a move if, by its own count, fewer promises are missed,
-or else more parties have rooms, or else `redirect_minutes` are saved for each extra redirection.
+The desk:
+- A hotel is refused exactly when it contradicts itself.
+- No room goes to two parties, and each party's room meets their needs.
+- A party with a room gets the key exactly when they're here and the room's state is ready.
+- A party's ready time is when its room will have been cleaned and inspected, going by the plan's
+  own rounds. Its wait and lateness are counted from that time, so a promise is only called kept if
+  the room will be ready.
+- A party without a room is told that none suits exactly when the hotel has none that does.
+
+The attendants:
+- No round takes more work or floor changes than the attendant has left, and the totals that it
+  gives are right. If their unfinished room is already too much, they get nothing more.
+- No attendant starts a room before their unfinished one is done, or is sent to an unfinished room.
+- An attendant's stops don't overlap, and leave time to change floors and to clean.
+- Only rooms that need cleaning are on a round, and none is entered before its guest leaves. No room
+  is on two rounds, or twice on one. The rooms listed as left dirty are exactly those that need
+  cleaning and won't get it.
+
+The promises:
+- Take the plan that the same hotel gets if no guest comes early. Each promised party that has a
+  room there still has one, and each promise that's kept there is still kept.
+- A promise that's missed there is no later in the end, unless more parties have rooms than in the
+  search's own plan that makes nobody later. That no other such plan houses as many is only tested.
+
+The redirections:
+- If the plan redirects more attendants than a rival does, it keeps more promises, or houses more
+  parties, or saves `redirect_minutes` of waiting for each extra one. This is counted from the
+  answers. The one exception is a rival that leaves a promised guest worse off, both than in this
+  plan and than if no guest came early. The planner makes the rivals itself, and that they are
+  what's described above is only tested. Some other lists may still do as well with fewer
+  redirections.
+- An attendant is marked as redirected exactly when their round doesn't begin with the list that
+  they had. Working out that list from the input, less the rooms that need no cleaning or don't fit,
+  is only tested.
+
+## What's checked on every call
+No way of sharing the plan's rooms keeps more promises than the plan does, and nor does any way of
+sharing those that the attendants' own lists would have made ready (worked out as above). It's
+proved that a plan that passes the check (ceiling.stet) has this property. One that failed would
+panic, and that none does is only tested.
+
+The search also tests each plan that it finds against the rules above for promises and redirections,
+and passes over one that breaks them. That's how their proofs work, so they don't show that the
+search finds a good plan.
 
 ## What's only tested
-- That early guests have no effect on the plan for the promises alone.
 - That within the limit above, no other lists keep more promises. The plan matches a search of all
   possible lists in some 4,000 small hotels. In some hundreds of larger ones, no single move or
-  handover keeps more.
-- That the planned rooms keep the most promises, then house the most promised parties, and only then
-  favor the earlier promise. Also that nobody is left out who could be housed with the same promises
-  kept, and that no guest is later than that takes. Plans are compared with every way to share their
-  rooms in 2,000 small hotels.
+  handover keeps more. Those lists are scored by a model that shares no code with the planner
+  (model.tests).
+- That of the ways to keep the most promises, the plan houses the most promised parties, and only
+  then favors the earlier promise. Also that nobody is left out who could be housed with the same
+  promises kept, and that no guest is later than that takes. Plans are compared with every way to
+  share their rooms in 2,000 small hotels. Who is left out is also tested in 300 larger ones.
+- That redirections pay when compared with a real call of `plan` with a `redirect_minutes` of 1440,
+  in some 10,000 hotels of up to 30 rooms, with and without promises.
 - That waits are short. In small hotels they total within 1% of the best, and in at most 1 in 50
-  other lists would house one more party. In large ones, a search that took ten times as long saved
-  about a tenth of the waiting.
-- That the search counts waits and redirections rightly.
-- The estimated times, and that no room is on two rounds. Whole afternoons are played out too, with
-  a new plan every five minutes.
-- That every valid hotel gets a plan, with no panic.
+  other lists would house one more party, both by the search's own scoring. In large ones, a search
+  that took ten times as long saved about a tenth of the waiting.
+- That plans stay consistent over a whole afternoon, with a new plan every five minutes.
+- That planning always ends, with no panic.
 - Reading the input and printing the plan.
