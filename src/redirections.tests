@@ -60,6 +60,22 @@ test "a promise that's kept pays for one redirection, and not for another beside
   expect made.answers[0] is :placed(roy) and roy.late_minutes == late_minutes
 }
 
+// Ana has time for one room, and is about to clean Ito's. Roy would wait less for his.
+test "an attendant isn't redirected just to leave out another party" {
+  rooms = [room("101", :dirty, ["king"]), room("102", :dirty, ["twin"])]
+  parties = [waiting("Ito", "10:00", ["king"]), expected("Roy", "15:00", ["twin"])]
+  expect printed(at_noon(rooms, parties, [attendant("Ana", 1, ["101"], left: 30)])) == """
+    Desk at 12:00
+      Ito  here 10:00  101  ready 12:40, wait 40 min
+      Roy  due 15:00   -    no room left
+
+    Ana: 30 of 30 min
+      12:00-12:30  101
+
+    Left dirty: 102
+    """
+}
+
 // Adds parties that no room suits.
 fn with_party_count(take hotel: Hotel, count: Size) -> Hotel {
   for index in hotel.parties.size..count {
