@@ -405,17 +405,26 @@ pub spec fn total_wait(hotel: Hotel, held: [Offer?]) -> Int {
   range_list(0, hotel.parties.size).sum(party => minutes_waited(hotel, held, party))
 }
 
+// Only a party that has a room either way can have it sooner. Turning one away saves no waiting.
+pub spec fn minutes_saved_for(hotel: Hotel, ours: [Offer?], theirs: [Offer?], index: Int) -> Int {
+  (some(some(_)), some(some(_))) = (ours.get(index), theirs.get(index)) else return 0
+  minutes_waited(hotel, theirs, index) - minutes_waited(hotel, ours, index)
+}
+
+pub spec fn minutes_saved(hotel: Hotel, ours: [Offer?], theirs: [Offer?]) -> Int {
+  range_list(0, hotel.parties.size).sum(party => minutes_saved_for(hotel, ours, theirs, party))
+}
+
 // Compared with `theirs`, these rooms are worth this many more redirections.
 pub spec fn is_worth(hotel: Hotel, extra: Int, ours: [Offer?], theirs: [Offer?]) -> Bool {
   more_kept = promises_kept(hotel, ours) - promises_kept(hotel, theirs)
   more_housed = ours.count(offer => offer is not none) - theirs.count(offer => offer is not none)
-  minutes_saved = total_wait(hotel, theirs) - total_wait(hotel, ours)
   extra <= 0
     or more_kept > 0
     or more_housed > 0
     or more_kept == 0
       and more_housed == 0
-      and minutes_saved >= extra * hotel.policy.redirect_minutes
+      and minutes_saved(hotel, ours, theirs) >= extra * hotel.policy.redirect_minutes
 }
 
 // Some promised party loses its room, or is made late, or later than it was.

@@ -183,12 +183,13 @@ test "that holds when their list has rooms that need no cleaning, or are past th
   })
 }
 
-// A guest who is past their promise counts as waiting, even if they haven't come.
-fn minutes_waited(made: Plan) -> Int {
-  made.answers.sum(answer => if answer is :placed(stay) {
-    max(stay.wait_minutes, stay.late_minutes)
-  } else {
-    0
+// Only the parties that have rooms in both plans count. A guest who is past their promise counts as
+// waiting, even if they haven't come.
+fn minutes_saved(made: Plan, other: Plan) -> Int {
+  model.indexes(made.answers.size).sum(party => {
+    (some(ours), some(theirs)) =
+      (placement_of(made, party), placement_of(other, party)) else return 0
+    max(theirs.wait_minutes, theirs.late_minutes) - max(ours.wait_minutes, ours.late_minutes)
   })
 }
 
@@ -216,7 +217,7 @@ fn check_redirections(hotel: Hotel) {
     (made.answers.count(one => one is :placed(_)), steady.answers.count(one => one is :placed(_)))
   expect model.promises_kept(hotel, made) > model.promises_kept(hotel, steady)
     or housed > steady_housed
-    or minutes_waited(made) + extra * hotel.policy.redirect_minutes <= minutes_waited(steady)
+    or minutes_saved(made, steady) >= extra * hotel.policy.redirect_minutes
 }
 
 fn without_promises(take hotel: Hotel) -> Hotel {
