@@ -53,8 +53,8 @@
 - A guest who is still in a room at their departure time is expected to stay `overstay_minutes` more.
 - An attendant is redirected if their list changes anywhere but by adding to its end. It doesn't
   count when a room is dropped for needing no cleaning, or for being past their limits.
-- In judging a redirection, a guest whose promise is missed counts as waiting from the promised time,
-  even if they're expected later.
+- In judging a redirection, only the waits of parties that have a room either way count. A guest whose
+  promise is missed counts as waiting from the promised time, even if they're expected later.
 - Spare time goes to the other dirty rooms, with their own floor preferred. Rooms that are occupied
   tonight are never put on a list.
 - A field that the command doesn't know is refused, and so is a duration of over a day.

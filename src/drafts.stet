@@ -132,33 +132,44 @@ pub fn Day.redirects(self, attendant: Size, list: [Size]) -> Bool {
   list.first_items(@standing[attendant].size) != @standing[attendant]
 }
 
-// What the guests are told. A guest who is past their promise counts as waiting, even if they
-// haven't come.
-pub data Tally { kept: Int = 0, housed: Int = 0, minutes: Int = 0 }
+// What the guests are told.
+pub data Tally { kept: Int = 0, housed: Int = 0 }
 
 pub fn Day.tally(self, held: [Offer?]) -> Tally {
   require held.size == @demand.due.size
   claim result.kept == rules.promises_kept(@housekeeping.hotel, held)
   claim result.housed == held.count(offer => offer is not none)
-  claim result.minutes == rules.total_wait(@housekeeping.hotel, held)
 
-  hotel = @housekeeping.hotel
   var total = Tally {}
-  for index, party in hotel.parties {
-    invariant total.kept == range_list(0, index).count(one => rules.is_kept(hotel, held, one))
+  for index, due in @demand.due {
+    invariant total.kept
+      == range_list(0, index).count(one => rules.is_kept(@housekeeping.hotel, held, one))
     invariant total.housed == held[..index].count(offer => offer is not none)
-    invariant total.minutes
-      == range_list(0, index).sum(one => rules.minutes_waited(hotel, held, one))
 
     offer = held[index] else continue
-    var since = Int(max(party.arrival, hotel.now))
-    if @demand.due[index] is some(due) {
-      if offer.ready_at <= due { total.kept += 1 }
-      since = min(since, due)
-    }
-
+    if due is some(time) and offer.ready_at <= time { total.kept += 1 }
     total.housed += 1
-    total.minutes += max(offer.ready_at - since, 0)
+  }
+
+  total
+}
+
+// Returns how much less the parties that have rooms in both wait for `ours` than for `theirs`. A
+// guest who is past their promise counts as waiting, even if they haven't come.
+pub fn Day.minutes_saved(self, ours: [Offer?], theirs: [Offer?]) -> Int {
+  require ours.size == @demand.due.size and theirs.size == ours.size
+  claim result == rules.minutes_saved(@housekeeping.hotel, ours, theirs)
+
+  hotel = @housekeeping.hotel
+  var total = 0
+  for index, party in hotel.parties {
+    invariant total
+      == range_list(0, index).sum(one => rules.minutes_saved_for(hotel, ours, theirs, one))
+
+    (some(our_room), some(their_room)) = (ours[index], theirs[index]) else continue
+    var since = Int(max(party.arrival, hotel.now))
+    if @demand.due[index] is some(due) { since = min(since, due) }
+    total += max(their_room.ready_at - since, 0) - max(our_room.ready_at - since, 0)
   }
 
   total

@@ -125,5 +125,6 @@ fn pays(day: Day, draft: Draft, rival: Draft) -> Bool {
   if extra <= 0 or ours.kept > theirs.kept or ours.housed > theirs.housed { return true }
   ours.kept == theirs.kept
     and ours.housed == theirs.housed
-    and theirs.minutes - ours.minutes >= extra * day.redirect_minutes()
+    and day.minutes_saved(draft.matching.held, rival.matching.held)
+      >= extra * day.redirect_minutes()
 }

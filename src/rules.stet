@@ -401,10 +401,6 @@ pub spec fn none_keeps_more(hotel: Hotel, rounds: [Round], count: Int) -> Bool {
   }
 }
 
-pub spec fn total_wait(hotel: Hotel, held: [Offer?]) -> Int {
-  range_list(0, hotel.parties.size).sum(party => minutes_waited(hotel, held, party))
-}
-
 // Only a party that has a room either way can have it sooner. Turning one away saves no waiting.
 pub spec fn minutes_saved_for(hotel: Hotel, ours: [Offer?], theirs: [Offer?], index: Int) -> Int {
   (some(some(_)), some(some(_))) = (ours.get(index), theirs.get(index)) else return 0
