@@ -76,6 +76,20 @@ test "an attendant isn't redirected just to leave out another party" {
     """
 }
 
+// Whoever cleans 102, it's ready for Roy at 13:30.
+test "even where redirections cost nothing, none is made that gains nothing" {
+  rooms = [
+    Room { ..room("101", :dirty, ["twin"]), cleaning_minutes: 45 },
+    Room { ..room("102", :departing(fixtures.time("13:00")), ["king"]), cleaning_minutes: 20 },
+    room("201", :ready, ["king"]),
+  ]
+  parties = [waiting("Ito", "10:00"), waiting("Roy", "11:00", ["king"])]
+  var hotel =
+    at_noon(rooms, parties, [attendant("Ana", 1, left: 60), attendant("Ben", 1, ["102"], left: 60)])
+  hotel.policy.redirect_minutes = 0
+  expect plan(hotel).redirected == [false, false]
+}
+
 // Adds parties that no room suits.
 fn with_party_count(take hotel: Hotel, count: Size) -> Hotel {
   for index in hotel.parties.size..count {
