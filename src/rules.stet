@@ -411,7 +411,8 @@ pub spec fn minutes_saved(hotel: Hotel, ours: [Offer?], theirs: [Offer?]) -> Int
   range_list(0, hotel.parties.size).sum(party => minutes_saved_for(hotel, ours, theirs, party))
 }
 
-// Compared with `theirs`, these rooms are worth this many more redirections.
+// Compared with `theirs`, these rooms are worth this many more redirections. However cheap those
+// are, there has to be some gain.
 pub spec fn is_worth(hotel: Hotel, extra: Int, ours: [Offer?], theirs: [Offer?]) -> Bool {
   more_kept = promises_kept(hotel, ours) - promises_kept(hotel, theirs)
   more_housed = ours.count(offer => offer is not none) - theirs.count(offer => offer is not none)
@@ -420,7 +421,7 @@ pub spec fn is_worth(hotel: Hotel, extra: Int, ours: [Offer?], theirs: [Offer?])
     or more_housed > 0
     or more_kept == 0
       and more_housed == 0
-      and minutes_saved(hotel, ours, theirs) >= extra * hotel.policy.redirect_minutes
+      and minutes_saved(hotel, ours, theirs) >= max(extra * hotel.policy.redirect_minutes, 1)
 }
 
 // Some promised party loses its room, or is made late, or later than it was.

@@ -217,7 +217,7 @@ fn check_redirections(hotel: Hotel) {
     (made.answers.count(one => one is :placed(_)), steady.answers.count(one => one is :placed(_)))
   expect model.promises_kept(hotel, made) > model.promises_kept(hotel, steady)
     or housed > steady_housed
-    or minutes_saved(made, steady) >= extra * hotel.policy.redirect_minutes
+    or minutes_saved(made, steady) >= max(extra * hotel.policy.redirect_minutes, 1)
 }
 
 fn without_promises(take hotel: Hotel) -> Hotel {
@@ -239,6 +239,16 @@ test "with promises, they keep more or do the same, unless a promised guest depe
   for seed in 0..2000 {
     check_redirections(crowded_hotel(seed, 12, 8, 1 + seed % 4))
     check_redirections(fixtures.rushed_hotel(seed, 6, 3))
+  }
+}
+
+test "they gain something even where they cost nothing" {
+  set_time_limit(120s)
+  for seed in 0..2000 {
+    check_redirections(Hotel {
+      ..random_hotel(seed, 8, 5, 3),
+      policy: Policy { redirect_minutes: 0 },
+    })
   }
 }
 
