@@ -17,7 +17,8 @@
    that's past the limit is finished, and nothing more is given.
 5. No attendant is pulled from an unfinished room.
 6. An attendant is only redirected when the gain justifies it: one more promise kept, one more party
-   with a room, or `redirect_minutes` of waiting saved for each attendant who is redirected.
+   with a room, or `redirect_minutes` of waiting saved for each attendant who is redirected. Even if
+   that's 0, some waiting has to be saved.
 7. The rooms that the plan makes ready keep as many promises as they can. Among the ways to do that,
    as many promised parties as possible have rooms. Only then does the earlier promise win, and of
    equal ones the first listed. Parties without a promise have no say in this.

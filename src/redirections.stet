@@ -123,8 +123,8 @@ fn pays(day: Day, draft: Draft, rival: Draft) -> Bool {
   extra = draft.redirections() - rival.redirections()
   (ours, theirs) = (day.tally(draft.matching.held), day.tally(rival.matching.held))
   if extra <= 0 or ours.kept > theirs.kept or ours.housed > theirs.housed { return true }
+  price = max(extra * day.redirect_minutes(), 1)
   ours.kept == theirs.kept
     and ours.housed == theirs.housed
-    and day.minutes_saved(draft.matching.held, rival.matching.held)
-      >= extra * day.redirect_minutes()
+    and day.minutes_saved(draft.matching.held, rival.matching.held) >= price
 }
