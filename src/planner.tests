@@ -299,3 +299,31 @@ test "the one floor where a handover helps is found among many where it doesn't"
   hotel.attendants.retain(one => one.name.ends_with("Ben") or one.floor == 13)
   expect kept_and_redirected(hotel) == (21, 1)
 }
+
+// The same two rooms are wanted by guests who have no promises, or whose promises are missed
+// anyway.
+fn idle_beside_left_out_guest(promise: Str?) -> Hotel {
+  var hotel = idle_beside_dirty_room()
+  for edit party in hotel.parties { party.promised = promise.map(at => time(at)) }
+
+  hotel
+}
+
+test "an attendant takes over a short room, so that nobody is told that no room is left" {
+  expect lists(idle_beside_left_out_guest(each(none, "12:10"))) == ["302", "301"]
+}
+
+test "and so on every floor of a large hotel" {
+  made = plan(with_floors(idle_beside_left_out_guest(each(none, "12:10")), 20))
+  expect made.answers.all(answer => answer is :placed(_))
+}
+
+// Roy's promise is kept in 101 too, if Ana goes straight there and leaves 201 to Ben.
+test "a promised guest isn't left out while an attendant is idle and an early guest has a room" {
+  rooms = [room("101", :dirty), Room { ..room("201", :dirty), cleaning_minutes: 20 }]
+  okafor = Party { ..promised("Okafor", "11:40"), room: "201" }
+  ben = Attendant { ..attendant("Ben", 2), floor_changes_left: 0 }
+  parties = [promised("Roy", "12:50"), okafor, waiting("Ito", "11:15")]
+  hotel = at_noon(rooms, parties, [Attendant { ..ben, name: "Ana", floor_changes_left: 1 }, ben])
+  expect plan(hotel).answers.map(answer => answer is :placed(_)) == [true, true, false]
+}
