@@ -150,15 +150,33 @@ pub fn most_kept(hotel: Hotel, lists: [List<Size>]) -> Int {
   most_served(hotel, ready_times(hotel, lists), hotel.parties.map(party => due(hotel, party)))
 }
 
-// Returns the most parties that can have rooms with these lists, if each promise that these ready
-// times keep is still kept.
-pub fn most_housed(hotel: Hotel, lists: [List<Size>], told: [Int?]) -> Int {
-  latest: List<Int?> = indexes(told.size).map(party => {
+pub fn told_times(made: Plan) -> List<Int?> {
+  made.answers.map(answer => if answer is :placed(stay) { stay.ready_at } else { none })
+}
+
+// Returns how long each party could wait, if each promise that these ready times keep is still
+// kept.
+fn patience(hotel: Hotel, told: [Int?]) -> List<Int?> {
+  indexes(told.size).map(party => {
     time = due(hotel, hotel.parties[party]) else return Int.max_value()
     if told[party] is some(ready_at) and ready_at <= time { time } else { Int.max_value() }
   })
+}
 
-  most_served(hotel, ready_times(hotel, lists), latest)
+// Returns the most parties that can have rooms with these lists, if each promise that these ready
+// times keep is still kept.
+pub fn most_housed(hotel: Hotel, lists: [List<Size>], told: [Int?]) -> Int {
+  most_served(hotel, ready_times(hotel, lists), patience(hotel, told))
+}
+
+// Could all these parties have rooms with these lists, and the same promises be kept as in `told`?
+pub fn can_house(hotel: Hotel, lists: [List<Size>], told: [Int?], parties: [Size]) -> Bool {
+  var latest = patience(hotel, told)
+  for party, edit time in latest {
+    if not parties.has(party) { time = none }
+  }
+
+  most_served(hotel, ready_times(hotel, lists), latest) == parties.size
 }
 
 // Returns every way to move the room to any place on any list.

@@ -1,10 +1,11 @@
+import random
 import ./fixtures { crowded_hotel, random_hotel, rushed_hotel }
 import ./hotel { Hotel }
 import ./model { all_lists, lists_of, most_kept, promises_kept, waiting_rooms, with_room_moved }
 import ./planner { plan }
 
 // Visits hotels that are small enough to try all lists for.
-fn for_each_small_hotel(count: Int, check: fn(Hotel)) {
+fn for_each_small_hotel<E>(count: Int, check: fn(Hotel) fails E) {
   for seed in 0..count {
     hotel = random_hotel(seed, 7, 5, 2)
     if waiting_rooms(hotel).size <= 5 { check(hotel) }
@@ -61,6 +62,52 @@ test "nor one that's kept if an attendant hands a room over, and cleans one that
         }
       }
     }
+  }
+}
+
+// Returns the parties that have rooms, and those that don't.
+fn housed_and_left_out(told: [Int?]) -> (List<Size>, List<Size>) {
+  parties = model.indexes(told.size)
+  (parties.filter(party => told[party] is not none), parties.filter(party => told[party] is none))
+}
+
+fn check_no_lists_house_more(hotel: Hotel) {
+  told = model.told_times(plan(hotel))
+  (housed, left_out) = housed_and_left_out(told)
+  if left_out.is_empty() { return }
+  with_promises = housed.filter(party => hotel.parties[party].promised is not none)
+  for lists in all_lists(hotel) {
+    if not model.can_house(hotel, lists, told, with_promises) { continue }
+    expect model.most_housed(hotel, lists, told) <= housed.size
+
+    // A promised party comes before any number of others.
+    for party in left_out.filter(party => hotel.parties[party].promised is not none) {
+      expect not model.can_house(hotel, lists, told, with_promises + [party])
+    }
+  }
+}
+
+// Some of the promises are missed anyway, and some parties have none.
+fn short_staffed_hotel(seed: Int, dirty_count: Int, attendant_count: Int) -> Hotel {
+  var rng = random.new(~seed), hotel = rushed_hotel(seed, dirty_count, attendant_count)
+  for edit party in hotel.parties {
+    if rng.chance(0.6) {
+      party.promised = if rng.chance(0.3) { hotel.now } else { none }
+    }
+  }
+
+  hotel
+}
+
+test "in small hotels, no other lists house more parties with the same promises kept" {
+  set_time_limit(120s)
+  for_each_small_hotel(1000, check_no_lists_house_more)
+}
+
+test "nor when the parties need every room" {
+  set_time_limit(120s)
+  for seed in 0..1200 {
+    check_no_lists_house_more(short_staffed_hotel(seed, 2 + seed % 4, 1 + seed % 3))
   }
 }
 
