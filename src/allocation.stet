@@ -147,6 +147,13 @@ fn Demand.keep(self, deadlines: [Int?], ready_at: [Int?]) -> Matching {
   matching
 }
 
+// Meets these deadlines if it can, and gives rooms to as many others as it can, however late.
+pub fn Demand.house_most(self, deadlines: [Int?], ready_at: [Int?]) -> Matching {
+  var matching = @keep(deadlines, ready_at)
+  house(edit matching, @arrivals)
+  matching
+}
+
 // Gives each of these parties the room that's at the same position in `held`.
 pub fn Demand.adopt(self, parties: [Size], held: [Offer?], ready_at: [Int?]) -> Matching {
   require held.size == parties.size

@@ -26,6 +26,8 @@ pub fn Cost.minus(self, other: Cost) -> Cost {
   }
 }
 
+pub fn Cost.without_waits(self) -> Cost { Cost { ..self, minutes: 0 } }
+
 // Whose waits count, and by when each of them must have a room.
 pub data Goal {
   parties: List<Size>,
@@ -96,7 +98,7 @@ pub fn Goal.cost(self, party: Size, ready_at: Int?) -> Cost {
   }
 }
 
-fn Goal.total_cost(self, matching: Matching) -> Cost {
+pub fn Goal.total_cost(self, matching: Matching) -> Cost {
   claim counts_misses(self, @parties, matching, result.missed_deadlines)
 
   var total = Cost {}

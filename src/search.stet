@@ -6,6 +6,7 @@ import ./early_guests
 import ./exhaustive
 import ./handovers
 import ./hotel { Hotel, Policy }
+import ./housing
 import ./matching { Offer, any_time }
 import ./moves { Scope }
 import ./redirections
@@ -157,7 +158,11 @@ fn settle(day: Day, goal: Goal, start: Draft) -> Draft {
   claim day.is_sound(goal, result)
   claim result.guest_cost.missed_deadlines <= start.guest_cost.missed_deadlines
 
-  improved = improve(day, goal, start)
+  var improved = improve(day, goal, start)
+  while housing.better_draft(day, goal, improved) is some(better) {
+    improved = improve(day, goal, better)
+  }
+
   filled = day.draft(goal, spare_time.fill(day, improved.lists))
 
   // More clean rooms change who gets which, and that mustn't cost a promise either, or a room that
