@@ -26,14 +26,16 @@
    everyone else still housed and the same promises kept.
 9. A party without a promise makes a missed promise later only if one more party then has a room.
 10. With at most three attendants, and at most five rooms still waiting for one, no other lists keep
-    more promises.
+    more promises, or house more parties with the same promises kept and the same promised parties
+    housed.
 
 ## Other rules
 - An early guest is one with no promise, or one who comes before the promised time.
 - A promise is due at its time, even if the guest is expected later. If they come after it, or are
   overdue, it counts as kept so long as a room is ready when they come.
 - In a larger hotel, the promises are settled only when no more would be kept by moving one room, or
-  by handing one to another attendant and cleaning a room that was left dirty.
+  by handing one to another attendant and cleaning a room that was left dirty. A party that's left
+  out there is helped by chains of changes, which can miss a way to house them.
 - Rules 7 and 8 are about the rooms that get cleaned. No attendant is redirected just so that an
   earlier promise is kept in place of a later one.
 - Of two promises that compete, the winner may have the room before its promised time.

@@ -1,6 +1,8 @@
 // Finds a room for a party that's left out, in ways that no one move leads to.
 import ./drafts { Day, Draft, Goal, is_justified }
 import ./exhaustive
+import ./matching { any_time }
+import ./rescue
 
 // Returns a draft that does better by who has a room, or none if it finds none.
 pub fn better_draft(day: Day, goal: Goal, start: Draft) -> Draft? {
@@ -8,9 +10,31 @@ pub fn better_draft(day: Day, goal: Goal, start: Draft) -> Draft? {
     day.is_sound(goal, better) and is_justified(start, better, day.redirect_minutes())
   }
 
-  if start.guest_cost.roomless == 0 or not exhaustive.is_small(day) { return none }
-  draft = day.draft(goal, try best_of_all_lists(day, goal, start))
-  if is_better_housed(day, start, draft) { draft } else { none }
+  var best: Draft? = none
+  while better_lists(day, goal, best else start) is some(lists) {
+    draft = day.draft(goal, lists)
+
+    // The promises decide how the rooms are shared, which may not be as a chain meant them to be.
+    if not is_better_housed(day, best else start, draft) { break }
+    best = draft
+  }
+
+  best
+}
+
+fn better_lists(day: Day, goal: Goal, draft: Draft) -> List<List<Size>>? {
+  if draft.guest_cost.roomless == 0 { return none }
+  if exhaustive.is_small(day) { return best_of_all_lists(day, goal, draft) }
+
+  // A party that has missed its deadline, or has none, only needs to have a room.
+  var deadlines: List<Int?> = List.filled(goal.deadline.size, none)
+  for party in goal.parties {
+    is_met = goal.cost(party, draft.matching.ready_at(party)).missed_deadlines == 0
+    deadlines[party] = if is_met { goal.deadline[party] else any_time } else { any_time }
+  }
+
+  queue = day.demand.arrivals.filter(party => deadlines[party] is not none)
+  rescue.lists_serving_more(day, draft, deadlines, queue)
 }
 
 fn is_better_housed(day: Day, before: Draft, after: Draft) -> Bool {

@@ -1,51 +1,64 @@
-// Keeps one more promise by a chain of changes, none of which would pay by itself.
+// Keeps one more promise, or houses one more party, by a chain of changes, none of which would pay
+// by itself.
 //
-// A party whose promise is missed is given a room in time. That may take the room from another
-// party, or push another's room off a list. That party is then given a room in the same way, and so
-// on, until nobody is displaced.
+// A party is served if it has a room by its deadline. One that isn't is given a room in time. That
+// may take the room from another party, or push another's room off a list. That party is then given
+// a room in the same way, and so on, until nobody is displaced.
 import ./drafts { Day, Draft }
 import ./rounds { Progress }
 
-// A chain so far. It keeps as many promises as the draft did, and `party` is next to need a room.
+// A chain so far. It serves as many parties as the draft did, and `party` is next to need a room.
 data Chain {
   party: Size,
   lists: List<List<Size>>,
-  holder: List<Size?>,    // for each room: the party whose promise it keeps
+  holder: List<Size?>,    // for each room: the party that it serves
   touched: List<Size>,    // the attendants whose lists or deadlines have changed
   dropped: Size? = none,  // the party's room, if that was pushed off a list
 }
 
-// A list that a room could be put into, without the rooms that keep no promise.
+// A list that a room could be put into, without the rooms that serve nobody.
 data Opening {
   attendant: Size,
   rooms: List<Size>,
   fixed: Size = 0,        // how many rooms at its front have to stay there
-  dropped: Size? = none,  // a room that keeps a promise, and has been taken off to make space
+  dropped: Size? = none,  // a room that serves a party, and has been taken off to make space
 }
 
 // A breadth-first search. It stays quick by displacing a room's party only once in each way.
 type Search {
   day: read Day,
+  deadlines: [Int?],  // for each party, or none if it doesn't count
   chains: Deque<Chain>,
   was_taken: List<Bool>,    // for each room
   was_dropped: List<Bool>,  // for each room
   tried_by: List<Int>,      // for each room: the latest deadline that it's been fitted in for
 }
 
-// Returns lists that keep more promises than the draft's, or none if it finds none.
-pub fn lists_keeping_more(day: Day, draft: Draft) -> List<List<Size>>? {
-  holder =
-    draft.matching.holder.map(party => if is_kept(day, draft, try party) { party } else { none })
+// Returns lists that serve one more of the queue, and all that the draft serves, or none if it
+// finds none.
+pub fn lists_serving_more(
+  day: Day,
+  draft: Draft,
+  deadlines: [Int?],
+  queue: [Size],
+) -> List<List<Size>>? {
+  holder = draft.matching.holder.map(party => if is_served(draft, deadlines, try party) {
+    party
+  } else {
+    none
+  })
+
   var search = Search {
     day,
+    deadlines,
     chains: Deque(),
     was_taken: List.filled(holder.size, false),
     was_dropped: List.filled(holder.size, false),
     tried_by: List.filled(holder.size, 0),
   }
 
-  for party in reverse day.demand.promised {
-    if is_kept(day, draft, party) { continue }
+  for party in queue {
+    if is_served(draft, deadlines, party) { continue }
     search.chains.push_back(Chain { party, lists: draft.lists, holder, touched: [] })
   }
 
@@ -56,13 +69,17 @@ pub fn lists_keeping_more(day: Day, draft: Draft) -> List<List<Size>>? {
   none
 }
 
-fn is_kept(day: Day, draft: Draft, party: Size) -> Bool {
-  draft.matching.ready_at(party) is some(time) and time <= day.demand.due_of(party)
+fn is_served(draft: Draft, deadlines: [Int?], party: Size) -> Bool {
+  draft.matching.ready_at(party) is some(time) and deadlines[party] is some(due) and time <= due
+}
+
+fn Search.deadline(self, party: Size) -> Int {
+  @deadlines[party] else panic("only a party that counts is in a chain")
 }
 
 // Queues each way to give the chain's party a room. Returns the lists of one that displaces nobody.
 fn Search.extend(edit self, chain: Chain) -> List<List<Size>>? {
-  due = @day.demand.due_of(chain.party)
+  due = @deadline(chain.party)
   ready_at = @day.housekeeping.lay_out(chain.lists).ready_at
   var too_late = List<Size>()
   for room in @day.demand.suitable[@day.demand.group_of[chain.party]] {
@@ -140,8 +157,8 @@ fn Chain.needed(self, rooms: [Size]) -> List<Size> {
   rooms.filter(room => @holder[room] is not none)
 }
 
-// Returns the opening's list with the room in it for the chain's party, and every promise on it
-// kept.
+// Returns the opening's list with the room in it for the chain's party, and everyone on it still
+// served.
 fn Search.fit(self, chain: Chain, opening: Opening, room: Size) -> List<Size>? {
   if opening.rooms[..opening.fixed].has(room) { return none }
   hotel = @day.housekeeping.hotel
@@ -176,6 +193,5 @@ fn Search.fit(self, chain: Chain, opening: Opening, room: Size) -> List<Size>? {
 fn Search.clean(self, edit progress: Progress, opening: Opening, room: Size, party: Size?) -> Bool {
   hotel = @day.housekeeping.hotel
   stop = progress.clean(hotel, hotel.attendants[opening.attendant], room) else return false
-  party is not some(waiting)
-    or stop.finish + hotel.policy.inspection_minutes <= @day.demand.due_of(waiting)
+  party is not some(waiting) or stop.finish + hotel.policy.inspection_minutes <= @deadline(waiting)
 }

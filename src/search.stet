@@ -77,12 +77,12 @@ fn house_more(day: Day, draft: Draft) -> Draft? {
   is_anyone_left_out = goal.helped.any(party => draft.matching.held[party] is none)
   if not is_anyone_late or not is_anyone_left_out { return none }
 
-  fuller = settle(day, goal, day.draft(goal, draft.lists))
+  fuller = settle_fully(day, goal, day.draft(goal, draft.lists))
   if not houses_more(fuller, draft) { return none }
 
   // The others' waits didn't count in that, and now they do.
   waits = Goal { ..Goal.everyone(day.demand, fuller.matching), may_delay: true }
-  better = settle(day, waits, day.draft(waits, fuller.lists))
+  better = settle_fully(day, waits, day.draft(waits, fuller.lists))
   if houses_more(better, draft) { better } else { fuller }
 }
 
@@ -97,7 +97,7 @@ pub fn undelayed(day: Day, promises: Draft) -> Draft {
   claim allocation.spares_all(day.demand.due, promises.matching.held, result.matching.held)
 
   goal = Goal.everyone(day.demand, promises.matching)
-  settle(day, goal, day.complete(goal, promises.schedule, promises.matching))
+  settle_fully(day, goal, day.complete(goal, promises.schedule, promises.matching))
 }
 
 // Returns the draft for a day on which nobody comes before a promised time, or without one.
@@ -108,16 +108,29 @@ pub fn promises_alone(day: Day, steady: List<List<Size>>?) -> Draft {
   }
 
   goal = Goal.promises(day.demand)
-  var draft = settle(day, goal, day.draft(goal, day.standing))
+  var draft = keep_most(day, goal, settle(day, goal, day.draft(goal, day.standing)))
+
+  // This waits until now, since the rooms that it adds can get in the way of keeping a promise.
+  if draft.guest_cost.roomless > 0 { draft = keep_most(day, goal, settle_fully(day, goal, draft)) }
+
   nobody_held: List<Offer?> = List.filled(draft.matching.held.size, none)
   loop {
-    while keep_more(day, goal, draft) is some(better) { draft = settle(day, goal, better) }
-
-    // Other lists may open the way to keeping another promise.
     paid = redirections.drop_unpaid(day, draft, steady, nobody_held)
     if paid.lists == draft.lists { return paid }
-    draft = paid
+
+    // Other lists may open the way to keeping another promise.
+    draft = keep_most(day, goal, paid)
   }
+}
+
+fn keep_most(day: Day, goal: Goal, take start: Draft) -> Draft {
+  claim if day.is_valid(old start) { day.is_valid(result) }
+  claim if day.is_sound(goal, old start) { day.is_sound(goal, result) }
+
+  var draft = start
+  while keep_more(day, goal, draft) is some(better) { draft = settle(day, goal, better) }
+
+  draft
 }
 
 // Returns a draft that keeps more promises, in ways that no one move leads to.
@@ -142,9 +155,10 @@ fn keep_more(day: Day, goal: Goal, start: Draft) -> Draft? {
 fn lists_keeping_more(day: Day, goal: Goal, draft: Draft) -> List<List<Size>>? {
   if draft.guest_cost.missed_deadlines == 0 { return none }
   var trial = Trial(day, goal, draft)
+  latest_first = day.demand.promised.reversed()
   if exhaustive.is_small(day) {
     exhaustive.try_all(edit trial)
-  } else if rescue.lists_keeping_more(day, draft) is some(lists) {
+  } else if rescue.lists_serving_more(day, draft, day.demand.due, latest_first) is some(lists) {
     return lists
   } else {
     handovers.try_all(edit trial)
@@ -158,10 +172,27 @@ fn settle(day: Day, goal: Goal, start: Draft) -> Draft {
   claim day.is_sound(goal, result)
   claim result.guest_cost.missed_deadlines <= start.guest_cost.missed_deadlines
 
-  var improved = improve(day, goal, start)
-  while housing.better_draft(day, goal, improved) is some(better) {
-    improved = improve(day, goal, better)
+  use_spare_time(day, goal, improve(day, goal, start))
+}
+
+// Does the job of `settle`, but looks past single moves for as long as a party is left out.
+fn settle_fully(day: Day, goal: Goal, start: Draft) -> Draft {
+  proved require day.is_sound(goal, start)
+  claim day.is_sound(goal, result)
+  claim result.guest_cost.missed_deadlines <= start.guest_cost.missed_deadlines
+
+  var draft = improve(day, goal, start)
+  while housing.better_draft(day, goal, draft) is some(better) {
+    draft = improve(day, goal, better)
   }
+
+  use_spare_time(day, goal, draft)
+}
+
+fn use_spare_time(day: Day, goal: Goal, improved: Draft) -> Draft {
+  proved require day.is_sound(goal, improved)
+  claim day.is_sound(goal, result)
+  claim result.guest_cost.missed_deadlines <= improved.guest_cost.missed_deadlines
 
   filled = day.draft(goal, spare_time.fill(day, improved.lists))
 
@@ -180,7 +211,7 @@ fn improve(day: Day, goal: Goal, start: Draft) -> Draft {
   proved require day.is_sound(goal, start)
   claim day.is_sound(goal, result) and is_justified(start, result, day.redirect_minutes())
 
-  var draft = start
+  var draft = copy start
   for may_redirect in [false, true] {
     // Each move lowers the cost, so this ends.
     var failed = Set<Attempt>()

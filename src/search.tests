@@ -113,24 +113,21 @@ test "nor when the parties need every room" {
 
 // The search isn't exact, so this only keeps it from getting worse. It's no rule, and the other
 // lists are scored as the search scores them.
-test "in small hotels, the waits are within 1% of the best, and at most 1 in 50 could house more" {
+test "in small hotels, the waits are within 1% of the best" {
   set_time_limit(120s)
-  var minutes = 0, least_minutes = 0, could_house_more = 0
+  var minutes = 0, least_minutes = 0
   for_each_small_hotel(1000, hotel => {
     day = Day(hotel)
     promises = early_guests.carry_over(day, planner.promises_alone(hotel))
     found = best_draft(day, promises, steady_lists(hotel))
-    goal = Goal.everyone(day.demand, found.matching)
+    goal = Goal { ..Goal.everyone(day.demand, found.matching), may_delay: true }
     cost = day.draft(goal, found.lists).cost(20)
     least = all_lists(hotel).map(lists => day.draft(goal, lists).cost(20)).min()
       else panic("there are some")
-    if cost.roomless > least.roomless {
-      could_house_more += 1
-    } else {
-      minutes += cost.minutes
-      least_minutes += least.minutes
-    }
+    expect cost.roomless == least.roomless
+    minutes += cost.minutes
+    least_minutes += least.minutes
   })
 
-  expect minutes * 100 <= least_minutes * 101 and could_house_more <= 20
+  expect minutes * 100 <= least_minutes * 101
 }
