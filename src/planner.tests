@@ -327,3 +327,20 @@ test "a promised guest isn't left out while an attendant is idle and an early gu
   hotel = at_noon(rooms, parties, [Attendant { ..ben, name: "Ana", floor_changes_left: 1 }, ben])
   expect plan(hotel).answers.map(answer => answer is :placed(_)) == [true, true, false]
 }
+
+// Ana has no list, and time for one of the two rooms.
+fn one_room_for_two(take ito: Party, take roy: Party) -> Hotel {
+  rooms = [room("101", :dirty, ["twin"]), room("102", :dirty, ["king"])]
+  parties = [Party { ..roy, needs: ["twin"] }, Party { ..ito, needs: ["king"] }]
+  at_noon(rooms, parties, [attendant("Ana", 1, left: 30)])
+}
+
+test "if there's only time to clean one room, it's for the guest who came first" {
+  roy = each(waiting("Roy", "11:55"), expected("Roy", "15:00"))
+  expect lists(one_room_for_two(waiting("Ito", "10:00"), roy)) == ["102"]
+}
+
+test "or for the earlier promise, even if both are missed" {
+  ito = Party { ..waiting("Ito", "11:00"), promised: time("11:00") }
+  expect lists(one_room_for_two(ito, promised("Roy", "12:30"))) == ["102"]
+}
