@@ -1,6 +1,6 @@
 import random
 import ./fixtures { crowded_hotel, random_hotel, rushed_hotel }
-import ./hotel { Hotel }
+import ./hotel { Hotel, Party }
 import ./model { all_lists, lists_of, most_kept, promises_kept, waiting_rooms, with_room_moved }
 import ./planner { plan }
 
@@ -108,6 +108,46 @@ test "nor when the parties need every room" {
   set_time_limit(120s)
   for seed in 0..1200 {
     check_no_lists_house_more(short_staffed_hotel(seed, 2 + seed % 4, 1 + seed % 3))
+  }
+}
+
+// The lower comes first, if rooms run short.
+fn turn(hotel: Hotel, party: Party) -> (Bool, Int) {
+  if party.promised is some(time) { return (false, Int(time)) }
+  (true, Int(if party.is_here { party.arrival } else { max(party.arrival, hotel.now) }))
+}
+
+fn check_nobody_is_passed_over(hotel: Hotel) {
+  made = plan(hotel)
+  told = model.told_times(made)
+  (housed, left_out) = housed_and_left_out(told)
+  if left_out.is_empty() { return }
+
+  // Everyone else keeps a room, and no promised guest is made late, or later.
+  latest: List<Int?> = model.indexes(told.size).map(party => {
+    max(try told[party], model.due(hotel, hotel.parties[party]) else Int.max_value())
+  })
+
+  for lists in all_lists(hotel).filter(lists => not model.redirected(hotel, lists).has(true)) {
+    ready_at = model.ready_times(hotel, lists)
+    for later in housed {
+      if model.is_kept(hotel, hotel.parties[later], made.answers[later]) { continue }
+      for earlier in left_out {
+        if turn(hotel, hotel.parties[earlier]) >= turn(hotel, hotel.parties[later]) { continue }
+        var swapped = copy latest
+        swapped[earlier] = Int.max_value()
+        swapped[later] = none
+        expect model.most_served(hotel, ready_at, swapped) < housed.size
+      }
+    }
+  }
+}
+
+test "in small hotels, nobody is left out for a later party, unless that spares a redirection" {
+  set_time_limit(120s)
+  for_each_small_hotel(1000, check_nobody_is_passed_over)
+  for seed in 0..1200 {
+    check_nobody_is_passed_over(short_staffed_hotel(seed, 2 + seed % 4, 1 + seed % 3))
   }
 }
 
