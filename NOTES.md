@@ -37,14 +37,15 @@
   by handing one to another attendant and cleaning a room that was left dirty. A party that's left
   out there is helped by chains of changes, which can miss a way to house them.
 - Rules 7 and 8 are about the rooms that get cleaned. No attendant is redirected just so that an
-  earlier promise is kept in place of a later one.
+  earlier promise is kept in place of a later one, or to change who is left out.
 - Of two promises that compete, the winner may have the room before its promised time.
 - Guests whose promises are missed are served before early guests, unless waiting longer gives one
   more party a room. Redirecting an attendant to find that room is tried first.
 - If a late guest has to wait longer, the longest lateness is kept as short as can be, even if that
   houses a later arrival in place of an earlier one.
-- If rooms run short, those without promises get them in order of arrival. A guest may be kept
-  waiting so that a later one with special needs has a room at all.
+- If rooms run short, they go by the order of the promises, and then of arrival. That also decides
+  which rooms are cleaned, unless others would house more parties or spare a redirection. A guest may
+  be kept waiting so that a later one with special needs has a room at all.
 - The longest wait, counted from arrival, is shortened first. So like guests are served in order,
   and a rare room is held for a later guest who would wait longer for another.
 - Of rooms that are ready together, the one with the fewest features is tried first.

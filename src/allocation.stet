@@ -91,6 +91,19 @@ pub fn Demand.new(hotel: Hotel) -> Demand {
   Demand { group_of, suitable, due, waits_from, promised, arrivals, room_count: hotel.rooms.size }
 }
 
+// Returns the parties in the order that they get rooms, if those run short.
+pub fn Demand.queue(self) -> List<Size> {
+  @promised + @arrivals.filter(party => @due[party] is none)
+}
+
+// Returns a number for each party, which is higher the nearer it is to the front of the queue.
+pub fn Demand.precedence(self) -> List<Int> {
+  var precedence = List.filled(@due.size, 0)
+  for turn, party in @queue() { precedence[party] = @due.size - turn }
+
+  precedence
+}
+
 fn positions(count: Size) -> List<Size> { List.filled_by(count, index => index) }
 
 fn has_same_needs(a: Party, b: Party) -> Bool { a.needs == b.needs and a.room == b.room }

@@ -6,7 +6,12 @@ import ./rounds { Housekeeping, Schedule }
 import ./rules
 
 // Lower is better, and each field outweighs those after it.
-pub data Cost { missed_deadlines: Int = 0, roomless: Int = 0, minutes: Int = 0 }
+pub data Cost {
+  missed_deadlines: Int = 0,
+  roomless: Int = 0,
+  precedence: Int = 0,  // of the roomless, or it would pay to leave out whoever has waited longest
+  minutes: Int = 0,
+}
 
 pub Cost is Ordered
 
@@ -14,6 +19,7 @@ pub fn Cost.plus(self, other: Cost) -> Cost {
   Cost {
     missed_deadlines: @missed_deadlines + other.missed_deadlines,
     roomless: @roomless + other.roomless,
+    precedence: @precedence + other.precedence,
     minutes: @minutes + other.minutes,
   }
 }
@@ -22,6 +28,7 @@ pub fn Cost.minus(self, other: Cost) -> Cost {
   Cost {
     missed_deadlines: @missed_deadlines - other.missed_deadlines,
     roomless: @roomless - other.roomless,
+    precedence: @precedence - other.precedence,
     minutes: @minutes - other.minutes,
   }
 }
@@ -34,6 +41,7 @@ pub data Goal {
   helped: List<Size>,     // those that the search finds moves for, in order
   deadline: List<Int?>,   // for each party in the hotel
   waits_from: List<Int>,  // for each party in the hotel
+  precedence: List<Int>,  // for each party in the hotel
   has_early_guests: Bool,
   may_delay: Bool = false,  // may a missed promise be later still, to give another party a room?
 }
@@ -47,6 +55,7 @@ pub fn Goal.promises(demand: Demand) -> Goal {
     helped: demand.promised,
     deadline: demand.due,
     waits_from,
+    precedence: demand.precedence(),
     has_early_guests: false,
   }
 }
@@ -63,6 +72,7 @@ pub fn Goal.everyone(demand: Demand, promises: Matching) -> Goal {
     helped: early,
     deadline: demand.deadlines(promises),
     waits_from: demand.waits_from,
+    precedence: demand.precedence(),
     has_early_guests: true,
   }
 }
@@ -82,6 +92,8 @@ pub fn Goal.most_rooms(demand: Demand, before: Matching) -> Goal {
     ),
     deadline,
     waits_from: demand.due.map(due => due else far_off),
+    // No late guest waits longer just to change who has a room.
+    precedence: demand.due.map(_ => 0),
     has_early_guests: true,
     may_delay: true,
   }
@@ -94,6 +106,7 @@ pub fn Goal.cost(self, party: Size, ready_at: Int?) -> Cost {
   Cost {
     missed_deadlines: if is_missed { 1 } else { 0 },
     roomless: if ready_at is none { 1 } else { 0 },
+    precedence: if ready_at is none { @precedence[party] } else { 0 },
     minutes: if ready_at is some(time) { max(time - @waits_from[party], 0) } else { 0 },
   }
 }
@@ -246,7 +259,8 @@ pub fn Day.complete(self, goal: Goal, take schedule: Schedule, take matching: Ma
   Draft { lists, schedule, matching, guest_cost, redirected }
 }
 
-// The guests are better off in `after`, by at least the price of the extra redirections.
+// The guests are better off in `after`. If that's only by their waits, they gain at least the price
+// of the extra redirections.
 pub spec fn is_justified(before: Draft, after: Draft, redirect_minutes: Int) -> Bool {
   (was, now) = (before.guest_cost, after.guest_cost)
   if now.missed_deadlines != was.missed_deadlines {
@@ -254,15 +268,22 @@ pub spec fn is_justified(before: Draft, after: Draft, redirect_minutes: Int) -> 
   }
 
   if now.roomless != was.roomless { return now.roomless < was.roomless }
+  if now.precedence != was.precedence { return now.precedence < was.precedence }
   extra = after.redirected.count(is_redirected => is_redirected)
     - before.redirected.count(is_redirected => is_redirected)
   was.minutes - now.minutes >= extra * redirect_minutes
 }
 
 // The rule for interruptions: each has to be paid for with `redirect_minutes` of waiting saved,
-// unless it keeps a promise or finds a party a room.
+// unless it keeps a promise or finds a party a room. None is made just to change who is left out.
 pub fn is_improvement(before: Draft, after: Draft, redirect_minutes: Int) -> Bool {
   claim if result { is_justified(before, after, redirect_minutes) }
+
+  (was, now) = (before.guest_cost, after.guest_cost)
+  if (now.missed_deadlines, now.roomless) == (was.missed_deadlines, was.roomless)
+      and now.precedence < was.precedence {
+    return after.redirections() <= before.redirections()
+  }
 
   (after.cost(redirect_minutes), after.guest_cost)
     < (before.cost(redirect_minutes), before.guest_cost)

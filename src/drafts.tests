@@ -25,7 +25,7 @@ test "an early guest counts for nothing until the promises are settled" {
   expect goal.deadline == [none, minute("13:10")]
   expect day.draft(goal, day.standing).guest_cost == Cost { minutes: 110 }
   expect day.draft(goal, [[0]]).guest_cost
-    == Cost { missed_deadlines: 1, roomless: 1, minutes: 100 }
+    == Cost { missed_deadlines: 1, roomless: 1, precedence: 2, minutes: 100 }
 }
 
 test "a redirection has to save as many minutes as it costs" {

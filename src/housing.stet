@@ -1,5 +1,5 @@
 // Finds a room for a party that's left out, in ways that no one move leads to.
-import ./drafts { Day, Draft, Goal, is_justified }
+import ./drafts { Cost, Day, Draft, Goal, is_justified }
 import ./exhaustive
 import ./matching { any_time }
 import ./rescue
@@ -33,7 +33,7 @@ fn better_lists(day: Day, goal: Goal, draft: Draft) -> List<List<Size>>? {
     deadlines[party] = if is_met { goal.deadline[party] else any_time } else { any_time }
   }
 
-  queue = day.demand.arrivals.filter(party => deadlines[party] is not none)
+  queue = day.demand.queue().filter(party => deadlines[party] is not none)
   rescue.lists_serving_more(day, draft, deadlines, queue)
 }
 
@@ -41,6 +41,7 @@ fn is_better_housed(day: Day, before: Draft, after: Draft) -> Bool {
   claim if result { is_justified(before, after, day.redirect_minutes()) }
 
   after.guest_cost.without_waits() < before.guest_cost.without_waits()
+    and drafts.is_improvement(before, after, day.redirect_minutes())
 }
 
 fn best_of_all_lists(day: Day, goal: Goal, start: Draft) -> List<List<Size>>? {
@@ -50,15 +51,19 @@ fn best_of_all_lists(day: Day, goal: Goal, start: Draft) -> List<List<Size>>? {
     if not undecided.is_empty() { return true }
 
     draft = day.draft(goal, lists)
-    if is_better_housed(day, start, draft)
-        and drafts.is_improvement(best else start, draft, day.redirect_minutes()) {
-      best = draft
-    }
+    if not is_better_housed(day, start, draft) { return false }
+    if best is not some(other) or rank(draft) < rank(other) { best = draft }
 
     false
   })
 
   best?.lists
+}
+
+// Lower is better. The redirections that only shorten waits are left for single moves to find.
+fn rank(draft: Draft) -> (Int, Int, Int, Cost) {
+  cost = draft.guest_cost
+  (cost.missed_deadlines, cost.roomless, draft.redirections(), cost)
 }
 
 // Would these lists do better than `start`, if the undecided rooms were all cleaned at once too?
