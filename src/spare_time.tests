@@ -1,4 +1,6 @@
-import ./fixtures { at_noon, attendant, room, time }
+import ./fixtures { at_noon, attendant, expected, room, time, waiting }
+import ./hotel { Hotel, Party, Room }
+import ./planner { plan }
 
 test "each attendant finishes their floor, and then goes to the nearest" {
   rooms = ["501", "101", "201", "102", "601"].map(number => room(number, :dirty))
@@ -20,4 +22,28 @@ test "the start of a list is left alone, and an attendant gets their own rooms b
   rooms = ["101", "102", "103"].map(number => room(number, :dirty))
   day = Day(at_noon(rooms, attendants: [attendant("Ana", 1, ["103"], left: 60)]))
   expect fill(day, [[1]]) == [[1, 2]]
+}
+
+// Cleaning 101 or 103 would change whose promise is missed, which the plan may no longer do once
+// it has let in the early guests. Nobody wants 105 or 106.
+fn upset_by_spare_room() -> Hotel {
+  rooms = [
+    room("101", :departing(time("13:00")), ["twin"]),
+    room("102", :dirty, ["twin"]),
+    Room { ..room("103", :departing(time("13:30")), ["twin"]), cleaning_minutes: 45 },
+    Room { ..room("104", :departing(time("12:10")), ["twin"]), cleaning_minutes: 20 },
+    room("105", :dirty),
+    room("106", :dirty),
+  ]
+  parties = [
+    Party { ..waiting("Okafor", "11:40", ["twin"]), promised: time("13:00"), room: "102" },
+    Party { ..expected("Roy", "12:00", ["twin"]), promised: time("13:20") },
+    Party { ..waiting("Ito", "11:30", ["twin"]), promised: time("12:50") },
+  ]
+  at_noon(rooms, parties, [attendant("Ana", 1, left: 180)])
+}
+
+test "a spare room that would upset the promises doesn't keep the others from being cleaned" {
+  left_dirty = plan(upset_by_spare_room()).left_dirty
+  expect not left_dirty.has(4) and not left_dirty.has(5)
 }
