@@ -99,7 +99,7 @@ pub fn promises_kept(hotel: Hotel, made: Plan) -> Int {
     .count(party => is_kept(hotel, hotel.parties[party], made.answers[party]))
 }
 
-fn will_do(room: Room, party: Party) -> Bool {
+pub fn will_do(room: Room, party: Party) -> Bool {
   (party.room else room.number) == room.number and party.needs.all(need => room.features.has(need))
 }
 

@@ -1,5 +1,7 @@
+import random
 import ./fixtures { at_noon, attendant, expected, room, time, waiting }
-import ./hotel { Hotel, Party, Room }
+import ./hotel { Hotel, Minutes, Party, Room, TaskMinutes }
+import ./model
 import ./planner { plan }
 
 test "each attendant finishes their floor, and then goes to the nearest" {
@@ -46,4 +48,35 @@ fn upset_by_spare_room() -> Hotel {
 test "a spare room that would upset the promises doesn't keep the others from being cleaned" {
   left_dirty = plan(upset_by_spare_room()).left_dirty
   expect not left_dirty.has(4) and not left_dirty.has(5)
+}
+
+// A room that suits no promised party can't upset the promises.
+fn check_no_time_is_wasted(hotel: Hotel) {
+  made = plan(hotel)
+  promised = hotel.parties.filter(party => party.promised is not none)
+  for room in made.left_dirty {
+    if promised.any(party => model.will_do(hotel.rooms[room], party)) { continue }
+    for attendant in 0..hotel.attendants.size {
+      var longer = model.lists_of(made)
+      longer[attendant].push(room)
+      expect model.ready_times(hotel, longer)[room] is none
+    }
+  }
+}
+
+test "a room that no promised party could use is only left dirty if it fits on no round" {
+  set_time_limit(120s)
+  for seed in 0..1000 {
+    var crowded = fixtures.crowded_hotel(seed, 14, 8, 3)
+    for edit party in crowded.parties { party.needs.push_unique("king") }
+
+    check_no_time_is_wasted(crowded)
+
+    // Few random hotels have a room that upsets the promises, so these start from one that does.
+    var rng = random.new(seed), upset = upset_by_spare_room()
+    upset.attendants[0].work_minutes_left = Minutes(10 * rng.between(5, 30))
+    upset.rooms[rng.below(6)].cleaning_minutes = TaskMinutes(5 * rng.between(2, 12))
+    upset.rooms += fixtures.random_hotel(seed, 1 + seed % 8, 0, 0).rooms
+    check_no_time_is_wasted(upset)
+  }
 }
