@@ -60,5 +60,6 @@
 - In judging a redirection, only the waits of parties that have a room either way count. A guest whose
   promise is missed counts as waiting from the promised time, even if they're expected later.
 - Spare time goes to the other dirty rooms, with their own floor preferred. Rooms that are occupied
-  tonight are never put on a list.
+  tonight are never put on a list. Nor is a spare room that would change whose promise is missed, or
+  make a late guest later, compared with the plan for the promises alone.
 - A field that the command doesn't know is refused, and so is a duration of over a day.

@@ -195,15 +195,22 @@ fn use_spare_time(day: Day, goal: Goal, improved: Draft) -> Draft {
   claim result.guest_cost.missed_deadlines <= improved.guest_cost.missed_deadlines
 
   filled = day.draft(goal, spare_time.fill(day, improved.lists))
+  if does_no_harm(goal, improved, filled) { return filled }
 
-  // More clean rooms change who gets which, and that mustn't cost a promise either, or a room that
-  // a late guest was delayed for.
-  if filled.guest_cost.missed_deadlines <= improved.guest_cost.missed_deadlines
-      and not (goal.may_delay and filled.housed() < improved.housed()) {
-    filled
-  } else {
-    improved
-  }
+  // It's slow to try the rooms one by one, and seldom needed.
+  lists = spare_time.fill_if(day, improved.lists, longer => {
+    does_no_harm(goal, improved, day.draft(goal, longer))
+  })
+
+  partly_filled = day.draft(goal, lists)
+  if does_no_harm(goal, improved, partly_filled) { partly_filled } else { improved }
+}
+
+// More clean rooms change who gets which, and that mustn't cost a promise, or a room that a late
+// guest was delayed for.
+fn does_no_harm(goal: Goal, before: Draft, after: Draft) -> Bool {
+  after.guest_cost.missed_deadlines <= before.guest_cost.missed_deadlines
+    and not (goal.may_delay and after.housed() < before.housed())
 }
 
 // Does all that it can without a redirection first, so that one only gets credit for the rest.

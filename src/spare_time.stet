@@ -3,7 +3,14 @@ import ./drafts { Day }
 import ./rounds { Progress }
 
 // Returns the lists with rooms added to their ends. Whoever is free soonest chooses next.
-pub fn fill(day: Day, lists: [List<Size>]) -> List<List<Size>> {
+pub fn fill(day: Day, lists: [List<Size>]) -> List<List<Size>> { fill_if(day, lists, _ => true) }
+
+// Does the same, but leaves a room dirty unless the lists that have it are allowed.
+pub fn fill_if(
+  day: Day,
+  lists: [List<Size>],
+  is_allowed: fn([List<Size>]) -> Bool,
+) -> List<List<Size>> {
   hotel = day.housekeeping.hotel
   schedule = day.housekeeping.lay_out(lists)
   var filled = schedule.lists(), dirty = day.housekeeping.left_dirty(schedule)
@@ -19,8 +26,12 @@ pub fn fill(day: Day, lists: [List<Size>]) -> List<List<Size>> {
     attendant = working[turn]
     if choose(day, attendant, progress[attendant], dirty) is some(choice) {
       room = dirty.remove(choice)
-      _ = progress[attendant].clean(hotel, hotel.attendants[attendant], room)
       filled[attendant].push(room)
+      if is_allowed(filled) {
+        _ = progress[attendant].clean(hotel, hotel.attendants[attendant], room)
+      } else {
+        _ = filled[attendant].pop()
+      }
     } else {
       _ = working.remove(turn)
     }
