@@ -1,6 +1,15 @@
 # Notes
 
 ## Open questions
+- **Does a promised guest who is here, and past their time, still come before one who is early?** No.
+  The input doesn't say since when a room has been ready, so their promise counts as missed a minute
+  after they come. The room that was held for them may then keep a later promise, whose guest gets
+  the key hours early, while they're told "no room left".
+- **Does an attendant's shift have an end?** No, only a workload. One with 30 minutes left may be
+  given a room at 18:00, and a promise may depend on that.
+- **May an early guest have the last clean room, if a promise then depends on an estimate?** Yes, even
+  on a guest who should have left hours ago going within `overstay_minutes`. There's no margin.
+- **Is an attendant redirected so that an earlier guest has a room in place of a later one?** No.
 - **Which is the earlier of two promises that have both passed?** The one with the earlier promised
   time, whichever guest came first.
 - **What is a redirection's gain measured against?** The plans that put that attendant, or all the
@@ -8,6 +17,8 @@
   `redirect_minutes` of 1440. A larger hotel isn't searched twice, since that can double the time.
 - **May a redirection that helps a promised guest make early guests wait longer than it saves?**
   Yes. It has to pay in the plan for the promises alone, and rules 3 and 9 then come before rule 6.
+  That holds even if it costs another promised guest as much as it saves. So in about 1 hotel in
+  10,000, planning again with nothing changed sends attendants back and forth.
 
 ## Rules that must always hold
 1. No room goes to two parties, and nobody gets a room that lacks what they need.
@@ -26,8 +37,8 @@
    everyone else still housed and the same promises kept.
 9. A party without a promise makes a missed promise later only if one more party then has a room.
 10. With at most three attendants, and at most five rooms still waiting for one, no other lists keep
-    more promises, or house more parties with the same promises kept and the same promised parties
-    housed.
+    more promises. Nor do any house more parties, with the same promises kept and the same promised
+    parties housed, unless rule 7 would have their rooms keep an earlier promise in place of one.
 
 ## Other rules
 - An early guest is one with no promise, or one who comes before the promised time.

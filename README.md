@@ -83,13 +83,18 @@ keep more promises. In a larger hotel it tries chains of changes (rescue.stet), 
 room, and handing a room over so that one that was left dirty is cleaned (handovers.stet). There it
 may miss a promise that only a larger change would keep.
 
+If a party is left out, every stage looks further too (housing.stet): at all possible lists within
+the same limit, and at chains of changes in a larger hotel. There it may still tell a party "no room
+left" when other lists would house them, or house a later party in their place.
+
 The plan for the promises and the finished plan are each compared with their **rivals**
 (redirections.stet), and give way to one that redirects fewer attendants and does nearly as well. A
 rival puts one redirected attendant back on their list, or all of them. **With at most 50 parties,**
 the lists that the hotel would get with a `redirect_minutes` of 1440 are a rival too.
 
 With half as many parties as rooms, 300 rooms take about half a second, 1,000 take 7 s, and 2,000
-take 40 s. Hundreds of promises that can't be kept make it about five times slower.
+take 40 s. A sold-out hotel is slower, and much slower if hundreds of its promises can't be kept:
+600 rooms then take up to 45 s, and 1,000 take nearly three minutes.
 
 ## What's proved
 These hold whenever `plan` returns. Its claims are in src/planner.stet, and src/rules.stet has their
@@ -121,11 +126,11 @@ The promises:
 
 The redirections:
 - If the plan redirects more attendants than a rival does, it keeps more promises, or houses more
-  parties, or saves `redirect_minutes` of waiting for each extra one. This is counted from the
-  answers. The one exception is a rival that leaves a promised guest worse off, both than in this
-  plan and than if no guest came early. The planner makes the rivals itself, and that they are
-  what's described above is only tested. Some other lists may still do as well with fewer
-  redirections.
+  parties, or saves `redirect_minutes` of waiting for each extra one, and at least a minute. Only
+  parties that have rooms in both count toward that. The one exception is a rival that leaves any
+  promised guest worse off, both than in this plan and than if no guest came early. The planner makes
+  the rivals itself, and that they are what's described above is only tested. Some other lists may
+  still do as well with fewer redirections.
 - An attendant is marked as redirected exactly when their round doesn't begin with the list that
   they had. Working out that list from the input, less the rooms that need no cleaning or don't fit,
   is only tested.
@@ -145,15 +150,20 @@ search finds a good plan.
   possible lists in some 4,000 small hotels. In some hundreds of larger ones, no single move or
   handover keeps more. Those lists are scored by a model that shares no code with the planner
   (model.tests).
+- That within the same limit, no other lists house more parties with the same promises kept, and none
+  that redirect nobody house an earlier party in place of a later one. Plans are compared with all
+  possible lists in some 2,000 hotels. A one-off run on over 100,000 found a few exceptions to each: lists
+  whose rooms would keep a different promise (rule 10 in NOTES.md), and three parties passed over.
 - That of the ways to keep the most promises, the plan houses the most promised parties, and only
   then favors the earlier promise. Also that nobody is left out who could be housed with the same
   promises kept, and that no guest is later than that takes. Plans are compared with every way to
   share their rooms in 2,000 small hotels. Who is left out is also tested in 300 larger ones.
 - That redirections pay when compared with a real call of `plan` with a `redirect_minutes` of 1440,
   in some 10,000 hotels of up to 30 rooms, with and without promises.
-- That waits are short. In small hotels they total within 1% of the best, and in at most 1 in 50
-  other lists would house one more party, both by the search's own scoring. In large ones, a search
-  that took ten times as long saved about a tenth of the waiting.
+- That waits are short. In small hotels they total within 1% of the best, by the search's own
+  scoring. In large ones, a search that took ten times as long saved about a tenth of the waiting.
+- That spare time is used: a room that no promised party could use is only left dirty if it fits on
+  no round.
 - That plans stay consistent over a whole afternoon, with a new plan every five minutes.
 - That planning always ends, with no panic.
 - Reading the input and printing the plan.

@@ -71,6 +71,8 @@ fn housed_and_left_out(told: [Int?]) -> (List<Size>, List<Size>) {
   (parties.filter(party => told[party] is not none), parties.filter(party => told[party] is none))
 }
 
+// Rule 10 also excuses lists whose rooms would keep an earlier promise. These hotels don't need
+// that.
 fn check_no_lists_house_more(hotel: Hotel) {
   told = model.told_times(plan(hotel))
   (housed, left_out) = housed_and_left_out(told)
