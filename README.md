@@ -152,8 +152,8 @@ search finds a good plan.
   (model.tests).
 - That within the same limit, no other lists house more parties with the same promises kept, and none
   that redirect nobody house an earlier party in place of a later one. Plans are compared with all
-  possible lists in some 2,000 hotels. A one-off run on over 100,000 found a few exceptions to each: lists
-  whose rooms would keep a different promise (rule 10 in NOTES.md), and three parties passed over.
+  possible lists in some 2,000 hotels. In a one-off run on over 100,000, ten hotels met the exception
+  in rule 10 of NOTES.md, and three passed over an earlier party.
 - That of the ways to keep the most promises, the plan houses the most promised parties, and only
   then favors the earlier promise. Also that nobody is left out who could be housed with the same
   promises kept, and that no guest is later than that takes. Plans are compared with every way to

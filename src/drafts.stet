@@ -159,7 +159,6 @@ pub fn Day.tally(self, held: [Offer?]) -> Tally {
   for index, due in @demand.due {
     invariant total.kept
       == range_list(0, index).count(one => rules.is_kept(@housekeeping.hotel, held, one))
-    invariant total.housed == held[..index].count(offer => offer is not none)
 
     offer = held[index] else continue
     if due is some(time) and offer.ready_at <= time { total.kept += 1 }

@@ -182,6 +182,7 @@ fn walk(hotel: Hotel, attendant: Attendant, list: [Size], edit ready_at: List<In
 
   var progress = Progress(hotel, attendant), stops = List<Stop>()
   for room in list {
+    // Each stop follows from where and when the one before it ended.
     invariant rules.can_be_walked(hotel, attendant, stops)
     invariant are_noted(hotel, stops, ready_at) and adds_only(stops, old ready_at, ready_at)
     invariant every stop in stops { stop.finish <= progress.time }
