@@ -1,0 +1,62 @@
+// Rooms whose guests are still there at or past their departure time.
+import ./fixtures { attendant, promised, room, time, waiting }
+import ./hotel { Attendant, Hotel, Party }
+import ./planner { plan }
+import ./report
+
+fn printed(hotel: Hotel) -> Text { report.render(hotel, plan(hotel)).trim_end() }
+
+test "the clean room is held for a promise, if the other's guest should have left hours ago" {
+  hotel = Hotel {
+    now: time("13:00"),
+    rooms: [
+      room("101", :ready, ["accessible"]),
+      room("102", :departing(time("10:00")), ["accessible"]),
+    ],
+    parties: [waiting("Ito", "12:50"), promised("Okafor", "14:10", ["accessible"])],
+    attendants: [attendant("Ana", 1, ["102"], left: 120)],
+  }
+
+  expect printed(hotel) == """
+    Desk at 13:00
+      Ito     here 12:50  102  ready 16:40, wait 220 min
+      Okafor  due 14:10   101  ready, hold it             promised 14:10, kept
+
+    Ana: 30 of 120 min
+      16:00-16:30  102
+    """
+}
+
+test "a guest stays as long again as they've overstayed, and at least overstay_minutes" {
+  var hotel = Hotel { now: time("13:00"), rooms: [] }
+  hotel.policy.overstay_minutes = 45
+  for (number, leaves, guest, cleaner) in [
+    ("201", "13:00", "Ito", "Ana"),
+    ("301", "12:16", "Roy", "Ben"),
+    ("401", "12:14", "Silva", "Cleo"),
+  ] {
+    occupied = room(number, :departing(time(leaves)))
+    hotel.rooms.push(occupied)
+    hotel.parties.push(Party { ..waiting(guest, "12:50"), room: occupied.number })
+    hotel.attendants.push(Attendant {
+      ..attendant(cleaner, occupied.floor, [number], left: 60),
+      floor_changes_left: 0,
+    })
+  }
+
+  expect printed(hotel) == """
+    Desk at 13:00
+      Ito    here 12:50  201  ready 14:25, wait 85 min
+      Roy    here 12:50  301  ready 14:25, wait 85 min
+      Silva  here 12:50  401  ready 14:26, wait 86 min
+
+    Ana: 30 of 60 min
+      13:45-14:15  201
+
+    Ben: 30 of 60 min
+      13:45-14:15  301
+
+    Cleo: 30 of 60 min
+      13:46-14:16  401
+    """
+}
