@@ -54,7 +54,8 @@ pub fn ready_times(hotel: Hotel, lists: [List<Size>]) -> List<Int?> {
       floor = room.floor
       clock += travel
       if room.state is :departing(at) {
-        clock = max(clock, if Int(at) > now { Int(at) } else { now + policy.overstay_minutes })
+        clock = max(clock, Int(at))
+        if Int(at) <= now { clock = max(clock, max(2 * now - Int(at), now + policy.overstay_minutes)) }
       }
 
       clock += room.cleaning_minutes

@@ -1,6 +1,9 @@
 // Rooms whose guests are still there at or past their departure time.
-import ./fixtures { attendant, promised, room, time, waiting }
-import ./hotel { Attendant, Hotel, Party }
+import random
+import ./clock { Time }
+import ./fixtures { attendant, crowded_hotel, promised, room, time, waiting }
+import ./hotel { Attendant, Hotel, Party, Policy }
+import ./model
 import ./planner { plan }
 import ./report
 
@@ -59,4 +62,27 @@ test "a guest stays as long again as they've overstayed, and at least overstay_m
     Cleo: 30 of 60 min
       13:46-14:16  401
     """
+}
+
+// The claims only say that no room is entered too soon. This also catches a margin that's too wide.
+test "each room is ready just when the model says, whenever its guest was to leave" (
+  seed: Int,
+  policy: Policy,
+) {
+  var rng = random.new(seed), hotel = Hotel { ..crowded_hotel(seed, 10, 8, 3), policy }
+  for edit one in hotel.rooms {
+    if one.state is :departing(_) | :unavailable {
+      one.state = :departing(Time(rng.below(14 * 60)))
+    }
+  }
+
+  made = plan(hotel)
+  ready_at = model.ready_times(hotel, model.lists_of(made))
+  for round in made.rounds {
+    for stop in round.stops {
+      expect ready_at[stop.room] == stop.finish + policy.inspection_minutes
+    }
+  }
+
+  expect model.promises_kept(hotel, made) == model.most_kept(hotel, model.lists_of(made))
 }

@@ -99,11 +99,13 @@ pub spec fn leaves_unfinished_alone(hotel: Hotel, attendant: Attendant, stops: [
   }
 }
 
-// The room needs cleaning, and its guest has gone. One who should have left already will overstay.
+// The room needs cleaning, and its guest has gone. One who should have left already stays as long
+// again as they've overstayed, and at least `overstay_minutes`.
 pub spec fn may_enter(hotel: Hotel, room: Room, time: Int) -> Bool {
   :departing(leaves) = room.state else return room.state is :dirty
-  time >= Int(leaves)
-    and (leaves > hotel.now or time >= Int(hotel.now) + hotel.policy.overstay_minutes)
+  if leaves > hotel.now { return time >= Int(leaves) }
+  minutes_left = time - Int(hotel.now)
+  minutes_left >= Int(hotel.now) - Int(leaves) and minutes_left >= hotel.policy.overstay_minutes
 }
 
 pub spec fn free_after(hotel: Hotel, attendant: Attendant, stops: [Stop]) -> Int {
