@@ -7,8 +7,6 @@
   the key hours early, while they're told "no room left".
 - **Does an attendant's shift have an end?** No, only a workload. One with 30 minutes left may be
   given a room at 18:00, and a promise may depend on that.
-- **May an early guest have the last clean room, if a promise then depends on an estimate?** Yes, even
-  on a guest who should have left hours ago going within `overstay_minutes`. There's no margin.
 - **Is an attendant redirected so that an earlier guest has a room in place of a later one?** No.
 - **Which is the earlier of two promises that have both passed?** The one with the earlier promised
   time, whichever guest came first.
@@ -65,7 +63,6 @@
   takes the same time however far it is.
 - Inspection takes a fixed time, and isn't an attendant's work. If it's overdue, the room is expected
   in a minute.
-- A guest who is still in a room at their departure time is expected to stay `overstay_minutes` more.
 - An attendant is redirected if their list changes anywhere but by adding to its end. It doesn't
   count when a room is dropped for needing no cleaning, or for being past their limits.
 - In judging a redirection, only the waits of parties that have a room either way count. A guest whose

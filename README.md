@@ -45,6 +45,12 @@ parentheses. A time is `"HH:MM"`, and `"25:30"` is half past one that night.
 | an attendant | **name**, **floor**, **work_minutes_left**, floor_changes_left (2), unfinished (**room**, **minutes_left**), list (the rooms they expect to clean next) |
 | the policy | inspection_minutes (10), floor_change_minutes (5), overstay_minutes (30), redirect_minutes (20) |
 
+A guest who's still there at or past their departure time is expected to stay as long again as
+they've overstayed so far, and at least `overstay_minutes`. So at 13:00, one who was to leave at 10:00
+is expected to go at 16:00. A departure that's still to come is trusted, with no margin. **Both are
+only estimates.** An early guest may get the last clean room while a promise rests on one, and that
+promise can be missed if the guest stays longer.
+
 To plan again, remove the parties that have keys, mark their rooms unavailable, and give each
 attendant their new list and what's left of their limits.
 
@@ -114,9 +120,9 @@ The attendants:
   gives are right. If their unfinished room is already too much, they get nothing more.
 - No attendant starts a room before their unfinished one is done, or is sent to an unfinished room.
 - An attendant's stops don't overlap, and leave time to change floors and to clean.
-- Only rooms that need cleaning are on a round, and none is entered before its guest leaves. No room
-  is on two rounds, or twice on one. The rooms listed as left dirty are exactly those that need
-  cleaning and won't get it.
+- Only rooms that need cleaning are on a round, and none is entered before its guest is expected to
+  leave. No room is on two rounds, or twice on one. The rooms listed as left dirty are exactly those
+  that need cleaning and won't get it.
 
 The promises:
 - Take the plan that the same hotel gets if no guest comes early. Each promised party that has a

@@ -58,7 +58,7 @@ pub data Unfinished { room: Name, minutes_left: TaskMinutes }
 pub data Policy {
   inspection_minutes: TaskMinutes = 10,
   floor_change_minutes: Minutes = 5,
-  overstay_minutes: TaskMinutes = 30,  // how much longer a guest who should have left will stay
+  overstay_minutes: TaskMinutes = 30,  // the least that a guest who should have left will stay on
   redirect_minutes: Minutes = 20,      // the waiting that has to be saved to redirect an attendant
 }
 

@@ -55,7 +55,9 @@ pub fn ready_times(hotel: Hotel, lists: [List<Size>]) -> List<Int?> {
       clock += travel
       if room.state is :departing(at) {
         clock = max(clock, Int(at))
-        if Int(at) <= now { clock = max(clock, max(2 * now - Int(at), now + policy.overstay_minutes)) }
+        if Int(at) <= now {
+          clock = max(clock, max(2 * now - Int(at), now + policy.overstay_minutes))
+        }
       }
 
       clock += room.cleaning_minutes

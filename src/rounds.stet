@@ -55,7 +55,8 @@ pub fn cleanable_from(hotel: Hotel, room: Room) -> Int? {
   match room.state {
     :dirty => Int(hotel.now)
     :departing(at) if at > hotel.now => Int(at)
-    :departing(_) => Int(hotel.now) + hotel.policy.overstay_minutes
+    // An overdue guest is expected to stay as long again.
+    :departing(at) => Int(hotel.now) + max(Int(hotel.now) - Int(at), hotel.policy.overstay_minutes)
     :ready | :cleaned(_) | :unavailable => none
   }
 }

@@ -30,10 +30,12 @@ test "only an inspected room is ready now" {
     == [minute("12:00"), minute("12:05"), minute("12:01"), none, none]
 }
 
-test "a guest who should have left is given more time" {
-  rooms = [room("101", :departing(time(each("11:00", "12:00"))))]
+test "a guest who should have left is given more time, and one whose time is to come isn't" {
+  (leaves, start, finish) =
+    each(("11:00", "13:00", "13:30"), ("12:00", "12:30", "13:00"), ("12:01", "12:01", "12:31"))
+  rooms = [room("101", :departing(time(leaves)))]
   schedule = Housekeeping(at_noon(rooms, attendants: [attendant("Ana", 1)])).lay_out([[0]])
-  expect schedule.rounds[0].stops == [stop(0, "12:30", "13:00")]
+  expect schedule.rounds[0].stops == [stop(0, start, finish)]
 }
 
 test "work stops exactly at the limit, and travel counts as work" {
