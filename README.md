@@ -40,7 +40,7 @@ parentheses. A time is `"HH:MM"`, and `"25:30"` is half past one that night.
 |-|-|
 | the hotel | **now**, **rooms**, parties, attendants, policy |
 | a room | **number**, **floor**, **state**, features, cleaning_minutes (30) |
-| its state | `"ready"` (cleaned and inspected), `{"cleaned": TIME}` (not yet inspected), `"dirty"`, `{"departing": TIME}` or `"unavailable"` |
+| its state | `{"inspected": TIME}` (ready since then), `"ready"` (inspected now), `{"cleaned": TIME}` (not yet inspected), `"dirty"`, `{"departing": TIME}` or `"unavailable"` |
 | a party | **name**, **arrival** (actual or expected), is_here (false), promised, needs (features), room (the only one that will do) |
 | an attendant | **name**, **floor**, **work_minutes_left**, floor_changes_left (2), unfinished (**room**, **minutes_left**), list (the rooms they expect to clean next) |
 | the policy | inspection_minutes (10), floor_change_minutes (5), overstay_minutes (30), redirect_minutes (20) |

@@ -28,7 +28,8 @@ pub data Room {
 }
 
 pub type RoomState =
-  | ready            // cleaned and inspected
+  | ready            // cleaned and inspected, and taken to have been inspected now
+  | inspected(Time)  // cleaned and inspected, and ready since this time
   | cleaned(Time)    // finished at this time, and not yet inspected
   | dirty            // empty, though an attendant may be in it
   | departing(Time)  // occupied until this time
@@ -70,6 +71,7 @@ pub type Problem =
   | unknown_room(Text)
   | listed_twice(Text)
   | cleaned_in_future(Text)
+  | inspected_in_future(Text)
   | here_before_arrival(Text)
   | unfinished_not_dirty(Text)
   | on_wrong_floor(Text)
@@ -83,6 +85,7 @@ pub Problem is Shown {
       :unknown_room(number) => "there's no room {number}"
       :listed_twice(number) => "room {number} is given to attendants twice"
       :cleaned_in_future(number) => "room {number} was cleaned at a time that hasn't come"
+      :inspected_in_future(number) => "room {number} was inspected at a time that hasn't come"
       :here_before_arrival(name) => "{name} is here, but arrives later"
       :unfinished_not_dirty(number) => "room {number} is unfinished, so it has to be dirty"
       :on_wrong_floor(name) => "{name} isn't on the floor of their unfinished room"
@@ -113,6 +116,7 @@ pub fn Hotel.validate(self) {
 
   for room in @rooms {
     if room.state is :cleaned(at) and at > @now { fail Problem.cleaned_in_future(room.number) }
+    if room.state is :inspected(at) and at > @now { fail Problem.inspected_in_future(room.number) }
   }
 
   for party in @parties {

@@ -28,6 +28,8 @@ test "a hotel that contradicts itself is refused" {
   expect read_changed(`["102"]`, `["101"]`).validate() fails :listed_twice("101")
   expect read_changed("60}", `60, "list": ["102"]}`).validate() fails :listed_twice("102")
   expect read_changed("11:55", "12:01").validate() fails :cleaned_in_future("201")
+  expect read_changed(`"cleaned": "11:55"`, `"inspected": "12:01"`)
+    .validate() fails :inspected_in_future("201")
   expect read_changed("11:30", "12:01").validate() fails :here_before_arrival("Ito")
   expect read_changed("dirty", "ready").validate() fails :unfinished_not_dirty("101")
   expect read_changed(`"Ana", "floor": 1`, `"Ana", "floor": 2`).validate() fails :on_wrong_floor(

@@ -27,6 +27,13 @@ test "the example in the README" with scenarios {
   with_tool(() => expect run_command("", input: noon) == CommandResult { stdout: noon_plan })
 }
 
+test "a room with an inspection time is ready, and is passed over on a list" with scenarios {
+  with_tool(() => {
+    input = noon.replace(`"ready"`, `{"inspected": "09:30"}`).replace(`["203"]`, `["102", "203"]`)
+    expect run_command("", input: input) == CommandResult { stdout: noon_plan }
+  })
+}
+
 test "the desk is told of each promise that can't be kept" with scenarios {
   with_tool(() => {
     (from, to, line) = each(
@@ -48,6 +55,20 @@ test "bad input is refused, with a reason" with scenarios {
     expect run_command("", input: small.replace("Roy", "Ito"))
       == refusal(1, "there are two parties named Ito")
     expect run_command("", input: small.replace("promised", "promise")).exit_code == 1
+  })
+}
+
+test "a room that was inspected later than now is refused, and named" with scenarios {
+  with_tool(() => {
+    input = `
+      {"now": "13:15",
+       "rooms": [{"number": "101", "floor": 1, "state": "dirty"},
+                 {"number": "207", "floor": 2, "state": {"inspected": "13:16"}}],
+       "parties": [{"name": "Ito", "arrival": "13:05", "is_here": true}]}
+      `
+    expect run_command("", input: input)
+      == refusal(1, "room 207 was inspected at a time that hasn't come")
+    expect run_command("", input: input.replace("13:16", "13:15")).exit_code == 0
   })
 }
 

@@ -57,7 +57,7 @@ pub fn cleanable_from(hotel: Hotel, room: Room) -> Int? {
     :departing(at) if at > hotel.now => Int(at)
     // An overdue guest is expected to stay as long again.
     :departing(at) => Int(hotel.now) + max(Int(hotel.now) - Int(at), hotel.policy.overstay_minutes)
-    :ready | :cleaned(_) | :unavailable => none
+    :ready | :inspected(_) | :cleaned(_) | :unavailable => none
   }
 }
 
@@ -67,7 +67,7 @@ fn ready_unaided(hotel: Hotel, room: Room) -> Int? {
 
   now = Int(hotel.now)
   match room.state {
-    :ready => now
+    :ready | :inspected(_) => now
     // However overdue its inspection is, the room isn't ready yet.
     :cleaned(at) => max(Int(at) + hotel.policy.inspection_minutes, now + 1)
     :dirty | :departing(_) => {

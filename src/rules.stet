@@ -10,7 +10,9 @@ pub spec fn is_consistent(hotel: Hotel) -> Bool {
   hotel.rooms.all_distinct(room => room.number)
     and hotel.parties.all_distinct(party => party.name)
     and hotel.attendants.all_distinct(attendant => attendant.name)
-    and (every room in hotel.rooms { not (room.state is :cleaned(at) and at > hotel.now) })
+    and (every room in hotel.rooms {
+      not (room.state is :cleaned(at) | :inspected(at) and at > hotel.now)
+    })
     and (every party in hotel.parties {
       (not party.is_here or party.arrival <= hotel.now)
         and (party.room is not some(number) or has_room(hotel, number))
@@ -49,11 +51,14 @@ pub spec fn meets_needs(room: Room, party: Party) -> Bool {
     and (party.room is none or party.room == room.number)
 }
 
+// The room has been cleaned and inspected.
+spec fn is_ready(room: Room) -> Bool { room.state is :ready | :inspected(_) }
+
 // A room is never said to be ready in the past, and is ready now only if it has passed inspection.
 pub spec fn is_honest(hotel: Hotel, ready_at: [Int?]) -> Bool {
   ready_at.size == hotel.rooms.size and every room in 0..ready_at.size {
     if ready_at[room] is some(time) {
-      time > Int(hotel.now) or time == Int(hotel.now) and hotel.rooms[room].state is :ready
+      time > Int(hotel.now) or time == Int(hotel.now) and is_ready(hotel.rooms[room])
     }
   }
 }
@@ -171,7 +176,7 @@ pub spec fn cleans_rooms_once(rounds: [Round]) -> Bool {
 pub spec fn unaided_time(hotel: Hotel, room: Room) -> Int? {
   (now, inspection_minutes) = (Int(hotel.now), hotel.policy.inspection_minutes)
   match room.state {
-    :ready => now
+    :ready | :inspected(_) => now
     :cleaned(at) => max(Int(at) + inspection_minutes, now + 1)
     :dirty | :departing(_) => {
       cleaner = try hotel.attendants.first_where(one => one.unfinished?.room == room.number)
@@ -218,7 +223,7 @@ pub spec fn shares_rooms_properly(hotel: Hotel, answers: [Answer]) -> Bool {
 pub spec fn gives_keys_to_ready_rooms(hotel: Hotel, answers: [Answer]) -> Bool {
   every answer in answers {
     if answer is :placed(placement) and placement.gets_key {
-      placement.room < hotel.rooms.size and hotel.rooms[placement.room].state is :ready
+      placement.room < hotel.rooms.size and is_ready(hotel.rooms[placement.room])
     }
   }
 }
@@ -229,7 +234,7 @@ pub spec fn gives_keys_to_those_here(hotel: Hotel, answers: [Answer]) -> Bool {
     if answers[party] is :placed(placement) {
       placement.room < hotel.rooms.size
         and placement.gets_key
-          == (hotel.parties[party].is_here and hotel.rooms[placement.room].state is :ready)
+          == (hotel.parties[party].is_here and is_ready(hotel.rooms[placement.room]))
     }
   }
 }
