@@ -1,0 +1,136 @@
+// Rooms that have been ready since a known time, and the promises that they keep.
+import ./fixtures { attendant, promised, room, time, waiting }
+import ./hotel { Hotel, Party, Room }
+import ./planner { plan }
+import ./report
+
+fn printed(hotel: Hotel) -> Text { report.render(hotel, plan(hotel)).trim_end() }
+
+fn inspected(number: Str, at: Str, take features: List<Text> = []) -> Room {
+  room(number, :inspected(time(at)), features)
+}
+
+fn came(name: Str, at: Str, promise: Str, take needs: List<Text> = []) -> Party {
+  Party { ..waiting(name, at, needs), promised: time(promise) }
+}
+
+// Ito has come after the promised time, and Roy before it. Ana is about to clean a second room.
+fn one_ready_for_two(now: Str, ready_since: Str) -> Hotel {
+  Hotel {
+    now: time(now),
+    rooms: [inspected("101", ready_since), room("102", :dirty)],
+    parties: [came("Ito", "13:20", "13:00"), came("Roy", "13:10", "13:30")],
+    attendants: [attendant("Ana", 1, ["102"], left: 120)],
+  }
+}
+
+test "a guest who comes after their time has the room that was held for them" {
+  hotel = Hotel {
+    now: time("13:21"),
+    rooms: [inspected("101", "12:40")],
+    parties: [came("Ito", "13:20", "13:00"), came("Roy", "13:10", "17:00")],
+  }
+
+  expect printed(hotel) == """
+    Desk at 13:21
+      Ito  here 13:20  101  give the key  promised 13:00, kept
+      Roy  here 13:10  -    no room left  promised 17:00, BROKEN
+    """
+}
+
+test "and doesn't wait for another to be cleaned" {
+  expect printed(one_ready_for_two("13:21", "12:40")) == """
+    Desk at 13:21
+      Ito  here 13:20  101  give the key              promised 13:00, kept
+      Roy  here 13:10  102  ready 14:01, wait 40 min  promised 13:30, LATE by 31 min
+
+    Ana: 30 of 120 min
+      13:21-13:51  102
+    """
+}
+
+test "a room that was inspected too late for one promise goes to keep another" {
+  expect printed(one_ready_for_two("13:25", "13:21")) == """
+    Desk at 13:25
+      Ito  here 13:20  102  ready 14:05, wait 40 min  promised 13:00, LATE by 45 min
+      Roy  here 13:10  101  give the key              promised 13:30, kept
+
+    Ana: 30 of 120 min
+      13:25-13:55  102
+    """
+}
+
+test "a room keeps a promise if it was inspected by the minute it fell due, or else is late until now" {
+  hotel = Hotel {
+    now: time("13:25"),
+    rooms: [
+      inspected("101", "13:20", ["king"]),
+      inspected("102", "13:01", ["twin"]),
+      inspected("103", "13:00", ["suite"]),
+      inspected("104", "13:25", ["accessible"]),
+    ],
+    parties: [
+      came("Ito", "13:20", "13:00", ["king"]),
+      came("Silva", "12:50", "13:00", ["twin"]),
+      came("Roy", "12:50", "13:00", ["suite"]),
+      promised("Okafor", "13:10", ["accessible"]),
+    ],
+  }
+
+  expect printed(hotel) == """
+    Desk at 13:25
+      Ito     here 13:20  101  give the key    promised 13:00, kept
+      Silva   here 12:50  102  give the key    promised 13:00, LATE by 25 min
+      Roy     here 12:50  103  give the key    promised 13:00, kept
+      Okafor  due 13:10   104  ready, hold it  promised 13:10, kept
+    """
+}
+
+test "the time decides between ready rooms for a promise, and otherwise the plainest goes first" {
+  hotel = Hotel {
+    now: time("13:15"),
+    rooms: [
+      inspected("101", "13:10", ["king"]),
+      inspected("102", "09:00", ["king"]),
+      inspected("103", "08:00", ["twin", "view"]),
+      room("104", :ready, ["twin"]),
+    ],
+    parties: [
+      waiting("Roy", "12:30", ["king"]),
+      came("Ito", "13:05", "13:00", ["king"]),
+      waiting("Silva", "12:45", ["twin"]),
+    ],
+  }
+
+  expect printed(hotel) == """
+    Desk at 13:15
+      Roy    here 12:30  101  give the key
+      Ito    here 13:05  102  give the key  promised 13:00, kept
+      Silva  here 12:45  104  give the key
+    """
+}
+
+// Only 101 keeps Ito's promise, and Roy can do without it if 103 is cleaned first.
+test "an attendant is redirected to free the room that was ready in time" {
+  hotel = Hotel {
+    now: time("13:21"),
+    rooms: [
+      inspected("101", "12:40", ["king", "view"]),
+      room("102", :ready, ["king"]),
+      room("103", :dirty, ["view"]),
+      room("104", :dirty),
+    ],
+    parties: [came("Ito", "13:20", "13:00", ["king"]), promised("Roy", "14:10", ["view"])],
+    attendants: [attendant("Ana", 1, ["104", "103"])],
+  }
+
+  expect printed(hotel) == """
+    Desk at 13:21
+      Ito  here 13:20  101  give the key          promised 13:00, kept
+      Roy  due 14:10   103  ready 14:01, no wait  promised 14:10, kept
+
+    Ana: 60 of 240 min, REDIRECTED
+      13:21-13:51  103
+      13:51-14:21  104
+    """
+}
