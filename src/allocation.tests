@@ -1,6 +1,6 @@
 import random
 import ./fixtures {
-  at_noon, crowded_hotel, expected, minute, promised, random_hotel, room, time, waiting,
+  at_noon, crowded_hotel, expected, late_hotel, minute, promised, random_hotel, room, time, waiting,
 }
 import ./model
 import ./planner
@@ -158,11 +158,11 @@ test "without promises, no other way houses more parties, or the same with a sho
 // makes ready.
 fn for_each_plan(check: fn(Hotel, [Int?], [List<Int?>])) {
   for seed in 0..2000 {
-    hotel = crowded_hotel(seed, 6, 6, seed % 3)
-    made = planner.plan(hotel)
-    ready_at = model.ready_times(hotel, model.lists_of(made))
-    told = made.answers.map(answer => if answer is :placed(stay) { stay.ready_at } else { none })
-    check(hotel, told, all_outcomes(hotel, hotel.parties, ready_at))
+    for hotel in [crowded_hotel(seed, 6, 6, seed % 3), late_hotel(seed, 5, 6, seed % 3)] {
+      made = planner.plan(hotel)
+      ready_at = model.ready_times(hotel, model.lists_of(made))
+      check(hotel, model.told_times(hotel, made), all_outcomes(hotel, hotel.parties, ready_at))
+    }
   }
 }
 
@@ -211,7 +211,11 @@ fn lateness(hotel: Hotel, outcome: [Int?]) -> List<Int> {
   List.filled_by(outcome.size, party => {
     promise = hotel.parties[party].promised else return 0
     at = outcome[party] else return 0
-    if is_kept(hotel, hotel.parties[party], at) { 0 } else { at - Int(promise) }
+    if is_kept(hotel, hotel.parties[party], at) {
+      0
+    } else {
+      max(at, Int(hotel.now)) - Int(promise)
+    }
   })
 }
 
@@ -244,9 +248,14 @@ fn tangled_hotel(seed: Int) -> Hotel {
 
 test "promises go in that order however the needs overlap, and whenever the rooms are ready" {
   set_time_limit(120s)
+  has_past_promises = each(false, true)
   for seed in 0..4000 {
-    hotel = tangled_hotel(seed)
-    ready_at = random_ready_times(seed + 1)
+    var hotel = tangled_hotel(seed), ready_at = random_ready_times(seed + 1)
+    if has_past_promises {
+      hotel = fixtures.with_past_promises(seed, hotel)
+      ready_at = ready_at.map(at => (try at) - 60)
+    }
+
     outcome = serve_all(hotel, ready_at).held.map(offer => offer?.ready_at)
     others = all_outcomes(hotel, hotel.parties, ready_at)
     expect merit(hotel, outcome) == others.map(other => merit(hotel, other)).max()

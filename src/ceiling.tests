@@ -21,8 +21,10 @@ test "a draft falls short if it leaves a room dirty that the standing list had i
 }
 
 test "the ceiling is exactly what the best sharing keeps, so the check lets every such plan pass" {
+  has_past_promises = each(false, true)
   for seed in 0..500 {
-    hotel = crowded_hotel(seed, 5 + seed % 40, 5 + seed % 37, seed % 5)
+    var hotel = crowded_hotel(seed, 5 + seed % 40, 5 + seed % 37, seed % 5)
+    if has_past_promises { hotel = fixtures.with_past_promises(seed, hotel) }
     day = Day(hotel)
     schedule = day.standing_schedule()
     parties = contest.contenders(day.demand, day.demand.serve_promises(schedule.ready_at))

@@ -121,6 +121,31 @@ pub fn rushed_hotel(seed: Int, dirty_count: Int, attendant_count: Int) -> Hotel 
   hotel
 }
 
+// Gives most ready rooms a time, and has about half of the promises fall due before now, so that
+// some of those rooms keep them and others don't.
+pub fn with_past_promises(seed: Int, take hotel: Hotel) -> Hotel {
+  var rng = random.new(seed ^ 0x5eed)
+  for edit room in hotel.rooms {
+    if room.state is :ready | :cleaned(_) | :unavailable and rng.chance(0.8) {
+      room.state = :inspected(near_noon(edit rng, -50, 0))
+    }
+  }
+
+  for edit party in hotel.parties {
+    if party.promised is none or rng.chance(0.5) { continue }
+    party.promised = near_noon(edit rng, -60, -10)
+    party.arrival = near_noon(edit rng, -60, 0)
+    party.is_here = true
+  }
+
+  hotel
+}
+
+// A crowded hotel in which some guests have come after their promised time.
+pub fn late_hotel(seed: Int, room_count: Int, party_count: Int, attendant_count: Int) -> Hotel {
+  with_past_promises(seed, crowded_hotel(seed, room_count, party_count, attendant_count))
+}
+
 fn near_noon(edit rng: Rng, earliest: Int, latest: Int) -> Time {
   Time(12 * 60 + 10 * rng.between(earliest / 10, latest / 10))
 }

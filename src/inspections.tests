@@ -1,6 +1,8 @@
 // Rooms that have been ready since a known time, and the promises that they keep.
-import ./fixtures { attendant, promised, room, time, waiting }
+import ./clock { Time }
+import ./fixtures { attendant, late_hotel, promised, room, time, waiting }
 import ./hotel { Hotel, Party, Room }
+import ./model
 import ./planner { plan }
 import ./report
 
@@ -133,4 +135,52 @@ test "an attendant is redirected to free the room that was ready in time" {
       13:21-13:51  103
       13:51-14:21  104
     """
+}
+
+fn kept_promises(hotel: Hotel) -> List<Bool> {
+  answers = plan(hotel).answers
+  model.indexes(answers.size).map(party => {
+    hotel.parties[party].promised is not none
+      and answers[party] is :placed(stay)
+      and stay.late_minutes == 0
+  })
+}
+
+test "guests who come to the rooms that are held for them keep their promises, however slow the desk is" {
+  for seed in 0..1000 {
+    var hotel = late_hotel(seed, 12, 8, 0)
+    hotel.rooms.retain(one => one.state is :inspected(_))
+    for edit party in hotel.parties { party.room = none }
+    held = kept_promises(hotel)
+
+    for edit party in hotel.parties {
+      if not party.is_here { party = Party { ..party, arrival: hotel.now, is_here: true } }
+    }
+
+    hotel.now = Time(Int(hotel.now) + 1 + seed % 90)
+    expect kept_promises(hotel) == held
+  }
+}
+
+// Each room is inspected as late as it could be and still keep the same promises.
+fn inspected_at_last_minute(take hotel: Hotel) -> Hotel {
+  for index, one in copy hotel.rooms {
+    :inspected(at) = one.state else continue
+    first_due = hotel.parties
+      .filter(party => model.will_do(one, party))
+      .filter_map(party => model.due(hotel, party))
+      .filter(due => Int(at) <= due < Int(hotel.now))
+      .min()
+    hotel.rooms[index].state = if first_due is some(due) { :inspected(Time(due)) } else { :ready }
+  }
+
+  hotel
+}
+
+test "the time of an inspection changes nothing in a plan, unless a promise turns on it" {
+  set_time_limit(120s)
+  for seed in 0..2000 {
+    hotel = late_hotel(seed, 6 + seed % 15, 4 + seed % 13, seed % 5)
+    expect plan(hotel) == plan(inspected_at_last_minute(hotel))
+  }
 }

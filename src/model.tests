@@ -25,6 +25,7 @@ pub fn ready_times(hotel: Hotel, lists: [List<Size>]) -> List<Int?> {
   (now, policy) = (Int(hotel.now), hotel.policy)
   var ready_at: List<Int?> = hotel.rooms.map(room => match room.state {
     :ready => now
+    :inspected(at) => Int(at)
     :cleaned(at) => max(Int(at) + policy.inspection_minutes, now + 1)
     else => none
   })
@@ -94,7 +95,13 @@ pub fn due(hotel: Hotel, party: Party) -> Int? {
 }
 
 pub fn is_kept(hotel: Hotel, party: Party, answer: Answer) -> Bool {
-  answer is :placed(stay) and due(hotel, party) is some(time) and stay.ready_at <= time
+  inspected_at(hotel, answer) is some(at) and due(hotel, party) is some(time) and at <= time
+}
+
+// Returns when the room in the answer passes inspection, which may be in the past.
+fn inspected_at(hotel: Hotel, answer: Answer) -> Int? {
+  :placed(stay) = answer else return none
+  if hotel.rooms[stay.room].state is :inspected(at) { Int(at) } else { stay.ready_at }
 }
 
 pub fn promises_kept(hotel: Hotel, made: Plan) -> Int {
@@ -153,8 +160,8 @@ pub fn most_kept(hotel: Hotel, lists: [List<Size>]) -> Int {
   most_served(hotel, ready_times(hotel, lists), hotel.parties.map(party => due(hotel, party)))
 }
 
-pub fn told_times(made: Plan) -> List<Int?> {
-  made.answers.map(answer => if answer is :placed(stay) { stay.ready_at } else { none })
+pub fn told_times(hotel: Hotel, made: Plan) -> List<Int?> {
+  made.answers.map(answer => inspected_at(hotel, answer))
 }
 
 // Returns how long each party could wait, if each promise that these ready times keep is still

@@ -49,7 +49,7 @@ pub fn plan(hotel: Hotel) -> Plan {
 
   // Rules 3, 7 and 9. `early_guests_break_no_promise` states rule 3 without naming any draft.
   claim if succeeds {
-    kept = rules.promises_kept(hotel, rules.offers_in(result.answers))
+    kept = rules.promises_kept(hotel, rules.offers_in(hotel, result.answers))
     rules.none_keeps_more(hotel, result.rounds, kept)
       and rules.none_keeps_more(hotel, Day(hotel).standing_schedule().rounds, kept)
   }
@@ -83,14 +83,14 @@ pub fn plan(hotel: Hotel) -> Plan {
 
   claim if succeeds and not early_guests.are_in(hotel) {
     every rival in rivals(Day(hotel), rounds.lists_of(result.rounds), search.steady_lists(hotel)) {
-      is_paid(hotel, rules.offers_in(result.answers), result.redirected, rival, [])
+      is_paid(hotel, rules.offers_in(hotel, result.answers), result.redirected, rival, [])
     }
   }
 
   claim if succeeds and early_guests.are_in(hotel) {
     promises = early_guests.carry_over(Day(hotel), promises_alone(hotel)).matching.held
     every rival in rivals(Day(hotel), rounds.lists_of(result.rounds), search.steady_lists(hotel)) {
-      is_paid(hotel, rules.offers_in(result.answers), result.redirected, rival, promises)
+      is_paid(hotel, rules.offers_in(hotel, result.answers), result.redirected, rival, promises)
     }
   }
 
@@ -168,7 +168,7 @@ fn publish(day: Day, draft: Draft) -> Plan {
   spec hotel = day.housekeeping.hotel
   claim result.rounds == draft.schedule.rounds and result.redirected == draft.redirected
   claim tell_of(hotel, result.answers, draft.matching.held)
-  claim rules.offers_in(result.answers) == draft.matching.held
+  claim rules.offers_in(hotel, result.answers) == draft.matching.held
   claim rules.housed(result.answers) == draft.housed()
   claim rules.shares_rooms_properly(hotel, result.answers)
   claim rules.gives_keys_to_ready_rooms(hotel, result.answers)

@@ -16,13 +16,18 @@ fn desk_line(hotel: Hotel, party: Party, answer: Answer) -> Text {
   room = hotel.rooms[stay.room]
   wait = stay.ready_at - Int(max(party.arrival, hotel.now))
   news = match (room.state, party.is_here) {
-    (:ready, true) => "give the key"
-    (:ready, false) => "ready, hold it"
+    (:ready | :inspected(_), true) => "give the key"
+    (:ready | :inspected(_), false) => "ready, hold it"
     else => "ready {hh_mm(stay.ready_at)}, {if wait > 0 { "wait {wait} min" } else { "no wait" }}"
   }
 
   due = model.due(hotel, party) else return "{who} {room.number} {news}"
-  fate = if stay.ready_at <= due { "kept" } else { "LATE by {stay.ready_at - due} min" }
+  fate = if model.is_kept(hotel, party, answer) {
+    "kept"
+  } else {
+    "LATE by {stay.ready_at - due} min"
+  }
+
   "{who} {room.number} {news}{promise}{fate}"
 }
 
@@ -51,8 +56,10 @@ fn round_lines(
 }
 
 test "every line that's printed says what the plan does" {
+  has_past_promises = each(false, true)
   for seed in 0..500 {
-    hotel = crowded_hotel(seed, 10, 8, 3)
+    var hotel = crowded_hotel(seed, 10, 8, 3)
+    if has_past_promises { hotel = fixtures.with_past_promises(seed, hotel) }
     made = planner.plan(hotel)
     var lines: List<Text> = ["Desk at 12:00"]
     for index, party in hotel.parties { lines.push(desk_line(hotel, party, made.answers[index])) }

@@ -54,11 +54,16 @@ pub spec fn meets_needs(room: Room, party: Party) -> Bool {
 // The room has been cleaned and inspected.
 spec fn is_ready(room: Room) -> Bool { room.state is :ready | :inspected(_) }
 
-// A room is never said to be ready in the past, and is ready now only if it has passed inspection.
+// A room is said to be ready now only if it has passed inspection, and in the past only since the
+// time that was given for that.
 pub spec fn is_honest(hotel: Hotel, ready_at: [Int?]) -> Bool {
   ready_at.size == hotel.rooms.size and every room in 0..ready_at.size {
     if ready_at[room] is some(time) {
-      time > Int(hotel.now) or time == Int(hotel.now) and is_ready(hotel.rooms[room])
+      match hotel.rooms[room].state {
+        :inspected(at) => time == Int(at)
+        :ready => time == Int(hotel.now)
+        else => time > Int(hotel.now)
+      }
     }
   }
 }
@@ -176,7 +181,8 @@ pub spec fn cleans_rooms_once(rounds: [Round]) -> Bool {
 pub spec fn unaided_time(hotel: Hotel, room: Room) -> Int? {
   (now, inspection_minutes) = (Int(hotel.now), hotel.policy.inspection_minutes)
   match room.state {
-    :ready | :inspected(_) => now
+    :ready => now
+    :inspected(at) => Int(at)
     :cleaned(at) => max(Int(at) + inspection_minutes, now + 1)
     :dirty | :departing(_) => {
       cleaner = try hotel.attendants.first_where(one => one.unfinished?.room == room.number)
@@ -186,7 +192,7 @@ pub spec fn unaided_time(hotel: Hotel, room: Room) -> Int? {
   }
 }
 
-// If the rounds are followed, this is when the room will have been cleaned and inspected.
+// If the rounds are followed, this is when the room was, or will be, cleaned and inspected.
 pub spec fn is_ready_at(hotel: Hotel, rounds: [Round], room: Size, time: Int) -> Bool {
   if room >= hotel.rooms.size { return false }
   if unaided_time(hotel, hotel.rooms[room]) is some(unaided) { return time == unaided }
@@ -239,23 +245,32 @@ pub spec fn gives_keys_to_those_here(hotel: Hotel, answers: [Answer]) -> Bool {
   }
 }
 
+// When the party's room passes inspection. The party is told that it's ready now if that's past.
+pub spec fn inspected_at(hotel: Hotel, placement: Placement) -> Int {
+  room = hotel.rooms.get(placement.room) else return placement.ready_at
+  if room.state is :inspected(at) { Int(at) } else { placement.ready_at }
+}
+
 pub spec fn has_true_ready_times(hotel: Hotel, rounds: [Round], answers: [Answer]) -> Bool {
   every answer in answers {
     if answer is :placed(placement) {
-      is_ready_at(hotel, rounds, placement.room, placement.ready_at)
+      is_ready_at(hotel, rounds, placement.room, inspected_at(hotel, placement))
+        and placement.ready_at == max(inspected_at(hotel, placement), Int(hotel.now))
     }
   }
 }
 
-// A party's wait and lateness follow from when its room is ready. It's only told that no room suits
-// if none does.
+// A party's wait and lateness follow from when its room is ready, and its promise is called kept
+// exactly when the room passes inspection in time. It's only told that no room suits if none does.
 pub spec fn is_true_answer(hotel: Hotel, party: Party, answer: Answer) -> Bool {
   :placed(placement) = answer
     else return (answer is :none_left) == any room in hotel.rooms { meets_needs(room, party) }
 
-  late_minutes = if party.promised is none { 0 } else { placement.ready_at - due_at(hotel, party) }
+  is_late = party.promised is not none and inspected_at(hotel, placement) > due_at(hotel, party)
   placement.wait_minutes == max(placement.ready_at - max(Int(party.arrival), Int(hotel.now)), 0)
-    and placement.late_minutes == max(late_minutes, 0)
+    and (placement.late_minutes > 0) == is_late
+    and placement.late_minutes
+      == if is_late { placement.ready_at - due_at(hotel, party) } else { 0 }
 }
 
 pub spec fn are_true_answers(hotel: Hotel, answers: [Answer]) -> Bool {
@@ -270,6 +285,12 @@ pub spec fn due_at(hotel: Hotel, party: Party) -> Int {
     Int(party.promised else hotel.now),
     Int(if party.is_here { party.arrival } else { hotel.now }),
   )
+}
+
+// How late a room is for the party's promise, if it passes inspection at this time. One that's
+// ready but missed the promise is late until now.
+spec fn minutes_late(hotel: Hotel, party: Party, time: Int) -> Int {
+  if time <= due_at(hotel, party) { 0 } else { max(time, Int(hotel.now)) - due_at(hotel, party) }
 }
 
 pub spec fn is_early(party: Party) -> Bool {
@@ -333,7 +354,8 @@ pub spec fn keeps_promises(hotel: Hotel, alone: [Offer?], answers: [Answer]) -> 
     and every index, party in promised {
       if alone[index] is some(offer) {
         due = due_at(hotel, hotel.parties[party])
-        answers[party] is :placed(placement) and (offer.ready_at > due or placement.ready_at <= due)
+        answers[party] is :placed(placement)
+          and (offer.ready_at > due or inspected_at(hotel, placement) <= due)
       }
     }
 }
@@ -349,7 +371,7 @@ pub spec fn spares_promises(hotel: Hotel, alone: [Offer?], answers: [Answer]) ->
     and every index, party in promised {
       if hotel.parties[party].promised is some(time) and alone[index] is some(offer) {
         answers[party] is :placed(placement)
-          and placement.ready_at <= max(Int(time), offer.ready_at)
+          and placement.ready_at <= max(Int(time), max(offer.ready_at, Int(hotel.now)))
       }
     }
 }
@@ -363,11 +385,13 @@ pub spec fn marks_redirections(standing: [List<Size>], rounds: [Round], marks: [
   }
 }
 
-pub spec fn offers_in(answers: [Answer]) -> [Offer?] { answers.map(answer => offer_in(answer)) }
+pub spec fn offers_in(hotel: Hotel, answers: [Answer]) -> [Offer?] {
+  answers.map(answer => offer_in(hotel, answer))
+}
 
-spec fn offer_in(answer: Answer) -> Offer? {
+spec fn offer_in(hotel: Hotel, answer: Answer) -> Offer? {
   :placed(placement) = answer else return none
-  Offer { room: placement.room, ready_at: placement.ready_at }
+  Offer { room: placement.room, ready_at: inspected_at(hotel, placement) }
 }
 
 pub spec fn is_kept(hotel: Hotel, held: [Offer?], index: Int) -> Bool {
@@ -382,7 +406,7 @@ pub spec fn minutes_waited(hotel: Hotel, held: [Offer?], index: Int) -> Int {
   if party.promised is none {
     wait_minutes
   } else {
-    max(wait_minutes, offer.ready_at - due_at(hotel, party))
+    max(wait_minutes, minutes_late(hotel, party, offer.ready_at))
   }
 }
 
@@ -437,6 +461,6 @@ pub spec fn lets_down(hotel: Hotel, before: [Offer?], after: [Offer?]) -> Bool {
     party.promised is not none
       and before.get(index) is some(some(had))
       and not (after.get(index) is some(some(offer))
-        and offer.ready_at <= max(due_at(hotel, party), had.ready_at))
+        and minutes_late(hotel, party, offer.ready_at) <= minutes_late(hotel, party, had.ready_at))
   }
 }

@@ -1,6 +1,6 @@
 // Checks the rules in NOTES.md on random hotels. The checks are written from the spec, and use
 // nothing of the planner's but `plan`.
-import ./fixtures { crowded_hotel, random_hotel }
+import ./fixtures { crowded_hotel, late_hotel, random_hotel }
 import ./hotel { Attendant, Hotel, Name, Party, Policy }
 import ./model { lists_of, ready_times, seat }
 import ./planner { Placement, Plan, plan }
@@ -10,6 +10,8 @@ import ./rounds { Round }
 fn for_each_hotel<E>(check: fn(Hotel) fails E) {
   for seed in 0..600 { check(random_hotel(seed, 8, 5, 2)) }
   for seed in 0..60 { check(random_hotel(seed, 30, 16, 5)) }
+  for seed in 0..600 { check(late_hotel(seed, 8, 7, 2)) }
+  for seed in 0..60 { check(late_hotel(seed, 30, 20, 5)) }
 }
 
 fn placement_of(made: Plan, party: Size) -> Placement? {
@@ -51,9 +53,9 @@ fn check_placement(hotel: Hotel, party: Party, placement: Placement, finished: M
   room = hotel.rooms[placement.room]
   expect Set.of(room.features).has_all(Set.of(party.needs))
   expect party.room is none or party.room == room.number
-  expect placement.gets_key == (party.is_here and room.state is :ready)
+  expect placement.gets_key == (party.is_here and room.state is :ready | :inspected(_))
   match room.state {
-    :ready => expect placement.ready_at == Int(hotel.now)
+    :ready | :inspected(_) => expect placement.ready_at == Int(hotel.now)
     :cleaned(at) => expect placement.ready_at >= Int(at) + hotel.policy.inspection_minutes
     else => expect finished.get(room.number) == placement.ready_at - hotel.policy.inspection_minutes
   }
@@ -129,8 +131,8 @@ fn check_early_guests(hotel: Hotel) {
     if actual.late_minutes > best.late_minutes { is_anyone_later = true }
 
     // A delay may also be shared out differently, so that another late guest does better.
-    promise = party.promised else panic("the rest were removed")
-    latest[same] = max(Int(promise), min(best.ready_at, actual.ready_at))
+    due = model.due(hotel, party) else panic("the rest were removed")
+    latest[same] = due + min(best.late_minutes, actual.late_minutes)
   }
 
   expect not is_anyone_later or not could_house_as_many(hotel, with_early, latest)
@@ -242,6 +244,11 @@ test "with promises, they keep more or do the same, unless a promised guest depe
   }
 }
 
+test "a promise that's past due counts as kept in that, if its room was ready in time" {
+  set_time_limit(120s)
+  for seed in 0..2000 { check_redirections(late_hotel(seed, 12, 10, 1 + seed % 4)) }
+}
+
 test "they gain something even where they cost nothing" {
   set_time_limit(120s)
   for seed in 0..2000 {
@@ -261,10 +268,16 @@ test "redirections pay under any policy" (seed: Int, policy: hotel.Policy) {
 // The tests in allocation.tests try every sharing, so their hotels are too small for long chains.
 test "in larger hotels too, nobody is left out who could be housed with the same promises kept" {
   set_time_limit(120s)
+  has_past_promises = each(false, true)
   for seed in 0..300 {
-    hotel = crowded_hotel(seed, 30, 26, 5)
+    hotel = if has_past_promises {
+      late_hotel(seed, 30, 26, 5)
+    } else {
+      crowded_hotel(seed, 30, 26, 5)
+    }
+
     made = plan(hotel)
-    told = model.indexes(26).map(party => placement_of(made, party)?.ready_at)
+    told = model.told_times(hotel, made)
     expect told.count(time => time is not none) == model.most_housed(hotel, lists_of(made), told)
 
     // Nor does a party without a promise have a room that one with a promise goes without.

@@ -1,5 +1,5 @@
 import random
-import ./fixtures { crowded_hotel, random_hotel, rushed_hotel }
+import ./fixtures { crowded_hotel, late_hotel, random_hotel, rushed_hotel }
 import ./hotel { Hotel, Party }
 import ./model { all_lists, lists_of, most_kept, promises_kept, waiting_rooms, with_room_moved }
 import ./planner { plan }
@@ -33,15 +33,19 @@ test "nor when the promises compete, under any policy" (seed: Int, policy: hotel
   check_no_lists_keep_more(Hotel { ..crowded_hotel(seed, 5, 6, 3), policy })
 }
 
+fn check_no_move_keeps_more(hotel: Hotel) {
+  made = plan(hotel)
+  kept = promises_kept(hotel, made)
+  for room in waiting_rooms(hotel) {
+    expect with_room_moved(lists_of(made), room).all(moved => most_kept(hotel, moved) <= kept)
+  }
+}
+
 test "in larger hotels, no promise is missed that moving one room would keep" {
   set_time_limit(120s)
   for seed in 0..300 {
-    hotel = rushed_hotel(seed, 10, 5)
-    made = plan(hotel)
-    kept = promises_kept(hotel, made)
-    for room in waiting_rooms(hotel) {
-      expect with_room_moved(lists_of(made), room).all(moved => most_kept(hotel, moved) <= kept)
-    }
+    check_no_move_keeps_more(rushed_hotel(seed, 10, 5))
+    check_no_move_keeps_more(late_hotel(seed, 16, 14, 4))
   }
 }
 
@@ -74,7 +78,7 @@ fn housed_and_left_out(told: [Int?]) -> (List<Size>, List<Size>) {
 // Rule 10 also excuses lists whose rooms would keep an earlier promise. These hotels don't need
 // that.
 fn check_no_lists_house_more(hotel: Hotel) {
-  told = model.told_times(plan(hotel))
+  told = model.told_times(hotel, plan(hotel))
   (housed, left_out) = housed_and_left_out(told)
   if left_out.is_empty() { return }
   with_promises = housed.filter(party => hotel.parties[party].promised is not none)
@@ -121,13 +125,14 @@ fn turn(hotel: Hotel, party: Party) -> (Bool, Int) {
 
 fn check_nobody_is_passed_over(hotel: Hotel) {
   made = plan(hotel)
-  told = model.told_times(made)
+  told = model.told_times(hotel, made)
   (housed, left_out) = housed_and_left_out(told)
   if left_out.is_empty() { return }
 
   // Everyone else keeps a room, and no promised guest is made late, or later.
   latest: List<Int?> = model.indexes(told.size).map(party => {
-    max(try told[party], model.due(hotel, hotel.parties[party]) else Int.max_value())
+    (at, due) = (try told[party], model.due(hotel, hotel.parties[party]) else Int.max_value())
+    if at <= due { due } else { max(at, Int(hotel.now)) }
   })
 
   for lists in all_lists(hotel).filter(lists => not model.redirected(hotel, lists).has(true)) {
@@ -150,6 +155,17 @@ test "in small hotels, nobody is left out for a later party, unless that spares 
   for_each_small_hotel(1000, check_nobody_is_passed_over)
   for seed in 0..1200 {
     check_nobody_is_passed_over(short_staffed_hotel(seed, 2 + seed % 4, 1 + seed % 3))
+  }
+}
+
+test "no lists keep more, house more or house an earlier party, where promises are past due" {
+  set_time_limit(120s)
+  for seed in 0..1000 {
+    hotel = late_hotel(seed, 7, 6, 2)
+    if waiting_rooms(hotel).size > 5 { continue }
+    check_no_lists_keep_more(hotel)
+    check_no_lists_house_more(hotel)
+    check_nobody_is_passed_over(hotel)
   }
 }
 
