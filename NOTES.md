@@ -1,10 +1,6 @@
 # Notes
 
 ## Open questions
-- **Does a promised guest who is here, and past their time, still come before one who is early?** No.
-  The input doesn't say since when a room has been ready, so their promise counts as missed a minute
-  after they come. The room that was held for them may then keep a later promise, whose guest gets
-  the key hours early, while they're told "no room left".
 - **Does an attendant's shift have an end?** No, only a workload. One with 30 minutes left may be
   given a room at 18:00, and a promise may depend on that.
 - **Is an attendant redirected so that an earlier guest has a room in place of a later one?** No.
@@ -21,7 +17,8 @@
 ## Rules that must always hold
 1. No room goes to two parties, and nobody gets a room that lacks what they need.
 2. Nobody gets a key until the room has been cleaned and inspected.
-3. An early guest never takes a room if that breaks a promise that would otherwise be kept.
+3. An early guest never takes a room if that breaks a promise that would otherwise be kept. That
+   includes the promise to a guest who comes after their time, if the room was ready for them.
 4. No attendant is given more work, or more changes of floor, than they have left. An unfinished room
    that's past the limit is finished, and nothing more is given.
 5. No attendant is pulled from an unfinished room.
@@ -37,17 +34,22 @@
 10. With at most three attendants, and at most five rooms still waiting for one, no other lists keep
     more promises. Nor do any house more parties, with the same promises kept and the same promised
     parties housed, unless rule 7 would have their rooms keep an earlier promise in place of one.
+11. A promise is called kept exactly when the party's room was, or will be, cleaned and inspected by
+    the time it falls due. That's what kept means in every other rule.
 
 ## Other rules
 - An early guest is one with no promise, or one who comes before the promised time.
-- A promise is due at its time, even if the guest is expected later. If they come after it, or are
-  overdue, it counts as kept so long as a room is ready when they come.
+- A promise falls due at its time, even if the guest is expected later. If they come after it, it
+  falls due when they come, and while they're overdue it's due now.
+- A ready room that was inspected too late for a promise is late until now, and not just until its
+  inspection.
 - In a larger hotel, the promises are settled only when no more would be kept by moving one room, or
   by handing one to another attendant and cleaning a room that was left dirty. A party that's left
   out there is helped by chains of changes, which can miss a way to house them.
 - Rules 7 and 8 are about the rooms that get cleaned. No attendant is redirected just so that an
   earlier promise is kept in place of a later one, or to change who is left out.
-- Of two promises that compete, the winner may have the room before its promised time.
+- Of two promises that compete, the winner may have the room before its promised time. By rule 7, the
+  loser may be a guest whose room was held, if only they can use another.
 - Guests whose promises are missed are served before early guests, unless waiting longer gives one
   more party a room. Redirecting an attendant to find that room is tried first.
 - If a late guest has to wait longer, the longest lateness is kept as short as can be, even if that
@@ -57,7 +59,8 @@
   be kept waiting so that a later one with special needs has a room at all.
 - The longest wait, counted from arrival, is shortened first. So like guests are served in order,
   and a rare room is held for a later guest who would wait longer for another.
-- Of rooms that are ready together, the one with the fewest features is tried first.
+- Of rooms that are ready together, the one with the fewest features is tried first. All rooms that
+  are ready now count as ready together, unless a promise turns on when they were inspected.
 - Only a room whose key is given is final. Any other may change in the next plan.
 - Cleaning and changing floors count as work. Waiting for a guest to leave doesn't. A change of floor
   takes the same time however far it is.

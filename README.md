@@ -45,6 +45,15 @@ parentheses. A time is `"HH:MM"`, and `"25:30"` is half past one that night.
 | an attendant | **name**, **floor**, **work_minutes_left**, floor_changes_left (2), unfinished (**room**, **minutes_left**), list (the rooms they expect to clean next) |
 | the policy | inspection_minutes (10), floor_change_minutes (5), overstay_minutes (30), redirect_minutes (20) |
 
+**Give each ready room the time of its inspection,** as in `{"inspected": "12:40"}`. A room keeps a
+promise if it was inspected by the time that the promise fell due, which for a guest who's here is the
+later of their promised time and their arrival. For all else it's ready now. A time later than now is
+refused.
+
+Plain `"ready"` means inspected now, so it can't keep a promise that fell due even a minute ago. A
+guest who came after their promised time is then called LATE, though their room was waiting. That room
+may go to a guest with a later promise who is hours early, and they may be told "no room left".
+
 A guest who's still there at or past their departure time is expected to stay as long again as
 they've overstayed so far, and at least `overstay_minutes`. So at 13:00, one who was to leave at 10:00
 is expected to go at 16:00. A departure that's still to come is trusted, with no margin. **Both are
@@ -109,10 +118,12 @@ terms. The proofs end at the `Plan`, so they don't cover reading the input or pr
 The desk:
 - A hotel is refused exactly when it contradicts itself.
 - No room goes to two parties, and each party's room meets their needs.
-- A party with a room gets the key exactly when they're here and the room's state is ready.
+- A party with a room gets the key exactly when they're here and the room's state is ready or
+  inspected.
 - A party's ready time is when its room will have been cleaned and inspected, going by the plan's
-  own rounds. Its wait and lateness are counted from that time, so a promise is only called kept if
-  the room will be ready.
+  own rounds, or now if it has been already. Its wait is counted to that time.
+- A promise is called kept exactly when the party's room was, or will be, cleaned and inspected by the
+  time it falls due. Otherwise its lateness is counted to the ready time.
 - A party without a room is told that none suits exactly when the hotel has none that does.
 
 The attendants:
@@ -126,7 +137,8 @@ The attendants:
 
 The promises:
 - Take the plan that the same hotel gets if no guest comes early. Each promised party that has a
-  room there still has one, and each promise that's kept there is still kept.
+  room there still has one, and each promise that's kept there is still kept. That includes a
+  guest who came after their time to a room that was inspected in time.
 - A promise that's missed there is no later in the end, unless more parties have rooms than in the
   search's own plan that makes nobody later. That no other such plan houses as many is only tested.
 
@@ -153,19 +165,23 @@ search finds a good plan.
 
 ## What's only tested
 - That within the limit above, no other lists keep more promises. The plan matches a search of all
-  possible lists in some 4,000 small hotels. In some hundreds of larger ones, no single move or
+  possible lists in some 5,000 small hotels. In some hundreds of larger ones, no single move or
   handover keeps more. Those lists are scored by a model that shares no code with the planner
   (model.tests).
 - That within the same limit, no other lists house more parties with the same promises kept, and none
   that redirect nobody house an earlier party in place of a later one. Plans are compared with all
-  possible lists in some 2,000 hotels. In a one-off run on over 100,000, ten hotels met the exception
+  possible lists in some 3,000 hotels. In a one-off run on over 100,000, ten hotels met the exception
   in rule 10 of NOTES.md, and three passed over an earlier party.
 - That of the ways to keep the most promises, the plan houses the most promised parties, and only
   then favors the earlier promise. Also that nobody is left out who could be housed with the same
   promises kept, and that no guest is later than that takes. Plans are compared with every way to
-  share their rooms in 2,000 small hotels. Who is left out is also tested in 300 larger ones.
+  share their rooms in 4,000 small hotels. Who is left out is also tested in 600 larger ones.
 - That redirections pay when compared with a real call of `plan` with a `redirect_minutes` of 1440,
   in some 10,000 hotels of up to 30 rooms, with and without promises.
+- That the time of an inspection changes nothing in a plan unless a promise turns on it, in 2,000
+  hotels. And that among rooms with such times, the same promises are kept however long the desk takes
+  to plan after the guests come, in 1,000.
+- That an overdue guest isn't expected to stay any longer than described above.
 - That waits are short. In small hotels they total within 1% of the best, by the search's own
   scoring. In large ones, a search that took ten times as long saved about a tenth of the waiting.
 - That spare time is used: a room that no promised party could use is only left dirty if it fits on

@@ -4,7 +4,7 @@
 // leaves open, though `serve_most` lets a missed promise be later still to house more of them.
 import ./contest
 import ./hotel { Hotel, Party, Room }
-import ./matching { Matching, Offer, any_time, nobody_loses }
+import ./matching { Matching, Offer, any_time, no_worse_by, nobody_loses }
 import ./rules
 
 // Later than any room is ready, and still safe to add a wait to.
@@ -18,6 +18,7 @@ pub type Demand {
   pub readonly waits_from: List<Int>,       // for each party
   pub readonly promised: List<Size>,        // the parties with promises, earliest first
   pub readonly arrivals: List<Size>,        // all the parties, earliest first
+  pub readonly now: Int,
   room_count: Size,
 }
 
@@ -36,7 +37,8 @@ spec fn all_suit(hotel: Hotel, rooms: [Size], party: Party) -> Bool {
 }
 
 pub spec fn Demand.is_for(self, hotel: Hotel) -> Bool {
-  @group_of.size == hotel.parties.size
+  @now == Int(hotel.now)
+    and @group_of.size == hotel.parties.size
     and groups_suit(hotel, @group_of, @suitable)
     and @due.size == hotel.parties.size
     and every party in 0..@due.size { is_due_at(hotel, hotel.parties[party], @due[party]) }
@@ -52,7 +54,9 @@ spec fn is_due_at(hotel: Hotel, party: Party, due: Int?) -> Bool {
 
 // The matching's offers are of suitable rooms, at these times.
 pub spec fn Demand.made(self, matching: Matching, ready_at: [Int?]) -> Bool {
-  matching.group_of == @group_of and @are_true_offers(matching.offers, ready_at)
+  matching.now == @now
+    and matching.group_of == @group_of
+    and @are_true_offers(matching.offers, ready_at)
 }
 
 spec fn Demand.are_true_offers(self, offers: [List<Offer>], ready_at: [Int?]) -> Bool {
@@ -88,7 +92,16 @@ pub fn Demand.new(hotel: Hotel) -> Demand {
   promised = positions(hotel.parties.size)
     .filter(party => due[party] is not none)
     .sorted_by(party => hotel.parties[party].promised.map(time => Int(time)) else any_time)
-  Demand { group_of, suitable, due, waits_from, promised, arrivals, room_count: hotel.rooms.size }
+  Demand {
+    group_of,
+    suitable,
+    due,
+    waits_from,
+    promised,
+    arrivals,
+    now: Int(hotel.now),
+    room_count: hotel.rooms.size,
+  }
 }
 
 // Returns the parties in the order that they get rooms, if those run short.
@@ -150,7 +163,7 @@ pub fn Demand.serve_promises(self, ready_at: [Int?]) -> Matching {
 fn Demand.keep(self, deadlines: [Int?], ready_at: [Int?]) -> Matching {
   claim @made(result, ready_at)
 
-  var matching = Matching(@group_of, @offers(ready_at), @room_count)
+  var matching = Matching(@group_of, @offers(ready_at), @room_count, @now)
   for party in @promised {
     deadline = deadlines[party] else continue
     if matching.place(party, deadline, _ => any_time) { matching.protect(party, deadline) }
@@ -177,7 +190,7 @@ pub fn Demand.adopt(self, parties: [Size], held: [Offer?], ready_at: [Int?]) -> 
     party < result.held.size and result.held[party] == held[index]
   }
 
-  var matching = Matching(@group_of, @offers(ready_at), @room_count)
+  var matching = Matching(@group_of, @offers(ready_at), @room_count, @now)
   for index, party in parties {
     invariant every at, other in parties {
       matching.held[other] == if at < index { held[at] } else { none }
@@ -192,7 +205,10 @@ pub fn Demand.adopt(self, parties: [Size], held: [Offer?], ready_at: [Int?]) -> 
 // Returns when each promised party's room has to be ready, if it's to do no worse than it does
 // here.
 pub fn Demand.deadlines(self, matching: Matching) -> List<Int?> {
-  List.filled_by(@due.size, party => max(try @due[party], try matching.ready_at(party)))
+  List.filled_by(
+    @due.size,
+    party => no_worse_by(try @due[party], try matching.ready_at(party), @now),
+  )
 }
 
 // Does the job of `serve_arrivals`, but the parties whose promises are missed wait as much longer
@@ -217,7 +233,7 @@ pub fn Demand.serve_most(self, take promises: Matching, ready_at: [Int?]) -> Mat
 // Finds rooms for everyone else, and lets in the promised guests who are early.
 pub fn Demand.serve_arrivals(self, edit matching: Matching) {
   require matching.held.size == @due.size
-  claim spares_all(@due, (old matching).held, matching.held)
+  claim spares_all(@due, matching.now, (old matching).held, matching.held)
 
   for party, due in @due {
     if due is some(time) { matching.protect(party, time) }
@@ -233,22 +249,24 @@ fn Demand.let_in(self, edit matching: Matching) {
 
 pub fn Demand.spares(self, before: [Offer?], after: [Offer?]) -> Bool {
   require before.size == @due.size and after.size == @due.size
-  claim result == spares_all(@due, before, after)
+  claim result == spares_all(@due, @now, before, after)
 
   for party, due in @due {
     (some(time), some(had)) = (due, before[party]) else continue
     offer = after[party] else return false
-    if offer.ready_at > max(time, had.ready_at) { return false }
+    if offer.ready_at > no_worse_by(time, had.ready_at, @now) { return false }
   }
 
   true
 }
 
 // No party with a promise loses its room, or is made late, or later than it was.
-pub spec fn spares_all(due: [Int?], before: [Offer?], after: [Offer?]) -> Bool {
+pub spec fn spares_all(due: [Int?], now: Int, before: [Offer?], after: [Offer?]) -> Bool {
   before.size == due.size and after.size == due.size and every party in 0..due.size {
     if due[party] is some(time) and before[party] is some(had) {
-      after[party] is some(offer) and offer.ready_at <= max(time, had.ready_at)
+      after[party] is some(offer)
+        and (offer.ready_at <= time
+          or had.ready_at > time and offer.ready_at <= max(had.ready_at, now))
     }
   }
 }
@@ -271,7 +289,7 @@ fn Demand.offers(self, ready_at: [Int?]) -> List<List<Offer>> {
 
   @suitable.map(rooms => {
     var offers = rooms.filter_map(room => Offer { room, ready_at: try ready_at[room] })
-    offers.sort_by_int(offer => offer.ready_at)
+    offers.sort_by_int(offer => max(offer.ready_at, @now))
     offers
   })
 }
@@ -300,7 +318,8 @@ fn even_out(edit matching: Matching, queue: [Size], waits_from: pure fn(Size) ->
   var unsettled = copy queue
   while longest_wait(matching, unsettled, waits_from) is some((position, wait)) {
     party = unsettled[position]
-    is_shortened = matching.place(party, waits_from(party) + wait - 1, other => {
+    sooner = waits_from(party) + wait - 1
+    is_shortened = sooner >= matching.now and matching.place(party, sooner, other => {
       // Of two equal waits, the party that's listed later takes the longer.
       waits_from(other) + if other > party { wait } else { wait - 1 }
     })
@@ -317,7 +336,7 @@ fn longest_wait(
 ) -> (Size, Int)? {
   var longest: (Size, Int)? = none
   for position, party in parties {
-    wait = (matching.ready_at(party) else continue) - waits_from(party)
+    wait = (matching.available_at(party) else continue) - waits_from(party)
     if wait <= 0 { continue }
     if longest is some((at, most)) and (wait, parties[at]) < (most, party) { continue }
     longest = (position, wait)

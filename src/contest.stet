@@ -5,7 +5,7 @@
 // when each contested room keeps a contender's, and all the other parties are on time in the other
 // rooms. (This is the Dulmage-Mendelsohn decomposition.) No move here breaks that.
 import ./allocation { Demand }
-import ./matching { Matching, Offer, any_time }
+import ./matching { Matching, Offer, Tried, any_time }
 
 // A winner is a contender whose promise it's been decided to keep.
 type Role = safe | contender | winner
@@ -72,10 +72,13 @@ fn Contest.new(demand: Demand, matching: Matching) -> Contest {
   }
 
   var unvisited = demand.promised.filter(party => not contest.is_kept(party))
+  var tried = List.filled(matching.offers.size, Tried())
   while unvisited.pop() is some(party) {
     contest.role[party] = :contender
-    for offer in matching.offers[demand.group_of[party]] {
-      if offer.ready_at > demand.due_of(party) { break }
+    (group, due) = (demand.group_of[party], demand.due_of(party))
+    (from, to) = tried[group].extend_to(due, matching.offers[group], demand.now)
+    for offer in matching.offers[group][from..to] {
+      if offer.ready_at > due { continue }
       if replace(edit contest.is_contested[offer.room], true) { continue }
       unvisited.push(matching.holder[offer.room] else panic("it could keep one more promise"))
     }
@@ -94,17 +97,15 @@ fn Contest.is_kept(self, party: Size) -> Bool {
 fn Contest.reseat(edit self, party: Size) -> Bool {
   var movers: List<Size> = [party], next = 0, may_evict = @role[party] is :winner
   var successor: List<Size?> = List.filled(@held.size, none)  // who'd take each party's place
-
-  // An offer that one party has tried needn't be tried by the rest of its group.
-  var tried = List.filled(@offers.size, [Size(0); 2])
+  var tried = List.filled(@offers.size, [Tried(); 2])
   while movers.get(next) is some(mover) {
     next += 1
     group = @demand.group_of[mover]
     for kind, is_contested in [true, false] {
       time = latest(@role[mover], is_contested, @demand.due_of(mover)) else continue
-      while @offers[group].get(tried[group][kind]) is some(offer) and offer.ready_at <= time {
-        tried[group][kind] += 1
-        if @is_contested[offer.room] != is_contested { continue }
+      (from, to) = tried[group][kind].extend_to(time, @offers[group], @demand.now)
+      for offer in @offers[group][from..to] {
+        if offer.ready_at > time or @is_contested[offer.room] != is_contested { continue }
         other = @holder[offer.room] else party
         if other == party {
           @shift(mover, offer, successor)

@@ -42,6 +42,8 @@ pub data Goal {
   deadline: List<Int?>,   // for each party in the hotel
   waits_from: List<Int>,  // for each party in the hotel
   precedence: List<Int>,  // for each party in the hotel
+  now: Int,
+  counts_lateness: Bool,  // does a wait begin when a promise falls due?
   has_early_guests: Bool,
   may_delay: Bool = false,  // may a missed promise be later still, to give another party a room?
 }
@@ -56,6 +58,8 @@ pub fn Goal.promises(demand: Demand) -> Goal {
     deadline: demand.due,
     waits_from,
     precedence: demand.precedence(),
+    now: demand.now,
+    counts_lateness: true,
     has_early_guests: false,
   }
 }
@@ -73,6 +77,8 @@ pub fn Goal.everyone(demand: Demand, promises: Matching) -> Goal {
     deadline: demand.deadlines(promises),
     waits_from: demand.waits_from,
     precedence: demand.precedence(),
+    now: demand.now,
+    counts_lateness: false,
     has_early_guests: true,
   }
 }
@@ -94,6 +100,8 @@ pub fn Goal.most_rooms(demand: Demand, before: Matching) -> Goal {
     waits_from: demand.due.map(due => due else far_off),
     // No late guest waits longer just to change who has a room.
     precedence: demand.due.map(_ => 0),
+    now: demand.now,
+    counts_lateness: true,
     has_early_guests: true,
     may_delay: true,
   }
@@ -107,8 +115,15 @@ pub fn Goal.cost(self, party: Size, ready_at: Int?) -> Cost {
     missed_deadlines: if is_missed { 1 } else { 0 },
     roomless: if ready_at is none { 1 } else { 0 },
     precedence: if ready_at is none { @precedence[party] } else { 0 },
-    minutes: if ready_at is some(time) { max(time - @waits_from[party], 0) } else { 0 },
+    minutes: if ready_at is some(time) { @minutes(party, time) } else { 0 },
   }
+}
+
+// A room that was inspected in the past is ready now, but isn't late if that kept the promise.
+fn Goal.minutes(self, party: Size, ready_at: Int) -> Int {
+  from = @waits_from[party]
+  if ready_at >= @now { return max(ready_at - from, 0) }
+  if @counts_lateness and ready_at <= from { 0 } else { max(@now - from, 0) }
 }
 
 pub fn Goal.total_cost(self, matching: Matching) -> Cost {
@@ -174,19 +189,23 @@ pub fn Day.minutes_saved(self, ours: [Offer?], theirs: [Offer?]) -> Int {
   require ours.size == @demand.due.size and theirs.size == ours.size
   claim result == rules.minutes_saved(@housekeeping.hotel, ours, theirs)
 
-  hotel = @housekeeping.hotel
+  spec hotel = @housekeeping.hotel
   var total = 0
-  for index, party in hotel.parties {
+  for index in 0..ours.size {
     invariant total
       == range_list(0, index).sum(one => rules.minutes_saved_for(hotel, ours, theirs, one))
 
     (some(our_room), some(their_room)) = (ours[index], theirs[index]) else continue
-    var since = Int(max(party.arrival, hotel.now))
-    if @demand.due[index] is some(due) { since = min(since, due) }
-    total += max(their_room.ready_at - since, 0) - max(our_room.ready_at - since, 0)
+    total += @minutes_waited(index, their_room) - @minutes_waited(index, our_room)
   }
 
   total
+}
+
+fn Day.minutes_waited(self, party: Size, offer: Offer) -> Int {
+  var since = max(Int(@housekeeping.hotel.parties[party].arrival), @demand.now)
+  if @demand.due[party] is some(due) and offer.ready_at > due { since = min(since, due) }
+  max(max(offer.ready_at, @demand.now) - since, 0)
 }
 
 pub data Draft {
@@ -243,7 +262,12 @@ pub fn Day.draft(self, goal: Goal, proposed: [List<Size>]) -> Draft {
 pub fn Day.complete(self, goal: Goal, take schedule: Schedule, take matching: Matching) -> Draft {
   claim if @is_feasible(old schedule, old matching) { @is_sound(goal, result) }
   claim if goal.has_early_guests and not goal.may_delay {
-    allocation.spares_all(@demand.due, (old matching).held, result.matching.held)
+    allocation.spares_all(
+      @demand.due,
+      (old matching).now,
+      (old matching).held,
+      result.matching.held,
+    )
   }
 
   if goal.may_delay {

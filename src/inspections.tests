@@ -112,6 +112,15 @@ test "the time decides between ready rooms for a promise, and otherwise the plai
     """
 }
 
+// One promise is missed either way, and rule 7 then houses both parties before the earlier wins.
+test "a held room still goes to a later promise, if that party would otherwise have none" {
+  var hotel = one_ready_for_two("13:21", "12:40")
+  hotel.rooms[0].features = ["accessible"]
+  hotel.parties[1].needs = ["accessible"]
+  expect kept_promises(hotel) == [false, true]
+  expect plan(hotel).answers.all(answer => answer is :placed(_))
+}
+
 // Only 101 keeps Ito's promise, and Roy can do without it if 103 is cleaned first.
 test "an attendant is redirected to free the room that was ready in time" {
   hotel = Hotel {

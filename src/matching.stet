@@ -3,9 +3,18 @@
 // The deadline of a party that can wait as long as it has to.
 pub const any_time = Int.max_value()
 
+// A room, and when it passes inspection. That may be in the past, which only matters to a promise.
+// For all else the room is ready now.
 pub data Offer { room: Size, ready_at: Int }
 
-// Parties with the same needs form a group, and each group has one list of offers, earliest first.
+// Returns when a room has to be ready, to do as well by a promise as one that's ready at this time.
+// Of the ready rooms that miss it, none is later than another.
+pub fn no_worse_by(due: Int, ready_at: Int, now: Int) -> Int {
+  if ready_at <= due { due } else { max(ready_at, now) }
+}
+
+// Parties with the same needs form a group, and each group has one list of offers. The rooms that
+// are ready come first, in any order, and then the rest, earliest first.
 // A party that has a room never loses it, except for another that's ready by its deadline.
 pub type Matching {
   pub readonly group_of: List<Size>,
@@ -13,6 +22,7 @@ pub type Matching {
   pub readonly held: List<Offer?>,   // for each party
   pub readonly deadline: List<Int>,  // for each party
   pub readonly holder: List<Size?>,  // for each room
+  pub readonly now: Int,
 }
   claim @held.size == @group_of.size and @deadline.size == @group_of.size
   claim every party in 0..@held.size {
@@ -46,6 +56,7 @@ pub fn Matching.new(
   take group_of: List<Size>,
   take offers: List<List<Offer>>,
   room_count: Size,
+  now: Int,
 ) -> Matching {
   party_count = group_of.size
   Matching {
@@ -54,6 +65,7 @@ pub fn Matching.new(
     held: List.filled(party_count, none),
     deadline: List.filled(party_count, any_time),
     holder: List.filled(room_count, none),
+    now,
   }
 }
 
@@ -76,7 +88,7 @@ pub fn Matching.give(edit self, party: Size, offer: Offer) {
 // From now on, the party's room is ready by this time, or no later than the one that it has.
 pub fn Matching.protect(edit self, party: Size, time: Int) {
   offer = @held[party] else return
-  @deadline[party] = min(@deadline[party], max(time, offer.ready_at))
+  @deadline[party] = min(@deadline[party], no_worse_by(time, offer.ready_at, @now))
 }
 
 // Gives the party a room that's ready by `time`, if the others can be moved to make space. Another
@@ -132,9 +144,7 @@ fn Matching.find_chain(self, party: Size, time: Int, patience: pure fn(Size) -> 
 
   var move_into: List<Move?> = List.filled(@holder.size, none)
   var movers: List<Size> = [party], next = 0
-
-  // An offer that one party has tried needn't be tried by the rest of its group.
-  var tried = List.filled(@offers.size, Size(0))
+  var tried = List.filled(@offers.size, Tried())
   while movers.get(next) is some(mover) {
     invariant @are_allowed(move_into, party)
     invariant every other in movers {
@@ -142,12 +152,12 @@ fn Matching.find_chain(self, party: Size, time: Int, patience: pure fn(Size) -> 
     }
 
     next += 1
-    limit = if mover == party { time } else { max(patience(mover), @ready_at(mover) else time) }
+    limit = if mover == party { time } else { max(patience(mover), @available_at(mover) else time) }
     latest = min(limit, @deadline[mover])
     group = @group_of[mover]
-    while @offers[group].get(tried[group]) is some(offer) and offer.ready_at <= latest {
-      tried[group] += 1
-      if move_into[offer.room] is not none { continue }
+    (from, to) = tried[group].extend_to(latest, @offers[group], @now)
+    for offer in @offers[group][from..to] {
+      if offer.ready_at > latest or move_into[offer.room] is not none { continue }
       move_into[offer.room] = Move { party: mover, offer }
       if @holder[offer.room] is some(other) and other != party {
         movers.push(other)
@@ -160,5 +170,24 @@ fn Matching.find_chain(self, party: Size, time: Int, patience: pure fn(Size) -> 
   none
 }
 
-// Returns when the party's room will be ready, or none if it has no room.
+// Returns when the party's room passes inspection, or none if it has no room.
 pub fn Matching.ready_at(self, party: Size) -> Int? { @held[party]?.ready_at }
+
+// Returns how soon the party can have its room, which is never before now.
+pub fn Matching.available_at(self, party: Size) -> Int? { max(try @ready_at(party), @now) }
+
+// How far a search has got through a group's offers. An offer that one party has tried needn't be
+// tried by the rest of its group.
+pub type Tried { count: Size, until: Int }
+
+pub fn Tried.new() -> Tried { Tried { count: 0, until: Int.min_value() } }
+
+// Returns the positions to look at, for the offers that are ready by this time and haven't been
+// tried. For a time in the past that's every ready room, so the caller has to test each.
+pub fn Tried.extend_to(edit self, time: Int, offers: [Offer], now: Int) -> (Size, Size) {
+  if time <= @until { return (0, 0) }
+  (from, to) = (@count, offers.partition_point(offer => offer.ready_at <= max(time, now)))
+  @until = time
+  if time >= now { @count = to }
+  (from, to)
+}

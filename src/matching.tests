@@ -1,7 +1,7 @@
 // Room n is ready at time n. Each party is a group of its own.
 fn matching_of(rooms_by_party: [List<Size>]) -> Matching {
   offers = rooms_by_party.map(rooms => rooms.map(room => Offer { room, ready_at: room }))
-  Matching(List.filled_by(offers.size, party => party), offers, 4)
+  Matching(List.filled_by(offers.size, party => party), offers, 4, 0)
 }
 
 fn Matching.rooms(self) -> List<Size?> { @held.map(offer => offer?.room) }
@@ -32,11 +32,16 @@ type Few = Int where 0 <= it < 4
 data Request { group: Few, time: Few }
 
 // Tries every way to give the requests different rooms.
-fn can_all_be_met(requests: [Request], fits: [[Bool; 4]], taken: [Int]) -> Bool {
+fn can_all_be_met(
+  requests: [Request],
+  fits: [[Bool; 4]],
+  taken: [Int],
+  times: [Few; 4] = [0, 1, 2, 3],
+) -> Bool {
   request = requests.first() else return true
-  for room in 0..=request.time {
-    if not fits[request.group][room] or taken.has(room) { continue }
-    if can_all_be_met(requests[1..], fits, taken + [room]) { return true }
+  for room, time in times {
+    if time > request.time or not fits[request.group][room] or taken.has(room) { continue }
+    if can_all_be_met(requests[1..], fits, taken + [room], times) { return true }
   }
 
   false
@@ -45,7 +50,7 @@ fn can_all_be_met(requests: [Request], fits: [[Bool; 4]], taken: [Int]) -> Bool 
 test "a party is placed whenever there's any way" (fits: [[Bool; 4]; 4], requests: [Request; 6]) {
   all_offers = List.filled_by(4, room => Offer { room, ready_at: room })
   offers = fits.map(row => all_offers.filter(offer => row[offer.room]))
-  var matching = Matching(requests.map(request => Size(request.group)), offers, 4)
+  var matching = Matching(requests.map(request => Size(request.group)), offers, 4, 0)
   var met = List<Request>()
   for party, request in requests {
     is_possible = can_all_be_met(met + [request], fits, [])
@@ -55,4 +60,24 @@ test "a party is placed whenever there's any way" (fits: [[Bool; 4]; 4], request
   }
 
   expect Set.of(matching.rooms().filter_map(room => room)).size == met.size
+}
+
+// It's time 2, and the rooms that are ready come in any order.
+test "and so when the times are past" (
+  fits: [[Bool; 4]; 4],
+  times: [Few; 4],
+  requests: [Request; 6],
+) {
+  all_offers = List
+    .filled_by(4, room => Offer { room, ready_at: times[room] })
+    .sorted_by(offer => max(offer.ready_at, 2))
+  offers = fits.map(row => all_offers.filter(offer => row[offer.room]))
+  var matching = Matching(requests.map(request => Size(request.group)), offers, 4, 2)
+  var met = List<Request>()
+  for party, request in requests {
+    is_possible = can_all_be_met(met + [request], fits, [], times)
+    expect matching.place(party, request.time, _ => any_time) == is_possible
+    matching.protect(party, request.time)
+    if is_possible { met.push(request) }
+  }
 }

@@ -37,10 +37,7 @@ pub data Move { room: Size, attendant: Size, list: List<Size>, estimate: Estimat
 
 // Returns up to `count` moves that help the party, best first.
 pub fn Scope.best_moves(self, party: Size, count: Size) -> List<Move> {
-  ready_at = @draft.matching.ready_at(party)
-  if ready_at == Int(@day.housekeeping.hotel.now) or @goal.cost(party, ready_at) == Cost {} {
-    return []
-  }
+  if not @could_gain(party) { return [] }
 
   leads = @leads(party)
   var best = List<Move>()
@@ -65,6 +62,16 @@ pub fn Scope.best_moves(self, party: Size, count: Size) -> List<Move> {
   }
 
   best
+}
+
+// A party that has a ready room can only gain by another that was inspected in time for it.
+fn Scope.could_gain(self, party: Size) -> Bool {
+  matching = @draft.matching
+  cost = @goal.cost(party, matching.ready_at(party))
+  if matching.available_at(party) != matching.now { return cost != Cost {} }
+  cost.missed_deadlines > 0
+    and @goal.deadline[party] is some(deadline)
+    and matching.offers[matching.group_of[party]].any(offer => offer.ready_at <= deadline)
 }
 
 // Returns the draft's lists with the move made.
@@ -113,7 +120,11 @@ fn Scope.takers(self, party: Size) -> List<Taker> {
     var blockers = List<Taker>()
     for offer in matching.offers[matching.group_of[taker.party]] {
       relief = taker.relief.plus(@change(taker.party, offer.ready_at))
-      if relief >= Cost {} { break }
+      if relief >= Cost {} {
+        // The ready rooms aren't in the order that they were inspected.
+        if offer.ready_at > matching.now { break } else { continue }
+      }
+
       if matching.holder[offer.room] is some(holder) and not is_seen[matching.group_of[holder]] {
         blockers.push(Taker { party: holder, relief })
       }

@@ -27,10 +27,10 @@ pub type Answer =
 
 pub data Placement {
   room: Size,
-  ready_at: Int,
+  ready_at: Int,      // now, if it's ready already
   gets_key: Bool,     // If not, the room is an estimate, which a later plan may change.
   wait_minutes: Int,  // from now, or from when they're expected
-  late_minutes: Int,  // past their promise, or 0 if they have none
+  late_minutes: Int,  // past their promise, or 0 if it's kept or they have none
 }
 
 // Fails with a hotel.Problem if the hotel contradicts itself.
@@ -132,13 +132,12 @@ proof fn passes_on(
   require early_guests.has_same_rooms(hotel, alone, promises)
   require tell_of(hotel, answers, held)
   require rules.is_consistent(hotel)
-  require every offer in promises { offer is not some(had) or had.ready_at >= Int(hotel.now) }
 
   claim if allocation.keeps_all(day.demand.due, promises, held) {
     rules.keeps_promises(hotel, alone, answers)
   }
 
-  claim if allocation.spares_all(day.demand.due, promises, held) {
+  claim if allocation.spares_all(day.demand.due, day.demand.now, promises, held) {
     rules.spares_promises(hotel, alone, answers)
   }
 }
@@ -164,7 +163,7 @@ pub proof fn early_guests_break_no_promise(hotel: Hotel, punctual: Hotel) {
 
 // Checks the draft, and says what it means for each party and attendant.
 fn publish(day: Day, draft: Draft) -> Plan {
-  proved require day.is_valid(draft)
+  proved require day.is_valid(draft) and rules.is_consistent(day.housekeeping.hotel)
   spec hotel = day.housekeeping.hotel
   claim result.rounds == draft.schedule.rounds and result.redirected == draft.redirected
   claim tell_of(hotel, result.answers, draft.matching.held)
@@ -194,6 +193,10 @@ fn publish(day: Day, draft: Draft) -> Plan {
 
 fn answers(hotel: Hotel, matching: Matching) -> List<Answer> {
   require matching.held.size == hotel.parties.size
+  proved require every held in matching.held {
+    if held is some(offer) { rules.is_honest_time(hotel, offer.room, offer.ready_at) }
+  }
+
   claim rules.are_true_answers(hotel, result)
   claim tell_of(hotel, result, matching.held)
   claim rules.housed(result) == matching.held.count(offer => offer is not none)
@@ -212,11 +215,13 @@ spec fn tell_of(hotel: Hotel, answers: [Answer], held: [Offer?]) -> Bool {
 
 spec fn tells_of(hotel: Hotel, party: Party, answer: Answer, held: Offer?) -> Bool {
   :placed(placement) = answer else return held is none
-  held == Offer { room: placement.room, ready_at: placement.ready_at }
+  held == Offer { room: placement.room, ready_at: rules.inspected_at(hotel, placement) }
+    and placement.ready_at == max(rules.inspected_at(hotel, placement), Int(hotel.now))
     and placement.gets_key == (party.is_here and placement.ready_at <= Int(hotel.now))
 }
 
 fn answer(hotel: Hotel, party: Party, held: Offer?) -> Answer {
+  proved require if held is some(offer) { rules.is_honest_time(hotel, offer.room, offer.ready_at) }
   claim tells_of(hotel, party, result, held) and rules.is_true_answer(hotel, party, result)
 
   offer = held else {
@@ -228,11 +233,12 @@ fn answer(hotel: Hotel, party: Party, held: Offer?) -> Answer {
   }
 
   due = allocation.due_time(hotel, party)
+  ready_at = max(offer.ready_at, Int(hotel.now))
   :placed(Placement {
     room: offer.room,
-    ready_at: offer.ready_at,
+    ready_at,
     gets_key: party.is_here and offer.ready_at <= Int(hotel.now),
-    wait_minutes: max(offer.ready_at - Int(max(party.arrival, hotel.now)), 0),
-    late_minutes: if due is some(time) { max(offer.ready_at - time, 0) } else { 0 },
+    wait_minutes: max(ready_at - Int(max(party.arrival, hotel.now)), 0),
+    late_minutes: if due is some(time) and offer.ready_at > time { ready_at - time } else { 0 },
   })
 }

@@ -19,8 +19,8 @@ pub fn drop_unpaid(day: Day, start: Draft, steady: List<List<Size>>?, promises: 
     keeps_all(day.demand.due, promises, result.matching.held)
   }
 
-  claim if spares_all(day.demand.due, promises, start.matching.held) {
-    spares_all(day.demand.due, promises, result.matching.held)
+  claim if spares_all(day.demand.due, day.demand.now, promises, start.matching.held) {
+    spares_all(day.demand.due, day.demand.now, promises, result.matching.held)
   }
 
   claim every rival in rivals(day, result.lists, steady) {
@@ -55,8 +55,8 @@ fn better_rival(day: Day, draft: Draft, steady: List<List<Size>>?, promises: [Of
   claim if result is some(rival) {
     day.is_valid(rival)
       and rival.housed() >= draft.housed()
-      and (spares_all(day.demand.due, promises, rival.matching.held)
-        or spares_all(day.demand.due, draft.matching.held, rival.matching.held))
+      and (spares_all(day.demand.due, day.demand.now, promises, rival.matching.held)
+        or spares_all(day.demand.due, day.demand.now, draft.matching.held, rival.matching.held))
   } else {
     every rival in rivals(day, draft.lists, steady) {
       is_paid(day.housekeeping.hotel, draft.matching.held, draft.redirected, rival, promises)

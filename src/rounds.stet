@@ -11,8 +11,8 @@ pub data Stop { room: Size, start: Int, finish: Int }
 // What one attendant does after the room that they're in. The work includes that room.
 pub data Round { stops: List<Stop>, work_minutes: Int, floor_changes: Int }
 
-// A round for each attendant, and for each room the time when it will have passed inspection. That
-// is none for a room that nobody will clean, or that can't be had today.
+// A round for each attendant, and for each room the time when it passes inspection, which may be in
+// the past. That is none for a room that nobody will clean, or that can't be had today.
 pub data Schedule { rounds: List<Round>, ready_at: List<Int?> }
 
 // An attendant partway through a round.
@@ -61,13 +61,14 @@ pub fn cleanable_from(hotel: Hotel, room: Room) -> Int? {
   }
 }
 
-// Returns when a room will be ready if nobody starts on another, or none if it won't be.
+// Returns when a room passes inspection if nobody starts on another, or none if it won't.
 fn ready_unaided(hotel: Hotel, room: Room) -> Int? {
   claim result == rules.unaided_time(hotel, room)
 
   now = Int(hotel.now)
   match room.state {
-    :ready | :inspected(_) => now
+    :ready => now
+    :inspected(at) => Int(at)
     // However overdue its inspection is, the room isn't ready yet.
     :cleaned(at) => max(Int(at) + hotel.policy.inspection_minutes, now + 1)
     :dirty | :departing(_) => {

@@ -54,17 +54,20 @@ pub spec fn meets_needs(room: Room, party: Party) -> Bool {
 // The room has been cleaned and inspected.
 spec fn is_ready(room: Room) -> Bool { room.state is :ready | :inspected(_) }
 
-// A room is said to be ready now only if it has passed inspection, and in the past only since the
-// time that was given for that.
 pub spec fn is_honest(hotel: Hotel, ready_at: [Int?]) -> Bool {
   ready_at.size == hotel.rooms.size and every room in 0..ready_at.size {
-    if ready_at[room] is some(time) {
-      match hotel.rooms[room].state {
-        :inspected(at) => time == Int(at)
-        :ready => time == Int(hotel.now)
-        else => time > Int(hotel.now)
-      }
-    }
+    if ready_at[room] is some(time) { is_honest_time(hotel, room, time) }
+  }
+}
+
+// A room is said to be ready now only if it has passed inspection, and in the past only since the
+// time that was given for that.
+pub spec fn is_honest_time(hotel: Hotel, index: Int, time: Int) -> Bool {
+  room = hotel.rooms.get(index) else return false
+  match room.state {
+    :inspected(at) => time == Int(at)
+    :ready => time == Int(hotel.now)
+    else => time > Int(hotel.now)
   }
 }
 

@@ -35,8 +35,9 @@ pub fn best_draft(day: Day, promises: Draft, steady: List<List<Size>>?) -> Draft
   proved require day.is_valid(promises)
   claim day.is_valid(result)
   claim allocation.keeps_all(day.demand.due, promises.matching.held, result.matching.held)
-  claim allocation.spares_all(day.demand.due, promises.matching.held, result.matching.held)
-    or result.housed() > undelayed(day, promises).housed()
+  claim allocation.spares_all(
+    day.demand.due, day.demand.now, promises.matching.held, result.matching.held,
+  ) or result.housed() > undelayed(day, promises).housed()
   claim undelayed(day, promises) returns _
   claim every rival in redirections.rivals(day, result.lists, steady) {
     redirections.is_paid(
@@ -94,7 +95,9 @@ fn houses_more(after: Draft, before: Draft) -> Bool {
 pub fn undelayed(day: Day, promises: Draft) -> Draft {
   proved require day.is_valid(promises)
   claim day.is_valid(result)
-  claim allocation.spares_all(day.demand.due, promises.matching.held, result.matching.held)
+  claim allocation.spares_all(
+    day.demand.due, day.demand.now, promises.matching.held, result.matching.held,
+  )
 
   goal = Goal.everyone(day.demand, promises.matching)
   settle_fully(day, goal, day.complete(goal, promises.schedule, promises.matching))

@@ -75,15 +75,33 @@ fn housed_and_left_out(told: [Int?]) -> (List<Size>, List<Size>) {
   (parties.filter(party => told[party] is not none), parties.filter(party => told[party] is none))
 }
 
-// Rule 10 also excuses lists whose rooms would keep an earlier promise. These hotels don't need
-// that.
-fn check_no_lists_house_more(hotel: Hotel) {
+// Could these lists keep an earlier promise in place of one, with these parties still housed?
+fn keep_earlier_promise(hotel: Hotel, lists: [List<Size>], told: [Int?], parties: [Size]) -> Bool {
+  parties.any(earlier => parties.any(later => {
+    (first, second) = (hotel.parties[earlier], hotel.parties[later])
+    if (turn(hotel, first), earlier) >= (turn(hotel, second), later) { return false }
+    if is_in_time(hotel, told, earlier) or not is_in_time(hotel, told, later) { return false }
+    var swapped = copy told
+    swapped[earlier] = model.due(hotel, first)
+    swapped[later] = none
+    model.can_house(hotel, lists, swapped, parties)
+  }))
+}
+
+fn is_in_time(hotel: Hotel, told: [Int?], party: Size) -> Bool {
+  told[party] is some(at) and model.due(hotel, hotel.parties[party]) is some(due) and at <= due
+}
+
+// Rule 10 also excuses lists whose rooms would keep an earlier promise. Most sets of hotels don't
+// need that.
+fn check_no_lists_house_more(hotel: Hotel, allows_excuse: Bool = false) {
   told = model.told_times(hotel, plan(hotel))
   (housed, left_out) = housed_and_left_out(told)
   if left_out.is_empty() { return }
   with_promises = housed.filter(party => hotel.parties[party].promised is not none)
   for lists in all_lists(hotel) {
     if not model.can_house(hotel, lists, told, with_promises) { continue }
+    if allows_excuse and keep_earlier_promise(hotel, lists, told, with_promises) { continue }
     expect model.most_housed(hotel, lists, told) <= housed.size
 
     // A promised party comes before any number of others.
@@ -107,7 +125,7 @@ fn short_staffed_hotel(seed: Int, dirty_count: Int, attendant_count: Int) -> Hot
 
 test "in small hotels, no other lists house more parties with the same promises kept" {
   set_time_limit(120s)
-  for_each_small_hotel(1000, check_no_lists_house_more)
+  for_each_small_hotel(1000, hotel => check_no_lists_house_more(hotel))
 }
 
 test "nor when the parties need every room" {
@@ -164,7 +182,7 @@ test "no lists keep more, house more or house an earlier party, where promises a
     hotel = late_hotel(seed, 7, 6, 2)
     if waiting_rooms(hotel).size > 5 { continue }
     check_no_lists_keep_more(hotel)
-    check_no_lists_house_more(hotel)
+    check_no_lists_house_more(hotel, allows_excuse: true)
     check_nobody_is_passed_over(hotel)
   }
 }
