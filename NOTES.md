@@ -1,18 +1,7 @@
 # Notes
 
 ## Open questions
-- **Does an attendant's shift have an end?** No, only a workload. One with 30 minutes left may be
-  given a room at 18:00, and a promise may depend on that.
-- **Is an attendant redirected so that an earlier guest has a room in place of a later one?** No.
-- **Which is the earlier of two promises that have both passed?** The one with the earlier promised
-  time, whichever guest came first.
-- **What is a redirection's gain measured against?** The plans that put that attendant, or all the
-  redirected ones, back on their lists. With at most 50 parties, also the plan for a
-  `redirect_minutes` of 1440. A larger hotel isn't searched twice, since that can double the time.
-- **May a redirection that helps a promised guest make early guests wait longer than it saves?**
-  Yes. It has to pay in the plan for the promises alone, and rules 3 and 9 then come before rule 6.
-  That holds even if it costs another promised guest as much as it saves. So in about 1 hotel in
-  10,000, planning again with nothing changed sends attendants back and forth.
+None.
 
 ## Rules that must always hold
 1. No room goes to two parties, and nobody gets a room that lacks what they need.
@@ -24,7 +13,9 @@
 5. No attendant is pulled from an unfinished room.
 6. An attendant is only redirected when the gain justifies it: one more promise kept, one more party
    with a room, or `redirect_minutes` of waiting saved for each attendant who is redirected. Even if
-   that's 0, some waiting has to be saved.
+   that's 0, some waiting has to be saved. The gain is measured against the rivals, which are the
+   plans that put that attendant, or all the redirected ones, back on their lists. With at most 50
+   parties, the plan for a `redirect_minutes` of 1440 is a rival too.
 7. The rooms that the plan makes ready keep as many promises as they can. Among the ways to do that,
    as many promised parties as possible have rooms. Only then does the earlier promise win, and of
    equal ones the first listed. Parties without a promise have no say in this.
@@ -47,7 +38,9 @@
   by handing one to another attendant and cleaning a room that was left dirty. A party that's left
   out there is helped by chains of changes, which can miss a way to house them.
 - Rules 7 and 8 are about the rooms that get cleaned. No attendant is redirected just so that an
-  earlier promise is kept in place of a later one, or to change who is left out.
+  earlier promise is kept in place of a later one, or to change who is left out. So nobody is
+  redirected just to house an earlier guest in place of a later one.
+- Of two promises that have both passed, the earlier promised time wins, whichever guest came first.
 - Of two promises that compete, the winner may have the room before its promised time. By rule 7, the
   loser may be a guest whose room was held, if only they can use another.
 - Guests whose promises are missed are served before early guests, unless waiting longer gives one
@@ -62,6 +55,8 @@
 - Of rooms that are ready together, the one with the fewest features is tried first. All rooms that
   are ready now count as ready together, unless a promise turns on when they were inspected.
 - Only a room whose key is given is final. Any other may change in the next plan.
+- An attendant has a workload, and no end of shift. One with 30 minutes left may be given a room at
+  18:00, and a promise may depend on that.
 - Cleaning and changing floors count as work. Waiting for a guest to leave doesn't. A change of floor
   takes the same time however far it is.
 - Inspection takes a fixed time, and isn't an attendant's work. If it's overdue, the room is expected
@@ -70,6 +65,10 @@
   count when a room is dropped for needing no cleaning, or for being past their limits.
 - In judging a redirection, only the waits of parties that have a room either way count. A guest whose
   promise is missed counts as waiting from the promised time, even if they're expected later.
+- A redirection that helps a promised guest may make early guests wait longer than it saves. It has
+  to pay in the plan for the promises alone, and rules 3 and 9 then come before rule 6. That holds
+  even if it costs another promised guest as much as it saves, so planning again with nothing changed
+  can, rarely, send attendants back and forth.
 - Spare time goes to the other dirty rooms, with their own floor preferred. Rooms that are occupied
   tonight are never put on a list. Nor is a spare room that would change whose promise is missed, or
   make a late guest later, compared with the plan for the promises alone.
