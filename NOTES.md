@@ -27,6 +27,9 @@ None.
     parties housed, unless rule 7 would have their rooms keep an earlier promise in place of one.
 11. A promise is called kept exactly when the party's room was, or will be, cleaned and inspected by
     the time it falls due. That's what kept means in every other rule.
+12. Apart from finishing the room that they're in, nobody cleans or changes floors outside their
+    shift or during a break. Every time in the other rules allows for shifts and breaks.
+13. Every break is given in full, and no room that the plan adds or keeps on a list makes one late.
 
 ## Other rules
 - An early guest is one with no promise, or one who comes before the promised time.
@@ -55,14 +58,21 @@ None.
 - Of rooms that are ready together, the one with the fewest features is tried first. All rooms that
   are ready now count as ready together, unless a promise turns on when they were inspected.
 - Only a room whose key is given is final. Any other may change in the next plan.
-- An attendant has a workload, and no end of shift. One with 30 minutes left may be given a room at
-  18:00, and a promise may depend on that.
-- Cleaning and changing floors count as work. Waiting for a guest to leave doesn't. A change of floor
-  takes the same time however far it is.
+- An attendant without `ends` never goes home. One with 30 minutes left may be given a room at 18:00,
+  and a promise may depend on that.
+- `ends` is compared with `starts` as they're given, so a shift that's already over isn't refused.
+  That attendant gets no rooms, and any breaks that they still have are late.
+- A break has one place in any list: before the first room that would otherwise be finished after its
+  `latest`, or that it wouldn't delay, and otherwise last. A room that's dropped doesn't move it.
+- A change of floor comes after a break, even if the attendant is idle before it. So a room that
+  nobody needs may be put first, if that gets them to the floor in time for a promise.
+- Cleaning and changing floors count as work. Breaks and waiting for a guest to leave don't. A change
+  of floor takes the same time however far it is.
 - Inspection takes a fixed time, and isn't an attendant's work. If it's overdue, the room is expected
   in a minute.
 - An attendant is redirected if their list changes anywhere but by adding to its end. It doesn't
-  count when a room is dropped for needing no cleaning, or for being past their limits.
+  count when a room is dropped for needing no cleaning, or for being past their limits or the end of
+  their shift, or when a break moves. It does count if they haven't started yet.
 - In judging a redirection, only the waits of parties that have a room either way count. A guest whose
   promise is missed counts as waiting from the promised time, even if they're expected later.
 - A redirection that helps a promised guest may make early guests wait longer than it saves. It has
