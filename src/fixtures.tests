@@ -146,6 +146,22 @@ pub fn late_hotel(seed: Int, room_count: Int, party_count: Int, attendant_count:
   with_past_promises(seed, crowded_hotel(seed, room_count, party_count, attendant_count))
 }
 
+// Has some attendants come on duty later, and some go home soon.
+pub fn with_shifts(seed: Int, take hotel: Hotel) -> Hotel {
+  var rng = random.new(seed ^ 0x5417)
+  for edit one in hotel.attendants {
+    if rng.chance(0.3) {
+      one.starts = near_noon(edit rng, -20, if one.unfinished is none { 40 } else { 0 })
+    }
+
+    if rng.chance(0.5) {
+      one.ends = Time(Int(one.starts else hotel.now) + 5 * rng.below(30))
+    }
+  }
+
+  hotel
+}
+
 fn near_noon(edit rng: Rng, earliest: Int, latest: Int) -> Time {
   Time(12 * 60 + 10 * rng.between(earliest / 10, latest / 10))
 }

@@ -51,6 +51,8 @@ pub data Attendant {
   floor_changes_left: Size = 2,
   unfinished: Unfinished? = none,
   list: List<Name> = [],  // the rooms that they expect to clean next, in order
+  starts: Time? = none,   // when they come on duty, or are back from the break that they're on
+  ends: Time? = none,     // when they go home
 }
 
 // The room that an attendant is in.
@@ -75,6 +77,8 @@ pub type Problem =
   | here_before_arrival(Text)
   | unfinished_not_dirty(Text)
   | on_wrong_floor(Text)
+  | ends_before_start(Text)
+  | unfinished_before_start(Text)
 
 pub Problem is Shown {
   fn text(self) -> Text {
@@ -89,6 +93,8 @@ pub Problem is Shown {
       :here_before_arrival(name) => "{name} is here, but arrives later"
       :unfinished_not_dirty(number) => "room {number} is unfinished, so it has to be dirty"
       :on_wrong_floor(name) => "{name} isn't on the floor of their unfinished room"
+      :ends_before_start(name) => "{name}'s shift ends before it starts"
+      :unfinished_before_start(name) => "{name} has an unfinished room, but starts later"
     }
   }
 }
@@ -125,6 +131,15 @@ pub fn Hotel.validate(self) {
   }
 
   @validate_lists()
+  for attendant in @attendants { attendant.validate_shift(@now) }
+}
+
+fn Attendant.validate_shift(self, now: Time) {
+  claim succeeds == rules.has_consistent_shift(self, now)
+
+  starts = @starts else return
+  if @ends is some(ends) and ends < starts { fail Problem.ends_before_start(@name) }
+  if @unfinished is not none and starts > now { fail Problem.unfinished_before_start(@name) }
 }
 
 fn Hotel.validate_lists(self) {

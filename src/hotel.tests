@@ -36,3 +36,21 @@ test "a hotel that contradicts itself is refused" {
     "Ana"
   )
 }
+
+// Ana is in a room, and Ben isn't.
+fn validate_with(name: Str, fields: Str) {
+  read_changed(`"name": "` + name + `",`, `"name": "` + name + `", ` + fields + ",").validate()
+}
+
+test "a shift can't end before it starts, though it may be empty or over" {
+  expect validate_with("Ben", `"starts": "13:00", "ends": "12:59"`) fails :ends_before_start("Ben")
+  expect validate_with("Ben", `"starts": "09:00", "ends": "08:00"`) fails :ends_before_start("Ben")
+  validate_with("Ben", `"starts": "13:00", "ends": "13:00"`)
+  validate_with("Ana", `"starts": "08:00", "ends": "11:00"`)
+  validate_with("Ana", `"ends": "11:00"`)
+}
+
+test "an attendant who is in a room has started" {
+  expect validate_with("Ana", `"starts": "12:01"`) fails :unfinished_before_start("Ana")
+  validate_with("Ana", `"starts": "12:00"`)
+}

@@ -72,6 +72,18 @@ test "a room that was inspected later than now is refused, and named" with scena
   })
 }
 
+test "a shift that contradicts itself is refused, and its attendant is named" with scenarios {
+  with_tool(() => {
+    (name, fields, message) = each(
+      ("Ana", `"starts": "12:01"`, "Ana has an unfinished room, but starts later"),
+      ("Ben", `"starts": "17:00", "ends": "16:00"`, "Ben's shift ends before it starts"),
+    )
+
+    input = small.replace("\"{name}\",", "\"{name}\", {fields},")
+    expect run_command("", input: input) == refusal(1, message)
+  })
+}
+
 test "a name can't put control characters on the screen" with scenarios {
   with_tool(() => {
     result = run_command("", input: small.replace(each("Ito", "Ana", "102"), `x\u001b\nx`))

@@ -20,7 +20,7 @@ pub fn waiting_rooms(hotel: Hotel) -> List<Size> {
 }
 
 // Returns when each room passes inspection, if the attendants follow these lists of waiting rooms.
-// They pass over a room that's past their limits.
+// They pass over a room that's past their limits, or that they'd finish after they go home.
 pub fn ready_times(hotel: Hotel, lists: [List<Size>]) -> List<Int?> {
   (now, policy) = (Int(hotel.now), hotel.policy)
   var ready_at: List<Int?> = hotel.rooms.map(room => match room.state {
@@ -31,7 +31,7 @@ pub fn ready_times(hotel: Hotel, lists: [List<Size>]) -> List<Int?> {
   })
 
   for index, attendant in hotel.attendants {
-    var clock = now, floor = attendant.floor
+    var clock = max(now, Int(attendant.starts else hotel.now)), floor = attendant.floor
     var work_left = Int(attendant.work_minutes_left)
     var changes_left = Int(attendant.floor_changes_left)
     if attendant.unfinished is some(unfinished) {
@@ -50,18 +50,12 @@ pub fn ready_times(hotel: Hotel, lists: [List<Size>]) -> List<Int?> {
       }
 
       if changes > changes_left or travel + room.cleaning_minutes > work_left { continue }
+      finish = finish_time(hotel, room, clock + travel)
+      if attendant.ends is some(ends) and finish > Int(ends) { continue }
       changes_left -= changes
       work_left -= travel + room.cleaning_minutes
       floor = room.floor
-      clock += travel
-      if room.state is :departing(at) {
-        clock = max(clock, Int(at))
-        if Int(at) <= now {
-          clock = max(clock, max(2 * now - Int(at), now + policy.overstay_minutes))
-        }
-      }
-
-      clock += room.cleaning_minutes
+      clock = finish
       ready_at[next] = clock + policy.inspection_minutes
     }
   }
@@ -69,8 +63,22 @@ pub fn ready_times(hotel: Hotel, lists: [List<Size>]) -> List<Int?> {
   ready_at
 }
 
+// Returns when a room is finished, if an attendant is at its door at this time.
+fn finish_time(hotel: Hotel, room: Room, at_door: Int) -> Int {
+  var clock = at_door
+  now = Int(hotel.now)
+  if room.state is :departing(at) {
+    clock = max(clock, Int(at))
+    if Int(at) <= now {
+      clock = max(clock, max(2 * now - Int(at), now + hotel.policy.overstay_minutes))
+    }
+  }
+
+  clock + room.cleaning_minutes
+}
+
 // Returns whether each list is a redirection. A room that needs no cleaning, or is past the
-// attendant's limits, doesn't count as part of the list that they had.
+// attendant's limits or shift, doesn't count as part of the list that they had.
 pub fn redirected(hotel: Hotel, lists: [List<Size>]) -> List<Bool> {
   waiting = waiting_rooms(hotel)
   given = hotel.attendants.map(attendant => {

@@ -1,4 +1,4 @@
-// Turns lists of rooms into timed rounds that stay within each attendant's limits.
+// Turns lists of rooms into timed rounds that stay within each attendant's limits and shift.
 //
 // Rooms and attendants are known by their positions in the Hotel, and times are minutes after
 // midnight.
@@ -21,7 +21,7 @@ pub data Progress { time: Int, floor: Floor, work_minutes: Int, floor_changes: I
 pub fn Progress.new(hotel: Hotel, attendant: Attendant) -> Progress {
   busy_minutes = attendant.unfinished?.minutes_left else 0
   Progress {
-    time: Int(hotel.now) + busy_minutes,
+    time: max(Int(hotel.now) + busy_minutes, Int(attendant.starts else hotel.now)),
     floor: attendant.floor,
     work_minutes: busy_minutes,
     floor_changes: 0,
@@ -29,7 +29,7 @@ pub fn Progress.new(hotel: Hotel, attendant: Attendant) -> Progress {
 }
 
 // Cleans a room next. Returns none, and changes nothing, if the room needs no cleaning or would
-// take the attendant past a limit.
+// take the attendant past a limit or the end of their shift.
 pub fn Progress.clean(edit self, hotel: Hotel, attendant: Attendant, index: Size) -> Stop? {
   room = hotel.rooms[index]
   empty_at = try cleanable_from(hotel, room)
@@ -40,6 +40,8 @@ pub fn Progress.clean(edit self, hotel: Hotel, attendant: Attendant, index: Size
   if @floor_changes + changes > attendant.floor_changes_left { return none }
 
   start = max(@time + travel_minutes, empty_at)
+  if attendant.ends is some(ends) and start + room.cleaning_minutes > Int(ends) { return none }
+
   self = Progress {
     time: start + room.cleaning_minutes,
     floor: room.floor,
@@ -73,7 +75,7 @@ fn ready_unaided(hotel: Hotel, room: Room) -> Int? {
     :cleaned(at) => max(Int(at) + hotel.policy.inspection_minutes, now + 1)
     :dirty | :departing(_) => {
       cleaner = try hotel.attendants.first_where(attendant => is_in(attendant, room))
-      Progress(hotel, cleaner).time + hotel.policy.inspection_minutes
+      now + (try cleaner.unfinished).minutes_left + hotel.policy.inspection_minutes
     }
     :unavailable => none
   }
@@ -133,7 +135,7 @@ pub fn Housekeeping.offers(self, attendant: Size, list: [Size]) -> List<Offer> {
 }
 
 // Times a list of rooms for each attendant. Any lists will do, since a room is passed over if it
-// needs no cleaning, if someone else has it, or if it doesn't fit in the attendant's limits.
+// needs no cleaning, if someone else has it, or if it doesn't fit their limits or shift.
 pub fn Housekeeping.lay_out(self, lists: [List<Size>]) -> Schedule {
   require lists.size == @hotel.attendants.size
   claim rules.are_fair_rounds(@hotel, result.rounds)

@@ -1,5 +1,6 @@
 // The rules of NOTES.md, as terms for claims. They read only the hotel and the answer, and share no
 // code with the planner.
+import ./clock { Time }
 import ./hotel { Attendant, Hotel, Name, Party, Room }
 import ./matching { Offer }
 import ./planner { Answer, Placement }
@@ -18,6 +19,13 @@ pub spec fn is_consistent(hotel: Hotel) -> Bool {
         and (party.room is not some(number) or has_room(hotel, number))
     })
     and has_consistent_lists(hotel)
+    and every attendant in hotel.attendants { has_consistent_shift(attendant, hotel.now) }
+}
+
+// The shift doesn't end before it starts, and has started if they're in a room.
+pub spec fn has_consistent_shift(attendant: Attendant, now: Time) -> Bool {
+  attendant.starts is not some(starts)
+    or (attendant.ends else starts) >= starts and (attendant.unfinished is none or starts <= now)
 }
 
 spec fn has_room(hotel: Hotel, number: Name) -> Bool {
