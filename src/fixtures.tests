@@ -1,7 +1,9 @@
 // Short ways to write hotels in tests. It's noon in all of them.
 import random { Rng }
 import ./clock { Time }
-import ./hotel { Attendant, Floor, Hotel, Minutes, Party, Room, RoomState, TaskMinutes, Unfinished }
+import ./hotel {
+  Attendant, Break, Floor, Hotel, Minutes, Party, Room, RoomState, TaskMinutes, Unfinished,
+}
 
 pub fn time(text: Str) -> Time { clock.parse(text) else panic("a test has a bad time") }
 
@@ -27,6 +29,10 @@ pub fn attendant(
   left: Minutes = 240,
 ) -> Attendant {
   Attendant { name, floor, work_minutes_left: left, list: list.map(number => hotel.Name(number)) }
+}
+
+pub fn pause(minutes: TaskMinutes, earliest: Str, latest: Str? = none) -> Break {
+  Break { minutes, earliest: time(earliest), latest: latest.map(text => time(text)) }
 }
 
 pub fn waiting(name: Str, since: Str, take needs: List<Text> = []) -> Party {

@@ -50,10 +50,16 @@ pub data Attendant {
   work_minutes_left: Minutes,  // until their workload limit, counting the room that they're in
   floor_changes_left: Size = 2,
   unfinished: Unfinished? = none,
-  list: List<Name> = [],  // the rooms that they expect to clean next, in order
-  starts: Time? = none,   // when they come on duty, or are back from the break that they're on
-  ends: Time? = none,     // when they go home
+  list: List<Name> = [],     // the rooms that they expect to clean next, in order
+  starts: Time? = none,      // when they come on duty, or are back from the break that they're on
+  ends: Time? = none,        // when they go home
+  breaks: List<Break> = [],  // those that are still to be taken, in order
 }
+
+// A break has to begin between these times, inclusive. Without `latest`, it's fixed.
+pub data Break { minutes: TaskMinutes, earliest: Time, latest: Time? = none }
+
+pub fn Break.begins_by(self) -> Int { Int(@latest else @earliest) }
 
 // The room that an attendant is in.
 pub data Unfinished { room: Name, minutes_left: TaskMinutes }
@@ -79,6 +85,9 @@ pub type Problem =
   | on_wrong_floor(Text)
   | ends_before_start(Text)
   | unfinished_before_start(Text)
+  | break_latest_too_soon(Text)
+  | breaks_overlap(Text)
+  | break_past_end(Text)
 
 pub Problem is Shown {
   fn text(self) -> Text {
@@ -95,6 +104,9 @@ pub Problem is Shown {
       :on_wrong_floor(name) => "{name} isn't on the floor of their unfinished room"
       :ends_before_start(name) => "{name}'s shift ends before it starts"
       :unfinished_before_start(name) => "{name} has an unfinished room, but starts later"
+      :break_latest_too_soon(name) => "{name} has a break whose latest is before its earliest"
+      :breaks_overlap(name) => "{name} has a break that could run into the next one"
+      :break_past_end(name) => "{name} has a break that could run past the end of the shift"
     }
   }
 }
@@ -131,7 +143,10 @@ pub fn Hotel.validate(self) {
   }
 
   @validate_lists()
-  for attendant in @attendants { attendant.validate_shift(@now) }
+  for attendant in @attendants {
+    attendant.validate_shift(@now)
+    attendant.validate_breaks()
+  }
 }
 
 fn Attendant.validate_shift(self, now: Time) {
@@ -140,6 +155,20 @@ fn Attendant.validate_shift(self, now: Time) {
   starts = @starts else return
   if @ends is some(ends) and ends < starts { fail Problem.ends_before_start(@name) }
   if @unfinished is not none and starts > now { fail Problem.unfinished_before_start(@name) }
+}
+
+fn Attendant.validate_breaks(self) {
+  claim succeeds == rules.has_consistent_breaks(self)
+
+  for index, one in @breaks {
+    if one.begins_by() < Int(one.earliest) { fail Problem.break_latest_too_soon(@name) }
+    over_by = one.begins_by() + one.minutes
+    if @breaks.get(index + 1) is some(next) and over_by > Int(next.earliest) {
+      fail Problem.breaks_overlap(@name)
+    }
+
+    if @ends is some(ends) and over_by > Int(ends) { fail Problem.break_past_end(@name) }
+  }
 }
 
 fn Hotel.validate_lists(self) {

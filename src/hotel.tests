@@ -54,3 +54,39 @@ test "an attendant who is in a room has started" {
   expect validate_with("Ana", `"starts": "12:01"`) fails :unfinished_before_start("Ana")
   validate_with("Ana", `"starts": "12:00"`)
 }
+
+fn validate_breaks(breaks: Str) {
+  validate_with("Ben", `"ends": "16:00", "breaks": [` + breaks + "]")
+}
+
+test "a break has a time when it may begin" {
+  expect validate_breaks(
+    `{"minutes": 30, "earliest": "12:30", "latest": "12:29"}`
+  ) fails :break_latest_too_soon("Ben")
+  validate_breaks(`{"minutes": 30, "earliest": "12:30", "latest": "12:30"}`)
+}
+
+test "a break that begins at its latest is over in time for the next, and for the end" {
+  lunch = each(
+    `{"minutes": 30, "earliest": "12:00", "latest": "13:00"}, `,
+    `{"minutes": 30, "earliest": "13:00"}, `,
+  )
+
+  validate_breaks(lunch + `{"minutes": 150, "earliest": "13:30"}`)
+  expect validate_breaks(lunch + `{"minutes": 15, "earliest": "13:29"}`) fails :breaks_overlap(
+    "Ben"
+  )
+  expect validate_breaks(lunch + `{"minutes": 15, "earliest": "10:00"}`) fails :breaks_overlap(
+    "Ben"
+  )
+  expect validate_breaks(
+    lunch + `{"minutes": 15, "earliest": "15:00", "latest": "15:46"}`
+  ) fails :break_past_end("Ben")
+}
+
+test "a break lasts from a minute to a day" {
+  validate_with("Ben", `"breaks": [{"earliest": "12:00", "minutes": ` + each("1", "1440") + "}]")
+  expect validate_breaks(
+    `{"earliest": "12:00", "minutes": ` + each("0", "1441") + "}"
+  ) fails json.Error { path: "attendants[1].breaks[0].minutes", .. }
+}

@@ -77,6 +77,21 @@ test "a shift that contradicts itself is refused, and its attendant is named" wi
     (name, fields, message) = each(
       ("Ana", `"starts": "12:01"`, "Ana has an unfinished room, but starts later"),
       ("Ben", `"starts": "17:00", "ends": "16:00"`, "Ben's shift ends before it starts"),
+      (
+        "Ben",
+        `"breaks": [{"minutes": 30, "earliest": "13:00", "latest": "12:00"}]`,
+        "Ben has a break whose latest is before its earliest",
+      ),
+      (
+        "Ben",
+        `"breaks": [{"minutes": 30, "earliest": "13:00"}, {"minutes": 15, "earliest": "13:29"}]`,
+        "Ben has a break that could run into the next one",
+      ),
+      (
+        "Ben",
+        `"ends": "13:29", "breaks": [{"minutes": 30, "earliest": "13:00"}]`,
+        "Ben has a break that could run past the end of the shift",
+      ),
     )
 
     input = small.replace("\"{name}\",", "\"{name}\", {fields},")

@@ -53,23 +53,34 @@ fn promise_status(answer: Answer) -> Text {
   if placement.late_minutes == 0 { "kept" } else { "LATE by {placement.late_minutes} min" }
 }
 
+// A line of an attendant's round.
+data Row { start: Int, finish: Int, what: Text, note: Text }
+
 fn round_section(hotel: Hotel, attendant: Attendant, round: Round, is_redirected: Bool) -> Text {
-  var rows = List<List<Text>>()
+  var rows = List<Row>()
   if attendant.unfinished is some(unfinished) {
     finish = Int(hotel.now) + unfinished.minutes_left
-    rows.push([span(Int(hotel.now), finish), unfinished.room, "finish first"])
+    rows.push(Row { start: Int(hotel.now), finish, what: unfinished.room, note: "finish first" })
   }
 
   var floor = attendant.floor
   for stop in round.stops {
     room = hotel.rooms[stop.room]
     note = if room.floor == floor { "" } else { "go to floor {room.floor}" }
-    rows.push([span(stop.start, stop.finish), room.number, note])
+    rows.push(Row { start: stop.start, finish: stop.finish, what: room.number, note })
     floor = room.floor
   }
 
+  for rest in round.breaks {
+    note = if rest.is_late { "LATE" } else { "" }
+    rows.push(Row { start: rest.start, finish: rest.finish, what: "break", note })
+  }
+
+  rows.sort_by(row => row.start)
   title = "{attendant.name}: {round.work_minutes} of {attendant.work_minutes_left} min"
-  section(if is_redirected { "{title}, REDIRECTED" } else { title }, rows)
+  section(if is_redirected { "{title}, REDIRECTED" } else { title }, rows.map(cells))
 }
 
-fn span(start: Int, finish: Int) -> Text { "{clock.format(start)}-{clock.format(finish)}" }
+fn cells(row: Row) -> List<Text> {
+  ["{clock.format(row.start)}-{clock.format(row.finish)}", row.what, row.note]
+}

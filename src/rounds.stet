@@ -1,22 +1,37 @@
-// Turns lists of rooms into timed rounds that stay within each attendant's limits and shift.
+// Turns lists of rooms into timed rounds that stay within each attendant's limits and shift, with
+// their breaks in place.
 //
 // Rooms and attendants are known by their positions in the Hotel, and times are minutes after
 // midnight.
-import ./hotel { Attendant, Floor, Hotel, Room }
+import ./hotel { Attendant, Break, Floor, Hotel, Room }
 import ./matching { Offer }
 import ./rules
 
 pub data Stop { room: Size, start: Int, finish: Int }
 
+// A break as it's taken. It's late if it begins after its `latest`.
+pub data Rest { start: Int, finish: Int, is_late: Bool }
+
 // What one attendant does after the room that they're in. The work includes that room.
-pub data Round { stops: List<Stop>, work_minutes: Int, floor_changes: Int }
+pub data Round {
+  stops: List<Stop>,
+  breaks: List<Rest> = [],  // for each of the attendant's breaks
+  work_minutes: Int,
+  floor_changes: Int,
+}
 
 // A round for each attendant, and for each room the time when it passes inspection, which may be in
 // the past. That is none for a room that nobody will clean, or that can't be had today.
 pub data Schedule { rounds: List<Round>, ready_at: List<Int?> }
 
 // An attendant partway through a round.
-pub data Progress { time: Int, floor: Floor, work_minutes: Int, floor_changes: Int }
+pub data Progress {
+  time: Int,
+  floor: Floor,
+  work_minutes: Int,
+  floor_changes: Int,
+  breaks_taken: Size,
+}
 
 pub fn Progress.new(hotel: Hotel, attendant: Attendant) -> Progress {
   busy_minutes = attendant.unfinished?.minutes_left else 0
@@ -25,11 +40,12 @@ pub fn Progress.new(hotel: Hotel, attendant: Attendant) -> Progress {
     floor: attendant.floor,
     work_minutes: busy_minutes,
     floor_changes: 0,
+    breaks_taken: 0,
   }
 }
 
-// Cleans a room next. Returns none, and changes nothing, if the room needs no cleaning or would
-// take the attendant past a limit or the end of their shift.
+// Cleans a room next, after any breaks that come before it. Returns none, and changes nothing, if
+// the room needs no cleaning or would take the attendant past a limit or the end of their shift.
 pub fn Progress.clean(edit self, hotel: Hotel, attendant: Attendant, index: Size) -> Stop? {
   room = hotel.rooms[index]
   empty_at = try cleanable_from(hotel, room)
@@ -39,7 +55,18 @@ pub fn Progress.clean(edit self, hotel: Hotel, attendant: Attendant, index: Size
   if work_minutes > attendant.work_minutes_left { return none }
   if @floor_changes + changes > attendant.floor_changes_left { return none }
 
-  start = max(@time + travel_minutes, empty_at)
+  var start = max(@time + travel_minutes, empty_at), free_at = @time, breaks_taken = @breaks_taken
+  while attendant.breaks.get(breaks_taken) is some(next) {
+    back_at = Rest(next, free_at).finish
+    start_after = max(back_at + travel_minutes, empty_at)
+
+    // A break waits if it would delay the room, and can still begin in time afterwards.
+    if start_after > start and start + room.cleaning_minutes <= next.begins_by() { break }
+    start = start_after
+    free_at = back_at
+    breaks_taken += 1
+  }
+
   if attendant.ends is some(ends) and start + room.cleaning_minutes > Int(ends) { return none }
 
   self = Progress {
@@ -47,9 +74,25 @@ pub fn Progress.clean(edit self, hotel: Hotel, attendant: Attendant, index: Size
     floor: room.floor,
     work_minutes,
     floor_changes: @floor_changes + changes,
+    breaks_taken,
   }
 
   Stop { room: index, start, finish: @time }
+}
+
+fn Rest.new(asked: Break, free_at: Int) -> Rest {
+  start = max(free_at, Int(asked.earliest))
+  Rest { start, finish: start + asked.minutes, is_late: start > asked.begins_by() }
+}
+
+// Takes the attendant's next breaks from this time on, until `count` have been taken.
+fn take_breaks(attendant: Attendant, from: Int, count: Size, edit breaks: List<Rest>) {
+  var free_at = from
+  while breaks.size < count {
+    rest = Rest(attendant.breaks[breaks.size], free_at)
+    free_at = rest.finish
+    breaks.push(rest)
+  }
 }
 
 // Returns when an attendant can first go into a room, or none if it needs no cleaning.
@@ -184,7 +227,7 @@ fn walk(hotel: Hotel, attendant: Attendant, list: [Size], edit ready_at: List<In
   claim rules.is_fair_round(hotel, attendant, result) and rules.has_no_repeats(result.stops)
   claim are_noted(hotel, result.stops, ready_at) and adds_only(result.stops, old ready_at, ready_at)
 
-  var progress = Progress(hotel, attendant), stops = List<Stop>()
+  var progress = Progress(hotel, attendant), stops = List<Stop>(), breaks = List<Rest>()
   for room in list {
     // Each stop follows from where and when the one before it ended.
     invariant rules.can_be_walked(hotel, attendant, stops)
@@ -194,12 +237,20 @@ fn walk(hotel: Hotel, attendant: Attendant, list: [Size], edit ready_at: List<In
     invariant progress.floor == rules.floor_after(hotel, attendant, stops)
 
     if ready_at[room] is not none { continue }
+    free_at = progress.time
     stop = progress.clean(hotel, attendant, room) else continue
+    take_breaks(attendant, free_at, progress.breaks_taken, edit breaks)
     ready_at[room] = stop.finish + hotel.policy.inspection_minutes
     stops.push(stop)
   }
 
-  Round { stops, work_minutes: progress.work_minutes, floor_changes: progress.floor_changes }
+  take_breaks(attendant, progress.time, attendant.breaks.size, edit breaks)
+  Round {
+    stops,
+    breaks,
+    work_minutes: progress.work_minutes,
+    floor_changes: progress.floor_changes,
+  }
 }
 
 // Returns the rooms of each attendant's round.

@@ -1,7 +1,7 @@
 // The rules of NOTES.md, as terms for claims. They read only the hotel and the answer, and share no
 // code with the planner.
 import ./clock { Time }
-import ./hotel { Attendant, Hotel, Name, Party, Room }
+import ./hotel { Attendant, Break, Hotel, Name, Party, Room }
 import ./matching { Offer }
 import ./planner { Answer, Placement }
 import ./rounds { Round, Stop }
@@ -19,13 +19,30 @@ pub spec fn is_consistent(hotel: Hotel) -> Bool {
         and (party.room is not some(number) or has_room(hotel, number))
     })
     and has_consistent_lists(hotel)
-    and every attendant in hotel.attendants { has_consistent_shift(attendant, hotel.now) }
+    and every attendant in hotel.attendants {
+      has_consistent_shift(attendant, hotel.now) and has_consistent_breaks(attendant)
+    }
 }
 
 // The shift doesn't end before it starts, and has started if they're in a room.
 pub spec fn has_consistent_shift(attendant: Attendant, now: Time) -> Bool {
   attendant.starts is not some(starts)
     or (attendant.ends else starts) >= starts and (attendant.unfinished is none or starts <= now)
+}
+
+pub spec fn latest_start(asked: Break) -> Int {
+  if asked.latest is some(latest) { Int(latest) } else { Int(asked.earliest) }
+}
+
+// Each break has a time when it may begin. However late in that it does, it's over before the next
+// may begin, and by the end of the shift.
+pub spec fn has_consistent_breaks(attendant: Attendant) -> Bool {
+  every index, asked in attendant.breaks {
+    over_by = latest_start(asked) + asked.minutes
+    Int(asked.earliest) <= latest_start(asked)
+      and (attendant.breaks.get(index + 1) is not some(next) or over_by <= Int(next.earliest))
+      and (attendant.ends is not some(ends) or over_by <= Int(ends))
+  }
 }
 
 spec fn has_room(hotel: Hotel, number: Name) -> Bool {
