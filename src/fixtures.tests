@@ -168,6 +168,34 @@ pub fn with_shifts(seed: Int, take hotel: Hotel) -> Hotel {
   hotel
 }
 
+// Gives shifts too, and most attendants a break or two, soon enough to get in the way. Some can't
+// begin in time. A change of floor may take longer, so that it matters which side of a break it's
+// on.
+pub fn with_breaks(seed: Int, take given: Hotel) -> Hotel {
+  var rng = random.new(seed ^ 0xb4ea), hotel = with_shifts(seed, given)
+  if rng.chance(0.5) {
+    hotel.policy.floor_change_minutes = Minutes(5 * rng.between(2, 4))
+  }
+
+  for edit one in hotel.attendants {
+    var from = Int(hotel.now) - 10
+    for _ in 0..rng.below(4) {
+      earliest = from + 5 * rng.below(10)
+      latest = if rng.chance(0.5) { earliest + 5 * rng.below(10) } else { earliest }
+      minutes = TaskMinutes(5 * rng.between(1, 8))
+      from = latest + minutes
+      if one.ends is some(ends) and from > Int(ends) { break }
+      one.breaks.push(Break {
+        minutes,
+        earliest: Time(earliest),
+        latest: if latest > earliest { Time(latest) } else { none },
+      })
+    }
+  }
+
+  hotel
+}
+
 fn near_noon(edit rng: Rng, earliest: Int, latest: Int) -> Time {
   Time(12 * 60 + 10 * rng.between(earliest / 10, latest / 10))
 }

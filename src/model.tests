@@ -1,7 +1,7 @@
 // A slow, plain model of a hotel, written from NOTES.md. It shares no code with the planner, so
 // that a slip there can't change what the planner is compared with.
 import ./fixtures
-import ./hotel { Hotel, Party, Room }
+import ./hotel { Attendant, Break, Hotel, Party, Room }
 import ./planner { Answer, Plan }
 
 pub fn indexes(count: Size) -> List<Size> { List.filled_by(count, index => index) }
@@ -31,36 +31,69 @@ pub fn ready_times(hotel: Hotel, lists: [List<Size>]) -> List<Int?> {
   })
 
   for index, attendant in hotel.attendants {
-    var clock = max(now, Int(attendant.starts else hotel.now)), floor = attendant.floor
-    var work_left = Int(attendant.work_minutes_left)
-    var changes_left = Int(attendant.floor_changes_left)
     if attendant.unfinished is some(unfinished) {
-      clock += unfinished.minutes_left
-      work_left -= unfinished.minutes_left
       inside = hotel.rooms.find_where(room => room.number == unfinished.room) else panic("no room")
-      ready_at[inside] = clock + policy.inspection_minutes
+      ready_at[inside] = now + unfinished.minutes_left + policy.inspection_minutes
     }
 
-    for next in lists[index] {
-      room = hotel.rooms[next]
-      (changes, travel) = if room.floor == floor {
-        (0, 0)
-      } else {
-        (1, Int(policy.floor_change_minutes))
-      }
-
-      if changes > changes_left or travel + room.cleaning_minutes > work_left { continue }
-      finish = finish_time(hotel, room, clock + travel)
-      if attendant.ends is some(ends) and finish > Int(ends) { continue }
-      changes_left -= changes
-      work_left -= travel + room.cleaning_minutes
-      floor = room.floor
-      clock = finish
-      ready_at[next] = clock + policy.inspection_minutes
+    for (room, finish) in follow(hotel, attendant, lists[index]).finishes {
+      ready_at[room] = finish + policy.inspection_minutes
     }
   }
 
   ready_at
+}
+
+// When each room that an attendant cleans is finished, and when each of their breaks begins.
+pub data Timetable { finishes: List<(Size, Int)> = [], break_starts: List<Int> = [] }
+
+pub fn follow(hotel: Hotel, attendant: Attendant, list: [Size]) -> Timetable {
+  busy = attendant.unfinished?.minutes_left else 0
+  var clock = Int(max(attendant.starts else hotel.now, hotel.now)) + busy, floor = attendant.floor
+  var work_left = attendant.work_minutes_left - busy
+  var changes_left = Int(attendant.floor_changes_left), made = Timetable {}
+  for next in list {
+    room = hotel.rooms[next]
+    (changes, travel) = if room.floor == floor {
+      (0, 0)
+    } else {
+      (1, Int(hotel.policy.floor_change_minutes))
+    }
+
+    if changes > changes_left or travel + room.cleaning_minutes > work_left { continue }
+
+    // Tries the room after none of the breaks that are left, after one, and so on.
+    left = attendant.breaks[made.break_starts.size..]
+    (starts, free) = in_a_row(left, clock)
+    finishes = free.map(time => finish_time(hotel, room, time + travel))
+    count = indexes(left.size).first_where(index => {
+      finishes[index] <= Int(left[index].latest else left[index].earliest)
+        and finishes[index + 1] != finishes[index]
+    }) else left.size
+
+    if attendant.ends is some(ends) and finishes[count] > Int(ends) { continue }
+    changes_left -= changes
+    work_left -= travel + room.cleaning_minutes
+    floor = room.floor
+    clock = finishes[count]
+    made.finishes.push((next, clock))
+    made.break_starts.extend(starts[..count])
+  }
+
+  made.break_starts += in_a_row(attendant.breaks[made.break_starts.size..], clock).0
+  made
+}
+
+// Takes breaks one after another. Returns when each begins, and when the attendant is free before
+// the first and after each.
+fn in_a_row(breaks: [Break], from: Int) -> (List<Int>, List<Int>) {
+  var starts = List<Int>(), free: List<Int> = [from]
+  for index, one in breaks {
+    starts.push(max(free[index], Int(one.earliest)))
+    free.push(starts[index] + one.minutes)
+  }
+
+  (starts, free)
 }
 
 // Returns when a room is finished, if an attendant is at its door at this time.

@@ -52,14 +52,23 @@ fn round_lines(
     lines.push("{hh_mm(stop.start)}-{hh_mm(stop.finish)} {hotel.rooms[stop.room].number}{note}")
   }
 
+  for rest in round.breaks {
+    lines.push(
+      "{hh_mm(rest.start)}-{hh_mm(rest.finish)} break{if rest.is_late { " LATE" } else { "" }}"
+    )
+  }
+
+  // Each row begins with its time.
+  lines[2..].sort()
   lines
 }
 
 test "every line that's printed says what the plan does" {
-  has_past_promises = each(false, true)
+  (has_past_promises, has_breaks) = each((false, false), (true, false), (true, true))
   for seed in 0..500 {
     var hotel = crowded_hotel(seed, 10, 8, 3)
     if has_past_promises { hotel = fixtures.with_past_promises(seed, hotel) }
+    if has_breaks { hotel = fixtures.with_breaks(seed, hotel) }
     made = planner.plan(hotel)
     var lines: List<Text> = ["Desk at 12:00"]
     for index, party in hotel.parties { lines.push(desk_line(hotel, party, made.answers[index])) }

@@ -1,6 +1,6 @@
 // Checks the rules in NOTES.md on random hotels. The checks are written from the spec, and use
 // nothing of the planner's but `plan`.
-import ./fixtures { crowded_hotel, late_hotel, random_hotel }
+import ./fixtures { crowded_hotel, late_hotel, random_hotel, with_breaks }
 import ./hotel { Attendant, Hotel, Name, Party, Policy }
 import ./model { lists_of, ready_times, seat }
 import ./planner { Placement, Plan, plan }
@@ -12,6 +12,8 @@ fn for_each_hotel<E>(check: fn(Hotel) fails E) {
   for seed in 0..60 { check(random_hotel(seed, 30, 16, 5)) }
   for seed in 0..600 { check(late_hotel(seed, 8, 7, 2)) }
   for seed in 0..60 { check(late_hotel(seed, 30, 20, 5)) }
+  for seed in 0..600 { check(with_breaks(seed, random_hotel(seed, 8, 5, 2))) }
+  for seed in 0..60 { check(with_breaks(seed, late_hotel(seed, 30, 20, 5))) }
 }
 
 fn placement_of(made: Plan, party: Size) -> Placement? {
@@ -49,6 +51,32 @@ fn check_round(hotel: Hotel, attendant: Attendant, round: Round, edit finished: 
   expect round.work_minutes == work and round.floor_changes == changes
 }
 
+// Goes through the day a minute at a time, with no thought for where a break belongs.
+fn check_time_off(hotel: Hotel, attendant: Attendant, round: Round) {
+  expect round.breaks.size == attendant.breaks.size
+  var is_off = List.filled(round.stops.last()?.finish else 0, false)
+  for minute, edit off in is_off {
+    off = minute < Int(attendant.starts else hotel.now)
+      or attendant.ends is some(ends) and minute >= Int(ends)
+      or round.breaks.any(rest => rest.start <= minute < rest.finish)
+  }
+
+  var floor = attendant.floor
+  for stop in round.stops {
+    is_same_floor = replace(edit floor, hotel.rooms[stop.room].floor) == floor
+    sets_off = stop.start - if is_same_floor { 0 } else { hotel.policy.floor_change_minutes }
+    expect not is_off[sets_off..stop.finish].has(true)
+  }
+
+  idle = model.follow(hotel, attendant, []).break_starts
+  for index, rest in round.breaks {
+    asked = attendant.breaks[index]
+    expect rest.finish - rest.start == asked.minutes and rest.start >= idle[index]
+    expect rest.is_late == (rest.start > Int(asked.latest else asked.earliest))
+    expect not rest.is_late or rest.start == idle[index]
+  }
+}
+
 fn check_placement(hotel: Hotel, party: Party, placement: Placement, finished: Map<Text, Int>) {
   room = hotel.rooms[placement.room]
   expect Set.of(room.features).has_all(Set.of(party.needs))
@@ -66,6 +94,7 @@ fn check_plan(hotel: Hotel) {
   var finished = Map<Text, Int>(), given = Set<Size>()
   for index, attendant in hotel.attendants {
     check_round(hotel, attendant, made.rounds[index], edit finished)
+    check_time_off(hotel, attendant, made.rounds[index])
   }
 
   for index, party in hotel.parties {

@@ -1,5 +1,5 @@
 // Attendants who come on duty later, or go home.
-import ./fixtures { at_noon, attendant, expected, promised, room, time, waiting, with_shifts }
+import ./fixtures { at_noon, attendant, expected, promised, room, time, waiting, with_breaks }
 import ./hotel { Attendant, Hotel, Policy, Unfinished }
 import ./model
 import ./planner { plan }
@@ -66,24 +66,23 @@ test "redirecting an attendant who hasn't started has to pay too" {
 fn check_against_model(hotel: Hotel) {
   made = plan(hotel)
   lists = model.lists_of(made)
-  ready_at = model.ready_times(hotel, lists)
-  for round in made.rounds {
-    for stop in round.stops {
-      expect ready_at[stop.room] == stop.finish + hotel.policy.inspection_minutes
-    }
+  for index, round in made.rounds {
+    timetable = model.follow(hotel, hotel.attendants[index], lists[index])
+    expect round.stops.map(stop => (stop.room, stop.finish)) == timetable.finishes
+    expect round.breaks.map(rest => rest.start) == timetable.break_starts
   }
 
   expect made.redirected == model.redirected(hotel, lists)
   expect model.promises_kept(hotel, made) == model.most_kept(hotel, lists)
 }
 
-test "each round is timed as the model says" {
+test "each room and break is timed as the model says" {
   set_time_limit(120s)
   for seed in 0..2000 {
-    check_against_model(with_shifts(seed, fixtures.random_hotel(seed, 14, 8, 3)))
+    check_against_model(with_breaks(seed, fixtures.random_hotel(seed, 14, 8, 3)))
   }
 }
 
 test "and so under any policy" (seed: Int, policy: Policy) {
-  check_against_model(with_shifts(seed, Hotel { ..fixtures.crowded_hotel(seed, 12, 8, 3), policy }))
+  check_against_model(Hotel { ..with_breaks(seed, fixtures.crowded_hotel(seed, 12, 8, 3)), policy })
 }
