@@ -74,7 +74,7 @@ pub fn Trial.rules_out(self, relief: fn(Bottleneck) -> Int) -> Bool {
   not @bottlenecks.all(bottleneck => @allows(bottleneck, relief(bottleneck)))
 }
 
-pub fn Trial.change_to(self, lists: [List<Size>]) -> Change {
+fn Trial.change_to(self, lists: [List<Size>]) -> Change {
   var change = Change {}
   for attendant, list in lists {
     change.before += @day.housekeeping.offers(attendant, @start.lists[attendant])

@@ -1,6 +1,6 @@
 // Where breaks go in a round, and what they mean for the guests.
-import ./fixtures { at_noon, attendant, expected, pause, promised, room, time, waiting }
-import ./hotel { Attendant, Break, Hotel, Room, Unfinished }
+import ./fixtures { at_noon, attendant, expected, minute, pause, promised, room, time, waiting }
+import ./hotel { Attendant, Break, Hotel, Party, Room, Unfinished }
 import ./planner { plan }
 import ./report
 
@@ -106,4 +106,42 @@ test "an attendant is redirected to clean a promised room before their break" {
     Ben: 0 of 0 min
       12:00-12:10  break  LATE
     """
+}
+
+// Ana's break is at 12:30. Silva's suite takes too long to come before it. If she goes up to clean
+// 202 first, which nobody needs, she saves the change of floor after it.
+fn suite_after_break(take silva: Party) -> Hotel {
+  rooms = [
+    room("201", :dirty, ["suite"]),
+    Room { ..room("202", :dirty), cleaning_minutes: 20 },
+    Room { ..room("101", :dirty), cleaning_minutes: 20 },
+  ]
+  at_noon(rooms, [Party { ..silva, needs: ["suite"] }], [ana([], [pause(30, "12:30")])])
+}
+
+fn is_suite_ready_first(hotel: Hotel) -> Bool {
+  plan(hotel).answers[0] is :placed(stay) and stay.ready_at == minute("13:40")
+}
+
+test "a room that nobody needs is cleaned first, if changing floors before a break keeps a promise" {
+  expect is_suite_ready_first(suite_after_break(promised("Silva", "13:40")))
+}
+
+test "or if the needed room only then fits in the shift" {
+  var hotel = suite_after_break(each(promised("Silva", "15:00"), waiting("Silva", "11:00")))
+  hotel.attendants[0].ends = time("13:30")
+  expect is_suite_ready_first(hotel)
+}
+
+// While Ana waits for 101's guest, her break delays nothing. Otherwise it comes between 102
+// and 103.
+test "or if that gets a break out of the way, with no change of floor" {
+  rooms = [
+    room("103", :departing(time("12:50")), ["king"]),
+    room("102", :departing(time("12:29")), ["twin"]),
+    Room { ..room("101", :departing(time("12:30"))), cleaning_minutes: 10 },
+  ]
+  parties = [promised("Roy", "13:20", ["twin"]), promised("Silva", "13:50", ["king"])]
+  hotel = at_noon(rooms, parties, [ana([], [pause(30, "12:00", "13:00")])])
+  expect plan(hotel).answers.all(answer => answer is :placed(stay) and stay.late_minutes == 0)
 }

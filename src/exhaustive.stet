@@ -1,6 +1,7 @@
 // Tries all possible lists, in a hotel that's small enough.
-import ./bottlenecks { Trial }
+import ./bottlenecks { Change, Trial }
 import ./drafts { Day }
+import ./matching { Offer }
 
 // Up to these limits, no lists keep more promises than the plan's, or house more parties.
 const max_attendants = 3
@@ -12,21 +13,35 @@ pub fn is_small(day: Day) -> Bool {
 
 pub fn try_all(edit trial: Trial) {
   day = trial.day
+  before = hoped_for(day, trial.start.lists, [])
   explore(day, (lists, undecided) => {
     if undecided.is_empty() {
       trial.consider(lists)
       return false
     }
 
-    // Adding a room makes no other ready any sooner, so this is the most that can be hoped for.
-    var hoped = trial.change_to(lists)
-    hoped.after += undecided.map(room => day.housekeeping.soonest(room))
+    hoped = Change { before, after: hoped_for(day, lists, undecided) }
     not trial.rules_out(bottleneck => bottleneck.relief(hoped))
   })
 }
 
-// Builds all lists that are within the attendants' limits, a room at a time. `visit` is given the
-// lists so far and the rooms that may still be added, and returns whether to go on from there.
+// Returns the soonest that each room can be ready, wherever the undecided ones are added to these
+// lists. With none undecided, that's just when it is.
+pub fn hoped_for(day: Day, lists: [List<Size>], undecided: [Size]) -> List<Offer> {
+  var offers = undecided.map(room => day.housekeeping.soonest(room))
+  for attendant, list in lists {
+    offers += if undecided.is_empty() {
+      day.housekeeping.offers(attendant, list)
+    } else {
+      day.housekeeping.offers_at_best(attendant, list)
+    }
+  }
+
+  offers
+}
+
+// Builds all lists that may be within the attendants' limits, a room at a time. `visit` is given
+// the lists so far and the rooms that may still be added, and returns whether to go on from there.
 pub fn explore(day: Day, visit: fn([List<Size>], [Size]) -> Bool) {
   add_rooms(day, day.standing.map(_ => List<Size>()), day.housekeeping.waiting_rooms(), visit)
 }
@@ -47,8 +62,8 @@ fn add_rooms(
       var longer = copy lists
       longer[attendant].insert(position, room)
 
-      // No room that's added later can make a list fit.
-      if day.housekeeping.offers(attendant, longer[attendant]).size > list.size {
+      // No room that's added later can make a list fit, if it doesn't without the breaks.
+      if day.housekeeping.offers_at_best(attendant, longer[attendant]).size > list.size {
         add_rooms(day, longer, rooms[1..], visit)
       }
     }

@@ -67,7 +67,7 @@ fn rank(draft: Draft) -> (Int, Int, Int, Cost) {
 }
 
 // Would these lists do better than `start`, if the undecided rooms were all cleaned at once too?
-// If not, adding them won't help, since that makes no other room ready any sooner.
+// If not, there's no way to add them that helps.
 fn could_do_better(
   day: Day,
   goal: Goal,
@@ -75,8 +75,8 @@ fn could_do_better(
   lists: [List<Size>],
   undecided: [Size],
 ) -> Bool {
-  var ready_at = day.housekeeping.lay_out(lists).ready_at
-  for room in undecided { ready_at[room] = day.housekeeping.soonest(room).ready_at }
+  var ready_at = copy day.housekeeping.unaided
+  for offer in exhaustive.hoped_for(day, lists, undecided) { ready_at[offer.room] = offer.ready_at }
 
   // Until the early guests come in, it's still open which promises are kept.
   matching = if goal.has_early_guests {

@@ -130,7 +130,7 @@ fn is_in(attendant: Attendant, room: Room) -> Bool {
 
 // The part of a schedule that no list can change. It's worked out once, since a search lays out
 // thousands of lists.
-pub type Housekeeping { pub readonly hotel: Hotel, unaided: List<Int?> }
+pub type Housekeeping { pub readonly hotel: Hotel, pub readonly unaided: List<Int?> }
   claim rules.is_honest(@hotel, @unaided) and covers_unfinished(@hotel, @unaided)
   claim every room in 0..@unaided.size {
     @unaided[room] == rules.unaided_time(@hotel, @hotel.rooms[room])
@@ -168,7 +168,24 @@ pub fn Housekeeping.soonest(self, index: Size) -> Offer {
 
 // Returns the waiting rooms that one attendant's list makes ready, less any that don't fit.
 pub fn Housekeeping.offers(self, attendant: Size, list: [Size]) -> List<Offer> {
-  var progress = Progress(@hotel, @hotel.attendants[attendant]), offers = List<Offer>()
+  @offers_after(attendant, 0, list)
+}
+
+// Does the same as if the attendant had no breaks. Adding rooms to the list can't do better for the
+// ones that it has. It can do better than `offers`, since another room may get a change of floor
+// done before a break, or have the break taken while the attendant would wait anyway.
+pub fn Housekeeping.offers_at_best(self, attendant: Size, list: [Size]) -> List<Offer> {
+  @offers_after(attendant, @hotel.attendants[attendant].breaks.size, list)
+}
+
+fn Housekeeping.offers_after(
+  self,
+  attendant: Size,
+  breaks_taken: Size,
+  list: [Size],
+) -> List<Offer> {
+  var progress = Progress { ..Progress(@hotel, @hotel.attendants[attendant]), breaks_taken }
+  var offers = List<Offer>()
   for room in list {
     stop = progress.clean(@hotel, @hotel.attendants[attendant], room) else continue
     offers.push(Offer { room, ready_at: stop.finish + @hotel.policy.inspection_minutes })

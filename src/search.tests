@@ -1,5 +1,6 @@
 import random
-import ./fixtures { crowded_hotel, late_hotel, random_hotel, rushed_hotel }
+import ./clock
+import ./fixtures { crowded_hotel, late_hotel, random_hotel, rushed_hotel, with_breaks }
 import ./hotel { Hotel, Party }
 import ./model { all_lists, lists_of, most_kept, promises_kept, waiting_rooms, with_room_moved }
 import ./planner { plan }
@@ -31,6 +32,51 @@ test "nor when the promises need every room, with up to three attendants and fiv
 
 test "nor when the promises compete, under any policy" (seed: Int, policy: hotel.Policy) {
   check_no_lists_keep_more(Hotel { ..crowded_hotel(seed, 5, 6, 3), policy })
+}
+
+// Deals out the rooms at random, and promises some of them for just when that makes them ready. So
+// all the promises can be kept, but with no minute to spare. Shifts may end on the minute too.
+fn tight_hotel(seed: Int, dirty_count: Int, attendant_count: Int) -> Hotel {
+  var rng = random.new(~seed)
+  var hotel = with_breaks(seed, rushed_hotel(seed, dirty_count, attendant_count))
+  var dealt = hotel.attendants.map(_ => List<Size>()), rooms = waiting_rooms(hotel)
+  rng.shuffle(edit rooms)
+  for room in rooms { dealt[rng.below(attendant_count)].push(room) }
+
+  hotel.parties.clear()
+  for index, list in dealt {
+    hotel.attendants[index].work_minutes_left += 60
+    timetable = model.follow(hotel, hotel.attendants[index], list)
+    for (room, finish) in timetable.finishes {
+      if rng.chance(0.4) { continue }
+      at = clock.format(finish + hotel.policy.inspection_minutes)
+      number = hotel.rooms[room].number
+      hotel.parties.push(Party { ..fixtures.promised("for {number}", at), room: number })
+    }
+
+    (_, finish) = timetable.finishes.last() else continue
+    edit attendant = hotel.attendants[index]
+    if attendant.breaks.all(one => one.begins_by() + one.minutes <= finish) {
+      attendant.ends = clock.Time(finish)
+    }
+  }
+
+  hotel
+}
+
+test "nor with shifts and breaks" {
+  set_time_limit(120s)
+  for seed in 0..1200 {
+    check_no_lists_keep_more(with_breaks(seed, rushed_hotel(seed, 2 + seed % 4, 1 + seed % 3)))
+  }
+}
+
+test "in small hotels with breaks, every promise is kept if some lists just manage that" {
+  set_time_limit(120s)
+  for seed in 0..6000 {
+    hotel = tight_hotel(seed, 3 + seed % 3, 1 + seed / 3 % 3)
+    expect promises_kept(hotel, plan(hotel)) == hotel.parties.size
+  }
 }
 
 fn check_no_move_keeps_more(hotel: Hotel) {
@@ -184,6 +230,24 @@ test "no lists keep more, house more or house an earlier party, where promises a
     check_no_lists_keep_more(hotel)
     check_no_lists_house_more(hotel, allows_excuse: true)
     check_nobody_is_passed_over(hotel)
+  }
+}
+
+test "no lists house more, or an earlier party, with shifts and breaks" {
+  set_time_limit(120s)
+  for seed in 0..1200 {
+    hotel = with_breaks(seed, short_staffed_hotel(seed, 2 + seed % 4, 1 + seed % 3))
+    check_no_lists_house_more(hotel)
+    check_nobody_is_passed_over(hotel)
+  }
+}
+
+test "in small hotels with breaks, everyone has a room if some lists just manage that" {
+  set_time_limit(120s)
+  for seed in 0..6000 {
+    var hotel = tight_hotel(seed, 3 + seed % 3, 1 + seed / 3 % 3)
+    for edit party in hotel.parties { party.promised = none }
+    expect plan(hotel).answers.all(answer => answer is :placed(_))
   }
 }
 
