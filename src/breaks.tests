@@ -145,3 +145,18 @@ test "or if that gets a break out of the way, with no change of floor" {
   hotel = at_noon(rooms, parties, [ana([], [pause(30, "12:00", "13:00")])])
   expect plan(hotel).answers.all(answer => answer is :placed(stay) and stay.late_minutes == 0)
 }
+
+// With more than three attendants, not all lists are tried.
+fn with_idle_staff(take hotel: Hotel) -> Hotel {
+  for name in ["Ben", "Cleo", "Dev"] { hotel.attendants.push(attendant(name, 1, left: 0)) }
+  hotel
+}
+
+// Ben could have 202 ready in time for Roy, but then Silva's suite would be late instead.
+test "in a larger hotel, a room isn't taken off a list if a promise after the break depends on it" {
+  var hotel = with_idle_staff(suite_after_break(promised("Silva", "13:40")))
+  hotel.parties.push(Party { ..promised("Roy", "12:30"), room: "202" })
+  hotel.attendants[0].list = ["202", "201"]
+  hotel.attendants[1] = Attendant { ..attendant("Ben", 2, left: 20), floor_changes_left: 0 }
+  expect is_suite_ready_first(hotel) and not plan(hotel).redirected[0]
+}

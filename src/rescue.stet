@@ -103,11 +103,28 @@ fn Search.extend(edit self, chain: Chain) -> List<List<Size>>? {
       list = @fit(chain, opening, room) else continue
       var lists = chain.lists.map(rooms => rooms.filter(other => other != room))
       lists[opening.attendant] = list
+      if not @serves_the_others(chain, lists, room) { continue }
       if @give(chain, room, lists, opening.dropped) { return lists }
     }
   }
 
   none
+}
+
+// Around a break, taking a room off a list can delay the rest. Returns whether they all still fit,
+// and those other than `given` are in time for their parties.
+fn Search.serves_the_others(self, chain: Chain, lists: [List<Size>], given: Size) -> Bool {
+  for attendant, list in lists {
+    if list == chain.lists[attendant] { continue }
+    offers = @day.housekeeping.offers(attendant, list)
+    if offers.size < list.size { return false }
+    for offer in offers {
+      party = chain.holder[offer.room] else continue
+      if offer.room != given and offer.ready_at > @deadline(party) { return false }
+    }
+  }
+
+  true
 }
 
 // Gives the chain's party a room that these lists make ready in time. Returns true if that
