@@ -160,3 +160,16 @@ test "in a larger hotel, a room isn't taken off a list if a promise after the br
   hotel.attendants[1] = Attendant { ..attendant("Ben", 2, left: 20), floor_changes_left: 0 }
   expect is_suite_ready_first(hotel) and not plan(hotel).redirected[0]
 }
+
+test "in a larger hotel too, a room that nobody needs is cleaned first to keep a promise" {
+  var hotel = with_idle_staff(suite_after_break(promised("Silva", "13:40")))
+  hotel.attendants[0].list = each([], ["201"], ["201", "202"], ["101", "201"])
+  hotel.attendants[0].work_minutes_left = each(75, 240)
+  expect is_suite_ready_first(hotel)
+}
+
+test "or to fit a promised room into the shift" {
+  var hotel = with_idle_staff(suite_after_break(promised("Silva", "15:00")))
+  hotel.attendants[0].ends = time("13:30")
+  expect is_suite_ready_first(hotel)
+}

@@ -22,6 +22,10 @@ pub fn try_all(edit trial: Trial) {
   var moves = List<Step>()
   for attendant, list in trial.start.lists { moves += bring_in(trial, attendant, list, wanted) }
 
+  for dirty in trial.day.housekeeping.left_dirty(trial.start.schedule) {
+    moves += shortcuts(trial, dirty)
+  }
+
   for move in gentlest_first(trial, moves) {
     if try_steps(edit trial, [move]) { return }
   }
@@ -55,19 +59,28 @@ fn try_handing_over(edit trial: Trial, giver: Size, room: Size, wanted: [Wanted]
   var gives = [step_to(trial, giver, rest)] + bring_in(trial, giver, rest, wanted)
 
   // If the handover brings a wanted room forward, any other room may make up for what it costs.
-  if wanted.any(one => one.release?.attendant == giver) {
+  quicker = shortcuts(trial, room)
+  hurried = [giver] + quicker.map(step => step.attendant)
+  if wanted.any(one => one.release is some(release) and hurried.has(release.attendant)) {
     for dirty in trial.day.housekeeping.left_dirty(trial.start.schedule) {
       gives += insertions(trial, giver, rest, dirty, _ => true)
     }
   }
 
   at_best = Change { after: [trial.day.housekeeping.soonest(room)] }
-  gives.retain(give => {
-    not give.list.has(room)
-      and not trial.rules_out(
-        bottleneck => bottleneck.relief(give.change) + bottleneck.relief(at_best)
-      )
-  })
+  gives.retain(give => not give.list.has(room))
+  for bottleneck in trial.bottlenecks {
+    most = max(
+      bottleneck.relief(at_best),
+      quicker.map(step => bottleneck.relief(step.change)).max() else 0,
+    )
+
+    gives.retain(give => trial.allows(bottleneck, bottleneck.relief(give.change) + most))
+  }
+
+  for step in quicker {
+    if step.attendant == giver and try_steps(edit trial, [step]) { return true }
+  }
 
   if gives.is_empty() { return false }
 
@@ -120,7 +133,29 @@ fn bring_in(trial: Trial, attendant: Size, list: [Size], wanted: [Wanted]) -> Li
   })
 }
 
-// Once the room doesn't fit or isn't in time, it won't be at any later position.
+// Returns each way to put the room into a list that makes another room on it ready sooner, as it
+// can around a break. The steps don't take it off anyone else's list.
+fn shortcuts(trial: Trial, room: Size) -> List<Step> {
+  housekeeping = trial.day.housekeeping
+  var steps = List<Step>()
+  for attendant, list in trial.start.lists {
+    if housekeeping.hotel.attendants[attendant].breaks.is_empty() { continue }
+    rest = without(list, room)
+    had = housekeeping.offers(attendant, rest)
+    if had == housekeeping.offers_at_best(attendant, rest) { continue }
+    steps += insertions(trial, attendant, rest, room, _ => true).filter(step => {
+      step.change.after.any(offer => offer.room != room and is_sooner(offer, had))
+    })
+  }
+
+  steps
+}
+
+fn is_sooner(offer: Offer, before: [Offer]) -> Bool {
+  not before.any(had => had.room == offer.room and had.ready_at <= offer.ready_at)
+}
+
+// Returns each way to put the room into the list so that it fits, and is in time.
 fn insertions(
   trial: Trial,
   attendant: Size,
@@ -131,9 +166,11 @@ fn insertions(
   var steps = List<Step>()
   for position in 0..=list.size {
     step = step_to(trial, attendant, list[..position] + [room] + list[position..])
-    offer = step.change.after.first_where(offer => offer.room == room) else break
-    if not is_in_time(offer) { break }
-    steps.push(step)
+    if step.change.after.any(offer => offer.room == room and is_in_time(offer)) {
+      steps.push(step)
+    } else if not trial.day.housekeeping.may_gain_after(attendant, room, list[position..]) {
+      break
+    }
   }
 
   steps

@@ -173,7 +173,7 @@ fn Scope.wanted(self, rooms: [Size]) -> List<Size> {
 }
 
 // Visits each position in the list where the room would help. Once it doesn't fit or doesn't help,
-// it won't any later.
+// it won't any later, unless a break is in the way.
 fn Scope.each_insertion(self, base: Base, lead: Lead, visit: fn(Size, Estimate)) {
   hotel = @day.housekeeping.hotel
   attendant = hotel.attendants[base.attendant]
@@ -190,10 +190,16 @@ fn Scope.each_insertion(self, base: Base, lead: Lead, visit: fn(Size, Estimate))
 
     if position < base.fixed { continue }
     var after = copy before
-    stop = after.clean(hotel, attendant, lead.room) else return
+    may_go_on = @day.housekeeping.may_gain_after(base.attendant, lead.room, base.rooms[position..])
+    stop = after.clean(hotel, attendant, lead.room) else {
+      if may_go_on { continue } else { return }
+    }
+
     ready_at = stop.finish + hotel.policy.inspection_minutes
     gain = lead.taker.relief.plus(@change(lead.taker.party, ready_at))
-    if gain >= Cost {} { return }
+    if gain >= Cost {} {
+      if may_go_on { continue } else { return }
+    }
 
     minutes_added = after.time - before.time
     var cost = cost_before.plus(gain)

@@ -187,9 +187,13 @@ fn Search.fit(self, chain: Chain, opening: Opening, room: Size) -> List<Size>? {
 
     if position < opening.fixed { continue }
 
-    // Once the room doesn't fit or is late, it will be at any later position too.
     var after = copy before
-    if not @clean(edit after, opening, room, chain.party) { return none }
+    if not @clean(edit after, opening, room, chain.party) {
+      later = opening.rooms[position..]
+      if @day.housekeeping.may_gain_after(opening.attendant, room, later) { continue }
+      return none
+    }
+
     var is_in_time = true
     for other in opening.rooms[position..] {
       is_in_time =

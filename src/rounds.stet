@@ -194,6 +194,14 @@ fn Housekeeping.offers_after(
   offers
 }
 
+// Could a room be ready sooner after some of these others than before them? Only if one of them
+// gets the change to its floor done before a break.
+pub fn Housekeeping.may_gain_after(self, attendant: Size, room: Size, others: [Size]) -> Bool {
+  floor = @hotel.rooms[room].floor
+  not @hotel.attendants[attendant].breaks.is_empty()
+    and others.any(other => other != room and @hotel.rooms[other].floor == floor)
+}
+
 // Times a list of rooms for each attendant. Any lists will do, since a room is passed over if it
 // needs no cleaning, if someone else has it, or if it doesn't fit their limits or shift.
 pub fn Housekeeping.lay_out(self, lists: [List<Size>]) -> Schedule {

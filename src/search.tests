@@ -95,22 +95,39 @@ test "in larger hotels, no promise is missed that moving one room would keep" {
   }
 }
 
+fn check_no_handover_keeps_more(hotel: Hotel) {
+  made = plan(hotel)
+  (best, kept) = (lists_of(made), promises_kept(hotel, made))
+  for giver, list in best {
+    for room in made.left_dirty {
+      for longer in with_room_moved(best, room).filter(lists => lists[giver].has(room)) {
+        for handed in list {
+          handovers = with_room_moved(longer, handed).filter(lists => not lists[giver].has(handed))
+          expect handovers.all(lists => most_kept(hotel, lists) <= kept)
+        }
+      }
+    }
+  }
+}
+
 test "nor one that's kept if an attendant hands a room over, and cleans one that was left dirty" {
   set_time_limit(120s)
   for seed in 0..600 {
     hotel = if seed % 2 == 0 { rushed_hotel(seed, 10, 5) } else { rushed_hotel(seed, 7, 2) }
-    made = plan(hotel)
-    (best, kept) = (lists_of(made), promises_kept(hotel, made))
-    for giver, list in best {
-      for room in made.left_dirty {
-        for longer in with_room_moved(best, room).filter(lists => lists[giver].has(room)) {
-          for handed in list {
-            handovers =
-              with_room_moved(longer, handed).filter(lists => not lists[giver].has(handed))
-            expect handovers.all(lists => most_kept(hotel, lists) <= kept)
-          }
-        }
-      }
+    check_no_handover_keeps_more(hotel)
+  }
+}
+
+test "both hold with shifts and breaks" {
+  set_time_limit(120s)
+  for seed in 0..2000 {
+    (dirty_count, attendant_count) = (6 + seed % 7, 1 + seed % 4)
+    for hotel in [
+      tight_hotel(seed, dirty_count, attendant_count),
+      with_breaks(seed, rushed_hotel(seed, dirty_count, attendant_count)),
+    ] {
+      check_no_move_keeps_more(hotel)
+      check_no_handover_keeps_more(hotel)
     }
   }
 }
