@@ -69,7 +69,7 @@ pub fn plan(hotel: Hotel) -> Plan {
       or rules.housed(result.answers) > search.undelayed(Day(hotel), promises).housed()
   }
 
-  // The rounds can be carried out, which includes rules 4 and 5.
+  // The rounds can be carried out, which includes rules 4, 5, 12 and 13.
   claim if succeeds { rules.are_fair_rounds(hotel, result.rounds) }
   claim if succeeds { rules.cleans_rooms_once(result.rounds) }
   claim if succeeds {

@@ -55,18 +55,7 @@ pub fn Progress.clean(edit self, hotel: Hotel, attendant: Attendant, index: Size
   if work_minutes > attendant.work_minutes_left { return none }
   if @floor_changes + changes > attendant.floor_changes_left { return none }
 
-  var start = max(@time + travel_minutes, empty_at), free_at = @time, breaks_taken = @breaks_taken
-  while attendant.breaks.get(breaks_taken) is some(next) {
-    back_at = Rest(next, free_at).finish
-    start_after = max(back_at + travel_minutes, empty_at)
-
-    // A break waits if it would delay the room, and can still begin in time afterwards.
-    if start_after > start and start + room.cleaning_minutes <= next.begins_by() { break }
-    start = start_after
-    free_at = back_at
-    breaks_taken += 1
-  }
-
+  (start, breaks_taken) = @start_around_breaks(attendant, room, travel_minutes, empty_at)
   if attendant.ends is some(ends) and start + room.cleaning_minutes > Int(ends) { return none }
 
   self = Progress {
@@ -80,15 +69,91 @@ pub fn Progress.clean(edit self, hotel: Hotel, attendant: Attendant, index: Size
   Stop { room: index, start, finish: @time }
 }
 
+// Returns when the next room is started, and how many breaks have been taken by then.
+fn Progress.start_around_breaks(
+  self,
+  attendant: Attendant,
+  room: Room,
+  travel_minutes: Int,
+  empty_at: Int,
+) -> (Int, Size) {
+  claim result.1 >= @breaks_taken
+  claim result.0
+    == max(back_from(attendant, @breaks_taken, result.1, @time) + travel_minutes, empty_at)
+  claim if attendant.breaks.get(result.1) is some(next) {
+    result.0 + room.cleaning_minutes <= rules.latest_start(next)
+  }
+
+  var start = max(@time + travel_minutes, empty_at), free_at = @time, taken = @breaks_taken
+  while attendant.breaks.get(taken) is some(next) {
+    invariant @breaks_taken <= taken and start == max(free_at + travel_minutes, empty_at)
+    invariant free_at == back_from(attendant, @breaks_taken, taken, @time)
+
+    back_at = Rest(next, free_at).finish
+    start_after = max(back_at + travel_minutes, empty_at)
+
+    // A break waits if it would delay the room, and can still begin in time afterwards.
+    if start_after > start and start + room.cleaning_minutes <= next.begins_by() { break }
+    start = start_after
+    free_at = back_at
+    taken += 1
+  }
+
+  (start, taken)
+}
+
 fn Rest.new(asked: Break, free_at: Int) -> Rest {
   start = max(free_at, Int(asked.earliest))
   Rest { start, finish: start + asked.minutes, is_late: start > asked.begins_by() }
 }
 
+// When an attendant is free again, if they take their breaks `first..last` from this time on.
+spec fn back_from(attendant: Attendant, first: Int, last: Int, time: Int) -> Int {
+  claim result >= time
+
+  if last <= first { return time }
+  asked = attendant.breaks.get(last - 1) else return time
+  max(back_from(attendant, first, last - 1, time), Int(asked.earliest)) + asked.minutes
+}
+
+// The breaks so far keep the rules, and the attendant is free for the next at this time. That's
+// soon enough for it, unless they've had no time for a room.
+spec fn is_rested(hotel: Hotel, attendant: Attendant, breaks: [Rest], time: Int) -> Bool {
+  rules.are_whole_breaks(hotel, attendant, breaks)
+    and time >= rules.first_free(hotel, attendant)
+    and (every rest in breaks { rest.finish <= time })
+    and if rules.has_consistent_breaks(attendant) {
+      rules.delays_no_break(hotel, attendant, breaks)
+        and (attendant.breaks.get(breaks.size) is not some(next)
+          or time <= rules.latest_start(next)
+          or breaks.is_empty() and time == rules.first_free(hotel, attendant)
+          or breaks.last() is some(last) and last.is_late and time == last.finish)
+    }
+}
+
 // Takes the attendant's next breaks from this time on, until `count` have been taken.
 fn take_breaks(attendant: Attendant, from: Int, count: Size, edit breaks: List<Rest>) {
+  require breaks.size <= count
+  spec first = (old breaks).size
+  claim breaks.size == count and breaks[..first] == old breaks
+  claim every index in first..count { breaks[index].start >= from }
+  claim every hotel: Hotel {
+    if is_rested(hotel, attendant, old breaks, from) {
+      is_rested(hotel, attendant, breaks, back_from(attendant, first, count, from))
+    }
+  }
+
   var free_at = from
   while breaks.size < count {
+    invariant first <= breaks.size <= count and breaks[..first] == old breaks
+    invariant every index in first..breaks.size { breaks[index].start >= from }
+    invariant free_at == back_from(attendant, first, breaks.size, from)
+    invariant every hotel: Hotel {
+      if is_rested(hotel, attendant, old breaks, from) {
+        is_rested(hotel, attendant, breaks, free_at)
+      }
+    }
+
     rest = Rest(attendant.breaks[breaks.size], free_at)
     free_at = rest.finish
     breaks.push(rest)
@@ -260,6 +325,11 @@ fn walk(hotel: Hotel, attendant: Attendant, list: [Size], edit ready_at: List<In
     invariant every stop in stops { stop.finish <= progress.time }
     invariant progress.time >= Int(hotel.now) + rules.busy_minutes(attendant)
     invariant progress.floor == rules.floor_after(hotel, attendant, stops)
+    invariant progress.floor_changes == rules.floor_changes(hotel, attendant, stops)
+    invariant progress.work_minutes == rules.workload(hotel, attendant, stops)
+    invariant progress.breaks_taken == breaks.size
+    invariant is_rested(hotel, attendant, breaks, progress.time)
+    invariant rules.works_only_on_duty(hotel, attendant, stops, breaks)
 
     if ready_at[room] is not none { continue }
     free_at = progress.time

@@ -4,7 +4,7 @@ import ./clock { Time }
 import ./hotel { Attendant, Break, Hotel, Name, Party, Room }
 import ./matching { Offer }
 import ./planner { Answer, Placement }
-import ./rounds { Round, Stop }
+import ./rounds { Rest, Round, Stop }
 
 // The hotel doesn't contradict itself, so it has to be given a plan.
 pub spec fn is_consistent(hotel: Hotel) -> Bool {
@@ -171,11 +171,73 @@ pub spec fn are_apart(stops: [Stop]) -> Bool {
   }
 }
 
+// The attendant has come on duty, and has finished any room that they were in.
+pub spec fn first_free(hotel: Hotel, attendant: Attendant) -> Int {
+  max(Int(attendant.starts else hotel.now), Int(hotel.now) + busy_minutes(attendant))
+}
+
+// When the work for a stop begins, counting any change of floor.
+pub spec fn sets_off(hotel: Hotel, attendant: Attendant, before: [Stop], stop: Stop) -> Int {
+  is_same_floor =
+    hotel.rooms.get(stop.room) is some(room) and room.floor == floor_after(hotel, attendant, before)
+  stop.start - if is_same_floor { 0 } else { hotel.policy.floor_change_minutes }
+}
+
+// Work between these times is all within the shift, and none of it is during a break.
+pub spec fn is_on_duty(attendant: Attendant, breaks: [Rest], from: Int, to: Int) -> Bool {
+  (attendant.starts is not some(starts) or Int(starts) <= from)
+    and (attendant.ends is not some(ends) or to <= Int(ends))
+    and every rest in breaks { to <= rest.start or rest.finish <= from }
+}
+
+pub spec fn works_only_on_duty(
+  hotel: Hotel,
+  attendant: Attendant,
+  stops: [Stop],
+  breaks: [Rest],
+) -> Bool {
+  every index, stop in stops {
+    is_on_duty(attendant, breaks, sets_off(hotel, attendant, stops[..index], stop), stop.finish)
+  }
+}
+
+// These are the attendant's first breaks. Each is whole, and begins no sooner than it may, once
+// they're free and back from the one before. It's marked as late exactly when it is.
+pub spec fn are_whole_breaks(hotel: Hotel, attendant: Attendant, breaks: [Rest]) -> Bool {
+  breaks.size <= attendant.breaks.size and every index, rest in breaks {
+    asked = attendant.breaks[index]
+    rest.finish == rest.start + asked.minutes
+      and rest.start >= Int(asked.earliest)
+      and rest.start >= first_free(hotel, attendant)
+      and (index == 0 or rest.start >= breaks[index - 1].finish)
+      and rest.is_late == (rest.start > latest_start(asked))
+  }
+}
+
+// No room makes a break late. Any late ones come first, back to back from when the attendant is
+// first free.
+pub spec fn delays_no_break(hotel: Hotel, attendant: Attendant, breaks: [Rest]) -> Bool {
+  every index, rest in breaks {
+    not rest.is_late
+      or index == 0 and rest.start == first_free(hotel, attendant)
+      or index > 0 and breaks[index - 1].is_late and rest.start == breaks[index - 1].finish
+  }
+}
+
+// Rules 12 and 13. A hotel whose breaks aren't consistent gets no plan.
+pub spec fn keeps_time_off(hotel: Hotel, attendant: Attendant, round: Round) -> Bool {
+  works_only_on_duty(hotel, attendant, round.stops, round.breaks)
+    and round.breaks.size == attendant.breaks.size
+    and are_whole_breaks(hotel, attendant, round.breaks)
+    and if has_consistent_breaks(attendant) { delays_no_break(hotel, attendant, round.breaks) }
+}
+
 pub spec fn is_fair_round(hotel: Hotel, attendant: Attendant, round: Round) -> Bool {
   is_within_limits(hotel, attendant, round.stops)
     and leaves_unfinished_alone(hotel, attendant, round.stops)
     and can_be_walked(hotel, attendant, round.stops)
     and are_apart(round.stops)
+    and keeps_time_off(hotel, attendant, round)
     and round.work_minutes == workload(hotel, attendant, round.stops)
     and round.floor_changes == floor_changes(hotel, attendant, round.stops)
 }
