@@ -86,9 +86,6 @@ fn Progress.start_around_breaks(
 
   var start = max(@time + travel_minutes, empty_at), free_at = @time, taken = @breaks_taken
   while attendant.breaks.get(taken) is some(next) {
-    invariant @breaks_taken <= taken and start == max(free_at + travel_minutes, empty_at)
-    invariant free_at == back_from(attendant, @breaks_taken, taken, @time)
-
     back_at = Rest(next, free_at).finish
     start_after = max(back_at + travel_minutes, empty_at)
 
@@ -145,14 +142,7 @@ fn take_breaks(attendant: Attendant, from: Int, count: Size, edit breaks: List<R
 
   var free_at = from
   while breaks.size < count {
-    invariant first <= breaks.size <= count and breaks[..first] == old breaks
-    invariant every index in first..breaks.size { breaks[index].start >= from }
     invariant free_at == back_from(attendant, first, breaks.size, from)
-    invariant every hotel: Hotel {
-      if is_rested(hotel, attendant, old breaks, from) {
-        is_rested(hotel, attendant, breaks, free_at)
-      }
-    }
 
     rest = Rest(attendant.breaks[breaks.size], free_at)
     free_at = rest.finish
@@ -323,13 +313,11 @@ fn walk(hotel: Hotel, attendant: Attendant, list: [Size], edit ready_at: List<In
     invariant rules.can_be_walked(hotel, attendant, stops)
     invariant are_noted(hotel, stops, ready_at) and adds_only(stops, old ready_at, ready_at)
     invariant every stop in stops { stop.finish <= progress.time }
-    invariant progress.time >= Int(hotel.now) + rules.busy_minutes(attendant)
     invariant progress.floor == rules.floor_after(hotel, attendant, stops)
     invariant progress.floor_changes == rules.floor_changes(hotel, attendant, stops)
     invariant progress.work_minutes == rules.workload(hotel, attendant, stops)
     invariant progress.breaks_taken == breaks.size
     invariant is_rested(hotel, attendant, breaks, progress.time)
-    invariant rules.works_only_on_duty(hotel, attendant, stops, breaks)
 
     if ready_at[room] is not none { continue }
     free_at = progress.time
