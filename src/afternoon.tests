@@ -1,8 +1,9 @@
 // Plays out an afternoon: every five minutes the hotel plans again, and does what the plan says.
 import ./clock { Time }
-import ./fixtures { random_hotel }
-import ./hotel { Hotel, Minutes, Name, TaskMinutes, Unfinished }
+import ./fixtures { random_hotel, with_breaks }
+import ./hotel { Attendant, Hotel, Minutes, Name, TaskMinutes, Unfinished }
 import ./planner { Plan, plan }
+import ./rounds { Round }
 
 const step = 5
 
@@ -42,13 +43,31 @@ fn hand_out_keys(edit hotel: Hotel, made: Plan) -> Int {
   kept
 }
 
+// Begins a break if it's time to, as README.md says to. Returns whether the attendant is off duty,
+// or is waiting for a break that comes before their next room.
+fn rest_if_due(edit attendant: Attendant, round: Round, now: Time) -> Bool {
+  if round.breaks.first() is some(rest) {
+    if rest.start == Int(now) {
+      expect attendant.unfinished is none
+      _ = attendant.breaks.remove(0)
+      attendant.starts = Time(rest.finish)
+      attendant.ends = attendant.ends.map(ends => max(ends, Time(rest.finish)))
+    }
+
+    if round.stops.all(stop => rest.start < stop.start) { return true }
+  }
+
+  (attendant.starts else now) > now
+}
+
 // Limits that went below zero would panic here, since their types don't allow it.
 fn work_one_step(edit hotel: Hotel, made: Plan) {
   later = Time(Int(hotel.now) + step)
   for index, edit attendant in hotel.attendants {
     stops = made.rounds[index].stops
     attendant.list = stops.map(stop => hotel.rooms[stop.room].number)
-    if attendant.unfinished is none and stops.first() is some(stop) {
+    is_resting = rest_if_due(edit attendant, made.rounds[index], hotel.now)
+    if attendant.unfinished is none and not is_resting and stops.first() is some(stop) {
       room = hotel.rooms[stop.room]
       if room.floor != attendant.floor {
         attendant.floor = room.floor
@@ -101,18 +120,34 @@ fn promises_on_course(hotel: Hotel, made: Plan) -> Int {
   count
 }
 
+fn late_breaks(made: Plan) -> Int {
+  made.rounds.sum(round => round.breaks.count(rest => rest.is_late))
+}
+
+fn check_afternoon(take hotel: Hotel) {
+  var kept = 0, forecast = 0, late = late_breaks(plan(hotel))
+  while hotel.now <= Time(15 * 60) {
+    made = plan(hotel)
+    expect late_breaks(made) <= replace(edit late, late_breaks(made))
+    forecast = max(forecast, kept + promises_on_course(hotel, made))
+    kept += hand_out_keys(edit hotel, made)
+    work_one_step(edit hotel, made)
+    advance_clock(edit hotel)
+  }
+
+  expect kept == forecast
+}
+
 test "when all goes to plan, as many promises are kept as the desk was ever told" {
   set_time_limit(120s)
-  for seed in 0..200 {
-    var hotel = punctual_hotel(seed), kept = 0, forecast = 0
-    while hotel.now <= Time(15 * 60) {
-      made = plan(hotel)
-      forecast = max(forecast, kept + promises_on_course(hotel, made))
-      kept += hand_out_keys(edit hotel, made)
-      work_one_step(edit hotel, made)
-      advance_clock(edit hotel)
-    }
+  for seed in 0..200 { check_afternoon(punctual_hotel(seed)) }
+}
 
-    expect kept == forecast
+test "that holds with shifts and breaks, and no break becomes late" {
+  set_time_limit(120s)
+  for seed in 0..400 {
+    var hotel = with_breaks(seed, punctual_hotel(seed))
+    hotel.policy.floor_change_minutes = step
+    check_afternoon(hotel)
   }
 }

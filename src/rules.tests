@@ -180,6 +180,13 @@ test "that holds where promises compete" {
   check_early_guests(crowded_hotel(12731, 9, 9, 4))
 }
 
+test "and where they compete around shifts and breaks" {
+  set_time_limit(120s)
+  for seed in 0..1000 {
+    check_early_guests(with_breaks(seed, crowded_hotel(seed, 9, 9, 1 + seed % 4)))
+  }
+}
+
 fn rooms_of(hotel: Hotel, round: Round) -> List<Text> {
   round.stops.map(stop => hotel.rooms[stop.room].number)
 }
@@ -276,6 +283,15 @@ test "with promises, they keep more or do the same, unless a promised guest depe
 test "a promise that's past due counts as kept in that, if its room was ready in time" {
   set_time_limit(120s)
   for seed in 0..2000 { check_redirections(late_hotel(seed, 12, 10, 1 + seed % 4)) }
+}
+
+test "they pay with shifts and breaks too" {
+  set_time_limit(120s)
+  for seed in 0..1000 {
+    hotel = with_breaks(seed, crowded_hotel(seed, 12, 8, 1 + seed % 4))
+    check_redirections(hotel)
+    check_redirections(without_promises(hotel))
+  }
 }
 
 test "they gain something even where they cost nothing" {

@@ -272,8 +272,11 @@ test "in small hotels with breaks, everyone has a room if some lists just manage
 // lists are scored as the search scores them.
 test "in small hotels, the waits are within 1% of the best" {
   set_time_limit(120s)
-  var minutes = 0, least_minutes = 0
-  for_each_small_hotel(1000, hotel => {
+  has_breaks = each(false, true)
+  var minutes = 0, least_minutes = 0, seed = 0
+  for_each_small_hotel(1000, given => {
+    seed += 1
+    hotel = if has_breaks { with_breaks(seed, given) } else { given }
     day = Day(hotel)
     promises = early_guests.carry_over(day, planner.promises_alone(hotel))
     found = best_draft(day, promises, steady_lists(hotel))

@@ -71,6 +71,7 @@ test "a room that no promised party could use is only left dirty if it fits on n
     for edit party in crowded.parties { party.needs.push_unique("king") }
 
     check_no_time_is_wasted(crowded)
+    check_no_time_is_wasted(fixtures.with_breaks(seed, crowded))
 
     // Few random hotels have a room that upsets the promises, so these start from one that does.
     var rng = random.new(seed), upset = upset_by_spare_room()

@@ -42,3 +42,11 @@ expect_count "different rooms given" 500 "$(awk '$1 ~ /^p/ && $4 ~ /^r/ { print 
 expect_count "promises kept" "$(grep -c promised hotel.json)" "$(grep -c ', kept' plan)"
 expect_count "rooms cleaned twice" 0 "$(awk '$1 ~ /-/ { print $2 }' plan | sort | uniq -d | wc -l)"
 expect_count "attendants within their limits" 80 "$(awk '/^a/ && $2 <= 240' plan | wc -l)"
+
+# The same hotel, with a lunch that begins between 12:00 and 13:00, and a finish at 16:00.
+shift='"ends": "16:00", "breaks": [{"minutes": 30, "earliest": "12:00", "latest": "13:00"}]'
+sed "s/\"work_minutes_left\"/$shift, &/" hotel.json | "$PROGRAM" > plan
+
+expect_count "promises kept around lunch" "$(grep -c promised hotel.json)" "$(grep -c ', kept' plan)"
+expect_count "lunches in time" 80 "$(awk '$2 == "break" && substr($1, 1, 5) <= "13:00"' plan | wc -l)"
+expect_count "rows past the end" 0 "$(awk '$1 ~ /-/ && substr($1, 7) > "16:00"' plan | wc -l)"
