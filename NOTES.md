@@ -62,10 +62,10 @@ None.
   and a promise may depend on that.
 - `ends` is compared with `starts` as they're given, so a shift that's already over isn't refused.
   That attendant gets no rooms, and any breaks that they still have are late.
-- A break has one place in any list: before the first room that would otherwise be finished after its
-  `latest`, or that it wouldn't delay, and otherwise last. A room that's dropped doesn't move it.
+- A break is placed among the rooms that are kept, so one that's dropped doesn't bring it forward.
 - A change of floor comes after a break, even if the attendant is idle before it. So a room that
-  nobody needs may be put first, if that gets them to the floor in time for a promise.
+  nobody needs may be put first, if that gets them to the floor in time to keep a promise or house a
+  party. The search doesn't look for that just to shorten a wait.
 - Cleaning and changing floors count as work. Breaks and waiting for a guest to leave don't. A change
   of floor takes the same time however far it is.
 - Inspection takes a fixed time, and isn't an attendant's work. If it's overdue, the room is expected

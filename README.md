@@ -42,7 +42,8 @@ parentheses. A time is `"HH:MM"`, and `"25:30"` is half past one that night.
 | a room | **number**, **floor**, **state**, features, cleaning_minutes (30) |
 | its state | `{"inspected": TIME}` (ready since then), `"ready"` (inspected now), `{"cleaned": TIME}` (not yet inspected), `"dirty"`, `{"departing": TIME}` or `"unavailable"` |
 | a party | **name**, **arrival** (actual or expected), is_here (false), promised, needs (features), room (the only one that will do) |
-| an attendant | **name**, **floor**, **work_minutes_left**, floor_changes_left (2), unfinished (**room**, **minutes_left**), list (the rooms they expect to clean next) |
+| an attendant | **name**, **floor**, **work_minutes_left**, floor_changes_left (2), unfinished (**room**, **minutes_left**), list (the rooms they expect to clean next), starts, ends, breaks |
+| a break | **minutes** (1 to 1440), **earliest**, latest (the same as earliest) |
 | the policy | inspection_minutes (10), floor_change_minutes (5), overstay_minutes (30), redirect_minutes (20) |
 
 **Give each ready room the time of its inspection,** as in `{"inspected": "12:40"}`. A room keeps a
@@ -63,9 +64,56 @@ promise can be missed if the guest stays longer.
 To plan again, remove the parties that have keys, mark their rooms unavailable, and give each
 attendant their new list and what's left of their limits.
 
+## Shifts and breaks
+In [test/lunch.json](test/lunch.json), Ana has a half-hour lunch and goes home when Cy comes on:
+
+```json
+{"name": "Ana", "floor": 1, "work_minutes_left": 180, "list": ["101", "201", "202"],
+ "ends": "16:00", "breaks": [{"minutes": 30, "earliest": "12:00", "latest": "13:00"}]},
+{"name": "Cy", "floor": 2, "work_minutes_left": 240, "starts": "16:00", "ends": "22:00"}
+```
+```text
+Desk at 12:00
+  Ito    here 11:50  101  ready 12:40, wait 40 min
+  Silva  due 14:00   201  ready 13:45, no wait      promised 14:00, kept
+  Roy    due 17:00   202  ready 16:40, no wait
+
+Ana: 65 of 180 min
+  12:00-12:30  101
+  12:30-13:00  break
+  13:05-13:35  201    go to floor 2
+
+Cy: 30 of 240 min
+  16:00-16:30  202
+```
+Lunch comes before 201, which Ana would otherwise finish after 13:00. The guest in 202 leaves at
+15:45, too late for her, so Cy has it. Neither counts as a redirection.
+
+Nothing begins before `starts`, not even a change of floor, and a time that's past means now. No room
+is given that would be finished after `ends`, though its inspection may come later, and an unfinished
+room is always finished.
+
+`breaks` lists those still to be taken, in order. Each has to begin from `earliest` to `latest`. It's
+taken whole, between rooms, and isn't work. It has one place in any list:
+- It comes before the first room that would otherwise be finished after `latest`, or that it wouldn't
+  delay, as when the attendant is waiting for a guest to leave. With no such room, it comes last.
+- There it begins as soon as they're free, but not before `earliest`. A change of floor comes after it.
+- If they aren't free by `latest`, they take it in full as soon as they are, even past `ends`, and
+  it's marked `LATE`.
+
+A hotel is refused if an attendant's `ends` is before their `starts`, or if they have an unfinished
+room and start later than now. So it is if a break's `latest` is before its `earliest`, or if a break
+begun at its `latest` would run past the next one's `earliest` or past `ends`.
+
+**To plan again during a break,** take it out of `breaks`, and set `starts` to when they'll be back.
+At 12:40, Ana has `"starts": "13:00"` and no breaks. If they won't be back until after `ends`, leave
+the attendant out. **After a break,** just keep it out of `breaks`. A `starts` that's past can stay. A
+break that's left in the list is given again.
+
 ## The library
-The input's types are in src/hotel.stet, and the result's are in src/planner.stet. `plan` does no
-input or output. From a module in src/:
+The input's types are in src/hotel.stet, and the result's are in src/planner.stet. Each of its
+rounds (src/rounds.stet) has the attendant's `stops` and `breaks`. `plan` does no input or output.
+From a module in src/:
 
 ```stet
 import json
@@ -109,7 +157,7 @@ the lists that the hotel would get with a `redirect_minutes` of 1440 are a rival
 
 With half as many parties as rooms, 300 rooms take about half a second, 1,000 take 7 s, and 2,000
 take 40 s. A sold-out hotel is slower, and much slower if hundreds of its promises can't be kept:
-600 rooms then take up to 45 s, and 1,000 take nearly three minutes.
+600 rooms then take up to 45 s, and 1,000 take nearly three minutes. Breaks can double those times.
 
 ## What's proved
 These hold whenever `plan` returns. Its claims are in src/planner.stet, and src/rules.stet has their
@@ -131,6 +179,12 @@ The attendants:
   gives are right. If their unfinished room is already too much, they get nothing more.
 - No attendant starts a room before their unfinished one is done, or is sent to an unfinished room.
 - An attendant's stops don't overlap, and leave time to change floors and to clean.
+- Apart from finishing the room that they're in, nobody cleans or changes floors before `starts`, after
+  `ends` or during a break.
+- Every break is given in full and in order, no sooner than its `earliest`, and only once the
+  attendant is on duty and out of any unfinished room. It's marked as late exactly when it begins
+  after its `latest`. No room on a round makes one late: any late breaks come first, back to back from
+  when the attendant is first free. Which rooms a break comes between is only tested.
 - Only rooms that need cleaning are on a round, and none is entered before its guest is expected to
   leave. No room is on two rounds, or twice on one. The rooms listed as left dirty are exactly those
   that need cleaning and won't get it.
@@ -165,13 +219,15 @@ search finds a good plan.
 
 ## What's only tested
 - That within the limit above, no other lists keep more promises. The plan matches a search of all
-  possible lists in some 5,000 small hotels. In some hundreds of larger ones, no single move or
-  handover keeps more. Those lists are scored by a model that shares no code with the planner
-  (model.tests).
+  possible lists in some 6,000 small hotels, of which 1,200 have shifts and breaks. In 6,000 more with
+  breaks, it keeps every promise where some lists do so with no minute to spare. In some thousands of
+  larger ones, no single move or handover keeps more. Those lists are scored by a model that shares no
+  code with the planner (model.tests).
 - That within the same limit, no other lists house more parties with the same promises kept, and none
   that redirect nobody house an earlier party in place of a later one. Plans are compared with all
-  possible lists in some 3,000 hotels. In a one-off run on over 100,000, ten hotels met the exception
-  in rule 10 of NOTES.md, and three passed over an earlier party.
+  possible lists in some 4,000 hotels, of which 1,200 have shifts and breaks. In a one-off run on over
+  100,000 that had neither, ten hotels met the exception in rule 10 of NOTES.md, and three passed over
+  an earlier party.
 - That of the ways to keep the most promises, the plan houses the most promised parties, and only
   then favors the earlier promise. Also that nobody is left out who could be housed with the same
   promises kept, and that no guest is later than that takes. Plans are compared with every way to
@@ -181,11 +237,15 @@ search finds a good plan.
 - That the time of an inspection changes nothing in a plan unless a promise turns on it, in 2,000
   hotels. And that among rooms with such times, the same promises are kept however long the desk takes
   to plan after the guests come, in 1,000.
+- That each break has the place that's described above, that no room begins later than it has to, and
+  that a listed room is only dropped if it doesn't fit. Rounds are compared with the model's in 2,000
+  hotels.
 - That an overdue guest isn't expected to stay any longer than described above.
 - That waits are short. In small hotels they total within 1% of the best, by the search's own
   scoring. In large ones, a search that took ten times as long saved about a tenth of the waiting.
 - That spare time is used: a room that no promised party could use is only left dirty if it fits on
   no round.
-- That plans stay consistent over a whole afternoon, with a new plan every five minutes.
+- That plans stay consistent over a whole afternoon, with a new plan every five minutes, also during
+  and after breaks.
 - That planning always ends, with no panic.
 - Reading the input and printing the plan.

@@ -5,6 +5,8 @@ const small: Str = embed "../test/small.json"
 const small_plan: Str = embed "../test/small.out"
 const noon: Str = embed "../test/noon.json"
 const noon_plan: Str = embed "../test/noon.out"
+const lunch: Str = embed "../test/lunch.json"
+const lunch_plan: Str = embed "../test/lunch.out"
 
 fn with_tool(scene: fn()) {
   scenarios.run(main, autostart: false, files: [("small.json", small)], scene)
@@ -25,6 +27,10 @@ test "a hotel is read from a file or from standard input" with scenarios {
 
 test "the example in the README" with scenarios {
   with_tool(() => expect run_command("", input: noon) == CommandResult { stdout: noon_plan })
+}
+
+test "the lunch in the README" with scenarios {
+  with_tool(() => expect run_command("", input: lunch) == CommandResult { stdout: lunch_plan })
 }
 
 test "a room with an inspection time is ready, and is passed over on a list" with scenarios {
