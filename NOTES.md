@@ -1,7 +1,14 @@
 # Notes
 
 ## Open questions
-None.
+- **Should a VIP ever come before a promise, or redirect an attendant for less than anyone else?**
+  The ticket puts them ahead of "the other guests", but doesn't name rules 3, 6, 7 and 9, so those
+  win. A VIP without a promise waits behind a guest whose promise is missed. And a VIP is told "no
+  room left" if housing them in someone's place takes a redirection that gains nothing else.
+- **Does a VIP whose promised time has passed go ahead of other late guests?** Here they do. Rule 7 is
+  read as deciding whose promise is kept and who has a room, and not which late guest is served first.
+- **May an attendant be redirected away from a VIP's room, if the others save more than the VIP
+  loses?** Here they aren't, since the VIP's room comes first.
 
 ## Rules that must always hold
 1. No room goes to two parties, and nobody gets a room that lacks what they need.
@@ -30,6 +37,9 @@ None.
 12. Apart from finishing the room that they're in, nobody cleans or changes floors outside their
     shift or during a break. Every time in the other rules allows for shifts and breaks.
 13. Every break is given in full, and no room that the plan adds or keeps on a list makes one late.
+14. Of two guests in the lobby with no promise and the same needs, a VIP never gets a later room than
+    one who isn't a VIP, and is never left out in their favor.
+15. In a hotel with no VIP in the lobby, `is_vip` changes nothing but the mark at the desk.
 
 ## Other rules
 - An early guest is one with no promise, or one who comes before the promised time.
@@ -48,13 +58,21 @@ None.
   loser may be a guest whose room was held, if only they can use another.
 - Guests whose promises are missed are served before early guests, unless waiting longer gives one
   more party a room. Redirecting an attendant to find that room is tried first.
-- If a late guest has to wait longer, the longest lateness is kept as short as can be, even if that
-  houses a later arrival in place of an earlier one.
-- If rooms run short, they go by the order of the promises, and then of arrival. That also decides
-  which rooms are cleaned, unless others would house more parties or spare a redirection. A guest may
-  be kept waiting so that a later one with special needs has a room at all.
-- The longest wait, counted from arrival, is shortened first. So like guests are served in order,
-  and a rare room is held for a later guest who would wait longer for another.
+- If a late guest has to wait longer, the longest lateness is kept as short as can be, a VIP's first.
+  That's so even if it houses a later arrival in place of an earlier one, or of a VIP.
+- If rooms run short, they go by the order of the promises, then to the VIPs who are here, and then to
+  the rest, both in order of arrival. That also decides which rooms are cleaned, unless others would
+  house more parties or spare a redirection. A guest may be kept waiting so that a later one with
+  special needs has a room at all.
+- The waits of the VIPs who are here are shortened before anyone else's, whatever that costs the
+  others. It may change which party without a promise is left out, but not how many are.
+- Among those VIPs, and then among the rest, the longest wait, counted from arrival, is shortened
+  first. So like guests are served in order, and a rare room is held for a later guest who would wait
+  longer for another.
+- A VIP whose promise is missed goes ahead of other late guests once they're here and their promised
+  time has come. Until then they're an early guest, and make no missed promise later.
+- In choosing what to clean, the total wait of the VIPs who are here comes before everyone's. But a
+  redirection still has to pay by rule 6, where a VIP's minute counts the same as anyone's.
 - Of rooms that are ready together, the one with the fewest features is tried first. All rooms that
   are ready now count as ready together, unless a promise turns on when they were inspected.
 - Only a room whose key is given is final. Any other may change in the next plan.
