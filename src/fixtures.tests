@@ -47,6 +47,8 @@ pub fn promised(name: Str, at: Str, take needs: List<Text> = []) -> Party {
   Party { name, arrival: time(at), promised: time(at), needs }
 }
 
+pub fn vip(take party: Party) -> Party { Party { ..party, is_vip: true } }
+
 // A busy hotel with a little of everything. Times are on a coarse grid, so that ties are common.
 pub fn random_hotel(seed: Int, room_count: Int, party_count: Int, attendant_count: Int) -> Hotel {
   var rng = random.new(seed), hotel = at_noon([])
@@ -192,6 +194,14 @@ pub fn with_breaks(seed: Int, take given: Hotel) -> Hotel {
       })
     }
   }
+
+  hotel
+}
+
+// Marks about a third of the parties, whether they're here or not.
+pub fn with_vips(seed: Int, take hotel: Hotel) -> Hotel {
+  var rng = random.new(seed ^ 0x719)
+  for edit party in hotel.parties { party.is_vip = rng.chance(0.35) }
 
   hotel
 }

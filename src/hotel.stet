@@ -39,6 +39,7 @@ pub data Party {
   name: Name,
   arrival: Time,  // when they came, or when they're expected
   is_here: Bool = false,
+  is_vip: Bool = false,  // goes to the front of the queue, once they're here
   promised: Time? = none,
   needs: List<Text> = [],  // features that their room must have
   room: Name? = none,      // the only room that will do

@@ -40,6 +40,24 @@ test "a room with an inspection time is ready, and is passed over on a list" wit
   })
 }
 
+test "a VIP is marked at the desk, with their true arrival time" with scenarios {
+  with_tool(() => {
+    input = `
+      {"now": "12:00",
+       "rooms": [{"number": "101", "floor": 1, "state": "ready"}],
+       "parties": [{"name": "Ito", "arrival": "11:50", "is_here": true, "is_vip": true},
+                   {"name": "Roy", "arrival": "12:10", "is_vip": true},
+                   {"name": "Silva", "arrival": "12:20", "is_vip": false}]}
+      `
+    expect run_command("", input: input).stdout.trim_end() == """
+      Desk at 12:00
+        Ito (VIP)  here 11:50  101  give the key
+        Roy (VIP)  due 12:10   -    no room left
+        Silva      due 12:20   -    no room left
+      """
+  })
+}
+
 test "the desk is told of each promise that can't be kept" with scenarios {
   with_tool(() => {
     (from, to, line) = each(

@@ -30,7 +30,8 @@ fn section(title: Str, rows: [List<Text>]) -> Text {
 }
 
 fn desk_row(hotel: Hotel, party: Party, answer: Answer) -> List<Text> {
-  var row: List<Text> = [party.name, "{if party.is_here { "here" } else { "due" }} {party.arrival}"]
+  name = "{party.name}{if party.is_vip { " (VIP)" } else { "" }}"
+  var row: List<Text> = [name, "{if party.is_here { "here" } else { "due" }} {party.arrival}"]
   match answer {
     :placed(placement) => row.append([hotel.rooms[placement.room].number, status(hotel, placement)])
     :none_left => row.append(["-", "no room left"])

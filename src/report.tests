@@ -6,7 +6,8 @@ import ./planner
 fn hh_mm(minutes: Int) -> Text { "{(minutes / 60).zero_pad(2)}:{(minutes % 60).zero_pad(2)}" }
 
 fn desk_line(hotel: Hotel, party: Party, answer: Answer) -> Text {
-  who = "{party.name} {if party.is_here { "here" } else { "due" }} {hh_mm(Int(party.arrival))}"
+  name = if party.is_vip { "{party.name} (VIP)" } else { "{party.name}" }
+  who = "{name} {if party.is_here { "here" } else { "due" }} {hh_mm(Int(party.arrival))}"
   promise = if party.promised is some(time) { " promised {hh_mm(Int(time))}, " } else { "" }
   :placed(stay) = answer else {
     reason = if answer is :none_left { "no room left" } else { "no room suits" }
@@ -65,10 +66,12 @@ fn round_lines(
 
 test "every line that's printed says what the plan does" {
   (has_past_promises, has_breaks) = each((false, false), (true, false), (true, true))
+  has_vips = each(false, true)
   for seed in 0..500 {
     var hotel = crowded_hotel(seed, 10, 8, 3)
     if has_past_promises { hotel = fixtures.with_past_promises(seed, hotel) }
     if has_breaks { hotel = fixtures.with_breaks(seed, hotel) }
+    if has_vips { hotel = fixtures.with_vips(seed, hotel) }
     made = planner.plan(hotel)
     var lines: List<Text> = ["Desk at 12:00"]
     for index, party in hotel.parties { lines.push(desk_line(hotel, party, made.answers[index])) }
