@@ -1,7 +1,8 @@
 // Decides who gets which room, given when each room will be ready.
 //
 // Promises are served first, as if there were no other guests. Everyone else shares what that
-// leaves open, though `serve_most` lets a missed promise be later still to house more of them.
+// leaves open, the VIPs first, though `serve_most` lets a missed promise be later still to house
+// more of them.
 import ./contest
 import ./hotel { Hotel, Party, Room }
 import ./matching { Matching, Offer, any_time, no_worse_by, nobody_loses }
@@ -18,6 +19,7 @@ pub type Demand {
   pub readonly waits_from: List<Int>,       // for each party
   pub readonly promised: List<Size>,        // the parties with promises, earliest first
   pub readonly arrivals: List<Size>,        // all the parties, earliest first
+  pub readonly vips: List<Size>,            // those that go ahead of the rest, earliest first
   pub readonly now: Int,
   room_count: Size,
 }
@@ -99,9 +101,15 @@ pub fn Demand.new(hotel: Hotel) -> Demand {
     waits_from,
     promised,
     arrivals,
+    vips: front_of(arrivals, party => hotel.parties[party].is_vip and hotel.parties[party].is_here),
     now: Int(hotel.now),
     room_count: hotel.rooms.size,
   }
+}
+
+// Returns the parties that go ahead of the rest. If they all would, none does.
+fn front_of(parties: [Size], goes_first: pure fn(Size) -> Bool) -> List<Size> {
+  if parties.all(goes_first) { [] } else { parties.filter(goes_first) }
 }
 
 // Returns the parties in the order that they get rooms, if those run short.
@@ -216,13 +224,8 @@ pub fn Demand.deadlines(self, matching: Matching) -> List<Int?> {
 pub fn Demand.serve_most(self, take promises: Matching, ready_at: [Int?]) -> Matching {
   claim @made(result, ready_at)
 
-  // There's an imaginary room for each party that has to be left out. So as the late parties take
-  // back the earlier rooms, they may change who is left out, but not how many.
   var trial = promises
-  house(edit trial, @arrivals)
-  left_out = @arrivals.filter(party => @due[party] is none and trial.held[party] is none)
-  trial.add_rooms(left_out.size, far_off)
-  house(edit trial, left_out)
+  house_on_paper(edit trial, @arrivals.filter(party => @due[party] is none))
   even_out(edit trial, @promised, party => @due[party] else far_off)
 
   var matching = @keep(@deadlines(trial), ready_at)
@@ -243,8 +246,33 @@ pub fn Demand.serve_arrivals(self, edit matching: Matching) {
 }
 
 fn Demand.let_in(self, edit matching: Matching) {
+  if not @vips.is_empty() { @let_in_vips(edit matching) }
   house(edit matching, @arrivals)
   even_out(edit matching, @arrivals, party => @waits_from[party])
+}
+
+// Gives the VIPs the soonest rooms that still let the most parties be housed, and holds them to
+// those times.
+fn Demand.let_in_vips(self, edit matching: Matching) {
+  is_vip = @marks(@vips)
+  var trial = copy matching
+  house(edit trial, @vips)
+  house_on_paper(edit trial, @arrivals.filter(party => @due[party] is none and not is_vip[party]))
+  even_out(edit trial, @vips, party => if is_vip[party] { @waits_from[party] } else { far_off })
+
+  for party in @vips {
+    time = trial.available_at(party) else continue
+    if not matching.place(party, time, _ => any_time) { panic("the trial found a way") }
+    matching.protect(party, time)
+  }
+}
+
+// Returns for each party whether it's one of these.
+fn Demand.marks(self, parties: [Size]) -> List<Bool> {
+  var marks = List.filled(@due.size, false)
+  for party in parties { marks[party] = true }
+
+  marks
 }
 
 pub fn Demand.spares(self, before: [Offer?], after: [Offer?]) -> Bool {
@@ -306,6 +334,15 @@ fn house(edit matching: Matching, queue: [Size]) {
       is_full[group] = not matching.place(party, any_time, _ => any_time)
     }
   }
+}
+
+// Does the same, and adds an imaginary room for each party that has to be left out. So as others
+// take back the earlier rooms, they may change who in the queue is left out, but not how many.
+fn house_on_paper(edit trial: Matching, queue: [Size]) {
+  house(edit trial, queue)
+  left_out = queue.filter(party => trial.held[party] is none)
+  trial.add_rooms(left_out.size, far_off)
+  house(edit trial, left_out)
 }
 
 // The longest wait is shortened first, at the cost of any wait that stays shorter than it was. So

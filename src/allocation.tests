@@ -1,6 +1,7 @@
 import random
 import ./fixtures {
-  at_noon, crowded_hotel, expected, late_hotel, minute, promised, random_hotel, room, time, waiting,
+  at_noon, crowded_hotel, expected, late_hotel, minute, promised, random_hotel, room, time, vip,
+  waiting,
 }
 import ./model
 import ./planner
@@ -82,6 +83,49 @@ test "a rare room is saved for a later guest who'd wait longer for another" {
 
 test "the plainest room goes first" {
   expect rooms_for([waiting("a", "11:00")], [("12:00", "view"), ("12:00", "")]) == [1]
+}
+
+test "VIPs are served ahead of like guests, and in the order that they came" {
+  parties = [waiting("a", "09:00"), vip(waiting("b", "11:50")), vip(waiting("c", "11:40"))]
+  expect rooms_for(parties, [("12:00", ""), ("12:30", ""), ("13:00", "")]) == [2, 1, 0]
+  expect rooms_for(parties, [("12:00", ""), ("12:30", "")]) == [none, 1, 0]
+}
+
+test "a VIP who isn't here yet has no such place, even if they're overdue" {
+  parties = [waiting("a", "11:59"), vip(expected("b", each("11:00", "12:10")))]
+  expect rooms_for(parties, [("12:00", ""), ("12:30", "")]) == [0, 1]
+}
+
+test "a VIP has a rare room to save a minute, however long another guest then waits" {
+  parties = [waiting("wheelchair", "09:00", ["accessible"]), vip(waiting("any", "11:50"))]
+  expect rooms_for(parties, [("12:00", "accessible"), ("12:01", ""), ("20:00", "accessible")])
+    == [2, 0]
+}
+
+test "a VIP waits so that one more party has a room, but not just to change who has" {
+  parties = [waiting("ramp", "09:00", ["ramp"]), vip(waiting("any", "11:50"))]
+  supply = [("12:00", "ramp"), ("13:00", "view")]
+  expect rooms_for(parties, supply) == [0, 1]
+  expect rooms_for(parties + [waiting("view", "11:00", ["view"])], supply) == [none, 0, 1]
+}
+
+test "a VIP breaks no promise, and takes no room that a promised guest needs" {
+  parties = [vip(waiting("early", "09:00")), promised("later", "13:00")]
+  expect rooms_for(parties, [("12:00", ""), ("13:00", "")]) == [0, 1]
+  expect rooms_for(parties, [("12:00", ""), ("13:01", "")]) == [1, 0]
+  expect rooms_for(parties, [(each("12:00", "14:00"), "")]) == [none, 0]
+}
+
+test "an early VIP makes no missed promise later, whether or not they have one" {
+  missed = Party { ..waiting("missed", "11:00"), promised: time("11:30") }
+  early = Party { ..vip(waiting("early", "09:00")), promised: each(none, time("12:10")) }
+  expect rooms_for([early, missed], [("12:30", ""), ("13:00", "")]) == [1, 0]
+}
+
+test "of two promises, the earlier wins even against a VIP's" {
+  later = Party { ..vip(waiting("later", "09:00")), promised: time("13:10") }
+  expect rooms_for([later, promised("first", "13:00")], [("12:00", "")]) == [none, 0]
+  expect rooms_for([later, promised("first", "13:00")], [("12:00", ""), ("14:00", "")]) == [1, 0]
 }
 
 // Every way to give the parties different rooms that they can use, or no room, as ready times.
@@ -259,5 +303,45 @@ test "promises go in that order however the needs overlap, and whenever the room
     outcome = serve_all(hotel, ready_at).held.map(offer => offer?.ready_at)
     others = all_outcomes(hotel, hotel.parties, ready_at)
     expect merit(hotel, outcome) == others.map(other => merit(hotel, other)).max()
+  }
+}
+
+// Lower is better: more parties have rooms, then the earlier VIPs do, then their longest waits are
+// shorter, and then the earlier of the rest have rooms. A tie goes to the first listed.
+fn vip_demerit(hotel: Hotel, outcome: [Int?]) -> (Int, List<Bool>, List<(Int, Int)>, List<Bool>) {
+  in_order = positions(outcome.size).sorted_by(index => {
+    party = hotel.parties[index]
+    Int(if party.is_here { party.arrival } else { max(party.arrival, hotel.now) })
+  })
+
+  vips = in_order.filter(party => hotel.parties[party].is_vip and hotel.parties[party].is_here)
+  waits =
+    vips.filter_map(party => ((try outcome[party]) - Int(hotel.parties[party].arrival), -party))
+  (
+    -housed(outcome),
+    vips.map(party => outcome[party] is none),
+    waits.sorted().reversed(),
+    in_order.map(party => outcome[party] is none),
+  )
+}
+
+test "no other way does better by the VIPs, with as many housed and no promised guest worse off" {
+  set_time_limit(120s)
+  is_tangled = each(false, true)
+  for seed in 0..3000 {
+    given = if is_tangled { tangled_hotel(seed) } else { random_hotel(seed, 5, 6, 0) }
+    var hotel = fixtures.with_vips(seed, given)
+    for index, edit party in hotel.parties {
+      if index >= seed % 4 { party.promised = none }
+    }
+
+    ready_at = random_ready_times(seed + 1)
+    told = serve_all(hotel, ready_at).held.map(offer => offer?.ready_at)
+    late = lateness(hotel, told)
+    fair = all_outcomes(hotel, hotel.parties, ready_at).filter(other => {
+      merit(hotel, other) == merit(hotel, told) and lateness(hotel, other) == late
+    })
+
+    expect vip_demerit(hotel, told) == fair.map(other => vip_demerit(hotel, other)).min()
   }
 }
