@@ -20,6 +20,7 @@ pub type Demand {
   pub readonly promised: List<Size>,        // the parties with promises, earliest first
   pub readonly arrivals: List<Size>,        // all the parties, earliest first
   pub readonly vips: List<Size>,            // those that go ahead of the rest, earliest first
+  pub readonly due_vips: List<Size>,        // those that go ahead of other late guests too
   pub readonly now: Int,
   room_count: Size,
 }
@@ -101,10 +102,18 @@ pub fn Demand.new(hotel: Hotel) -> Demand {
     waits_from,
     promised,
     arrivals,
-    vips: front_of(arrivals, party => hotel.parties[party].is_vip and hotel.parties[party].is_here),
+    vips: front_of(arrivals, party => is_waiting_vip(hotel.parties[party])),
+    due_vips: front_of(promised, party => is_due_vip(hotel, hotel.parties[party])),
     now: Int(hotel.now),
     room_count: hotel.rooms.size,
   }
+}
+
+fn is_waiting_vip(party: Party) -> Bool { party.is_vip and party.is_here }
+
+// Until their promised time, a VIP is an early guest, and may make no missed promise later.
+fn is_due_vip(hotel: Hotel, party: Party) -> Bool {
+  is_waiting_vip(party) and party.promised is some(time) and time <= hotel.now
 }
 
 // Returns the parties that go ahead of the rest. If they all would, none does.
@@ -162,8 +171,25 @@ pub fn Demand.serve_promises(self, ready_at: [Int?]) -> Matching {
 
   var matching = @keep(@due, ready_at)
   if contest.better_choice(self, matching) is some(chosen) { matching = @keep(chosen, ready_at) }
-  even_out(edit matching, @promised, party => @due_of(party))
+  @even_out_lateness(edit matching)
   matching
+}
+
+// The VIPs go first. For that, another late guest may have to take any real room, but no imaginary
+// one.
+fn Demand.even_out_lateness(self, edit matching: Matching) {
+  is_vip = @marks(@due_vips)
+  even_out(edit matching, @due_vips, party => {
+    due = @due[party] else return far_off
+    if is_vip[party] { due } else { far_off / 2 }
+  })
+
+  others = @promised.filter(party => not is_vip[party])
+  even_out(edit matching, others, party => if is_vip[party] {
+    -far_off
+  } else {
+    @due[party] else far_off
+  })
 }
 
 // Gives each promised party in turn a room by its deadline if it can, and then finds the rest
@@ -226,7 +252,7 @@ pub fn Demand.serve_most(self, take promises: Matching, ready_at: [Int?]) -> Mat
 
   var trial = promises
   house_on_paper(edit trial, @arrivals.filter(party => @due[party] is none))
-  even_out(edit trial, @promised, party => @due[party] else far_off)
+  @even_out_lateness(edit trial)
 
   var matching = @keep(@deadlines(trial), ready_at)
   @let_in(edit matching)

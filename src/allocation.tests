@@ -122,6 +122,23 @@ test "an early VIP makes no missed promise later, whether or not they have one" 
   expect rooms_for([early, missed], [("12:30", ""), ("13:00", "")]) == [1, 0]
 }
 
+test "a VIP whose promise has passed goes ahead of other late guests, but leaves none out" {
+  first = Party { ..waiting("first", "11:00"), promised: time("11:00") }
+  late = Party { ..vip(waiting("late", "11:50")), promised: time(each("11:30", "12:00")) }
+  expect rooms_for([first, late], [("12:30", ""), ("13:00", "")]) == [1, 0]
+  expect rooms_for([first, late], [("12:30", "")]) == [0, none]
+}
+
+test "a late VIP waits so that one more party has a room, and not so that another is less late" {
+  late = Party { ..vip(waiting("late", "11:50")), promised: time("11:50") }
+  first = Party { ..waiting("first", "11:00"), promised: time("11:00") }
+  rooms = [room("101", :ready, ["ramp"]), room("102", :cleaned(time("11:55")))]
+  third = room("103", :cleaned(time("11:58")))
+  made = planner.plan(at_noon(rooms + [third], [first, late, expected("ramp", "15:00", ["ramp"])]))
+  expect made.answers.map(answer => if answer is :placed(stay) { stay.room } else { -1 })
+    == [2, 1, 0]
+}
+
 test "of two promises, the earlier wins even against a VIP's" {
   later = Party { ..vip(waiting("later", "09:00")), promised: time("13:10") }
   expect rooms_for([later, promised("first", "13:00")], [("12:00", "")]) == [none, 0]
@@ -274,6 +291,33 @@ test "no guest could be less late, unless another were later or fewer had rooms"
         or positions(late.size).any(party => other_late[party] > late[party])
     }
   })
+}
+
+test "those three hold with VIPs, and no VIP whose time has come is later than they have to be" {
+  set_time_limit(120s)
+  for seed in 0..2000 {
+    hotel = fixtures.with_vips(seed, late_hotel(seed, 6, 6, seed % 3))
+    made = planner.plan(hotel)
+    (told, ready_at) =
+      (model.told_times(hotel, made), model.ready_times(hotel, model.lists_of(made)))
+    late = lateness(hotel, told)
+    due_vips = positions(6).filter(index => {
+      party = hotel.parties[index]
+      party.is_vip and party.is_here and party.promised is some(at) and at <= hotel.now
+    })
+
+    for other in all_outcomes(hotel, hotel.parties, ready_at) {
+      expect merit(hotel, other) <= merit(hotel, told)
+      if merit(hotel, other) < merit(hotel, told) { continue }
+      expect housed(other) <= housed(told)
+      if housed(other) < housed(told) { continue }
+      other_late = lateness(hotel, other)
+      for parties in [due_vips, positions(6)] {
+        expect parties.all(party => other_late[party] == late[party])
+          or parties.any(party => other_late[party] > late[party])
+      }
+    }
+  }
 }
 
 // Each party needs a feature of its own, so that any pattern of suitable rooms can come up.
