@@ -123,7 +123,8 @@ fn front_of(parties: [Size], goes_first: pure fn(Size) -> Bool) -> List<Size> {
 
 // Returns the parties in the order that they get rooms, if those run short.
 pub fn Demand.queue(self) -> List<Size> {
-  @promised + @arrivals.filter(party => @due[party] is none)
+  is_vip = @marks(@vips)
+  @promised + @arrivals.filter(party => @due[party] is none).sorted_by(party => not is_vip[party])
 }
 
 // Returns a number for each party, which is higher the nearer it is to the front of the queue.
@@ -210,6 +211,7 @@ fn Demand.keep(self, deadlines: [Int?], ready_at: [Int?]) -> Matching {
 // Meets these deadlines if it can, and gives rooms to as many others as it can, however late.
 pub fn Demand.house_most(self, deadlines: [Int?], ready_at: [Int?]) -> Matching {
   var matching = @keep(deadlines, ready_at)
+  house(edit matching, @vips)
   house(edit matching, @arrivals)
   matching
 }
@@ -294,7 +296,7 @@ fn Demand.let_in_vips(self, edit matching: Matching) {
 }
 
 // Returns for each party whether it's one of these.
-fn Demand.marks(self, parties: [Size]) -> List<Bool> {
+pub fn Demand.marks(self, parties: [Size]) -> List<Bool> {
   var marks = List.filled(@due.size, false)
   for party in parties { marks[party] = true }
 

@@ -10,7 +10,9 @@ pub data Cost {
   missed_deadlines: Int = 0,
   roomless: Int = 0,
   precedence: Int = 0,  // of the roomless, or it would pay to leave out whoever has waited longest
-  minutes: Int = 0,
+  vip_minutes: Int = 0,
+  passed_over: Int = 0,  // the precedence of the roomless who come after the VIPs
+  minutes: Int = 0,      // everyone's, with the VIPs'
 }
 
 pub Cost is Ordered
@@ -20,6 +22,8 @@ pub fn Cost.plus(self, other: Cost) -> Cost {
     missed_deadlines: @missed_deadlines + other.missed_deadlines,
     roomless: @roomless + other.roomless,
     precedence: @precedence + other.precedence,
+    vip_minutes: @vip_minutes + other.vip_minutes,
+    passed_over: @passed_over + other.passed_over,
     minutes: @minutes + other.minutes,
   }
 }
@@ -29,11 +33,25 @@ pub fn Cost.minus(self, other: Cost) -> Cost {
     missed_deadlines: @missed_deadlines - other.missed_deadlines,
     roomless: @roomless - other.roomless,
     precedence: @precedence - other.precedence,
+    vip_minutes: @vip_minutes - other.vip_minutes,
+    passed_over: @passed_over - other.passed_over,
     minutes: @minutes - other.minutes,
   }
 }
 
-pub fn Cost.without_waits(self) -> Cost { Cost { ..self, minutes: 0 } }
+pub fn Cost.without_waits(self) -> Cost { Cost { ..self, vip_minutes: 0, minutes: 0 } }
+
+// A VIP's wait counts before anyone else's, and before whether it's one party without a promise
+// that's left out or another.
+pub type Rank = vip | usual | after_vips
+
+fn ranks(demand: Demand, vips: [Size]) -> List<Rank> {
+  is_vip = demand.marks(vips)
+  List.filled_by(is_vip.size, party => {
+    if is_vip[party] { return Rank.vip }
+    if vips.is_empty() or demand.due[party] is not none { :usual } else { :after_vips }
+  })
+}
 
 // Whose waits count, and by when each of them must have a room.
 pub data Goal {
@@ -42,6 +60,7 @@ pub data Goal {
   deadline: List<Int?>,   // for each party in the hotel
   waits_from: List<Int>,  // for each party in the hotel
   precedence: List<Int>,  // for each party in the hotel
+  rank: List<Rank>,       // for each party in the hotel
   now: Int,
   counts_lateness: Bool,  // does a wait begin when a promise falls due?
   has_early_guests: Bool,
@@ -58,6 +77,7 @@ pub fn Goal.promises(demand: Demand) -> Goal {
     deadline: demand.due,
     waits_from,
     precedence: demand.precedence(),
+    rank: ranks(demand, demand.due_vips),
     now: demand.now,
     counts_lateness: true,
     has_early_guests: false,
@@ -77,6 +97,7 @@ pub fn Goal.everyone(demand: Demand, promises: Matching) -> Goal {
     deadline: demand.deadlines(promises),
     waits_from: demand.waits_from,
     precedence: demand.precedence(),
+    rank: ranks(demand, demand.vips),
     now: demand.now,
     counts_lateness: false,
     has_early_guests: true,
@@ -100,6 +121,7 @@ pub fn Goal.most_rooms(demand: Demand, before: Matching) -> Goal {
     waits_from: demand.due.map(due => due else far_off),
     // No late guest waits longer just to change who has a room.
     precedence: demand.due.map(_ => 0),
+    rank: ranks(demand, demand.due_vips),
     now: demand.now,
     counts_lateness: true,
     has_early_guests: true,
@@ -111,11 +133,14 @@ pub fn Goal.most_rooms(demand: Demand, before: Matching) -> Goal {
 pub fn Goal.cost(self, party: Size, ready_at: Int?) -> Cost {
   is_missed =
     @deadline[party] is some(deadline) and not (ready_at is some(time) and time <= deadline)
-  Cost {
-    missed_deadlines: if is_missed { 1 } else { 0 },
-    roomless: if ready_at is none { 1 } else { 0 },
-    precedence: if ready_at is none { @precedence[party] } else { 0 },
-    minutes: if ready_at is some(time) { @minutes(party, time) } else { 0 },
+  missed_deadlines = if is_missed { 1 } else { 0 }
+  if ready_at is some(time) {
+    minutes = @minutes(party, time)
+    Cost { missed_deadlines, vip_minutes: if @rank[party] is :vip { minutes } else { 0 }, minutes }
+  } else if @rank[party] is :after_vips {
+    Cost { missed_deadlines, roomless: 1, passed_over: @precedence[party] }
+  } else {
+    Cost { missed_deadlines, roomless: 1, precedence: @precedence[party] }
   }
 }
 
@@ -282,8 +307,8 @@ pub fn Day.complete(self, goal: Goal, take schedule: Schedule, take matching: Ma
   Draft { lists, schedule, matching, guest_cost, redirected }
 }
 
-// The guests are better off in `after`. If that's only by their waits, they gain at least the price
-// of the extra redirections.
+// The guests are better off in `after`. If that's only by the waits of those who aren't VIPs, they
+// gain at least the price of the extra redirections.
 pub spec fn is_justified(before: Draft, after: Draft, redirect_minutes: Int) -> Bool {
   (was, now) = (before.guest_cost, after.guest_cost)
   if now.missed_deadlines != was.missed_deadlines {
@@ -292,20 +317,34 @@ pub spec fn is_justified(before: Draft, after: Draft, redirect_minutes: Int) -> 
 
   if now.roomless != was.roomless { return now.roomless < was.roomless }
   if now.precedence != was.precedence { return now.precedence < was.precedence }
+  if now.vip_minutes != was.vip_minutes { return now.vip_minutes < was.vip_minutes }
+  if now.passed_over != was.passed_over { return now.passed_over < was.passed_over }
+  saves_price(before, after, redirect_minutes)
+}
+
+spec fn saves_price(before: Draft, after: Draft, redirect_minutes: Int) -> Bool {
   extra = after.redirected.count(is_redirected => is_redirected)
     - before.redirected.count(is_redirected => is_redirected)
-  was.minutes - now.minutes >= extra * redirect_minutes
+  before.guest_cost.minutes - after.guest_cost.minutes >= extra * redirect_minutes
 }
 
 // The rule for interruptions: each has to be paid for with `redirect_minutes` of waiting saved,
-// unless it keeps a promise or finds a party a room. None is made just to change who is left out.
+// unless it keeps a promise or finds a party a room. None is made just to change who is left out,
+// and in paying for one a VIP's minute counts the same as anyone's.
 pub fn is_improvement(before: Draft, after: Draft, redirect_minutes: Int) -> Bool {
   claim if result { is_justified(before, after, redirect_minutes) }
+  claim if result and after.redirections() > before.redirections() {
+    after.guest_cost.missed_deadlines < before.guest_cost.missed_deadlines
+      or after.guest_cost.roomless < before.guest_cost.roomless
+      or saves_price(before, after, redirect_minutes)
+  }
 
   (was, now) = (before.guest_cost, after.guest_cost)
   if (now.missed_deadlines, now.roomless) == (was.missed_deadlines, was.roomless)
-      and now.precedence < was.precedence {
-    return after.redirections() <= before.redirections()
+      and after.redirections() > before.redirections()
+      and (now.without_waits() != was.without_waits()
+        or after.cost(redirect_minutes).minutes > before.cost(redirect_minutes).minutes) {
+    return false
   }
 
   (after.cost(redirect_minutes), after.guest_cost)

@@ -17,7 +17,8 @@ import ./spare_time
 const moves_tried = 4
 
 // Parties with the same needs are helped by much the same moves. So once this many of a group
-// couldn't be helped, the rest are passed over, apart from those whose promises are at stake.
+// couldn't be helped, the rest are passed over, apart from those whose promises are at stake. Its
+// VIPs are counted apart.
 const failures_per_group = 6
 
 // A second search can take as long as the first, so it's left out where that would be noticed.
@@ -242,18 +243,22 @@ fn sweep(
   proved require day.is_sound(goal, draft)
   claim day.is_sound(goal, draft) and is_justified(old draft, draft, day.redirect_minutes())
 
-  var is_changed = false, failures = List.filled(day.demand.suitable.size, 0)
+  var is_changed = false, failures = List.filled(day.demand.suitable.size, [0; 2])
   worst_first =
     goal.helped.sorted_by(party => Cost {}.minus(goal.cost(party, draft.matching.ready_at(party))))
   for party in worst_first {
     group = day.demand.group_of[party]
-    if failures[group] >= failures_per_group and not is_missed(goal, draft, party) { continue }
+    kind = if goal.rank[party] is :vip { 1 } else { 0 }
+    if failures[group][kind] >= failures_per_group and not is_missed(goal, draft, party) {
+      continue
+    }
+
     if help(Scope { day, goal, draft, may_redirect }, party, edit failed) is some(better) {
       draft = better
       failed.clear()
       is_changed = true
     } else {
-      failures[group] += 1
+      failures[group][kind] += 1
     }
   }
 
