@@ -176,15 +176,9 @@ pub fn Demand.serve_promises(self, ready_at: [Int?]) -> Matching {
   matching
 }
 
-// The VIPs go first. For that, another late guest may have to take any real room, but no imaginary
-// one.
 fn Demand.even_out_lateness(self, edit matching: Matching) {
   is_vip = @marks(@due_vips)
-  even_out(edit matching, @due_vips, party => {
-    due = @due[party] else return far_off
-    if is_vip[party] { due } else { far_off / 2 }
-  })
-
+  @put_first(edit matching, @due_vips, party => @due_of(party))
   others = @promised.filter(party => not is_vip[party])
   even_out(edit matching, others, party => if is_vip[party] {
     -far_off
@@ -256,7 +250,14 @@ pub fn Demand.serve_most(self, take promises: Matching, ready_at: [Int?]) -> Mat
   house_on_paper(edit trial, @arrivals.filter(party => @due[party] is none))
   @even_out_lateness(edit trial)
 
-  var matching = @keep(@deadlines(trial), ready_at)
+  @serve_by(@deadlines(trial), ready_at)
+}
+
+// Meets these deadlines if it can, and then lets everyone else in.
+pub fn Demand.serve_by(self, deadlines: [Int?], ready_at: [Int?]) -> Matching {
+  claim @made(result, ready_at)
+
+  var matching = @keep(deadlines, ready_at)
   @let_in(edit matching)
   matching
 }
@@ -286,13 +287,23 @@ fn Demand.let_in_vips(self, edit matching: Matching) {
   var trial = copy matching
   house(edit trial, @vips)
   house_on_paper(edit trial, @arrivals.filter(party => @due[party] is none and not is_vip[party]))
-  even_out(edit trial, @vips, party => if is_vip[party] { @waits_from[party] } else { far_off })
+  @put_first(edit trial, @vips, party => @waits_from[party])
 
   for party in @vips {
     time = trial.available_at(party) else continue
     if not matching.place(party, time, _ => any_time) { panic("the trial found a way") }
     matching.protect(party, time)
   }
+}
+
+// Evens out the waits of these VIPs, at any cost to the others that their deadlines allow. But only
+// a party without a promise may be moved to an imaginary room.
+fn Demand.put_first(self, edit matching: Matching, vips: [Size], waits_from: pure fn(Size) -> Int) {
+  is_vip = @marks(vips)
+  even_out(edit matching, vips, party => {
+    if is_vip[party] { return waits_from(party) }
+    if @due[party] is none { far_off } else { far_off / 2 }
+  })
 }
 
 // Returns for each party whether it's one of these.

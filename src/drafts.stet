@@ -41,6 +41,9 @@ pub fn Cost.minus(self, other: Cost) -> Cost {
 
 pub fn Cost.without_waits(self) -> Cost { Cost { ..self, vip_minutes: 0, minutes: 0 } }
 
+// Leaves out what only counts after the VIPs' waits.
+pub fn Cost.for_vips(self) -> Cost { Cost { ..self, passed_over: 0, minutes: 0 } }
+
 // A VIP's wait counts before anyone else's, and before whether it's one party without a promise
 // that's left out or another.
 pub type Rank = vip | usual | after_vips

@@ -40,6 +40,14 @@ pub fn hoped_for(day: Day, lists: [List<Size>], undecided: [Size]) -> List<Offer
   offers
 }
 
+// Returns those times for each room in the hotel.
+pub fn hoped_times(day: Day, lists: [List<Size>], undecided: [Size]) -> List<Int?> {
+  var ready_at = copy day.housekeeping.unaided
+  for offer in hoped_for(day, lists, undecided) { ready_at[offer.room] = offer.ready_at }
+
+  ready_at
+}
+
 // Builds all lists that may be within the attendants' limits, a room at a time. `visit` is given
 // the lists so far and the rooms that may still be added, and returns whether to go on from there.
 pub fn explore(day: Day, visit: fn([List<Size>], [Size]) -> Bool) {

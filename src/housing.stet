@@ -75,8 +75,7 @@ fn could_do_better(
   lists: [List<Size>],
   undecided: [Size],
 ) -> Bool {
-  var ready_at = copy day.housekeeping.unaided
-  for offer in exhaustive.hoped_for(day, lists, undecided) { ready_at[offer.room] = offer.ready_at }
+  ready_at = exhaustive.hoped_times(day, lists, undecided)
 
   // Until the early guests come in, it's still open which promises are kept.
   matching = if goal.has_early_guests {

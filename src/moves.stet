@@ -89,7 +89,7 @@ fn Scope.leads(self, party: Size) -> List<Lead> {
     for room in @day.demand.suitable[@day.demand.group_of[taker.party]] {
       if not @day.housekeeping.needs_attendant(room) { continue }
       if @draft.matching.holder[room] is some(holder)
-          and (holder != party or taker.party != party) {
+          and not (taker.party == party and @may_take_over(party, holder)) {
         continue
       }
 
@@ -105,6 +105,11 @@ fn Scope.leads(self, party: Size) -> List<Lead> {
   }
 
   leads
+}
+
+// If a room were ready sooner, a VIP would have it ahead of the guest who has it now.
+fn Scope.may_take_over(self, party: Size, holder: Size) -> Bool {
+  holder == party or @goal.rank[party] is :vip and @goal.rank[holder] is not :vip
 }
 
 // Returns the party, and then those whose rooms it could have if they had others, directly or along
@@ -221,6 +226,8 @@ fn Scope.clean(self, edit progress: Progress, base: Base, room: Size, lead: Lead
   @change(holder, stop.map(made => made.finish + hotel.policy.inspection_minutes))
 }
 
-fn Scope.change(self, party: Size, ready_at: Int?) -> Cost {
-  @goal.cost(party, ready_at).minus(@goal.cost(party, @draft.matching.ready_at(party)))
+// Much of a search's time is spent here, often on a room whose time is the same.
+inline fn Scope.change(self, party: Size, ready_at: Int?) -> Cost {
+  had = @draft.matching.ready_at(party)
+  if ready_at == had { Cost {} } else { @goal.cost(party, ready_at).minus(@goal.cost(party, had)) }
 }

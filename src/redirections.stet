@@ -112,7 +112,7 @@ fn share(day: Day, lists: [List<Size>]) -> Draft {
 }
 
 // Does the draft gain enough over the rival for the attendants that it redirects as well?
-fn pays(day: Day, draft: Draft, rival: Draft) -> Bool {
+pub fn pays(day: Day, draft: Draft, rival: Draft) -> Bool {
   claim result == rules.is_worth(
     day.housekeeping.hotel,
     draft.redirections() - rival.redirections(),

@@ -12,9 +12,10 @@ import ./moves { Scope }
 import ./redirections
 import ./rescue
 import ./spare_time
+import ./vips { Terms }
 
 // How many of the best estimates for a party are worked out in full.
-const moves_tried = 4
+pub const moves_tried = 4
 
 // Parties with the same needs are helped by much the same moves. So once this many of a group
 // couldn't be helped, the rest are passed over, apart from those whose promises are at stake. Its
@@ -50,7 +51,9 @@ pub fn best_draft(day: Day, promises: Draft, steady: List<List<Size>>?) -> Draft
   var draft = undelayed(day, promises)
   while house_more(day, draft) is some(better) { draft = better }
 
-  redirections.drop_unpaid(day, draft, steady, promises.matching.held)
+  paid = redirections.drop_unpaid(day, draft, steady, promises.matching.held)
+  goal = Goal { ..Goal.everyone(day.demand, paid.matching), may_delay: true }
+  vips.hurry(Terms { day, goal, steady, promises: promises.matching.held }, paid)
 }
 
 // Returns the lists that the hotel would get if a redirection had to save a whole day of waiting.
@@ -119,7 +122,8 @@ pub fn promises_alone(day: Day, steady: List<List<Size>>?) -> Draft {
 
   nobody_held: List<Offer?> = List.filled(draft.matching.held.size, none)
   loop {
-    paid = redirections.drop_unpaid(day, draft, steady, nobody_held)
+    terms = Terms { day, goal, steady, promises: nobody_held }
+    paid = vips.hurry(terms, redirections.drop_unpaid(day, draft, steady, nobody_held))
     if paid.lists == draft.lists { return paid }
 
     // Other lists may open the way to keeping another promise.
@@ -193,7 +197,7 @@ fn settle_fully(day: Day, goal: Goal, start: Draft) -> Draft {
   use_spare_time(day, goal, draft)
 }
 
-fn use_spare_time(day: Day, goal: Goal, improved: Draft) -> Draft {
+pub fn use_spare_time(day: Day, goal: Goal, improved: Draft) -> Draft {
   proved require day.is_sound(goal, improved)
   claim day.is_sound(goal, result)
   claim result.guest_cost.missed_deadlines <= improved.guest_cost.missed_deadlines

@@ -1,8 +1,11 @@
 // VIPs: the ticket's cases, and how they bear on what's cleaned.
 import json
-import ./fixtures { at_noon, attendant, expected, minute, promised, room, time, vip, waiting }
+import ./fixtures {
+  at_noon, attendant, expected, promised, random_hotel, room, rushed_hotel, time, vip, waiting,
+  with_breaks,
+}
 import ./hotel { Hotel, Party, Room }
-import ./model { lists_of }
+import ./model { all_lists, indexes, lists_of }
 import ./planner { plan }
 import ./report
 
@@ -248,4 +251,87 @@ test "but two other guests are housed sooner than one VIP" {
   var hotel = suite_and_kings([], kings)
   hotel.attendants[0].work_minutes_left = 60
   expect plan(hotel).answers.map(answer => answer is :placed(_)) == [false, true, true]
+}
+
+// With the suite first, Ito would lose more than Roy gains, and Ana would go back to her list.
+test "a VIP's room comes second, if only that lets a redirection pay" {
+  var hotel = suite_and_kings(["103", "102", "101"], [waiting("Ito", "11:00", ["king"])])
+  hotel.rooms[2] = Room { ..room("103", :dirty), cleaning_minutes: 20 }
+  for index in 0..each(0, 5) { hotel.rooms.push(room("20{index}", :dirty)) }
+  expect cleaned(hotel).starts_with("102 101")
+}
+
+// Ben's second room could be ready at 12:25, if he didn't first wait for 201's guest to leave.
+test "in a larger hotel, a room that's meant for another guest is brought forward for a VIP" {
+  rooms = [
+    room("101", :dirty),
+    room("201", :departing(time("13:10"))),
+    Room { ..room("202", :dirty), cleaning_minutes: 15 },
+  ]
+  parties = [vip(waiting("Roy", "11:50")), expected("Ito", "15:00"), expected("Silva", "15:00")]
+  var hotel =
+    at_noon(rooms, parties, [attendant("Ana", 1, ["101"]), attendant("Ben", 2, ["201", "202"])])
+  for index in 0..3 {
+    hotel.rooms.push(room("30{index}", :departing(time("18:00"))))
+  }
+
+  hotel.policy.redirect_minutes = 15
+  expect plan(hotel).answers[0] is :placed(roy) and roy.wait_minutes == 25
+}
+
+// The first party is the only VIP, and is here. Up to three of the rest keep their promises.
+fn with_one_vip(seed: Int, take hotel: Hotel) -> Hotel {
+  for index, edit party in hotel.parties {
+    if index == 0 or index > seed % 4 { party.promised = none }
+  }
+
+  hotel.parties[0] = Party { ..vip(hotel.parties[0]), is_here: true, arrival: hotel.now }
+  hotel
+}
+
+// Every party's time has come, or is when they're expected. The VIP's has just passed.
+fn with_one_late_vip(take hotel: Hotel) -> Hotel {
+  hotel.parties[0] = Party { ..vip(hotel.parties[0]), is_here: true, arrival: time("11:55") }
+  for edit party in hotel.parties { party.promised = party.arrival }
+  hotel
+}
+
+// Looks for lists that redirect nobody, house as many, and give the first party a sooner room.
+// Promised guests keep their rooms and promises, and only a late VIP may make a late one later.
+fn check_vip_is_soonest(hotel: Hotel) {
+  told = model.told_times(hotel, plan(hotel))
+  (now, any_time) = (Int(hotel.now), Int.max_value())
+  is_late_vip = hotel.parties[0].promised is not none
+  if model.waiting_rooms(hotel).size > 5 or (told[0] else any_time) <= now { return }
+  if is_late_vip and told[0] is none { return }
+
+  var latest: List<Int?> = indexes(told.size).map(party => {
+    (at, due) = (try told[party], try model.due(hotel, hotel.parties[party]))
+    if at <= due { due } else if is_late_vip { any_time } else { max(at, now) }
+  })
+
+  latest[0] = (told[0] else any_time) - 1
+  for lists in all_lists(hotel).filter(lists => not model.redirected(hotel, lists).has(true)) {
+    ready_at = model.ready_times(hotel, lists)
+    expect model.most_served(hotel, ready_at, latest) < latest.count(at => at is not none)
+      or model.most_served(hotel, ready_at, latest.map(at => at else any_time))
+        < told.count(at => at is not none)
+  }
+}
+
+test "in small hotels, no lists that redirect nobody give a VIP a sooner room" {
+  set_time_limit(120s)
+  for seed in 0..1500 {
+    check_vip_is_soonest(with_one_vip(seed, random_hotel(seed, 7, 5, 2)))
+    check_vip_is_soonest(with_one_vip(seed, with_breaks(seed, random_hotel(seed, 7, 5, 2))))
+    check_vip_is_soonest(with_one_vip(seed, rushed_hotel(seed, 2 + seed % 4, 1 + seed % 3)))
+  }
+}
+
+test "nor one whose promise has passed" {
+  set_time_limit(120s)
+  for seed in 0..1500 {
+    check_vip_is_soonest(with_one_late_vip(random_hotel(seed, 7, 5, 2)))
+    check_vip_is_soonest(with_one_late_vip(rushed_hotel(seed, 2 + seed % 4, 1 + seed % 3)))
+  }
 }

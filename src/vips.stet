@@ -1,0 +1,136 @@
+// Gets the VIPs sooner rooms in a finished draft.
+//
+// The search may have missed a way, or found one that was taken back with a redirection that didn't
+// pay. So here each change is judged as a finished draft, by rule 6 in full.
+import ./allocation { keeps_all, spares_all }
+import ./drafts { Cost, Day, Draft, Goal }
+import ./exhaustive
+import ./matching { Offer }
+import ./moves { Scope }
+import ./redirections { is_paid, rivals }
+import ./search
+
+// What a finished draft is judged by. `steady` and `promises` are as for `drop_unpaid`.
+pub data Terms {
+  day: read Day,
+  goal: read Goal,
+  steady: read List<List<Size>>?,
+  promises: [Offer?],
+}
+
+// The draft's redirections pay, and it takes nothing from `before` that a rule protects.
+pub spec fn Terms.allow(self, before: Draft, after: Draft) -> Bool {
+  (due, now) = (@day.demand.due, @day.demand.now)
+  @day.is_valid(after)
+    and after.housed() >= before.housed()
+    and (not keeps_all(due, @promises, before.matching.held)
+      or keeps_all(due, @promises, after.matching.held))
+    and (not spares_all(due, now, @promises, before.matching.held)
+      or spares_all(due, now, @promises, after.matching.held))
+    and every rival in rivals(@day, after.lists, @steady) {
+      is_paid(@day.housekeeping.hotel, after.matching.held, after.redirected, rival, @promises)
+    }
+}
+
+pub fn hurry(terms: Terms, start: Draft) -> Draft {
+  proved require terms.allow(start, start)
+  claim terms.allow(start, result)
+
+  vips = terms.goal.parties.filter(party => terms.goal.rank[party] is :vip)
+  var draft = copy start, is_changed = not vips.is_empty()
+
+  // Each change lowers the VIPs' cost, so this ends.
+  while replace(edit is_changed, false) {
+    for party in vips {
+      draft = terms.best_move(draft, party) else continue
+      is_changed = true
+    }
+  }
+
+  if vips.is_empty() or not exhaustive.is_small(terms.day) { return draft }
+  terms.best_of_all_lists(draft) else draft
+}
+
+fn Terms.best_move(self, start: Draft, party: Size) -> Draft? {
+  claim if result is some(better) { @allow(start, better) }
+
+  for may_redirect in [false, true] {
+    scope = Scope { day: @day, goal: @goal, draft: start, may_redirect }
+    for move in scope.best_moves(party, search.moves_tried) {
+      if @finish(start, @day.draft(@goal, scope.lists_after(move))) is some(better) {
+        return better
+      }
+    }
+  }
+
+  none
+}
+
+fn Terms.best_of_all_lists(self, start: Draft) -> Draft? {
+  claim if result is some(better) { @allow(start, better) }
+
+  var best: Draft? = none
+  exhaustive.explore(@day, (lists, undecided) => {
+    if not undecided.is_empty() { return @could_do_better(start, lists, undecided) }
+
+    draft = @day.draft(@goal, lists)
+    if @adds_spare_room(draft) or best is some(other) and @cost(other) <= @cost(draft) {
+      return false
+    }
+
+    better = @finish(start, draft) else return false
+    if best is not some(other) or @cost(better) < @cost(other) { best = better }
+
+    false
+  })
+
+  best
+}
+
+// Would the VIPs do better than in `start`, if the undecided rooms were all cleaned at once too?
+fn Terms.could_do_better(self, start: Draft, lists: [List<Size>], undecided: [Size]) -> Bool {
+  ready_at = exhaustive.hoped_times(@day, lists, undecided)
+  matching = if @goal.has_early_guests {
+    @day.demand.serve_by(@goal.deadline, ready_at)
+  } else {
+    @day.demand.serve_promises(ready_at)
+  }
+
+  @goal.total_cost(matching).for_vips() < @cost(start).for_vips()
+}
+
+// A room that nobody needs is left to `spare_time`, and isn't put first just to shorten a wait.
+fn Terms.adds_spare_room(self, draft: Draft) -> Bool {
+  for attendant, list in draft.lists {
+    fixed = if draft.redirected[attendant] { 0 } else { @day.standing[attendant].size }
+    if list[fixed..].any(room => draft.matching.holder[room] is none) { return true }
+  }
+
+  false
+}
+
+// Fills the draft's spare time, and takes back any redirections that don't pay. Returns none unless
+// the VIPs then do better than in `start`.
+fn Terms.finish(self, start: Draft, draft: Draft) -> Draft? {
+  proved require @day.is_sound(@goal, draft)
+  claim if result is some(better) { @allow(start, better) }
+
+  if not @is_better(start, draft) { return none }
+  filled = search.use_spare_time(@day, @goal, draft)
+  paid = redirections.drop_unpaid(@day, filled, @steady, @promises)
+  if @is_better(start, paid) { paid } else { none }
+}
+
+fn Terms.is_better(self, before: Draft, after: Draft) -> Bool {
+  (demand, held) = (@day.demand, after.matching.held)
+  @cost(after).for_vips() < @cost(before).for_vips()
+    and redirections.pays(@day, after, before)
+    and after.housed() >= before.housed()
+    and (demand.spares(@promises, held) or demand.spares(before.matching.held, held))
+}
+
+// A draft's own cost may be for another goal.
+fn Terms.cost(self, draft: Draft) -> Cost {
+  price = draft.redirections() * @day.redirect_minutes()
+  @goal.total_cost(draft.matching).plus(Cost { minutes: price })
+}
