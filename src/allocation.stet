@@ -283,6 +283,9 @@ fn Demand.let_in(self, edit matching: Matching) {
 // Gives the VIPs the soonest rooms that still let the most parties be housed, and holds them to
 // those times.
 fn Demand.let_in_vips(self, edit matching: Matching) {
+  claim nobody_loses((old matching).held, matching.held)
+  claim every party, time in matching.deadline { time <= (old matching).deadline[party] }
+
   is_vip = @marks(@vips)
   var trial = copy matching
   house(edit trial, @vips)

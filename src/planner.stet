@@ -10,6 +10,7 @@ import ./redirections { is_paid, rivals }
 import ./rounds { Round }
 import ./rules
 import ./search
+import ./vips
 
 // Rooms are given by their positions in the Hotel, and times as minutes after midnight.
 pub data Plan {
@@ -75,6 +76,9 @@ pub fn plan(hotel: Hotel) -> Plan {
   claim if succeeds {
     rules.are_left_dirty(hotel, result.rounds, result.left_dirty)
   }
+
+  // Rule 14.
+  claim if succeeds { rules.puts_vips_first(hotel, result.answers) }
 
   // Rule 6.
   claim if succeeds {
@@ -174,6 +178,7 @@ fn publish(day: Day, draft: Draft) -> Plan {
   claim rules.gives_keys_to_those_here(hotel, result.answers)
   claim rules.has_true_ready_times(hotel, result.rounds, result.answers)
   claim rules.are_true_answers(hotel, result.answers)
+  claim rules.puts_vips_first(hotel, result.answers)
   claim rules.are_left_dirty(hotel, result.rounds, result.left_dirty)
   claim rules.none_keeps_more(hotel, result.rounds, rules.promises_kept(hotel, draft.matching.held))
   claim rules.none_keeps_more(
@@ -183,8 +188,10 @@ fn publish(day: Day, draft: Draft) -> Plan {
   )
 
   ceiling.check(day, draft)
+  told = answers(day.housekeeping.hotel, draft.matching)
+  if not vips.come_first(day.housekeeping.hotel, told) { panic("a VIP was passed over") }
   Plan {
-    answers: answers(day.housekeeping.hotel, draft.matching),
+    answers: told,
     rounds: draft.schedule.rounds,
     redirected: draft.redirected,
     left_dirty: day.housekeeping.left_dirty(draft.schedule),

@@ -316,6 +316,31 @@ pub spec fn shares_rooms_properly(hotel: Hotel, answers: [Answer]) -> Bool {
   }
 }
 
+// Both are in the lobby with no promise, and need the same things, in whatever order.
+pub spec fn are_alike(one: Party, other: Party) -> Bool {
+  one.is_here
+    and other.is_here
+    and one.promised is none
+    and other.promised is none
+    and one.room == other.room
+    and (every need in one.needs { other.needs.has(need) })
+    and every need in other.needs { one.needs.has(need) }
+}
+
+// Rule 14. If a guest who isn't a VIP has a room, each VIP who's like them has one that's no later.
+pub spec fn puts_vips_first(hotel: Hotel, answers: [Answer]) -> Bool {
+  answers.size == hotel.parties.size and every first, vip in hotel.parties {
+    every second, other in hotel.parties {
+      if vip.is_vip
+          and not other.is_vip
+          and are_alike(vip, other)
+          and answers[second] is :placed(theirs) {
+        answers[first] is :placed(ours) and ours.ready_at <= theirs.ready_at
+      }
+    }
+  }
+}
+
 pub spec fn gives_keys_to_ready_rooms(hotel: Hotel, answers: [Answer]) -> Bool {
   every answer in answers {
     if answer is :placed(placement) and placement.gets_key {

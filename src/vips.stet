@@ -1,13 +1,16 @@
-// Gets the VIPs sooner rooms in a finished draft.
+// Gets the VIPs sooner rooms in a finished draft, and checks that they come first.
 //
 // The search may have missed a way, or found one that was taken back with a redirection that didn't
 // pay. So here each change is judged as a finished draft, by rule 6 in full.
 import ./allocation { keeps_all, spares_all }
 import ./drafts { Cost, Day, Draft, Goal }
 import ./exhaustive
+import ./hotel { Hotel, Party }
 import ./matching { Offer }
 import ./moves { Scope }
+import ./planner { Answer }
 import ./redirections { is_paid, rivals }
+import ./rules
 import ./search
 
 // What a finished draft is judged by. `steady` and `promises` are as for `drop_unpaid`.
@@ -48,7 +51,8 @@ pub fn hurry(terms: Terms, start: Draft) -> Draft {
   }
 
   if vips.is_empty() or not exhaustive.is_small(terms.day) { return draft }
-  terms.best_of_all_lists(draft) else draft
+  lists = terms.best_of_all_lists(draft) else return draft
+  terms.finish(draft, terms.day.draft(terms.goal, lists)) else panic("the lists were better")
 }
 
 fn Terms.best_move(self, start: Draft, party: Size) -> Draft? {
@@ -66,20 +70,20 @@ fn Terms.best_move(self, start: Draft, party: Size) -> Draft? {
   none
 }
 
-fn Terms.best_of_all_lists(self, start: Draft) -> Draft? {
-  claim if result is some(better) { @allow(start, better) }
-
-  var best: Draft? = none
+// Returns the lists that `finish` makes the best draft of, or none if it refuses them all.
+fn Terms.best_of_all_lists(self, start: Draft) -> List<List<Size>>? {
+  var best: List<List<Size>>? = none, least: Cost? = none
   exhaustive.explore(@day, (lists, undecided) => {
     if not undecided.is_empty() { return @could_do_better(start, lists, undecided) }
 
     draft = @day.draft(@goal, lists)
-    if @adds_spare_room(draft) or best is some(other) and @cost(other) <= @cost(draft) {
-      return false
-    }
+    if @adds_spare_room(draft) or least is some(cost) and cost <= @cost(draft) { return false }
 
-    better = @finish(start, draft) else return false
-    if best is not some(other) or @cost(better) < @cost(other) { best = better }
+    finished = @cost(@finish(start, draft) else return false)
+    if least is not some(cost) or finished < cost {
+      best = copy lists
+      least = finished
+    }
 
     false
   })
@@ -133,4 +137,34 @@ fn Terms.is_better(self, before: Draft, after: Draft) -> Bool {
 fn Terms.cost(self, draft: Draft) -> Cost {
   price = draft.redirections() * @day.redirect_minutes()
   @goal.total_cost(draft.matching).plus(Cost { minutes: price })
+}
+
+// Checks rule 14, which only a bug in sharing out the rooms can break.
+pub fn come_first(hotel: Hotel, answers: [Answer]) -> Bool {
+  require answers.size == hotel.parties.size
+  claim result == rules.puts_vips_first(hotel, answers)
+
+  for first, vip in hotel.parties {
+    if not vip.is_vip { continue }
+    for second, other in hotel.parties {
+      :placed(theirs) = answers[second] else continue
+      if other.is_vip or not are_alike(vip, other) { continue }
+      :placed(ours) = answers[first] else return false
+      if ours.ready_at > theirs.ready_at { return false }
+    }
+  }
+
+  true
+}
+
+fn are_alike(one: Party, other: Party) -> Bool {
+  claim result == rules.are_alike(one, other)
+
+  one.is_here
+    and other.is_here
+    and one.promised is none
+    and other.promised is none
+    and one.room == other.room
+    and one.needs.all(need => other.needs.has(need))
+    and other.needs.all(need => one.needs.has(need))
 }

@@ -335,3 +335,12 @@ test "nor one whose promise has passed" {
     check_vip_is_soonest(with_one_late_vip(rushed_hotel(seed, 2 + seed % 4, 1 + seed % 3)))
   }
 }
+
+test "the check fails a plan that gives a like guest a sooner room, or the only one" {
+  parties = [waiting("Ito", "11:00", ["king", "view"]), waiting("Roy", "11:50", ["view", "king"])]
+  rooms = [room("101", :ready, ["king", "view"]), room("102", :dirty, ["king", "view"])]
+  var hotel = at_noon(rooms, parties, [attendant("Ana", 1, left: each(0, 30))])
+  unmarked = plan(hotel).answers
+  hotel.parties[1].is_vip = true
+  expect not come_first(hotel, unmarked) and come_first(hotel, plan(hotel).answers)
+}
