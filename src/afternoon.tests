@@ -151,3 +151,10 @@ test "that holds with shifts and breaks, and no break becomes late" {
     check_afternoon(hotel)
   }
 }
+
+test "and with VIPs" {
+  set_time_limit(120s)
+  for seed in 0..200 {
+    check_afternoon(fixtures.with_vips(seed, punctual_hotel(seed)))
+  }
+}

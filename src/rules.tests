@@ -1,6 +1,6 @@
 // Checks the rules in NOTES.md on random hotels. The checks are written from the spec, and use
 // nothing of the planner's but `plan`.
-import ./fixtures { crowded_hotel, late_hotel, random_hotel, with_breaks }
+import ./fixtures { crowded_hotel, late_hotel, random_hotel, with_breaks, with_vips }
 import ./hotel { Attendant, Hotel, Name, Party, Policy }
 import ./model { lists_of, ready_times, seat }
 import ./planner { Placement, Plan, plan }
@@ -14,6 +14,10 @@ fn for_each_hotel<E>(check: fn(Hotel) fails E) {
   for seed in 0..60 { check(late_hotel(seed, 30, 20, 5)) }
   for seed in 0..600 { check(with_breaks(seed, random_hotel(seed, 8, 5, 2))) }
   for seed in 0..60 { check(with_breaks(seed, late_hotel(seed, 30, 20, 5))) }
+  for seed in 0..600 { check(with_vips(seed, late_hotel(seed, 8, 7, 2))) }
+  for seed in 0..60 {
+    check(with_vips(seed, with_breaks(seed, random_hotel(seed, 30, 20, 5))))
+  }
 }
 
 fn placement_of(made: Plan, party: Size) -> Placement? {
@@ -187,6 +191,13 @@ test "and where they compete around shifts and breaks" {
   }
 }
 
+test "and where the early guest is a VIP" {
+  set_time_limit(120s)
+  for seed in 0..1000 {
+    check_early_guests(with_vips(seed, crowded_hotel(seed, 9, 9, 1 + seed % 4)))
+  }
+}
+
 fn rooms_of(hotel: Hotel, round: Round) -> List<Text> {
   round.stops.map(stop => hotel.rooms[stop.room].number)
 }
@@ -294,6 +305,17 @@ test "they pay with shifts and breaks too" {
   }
 }
 
+test "they pay with VIPs too, whose minutes count the same as anyone's" {
+  set_time_limit(120s)
+  for seed in 0..1500 {
+    for given in [late_hotel(seed, 12, 8, 1 + seed % 4), random_hotel(seed, 7, 6, 2)] {
+      hotel = with_vips(seed, given)
+      check_redirections(hotel)
+      check_redirections(without_promises(hotel))
+    }
+  }
+}
+
 test "they gain something even where they cost nothing" {
   set_time_limit(120s)
   for seed in 0..2000 {
@@ -313,14 +335,15 @@ test "redirections pay under any policy" (seed: Int, policy: hotel.Policy) {
 // The tests in allocation.tests try every sharing, so their hotels are too small for long chains.
 test "in larger hotels too, nobody is left out who could be housed with the same promises kept" {
   set_time_limit(120s)
-  has_past_promises = each(false, true)
+  (has_past_promises, has_vips) = each((false, false), (true, false), (true, true))
   for seed in 0..300 {
-    hotel = if has_past_promises {
+    var hotel = if has_past_promises {
       late_hotel(seed, 30, 26, 5)
     } else {
       crowded_hotel(seed, 30, 26, 5)
     }
 
+    if has_vips { hotel = with_vips(seed, hotel) }
     made = plan(hotel)
     told = model.told_times(hotel, made)
     expect told.count(time => time is not none) == model.most_housed(hotel, lists_of(made), told)

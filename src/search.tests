@@ -1,6 +1,6 @@
 import random
 import ./clock
-import ./fixtures { crowded_hotel, late_hotel, random_hotel, rushed_hotel, with_breaks }
+import ./fixtures { crowded_hotel, late_hotel, random_hotel, rushed_hotel, with_breaks, with_vips }
 import ./hotel { Hotel, Party }
 import ./model { all_lists, lists_of, most_kept, promises_kept, waiting_rooms, with_room_moved }
 import ./planner { plan }
@@ -256,6 +256,27 @@ test "no lists house more, or an earlier party, with shifts and breaks" {
     hotel = with_breaks(seed, short_staffed_hotel(seed, 2 + seed % 4, 1 + seed % 3))
     check_no_lists_house_more(hotel)
     check_nobody_is_passed_over(hotel)
+  }
+}
+
+test "no lists keep more promises or house more parties, with VIPs" {
+  set_time_limit(120s)
+  for seed in 0..800 {
+    for given in [
+      late_hotel(seed, 7, 6, 2),
+      short_staffed_hotel(seed, 2 + seed % 4, 1 + seed % 3),
+    ] {
+      var hotel = with_vips(seed, given)
+      if waiting_rooms(hotel).size > 5 { continue }
+      for edit party in hotel.parties {
+        if party.is_vip {
+          party = Party { ..party, is_here: true, arrival: min(party.arrival, hotel.now) }
+        }
+      }
+
+      check_no_lists_keep_more(hotel)
+      check_no_lists_house_more(hotel, allows_excuse: true)
+    }
   }
 }
 

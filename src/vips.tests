@@ -1,8 +1,8 @@
 // VIPs: the ticket's cases, and how they bear on what's cleaned.
 import json
 import ./fixtures {
-  at_noon, attendant, expected, promised, random_hotel, room, rushed_hotel, time, vip, waiting,
-  with_breaks,
+  at_noon, attendant, expected, late_hotel, promised, random_hotel, room, rushed_hotel, time, vip,
+  waiting, with_breaks, with_vips,
 }
 import ./hotel { Hotel, Party, Room }
 import ./model { all_lists, indexes, lists_of }
@@ -343,4 +343,54 @@ test "the check fails a plan that gives a like guest a sooner room, or the only 
   unmarked = plan(hotel).answers
   hotel.parties[1].is_vip = true
   expect not come_first(hotel, unmarked) and come_first(hotel, plan(hotel).answers)
+}
+
+test "of two like guests in the lobby, the VIP is never later, and never the one left out" {
+  set_time_limit(120s)
+  var pairs = 0
+  for seed in 0..1500 {
+    var hotel = with_vips(seed, with_breaks(seed, late_hotel(seed, 6 + seed % 14, 14, seed % 5)))
+    for edit party in hotel.parties[seed % 8..] {
+      party = Party {
+        ..party,
+        is_here: true,
+        arrival: min(party.arrival, hotel.now),
+        promised: none,
+      }
+    }
+
+    times = plan(hotel).answers.map(answer => {
+      if answer is :placed(stay) { stay.ready_at } else { Int.max_value() }
+    })
+
+    lobby = indexes(14)[seed % 8..]
+    for first in lobby.filter(party => hotel.parties[party].is_vip) {
+      for second in lobby.filter(party => not hotel.parties[party].is_vip) {
+        (one, other) = (hotel.parties[first], hotel.parties[second])
+        if one.needs != other.needs or one.room != other.room { continue }
+        expect times[first] <= times[second]
+        if times[first] < times[second] { pairs += 1 }
+      }
+    }
+  }
+
+  expect pairs > 1000
+}
+
+test "with no VIP in the lobby, marking those who aren't here changes nothing" {
+  set_time_limit(120s)
+  for seed in 0..1000 {
+    hotel = with_breaks(seed, late_hotel(seed, 6 + seed % 14, 10, 1 + seed % 4))
+    marked = hotel.parties.map(party => Party { ..party, is_vip: not party.is_here })
+    expect plan(Hotel { ..hotel, parties: marked }) == plan(hotel)
+  }
+}
+
+test "a lobby of VIPs alone is served as any guests are" {
+  set_time_limit(120s)
+  for seed in 0..1000 {
+    var hotel = late_hotel(seed, 6 + seed % 14, 10, 1 + seed % 4)
+    hotel.parties.retain(party => party.is_here and (party.promised else hotel.now) <= hotel.now)
+    expect plan(Hotel { ..hotel, parties: hotel.parties.map(party => vip(party)) }) == plan(hotel)
+  }
 }

@@ -50,3 +50,10 @@ sed "s/\"work_minutes_left\"/$shift, &/" hotel.json | "$PROGRAM" > plan
 expect_count "promises kept around lunch" "$(grep -c promised hotel.json)" "$(grep -c ', kept' plan)"
 expect_count "lunches in time" 80 "$(awk '$2 == "break" && substr($1, 1, 5) <= "13:00"' plan | wc -l)"
 expect_count "rows past the end" 0 "$(awk '$1 ~ /-/ && substr($1, 7) > "16:00"' plan | wc -l)"
+
+# The same hotel, in which every party whose name ends in 0 is a VIP. They're all here.
+sed 's/"name": "p[0-9]*0",/& "is_vip": true,/' hotel.json | "$PROGRAM" > plan
+
+expect_count "promises kept with VIPs" "$(grep -c promised hotel.json)" "$(grep -c ', kept' plan)"
+expect_count "parties left out for VIPs" 0 "$(grep -c 'no room' plan)"
+expect_count "VIPs who have keys" 50 "$(grep -c '(VIP) .*give the key' plan)"
