@@ -3,10 +3,12 @@
 ## Open questions
 - **Should a VIP ever come before a promise, or redirect an attendant for less than anyone else?**
   The ticket puts them ahead of "the other guests", but doesn't name rules 3, 6, 7 and 9, so those
-  win. A VIP without a promise waits behind a guest whose promise is missed. And a VIP is told "no
-  room left" if housing them in someone's place takes a redirection that gains nothing else.
+  win. A VIP without a promise waits behind a guest whose promise is missed, and a VIP's promise loses
+  to an earlier one. A VIP is told "no room left" if housing them in someone's place takes a
+  redirection that gains nothing else.
 - **Does a VIP whose promised time has passed go ahead of other late guests?** Here they do. Rule 7 is
   read as deciding whose promise is kept and who has a room, and not which late guest is served first.
+  One whose time is still to come doesn't, even if it will be missed, since no early guest does.
 - **May an attendant be redirected away from a VIP's room, if the others save more than the VIP
   loses?** Here they aren't, since the VIP's room comes first.
 
@@ -53,7 +55,8 @@
 - Rules 7 and 8 are about the rooms that get cleaned. No attendant is redirected just so that an
   earlier promise is kept in place of a later one, or to change who is left out. So nobody is
   redirected just to house an earlier guest in place of a later one.
-- Of two promises that have both passed, the earlier promised time wins, whichever guest came first.
+- If only one of two promises that have both passed can have a room, the earlier promised time wins,
+  whichever guest came first or is a VIP.
 - Of two promises that compete, the winner may have the room before its promised time. By rule 7, the
   loser may be a guest whose room was held, if only they can use another.
 - Guests whose promises are missed are served before early guests, unless waiting longer gives one
@@ -72,7 +75,8 @@
 - A VIP whose promise is missed goes ahead of other late guests once they're here and their promised
   time has come. Until then they're an early guest, and make no missed promise later.
 - In choosing what to clean, the total wait of the VIPs who are here comes before everyone's. But a
-  redirection still has to pay by rule 6, where a VIP's minute counts the same as anyone's.
+  redirection still has to pay by rule 6, where a VIP's minute counts the same as anyone's. If it
+  only pays with another room cleaned before the VIP's, that room comes first.
 - Of rooms that are ready together, the one with the fewest features is tried first. All rooms that
   are ready now count as ready together, unless a promise turns on when they were inspected.
 - Only a room whose key is given is final. Any other may change in the next plan.

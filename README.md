@@ -41,7 +41,7 @@ parentheses. A time is `"HH:MM"`, and `"25:30"` is half past one that night.
 | the hotel | **now**, **rooms**, parties, attendants, policy |
 | a room | **number**, **floor**, **state**, features, cleaning_minutes (30) |
 | its state | `{"inspected": TIME}` (ready since then), `"ready"` (inspected now), `{"cleaned": TIME}` (not yet inspected), `"dirty"`, `{"departing": TIME}` or `"unavailable"` |
-| a party | **name**, **arrival** (actual or expected), is_here (false), promised, needs (features), room (the only one that will do) |
+| a party | **name**, **arrival** (actual or expected), is_here (false), is_vip (false), promised, needs (features), room (the only one that will do) |
 | an attendant | **name**, **floor**, **work_minutes_left**, floor_changes_left (2), unfinished (**room**, **minutes_left**), list (the rooms they expect to clean next), starts, ends, breaks |
 | a break | **minutes** (1 to 1440), **earliest**, latest (the same as earliest) |
 | the policy | inspection_minutes (10), floor_change_minutes (5), overstay_minutes (30), redirect_minutes (20) |
@@ -63,6 +63,31 @@ promise can be missed if the guest stays longer.
 
 To plan again, remove the parties that have keys, mark their rooms unavailable, and give each
 attendant their new list and what's left of their limits.
+
+## VIPs
+Give a party `"is_vip": true`, and their true arrival time. Once they're here, they go to the front:
+
+```text
+Desk at 12:00
+  Ito        here 11:20  102  ready 12:40, wait 40 min
+  Roy (VIP)  here 11:50  101  give the key
+```
+- They get the soonest suitable room, whoever came first, and even if someone else then waits longer
+  than they're spared.
+- If rooms run short, they're housed ahead of guests who came before them. But they wait for a later
+  room where that houses one more party.
+- Where there's a choice of what to clean next, their room comes first.
+- Among themselves, VIPs are served as other guests are.
+
+A VIP who isn't here yet is planned for like anyone else, and only has the mark.
+
+**Promises still come first.** A VIP breaks no promise, and takes no room that a promised guest would
+go without. The earlier of two promises wins, even against a VIP's. A guest whose promise is missed
+is served before a VIP, unless the VIP's own promised time has come too.
+
+**A redirection still has to pay,** and a VIP's minute of waiting counts the same as anyone's. So no
+attendant is redirected just to move a wait from a VIP to another guest, or to house a VIP in
+another's place. Nor is one redirected to shorten the others' waits at the VIPs' cost.
 
 ## Shifts and breaks
 In [test/lunch.json](test/lunch.json), Ana has a half-hour lunch and goes home when Cy comes on:
@@ -155,9 +180,15 @@ The plan for the promises and the finished plan are each compared with their **r
 rival puts one redirected attendant back on their list, or all of them. **With at most 50 parties,**
 the lists that the hotel would get with a `redirect_minutes` of 1440 are a rival too.
 
+Last, both are searched again for sooner rooms for the VIPs (vips.stet), with each change compared
+with its own rivals. That looks at all possible lists within the limit above, and at the likeliest
+moves in a larger hotel. There it may miss a sooner room. A VIP also sends the whole search down
+another path, which may house a few more parties or a few less, and rarely serves the VIP later.
+
 With half as many parties as rooms, 300 rooms take about half a second, 1,000 take 7 s, and 2,000
 take 40 s. A sold-out hotel is slower, and much slower if hundreds of its promises can't be kept:
 600 rooms then take up to 45 s, and 1,000 take nearly three minutes. Breaks can double those times.
+A few VIPs add little, but a hundred made a sold-out hotel of 600 rooms up to five times slower.
 
 ## What's proved
 These hold whenever `plan` returns. Its claims are in src/planner.stet, and src/rules.stet has their
@@ -213,6 +244,10 @@ sharing those that the attendants' own lists would have made ready (worked out a
 proved that a plan that passes the check (ceiling.stet) has this property. One that failed would
 panic, and that none does is only tested.
 
+Of two guests in the lobby with no promise and the same needs, a VIP never gets a later room than one
+who isn't a VIP, and is never left out in their favor. That too is proved of a plan that passes its
+check (vips.stet), and that none fails and panics is only tested.
+
 The search also tests each plan that it finds against the rules above for promises and redirections,
 and passes over one that breaks them. That's how their proofs work, so they don't show that the
 search finds a good plan.
@@ -224,14 +259,19 @@ search finds a good plan.
   larger ones, no single move or handover keeps more. Those lists are scored by a model that shares no
   code with the planner (model.tests).
 - That within the same limit, no other lists house more parties with the same promises kept, and none
-  that redirect nobody house an earlier party in place of a later one. Plans are compared with all
-  possible lists in some 4,000 hotels, of which 1,200 have shifts and breaks. In a one-off run on over
-  100,000 that had neither, ten hotels met the exception in rule 10 of NOTES.md, and three passed over
-  an earlier party.
+  that redirect nobody house an earlier party in place of a later one, VIPs aside. Plans are compared
+  with all possible lists in some 4,000 hotels, of which 1,200 have shifts and breaks. In a one-off run
+  on over 100,000 that had neither, ten hotels met the exception in rule 10 of NOTES.md, and three
+  passed over an earlier party.
 - That of the ways to keep the most promises, the plan houses the most promised parties, and only
   then favors the earlier promise. Also that nobody is left out who could be housed with the same
   promises kept, and that no guest is later than that takes. Plans are compared with every way to
   share their rooms in 4,000 small hotels. Who is left out is also tested in 600 larger ones.
+- That no other way to share the rooms does better by the VIPs, with as many parties housed and no
+  promised guest worse off, in 8,000 small hotels. And that within the limit above, no lists that
+  redirect nobody give a lone VIP a sooner room, in some 7,000.
+- That marking VIPs who aren't here changes nothing in a plan, in 1,000 hotels. In a one-off run on
+  30,000 with no VIP in the lobby, the plans were those of the program before it had VIPs.
 - That redirections pay when compared with a real call of `plan` with a `redirect_minutes` of 1440,
   in some 10,000 hotels of up to 30 rooms, with and without promises.
 - That the time of an inspection changes nothing in a plan unless a promise turns on it, in 2,000
@@ -241,7 +281,7 @@ search finds a good plan.
   that a listed room is only dropped if it doesn't fit. Rounds are compared with the model's in 2,000
   hotels.
 - That an overdue guest isn't expected to stay any longer than described above.
-- That waits are short. In small hotels they total within 1% of the best, by the search's own
+- That waits are short. In small hotels without VIPs they total within 1% of the best, by the search's own
   scoring. In large ones, a search that took ten times as long saved about a tenth of the waiting.
 - That spare time is used: a room that no promised party could use is only left dirty if it fits on
   no round.

@@ -176,6 +176,7 @@ pub fn Demand.serve_promises(self, ready_at: [Int?]) -> Matching {
   matching
 }
 
+// The VIPs go first, and then give nothing back, as if they had waited longest by far.
 fn Demand.even_out_lateness(self, edit matching: Matching) {
   is_vip = @marks(@due_vips)
   @put_first(edit matching, @due_vips, party => @due_of(party))

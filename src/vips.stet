@@ -35,6 +35,7 @@ pub spec fn Terms.allow(self, before: Draft, after: Draft) -> Bool {
     }
 }
 
+// Returns a draft that's better for the goal's VIPs, or `start` if it finds none.
 pub fn hurry(terms: Terms, start: Draft) -> Draft {
   proved require terms.allow(start, start)
   claim terms.allow(start, result)
