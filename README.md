@@ -194,6 +194,9 @@ A few VIPs add little, but a hundred made a sold-out hotel of 600 rooms up to fi
 These hold whenever `plan` returns. Its claims are in src/planner.stet, and src/rules.stet has their
 terms. The proofs end at the `Plan`, so they don't cover reading the input or printing.
 
+They don't show that the plan cleans the best rooms in the best order. So it isn't proved that a
+missed promise, a long wait or a "no room left" couldn't have been avoided.
+
 The desk:
 - A hotel is refused exactly when it contradicts itself.
 - No room goes to two parties, and each party's room meets their needs.
@@ -220,20 +223,26 @@ The attendants:
   leave. No room is on two rounds, or twice on one. The rooms listed as left dirty are exactly those
   that need cleaning and won't get it.
 
-The promises:
-- Take the plan that the same hotel gets if no guest comes early. Each promised party that has a
-  room there still has one, and each promise that's kept there is still kept. That includes a
-  guest who came after their time to a room that was inspected in time.
-- A promise that's missed there is no later in the end, unless more parties have rooms than in the
-  search's own plan that makes nobody later. That no other such plan houses as many is only tested.
+The promises are compared with the plan that the hotel would get if no guest came early. There the
+parties without a promise stay away, and nobody comes before their promised time.
+- Early guests break no promise that's kept in that plan, and each promised party that has a room
+  there still has one. That includes a guest who came after their time to a room that was inspected
+  in time.
+- A VIP breaks no promise by coming early. But a VIP who's here and whose own promised time has come
+  is a VIP in that plan too. It isn't proved that their mark costs nobody else a promise or a room,
+  and in a larger hotel it sometimes does.
+- A promise that's missed in that plan is only made later if more parties then have rooms. "More" is
+  counted against the search's own plan that makes nobody later, and that no other such plan houses
+  as many is only tested. Nothing proved limits how much later it's made.
 
-The redirections:
-- If the plan redirects more attendants than a rival does, it keeps more promises, or houses more
-  parties, or saves `redirect_minutes` of waiting for each extra one, and at least a minute. Only
-  parties that have rooms in both count toward that. The one exception is a rival that leaves any
-  promised guest worse off, both than in this plan and than if no guest came early. The planner makes
-  the rivals itself, and that they are what's described above is only tested. Some other lists may
-  still do as well with fewer redirections.
+The redirections are compared with the rivals that are described above. That the planner builds those
+correctly is only tested, and some other lists may still do as well with fewer redirections.
+- If the plan redirects more attendants than a rival does, it keeps more promises, houses more
+  parties, or saves enough waiting. Enough is `redirect_minutes` for each extra attendant, and at least
+  a minute, among the parties that have rooms in both.
+- The one exception is a rival that leaves a promised guest worse off, both than in this plan and than
+  if no guest came early. So a redirection that helps a promised guest may cost early guests more
+  waiting than it saves, or even a room.
 - An attendant is marked as redirected exactly when their round doesn't begin with the list that
   they had. Working out that list from the input, less the rooms that need no cleaning or don't fit,
   is only tested.
@@ -249,8 +258,7 @@ who isn't a VIP, and is never left out in their favor. That too is proved of a p
 check (vips.stet), and that none fails and panics is only tested.
 
 The search also tests each plan that it finds against the rules above for promises and redirections,
-and passes over one that breaks them. That's how their proofs work, so they don't show that the
-search finds a good plan.
+and passes over one that breaks them. That's how those rules are proved.
 
 ## What's only tested
 - That within the limit above, no other lists keep more promises. The plan matches a search of all
@@ -266,7 +274,8 @@ search finds a good plan.
 - That of the ways to keep the most promises, the plan houses the most promised parties, and only
   then favors the earlier promise. Also that nobody is left out who could be housed with the same
   promises kept, and that no guest is later than that takes. Plans are compared with every way to
-  share their rooms in 4,000 small hotels. Who is left out is also tested in 600 larger ones.
+  share their rooms in 4,000 small hotels. Who is left out is also tested in 600 larger ones. That's
+  only about sharing: even in a small hotel, cleaning in another order may make a guest less late.
 - That no other way to share the rooms does better by the VIPs, with as many parties housed and no
   promised guest worse off, in 8,000 small hotels. And that within the limit above, no lists that
   redirect nobody give a lone VIP a sooner room, in some 7,000.
