@@ -1,16 +1,7 @@
 # Notes
 
 ## Open questions
-- **Should a VIP ever come before a promise, or redirect an attendant for less than anyone else?**
-  The ticket puts them ahead of "the other guests", but doesn't name rules 3, 6, 7 and 9, so those
-  win. A VIP without a promise waits behind a guest whose promise is missed, and a VIP's promise loses
-  to an earlier one. A VIP is told "no room left" if housing them in someone's place takes a
-  redirection that gains nothing else.
-- **Does a VIP whose promised time has passed go ahead of other late guests?** Here they do. Rule 7 is
-  read as deciding whose promise is kept and who has a room, and not which late guest is served first.
-  One whose time is still to come doesn't, even if it will be missed, since no early guest does.
-- **May an attendant be redirected away from a VIP's room, if the others save more than the VIP
-  loses?** Here they aren't, since the VIP's room comes first.
+None.
 
 ## Rules that must always hold
 1. No room goes to two parties, and nobody gets a room that lacks what they need.
@@ -67,13 +58,19 @@
   the rest, both in order of arrival. That also decides which rooms are cleaned, unless others would
   house more parties or spare a redirection. A guest may be kept waiting so that a later one with
   special needs has a room at all.
+- A VIP never comes before a promise, or redirects an attendant for less than anyone else. So a VIP
+  without a promise waits behind a guest whose promise is missed, and a VIP's promise loses to an
+  earlier one. A VIP is told "no room left" if housing them in someone's place takes a redirection
+  that gains nothing else.
+- No attendant is redirected away from a VIP's room, even if the others save more than the VIP loses.
 - The waits of the VIPs who are here are shortened before anyone else's, whatever that costs the
   others. It may change which party without a promise is left out, but not how many are.
 - Among those VIPs, and then among the rest, the longest wait, counted from arrival, is shortened
   first. So like guests are served in order, and a rare room is held for a later guest who would wait
   longer for another.
 - A VIP whose promise is missed goes ahead of other late guests once they're here and their promised
-  time has come. Until then they're an early guest, and make no missed promise later.
+  time has come. Until then they're an early guest, and make no missed promise later. Rule 7 decides
+  whose promise is kept and who has a room, and not which late guest is served first.
 - In choosing what to clean, the total wait of the VIPs who are here comes before everyone's. But a
   redirection still has to pay by rule 6, where a VIP's minute counts the same as anyone's. If it
   only pays with another room cleaned before the VIP's, that room comes first.
