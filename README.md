@@ -136,28 +136,82 @@ the attendant out. **After a break,** just keep it out of `breaks`. A `starts` t
 break that's left in the list is given again.
 
 ## The library
-The input's types are in src/hotel.stet, and the result's are in src/planner.stet. Each of its
-rounds (src/rounds.stet) has the attendant's `stops` and `breaks`. `plan` does no input or output.
-From a module in src/:
+Start a project, and add this folder to it. Here it's at ../clean-room:
+
+```sh
+stet new . tool empty
+stet add ../clean-room hotel/clean_room
+```
+Put this in its src/main.stet. A hotel can be read as JSON, built in code, or some of each.
 
 ```stet
 import json
-import ./hotel { Hotel }
-import ./planner
+import hotel/clean_room { Attendant, Break, Hotel, Party, Time, format_time }
 
-pub fn keys_to_give(text: Str) -> List<Text> {
-  hotel = json.decode_strict<Hotel>(text)
-  var keys = List<Text>()
-  for index, answer in planner.plan(hotel).answers {
-    if answer is :placed(placement) and placement.gets_key {
-      keys.push("{hotel.parties[index].name}: {hotel.rooms[placement.room].number}")
-    }
+const from_the_desk = `
+  {"now": "12:00",
+   "rooms": [{"number": "101", "floor": 1, "state": "ready"},
+             {"number": "102", "floor": 1, "state": "dirty"},
+             {"number": "201", "floor": 2, "state": "dirty"}],
+   "parties": [{"name": "Ito", "arrival": "11:20", "is_here": true}]}
+  `
+
+fn show_plan(hotel: Hotel) {
+  plan = clean_room.plan(hotel) catch problem {
+    Console.print("Refused: {problem}")
+    return
   }
 
-  keys
+  for index, party in hotel.parties {
+    told: Text = match plan.answers[index] {
+      :placed(stay) if stay.gets_key => "the key to {hotel.rooms[stay.room].number}"
+      :placed(stay) => "{hotel.rooms[stay.room].number} at {format_time(stay.ready_at)}"
+      :none_left => "no room left"
+      :none_suits => "no room suits"
+    }
+
+    Console.print("{party.name}: {told}")
+  }
+
+  for index, attendant in hotel.attendants {
+    Console.print("{attendant.name}{if plan.redirected[index] { ", redirected" } else { "" }}:")
+    for stop in plan.rounds[index].stops {
+      Console.print("  {hotel.rooms[stop.room].number} at {format_time(stop.start)}")
+    }
+
+    for rest in plan.rounds[index].breaks { Console.print("  break at {format_time(rest.start)}") }
+  }
+
+  for room in plan.left_dirty { Console.print("Left dirty: {hotel.rooms[room].number}") }
+}
+
+fn main() {
+  var hotel = json.decode_strict<Hotel>(from_the_desk)
+  lunch = Break { minutes: 30, earliest: Time(13 * 60) }
+  hotel.attendants.push(Attendant { name: "Ana", floor: 1, work_minutes_left: 60, breaks: [lunch] })
+  hotel.parties.push(Party { name: "Roy", arrival: Time(12 * 60 + 30) })
+  show_plan(hotel)
+
+  hotel.parties[1].name = "Ito"
+  show_plan(hotel)
 }
 ```
+`stet run src/main.stet` then prints:
 
+```text
+Ito: the key to 101
+Roy: 102 at 12:40
+Ana:
+  102 at 12:00
+  break at 13:00
+Left dirty: 201
+Refused: there are two parties named Ito
+```
+[clean_room.stet](clean_room.stet) is all that the project can import, and `stet doc hotel/clean_room`
+shows each type with its fields. A plan gives rooms by their positions in the hotel, and times as
+minutes after midnight. `plan` does no input or output, so the package needs no grants.
+
+## How it plans
 It first takes the early guests out (early_guests.stet) and plans for the promises alone, and then
 fits them in. If that leaves one of them out, it last lets the guests whose promises are missed wait
 longer, where that houses more parties.
