@@ -118,7 +118,7 @@ pub fn Hotel.find_room(self, number: Str) -> Size? {
 }
 
 // Fails with the first Problem that the hotel has.
-pub fn Hotel.validate(self) {
+pub fn Hotel.validate(self) fails Problem {
   claim succeeds == rules.is_consistent(self)
 
   if first_repeat(@rooms.map(room => room.number)) is some(number) {
