@@ -48,3 +48,9 @@ hotel 300 | expect_plan "300 rooms" 10 150
 hotel 400 | expect_plan "400 rooms" 10 203
 hotel 600 | expect_plan "600 rooms" 10 300
 hotel 1000 | expect_plan "1,000 rooms" 60 506
+
+# Others of the kind. Each keeps as many promises as it did when it took 10 to 30 s.
+hotel 400 '"breaks": [{"minutes": 30, "earliest": "12:30", "latest": "13:30"}],' |
+  expect_plan "with lunches" 10 172
+hotel 400 | sed 's/"list": \[.*\]}/"list": []}/' | expect_plan "without lists" 10 216
+hotel 400 | sed '/"p[0-9]*[05]"/s/15:00/14:00/' | expect_plan "with two check-in times" 10 202
