@@ -43,6 +43,9 @@ None.
 - In a larger hotel, the promises are settled only when no more would be kept by moving one room, or
   by handing one to another attendant and cleaning a room that was left dirty. A party that's left
   out there is helped by chains of changes, which can miss a way to house them.
+- If over 50 promises are still missed once the standing lists have been improved, new lists are built
+  too. If they keep more promises they're used, though most attendants are then redirected and fewer
+  parties may have rooms.
 - Rules 7 and 8 are about the rooms that get cleaned. No attendant is redirected just so that an
   earlier promise is kept in place of a later one, or to change who is left out. So nobody is
   redirected just to house an earlier guest in place of a later one.

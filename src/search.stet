@@ -22,6 +22,10 @@ pub const moves_tried = 4
 // VIPs are counted apart.
 const failures_per_group = 6
 
+// A search that misses more promises than this is swamped, and would take minutes to try each party
+// in turn. So one that can't be helped then stands for all with its needs and its deadline.
+const max_missed_unswamped = 50
+
 // A second search can take as long as the first, so it's left out where that would be noticed.
 const max_parties_searched_twice = 50
 
@@ -115,7 +119,7 @@ pub fn promises_alone(day: Day, steady: List<List<Size>>?) -> Draft {
   }
 
   goal = Goal.promises(day.demand)
-  var draft = keep_most(day, goal, settle(day, goal, day.draft(goal, day.standing)))
+  var draft = keep_most(day, goal, first_draft(day, goal))
 
   // This waits until now, since the rooms that it adds can get in the way of keeping a promise.
   if draft.guest_cost.roomless > 0 { draft = keep_most(day, goal, settle_fully(day, goal, draft)) }
@@ -130,6 +134,24 @@ pub fn promises_alone(day: Day, steady: List<List<Size>>?) -> Draft {
     draft = keep_most(day, goal, paid)
   }
 }
+
+// Settles the standing lists. If the search is still swamped, it builds new lists too, which is far
+// quicker than winning each further promise by a chain or a handover.
+fn first_draft(day: Day, goal: Goal) -> Draft {
+  claim day.is_sound(goal, result)
+
+  mended = settle(day, goal, day.draft(goal, day.standing))
+  if not is_swamped(mended) or day.standing.all(list => list.is_empty()) { return mended }
+
+  fresh = settle(day, goal, day.draft(goal, day.standing.map(_ => List<Size>())))
+  if fresh.guest_cost.missed_deadlines < mended.guest_cost.missed_deadlines {
+    fresh
+  } else {
+    mended
+  }
+}
+
+fn is_swamped(draft: Draft) -> Bool { draft.guest_cost.missed_deadlines > max_missed_unswamped }
 
 fn keep_most(day: Day, goal: Goal, take start: Draft) -> Draft {
   claim if day.is_valid(old start) { day.is_valid(result) }
@@ -248,6 +270,7 @@ fn sweep(
   claim day.is_sound(goal, draft) and is_justified(old draft, draft, day.redirect_minutes())
 
   var is_changed = false, failures = List.filled(day.demand.suitable.size, [0; 2])
+  var unhelped = Set<(Size, Int, Int?)>()
   worst_first =
     goal.helped.sorted_by(party => Cost {}.minus(goal.cost(party, draft.matching.ready_at(party))))
   for party in worst_first {
@@ -257,12 +280,16 @@ fn sweep(
       continue
     }
 
+    likeness = (group, kind, goal.deadline[party])
+    if is_swamped(draft) and unhelped.has(likeness) { continue }
+
     if help(Scope { day, goal, draft, may_redirect }, party, edit failed) is some(better) {
       draft = better
       failed.clear()
       is_changed = true
     } else {
       failures[group][kind] += 1
+      unhelped.add(likeness)
     }
   }
 
