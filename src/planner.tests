@@ -1,3 +1,4 @@
+import json
 import ./fixtures { at_noon, attendant, expected, minute, promised, room, time, waiting }
 import ./hotel { Attendant, Floor, Minutes, Room, Unfinished }
 import ./report
@@ -343,4 +344,39 @@ test "if there's only time to clean one room, it's for the guest who came first"
 test "or for the earlier promise, even if both are missed" {
   ito = Party { ..waiting("Ito", "11:00"), promised: time("11:00") }
   expect lists(one_room_for_two(ito, promised("Roy", "12:30"))) == ["102"]
+}
+
+test "a promise isn't missed when the early guests have left the lists one move from keeping it" {
+  input = `
+    {"now": "12:00",
+     "rooms": [
+       {"number": "101", "floor": 1, "state": "dirty", "cleaning_minutes": 15},
+       {"number": "102", "floor": 1, "state": "dirty", "cleaning_minutes": 20},
+       {"number": "103", "floor": 1, "state": "dirty", "cleaning_minutes": 25},
+       {"number": "104", "floor": 1, "state": "dirty"},
+       {"number": "105", "floor": 1, "state": "dirty", "cleaning_minutes": 40},
+       {"number": "301", "floor": 3, "state": "dirty"}],
+     "parties": [
+       {"name": "Ito", "arrival": "11:00", "is_here": true, "promised": "12:30"},
+       {"name": "Roy", "arrival": "13:15", "promised": "12:50"},
+       {"name": "Lee", "arrival": "11:15", "is_here": true, "promised": "14:10"},
+       {"name": "Silva", "arrival": "12:40", "promised": "14:20"}],
+     "attendants": [
+       {"name": "Ana", "floor": 2, "work_minutes_left": 110, "list": ["104"]}]}
+    `
+  expect printed(json.decode_strict<Hotel>(input)) == """
+    Desk at 12:00
+      Ito    here 11:00  101  ready 12:30, wait 30 min  promised 12:30, kept
+      Roy    due 13:15   102  ready 12:50, no wait      promised 12:50, kept
+      Lee    here 11:15  103  ready 13:15, wait 75 min  promised 14:10, kept
+      Silva  due 12:40   104  ready 13:45, wait 65 min  promised 14:20, kept
+
+    Ana: 95 of 110 min, REDIRECTED
+      12:05-12:20  101  go to floor 1
+      12:20-12:40  102
+      12:40-13:05  103
+      13:05-13:35  104
+
+    Left dirty: 105, 301
+    """
 }
