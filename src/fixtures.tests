@@ -129,6 +129,53 @@ pub fn rushed_hotel(seed: Int, dirty_count: Int, attendant_count: Int) -> Hotel 
   hotel
 }
 
+// A hotel with a full lobby, few clean rooms and an attendant for every seven. Most guests who have
+// promises are early.
+pub fn short_handed_hotel(seed: Int, room_count: Int) -> Hotel {
+  var rng = random.new(seed ^ 0x54a2), hotel = at_noon([])
+  floors = 3 + room_count / 15
+  for index in 0..room_count {
+    hotel.rooms.push(Room {
+      number: "{index}",
+      floor: Floor(rng.below(floors)),
+      state: match rng.below(10) {
+        0 => :ready
+        1..=2 => :departing(near_noon(edit rng, 10, 120))
+        else => :dirty
+      },
+      features: random_features(edit rng, 0.3),
+      cleaning_minutes: TaskMinutes(5 * rng.between(3, 9)),
+    })
+  }
+
+  promise_chance = [0.2, 0.6, 1.0][rng.below(3)]
+  for index, one in hotel.rooms[..rng.between(room_count / 2, room_count)] {
+    is_here = rng.chance(0.6)
+    hotel.parties.push(Party {
+      name: "party {index}",
+      arrival: Time(12 * 60 + if is_here { -rng.below(60) } else { 5 * rng.below(25) }),
+      is_here,
+      promised: if rng.chance(promise_chance) { near_noon(edit rng, -30, 150) } else { none },
+      needs: one.features.filter(_ => rng.chance(0.3)),
+      room: if rng.chance(0.05) { one.number } else { none },
+    })
+  }
+
+  var unlisted = copy hotel.rooms
+  rng.shuffle(edit unlisted)
+  for index in 0..1 + room_count / 7 {
+    var made = attendant(
+      "attendant {index}",
+      Floor(rng.below(floors)),
+      left: Minutes(30 * rng.between(3, 8)),
+    )
+    for _ in 0..rng.below(4) { made.list.push((unlisted.pop() else break).number) }
+    hotel.attendants.push(made)
+  }
+
+  hotel
+}
+
 // Gives most ready rooms a time, and has about half of the promises fall due before now, so that
 // some of those rooms keep them and others don't.
 pub fn with_past_promises(seed: Int, take hotel: Hotel) -> Hotel {

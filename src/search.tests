@@ -118,6 +118,20 @@ test "nor one that's kept if an attendant hands a room over, and cleans one that
   }
 }
 
+// Fitting in the early guests reorders the rooms of the promises that have time to spare.
+test "both hold where the guests with promises come early" {
+  set_time_limit(120s)
+  for seed in 0..3000 {
+    var hotel = fixtures.short_handed_hotel(seed, 8 + seed % 8)
+    for edit party in hotel.parties {
+      party.promised = party.promised else clock.Time(Int(party.arrival) + 90)
+    }
+
+    check_no_move_keeps_more(hotel)
+    if seed % 4 == 0 { check_no_handover_keeps_more(hotel) }
+  }
+}
+
 test "both hold with shifts and breaks" {
   set_time_limit(120s)
   for seed in 0..2000 {
