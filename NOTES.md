@@ -33,6 +33,8 @@ None.
 14. Of two guests in the lobby with no promise and the same needs, a VIP never gets a later room than
     one who isn't a VIP, and is never left out in their favor.
 15. In a hotel with no VIP in the lobby, `is_vip` changes nothing but the mark at the desk.
+16. At any size, no promise is missed where moving one room would keep one more, unless the move
+    would break rule 3 or 9.
 
 ## Other rules
 - An early guest is one with no promise, or one who comes before the promised time.
@@ -40,9 +42,9 @@ None.
   falls due when they come, and while they're overdue it's due now.
 - A ready room that was inspected too late for a promise is late until now, and not just until its
   inspection.
-- In a larger hotel, the promises are settled only when no more would be kept by moving one room, or
-  by handing one to another attendant and cleaning a room that was left dirty. A party that's left
-  out there is helped by chains of changes, which can miss a way to house them.
+- Rule 16 also holds of handing a room to another attendant, and cleaning one that was left dirty.
+- In a larger hotel, a party that's left out is helped by chains of changes, which can miss a way to
+  house them.
 - If over 50 promises are still missed once the standing lists have been improved, new lists are built
   too. If they keep more promises they're used, though most attendants are then redirected and fewer
   parties may have rooms.

@@ -331,6 +331,19 @@ pub fn Demand.spares(self, before: [Offer?], after: [Offer?]) -> Bool {
   true
 }
 
+pub fn Demand.keeps(self, before: [Offer?], after: [Offer?]) -> Bool {
+  require before.size == @due.size and after.size == @due.size
+  claim result == keeps_all(@due, before, after)
+
+  for party, due in @due {
+    (some(time), some(had)) = (due, before[party]) else continue
+    offer = after[party] else return false
+    if had.ready_at <= time < offer.ready_at { return false }
+  }
+
+  true
+}
+
 // No party with a promise loses its room, or is made late, or later than it was.
 pub spec fn spares_all(due: [Int?], now: Int, before: [Offer?], after: [Offer?]) -> Bool {
   before.size == due.size and after.size == due.size and every party in 0..due.size {

@@ -5,6 +5,7 @@
 import ./contest
 import ./drafts { Day, Draft, Goal }
 import ./matching { Offer }
+import ./pledges { Pledge }
 
 // Some promised parties that have too few rooms between them. However the rooms are shared, each
 // room keeps at most one of their promises, and only if it's ready by the time that it's needed.
@@ -46,18 +47,20 @@ pub fn Bottleneck.relief(self, change: Change) -> Int {
     - change.before.count(offer => @is_eased_by(offer))
 }
 
-// Keeps the best of the lists that it's shown, of those that keep more promises than at the start.
+// Keeps the best of the lists that it's shown, of those that honor the pledge and keep more
+// promises than at the start.
 pub type Trial {
   pub readonly day: read Day,
   pub readonly start: read Draft,
   pub readonly bottlenecks: List<Bottleneck>,  // The first is the start's own.
   pub readonly best: Draft? = none,
   goal: read Goal,
+  pledge: read Pledge,
 }
 
 // The goal is the promises, and `start` is a draft for it.
-pub fn Trial.new(day: Day, goal: Goal, start: Draft) -> Trial {
-  Trial { day, goal, start, bottlenecks: [Bottleneck(day, start, start)] }
+pub fn Trial.new(day: Day, goal: Goal, start: Draft, pledge: Pledge) -> Trial {
+  Trial { day, goal, start, pledge, bottlenecks: [Bottleneck(day, start, start)] }
 }
 
 // Lists that miss more promises than this are of no use.
@@ -91,7 +94,8 @@ pub fn Trial.consider(edit self, lists: [List<Size>]) {
   draft = @day.draft(@goal, lists)
   if draft.guest_cost.missed_deadlines > @max_missed() {
     @bottlenecks.push(Bottleneck(@day, draft, @start))
-  } else if @best is not some(best) or drafts.is_improvement(best, draft, @day.redirect_minutes()) {
+  } else if @pledge.is_honored_by(@day, draft)
+      and (@best is not some(best) or drafts.is_improvement(best, draft, @day.redirect_minutes())) {
     @best = draft
   }
 }

@@ -107,6 +107,16 @@ pub fn Goal.everyone(demand: Demand, promises: Matching) -> Goal {
   }
 }
 
+// Each promised party waits from now until its room is ready, and does no worse than in `promises`.
+pub fn Goal.all_waiting(demand: Demand, promises: Matching) -> Goal {
+  Goal {
+    ..Goal.promises(demand),
+    deadline: demand.deadlines(promises),
+    waits_from: demand.due.map(_ => demand.now),
+    counts_lateness: false,
+  }
+}
+
 // Everyone's room counts, but only the waits past a promise. Each promised party keeps a room, and
 // is on time if it is in `before`.
 pub fn Goal.most_rooms(demand: Demand, before: Matching) -> Goal {

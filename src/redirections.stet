@@ -102,13 +102,12 @@ fn put_back(day: Day, lists: [List<Size>], attendants: [Size]) -> List<List<Size
   spare_time.fill(day, restored)
 }
 
-// Shares out the rooms as the last stage of the search does.
-fn share(day: Day, lists: [List<Size>]) -> Draft {
+fn share(day: Day, lists: [List<Size>]) -> Draft { day.draft(sharing_goal(day), lists) }
+
+// Only the promises are scored, but the rooms are shared out as in the last stage of the search.
+pub fn sharing_goal(day: Day) -> Goal {
   has_early_guests = early_guests.are_in(day.housekeeping.hotel)
-  day.draft(
-    Goal { ..Goal.promises(day.demand), has_early_guests, may_delay: has_early_guests },
-    lists,
-  )
+  Goal { ..Goal.promises(day.demand), has_early_guests, may_delay: has_early_guests }
 }
 
 // Does the draft gain enough over the rival for the attendants that it redirects as well?

@@ -7,8 +7,10 @@ import ./exhaustive
 import ./handovers
 import ./hotel { Hotel, Policy }
 import ./housing
+import ./last_look
 import ./matching { Offer, any_time }
 import ./moves { Scope }
+import ./pledges { Pledge }
 import ./redirections
 import ./rescue
 import ./spare_time
@@ -53,11 +55,13 @@ pub fn best_draft(day: Day, promises: Draft, steady: List<List<Size>>?) -> Draft
   }
 
   var draft = undelayed(day, promises)
+  pledge = Pledge { held: promises.matching.held, housed: draft.housed() }
   while house_more(day, draft) is some(better) { draft = better }
 
   paid = redirections.drop_unpaid(day, draft, steady, promises.matching.held)
   goal = Goal { ..Goal.everyone(day.demand, paid.matching), may_delay: true }
-  vips.hurry(Terms { day, goal, steady, promises: promises.matching.held }, paid)
+  hurried = vips.hurry(Terms { day, goal, steady, promises: promises.matching.held }, paid)
+  last_look.review(day, hurried, steady, pledge)
 }
 
 // Returns the lists that the hotel would get if a redirection had to save a whole day of waiting.
@@ -128,11 +132,34 @@ pub fn promises_alone(day: Day, steady: List<List<Size>>?) -> Draft {
   loop {
     terms = Terms { day, goal, steady, promises: nobody_held }
     paid = vips.hurry(terms, redirections.drop_unpaid(day, draft, steady, nobody_held))
-    if paid.lists == draft.lists { return paid }
-
-    // Other lists may open the way to keeping another promise.
-    draft = keep_most(day, goal, paid)
+    if paid.lists == draft.lists {
+      better = keep_more_by_packing(day, goal, paid) else return paid
+      draft = keep_most(day, goal, settle_fully(day, goal, better))
+    } else {
+      // Other lists may open the way to keeping another promise.
+      draft = keep_most(day, goal, paid)
+    }
   }
+}
+
+// Fitting in the early guests brings rooms forward, which can leave time for another promise. By
+// then rules 3 and 9 may forbid keeping it. So this looks now, as if every guest were waiting.
+fn keep_more_by_packing(day: Day, goal: Goal, draft: Draft) -> Draft? {
+  claim if result is some(better) { day.is_sound(goal, better) }
+
+  if not may_keep_more(day, draft) or is_swamped(draft) { return none }
+  eager = Goal.all_waiting(day.demand, draft.matching)
+  packed = day.draft(goal, settle(day, eager, day.draft(eager, draft.lists)).lists)
+  if packed.guest_cost.missed_deadlines < draft.guest_cost.missed_deadlines { return packed }
+  keep_more(day, goal, packed)
+}
+
+// Is it worth looking for more promises again? A small hotel has tried all lists, and any other may
+// already keep as many as it would if every room were cleaned at once.
+pub fn may_keep_more(day: Day, draft: Draft) -> Bool {
+  if exhaustive.is_small(day) { return false }
+  at_once = exhaustive.hoped_times(day, [], day.housekeeping.waiting_rooms())
+  day.tally(day.demand.serve_promises(at_once).held).kept > day.tally(draft.matching.held).kept
 }
 
 // Settles the standing lists. If the search is still swamped, it builds new lists too, which is far
@@ -184,7 +211,8 @@ fn keep_more(day: Day, goal: Goal, start: Draft) -> Draft? {
 
 fn lists_keeping_more(day: Day, goal: Goal, draft: Draft) -> List<List<Size>>? {
   if draft.guest_cost.missed_deadlines == 0 { return none }
-  var trial = Trial(day, goal, draft)
+  pledge = Pledge.empty(day)
+  var trial = Trial(day, goal, draft, pledge)
   latest_first = day.demand.promised.reversed()
   if exhaustive.is_small(day) {
     exhaustive.try_all(edit trial)
@@ -206,7 +234,7 @@ fn settle(day: Day, goal: Goal, start: Draft) -> Draft {
 }
 
 // Does the job of `settle`, but looks past single moves for as long as a party is left out.
-fn settle_fully(day: Day, goal: Goal, start: Draft) -> Draft {
+pub fn settle_fully(day: Day, goal: Goal, start: Draft) -> Draft {
   proved require day.is_sound(goal, start)
   claim day.is_sound(goal, result)
   claim result.guest_cost.missed_deadlines <= start.guest_cost.missed_deadlines
