@@ -1,0 +1,150 @@
+// Nobody waits for nobody's gain.
+import json
+import ./hotel { Hotel }
+import ./planner { plan }
+import ./report
+
+fn printed(input: Str) -> Text {
+  hotel = json.decode_strict<Hotel>(input)
+  report.render(hotel, plan(hotel)).trim_end()
+}
+
+test "an attendant doesn't wait for a departure while empty rooms are dirty" {
+  input = `
+    {"now": "12:00",
+     "rooms": [
+       {"number": "201", "floor": 2, "state": "dirty"},
+       {"number": "202", "floor": 2, "state": {"departing": "14:00"}},
+       {"number": "301", "floor": 3, "state": "dirty"},
+       {"number": "302", "floor": 3, "state": "dirty", "cleaning_minutes": 35}],
+     "parties": [
+       {"name": "Ito", "arrival": "11:10", "is_here": true},
+       {"name": "Roy", "arrival": "11:20", "is_here": true},
+       {"name": "Lee", "arrival": "11:30", "is_here": true},
+       {"name": "Silva", "arrival": "11:40", "is_here": true}],
+     "attendants": [
+       {"name": "Ana", "floor": 1, "work_minutes_left": 240}]}
+    `
+  expect printed(input) == """
+    Desk at 12:00
+      Ito    here 11:10  301  ready 12:45, wait 45 min
+      Roy    here 11:20  302  ready 13:20, wait 80 min
+      Lee    here 11:30  201  ready 13:55, wait 115 min
+      Silva  here 11:40  202  ready 14:40, wait 160 min
+
+    Ana: 135 of 240 min
+      12:05-12:35  301  go to floor 3
+      12:35-13:10  302
+      13:15-13:45  201  go to floor 2
+      14:00-14:30  202
+    """
+}
+
+test "nor does one who's redirected anyway, in a larger hotel" {
+  input = `
+    {"now": "12:00",
+     "rooms": [
+       {"number": "201", "floor": 2, "state": "dirty"},
+       {"number": "202", "floor": 2, "state": "dirty", "cleaning_minutes": 40},
+       {"number": "203", "floor": 2, "state": "dirty", "cleaning_minutes": 25},
+       {"number": "204", "floor": 2, "state": "dirty", "cleaning_minutes": 35},
+       {"number": "301", "floor": 3, "state": "dirty", "cleaning_minutes": 20},
+       {"number": "302", "floor": 3, "state": {"departing": "13:15"}, "cleaning_minutes": 45}],
+     "parties": [
+       {"name": "Ito", "arrival": "11:05", "is_here": true},
+       {"name": "Roy", "arrival": "11:13", "is_here": true},
+       {"name": "Lee", "arrival": "11:21", "is_here": true},
+       {"name": "Silva", "arrival": "11:29", "is_here": true},
+       {"name": "Okafor", "arrival": "11:37", "is_here": true},
+       {"name": "Diaz", "arrival": "11:45", "is_here": true}],
+     "attendants": [
+       {"name": "Ana", "floor": 3, "work_minutes_left": 240, "list": ["302", "301"]}]}
+    `
+  expect printed(input) == """
+    Desk at 12:00
+      Ito     here 11:05  301  ready 12:30, wait 30 min
+      Roy     here 11:13  203  ready 13:00, wait 60 min
+      Lee     here 11:21  201  ready 13:30, wait 90 min
+      Silva   here 11:29  204  ready 14:05, wait 125 min
+      Okafor  here 11:37  202  ready 14:45, wait 165 min
+      Diaz    here 11:45  302  ready 15:35, wait 215 min
+
+    Ana: 205 of 240 min, REDIRECTED
+      12:00-12:20  301
+      12:25-12:50  203  go to floor 2
+      12:50-13:20  201
+      13:20-13:55  204
+      13:55-14:35  202
+      14:40-15:25  302  go to floor 3
+    """
+}
+
+test "a late guest doesn't have the slow room, if the other has time to wait for it" {
+  input = `
+    {"now": "12:00",
+     "rooms": [
+       {"number": "101", "floor": 1, "state": "dirty"},
+       {"number": "102", "floor": 1, "state": "dirty", "cleaning_minutes": 45}],
+     "parties": [
+       {"name": "Ito", "arrival": "13:30", "promised": "13:55"},
+       {"name": "Roy", "arrival": "11:52", "is_here": true, "promised": "12:35"}],
+     "attendants": [
+       {"name": "Ana", "floor": 1, "work_minutes_left": 240}]}
+    `
+  expect printed(input) == """
+    Desk at 12:00
+      Ito  due 13:30   102  ready 13:25, no wait      promised 13:55, kept
+      Roy  here 11:52  101  ready 12:40, wait 40 min  promised 12:35, LATE by 5 min
+
+    Ana: 75 of 240 min
+      12:00-12:30  101
+      12:30-13:15  102
+    """
+}
+
+test "VIPs don't wait while an attendant is idle" {
+  input = `
+    {"now": "12:00",
+     "rooms": [
+       {"number": "101", "floor": 1, "state": "dirty"},
+       {"number": "301", "floor": 3, "state": "dirty"}],
+     "parties": [
+       {"name": "Ito", "arrival": "11:12", "is_here": true, "is_vip": true},
+       {"name": "Roy", "arrival": "11:28", "is_here": true, "is_vip": true}],
+     "attendants": [
+       {"name": "Ana", "floor": 1, "work_minutes_left": 240},
+       {"name": "Ben", "floor": 1, "work_minutes_left": 30}]}
+    `
+  expect printed(input) == """
+    Desk at 12:00
+      Ito (VIP)  here 11:12  101  ready 12:40, wait 40 min
+      Roy (VIP)  here 11:28  301  ready 12:45, wait 45 min
+
+    Ana: 35 of 240 min
+      12:05-12:35  301  go to floor 3
+
+    Ben: 30 of 30 min
+      12:00-12:30  101
+    """
+}
+
+test "a new redirection still has to pay" {
+  input = `
+    {"now": "12:00",
+     "rooms": [
+       {"number": "101", "floor": 1, "state": "dirty", "cleaning_minutes": 45},
+       {"number": "102", "floor": 1, "state": "dirty"}],
+     "parties": [
+       {"name": "Ito", "arrival": "11:50", "is_here": true}],
+     "attendants": [
+       {"name": "Ana", "floor": 1, "work_minutes_left": 240, "list": ["101", "102"]}]}
+    `
+  expect printed(input) == """
+    Desk at 12:00
+      Ito  here 11:50  101  ready 12:55, wait 55 min
+
+    Ana: 75 of 240 min
+      12:00-12:45  101
+      12:45-13:15  102
+    """
+}
