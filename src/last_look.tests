@@ -1,7 +1,10 @@
 // Nobody waits for nobody's gain.
 import json
+import ./allocation { Demand }
+import ./fixtures
 import ./hotel { Hotel }
-import ./planner { plan }
+import ./model { indexes }
+import ./planner { Plan, plan }
 import ./report
 
 fn printed(input: Str) -> Text {
@@ -147,4 +150,82 @@ test "a new redirection still has to pay" {
       12:00-12:45  101
       12:45-13:15  102
     """
+}
+
+// Returns each party's wait and lateness, if their rooms pass inspection at these times.
+fn losses(hotel: Hotel, times: [Int?]) -> List<(Int, Int)> {
+  indexes(times.size).map(index => {
+    time = times[index] else return (Int.max_value(), Int.max_value())
+    (party, ready_at) = (hotel.parties[index], max(time, Int(hotel.now)))
+    (
+      max(ready_at - Int(max(party.arrival, hotel.now)), 0),
+      if model.due(hotel, party) is some(due) and time > due { ready_at - due } else { 0 },
+    )
+  })
+}
+
+// The model times the lists. The rooms are shared by the planner, as allocation.tests checks.
+fn check_none_is_free(hotel: Hotel, made: Plan, others: [List<List<Size>>]) {
+  (demand, had) = (Demand(hotel), losses(hotel, model.told_times(hotel, made)))
+  for lists in others {
+    ready_at = model.ready_times(hotel, lists)
+    cleaned = lists.map(list => list.filter(room => ready_at[room] is not none))
+    redirected = model.redirected(hotel, cleaned)
+    if indexes(lists.size).any(index => redirected[index] and not made.redirected[index]) {
+      continue
+    }
+
+    shared = demand.serve_most(demand.serve_promises(ready_at), ready_at)
+    got = losses(hotel, shared.held.map(offer => offer?.ready_at))
+    expect got == had
+      or indexes(got.size).any(party => got[party].0 > had[party].0 or got[party].1 > had[party].1)
+  }
+}
+
+// Hotels of each kind, some with breaks and some with VIPs.
+fn any_hotel(seed: Int, room_count: Int) -> Hotel {
+  var hotel = match seed % 5 {
+    0 => fixtures.random_hotel(seed, room_count, room_count, 1 + seed % 3)
+    1 => fixtures.late_hotel(seed, room_count, room_count, 1 + seed % 3)
+    2 => fixtures.rushed_hotel(seed, room_count, 1 + seed % 3)
+    else => fixtures.short_handed_hotel(seed, room_count)
+  }
+
+  if seed / 15 % 2 == 0 { hotel = fixtures.with_breaks(seed, hotel) }
+  if seed / 30 % 2 == 0 { fixtures.with_vips(seed, hotel) } else { hotel }
+}
+
+test "in small hotels, no other lists are a free change" {
+  set_time_limit(120s)
+  for seed in 0..2400 {
+    hotel = any_hotel(seed, 3 + seed % 4)
+    if model.waiting_rooms(hotel).size > 5 { continue }
+    check_none_is_free(hotel, plan(hotel), model.all_lists(hotel))
+  }
+}
+
+fn check_no_move_is_free(hotel: Hotel) {
+  made = plan(hotel)
+  for room in model.waiting_rooms(hotel) {
+    check_none_is_free(hotel, made, model.with_room_moved(model.lists_of(made), room))
+  }
+}
+
+test "in larger hotels, no move of one room is" {
+  set_time_limit(120s)
+  for seed in 0..1200 { check_no_move_is_free(any_hotel(seed, 7 + seed % 14)) }
+}
+
+test "nor with just 50 parties" {
+  set_time_limit(120s)
+  for seed in 0..6 {
+    var hotel = fixtures.short_handed_hotel(seed, 100)
+    hotel.parties.truncate(50)
+    hotel.attendants.truncate(8)
+    check_no_move_is_free(hotel)
+  }
+}
+
+test "nor under any policy" (seed: Int, policy: hotel.Policy) {
+  check_no_move_is_free(Hotel { ..any_hotel(seed, 10), policy })
 }
