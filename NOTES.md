@@ -35,6 +35,10 @@ None.
 15. In a hotel with no VIP in the lobby, `is_vip` changes nothing but the mark at the desk.
 16. At any size, no promise is missed where moving one room would keep one more, unless the move
     would break rule 3 or 9.
+17. No free change is left unmade. A change is free if it shortens someone's wait or lateness, leaves
+    no party worse off, and redirects nobody who wasn't redirected already, with the rooms shared by
+    the usual rules. Within the limits of rule 10 that covers all other lists, and with at most 50
+    parties, every move of one room.
 
 ## Other rules
 - An early guest is one with no promise, or one who comes before the promised time.
@@ -42,6 +46,9 @@ None.
   falls due when they come, and while they're overdue it's due now.
 - A ready room that was inspected too late for a promise is late until now, and not just until its
   inspection.
+- A change that houses one more party, and leaves nobody worse off, is free too.
+- A free change may leave a redirection that no longer pays. By rule 6 that's then taken back, even
+  though someone waits longer for it.
 - Rule 16 also holds of handing a room to another attendant, and cleaning one that was left dirty.
 - In a larger hotel, a party that's left out is helped by chains of changes, which can miss a way to
   house them.
@@ -89,7 +96,7 @@ None.
 - A break is placed among the rooms that are kept, so one that's dropped doesn't bring it forward.
 - A change of floor comes after a break, even if the attendant is idle before it. So a room that
   nobody needs may be put first, if that gets them to the floor in time to keep a promise or house a
-  party. The search doesn't look for that just to shorten a wait.
+  party. That's only done just to shorten a wait if it's a free change.
 - Cleaning and changing floors count as work. Breaks and waiting for a guest to leave don't. A change
   of floor takes the same time however far it is.
 - Inspection takes a fixed time, and isn't an attendant's work. If it's overdue, the room is expected

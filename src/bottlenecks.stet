@@ -7,24 +7,25 @@ import ./drafts { Day, Draft, Goal }
 import ./matching { Offer }
 import ./pledges { Pledge }
 
-// Some promised parties that have too few rooms between them. However the rooms are shared, each
-// room keeps at most one of their promises, and only if it's ready by the time that it's needed.
+// A party, and when its room has to be ready.
+pub data Need { party: Size, by: Int }
+
+// Some parties that may have too few rooms between them. However the rooms are shared, each room
+// serves at most one of them, and only if it's ready by the time that it's needed.
 pub type Bottleneck {
   needed_by: List<Int?>,  // for each room
   shortage: Int,          // how many more parties than such rooms, with the starting lists
 }
 
-fn Bottleneck.new(day: Day, found_in: Draft, start: Draft) -> Bottleneck {
-  parties = contest.contenders(day.demand, found_in.matching)
+pub fn Bottleneck.new(day: Day, needs: [Need], start: Draft) -> Bottleneck {
   var needed_by: List<Int?> = List.filled(start.schedule.ready_at.size, none)
-  for party in parties {
-    due = day.demand.due_of(party)
-    for room in day.demand.suitable[day.demand.group_of[party]] {
-      needed_by[room] = max(needed_by[room] else due, due)
+  for need in needs {
+    for room in day.demand.suitable[day.demand.group_of[need.party]] {
+      needed_by[room] = max(needed_by[room] else need.by, need.by)
     }
   }
 
-  var made = Bottleneck { needed_by, shortage: parties.size }
+  var made = Bottleneck { needed_by, shortage: needs.size }
   for room, ready_at in start.schedule.ready_at {
     if ready_at is some(time) and made.is_eased_by(Offer { room, ready_at: time }) {
       made.shortage -= 1
@@ -32,6 +33,12 @@ fn Bottleneck.new(day: Day, found_in: Draft, start: Draft) -> Bottleneck {
   }
 
   made
+}
+
+// Returns the promises that compete for the draft's rooms.
+fn contested(day: Day, draft: Draft) -> List<Need> {
+  parties = contest.contenders(day.demand, draft.matching)
+  parties.map(party => Need { party, by: day.demand.due_of(party) })
 }
 
 pub fn Bottleneck.is_eased_by(self, offer: Offer) -> Bool {
@@ -47,6 +54,9 @@ pub fn Bottleneck.relief(self, change: Change) -> Int {
     - change.before.count(offer => @is_eased_by(offer))
 }
 
+// Are there enough rooms, with this much taken off the shortage?
+pub fn Bottleneck.is_cleared_by(self, relief: Int) -> Bool { relief >= @shortage }
+
 // Keeps the best of the lists that it's shown, of those that honor the pledge and keep more
 // promises than at the start.
 pub type Trial {
@@ -60,7 +70,7 @@ pub type Trial {
 
 // The goal is the promises, and `start` is a draft for it.
 pub fn Trial.new(day: Day, goal: Goal, start: Draft, pledge: Pledge) -> Trial {
-  Trial { day, goal, start, pledge, bottlenecks: [Bottleneck(day, start, start)] }
+  Trial { day, goal, start, pledge, bottlenecks: [Bottleneck(day, contested(day, start), start)] }
 }
 
 // Lists that miss more promises than this are of no use.
@@ -93,7 +103,7 @@ pub fn Trial.consider(edit self, lists: [List<Size>]) {
 
   draft = @day.draft(@goal, lists)
   if draft.guest_cost.missed_deadlines > @max_missed() {
-    @bottlenecks.push(Bottleneck(@day, draft, @start))
+    @bottlenecks.push(Bottleneck(@day, contested(@day, draft), @start))
   } else if @pledge.is_honored_by(@day, draft)
       and (@best is not some(best) or drafts.is_improvement(best, draft, @day.redirect_minutes())) {
     @best = draft

@@ -61,7 +61,8 @@ fn add_rooms(
   rooms: [Size],
   visit: fn([List<Size>], [Size]) -> Bool,
 ) {
-  // allow(may-not-terminate): each call has one room fewer, and a small hotel has at most five
+  claim terminates
+
   if not visit(lists, rooms) { return }
   room = rooms.first() else return
 

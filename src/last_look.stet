@@ -1,30 +1,49 @@
-// Looks over a finished draft, whose lists have changed since the promises were settled.
+// Looks over a finished draft for what the search has missed: a promise that one move would keep,
+// or a change that's free.
 import ./bottlenecks { Trial }
 import ./drafts { Day, Draft, Goal }
+import ./early_guests
+import ./free_changes
 import ./handovers
 import ./pledges { Pledge }
-import ./redirections
+import ./redirections { is_paid, rivals }
 import ./search
 
-// Returns a draft in which no move or handover that honors the pledge keeps another promise.
+// Returns a draft in which there's neither, unless keeping the promise would break the pledge.
 pub fn review(day: Day, start: Draft, steady: List<List<Size>>?, pledge: Pledge) -> Draft {
   var draft = copy start
-  while keep_another(day, draft, pledge) is some(better) {
+
+  // Each pass keeps more promises, redirects fewer attendants, or else does better by the order in
+  // which rooms are shared. So this ends.
+  loop {
+    better =
+      make_free_change(day, draft, pledge) else keep_another(day, draft, pledge) else return draft
     draft = redirections.drop_unpaid(day, better, steady, pledge.held)
   }
+}
 
-  draft
+fn make_free_change(day: Day, draft: Draft, pledge: Pledge) -> Draft? {
+  better = try free_changes.best(day, draft)
+  goal = goal_from(day, better)
+  filled = search.use_spare_time(day, goal, day.draft(goal, better.lists))
+  if pledge.is_honored_by(day, filled) { filled } else { better }
 }
 
 fn keep_another(day: Day, draft: Draft, pledge: Pledge) -> Draft? {
   if not search.may_keep_more(day, draft) { return none }
-  goal = redirections.sharing_goal(day)
-  start = day.draft(goal, draft.lists)
-  var trial = Trial(day, goal, start, pledge)
+  sharing = redirections.sharing_goal(day)
+  start = day.draft(sharing, draft.lists)
+  var trial = Trial(day, sharing, start, pledge)
   handovers.try_all(edit trial)
   better = try trial.best
 
-  waits = Goal { ..Goal.everyone(day.demand, better.matching), may_delay: true }
-  settled = search.settle_fully(day, waits, day.draft(waits, better.lists))
+  goal = goal_from(day, better)
+  settled = search.settle_fully(day, goal, day.draft(goal, better.lists))
   if pledge.is_honored_by(day, settled) { settled } else { better }
+}
+
+// Returns the goal for a search that goes on from a finished draft.
+pub fn goal_from(day: Day, draft: Draft) -> Goal {
+  if not early_guests.are_in(day.housekeeping.hotel) { return Goal.promises(day.demand) }
+  Goal { ..Goal.everyone(day.demand, draft.matching), may_delay: true }
 }

@@ -241,6 +241,7 @@ fn Housekeeping.offers_after(
 ) -> List<Offer> {
   var progress = Progress { ..Progress(@hotel, @hotel.attendants[attendant]), breaks_taken }
   var offers = List<Offer>()
+  offers.reserve(list.size)
   for room in list {
     stop = progress.clean(@hotel, @hotel.attendants[attendant], room) else continue
     offers.push(Offer { room, ready_at: stop.finish + @hotel.policy.inspection_minutes })

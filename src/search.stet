@@ -133,7 +133,8 @@ pub fn promises_alone(day: Day, steady: List<List<Size>>?) -> Draft {
     terms = Terms { day, goal, steady, promises: nobody_held }
     paid = vips.hurry(terms, redirections.drop_unpaid(day, draft, steady, nobody_held))
     if paid.lists == draft.lists {
-      better = keep_more_by_packing(day, goal, paid) else return paid
+      better = keep_more_by_packing(day, goal, paid)
+        else return last_look.review(day, paid, steady, Pledge.empty(day))
       draft = keep_most(day, goal, settle_fully(day, goal, better))
     } else {
       // Other lists may open the way to keeping another promise.
