@@ -394,3 +394,72 @@ test "a lobby of VIPs alone is served as any guests are" {
     expect plan(Hotel { ..hotel, parties: hotel.parties.map(party => vip(party)) }) == plan(hotel)
   }
 }
+
+test "a VIP's mark doesn't cost other guests their promises" {
+  input = `
+    {"now": "12:00",
+     "rooms": [
+       {"number": "101", "floor": 1, "state": "dirty"},
+       {"number": "201", "floor": 2, "state": "dirty", "features": ["king"]},
+       {"number": "202", "floor": 2, "state": "dirty"},
+       {"number": "203", "floor": 2, "state": "dirty"},
+       {"number": "301", "floor": 3, "state": "dirty", "features": ["king", "view"]},
+       {"number": "302", "floor": 3, "state": "dirty", "cleaning_minutes": 20}],
+     "parties": [
+       {"name": "Roy", "arrival": "11:30", "is_here": true, "promised": "11:50", "is_vip": true},
+       {"name": "Ito", "arrival": "11:51", "is_here": true, "promised": "13:10",
+        "needs": ["king", "view"]},
+       {"name": "Lee", "arrival": "11:23", "is_here": true, "promised": "11:30"},
+       {"name": "Silva", "arrival": "13:50", "promised": "13:55", "needs": ["king"]},
+       {"name": "Okafor", "arrival": "11:19", "is_here": true, "promised": "13:25",
+        "room": "203"}],
+     "attendants": [
+       {"name": "Ana", "floor": 1, "work_minutes_left": 240, "floor_changes_left": 1}]}
+    `
+  expect printed(input) == """
+    Desk at 12:00
+      Roy (VIP)  here 11:30  101  ready 12:40, wait 40 min   promised 11:50, LATE by 50 min
+      Ito        here 11:51  -    no room left               promised 13:10, BROKEN
+      Lee        here 11:23  202  ready 14:15, wait 135 min  promised 11:30, LATE by 165 min
+      Silva      due 13:50   201  ready 13:45, no wait       promised 13:55, kept
+      Okafor     here 11:19  203  ready 13:15, wait 75 min   promised 13:25, kept
+
+    Ana: 125 of 240 min
+      12:00-12:30  101
+      12:35-13:05  203  go to floor 2
+      13:05-13:35  201
+      13:35-14:05  202
+
+    Left dirty: 301, 302
+    """
+}
+
+test "the only VIP doesn't wait longer for being marked" {
+  input = `
+    {"now": "12:00",
+     "rooms": [
+       {"number": "101", "floor": 1, "state": "dirty"},
+       {"number": "201", "floor": 2, "state": {"departing": "12:30"}, "features": ["accessible"]},
+       {"number": "202", "floor": 2, "state": "dirty"},
+       {"number": "203", "floor": 2, "state": "dirty"},
+       {"number": "204", "floor": 2, "state": {"departing": "13:00"}},
+       {"number": "301", "floor": 3, "state": "dirty", "features": ["accessible"]}],
+     "parties": [
+       {"name": "Ito", "arrival": "13:15", "room": "101"},
+       {"name": "Roy", "arrival": "11:55", "is_here": true, "needs": ["accessible"],
+        "is_vip": true}],
+     "attendants": [
+       {"name": "Ana", "floor": 2, "work_minutes_left": 240}]}
+    `
+  expect printed(input) == """
+    Desk at 12:00
+      Ito        due 13:15   101  ready 13:20, wait 5 min
+      Roy (VIP)  here 11:55  301  ready 12:45, wait 45 min
+
+    Ana: 70 of 240 min
+      12:05-12:35  301  go to floor 3
+      12:40-13:10  101  go to floor 1
+
+    Left dirty: 201, 202, 203, 204
+    """
+}
