@@ -1,5 +1,6 @@
 // VIPs: the ticket's cases, and how they bear on what's cleaned.
 import json
+import ./clock
 import ./fixtures {
   at_noon, attendant, expected, late_hotel, promised, random_hotel, room, rushed_hotel, time, vip,
   waiting, with_breaks, with_vips,
@@ -462,4 +463,42 @@ test "the only VIP doesn't wait longer for being marked" {
 
     Left dirty: 201, 202, 203, 204
     """
+}
+
+// Visits short-handed hotels, from those that are just too large to try all lists for to some with
+// over 50 parties.
+fn for_each_larger_hotel<E>(check: fn(Int, Hotel) fails E) {
+  for seed in 0..1500 {
+    hotel = fixtures.short_handed_hotel(seed, if seed < 6 { 80 } else { 7 + seed % 10 })
+    check(seed, if seed % 4 == 0 { with_breaks(seed, hotel) } else { hotel })
+  }
+}
+
+test "a hotel keeps at least as many promises with its marks as without them" {
+  set_time_limit(120s)
+  for_each_larger_hotel((seed, given) => {
+    // The marks matter most to the promises when the VIPs' own have passed.
+    var marked = with_vips(seed, given)
+    for edit party in marked.parties {
+      if party.is_vip and seed % 3 > 0 { party.promised = party.arrival }
+      party.promised = party.promised else clock.Time(Int(party.arrival) + 90)
+    }
+
+    hotel = Hotel { ..marked, parties: marked.parties.map(one => Party { ..one, is_vip: false }) }
+    expect model.promises_kept(hotel, plan(marked)) >= model.promises_kept(hotel, plan(hotel))
+  })
+}
+
+test "the only VIP in the lobby never has a later room, or none, for being marked" {
+  set_time_limit(120s)
+  for_each_larger_hotel((seed, hotel) => {
+    lobby = indexes(hotel.parties.size).filter(party => hotel.parties[party].is_here)
+    if lobby.is_empty() { return }
+    party = lobby[seed % lobby.size]
+    :placed(unmarked) = plan(hotel).answers[party] else return
+
+    var marked = copy hotel
+    marked.parties[party].is_vip = true
+    expect plan(marked).answers[party] is :placed(stay) and stay.ready_at <= unmarked.ready_at
+  })
 }
