@@ -39,6 +39,9 @@ None.
     no party worse off, and redirects nobody who wasn't redirected already, with the rooms shared by
     the usual rules. Within the limits of rule 10 that covers all other lists, and with at most 50
     parties, every move of one room.
+18. At any size, a hotel keeps at least as many promises with its marks as without them, and the only
+    VIP in the lobby never gets a later room, or none, for being marked. Where that would break rule 3,
+    6, 9 or 16, those win.
 
 ## Other rules
 - An early guest is one with no promise, or one who comes before the promised time.

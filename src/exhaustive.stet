@@ -63,6 +63,8 @@ fn add_rooms(
 ) {
   claim terminates
 
+  // allow(deep-input): a small hotel has at most five waiting rooms
+
   if not visit(lists, rooms) { return }
   room = rooms.first() else return
 

@@ -10,6 +10,7 @@ import ./redirections { is_paid, rivals }
 import ./rounds { Round }
 import ./rules
 import ./search
+import ./stages
 import ./vips
 
 // Rooms are given by their positions in the Hotel, and times as minutes after midnight.
@@ -86,29 +87,30 @@ pub fn plan(hotel: Hotel) -> Plan {
   }
 
   claim if succeeds and not early_guests.are_in(hotel) {
-    every rival in rivals(Day(hotel), rounds.lists_of(result.rounds), search.steady_lists(hotel)) {
+    every rival in rivals(Day(hotel), rounds.lists_of(result.rounds), stages.steady_lists(hotel)) {
       is_paid(hotel, rules.offers_in(hotel, result.answers), result.redirected, rival, [])
     }
   }
 
   claim if succeeds and early_guests.are_in(hotel) {
     promises = early_guests.carry_over(Day(hotel), promises_alone(hotel)).matching.held
-    every rival in rivals(Day(hotel), rounds.lists_of(result.rounds), search.steady_lists(hotel)) {
+    every rival in rivals(Day(hotel), rounds.lists_of(result.rounds), stages.steady_lists(hotel)) {
       is_paid(hotel, rules.offers_in(hotel, result.answers), result.redirected, rival, promises)
     }
   }
 
   hotel.validate()
   day = Day(hotel)
-  alone = promises_alone(hotel)
+  drafts = stages.promises_alone(hotel)
+  alone = drafts.marked
   if not early_guests.are_in(hotel) {
     prove early_guests.remove(hotel) == hotel
     prove rounds.lists_of(alone.schedule.rounds) == alone.lists
     return publish(day, alone)
   }
 
-  promises = early_guests.carry_over(day, alone)
-  draft = search.best_draft(day, promises, search.steady_lists(hotel))
+  spec promises = early_guests.carry_over(day, alone)
+  draft = stages.with_early_guests(hotel, drafts).marked
   made = publish(day, draft)
   prove rounds.lists_of(made.rounds) == draft.lists
   proof passes_on(
@@ -118,10 +120,7 @@ pub fn plan(hotel: Hotel) -> Plan {
 }
 
 // Returns the draft for the hotel without its early guests.
-pub fn promises_alone(hotel: Hotel) -> Draft {
-  punctual = early_guests.remove(hotel)
-  search.promises_alone(Day(punctual), search.steady_lists(punctual))
-}
+pub fn promises_alone(hotel: Hotel) -> Draft { stages.promises_alone(hotel).marked }
 
 // What the search has proved of its drafts holds of the answers too.
 proof fn passes_on(

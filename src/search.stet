@@ -2,12 +2,11 @@
 import ./allocation
 import ./bottlenecks { Trial }
 import ./drafts { Cost, Day, Draft, Goal, is_justified }
-import ./early_guests
 import ./exhaustive
 import ./handovers
-import ./hotel { Hotel, Policy }
 import ./housing
 import ./last_look
+import ./marks
 import ./matching { Offer, any_time }
 import ./moves { Scope }
 import ./pledges { Pledge }
@@ -28,18 +27,13 @@ const failures_per_group = 6
 // in turn. So one that can't be helped then stands for all with its needs and its deadline.
 const max_missed_unswamped = 50
 
-// A second search can take as long as the first, so it's left out where that would be noticed.
-const max_parties_searched_twice = 50
-
-// The highest `redirect_minutes` that a policy can have.
-const whole_day = 24 * 60
-
 // Many parties suggest the same move, so one that has failed isn't tried again on the same draft.
 data Attempt { attendant: Size, list: List<Size>, may_repair: Bool }
 
 // Fits the early guests into a draft for the promises alone. A guest whose promise is missed is
-// only made later once all else has failed to find others rooms.
-pub fn best_draft(day: Day, promises: Draft, steady: List<List<Size>>?) -> Draft {
+// only made later once all else has failed to find others rooms. With VIPs in the lobby, `unmarked`
+// is what this returns for the hotel without their marks.
+pub fn best_draft(day: Day, promises: Draft, steady: List<List<Size>>?, unmarked: Draft?) -> Draft {
   proved require day.is_valid(promises)
   claim day.is_valid(result)
   claim allocation.keeps_all(day.demand.due, promises.matching.held, result.matching.held)
@@ -61,19 +55,7 @@ pub fn best_draft(day: Day, promises: Draft, steady: List<List<Size>>?) -> Draft
   paid = redirections.drop_unpaid(day, draft, steady, promises.matching.held)
   goal = Goal { ..Goal.everyone(day.demand, paid.matching), may_delay: true }
   hurried = vips.hurry(Terms { day, goal, steady, promises: promises.matching.held }, paid)
-  last_look.review(day, hurried, steady, pledge)
-}
-
-// Returns the lists that the hotel would get if a redirection had to save a whole day of waiting.
-// That search takes another path, and may find nearly the same gain with fewer redirections.
-pub fn steady_lists(hotel: Hotel) -> List<List<Size>>? {
-  if hotel.parties.size > max_parties_searched_twice { return none }
-  if hotel.policy.redirect_minutes == whole_day { return none }
-
-  reluctant = Hotel { ..hotel, policy: Policy { ..hotel.policy, redirect_minutes: whole_day } }
-  day = Day(reluctant)
-  promises = early_guests.carry_over(day, promises_alone(Day(early_guests.remove(reluctant)), none))
-  if early_guests.are_in(hotel) { best_draft(day, promises, none).lists } else { promises.lists }
+  marks.undo_harm(day, last_look.review(day, hurried, steady, pledge), unmarked, steady, pledge)
 }
 
 // Returns a draft with rooms for more parties, if the late ones can make way by waiting longer.
@@ -116,7 +98,7 @@ pub fn undelayed(day: Day, promises: Draft) -> Draft {
 }
 
 // Returns the draft for a day on which nobody comes before a promised time, or without one.
-pub fn promises_alone(day: Day, steady: List<List<Size>>?) -> Draft {
+pub fn promises_alone(day: Day, steady: List<List<Size>>?, unmarked: Draft?) -> Draft {
   claim day.is_valid(result)
   claim every rival in redirections.rivals(day, result.lists, steady) {
     redirections.is_paid(day.housekeeping.hotel, result.matching.held, result.redirected, rival, [])
@@ -128,17 +110,18 @@ pub fn promises_alone(day: Day, steady: List<List<Size>>?) -> Draft {
   // This waits until now, since the rooms that it adds can get in the way of keeping a promise.
   if draft.guest_cost.roomless > 0 { draft = keep_most(day, goal, settle_fully(day, goal, draft)) }
 
-  nobody_held: List<Offer?> = List.filled(draft.matching.held.size, none)
+  pledge = Pledge.empty(day)
   loop {
-    terms = Terms { day, goal, steady, promises: nobody_held }
-    paid = vips.hurry(terms, redirections.drop_unpaid(day, draft, steady, nobody_held))
-    if paid.lists == draft.lists {
-      better = keep_more_by_packing(day, goal, paid)
-        else return last_look.review(day, paid, steady, Pledge.empty(day))
-      draft = keep_most(day, goal, settle_fully(day, goal, better))
-    } else {
+    terms = Terms { day, goal, steady, promises: pledge.held }
+    paid = vips.hurry(terms, redirections.drop_unpaid(day, draft, steady, pledge.held))
+    if paid.lists != draft.lists {
       // Other lists may open the way to keeping another promise.
       draft = keep_most(day, goal, paid)
+    } else if keep_more_by_packing(day, goal, paid) is some(better) {
+      draft = keep_most(day, goal, settle_fully(day, goal, better))
+    } else {
+      found = last_look.review(day, paid, steady, pledge)
+      return marks.undo_harm(day, found, unmarked, steady, pledge)
     }
   }
 }

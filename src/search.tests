@@ -1,9 +1,11 @@
 import random
 import ./clock
+import ./early_guests
 import ./fixtures { crowded_hotel, late_hotel, random_hotel, rushed_hotel, with_breaks, with_vips }
 import ./hotel { Hotel, Party }
 import ./model { all_lists, lists_of, most_kept, promises_kept, waiting_rooms, with_room_moved }
 import ./planner { plan }
+import ./stages
 
 // Visits hotels that are small enough to try all lists for.
 fn for_each_small_hotel<E>(count: Int, check: fn(Hotel) fails E) {
@@ -314,7 +316,7 @@ test "in small hotels, the waits are within 1% of the best" {
     hotel = if has_breaks { with_breaks(seed, given) } else { given }
     day = Day(hotel)
     promises = early_guests.carry_over(day, planner.promises_alone(hotel))
-    found = best_draft(day, promises, steady_lists(hotel))
+    found = best_draft(day, promises, stages.steady_lists(hotel), none)
     goal = Goal { ..Goal.everyone(day.demand, found.matching), may_delay: true }
     cost = day.draft(goal, found.lists).cost(20)
     least = all_lists(hotel).map(lists => day.draft(goal, lists).cost(20)).min()
