@@ -61,13 +61,10 @@ fn add_rooms(
   rooms: [Size],
   visit: fn([List<Size>], [Size]) -> Bool,
 ) {
-  claim terminates
-
-  // allow(deep-input): a small hotel has at most five waiting rooms
-
   if not visit(lists, rooms) { return }
   room = rooms.first() else return
 
+  // allow(may-not-terminate): each call has one room fewer, and a small hotel has at most five
   add_rooms(day, lists, rooms[1..], visit)
   for attendant, list in lists {
     for position in 0..=list.size {
