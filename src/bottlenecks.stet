@@ -62,6 +62,7 @@ pub fn Bottleneck.is_cleared_by(self, relief: Int) -> Bool { relief >= @shortage
 pub type Trial {
   pub readonly day: read Day,
   pub readonly start: read Draft,
+  pub readonly offers: List<List<Offer>>,      // what each of its lists makes ready
   pub readonly bottlenecks: List<Bottleneck>,  // The first is the start's own.
   pub readonly best: Draft? = none,
   goal: read Goal,
@@ -70,7 +71,15 @@ pub type Trial {
 
 // The goal is the promises, and `start` is a draft for it.
 pub fn Trial.new(day: Day, goal: Goal, start: Draft, pledge: Pledge) -> Trial {
-  Trial { day, goal, start, pledge, bottlenecks: [Bottleneck(day, contested(day, start), start)] }
+  offers = day.housekeeping.offers_by_attendant(start.lists)
+  Trial {
+    day,
+    goal,
+    start,
+    pledge,
+    offers,
+    bottlenecks: [Bottleneck(day, contested(day, start), start)],
+  }
 }
 
 // Lists that miss more promises than this are of no use.
@@ -90,7 +99,7 @@ pub fn Trial.rules_out(self, relief: fn(Bottleneck) -> Int) -> Bool {
 fn Trial.change_to(self, lists: [List<Size>]) -> Change {
   var change = Change {}
   for attendant, list in lists {
-    change.before += @day.housekeeping.offers(attendant, @start.lists[attendant])
+    change.before += @offers[attendant]
     change.after += @day.housekeeping.offers(attendant, list)
   }
 

@@ -200,6 +200,15 @@ pub fn Day.redirects(self, attendant: Size, list: [Size]) -> Bool {
   list.first_items(@standing[attendant].size) != @standing[attendant]
 }
 
+// Is any attendant still following a list that they had?
+pub fn Day.could_redirect(self, draft: Draft) -> Bool {
+  for attendant, list in @standing {
+    if not list.is_empty() and not draft.redirected[attendant] { return true }
+  }
+
+  false
+}
+
 // What the guests are told.
 pub data Tally { kept: Int = 0, housed: Int = 0 }
 

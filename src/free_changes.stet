@@ -50,7 +50,7 @@ fn Search.new(day: Day, start: Draft) -> Search {
     day,
     start,
     goal: redirections.sharing_goal(day),
-    offers: List.filled_by(start.lists.size, one => day.housekeeping.offers(one, start.lists[one])),
+    offers: day.housekeeping.offers_by_attendant(start.lists),
     limits: List.filled_by(
       parties.size,
       party => limit(day, party, try start.matching.ready_at(party)),

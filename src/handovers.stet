@@ -163,11 +163,13 @@ fn insertions(
   room: Size,
   is_in_time: fn(Offer) -> Bool,
 ) -> List<Step> {
-  var steps = List<Step>()
+  var steps = List<Step>(), longer = [room] + list
   for position in 0..=list.size {
-    step = step_to(trial, attendant, list[..position] + [room] + list[position..])
-    if step.change.after.any(offer => offer.room == room and is_in_time(offer)) {
-      steps.push(step)
+    if position > 0 { longer.swap(position - 1, position) }
+    after = trial.day.housekeeping.offers(attendant, longer)
+    if after.any(offer => offer.room == room and is_in_time(offer)) {
+      change = Change { before: copy trial.offers[attendant], after }
+      steps.push(Step { attendant, list: copy longer, change })
     } else if not trial.day.housekeeping.may_gain_after(attendant, room, list[position..]) {
       break
     }
@@ -177,7 +179,7 @@ fn insertions(
 }
 
 fn step_to(trial: Trial, attendant: Size, take list: List<Size>) -> Step {
-  before = trial.day.housekeeping.offers(attendant, trial.start.lists[attendant])
+  before = trial.offers[attendant]
   after = trial.day.housekeeping.offers(attendant, list)
   Step { attendant, list, change: Change { before, after } }
 }

@@ -9,15 +9,23 @@ import ./pledges { Pledge }
 import ./redirections { is_paid, rivals }
 import ./search
 
-// Returns a draft in which there's neither, unless keeping the promise would break the pledge.
-pub fn review(day: Day, start: Draft, steady: List<List<Size>>?, pledge: Pledge) -> Draft {
+// Returns a draft in which there's neither, unless keeping the promise would break the pledge. The
+// `searched` lists are known to have no move that keeps one.
+pub fn review(
+  day: Day,
+  start: Draft,
+  steady: List<List<Size>>?,
+  pledge: Pledge,
+  searched: [List<Size>] = [],
+) -> Draft {
   var draft = copy start
 
   // Each pass keeps more promises, redirects fewer attendants, or else does better by the order in
   // which rooms are shared. So this ends.
   loop {
-    better =
-      make_free_change(day, draft, pledge) else keep_another(day, draft, pledge) else return draft
+    better = make_free_change(day, draft, pledge)
+      else keep_another(day, draft, pledge, searched)
+      else return draft
     draft = redirections.drop_unpaid(day, better, steady, pledge.held)
   }
 }
@@ -29,8 +37,8 @@ fn make_free_change(day: Day, draft: Draft, pledge: Pledge) -> Draft? {
   if pledge.is_honored_by(day, filled) { filled } else { better }
 }
 
-fn keep_another(day: Day, draft: Draft, pledge: Pledge) -> Draft? {
-  if not search.may_keep_more(day, draft) { return none }
+fn keep_another(day: Day, draft: Draft, pledge: Pledge, searched: [List<Size>]) -> Draft? {
+  if draft.lists == searched or not search.may_keep_more(day, draft) { return none }
   sharing = redirections.sharing_goal(day)
   start = day.draft(sharing, draft.lists)
   var trial = Trial(day, sharing, start, pledge)

@@ -46,7 +46,7 @@ pub fn Progress.new(hotel: Hotel, attendant: Attendant) -> Progress {
 
 // Cleans a room next, after any breaks that come before it. Returns none, and changes nothing, if
 // the room needs no cleaning or would take the attendant past a limit or the end of their shift.
-pub fn Progress.clean(edit self, hotel: Hotel, attendant: Attendant, index: Size) -> Stop? {
+pub inline fn Progress.clean(edit self, hotel: Hotel, attendant: Attendant, index: Size) -> Stop? {
   room = hotel.rooms[index]
   empty_at = try cleanable_from(hotel, room)
   changes = if room.floor == @floor { 0 } else { 1 }
@@ -226,9 +226,14 @@ pub fn Housekeeping.offers(self, attendant: Size, list: [Size]) -> List<Offer> {
   @offers_after(attendant, 0, list)
 }
 
-// Does the same as if the attendant had no breaks. Adding rooms to the list can't do better for the
-// ones that it has. It can do better than `offers`, since another room may get a change of floor
-// done before a break, or have the break taken while the attendant would wait anyway.
+pub fn Housekeeping.offers_by_attendant(self, lists: [List<Size>]) -> List<List<Offer>> {
+  List.filled_by(lists.size, attendant => @offers(attendant, lists[attendant]))
+}
+
+// Does the job of `offers` as if the attendant had no breaks. Adding rooms to the list can't do
+// better for the ones that it has. It can do better than `offers`, since another room may get a
+// change of floor done before a break, or have the break taken while the attendant would wait
+// anyway.
 pub fn Housekeeping.offers_at_best(self, attendant: Size, list: [Size]) -> List<Offer> {
   @offers_after(attendant, @hotel.attendants[attendant].breaks.size, list)
 }

@@ -55,7 +55,8 @@ pub fn best_draft(day: Day, promises: Draft, steady: List<List<Size>>?, unmarked
   paid = redirections.drop_unpaid(day, draft, steady, promises.matching.held)
   goal = Goal { ..Goal.everyone(day.demand, paid.matching), may_delay: true }
   hurried = vips.hurry(Terms { day, goal, steady, promises: promises.matching.held }, paid)
-  marks.undo_harm(day, last_look.review(day, hurried, steady, pledge), unmarked, steady, pledge)
+  found = last_look.review(day, hurried, steady, pledge, searched: promises.lists)
+  marks.undo_harm(day, found, unmarked, steady, pledge)
 }
 
 // Returns a draft with rooms for more parties, if the late ones can make way by waiting longer.
@@ -120,7 +121,7 @@ pub fn promises_alone(day: Day, steady: List<List<Size>>?, unmarked: Draft?) -> 
     } else if keep_more_by_packing(day, goal, paid) is some(better) {
       draft = keep_most(day, goal, settle_fully(day, goal, better))
     } else {
-      found = last_look.review(day, paid, steady, pledge)
+      found = last_look.review(day, paid, steady, pledge, searched: paid.lists)
       return marks.undo_harm(day, found, unmarked, steady, pledge)
     }
   }
@@ -262,6 +263,8 @@ fn improve(day: Day, goal: Goal, start: Draft) -> Draft {
 
   var draft = copy start
   for may_redirect in [false, true] {
+    if may_redirect and not day.could_redirect(draft) { break }
+
     // Each move lowers the cost, so this ends.
     var failed = Set<Attempt>()
     while sweep(day, goal, edit draft, may_redirect, edit failed) {}
