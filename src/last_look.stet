@@ -6,7 +6,7 @@ import ./early_guests
 import ./free_changes
 import ./handovers
 import ./pledges { Pledge }
-import ./redirections { is_paid, rivals }
+import ./redirections
 import ./search
 
 // Returns a draft in which there's neither, unless keeping the promise would break the pledge. The
@@ -18,6 +18,9 @@ pub fn review(
   pledge: Pledge,
   searched: [List<Size>] = [],
 ) -> Draft {
+  proved require pledge.allows(day, start, steady)
+  claim pledge.allows(day, result, steady)
+
   var draft = copy start
 
   // Each pass keeps more promises, redirects fewer attendants, or else does better by the order in
@@ -31,23 +34,33 @@ pub fn review(
 }
 
 fn make_free_change(day: Day, draft: Draft, pledge: Pledge) -> Draft? {
+  claim if result is some(better) { day.is_valid(better) and pledge.holds(day, better) }
+
   better = try free_changes.best(day, draft)
   goal = goal_from(day, better)
   filled = search.use_spare_time(day, goal, day.draft(goal, better.lists))
-  if pledge.is_honored_by(day, filled) { filled } else { better }
+  first_to_honor(day, pledge, filled, better)
 }
 
 fn keep_another(day: Day, draft: Draft, pledge: Pledge, searched: [List<Size>]) -> Draft? {
+  claim if result is some(better) { day.is_valid(better) and pledge.holds(day, better) }
+
   if draft.lists == searched or not search.may_keep_more(day, draft) { return none }
   sharing = redirections.sharing_goal(day)
   start = day.draft(sharing, draft.lists)
   var trial = Trial(day, sharing, start, pledge)
   handovers.try_all(edit trial)
-  better = try trial.best
+  better = day.draft(sharing, (try trial.best).lists)
 
   goal = goal_from(day, better)
   settled = search.settle_fully(day, goal, day.draft(goal, better.lists))
-  if pledge.is_honored_by(day, settled) { settled } else { better }
+  first_to_honor(day, pledge, settled, better)
+}
+
+fn first_to_honor(day: Day, pledge: Pledge, take refined: Draft, take found: Draft) -> Draft {
+  if pledge.is_honored_by(day, refined) { return refined }
+  if not pledge.is_honored_by(day, found) { panic("the change was to honor the pledge") }
+  found
 }
 
 // Returns the goal for a search that goes on from a finished draft.

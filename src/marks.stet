@@ -7,7 +7,7 @@ import ./drafts { Day, Draft }
 import ./hotel { Hotel, Party }
 import ./last_look
 import ./pledges { Pledge }
-import ./redirections { is_paid, rivals }
+import ./redirections
 import ./vips { Terms }
 
 // Only the marks of those who are here change a plan.
@@ -30,6 +30,9 @@ pub fn undo_harm(
   steady: List<List<Size>>?,
   pledge: Pledge,
 ) -> Draft {
+  proved require pledge.allows(day, found, steady)
+  claim pledge.allows(day, result, steady)
+
   unmarked = without_marks else return found
   var best = copy found
   if harm(day, unmarked, best) == no_harm { return best }

@@ -2,6 +2,7 @@
 import ./allocation { keeps_all, spares_all }
 import ./drafts { Day, Draft }
 import ./matching { Offer }
+import ./redirections { is_paid, rivals }
 
 pub data Pledge {
   held: List<Offer?>,  // for each party
@@ -25,4 +26,11 @@ pub fn Pledge.is_honored_by(self, day: Day, draft: Draft) -> Bool {
 
   held = draft.matching.held
   day.demand.spares(@held, held) or draft.housed() > @housed and day.demand.keeps(@held, held)
+}
+
+// The draft could be published. It honors the pledge, and its redirections pay by rule 6.
+pub spec fn Pledge.allows(self, day: Day, draft: Draft, steady: List<List<Size>>?) -> Bool {
+  day.is_valid(draft) and @holds(day, draft) and every rival in rivals(day, draft.lists, steady) {
+    is_paid(day.housekeeping.hotel, draft.matching.held, draft.redirected, rival, @held)
+  }
 }

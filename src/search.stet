@@ -50,7 +50,11 @@ pub fn best_draft(day: Day, promises: Draft, steady: List<List<Size>>?, unmarked
 
   var draft = undelayed(day, promises)
   pledge = Pledge { held: promises.matching.held, housed: draft.housed() }
-  while house_more(day, draft) is some(better) { draft = better }
+  while house_more(day, draft) is some(better) {
+    invariant pledge.holds(day, draft) and draft.housed() >= pledge.housed
+
+    draft = better
+  }
 
   paid = redirections.drop_unpaid(day, draft, steady, promises.matching.held)
   goal = Goal { ..Goal.everyone(day.demand, paid.matching), may_delay: true }

@@ -3,7 +3,7 @@ import ./drafts { Day, Draft }
 import ./early_guests
 import ./hotel { Hotel, Policy }
 import ./marks
-import ./redirections { is_paid, rivals }
+import ./pledges { Pledge }
 import ./search
 
 // A second search can take as long as the first, so it's left out where that would be noticed.
@@ -31,6 +31,14 @@ pub fn promises_alone(hotel: Hotel) -> Drafts {
 
 // Fits the early guests into the drafts for the promises alone.
 pub fn with_early_guests(hotel: Hotel, alone: Drafts) -> Drafts {
+  spec start = early_guests.carry_over(Day(hotel), alone.marked)
+  claim early_guests.carry_over(Day(hotel), alone.marked) returns _
+  claim search.undelayed(Day(hotel), start) returns _
+  claim Pledge {
+    held: start.matching.held,
+    housed: search.undelayed(Day(hotel), start).housed(),
+  }.allows(Day(hotel), result.marked, steady_lists(hotel))
+
   steady = steady_drafts(hotel)
   day = Day(hotel)
   promises = early_guests.carry_over(day, alone.marked)
