@@ -8,6 +8,7 @@ import ./handovers
 import ./pledges { Pledge }
 import ./redirections
 import ./search
+import ./vips { Terms }
 
 // Returns a draft in which there's neither, unless keeping the promise would break the pledge. The
 // `searched` lists are known to have no move that keeps one.
@@ -30,6 +31,12 @@ pub fn review(
       else keep_another(day, draft, pledge, searched)
       else return draft
     draft = redirections.drop_unpaid(day, better, steady, pledge.held)
+    if draft.redirections() < better.redirections() {
+      // A rival's lists weren't chosen with the VIPs in mind.
+      goal = goal_from(day, draft)
+      terms = Terms { day, goal, steady, promises: pledge.held, may_redirect_more: false }
+      draft = vips.hurry(terms, draft)
+    }
   }
 }
 

@@ -1,8 +1,8 @@
 // Nobody waits for nobody's gain.
 import json
 import ./allocation { Demand }
-import ./fixtures
-import ./hotel { Hotel }
+import ./fixtures { room, waiting }
+import ./hotel { Hotel, Room }
 import ./model { indexes }
 import ./planner { Plan, plan }
 import ./report
@@ -228,4 +228,23 @@ test "nor with just 50 parties" {
 
 test "nor under any policy" (seed: Int, policy: hotel.Policy) {
   check_no_move_is_free(Hotel { ..any_hotel(seed, 10), policy })
+}
+
+// Cleaning 101 before 201 is a free change, but leaves Ana's redirection unpaid. Her own list with
+// just 101 added would have Roy wait for 202.
+test "if a free change gets a redirection taken back, a VIP still has the soonest room" {
+  rooms = [
+    Room { ..room("101", :dirty, ["accessible"]), cleaning_minutes: 15 },
+    room("102", :ready, ["accessible"]),
+    Room { ..room("201", :dirty, ["accessible"]), cleaning_minutes: 25 },
+    room("202", :dirty),
+    room("203", :dirty),
+  ]
+  parties = [
+    fixtures.vip(waiting("Roy", "12:00")),
+    waiting("Ito", "11:29", ["accessible"]),
+    fixtures.expected("Silva", "13:30", ["accessible"]),
+  ]
+  made = plan(fixtures.at_noon(rooms, parties, [fixtures.attendant("Ana", 3, ["202"], left: 90)]))
+  expect made.answers[0] is :placed(roy) and roy.gets_key
 }

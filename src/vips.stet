@@ -19,6 +19,7 @@ pub data Terms {
   goal: read Goal,
   steady: read List<List<Size>>?,
   promises: [Offer?],
+  may_redirect_more: Bool = true,
 }
 
 // The draft's redirections pay, and it takes nothing from `before` that a rule protects.
@@ -129,6 +130,7 @@ fn Terms.finish(self, start: Draft, draft: Draft) -> Draft? {
 fn Terms.is_better(self, before: Draft, after: Draft) -> Bool {
   (demand, held) = (@day.demand, after.matching.held)
   @cost(after).for_vips() < @cost(before).for_vips()
+    and (@may_redirect_more or after.redirections() <= before.redirections())
     and redirections.pays(@day, after, before)
     and after.housed() >= before.housed()
     and (demand.spares(@promises, held) or demand.spares(before.matching.held, held))
