@@ -143,7 +143,7 @@ fn keep_more_by_packing(day: Day, goal: Goal, draft: Draft) -> Draft? {
   keep_more(day, goal, packed)
 }
 
-// Is it worth looking for more promises again? A small hotel has tried all lists, and any other may
+// Is it worth another search for promises? A small hotel tries all lists anyway, and any other may
 // already keep as many as it would if every room were cleaned at once.
 pub fn may_keep_more(day: Day, draft: Draft) -> Bool {
   if exhaustive.is_small(day) { return false }
@@ -157,7 +157,8 @@ fn first_draft(day: Day, goal: Goal) -> Draft {
   claim day.is_sound(goal, result)
 
   mended = settle(day, goal, day.draft(goal, day.standing))
-  if not is_swamped(mended) or day.standing.all(list => list.is_empty()) { return mended }
+  has_lists = day.standing.any(list => not list.is_empty())
+  if not (has_lists and is_swamped(mended) and may_keep_more(day, mended)) { return mended }
 
   fresh = settle(day, goal, day.draft(goal, day.standing.map(_ => List<Size>())))
   if fresh.guest_cost.missed_deadlines < mended.guest_cost.missed_deadlines {
