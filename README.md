@@ -89,6 +89,10 @@ is served before a VIP, unless the VIP's own promised time has come too.
 attendant is redirected just to move a wait from a VIP to another guest, or to house a VIP in
 another's place. Nor is one redirected to shorten the others' waits at the VIPs' cost.
 
+**A mark does no harm.** A hotel of any size keeps at least as many promises with its marks as without
+them, and the only VIP in the lobby never gets a later room, or none, for being marked. The rare
+exceptions are [below](#where-the-rules-clash).
+
 ## Shifts and breaks
 In [test/lunch.json](test/lunch.json), Ana has a half-hour lunch and goes home when Cy comes on:
 
@@ -234,15 +238,45 @@ The plan for the promises and the finished plan are each compared with their **r
 rival puts one redirected attendant back on their list, or all of them. **With at most 50 parties,**
 the lists that the hotel would get with a `redirect_minutes` of 1440 are a rival too.
 
-Last, both are searched again for sooner rooms for the VIPs (vips.stet), with each change compared
+Both are then searched again for sooner rooms for the VIPs (vips.stet), with each change compared
 with its own rivals. That looks at all possible lists within the limit above, and at the likeliest
-moves in a larger hotel. There it may miss a sooner room. A VIP also sends the whole search down
-another path, which may house a few more parties or a few less, and rarely serves the VIP later.
+moves in a larger hotel. There it may miss a sooner room.
 
-With half as many parties as rooms, 300 rooms take about half a second, 1,000 take 7 s, and 2,000
-take 40 s. A sold-out hotel is slower, and much slower if hundreds of its promises can't be kept:
-600 rooms then take up to 45 s, and 1,000 take nearly three minutes. Breaks can double those times.
-A few VIPs add little, but a hundred made a sold-out hotel of 600 rooms up to five times slower.
+Then both get a last look (last_look.stet). At any size, it makes any move or handover that keeps one
+more promise. It also makes every **free change** (free_changes.stet), which shortens someone's wait
+or lateness, leaves no party worse off, and redirects nobody who wasn't redirected already.
+- **With at most three attendants, and at most five rooms still waiting for one,** no other lists are a
+  free change.
+- **With at most 50 parties,** no move of one room is: within a list, to another list, or from those
+  left dirty.
+- A larger hotel isn't searched for them, and may have some.
+
+A VIP sends the whole search down another path. So a hotel with one in the lobby is planned without
+its marks too (stages.stet), and goes on from those lists if the marks did harm (marks.stet). The
+marks may still house a few more parties or a few less.
+
+### Where the rules clash
+The numbers are those of the rules in NOTES.md that win.
+- **A move that would keep one more promise isn't made** if it costs a promised guest what they'd have
+  had with no early guests: their promise or their room (3), or being less late (9). That was about one
+  in 10,000 random hotels of 9 to 25 rooms.
+- **The plan without marks isn't used** if it would do the same to a promised guest (3 and 9). And it
+  loses a redirection that doesn't pay once the VIP goes first (6). So about one lone VIP in 5,000 was
+  still later for their mark. A promise could be lost that way too, though none was in some 300,000
+  hotels with marks. A lone VIP also gives way if one move then keeps another promise (16).
+- **A free change can leave a redirection unpaid,** which is then taken back (6). No free change is
+  left after that, but someone may wait longer than before it.
+
+### How long it takes
+| Hotel | 300 rooms | 400 | 600 | 1,000 | 2,000 |
+|-|-|-|-|-|-|
+| Half as many parties as rooms | under 1 s | | | 1 to 7 s | 15 to 40 s |
+| Sold out, with standing lists and one check-in time (test/sold_out.sh) | under 1 s | 1.5 s | 4 s | 13 s | |
+| Sold out, with promises all through the afternoon | 2 to 6 s | | 15 s | 70 s | |
+
+Breaks can double those times, and a VIP in the lobby doubles them again. With over 50 promises missed,
+the search tries fewer moves for like parties, and builds new lists as well as improving the standing
+ones. If the new ones keep more promises, most attendants are redirected.
 
 ## What's proved
 These hold whenever `plan` returns. Its claims are in src/planner.stet, and src/rules.stet has their
@@ -283,8 +317,8 @@ parties without a promise stay away, and nobody comes before their promised time
   there still has one. That includes a guest who came after their time to a room that was inspected
   in time.
 - A VIP breaks no promise by coming early. But a VIP who's here and whose own promised time has come
-  is a VIP in that plan too. It isn't proved that their mark costs nobody else a promise or a room,
-  and in a larger hotel it sometimes does.
+  is a VIP in that plan too. That the marks keep no fewer promises is only tested, and in a larger
+  hotel they can change whose is kept, or cost someone a room.
 - A promise that's missed in that plan is only made later if more parties then have rooms. "More" is
   counted against the search's own plan that makes nobody later, and that no other such plan houses
   as many is only tested. Nothing proved limits how much later it's made.
@@ -312,14 +346,19 @@ who isn't a VIP, and is never left out in their favor. That too is proved of a p
 check (vips.stet), and that none fails and panics is only tested.
 
 The search also tests each plan that it finds against the rules above for promises and redirections,
-and passes over one that breaks them. That's how those rules are proved.
+and passes over one that breaks them. If a free change ever broke one, it would panic. That's how those
+rules are proved.
 
 ## What's only tested
 - That within the limit above, no other lists keep more promises. The plan matches a search of all
   possible lists in some 6,000 small hotels, of which 1,200 have shifts and breaks. In 6,000 more with
   breaks, it keeps every promise where some lists do so with no minute to spare. In some thousands of
-  larger ones, no single move or handover keeps more. Those lists are scored by a model that shares no
-  code with the planner (model.tests).
+  larger ones, with and without early guests, no single move or handover keeps more. Those lists are
+  scored by a model that shares no code with the planner (model.tests).
+- That no free change is left. Plans are compared with all lists in some 2,000 small hotels, and with
+  every move of one room in 1,200 larger ones, a few of them with 50 parties. The model times those
+  lists, and the planner shares out their rooms. A one-off run on 246,000 hotels found none either.
+- That marks cost no promise, and make no lone VIP later, in 1,500 hotels each.
 - That within the same limit, no other lists house more parties with the same promises kept, and none
   that redirect nobody house an earlier party in place of a later one, VIPs aside. Plans are compared
   with all possible lists in some 4,000 hotels, of which 1,200 have shifts and breaks. In a one-off run
@@ -329,12 +368,11 @@ and passes over one that breaks them. That's how those rules are proved.
   then favors the earlier promise. Also that nobody is left out who could be housed with the same
   promises kept, and that no guest is later than that takes. Plans are compared with every way to
   share their rooms in 4,000 small hotels. Who is left out is also tested in 600 larger ones. That's
-  only about sharing: even in a small hotel, cleaning in another order may make a guest less late.
+  only about sharing: even in a small hotel, other lists may make a guest less late at another's cost.
 - That no other way to share the rooms does better by the VIPs, with as many parties housed and no
   promised guest worse off, in 8,000 small hotels. And that within the limit above, no lists that
   redirect nobody give a lone VIP a sooner room, in some 7,000.
-- That marking VIPs who aren't here changes nothing in a plan, in 1,000 hotels. In a one-off run on
-  30,000 with no VIP in the lobby, the plans were those of the program before it had VIPs.
+- That marking VIPs who aren't here changes nothing in a plan, in 1,000 hotels.
 - That redirections pay when compared with a real call of `plan` with a `redirect_minutes` of 1440,
   in some 10,000 hotels of up to 30 rooms, with and without promises.
 - That the time of an inspection changes nothing in a plan unless a promise turns on it, in 2,000
@@ -351,4 +389,6 @@ and passes over one that breaks them. That's how those rules are proved.
 - That plans stay consistent over a whole afternoon, with a new plan every five minutes, also during
   and after breaks.
 - That planning always ends, with no panic.
-- Reading the input and printing the plan.
+- The times for a sold-out hotel with one check-in time, which a script holds to 10 s for up to 600
+  rooms and a minute for 1,000.
+- Reading the input and printing the plan, and that the library's example runs as shown.
