@@ -1,10 +1,9 @@
 // Where breaks go in a round, and what they mean for the guests.
-import ./fixtures { at_noon, attendant, expected, minute, pause, promised, room, time, waiting }
+import ./fixtures {
+  at_noon, attendant, expected, minute, pause, printed, promised, room, time, waiting,
+}
 import ./hotel { Attendant, Break, Hotel, Party, Room, Unfinished }
 import ./planner { plan }
-import ./report
-
-fn printed(hotel: Hotel) -> Text { report.render(hotel, plan(hotel)).trim_end() }
 
 // Ana is on the first floor.
 fn ana(take list: List<Text>, take breaks: List<Break>) -> Attendant {
@@ -68,7 +67,7 @@ test "a break that puts a room off can bring the next break before it too" {
 }
 
 test "a room that a break pushes past the end of the shift is dropped, and doesn't move the break" {
-  rooms = [Room { ..room("101", :dirty), cleaning_minutes: 45 }, room("102", :dirty)]
+  rooms = [room("101", :dirty, minutes: 45), room("102", :dirty)]
   only = Attendant { ..ana(["101", "102"], [pause(30, "12:00", "12:30")]), ends: time("13:14") }
   expect rows(rooms, only) == ["12:00-12:30 102", "12:30-13:00 break"]
   expect plan(at_noon(rooms, attendants: [only])).redirected == [false]
@@ -113,8 +112,8 @@ test "an attendant is redirected to clean a promised room before their break" {
 fn suite_after_break(take silva: Party) -> Hotel {
   rooms = [
     room("201", :dirty, ["suite"]),
-    Room { ..room("202", :dirty), cleaning_minutes: 20 },
-    Room { ..room("101", :dirty), cleaning_minutes: 20 },
+    room("202", :dirty, minutes: 20),
+    room("101", :dirty, minutes: 20),
   ]
   at_noon(rooms, [Party { ..silva, needs: ["suite"] }], [ana([], [pause(30, "12:30")])])
 }
@@ -139,7 +138,7 @@ test "or if that gets a break out of the way, with no change of floor" {
   rooms = [
     room("103", :departing(time("12:50")), ["king"]),
     room("102", :departing(time("12:29")), ["twin"]),
-    Room { ..room("101", :departing(time("12:30"))), cleaning_minutes: 10 },
+    room("101", :departing(time("12:30")), minutes: 10),
   ]
   parties = [promised("Roy", "13:20", ["twin"]), promised("Silva", "13:50", ["king"])]
   hotel = at_noon(rooms, parties, [ana([], [pause(30, "12:00", "13:00")])])

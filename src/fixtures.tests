@@ -4,6 +4,11 @@ import ./clock { Time }
 import ./hotel {
   Attendant, Break, Floor, Hotel, Minutes, Party, Room, RoomState, TaskMinutes, Unfinished,
 }
+import ./planner
+import ./report
+
+// Plans the hotel, and returns what the command would print.
+pub fn printed(hotel: Hotel) -> Text { report.render(hotel, planner.plan(hotel)).trim_end() }
 
 pub fn time(text: Str) -> Time { clock.parse(text) else panic("a test has a bad time") }
 
@@ -18,8 +23,13 @@ pub fn at_noon(
 }
 
 // The first digit of the number is the floor.
-pub fn room(number: Str, state: RoomState, take features: List<Text> = []) -> Room {
-  Room { number, floor: Floor(number[0] - '0'), state, features }
+pub fn room(
+  number: Str,
+  state: RoomState,
+  take features: List<Text> = [],
+  minutes: TaskMinutes = 30,
+) -> Room {
+  Room { number, floor: Floor(number[0] - '0'), state, features, cleaning_minutes: minutes }
 }
 
 pub fn attendant(
@@ -45,6 +55,11 @@ pub fn expected(name: Str, at: Str, take needs: List<Text> = []) -> Party {
 
 pub fn promised(name: Str, at: Str, take needs: List<Text> = []) -> Party {
   Party { name, arrival: time(at), promised: time(at), needs }
+}
+
+// A guest who's here, and has a promise.
+pub fn came(name: Str, at: Str, promise: Str, take needs: List<Text> = []) -> Party {
+  Party { ..waiting(name, at, needs), promised: time(promise) }
 }
 
 pub fn vip(take party: Party) -> Party { Party { ..party, is_vip: true } }

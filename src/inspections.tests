@@ -1,19 +1,12 @@
 // Rooms that have been ready since a known time, and the promises that they keep.
 import ./clock { Time }
-import ./fixtures { attendant, late_hotel, promised, room, time, waiting }
+import ./fixtures { attendant, came, late_hotel, printed, promised, room, time, waiting }
 import ./hotel { Hotel, Party, Room }
 import ./model
 import ./planner { plan }
-import ./report
-
-fn printed(hotel: Hotel) -> Text { report.render(hotel, plan(hotel)).trim_end() }
 
 fn inspected(number: Str, at: Str, take features: List<Text> = []) -> Room {
   room(number, :inspected(time(at)), features)
-}
-
-fn came(name: Str, at: Str, promise: Str, take needs: List<Text> = []) -> Party {
-  Party { ..waiting(name, at, needs), promised: time(promise) }
 }
 
 // Ito has come after the promised time, and Roy before it. Ana is about to clean a second room.

@@ -1,34 +1,24 @@
 // Nobody waits for nobody's gain.
-import json
 import ./allocation { Demand }
-import ./fixtures { room, waiting }
-import ./hotel { Hotel, Room }
+import ./fixtures { at_noon, attendant, came, expected, printed, room, time, vip, waiting }
+import ./hotel { Hotel, Party }
 import ./model { indexes }
 import ./planner { Plan, plan }
-import ./report
-
-fn printed(input: Str) -> Text {
-  hotel = json.decode_strict<Hotel>(input)
-  report.render(hotel, plan(hotel)).trim_end()
-}
 
 test "an attendant doesn't wait for a departure while empty rooms are dirty" {
-  input = `
-    {"now": "12:00",
-     "rooms": [
-       {"number": "201", "floor": 2, "state": "dirty"},
-       {"number": "202", "floor": 2, "state": {"departing": "14:00"}},
-       {"number": "301", "floor": 3, "state": "dirty"},
-       {"number": "302", "floor": 3, "state": "dirty", "cleaning_minutes": 35}],
-     "parties": [
-       {"name": "Ito", "arrival": "11:10", "is_here": true},
-       {"name": "Roy", "arrival": "11:20", "is_here": true},
-       {"name": "Lee", "arrival": "11:30", "is_here": true},
-       {"name": "Silva", "arrival": "11:40", "is_here": true}],
-     "attendants": [
-       {"name": "Ana", "floor": 1, "work_minutes_left": 240}]}
-    `
-  expect printed(input) == """
+  rooms = [
+    room("201", :dirty),
+    room("202", :departing(time("14:00"))),
+    room("301", :dirty),
+    room("302", :dirty, minutes: 35),
+  ]
+  parties = [
+    waiting("Ito", "11:10"),
+    waiting("Roy", "11:20"),
+    waiting("Lee", "11:30"),
+    waiting("Silva", "11:40"),
+  ]
+  expect printed(at_noon(rooms, parties, [attendant("Ana", 1)])) == """
     Desk at 12:00
       Ito    here 11:10  301  ready 12:45, wait 45 min
       Roy    here 11:20  302  ready 13:20, wait 80 min
@@ -44,26 +34,23 @@ test "an attendant doesn't wait for a departure while empty rooms are dirty" {
 }
 
 test "nor does one who's redirected anyway, in a larger hotel" {
-  input = `
-    {"now": "12:00",
-     "rooms": [
-       {"number": "201", "floor": 2, "state": "dirty"},
-       {"number": "202", "floor": 2, "state": "dirty", "cleaning_minutes": 40},
-       {"number": "203", "floor": 2, "state": "dirty", "cleaning_minutes": 25},
-       {"number": "204", "floor": 2, "state": "dirty", "cleaning_minutes": 35},
-       {"number": "301", "floor": 3, "state": "dirty", "cleaning_minutes": 20},
-       {"number": "302", "floor": 3, "state": {"departing": "13:15"}, "cleaning_minutes": 45}],
-     "parties": [
-       {"name": "Ito", "arrival": "11:05", "is_here": true},
-       {"name": "Roy", "arrival": "11:13", "is_here": true},
-       {"name": "Lee", "arrival": "11:21", "is_here": true},
-       {"name": "Silva", "arrival": "11:29", "is_here": true},
-       {"name": "Okafor", "arrival": "11:37", "is_here": true},
-       {"name": "Diaz", "arrival": "11:45", "is_here": true}],
-     "attendants": [
-       {"name": "Ana", "floor": 3, "work_minutes_left": 240, "list": ["302", "301"]}]}
-    `
-  expect printed(input) == """
+  rooms = [
+    room("201", :dirty),
+    room("202", :dirty, minutes: 40),
+    room("203", :dirty, minutes: 25),
+    room("204", :dirty, minutes: 35),
+    room("301", :dirty, minutes: 20),
+    room("302", :departing(time("13:15")), minutes: 45),
+  ]
+  parties = [
+    waiting("Ito", "11:05"),
+    waiting("Roy", "11:13"),
+    waiting("Lee", "11:21"),
+    waiting("Silva", "11:29"),
+    waiting("Okafor", "11:37"),
+    waiting("Diaz", "11:45"),
+  ]
+  expect printed(at_noon(rooms, parties, [attendant("Ana", 3, ["302", "301"])])) == """
     Desk at 12:00
       Ito     here 11:05  301  ready 12:30, wait 30 min
       Roy     here 11:13  203  ready 13:00, wait 60 min
@@ -83,18 +70,12 @@ test "nor does one who's redirected anyway, in a larger hotel" {
 }
 
 test "a late guest doesn't have the slow room, if the other has time to wait for it" {
-  input = `
-    {"now": "12:00",
-     "rooms": [
-       {"number": "101", "floor": 1, "state": "dirty"},
-       {"number": "102", "floor": 1, "state": "dirty", "cleaning_minutes": 45}],
-     "parties": [
-       {"name": "Ito", "arrival": "13:30", "promised": "13:55"},
-       {"name": "Roy", "arrival": "11:52", "is_here": true, "promised": "12:35"}],
-     "attendants": [
-       {"name": "Ana", "floor": 1, "work_minutes_left": 240}]}
-    `
-  expect printed(input) == """
+  rooms = [room("101", :dirty), room("102", :dirty, minutes: 45)]
+  parties = [
+    Party { ..expected("Ito", "13:30"), promised: time("13:55") },
+    came("Roy", "11:52", "12:35"),
+  ]
+  expect printed(at_noon(rooms, parties, [attendant("Ana", 1)])) == """
     Desk at 12:00
       Ito  due 13:30   102  ready 13:25, no wait      promised 13:55, kept
       Roy  here 11:52  101  ready 12:40, wait 40 min  promised 12:35, LATE by 5 min
@@ -106,19 +87,11 @@ test "a late guest doesn't have the slow room, if the other has time to wait for
 }
 
 test "VIPs don't wait while an attendant is idle" {
-  input = `
-    {"now": "12:00",
-     "rooms": [
-       {"number": "101", "floor": 1, "state": "dirty"},
-       {"number": "301", "floor": 3, "state": "dirty"}],
-     "parties": [
-       {"name": "Ito", "arrival": "11:12", "is_here": true, "is_vip": true},
-       {"name": "Roy", "arrival": "11:28", "is_here": true, "is_vip": true}],
-     "attendants": [
-       {"name": "Ana", "floor": 1, "work_minutes_left": 240},
-       {"name": "Ben", "floor": 1, "work_minutes_left": 30}]}
-    `
-  expect printed(input) == """
+  rooms = [room("101", :dirty), room("301", :dirty)]
+  parties = [vip(waiting("Ito", "11:12")), vip(waiting("Roy", "11:28"))]
+  ana = attendant("Ana", 1)
+  ben = attendant("Ben", 1, left: 30)
+  expect printed(at_noon(rooms, parties, [ana, ben])) == """
     Desk at 12:00
       Ito (VIP)  here 11:12  101  ready 12:40, wait 40 min
       Roy (VIP)  here 11:28  301  ready 12:45, wait 45 min
@@ -132,17 +105,9 @@ test "VIPs don't wait while an attendant is idle" {
 }
 
 test "a new redirection still has to pay" {
-  input = `
-    {"now": "12:00",
-     "rooms": [
-       {"number": "101", "floor": 1, "state": "dirty", "cleaning_minutes": 45},
-       {"number": "102", "floor": 1, "state": "dirty"}],
-     "parties": [
-       {"name": "Ito", "arrival": "11:50", "is_here": true}],
-     "attendants": [
-       {"name": "Ana", "floor": 1, "work_minutes_left": 240, "list": ["101", "102"]}]}
-    `
-  expect printed(input) == """
+  rooms = [room("101", :dirty, minutes: 45), room("102", :dirty)]
+  parties = [waiting("Ito", "11:50")]
+  expect printed(at_noon(rooms, parties, [attendant("Ana", 1, ["101", "102"])])) == """
     Desk at 12:00
       Ito  here 11:50  101  ready 12:55, wait 55 min
 
@@ -234,17 +199,17 @@ test "nor under any policy" (seed: Int, policy: hotel.Policy) {
 // just 101 added would have Roy wait for 202.
 test "if a free change gets a redirection taken back, a VIP still has the soonest room" {
   rooms = [
-    Room { ..room("101", :dirty, ["accessible"]), cleaning_minutes: 15 },
+    room("101", :dirty, ["accessible"], minutes: 15),
     room("102", :ready, ["accessible"]),
-    Room { ..room("201", :dirty, ["accessible"]), cleaning_minutes: 25 },
+    room("201", :dirty, ["accessible"], minutes: 25),
     room("202", :dirty),
     room("203", :dirty),
   ]
   parties = [
-    fixtures.vip(waiting("Roy", "12:00")),
+    vip(waiting("Roy", "12:00")),
     waiting("Ito", "11:29", ["accessible"]),
-    fixtures.expected("Silva", "13:30", ["accessible"]),
+    expected("Silva", "13:30", ["accessible"]),
   ]
-  made = plan(fixtures.at_noon(rooms, parties, [fixtures.attendant("Ana", 3, ["202"], left: 90)]))
+  made = plan(at_noon(rooms, parties, [attendant("Ana", 3, ["202"], left: 90)]))
   expect made.answers[0] is :placed(roy) and roy.gets_key
 }

@@ -1,13 +1,10 @@
 // Rooms whose guests are still there at or past their departure time.
 import random
 import ./clock { Time }
-import ./fixtures { attendant, crowded_hotel, promised, room, time, waiting }
+import ./fixtures { attendant, crowded_hotel, printed, promised, room, time, waiting }
 import ./hotel { Attendant, Hotel, Party, Policy }
 import ./model
 import ./planner { plan }
-import ./report
-
-fn printed(hotel: Hotel) -> Text { report.render(hotel, plan(hotel)).trim_end() }
 
 test "the clean room is held for a promise, if the other's guest should have left hours ago" {
   hotel = Hotel {

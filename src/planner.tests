@@ -1,7 +1,7 @@
-import json
-import ./fixtures { at_noon, attendant, expected, minute, promised, room, time, waiting }
+import ./fixtures {
+  at_noon, attendant, came, expected, minute, printed, promised, room, time, waiting,
+}
 import ./hotel { Attendant, Floor, Minutes, Room, Unfinished }
-import ./report
 
 fn lists(hotel: Hotel) -> List<Text> {
   plan(hotel).rounds.map(round => round.stops.map(stop => hotel.rooms[stop.room].number).join(" "))
@@ -109,8 +109,6 @@ test "times can run past midnight" {
   hotel.now = time("23:45")
   expect placement(hotel, 0).ready_at == minute("24:25")
 }
-
-fn printed(hotel: Hotel) -> Text { report.render(hotel, plan(hotel)).trim_end() }
 
 // The only accessible room is ready, and a plain one will be at 12:05. Ito is here, and can use
 // either.
@@ -238,7 +236,7 @@ test "nor in a larger hotel, where the other attendants are left alone" {
 
 // Ana has no work, and too little time for 301. Ben has time for either room, but not for both.
 fn idle_beside_dirty_room() -> Hotel {
-  rooms = [Room { ..room("301", :dirty), cleaning_minutes: 45 }, room("302", :dirty, ["view"])]
+  rooms = [room("301", :dirty, minutes: 45), room("302", :dirty, ["view"])]
   parties = [promised("Roy", "13:00"), promised("Silva", "14:00", ["view"])]
   at_noon(rooms, parties, [attendant("Ana", 3, left: 30), attendant("Ben", 3, ["302"], left: 60)])
 }
@@ -321,7 +319,7 @@ test "and so on every floor of a large hotel" {
 
 // Roy's promise is kept in 101 too, if Ana goes straight there and leaves 201 to Ben.
 test "a promised guest isn't left out while an attendant is idle and an early guest has a room" {
-  rooms = [room("101", :dirty), Room { ..room("201", :dirty), cleaning_minutes: 20 }]
+  rooms = [room("101", :dirty), room("201", :dirty, minutes: 20)]
   okafor = Party { ..promised("Okafor", "11:40"), room: "201" }
   ben = Attendant { ..attendant("Ben", 2), floor_changes_left: 0 }
   parties = [promised("Roy", "12:50"), okafor, waiting("Ito", "11:15")]
@@ -347,24 +345,21 @@ test "or for the earlier promise, even if both are missed" {
 }
 
 test "a promise isn't missed when the early guests have left the lists one move from keeping it" {
-  input = `
-    {"now": "12:00",
-     "rooms": [
-       {"number": "101", "floor": 1, "state": "dirty", "cleaning_minutes": 15},
-       {"number": "102", "floor": 1, "state": "dirty", "cleaning_minutes": 20},
-       {"number": "103", "floor": 1, "state": "dirty", "cleaning_minutes": 25},
-       {"number": "104", "floor": 1, "state": "dirty"},
-       {"number": "105", "floor": 1, "state": "dirty", "cleaning_minutes": 40},
-       {"number": "301", "floor": 3, "state": "dirty"}],
-     "parties": [
-       {"name": "Ito", "arrival": "11:00", "is_here": true, "promised": "12:30"},
-       {"name": "Roy", "arrival": "13:15", "promised": "12:50"},
-       {"name": "Lee", "arrival": "11:15", "is_here": true, "promised": "14:10"},
-       {"name": "Silva", "arrival": "12:40", "promised": "14:20"}],
-     "attendants": [
-       {"name": "Ana", "floor": 2, "work_minutes_left": 110, "list": ["104"]}]}
-    `
-  expect printed(json.decode_strict<Hotel>(input)) == """
+  rooms = [
+    room("101", :dirty, minutes: 15),
+    room("102", :dirty, minutes: 20),
+    room("103", :dirty, minutes: 25),
+    room("104", :dirty),
+    room("105", :dirty, minutes: 40),
+    room("301", :dirty),
+  ]
+  parties = [
+    came("Ito", "11:00", "12:30"),
+    Party { ..expected("Roy", "13:15"), promised: time("12:50") },
+    came("Lee", "11:15", "14:10"),
+    Party { ..expected("Silva", "12:40"), promised: time("14:20") },
+  ]
+  expect printed(at_noon(rooms, parties, [attendant("Ana", 2, ["104"], left: 110)])) == """
     Desk at 12:00
       Ito    here 11:00  101  ready 12:30, wait 30 min  promised 12:30, kept
       Roy    due 13:15   102  ready 12:50, no wait      promised 12:50, kept

@@ -1,35 +1,34 @@
-import json
 import ./fixtures {
-  at_noon, attendant, crowded_hotel, expected, promised, random_hotel, room, waiting,
+  at_noon, attendant, crowded_hotel, expected, printed, promised, random_hotel, room, time, waiting,
 }
 import ./hotel { Attendant, Hotel, Room }
 import ./model { indexes, lists_of }
 import ./planner { plan }
-import ./report
-
-fn printed(hotel: Hotel) -> Text { report.render(hotel, plan(hotel)).trim_end() }
 
 // Redirecting Ana seems to pay while 302 is left dirty. Once Ben has it, Ito waits 75 minutes.
-const gain_lost_to_spare_room = `
-  {"now":"12:00",
-   "rooms":[{"number":"201","floor":2,"state":"dirty","cleaning_minutes":20},
-            {"number":"301","floor":3,"state":{"departing":"12:20"},"cleaning_minutes":20},
-            {"number":"202","floor":2,"state":"ready"},
-            {"number":"302","floor":3,"state":{"departing":"12:30"},"features":["king"]},
-            {"number":"303","floor":3,"state":"dirty","cleaning_minutes":20},
-            {"number":"203","floor":2,"state":"ready","features":["king"]}],
-   "parties":[{"name":"Ito","arrival":"12:10","needs":["king"]},
-              {"name":"Roy","arrival":"13:10"},
-              {"name":"Silva","arrival":"11:10","is_here":true},
-              {"name":"Okafor","arrival":"11:10","is_here":true},
-              {"name":"Weber","arrival":"11:40"}],
-   "attendants":[{"name":"Ana","floor":3,"work_minutes_left":240,"floor_changes_left":1,
-                  "list":["302","201"]},
-                 {"name":"Ben","floor":2,"work_minutes_left":240,"floor_changes_left":3}]}
-  `
+fn gain_lost_to_spare_room() -> Hotel {
+  rooms = [
+    room("201", :dirty, minutes: 20),
+    room("301", :departing(time("12:20")), minutes: 20),
+    room("202", :ready),
+    room("302", :departing(time("12:30")), ["king"]),
+    room("303", :dirty, minutes: 20),
+    room("203", :ready, ["king"]),
+  ]
+  parties = [
+    expected("Ito", "12:10", ["king"]),
+    expected("Roy", "13:10"),
+    waiting("Silva", "11:10"),
+    waiting("Okafor", "11:10"),
+    expected("Weber", "11:40"),
+  ]
+  ana = Attendant { ..attendant("Ana", 3, ["302", "201"]), floor_changes_left: 1 }
+  ben = Attendant { ..attendant("Ben", 2), floor_changes_left: 3 }
+  at_noon(rooms, parties, [ana, ben])
+}
 
 test "an attendant isn't redirected for a gain that a spare room then takes away" {
-  expect printed(json.decode_strict<Hotel>(gain_lost_to_spare_room)) == """
+  expect printed(gain_lost_to_spare_room()) == """
     Desk at 12:00
       Ito     due 12:10   302  ready 13:10, wait 60 min
       Roy     due 13:10   301  ready 12:55, no wait
@@ -79,8 +78,8 @@ test "an attendant isn't redirected just to leave out another party" {
 // Whoever cleans 102, it's ready for Roy at 13:30.
 test "even where redirections cost nothing, none is made that gains nothing" {
   rooms = [
-    Room { ..room("101", :dirty, ["twin"]), cleaning_minutes: 45 },
-    Room { ..room("102", :departing(fixtures.time("13:00")), ["king"]), cleaning_minutes: 20 },
+    room("101", :dirty, ["twin"], minutes: 45),
+    room("102", :departing(fixtures.time("13:00")), ["king"], minutes: 20),
     room("201", :ready, ["king"]),
   ]
   parties = [waiting("Ito", "10:00"), waiting("Roy", "11:00", ["king"])]
@@ -100,17 +99,13 @@ fn with_party_count(take hotel: Hotel, count: Size) -> Hotel {
 }
 
 test "a redirection is taken back however many parties there are" {
-  hotel = with_party_count(json.decode_strict<Hotel>(gain_lost_to_spare_room), 200)
+  hotel = with_party_count(gain_lost_to_spare_room(), 200)
   expect plan(hotel).redirected == [false, false]
 }
 
 // The first search redirects both, and it doesn't help to put either of them back.
 test "with up to 50 parties, a plan that redirects fewer is found by searching again" {
-  rooms = [
-    Room { ..room("101", :dirty), cleaning_minutes: 10 },
-    room("102", :dirty, ["king"]),
-    room("201", :dirty),
-  ]
+  rooms = [room("101", :dirty, minutes: 10), room("102", :dirty, ["king"]), room("201", :dirty)]
   parties = [waiting("Ito", "11:40"), waiting("Roy", "11:50"), expected("Silva", "11:50", ["king"])]
   ben = Attendant { ..attendant("Ben", 1, ["201"]), floor_changes_left: 1 }
   hotel = at_noon(rooms, parties, [attendant("Ana", 1, ["102", "101"], left: 35), ben])

@@ -1,11 +1,10 @@
 // Attendants who come on duty later, or go home.
-import ./fixtures { at_noon, attendant, expected, promised, room, time, waiting, with_breaks }
+import ./fixtures {
+  at_noon, attendant, expected, printed, promised, room, time, waiting, with_breaks,
+}
 import ./hotel { Attendant, Hotel, Policy, Unfinished }
 import ./model
 import ./planner { plan }
-import ./report
-
-fn printed(hotel: Hotel) -> Text { report.render(hotel, plan(hotel)).trim_end() }
 
 test "a room that no longer fits in a shift goes to the next one, and nobody is redirected" {
   hotel = Hotel {

@@ -32,8 +32,8 @@ fn upset_by_spare_room() -> Hotel {
   rooms = [
     room("101", :departing(time("13:00")), ["twin"]),
     room("102", :dirty, ["twin"]),
-    Room { ..room("103", :departing(time("13:30")), ["twin"]), cleaning_minutes: 45 },
-    Room { ..room("104", :departing(time("12:10")), ["twin"]), cleaning_minutes: 20 },
+    room("103", :departing(time("13:30")), ["twin"], minutes: 45),
+    room("104", :departing(time("12:10")), ["twin"], minutes: 20),
     room("105", :dirty),
     room("106", :dirty),
   ]

@@ -1,33 +1,17 @@
-// VIPs: the ticket's cases, and how they bear on what's cleaned.
-import json
+// Which rooms VIPs get, and how they bear on what's cleaned.
 import ./clock
 import ./fixtures {
-  at_noon, attendant, expected, late_hotel, promised, random_hotel, room, rushed_hotel, time, vip,
-  waiting, with_breaks, with_vips,
+  at_noon, attendant, came, expected, late_hotel, pause, printed, promised, random_hotel, room,
+  rushed_hotel, time, vip, waiting, with_breaks, with_vips,
 }
-import ./hotel { Hotel, Party, Room }
+import ./hotel { Attendant, Hotel, Party, Unfinished }
 import ./model { all_lists, indexes, lists_of }
 import ./planner { plan }
-import ./report
-
-fn printed(input: Str) -> Text {
-  hotel = json.decode_strict<Hotel>(input)
-  report.render(hotel, plan(hotel)).trim_end()
-}
 
 test "a VIP has the ready room, ahead of a guest who came first" {
-  input = `
-    {"now": "12:00",
-     "rooms": [
-       {"number": "101", "floor": 1, "state": "ready"},
-       {"number": "102", "floor": 1, "state": "dirty"}],
-     "parties": [
-       {"name": "Ito", "arrival": "11:20", "is_here": true, "is_vip": false},
-       {"name": "Roy", "arrival": "11:50", "is_here": true, "is_vip": true}],
-     "attendants": [
-       {"name": "Ana", "floor": 1, "work_minutes_left": 180, "list": ["102"]}]}
-    `
-  expect printed(input) == """
+  rooms = [room("101", :ready), room("102", :dirty)]
+  parties = [waiting("Ito", "11:20"), vip(waiting("Roy", "11:50"))]
+  expect printed(at_noon(rooms, parties, [attendant("Ana", 1, ["102"], left: 180)])) == """
     Desk at 12:00
       Ito        here 11:20  102  ready 12:40, wait 40 min
       Roy (VIP)  here 11:50  101  give the key
@@ -38,21 +22,13 @@ test "a VIP has the ready room, ahead of a guest who came first" {
 }
 
 test "VIPs are served in the order that they came, with or without a promise" {
-  input = `
-    {"now": "12:00",
-     "rooms": [
-       {"number": "101", "floor": 1, "state": "ready"},
-       {"number": "102", "floor": 1, "state": "dirty"},
-       {"number": "103", "floor": 1, "state": "dirty"}],
-     "parties": [
-       {"name": "Ito", "arrival": "11:10", "is_here": true},
-       {"name": "Roy", "arrival": "11:50", "is_here": true, "is_vip": true},
-       {"name": "Silva", "arrival": "11:40", "is_here": true, "is_vip": true,
-        "promised": "15:00"}],
-     "attendants": [
-       {"name": "Ana", "floor": 1, "work_minutes_left": 180, "list": ["102", "103"]}]}
-    `
-  expect printed(input) == """
+  rooms = [room("101", :ready), room("102", :dirty), room("103", :dirty)]
+  parties = [
+    waiting("Ito", "11:10"),
+    vip(waiting("Roy", "11:50")),
+    vip(came("Silva", "11:40", "15:00")),
+  ]
+  expect printed(at_noon(rooms, parties, [attendant("Ana", 1, ["102", "103"], left: 180)])) == """
     Desk at 12:00
       Ito          here 11:10  103  ready 13:10, wait 70 min
       Roy (VIP)    here 11:50  102  ready 12:40, wait 40 min
@@ -65,15 +41,9 @@ test "VIPs are served in the order that they came, with or without a promise" {
 }
 
 test "if there's only one room, the VIP has it" {
-  input = `
-    {"now": "12:00",
-     "rooms": [
-       {"number": "101", "floor": 1, "state": "ready"}],
-     "parties": [
-       {"name": "Ito", "arrival": "11:20", "is_here": true},
-       {"name": "Roy", "arrival": "11:50", "is_here": true, "is_vip": true}]}
-    `
-  expect printed(input) == """
+  rooms = [room("101", :ready)]
+  parties = [waiting("Ito", "11:20"), vip(waiting("Roy", "11:50"))]
+  expect printed(at_noon(rooms, parties)) == """
     Desk at 12:00
       Ito        here 11:20  -    no room left
       Roy (VIP)  here 11:50  101  give the key
@@ -81,20 +51,18 @@ test "if there's only one room, the VIP has it" {
 }
 
 test "a VIP has the soonest room, even if another guest then waits longer than they're spared" {
-  input = `
-    {"now": "12:00",
-     "rooms": [
-       {"number": "101", "floor": 1, "state": "ready", "features": ["king", "view"]},
-       {"number": "102", "floor": 1, "state": "dirty", "features": ["king"]},
-       {"number": "103", "floor": 1, "state": "dirty", "features": ["view"]}],
-     "parties": [
-       {"name": "Ito", "arrival": "11:30", "is_here": true, "needs": ["view"]},
-       {"name": "Roy", "arrival": "11:50", "is_here": true, "needs": ["king"], "is_vip": true}],
-     "attendants": [
-       {"name": "Ana", "floor": 1, "work_minutes_left": 180,
-        "unfinished": {"room": "102", "minutes_left": 15}, "list": ["103"]}]}
-    `
-  expect printed(input) == """
+  rooms = [
+    room("101", :ready, ["king", "view"]),
+    room("102", :dirty, ["king"]),
+    room("103", :dirty, ["view"]),
+  ]
+  parties = [waiting("Ito", "11:30", ["view"]), vip(waiting("Roy", "11:50", ["king"]))]
+  ana = Attendant {
+    ..attendant("Ana", 1, ["103"], left: 180),
+    unfinished: Unfinished { room: "102", minutes_left: 15 },
+  }
+
+  expect printed(at_noon(rooms, parties, [ana])) == """
     Desk at 12:00
       Ito        here 11:30  103  ready 12:55, wait 55 min
       Roy (VIP)  here 11:50  101  give the key
@@ -106,18 +74,9 @@ test "a VIP has the soonest room, even if another guest then waits longer than t
 }
 
 test "a VIP waits for a later room where that houses one more party" {
-  input = `
-    {"now": "12:00",
-     "rooms": [
-       {"number": "101", "floor": 1, "state": "ready", "features": ["king", "accessible"]},
-       {"number": "102", "floor": 1, "state": "dirty", "features": ["king"]}],
-     "parties": [
-       {"name": "Ito", "arrival": "11:55", "is_here": true, "needs": ["accessible"]},
-       {"name": "Roy", "arrival": "11:50", "is_here": true, "needs": ["king"], "is_vip": true}],
-     "attendants": [
-       {"name": "Ana", "floor": 1, "work_minutes_left": 180, "list": ["102"]}]}
-    `
-  expect printed(input) == """
+  rooms = [room("101", :ready, ["king", "accessible"]), room("102", :dirty, ["king"])]
+  parties = [waiting("Ito", "11:55", ["accessible"]), vip(waiting("Roy", "11:50", ["king"]))]
+  expect printed(at_noon(rooms, parties, [attendant("Ana", 1, ["102"], left: 180)])) == """
     Desk at 12:00
       Ito        here 11:55  101  give the key
       Roy (VIP)  here 11:50  102  ready 12:40, wait 40 min
@@ -128,20 +87,10 @@ test "a VIP waits for a later room where that houses one more party" {
 }
 
 test "where there's a choice of what to clean next, the VIP's room comes first" {
-  input = `
-    {"now": "12:00",
-     "rooms": [
-       {"number": "101", "floor": 1, "state": "dirty", "features": ["king"]},
-       {"number": "102", "floor": 1, "state": "dirty", "features": ["suite"],
-        "cleaning_minutes": 45}],
-     "parties": [
-       {"name": "Ito", "arrival": "11:20", "is_here": true, "needs": ["king"]},
-       {"name": "Roy", "arrival": "11:50", "is_here": true, "needs": ["suite"], "is_vip": true}],
-     "attendants": [
-       {"name": "Ana", "floor": 1, "work_minutes_left": 180,
-        "breaks": [{"minutes": 30, "earliest": "12:00", "latest": "13:00"}]}]}
-    `
-  expect printed(input) == """
+  rooms = [room("101", :dirty, ["king"]), room("102", :dirty, ["suite"], minutes: 45)]
+  parties = [waiting("Ito", "11:20", ["king"]), vip(waiting("Roy", "11:50", ["suite"]))]
+  ana = Attendant { ..attendant("Ana", 1, left: 180), breaks: [pause(30, "12:00", "13:00")] }
+  expect printed(at_noon(rooms, parties, [ana])) == """
     Desk at 12:00
       Ito        here 11:20  101  ready 13:55, wait 115 min
       Roy (VIP)  here 11:50  102  ready 12:55, wait 55 min
@@ -154,18 +103,9 @@ test "where there's a choice of what to clean next, the VIP's room comes first" 
 }
 
 test "no attendant is redirected just to move a wait from a VIP to another guest" {
-  input = `
-    {"now": "12:00",
-     "rooms": [
-       {"number": "101", "floor": 1, "state": "dirty", "features": ["king"]},
-       {"number": "102", "floor": 1, "state": "dirty", "features": ["suite"]}],
-     "parties": [
-       {"name": "Ito", "arrival": "11:20", "is_here": true, "needs": ["king"]},
-       {"name": "Roy", "arrival": "11:50", "is_here": true, "needs": ["suite"], "is_vip": true}],
-     "attendants": [
-       {"name": "Ana", "floor": 1, "work_minutes_left": 180, "list": ["101", "102"]}]}
-    `
-  expect printed(input) == """
+  rooms = [room("101", :dirty, ["king"]), room("102", :dirty, ["suite"])]
+  parties = [waiting("Ito", "11:20", ["king"]), vip(waiting("Roy", "11:50", ["suite"]))]
+  expect printed(at_noon(rooms, parties, [attendant("Ana", 1, ["101", "102"], left: 180)])) == """
     Desk at 12:00
       Ito        here 11:20  101  ready 12:40, wait 40 min
       Roy (VIP)  here 11:50  102  ready 13:10, wait 70 min
@@ -177,18 +117,9 @@ test "no attendant is redirected just to move a wait from a VIP to another guest
 }
 
 test "a VIP who isn't here yet is planned for like anyone else" {
-  input = `
-    {"now": "12:00",
-     "rooms": [
-       {"number": "101", "floor": 1, "state": "ready"},
-       {"number": "102", "floor": 1, "state": "dirty"}],
-     "parties": [
-       {"name": "Ito", "arrival": "11:50", "is_here": true},
-       {"name": "Roy", "arrival": "12:10", "is_vip": true}],
-     "attendants": [
-       {"name": "Ana", "floor": 1, "work_minutes_left": 180, "list": ["102"]}]}
-    `
-  expect printed(input) == """
+  rooms = [room("101", :ready), room("102", :dirty)]
+  parties = [waiting("Ito", "11:50"), vip(expected("Roy", "12:10"))]
+  expect printed(at_noon(rooms, parties, [attendant("Ana", 1, ["102"], left: 180)])) == """
     Desk at 12:00
       Ito        here 11:50  101  give the key
       Roy (VIP)  due 12:10   102  ready 12:40, wait 30 min
@@ -206,9 +137,9 @@ fn cleaned(hotel: Hotel) -> Text {
 // The suite takes an hour, and each king ten minutes.
 fn suite_and_kings(take list: List<Text>, take others: List<Party>) -> Hotel {
   rooms = [
-    Room { ..room("101", :dirty, ["suite"]), cleaning_minutes: 60 },
-    Room { ..room("102", :dirty, ["king"]), cleaning_minutes: 10 },
-    Room { ..room("103", :dirty, ["king"]), cleaning_minutes: 10 },
+    room("101", :dirty, ["suite"], minutes: 60),
+    room("102", :dirty, ["king"], minutes: 10),
+    room("103", :dirty, ["king"], minutes: 10),
   ]
   at_noon(rooms, [vip(waiting("Roy", "11:50", ["suite"]))] + others, [attendant("Ana", 1, list)])
 }
@@ -257,7 +188,7 @@ test "but two other guests are housed sooner than one VIP" {
 // With the suite first, Ito would lose more than Roy gains, and Ana would go back to her list.
 test "a VIP's room comes second, if only that lets a redirection pay" {
   var hotel = suite_and_kings(["103", "102", "101"], [waiting("Ito", "11:00", ["king"])])
-  hotel.rooms[2] = Room { ..room("103", :dirty), cleaning_minutes: 20 }
+  hotel.rooms[2] = room("103", :dirty, minutes: 20)
   for index in 0..each(0, 5) { hotel.rooms.push(room("20{index}", :dirty)) }
   expect cleaned(hotel).starts_with("102 101")
 }
@@ -267,7 +198,7 @@ test "in a larger hotel, a room that's meant for another guest is brought forwar
   rooms = [
     room("101", :dirty),
     room("201", :departing(time("13:10"))),
-    Room { ..room("202", :dirty), cleaning_minutes: 15 },
+    room("202", :dirty, minutes: 15),
   ]
   parties = [vip(waiting("Roy", "11:50")), expected("Ito", "15:00"), expected("Silva", "15:00")]
   var hotel =
@@ -397,27 +328,23 @@ test "a lobby of VIPs alone is served as any guests are" {
 }
 
 test "a VIP's mark doesn't cost other guests their promises" {
-  input = `
-    {"now": "12:00",
-     "rooms": [
-       {"number": "101", "floor": 1, "state": "dirty"},
-       {"number": "201", "floor": 2, "state": "dirty", "features": ["king"]},
-       {"number": "202", "floor": 2, "state": "dirty"},
-       {"number": "203", "floor": 2, "state": "dirty"},
-       {"number": "301", "floor": 3, "state": "dirty", "features": ["king", "view"]},
-       {"number": "302", "floor": 3, "state": "dirty", "cleaning_minutes": 20}],
-     "parties": [
-       {"name": "Roy", "arrival": "11:30", "is_here": true, "promised": "11:50", "is_vip": true},
-       {"name": "Ito", "arrival": "11:51", "is_here": true, "promised": "13:10",
-        "needs": ["king", "view"]},
-       {"name": "Lee", "arrival": "11:23", "is_here": true, "promised": "11:30"},
-       {"name": "Silva", "arrival": "13:50", "promised": "13:55", "needs": ["king"]},
-       {"name": "Okafor", "arrival": "11:19", "is_here": true, "promised": "13:25",
-        "room": "203"}],
-     "attendants": [
-       {"name": "Ana", "floor": 1, "work_minutes_left": 240, "floor_changes_left": 1}]}
-    `
-  expect printed(input) == """
+  rooms = [
+    room("101", :dirty),
+    room("201", :dirty, ["king"]),
+    room("202", :dirty),
+    room("203", :dirty),
+    room("301", :dirty, ["king", "view"]),
+    room("302", :dirty, minutes: 20),
+  ]
+  parties = [
+    vip(came("Roy", "11:30", "11:50")),
+    came("Ito", "11:51", "13:10", ["king", "view"]),
+    came("Lee", "11:23", "11:30"),
+    Party { ..expected("Silva", "13:50", ["king"]), promised: time("13:55") },
+    Party { ..came("Okafor", "11:19", "13:25"), room: "203" },
+  ]
+  ana = Attendant { ..attendant("Ana", 1), floor_changes_left: 1 }
+  expect printed(at_noon(rooms, parties, [ana])) == """
     Desk at 12:00
       Roy (VIP)  here 11:30  101  ready 12:40, wait 40 min   promised 11:50, LATE by 50 min
       Ito        here 11:51  -    no room left               promised 13:10, BROKEN
@@ -436,23 +363,19 @@ test "a VIP's mark doesn't cost other guests their promises" {
 }
 
 test "the only VIP doesn't wait longer for being marked" {
-  input = `
-    {"now": "12:00",
-     "rooms": [
-       {"number": "101", "floor": 1, "state": "dirty"},
-       {"number": "201", "floor": 2, "state": {"departing": "12:30"}, "features": ["accessible"]},
-       {"number": "202", "floor": 2, "state": "dirty"},
-       {"number": "203", "floor": 2, "state": "dirty"},
-       {"number": "204", "floor": 2, "state": {"departing": "13:00"}},
-       {"number": "301", "floor": 3, "state": "dirty", "features": ["accessible"]}],
-     "parties": [
-       {"name": "Ito", "arrival": "13:15", "room": "101"},
-       {"name": "Roy", "arrival": "11:55", "is_here": true, "needs": ["accessible"],
-        "is_vip": true}],
-     "attendants": [
-       {"name": "Ana", "floor": 2, "work_minutes_left": 240}]}
-    `
-  expect printed(input) == """
+  rooms = [
+    room("101", :dirty),
+    room("201", :departing(time("12:30")), ["accessible"]),
+    room("202", :dirty),
+    room("203", :dirty),
+    room("204", :departing(time("13:00"))),
+    room("301", :dirty, ["accessible"]),
+  ]
+  parties = [
+    Party { ..expected("Ito", "13:15"), room: "101" },
+    vip(waiting("Roy", "11:55", ["accessible"])),
+  ]
+  expect printed(at_noon(rooms, parties, [attendant("Ana", 2)])) == """
     Desk at 12:00
       Ito        due 13:15   101  ready 13:20, wait 5 min
       Roy (VIP)  here 11:55  301  ready 12:45, wait 45 min
