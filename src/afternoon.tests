@@ -143,7 +143,7 @@ test "when all goes to plan, as many promises are kept as the desk was ever told
   for seed in 0..200 { check_afternoon(punctual_hotel(seed)) }
 }
 
-test "that holds with shifts and breaks, and no break becomes late" {
+test "over an afternoon with shifts and breaks, promises are kept as told and no break becomes late" {
   set_time_limit(120s)
   for seed in 0..400 {
     var hotel = with_breaks(seed, punctual_hotel(seed))
@@ -152,7 +152,7 @@ test "that holds with shifts and breaks, and no break becomes late" {
   }
 }
 
-test "and with VIPs" {
+test "over an afternoon with VIPs, as many promises are kept as the desk was ever told" {
   set_time_limit(120s)
   for seed in 0..200 {
     check_afternoon(fixtures.with_vips(seed, punctual_hotel(seed)))

@@ -91,7 +91,7 @@ test "VIPs are served ahead of like guests, and in the order that they came" {
   expect rooms_for(parties, [("12:00", ""), ("12:30", "")]) == [none, 1, 0]
 }
 
-test "a VIP who isn't here yet has no such place, even if they're overdue" {
+test "a VIP who isn't here yet goes ahead of nobody, even if they're overdue" {
   parties = [waiting("a", "11:59"), vip(expected("b", each("11:00", "12:10")))]
   expect rooms_for(parties, [("12:00", ""), ("12:30", "")]) == [0, 1]
 }
@@ -187,7 +187,7 @@ fn random_ready_times(seed: Int) -> List<Int?> {
   List.filled_by(5, _ => if rng.chance(0.2) { none } else { 12 * 60 + 20 * rng.below(6) })
 }
 
-test "no other way keeps more promises" {
+test "no other way to share the rooms keeps more promises" {
   for seed in 0..1000 {
     hotel = random_hotel(seed, 5, 5, 0)
     ready_at = random_ready_times(seed + 1)
@@ -293,7 +293,7 @@ test "no guest could be less late, unless another were later or fewer had rooms"
   })
 }
 
-test "those three hold with VIPs, and no VIP whose time has come is later than they have to be" {
+test "with VIPs, no other sharing keeps more promises, houses more, or makes a late guest less late" {
   set_time_limit(120s)
   for seed in 0..2000 {
     hotel = fixtures.with_vips(seed, late_hotel(seed, 6, 6, seed % 3))
@@ -334,7 +334,7 @@ fn tangled_hotel(seed: Int) -> Hotel {
   hotel
 }
 
-test "promises go in that order however the needs overlap, and whenever the rooms are ready" {
+test "promises are shared by rule 7 however the needs overlap, and whenever the rooms are ready" {
   set_time_limit(120s)
   has_past_promises = each(false, true)
   for seed in 0..4000 {
@@ -369,7 +369,7 @@ fn vip_demerit(hotel: Hotel, outcome: [Int?]) -> (Int, List<Bool>, List<(Int, In
   )
 }
 
-test "no other way does better by the VIPs, with as many housed and no promised guest worse off" {
+test "no other sharing does better by the VIPs, with as many housed and no promised guest worse off" {
   set_time_limit(120s)
   is_tangled = each(false, true)
   for seed in 0..3000 {

@@ -126,7 +126,7 @@ test "a room that nobody needs is cleaned first, if changing floors before a bre
   expect is_suite_ready_first(suite_after_break(promised("Silva", "13:40")))
 }
 
-test "or if the needed room only then fits in the shift" {
+test "a room that nobody needs is cleaned first, if the needed room only then fits in the shift" {
   var hotel = suite_after_break(each(promised("Silva", "15:00"), waiting("Silva", "11:00")))
   hotel.attendants[0].ends = time("13:30")
   expect is_suite_ready_first(hotel)
@@ -134,7 +134,7 @@ test "or if the needed room only then fits in the shift" {
 
 // While Ana waits for 101's guest, her break delays nothing. Otherwise it comes between 102
 // and 103.
-test "or if that gets a break out of the way, with no change of floor" {
+test "a room that nobody needs is cleaned first, if that gets a break out of the way of a promise" {
   rooms = [
     room("103", :departing(time("12:50")), ["king"]),
     room("102", :departing(time("12:29")), ["twin"]),
@@ -160,14 +160,14 @@ test "in a larger hotel, a room isn't taken off a list if a promise after the br
   expect is_suite_ready_first(hotel) and not plan(hotel).redirected[0]
 }
 
-test "in a larger hotel too, a room that nobody needs is cleaned first to keep a promise" {
+test "in a larger hotel, a room that nobody needs is cleaned first to keep a promise" {
   var hotel = with_idle_staff(suite_after_break(promised("Silva", "13:40")))
   hotel.attendants[0].list = each([], ["201"], ["201", "202"], ["101", "201"])
   hotel.attendants[0].work_minutes_left = each(75, 240)
   expect is_suite_ready_first(hotel)
 }
 
-test "or to fit a promised room into the shift" {
+test "in a larger hotel, a room that nobody needs is cleaned first to fit a promised one in the shift" {
   var hotel = with_idle_staff(suite_after_break(promised("Silva", "15:00")))
   hotel.attendants[0].ends = time("13:30")
   expect is_suite_ready_first(hotel)

@@ -144,9 +144,21 @@ pub fn rushed_hotel(seed: Int, dirty_count: Int, attendant_count: Int) -> Hotel 
   hotel
 }
 
+// A rushed hotel in which some of the promises are missed anyway, and some parties have none.
+pub fn mixed_rushed_hotel(seed: Int, dirty_count: Int, attendant_count: Int) -> Hotel {
+  var rng = random.new(~seed), hotel = rushed_hotel(seed, dirty_count, attendant_count)
+  for edit party in hotel.parties {
+    if rng.chance(0.6) {
+      party.promised = if rng.chance(0.3) { hotel.now } else { none }
+    }
+  }
+
+  hotel
+}
+
 // A hotel with a full lobby, few clean rooms and an attendant for every seven. Most guests who have
 // promises are early.
-pub fn short_handed_hotel(seed: Int, room_count: Int) -> Hotel {
+pub fn full_lobby_hotel(seed: Int, room_count: Int) -> Hotel {
   var rng = random.new(seed ^ 0x54a2), hotel = at_noon([])
   floors = 3 + room_count / 15
   for index in 0..room_count {

@@ -33,7 +33,7 @@ test "a guest who comes after their time has the room that was held for them" {
     """
 }
 
-test "and doesn't wait for another to be cleaned" {
+test "a guest who comes after their time doesn't give up the held room and wait for another" {
   expect printed(one_ready_for_two("13:21", "12:40")) == """
     Desk at 13:21
       Ito  here 13:20  101  give the key              promised 13:00, kept

@@ -25,11 +25,11 @@ test "a hotel is read from a file or from standard input" with scenarios {
   })
 }
 
-test "the example in the README" with scenarios {
+test "the hotel at noon gets the plan in test/noon.out" with scenarios {
   with_tool(() => expect run_command("", input: noon) == CommandResult { stdout: noon_plan })
 }
 
-test "the lunch in the README" with scenarios {
+test "the hotel with a lunch and a change of shift gets the plan in test/lunch.out" with scenarios {
   with_tool(() => expect run_command("", input: lunch) == CommandResult { stdout: lunch_plan })
 }
 

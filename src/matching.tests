@@ -63,7 +63,7 @@ test "a party is placed whenever there's any way" (fits: [[Bool; 4]; 4], request
 }
 
 // It's time 2, and the rooms that are ready come in any order.
-test "and so when the times are past" (
+test "a party is placed whenever there's any way, even if its time is past" (
   fits: [[Bool; 4]; 4],
   times: [Few; 4],
   requests: [Request; 6],

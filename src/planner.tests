@@ -141,7 +141,7 @@ test "a promise that's kept isn't given up for a party without one" {
     """
 }
 
-test "a late guest waits no longer if the other can have a room anyway" {
+test "a late guest waits no longer if a guest without a promise can have a room anyway" {
   var hotel = one_accessible("11:50", expected("Okafor", "15:00", ["accessible"]))
   hotel.rooms.push(room("103", :dirty, ["accessible"]))
   hotel.attendants.push(attendant("Ana", 1))
@@ -165,7 +165,7 @@ test "a late guest doesn't lose their room to a party without a promise" {
     """
 }
 
-test "an attendant is redirected to find the other a room, sooner than a late guest waits longer" {
+test "an attendant is redirected to house one more party, rather than a late guest waiting longer" {
   var hotel = one_accessible("11:50", expected("Okafor", "15:00", ["accessible"]))
   hotel.rooms += [room("103", :dirty, ["accessible"]), room("104", :dirty)]
   hotel.attendants.push(attendant("Ana", 1, ["104"], left: 30))
@@ -218,7 +218,7 @@ fn with_more_floors(take hotel: Hotel) -> Hotel {
   hotel
 }
 
-test "nor in a larger hotel, where the other attendants are left alone" {
+test "in a larger hotel, an idle attendant is redirected for a promise, and the rest are left alone" {
   expect printed(with_more_floors(idle_until_departure())) == both_kept + "\n\n" + """
     Ben: 60 of 240 min
       12:00-12:30  301
@@ -288,7 +288,7 @@ fn kept_and_redirected(hotel: Hotel) -> (Int, Int) {
   )
 }
 
-test "both mistakes are mended on every floor of a large hotel" {
+test "on every floor of a large hotel, no attendant is idle while a promise is missed" {
   expect kept_and_redirected(with_floors(idle_beside_dirty_room(), 20)) == (40, 20)
   expect kept_and_redirected(with_floors(idle_until_departure(), 20)) == (40, 20)
 }
@@ -312,7 +312,7 @@ test "an attendant takes over a short room, so that nobody is told that no room 
   expect lists(idle_beside_left_out_guest(each(none, "12:10"))) == ["302", "301"]
 }
 
-test "and so on every floor of a large hotel" {
+test "on every floor of a large hotel, a short room is taken over so that nobody is left out" {
   made = plan(with_floors(idle_beside_left_out_guest(each(none, "12:10")), 20))
   expect made.answers.all(answer => answer is :placed(_))
 }
@@ -339,7 +339,7 @@ test "if there's only time to clean one room, it's for the guest who came first"
   expect lists(one_room_for_two(waiting("Ito", "10:00"), roy)) == ["102"]
 }
 
-test "or for the earlier promise, even if both are missed" {
+test "if there's only time to clean one room, it's for the earlier promise, even if both are missed" {
   ito = Party { ..waiting("Ito", "11:00"), promised: time("11:00") }
   expect lists(one_room_for_two(ito, promised("Roy", "12:30"))) == ["102"]
 }

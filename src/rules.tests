@@ -116,7 +116,10 @@ fn check_plan(hotel: Hotel) {
 
 test "every plan can be carried out, within the limits" { for_each_hotel(check_plan) }
 
-test "that holds under any policy" (seed: Int, policy: hotel.Policy) {
+test "under any policy, every plan can be carried out within the limits" (
+  seed: Int,
+  policy: hotel.Policy,
+) {
   check_plan(Hotel { ..random_hotel(seed, 12, 8, 3), policy })
 }
 
@@ -175,7 +178,7 @@ test "an early guest breaks no promise, and only makes a missed one later to hou
   for_each_hotel(check_early_guests)
 }
 
-test "that holds where promises compete" {
+test "where promises compete, an early guest costs a promised one nothing that rules 3 and 9 forbid" {
   set_time_limit(120s)
   for seed in 0..1000 { check_early_guests(crowded_hotel(seed, 9, 9, 1 + seed % 4)) }
 
@@ -184,14 +187,14 @@ test "that holds where promises compete" {
   check_early_guests(crowded_hotel(12731, 9, 9, 4))
 }
 
-test "and where they compete around shifts and breaks" {
+test "with shifts and breaks, an early guest costs a promised one nothing that rules 3 and 9 forbid" {
   set_time_limit(120s)
   for seed in 0..1000 {
     check_early_guests(with_breaks(seed, crowded_hotel(seed, 9, 9, 1 + seed % 4)))
   }
 }
 
-test "and where the early guest is a VIP" {
+test "an early VIP costs a promised guest nothing that rules 3 and 9 forbid" {
   set_time_limit(120s)
   for seed in 0..1000 {
     check_early_guests(with_vips(seed, crowded_hotel(seed, 9, 9, 1 + seed % 4)))
@@ -214,7 +217,7 @@ fn with_workable_lists(take hotel: Hotel) -> Hotel {
   hotel
 }
 
-test "an attendant is marked as redirected exactly when their list changes before its end" {
+test "an attendant is called redirected exactly when their list changes before its end" {
   for_each_hotel(given => {
     hotel = with_workable_lists(given)
     made = plan(hotel)
@@ -225,7 +228,7 @@ test "an attendant is marked as redirected exactly when their list changes befor
   })
 }
 
-test "that holds when their list has rooms that need no cleaning, or are past their limits" {
+test "dropping a listed room that needs no cleaning, or is past the limits, isn't a redirection" {
   for_each_hotel(hotel => {
     made = plan(hotel)
     expect made.redirected == model.redirected(hotel, lists_of(made))
@@ -282,7 +285,7 @@ test "without promises, redirections house more parties or save their cost in wa
   }
 }
 
-test "with promises, they keep more or do the same, unless a promised guest depends on them" {
+test "with promises, redirections pay unless a promised guest depends on them" {
   set_time_limit(120s)
   for_each_hotel(given => check_redirections(with_workable_lists(given)))
   for seed in 0..2000 {
@@ -291,12 +294,12 @@ test "with promises, they keep more or do the same, unless a promised guest depe
   }
 }
 
-test "a promise that's past due counts as kept in that, if its room was ready in time" {
+test "redirections pay where promises are past due, and some rooms were ready in time for them" {
   set_time_limit(120s)
   for seed in 0..2000 { check_redirections(late_hotel(seed, 12, 10, 1 + seed % 4)) }
 }
 
-test "they pay with shifts and breaks too" {
+test "redirections pay with shifts and breaks" {
   set_time_limit(120s)
   for seed in 0..1000 {
     hotel = with_breaks(seed, crowded_hotel(seed, 12, 8, 1 + seed % 4))
@@ -305,7 +308,7 @@ test "they pay with shifts and breaks too" {
   }
 }
 
-test "they pay with VIPs too, whose minutes count the same as anyone's" {
+test "redirections pay with VIPs, whose minutes count the same as anyone's" {
   set_time_limit(120s)
   for seed in 0..1500 {
     for given in [late_hotel(seed, 12, 8, 1 + seed % 4), random_hotel(seed, 7, 6, 2)] {
@@ -316,7 +319,7 @@ test "they pay with VIPs too, whose minutes count the same as anyone's" {
   }
 }
 
-test "they gain something even where they cost nothing" {
+test "redirections gain something even where they cost nothing" {
   set_time_limit(120s)
   for seed in 0..2000 {
     check_redirections(Hotel {
@@ -333,7 +336,7 @@ test "redirections pay under any policy" (seed: Int, policy: hotel.Policy) {
 }
 
 // The tests in allocation.tests try every sharing, so their hotels are too small for long chains.
-test "in larger hotels too, nobody is left out who could be housed with the same promises kept" {
+test "in larger hotels, nobody is left out who could be housed with the same promises kept" {
   set_time_limit(120s)
   (has_past_promises, has_vips) = each((false, false), (true, false), (true, true))
   for seed in 0..300 {

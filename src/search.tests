@@ -1,7 +1,9 @@
 import random
 import ./clock
 import ./early_guests
-import ./fixtures { crowded_hotel, late_hotel, random_hotel, rushed_hotel, with_breaks, with_vips }
+import ./fixtures {
+  crowded_hotel, late_hotel, mixed_rushed_hotel, random_hotel, rushed_hotel, with_breaks, with_vips,
+}
 import ./hotel { Hotel, Party }
 import ./model { all_lists, lists_of, most_kept, promises_kept, waiting_rooms, with_room_moved }
 import ./planner { plan }
@@ -25,14 +27,17 @@ test "in small hotels, no other lists keep more promises" {
   for_each_small_hotel(3000, check_no_lists_keep_more)
 }
 
-test "nor when the promises need every room, with up to three attendants and five dirty rooms" {
+test "in small hotels whose promises need every room, no other lists keep more promises" {
   set_time_limit(120s)
   for seed in 0..1200 {
     check_no_lists_keep_more(rushed_hotel(seed, 2 + seed % 4, 1 + seed % 3))
   }
 }
 
-test "nor when the promises compete, under any policy" (seed: Int, policy: hotel.Policy) {
+test "in small hotels whose promises compete, no other lists keep more under any policy" (
+  seed: Int,
+  policy: hotel.Policy,
+) {
   check_no_lists_keep_more(Hotel { ..crowded_hotel(seed, 5, 6, 3), policy })
 }
 
@@ -66,7 +71,7 @@ fn tight_hotel(seed: Int, dirty_count: Int, attendant_count: Int) -> Hotel {
   hotel
 }
 
-test "nor with shifts and breaks" {
+test "in small hotels with shifts and breaks, no other lists keep more promises" {
   set_time_limit(120s)
   for seed in 0..1200 {
     check_no_lists_keep_more(with_breaks(seed, rushed_hotel(seed, 2 + seed % 4, 1 + seed % 3)))
@@ -112,7 +117,7 @@ fn check_no_handover_keeps_more(hotel: Hotel) {
   }
 }
 
-test "nor one that's kept if an attendant hands a room over, and cleans one that was left dirty" {
+test "in larger hotels, no promise is missed that handing a room over and cleaning another would keep" {
   set_time_limit(120s)
   for seed in 0..600 {
     hotel = if seed % 2 == 0 { rushed_hotel(seed, 10, 5) } else { rushed_hotel(seed, 7, 2) }
@@ -121,10 +126,10 @@ test "nor one that's kept if an attendant hands a room over, and cleans one that
 }
 
 // Fitting in the early guests reorders the rooms of the promises that have time to spare.
-test "both hold where the guests with promises come early" {
+test "where promised guests come early, no move or handover keeps more promises" {
   set_time_limit(120s)
   for seed in 0..3000 {
-    var hotel = fixtures.short_handed_hotel(seed, 8 + seed % 8)
+    var hotel = fixtures.full_lobby_hotel(seed, 8 + seed % 8)
     for edit party in hotel.parties {
       party.promised = party.promised else clock.Time(Int(party.arrival) + 90)
     }
@@ -134,7 +139,7 @@ test "both hold where the guests with promises come early" {
   }
 }
 
-test "both hold with shifts and breaks" {
+test "with shifts and breaks, no move or handover keeps more promises" {
   set_time_limit(120s)
   for seed in 0..2000 {
     (dirty_count, attendant_count) = (6 + seed % 7, 1 + seed % 4)
@@ -190,27 +195,15 @@ fn check_no_lists_house_more(hotel: Hotel, allows_excuse: Bool = false) {
   }
 }
 
-// Some of the promises are missed anyway, and some parties have none.
-fn short_staffed_hotel(seed: Int, dirty_count: Int, attendant_count: Int) -> Hotel {
-  var rng = random.new(~seed), hotel = rushed_hotel(seed, dirty_count, attendant_count)
-  for edit party in hotel.parties {
-    if rng.chance(0.6) {
-      party.promised = if rng.chance(0.3) { hotel.now } else { none }
-    }
-  }
-
-  hotel
-}
-
 test "in small hotels, no other lists house more parties with the same promises kept" {
   set_time_limit(120s)
   for_each_small_hotel(1000, hotel => check_no_lists_house_more(hotel))
 }
 
-test "nor when the parties need every room" {
+test "in small hotels whose parties need every room, no other lists house more" {
   set_time_limit(120s)
   for seed in 0..1200 {
-    check_no_lists_house_more(short_staffed_hotel(seed, 2 + seed % 4, 1 + seed % 3))
+    check_no_lists_house_more(mixed_rushed_hotel(seed, 2 + seed % 4, 1 + seed % 3))
   }
 }
 
@@ -251,7 +244,7 @@ test "in small hotels, nobody is left out for a later party, unless that spares 
   set_time_limit(120s)
   for_each_small_hotel(1000, check_nobody_is_passed_over)
   for seed in 0..1200 {
-    check_nobody_is_passed_over(short_staffed_hotel(seed, 2 + seed % 4, 1 + seed % 3))
+    check_nobody_is_passed_over(mixed_rushed_hotel(seed, 2 + seed % 4, 1 + seed % 3))
   }
 }
 
@@ -269,7 +262,7 @@ test "no lists keep more, house more or house an earlier party, where promises a
 test "no lists house more, or an earlier party, with shifts and breaks" {
   set_time_limit(120s)
   for seed in 0..1200 {
-    hotel = with_breaks(seed, short_staffed_hotel(seed, 2 + seed % 4, 1 + seed % 3))
+    hotel = with_breaks(seed, mixed_rushed_hotel(seed, 2 + seed % 4, 1 + seed % 3))
     check_no_lists_house_more(hotel)
     check_nobody_is_passed_over(hotel)
   }
@@ -278,10 +271,7 @@ test "no lists house more, or an earlier party, with shifts and breaks" {
 test "no lists keep more promises or house more parties, with VIPs" {
   set_time_limit(120s)
   for seed in 0..800 {
-    for given in [
-      late_hotel(seed, 7, 6, 2),
-      short_staffed_hotel(seed, 2 + seed % 4, 1 + seed % 3),
-    ] {
+    for given in [late_hotel(seed, 7, 6, 2), mixed_rushed_hotel(seed, 2 + seed % 4, 1 + seed % 3)] {
       var hotel = with_vips(seed, given)
       if waiting_rooms(hotel).size > 5 { continue }
       for edit party in hotel.parties {

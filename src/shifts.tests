@@ -53,7 +53,7 @@ test "an unfinished room is finished even after the shift ends, and nothing more
     """
 }
 
-test "redirecting an attendant who hasn't started has to pay too" {
+test "redirecting an attendant who hasn't started has to pay" {
   (redirect_minutes, is_redirected) = each((30, true), (31, false))
   cy = Attendant { ..attendant("Cy", 1, ["101", "102"]), starts: time("17:00") }
   rooms = [room("101", :dirty), room("102", :dirty, ["view"])]
@@ -82,6 +82,9 @@ test "each room and break is timed as the model says" {
   }
 }
 
-test "and so under any policy" (seed: Int, policy: Policy) {
+test "under any policy, each room and break is timed as the model says" (
+  seed: Int,
+  policy: Policy,
+) {
   check_against_model(Hotel { ..with_breaks(seed, fixtures.crowded_hotel(seed, 12, 8, 3)), policy })
 }

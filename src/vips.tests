@@ -178,7 +178,7 @@ test "with time for only one guest's room, it's the VIP's, unless that takes a r
   expect cleaned(hotel) == list
 }
 
-test "but two other guests are housed sooner than one VIP" {
+test "with time for a VIP's room or two other guests' rooms, the two are housed" {
   kings = [waiting("Ito", "11:55", ["king"]), waiting("Silva", "11:55", ["king"])]
   var hotel = suite_and_kings([], kings)
   hotel.attendants[0].work_minutes_left = 60
@@ -260,7 +260,7 @@ test "in small hotels, no lists that redirect nobody give a VIP a sooner room" {
   }
 }
 
-test "nor one whose promise has passed" {
+test "in small hotels, no lists that redirect nobody give a late VIP a sooner room" {
   set_time_limit(120s)
   for seed in 0..1500 {
     check_vip_is_soonest(with_one_late_vip(random_hotel(seed, 7, 5, 2)))
@@ -268,7 +268,7 @@ test "nor one whose promise has passed" {
   }
 }
 
-test "the check fails a plan that gives a like guest a sooner room, or the only one" {
+test "the check of rule 14 fails a plan that gives a like guest a sooner room, or the only one" {
   parties = [waiting("Ito", "11:00", ["king", "view"]), waiting("Roy", "11:50", ["view", "king"])]
   rooms = [room("101", :ready, ["king", "view"]), room("102", :dirty, ["king", "view"])]
   var hotel = at_noon(rooms, parties, [attendant("Ana", 1, left: each(0, 30))])
@@ -388,11 +388,11 @@ test "the only VIP doesn't wait longer for being marked" {
     """
 }
 
-// Visits short-handed hotels, from those that are just too large to try all lists for to some with
-// over 50 parties.
+// Visits hotels with full lobbies, from those that are just too large to try all lists for to some
+// with over 50 parties.
 fn for_each_larger_hotel<E>(check: fn(Int, Hotel) fails E) {
   for seed in 0..1500 {
-    hotel = fixtures.short_handed_hotel(seed, if seed < 6 { 80 } else { 7 + seed % 10 })
+    hotel = fixtures.full_lobby_hotel(seed, if seed < 6 { 80 } else { 7 + seed % 10 })
     check(seed, if seed % 4 == 0 { with_breaks(seed, hotel) } else { hotel })
   }
 }

@@ -1,4 +1,4 @@
-// Nobody waits for nobody's gain.
+// Rule 17: a finished plan leaves no free change unmade.
 import ./allocation { Demand }
 import ./fixtures { at_noon, attendant, came, expected, printed, room, time, vip, waiting }
 import ./hotel { Hotel, Party }
@@ -33,7 +33,7 @@ test "an attendant doesn't wait for a departure while empty rooms are dirty" {
     """
 }
 
-test "nor does one who's redirected anyway, in a larger hotel" {
+test "in a larger hotel, an attendant who's redirected anyway doesn't wait for a departure" {
   rooms = [
     room("201", :dirty),
     room("202", :dirty, minutes: 40),
@@ -104,7 +104,7 @@ test "VIPs don't wait while an attendant is idle" {
     """
 }
 
-test "a new redirection still has to pay" {
+test "a change that redirects an attendant isn't free, and has to pay" {
   rooms = [room("101", :dirty, minutes: 45), room("102", :dirty)]
   parties = [waiting("Ito", "11:50")]
   expect printed(at_noon(rooms, parties, [attendant("Ana", 1, ["101", "102"])])) == """
@@ -153,7 +153,7 @@ fn any_hotel(seed: Int, room_count: Int) -> Hotel {
     0 => fixtures.random_hotel(seed, room_count, room_count, 1 + seed % 3)
     1 => fixtures.late_hotel(seed, room_count, room_count, 1 + seed % 3)
     2 => fixtures.rushed_hotel(seed, room_count, 1 + seed % 3)
-    else => fixtures.short_handed_hotel(seed, room_count)
+    else => fixtures.full_lobby_hotel(seed, room_count)
   }
 
   if seed / 15 % 2 == 0 { hotel = fixtures.with_breaks(seed, hotel) }
@@ -176,22 +176,22 @@ fn check_no_move_is_free(hotel: Hotel) {
   }
 }
 
-test "in larger hotels, no move of one room is" {
+test "in larger hotels, no move of one room is a free change" {
   set_time_limit(120s)
   for seed in 0..1200 { check_no_move_is_free(any_hotel(seed, 7 + seed % 14)) }
 }
 
-test "nor with just 50 parties" {
+test "with exactly 50 parties, no move of one room is a free change" {
   set_time_limit(120s)
   for seed in 0..6 {
-    var hotel = fixtures.short_handed_hotel(seed, 100)
+    var hotel = fixtures.full_lobby_hotel(seed, 100)
     hotel.parties.truncate(50)
     hotel.attendants.truncate(8)
     check_no_move_is_free(hotel)
   }
 }
 
-test "nor under any policy" (seed: Int, policy: hotel.Policy) {
+test "under any policy, no move of one room is a free change" (seed: Int, policy: hotel.Policy) {
   check_no_move_is_free(Hotel { ..any_hotel(seed, 10), policy })
 }
 
