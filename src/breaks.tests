@@ -122,6 +122,21 @@ fn is_suite_ready_first(hotel: Hotel) -> Bool {
   plan(hotel).answers[0] is :placed(stay) and stay.ready_at == minute("13:40")
 }
 
+test "a spare room fills the time before a break, and the change of floor is made for it" {
+  rooms = [room("201", :dirty, ["suite"]), room("202", :dirty, minutes: 20)]
+  parties = [promised("Silva", "13:40", ["suite"])]
+  ana = Attendant { ..attendant("Ana", 1), breaks: [pause(30, "12:30")] }
+  expect printed(at_noon(rooms, parties, [ana])) == """
+    Desk at 12:00
+      Silva  due 13:40  201  ready 13:40, no wait  promised 13:40, kept
+
+    Ana: 55 of 240 min
+      12:05-12:25  202    go to floor 2
+      12:30-13:00  break
+      13:00-13:30  201
+    """
+}
+
 test "a room that nobody needs is cleaned first, if changing floors before a break keeps a promise" {
   expect is_suite_ready_first(suite_after_break(promised("Silva", "13:40")))
 }

@@ -71,6 +71,64 @@ test "the desk is told of each promise that can't be kept" with scenarios {
   })
 }
 
+test "the desk is told of a key, an overdue inspection, and both reasons for having no room"
+    with scenarios {
+  input = `
+    {"now": "12:00",
+     "rooms": [{"number": "101", "floor": 1, "state": "ready", "features": ["king", "view"]},
+               {"number": "102", "floor": 1, "state": "ready", "features": ["king"]},
+               {"number": "103", "floor": 1, "state": {"cleaned": "11:00"}, "features": ["twin"]},
+               {"number": "104", "floor": 1, "state": "unavailable", "features": ["suite"]}],
+     "parties": [{"name": "Ito", "arrival": "11:30", "is_here": true, "needs": ["king"]},
+                 {"name": "Roy", "arrival": "11:40", "is_here": true, "needs": ["twin"]},
+                 {"name": "Silva", "arrival": "11:45", "is_here": true, "needs": ["suite"]},
+                 {"name": "Lee", "arrival": "14:00", "promised": "14:00", "needs": ["pool"]}]}
+    `
+  scenarios.run(main, autostart: false, files: [("hotel.json", input)], () => {
+    result = run_command("hotel.json")
+    expect result.exit_code == 0 and result.stdout.trim_end() == """
+      Desk at 12:00
+        Ito    here 11:30  102  give the key
+        Roy    here 11:40  103  ready 12:01, wait 1 min
+        Silva  here 11:45  -    no room left
+        Lee    due 14:00   -    no room suits            promised 14:00, BROKEN
+      """
+  })
+}
+
+test "a policy is read, and its times can run past midnight" with scenarios {
+  with_tool(() => {
+    input = `
+      {"now": "23:45",
+       "rooms": [{"number": "201", "floor": 2, "state": "dirty"}],
+       "parties": [{"name": "Ito", "arrival": "23:40", "is_here": true, "promised": "24:40"}],
+       "attendants": [{"name": "Ana", "floor": 1, "work_minutes_left": 60}],
+       "policy": {"inspection_minutes": 15, "floor_change_minutes": 10}}
+      `
+    result = run_command("", input: input)
+    expect result.exit_code == 0 and result.stdout.trim_end() == """
+      Desk at 23:45
+        Ito  here 23:40  201  ready 24:40, wait 55 min  promised 24:40, kept
+
+      Ana: 40 of 60 min
+        23:55-24:25  201  go to floor 2
+      """
+  })
+}
+
+test "a misspelled field and a missing file are each named" with scenarios {
+  with_tool(() => {
+    input = `
+      {"now": "12:00",
+       "rooms": [{"number": "101", "floor": 1, "state": "ready"}],
+       "parties": [{"name": "Ito", "arrival": "13:00", "promissed": "13:00"}]}
+      `
+    expect run_command("", input: input)
+      == refusal(1, `"parties[0]": line 3: promissed isn't allowed here. Did you mean promised?`)
+    expect run_command("missing.json") == refusal(2, `"missing.json": no such file or folder`)
+  })
+}
+
 test "bad input is refused, with a reason" with scenarios {
   with_tool(() => {
     expect run_command("x") == refusal(2, `"x": no such file or folder`)

@@ -110,6 +110,29 @@ test "times can run past midnight" {
   expect placement(hotel, 0).ready_at == minute("24:25")
 }
 
+test "a party is left out if one attendant is past their limit and the other can't change floors" {
+  rooms = [room("101", :dirty), room("102", :dirty)]
+  parties = [waiting("Ito", "11:30"), waiting("Roy", "11:40")]
+  ana = Attendant {
+    ..attendant("Ana", 1, ["102"], left: 10),
+    unfinished: Unfinished { room: "101", minutes_left: 20 },
+  }
+
+  ben = Attendant { ..attendant("Ben", 2), floor_changes_left: 0 }
+  expect printed(at_noon(rooms, parties, [ana, ben])) == """
+    Desk at 12:00
+      Ito  here 11:30  101  ready 12:30, wait 30 min
+      Roy  here 11:40  -    no room left
+
+    Ana: 20 of 10 min
+      12:00-12:20  101  finish first
+
+    Ben: 0 of 240 min
+
+    Left dirty: 102
+    """
+}
+
 // The only accessible room is ready, and a plain one will be at 12:05. Ito is here, and can use
 // either.
 fn one_accessible(ito_promised: Str, take other: Party) -> Hotel {

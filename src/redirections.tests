@@ -46,6 +46,21 @@ test "an attendant isn't redirected for a gain that a spare room then takes away
     """
 }
 
+test "an attendant is redirected to save exactly redirect_minutes" {
+  rooms = [room("101", :dirty), room("102", :dirty, ["view"])]
+  parties = [waiting("Ito", "11:50", ["view"])]
+  var hotel = at_noon(rooms, parties, [attendant("Ana", 1, ["101", "102"])])
+  hotel.policy.redirect_minutes = 30
+  expect printed(hotel) == """
+    Desk at 12:00
+      Ito  here 11:50  102  ready 12:40, wait 40 min
+
+    Ana: 60 of 240 min, REDIRECTED
+      12:00-12:30  102
+      12:30-13:00  101
+    """
+}
+
 // Ben has to be redirected for Silva. Redirecting Ana as well gets Roy a room five minutes sooner.
 test "a promise that's kept pays for one redirection, and not for another beside it" {
   (redirect_minutes, redirected, late_minutes) = each((5, [true, true], 20), (6, [false, true], 25))

@@ -129,6 +129,19 @@ test "a VIP who isn't here yet is planned for like anyone else" {
     """
 }
 
+test "a VIP doesn't get the ready room if a promise would be missed by a minute without it" {
+  rooms = [room("101", :inspected(time("11:00"))), room("102", :departing(time("13:00")))]
+  parties = [vip(waiting("Roy", "11:50")), promised("Okafor", "13:39")]
+  expect printed(at_noon(rooms, parties, [attendant("Ana", 1)])) == """
+    Desk at 12:00
+      Roy (VIP)  here 11:50  102  ready 13:40, wait 100 min
+      Okafor     due 13:39   101  ready, hold it             promised 13:39, kept
+
+    Ana: 30 of 240 min
+      13:00-13:30  102
+    """
+}
+
 // Returns the rooms on the first attendant's round.
 fn cleaned(hotel: Hotel) -> Text {
   lists_of(plan(hotel))[0].map(room => hotel.rooms[room].number).join(" ")
