@@ -6,6 +6,7 @@
 import ./contest
 import ./hotel { Hotel, Party, Room }
 import ./matching { Matching, Offer, any_time, no_worse_by, nobody_loses }
+import ./positions
 import ./rules
 
 // Later than any room is ready, and still safe to add a wait to.
@@ -89,10 +90,10 @@ pub fn Demand.new(hotel: Hotel) -> Demand {
 
   due = hotel.parties.map(party => due_time(hotel, party))
   waits_from = hotel.parties.map(party => waiting_start(hotel, party))
-  arrivals = positions(hotel.parties.size).sorted_by(party => waits_from[party])
+  arrivals = positions.up_to(hotel.parties.size).sorted_by(party => waits_from[party])
 
   // Equal promises stay in the order that they're listed, so coming early can't win one.
-  promised = positions(hotel.parties.size)
+  promised = positions.up_to(hotel.parties.size)
     .filter(party => due[party] is not none)
     .sorted_by(party => hotel.parties[party].promised.map(time => Int(time)) else any_time)
   Demand {
@@ -135,8 +136,6 @@ pub fn Demand.precedence(self) -> List<Int> {
   precedence
 }
 
-fn positions(count: Size) -> List<Size> { List.filled_by(count, index => index) }
-
 fn has_same_needs(a: Party, b: Party) -> Bool { a.needs == b.needs and a.room == b.room }
 
 pub fn suits(room: Room, party: Party) -> Bool {
@@ -148,7 +147,7 @@ pub fn suits(room: Room, party: Party) -> Bool {
 fn suitable_rooms(hotel: Hotel, party: Party) -> List<Size> {
   claim all_suit(hotel, result, party)
 
-  positions(hotel.rooms.size)
+  positions.up_to(hotel.rooms.size)
     .filter(room => suits(hotel.rooms[room], party))
     .sorted_by(room => hotel.rooms[room].features.size)
 }

@@ -3,7 +3,7 @@ import ./fixtures {
   at_noon, crowded_hotel, expected, late_hotel, minute, promised, random_hotel, room, time, vip,
   waiting,
 }
-import ./model
+import ./model { indexes }
 import ./planner
 
 fn serve_all(hotel: Hotel, ready_at: [Int?]) -> Matching {
@@ -169,7 +169,7 @@ fn is_kept(hotel: Hotel, party: Party, ready_at: Int?) -> Bool {
 }
 
 fn promises_kept(hotel: Hotel, outcome: [Int?]) -> Int {
-  positions(outcome.size).count(party => is_kept(hotel, hotel.parties[party], outcome[party]))
+  indexes(outcome.size).count(party => is_kept(hotel, hotel.parties[party], outcome[party]))
 }
 
 fn waits_longest_first(hotel: Hotel, outcome: [Int?]) -> List<Int> {
@@ -237,7 +237,7 @@ data Merit {
 Merit is Ordered
 
 fn merit(hotel: Hotel, outcome: [Int?]) -> Merit {
-  fates = positions(outcome.size)
+  fates = indexes(outcome.size)
     .filter_map(party => (Int(try hotel.parties[party].promised), party))
     .sorted()
     .map(
@@ -287,8 +287,7 @@ test "no guest could be less late, unless another were later or fewer had rooms"
     for other in others {
       if housed(other) < housed(told) or merit(hotel, other) != merit(hotel, told) { continue }
       other_late = lateness(hotel, other)
-      expect other_late == late
-        or positions(late.size).any(party => other_late[party] > late[party])
+      expect other_late == late or indexes(late.size).any(party => other_late[party] > late[party])
     }
   })
 }
@@ -301,7 +300,7 @@ test "with VIPs, no other sharing keeps more promises, houses more, or makes a l
     (told, ready_at) =
       (model.told_times(hotel, made), model.ready_times(hotel, model.lists_of(made)))
     late = lateness(hotel, told)
-    due_vips = positions(6).filter(index => {
+    due_vips = indexes(6).filter(index => {
       party = hotel.parties[index]
       party.is_vip and party.is_here and party.promised is some(at) and at <= hotel.now
     })
@@ -312,7 +311,7 @@ test "with VIPs, no other sharing keeps more promises, houses more, or makes a l
       expect housed(other) <= housed(told)
       if housed(other) < housed(told) { continue }
       other_late = lateness(hotel, other)
-      for parties in [due_vips, positions(6)] {
+      for parties in [due_vips, indexes(6)] {
         expect parties.all(party => other_late[party] == late[party])
           or parties.any(party => other_late[party] > late[party])
       }
@@ -353,7 +352,7 @@ test "promises are shared by rule 7 however the needs overlap, and whenever the 
 // Lower is better: more parties have rooms, then the earlier VIPs do, then their longest waits are
 // shorter, and then the earlier of the rest have rooms. A tie goes to the first listed.
 fn vip_demerit(hotel: Hotel, outcome: [Int?]) -> (Int, List<Bool>, List<(Int, Int)>, List<Bool>) {
-  in_order = positions(outcome.size).sorted_by(index => {
+  in_order = indexes(outcome.size).sorted_by(index => {
     party = hotel.parties[index]
     Int(if party.is_here { party.arrival } else { max(party.arrival, hotel.now) })
   })

@@ -2,6 +2,7 @@
 import ./allocation { Demand, far_off }
 import ./hotel { Hotel }
 import ./matching { Matching, Offer, any_time }
+import ./positions
 import ./rounds { Housekeeping, Schedule }
 import ./rules
 
@@ -95,7 +96,7 @@ pub fn Goal.everyone(demand: Demand, promises: Matching) -> Goal {
   })
 
   Goal {
-    parties: List.filled_by(demand.due.size, party => party),
+    parties: positions.up_to(demand.due.size),
     helped: early,
     deadline: demand.deadlines(promises),
     waits_from: demand.waits_from,
@@ -126,7 +127,7 @@ pub fn Goal.most_rooms(demand: Demand, before: Matching) -> Goal {
   })
 
   Goal {
-    parties: List.filled_by(demand.due.size, party => party),
+    parties: positions.up_to(demand.due.size),
     helped: demand.arrivals.filter(
       party => demand.due[party] is none or deadline[party] == any_time
     ),

@@ -7,13 +7,13 @@ import ./drafts { Day, Draft }
 import ./hotel { Hotel, Party }
 import ./last_look
 import ./pledges { Pledge }
+import ./positions
 import ./redirections
 import ./vips { Terms }
 
 // Only the marks of those who are here change a plan.
 pub fn vips_in_lobby(hotel: Hotel) -> List<Size> {
-  List
-    .filled_by(hotel.parties.size, party => Size(party))
+  positions.up_to(hotel.parties.size)
     .filter(party => hotel.parties[party].is_vip and hotel.parties[party].is_here)
 }
 

@@ -3,7 +3,7 @@
 // A full Draft is too slow to make for every change, so each is estimated as if the other parties
 // kept their rooms. A wrong estimate can cost a good plan, but can't break a rule.
 import ./drafts { Cost, Day, Draft, Goal }
-import ./rounds { Progress }
+import ./rounds { Progress, after_inspection }
 
 // A draft, and what a move may do to it.
 pub data Scope { day: read Day, goal: read Goal, draft: read Draft, may_redirect: Bool }
@@ -200,7 +200,7 @@ fn Scope.each_insertion(self, base: Base, lead: Lead, visit: fn(Size, Estimate))
       if may_go_on { continue } else { return }
     }
 
-    ready_at = stop.finish + hotel.policy.inspection_minutes
+    ready_at = after_inspection(hotel, stop.finish)
     gain = lead.taker.relief.plus(@change(lead.taker.party, ready_at))
     if gain >= Cost {} {
       if may_go_on { continue } else { return }
@@ -223,7 +223,7 @@ fn Scope.clean(self, edit progress: Progress, base: Base, room: Size, lead: Lead
   stop = progress.clean(hotel, hotel.attendants[base.attendant], room)
   holder = @draft.matching.holder[room] else return Cost {}
   if holder == lead.taker.party { return Cost {} }
-  @change(holder, stop.map(made => made.finish + hotel.policy.inspection_minutes))
+  @change(holder, stop.map(made => after_inspection(hotel, made.finish)))
 }
 
 // Much of a search's time is spent here, often on a room whose time is the same.

@@ -7,6 +7,7 @@ import ./drafts { Day, Draft, Goal }
 import ./early_guests
 import ./hotel { Hotel }
 import ./matching { Offer }
+import ./positions
 import ./rules
 import ./spare_time
 
@@ -79,9 +80,8 @@ fn better_rival(day: Day, draft: Draft, steady: List<List<Size>>?, promises: [Of
 pub fn rivals(day: Day, lists: [List<Size>], steady: List<List<Size>>?) -> List<Draft> {
   claim every rival in result { day.is_valid(rival) }
 
-  redirected = List
-    .filled_by(lists.size, attendant => Size(attendant))
-    .filter(attendant => day.redirects(attendant, lists[attendant]))
+  redirected =
+    positions.up_to(lists.size).filter(attendant => day.redirects(attendant, lists[attendant]))
   var found = List<Draft>()
   for attendant in redirected { found.push(share(day, put_back(day, lists, [attendant]))) }
   if redirected.size > 1 { found.push(share(day, put_back(day, lists, redirected))) }

@@ -5,7 +5,7 @@
 // may take the room from another party, or push another's room off a list. That party is then given
 // a room in the same way, and so on, until nobody is displaced.
 import ./drafts { Day, Draft }
-import ./rounds { Progress }
+import ./rounds { Progress, after_inspection }
 
 // A chain so far. It serves as many parties as the draft did, and `party` is next to need a room.
 data Chain {
@@ -214,5 +214,5 @@ fn Search.fit(self, chain: Chain, opening: Opening, room: Size) -> List<Size>? {
 fn Search.clean(self, edit progress: Progress, opening: Opening, room: Size, party: Size?) -> Bool {
   hotel = @day.housekeeping.hotel
   stop = progress.clean(hotel, hotel.attendants[opening.attendant], room) else return false
-  party is not some(waiting) or stop.finish + hotel.policy.inspection_minutes <= @deadline(waiting)
+  party is not some(waiting) or after_inspection(hotel, stop.finish) <= @deadline(waiting)
 }

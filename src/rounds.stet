@@ -5,6 +5,7 @@
 // midnight.
 import ./hotel { Attendant, Break, Floor, Hotel, Room }
 import ./matching { Offer }
+import ./positions
 import ./rules
 
 pub data Stop { room: Size, start: Int, finish: Int }
@@ -161,6 +162,11 @@ pub fn cleanable_from(hotel: Hotel, room: Room) -> Int? {
   }
 }
 
+// Returns when a room is ready, if its cleaning is finished at this time.
+pub fn after_inspection(hotel: Hotel, finish: Int) -> Int {
+  finish + hotel.policy.inspection_minutes
+}
+
 // Returns when a room passes inspection if nobody starts on another, or none if it won't.
 fn ready_unaided(hotel: Hotel, room: Room) -> Int? {
   claim result == rules.unaided_time(hotel, room)
@@ -170,10 +176,10 @@ fn ready_unaided(hotel: Hotel, room: Room) -> Int? {
     :ready => now
     :inspected(at) => Int(at)
     // However overdue its inspection is, the room isn't ready yet.
-    :cleaned(at) => max(Int(at) + hotel.policy.inspection_minutes, now + 1)
+    :cleaned(at) => max(after_inspection(hotel, Int(at)), now + 1)
     :dirty | :departing(_) => {
       cleaner = try hotel.attendants.first_where(attendant => is_in(attendant, room))
-      now + (try cleaner.unfinished).minutes_left + hotel.policy.inspection_minutes
+      after_inspection(hotel, now + (try cleaner.unfinished).minutes_left)
     }
     :unavailable => none
   }
@@ -211,14 +217,14 @@ pub fn Housekeeping.needs_attendant(self, room: Size) -> Bool {
 }
 
 pub fn Housekeeping.waiting_rooms(self) -> List<Size> {
-  List.filled_by(@unaided.size, room => Size(room)).filter(room => @needs_attendant(room))
+  positions.up_to(@unaided.size).filter(room => @needs_attendant(room))
 }
 
 // No list makes a waiting room ready sooner than this.
 pub fn Housekeeping.soonest(self, index: Size) -> Offer {
   room = @hotel.rooms[index]
   start = cleanable_from(@hotel, room) else panic("the room is waiting to be cleaned")
-  Offer { room: index, ready_at: start + room.cleaning_minutes + @hotel.policy.inspection_minutes }
+  Offer { room: index, ready_at: after_inspection(@hotel, start + room.cleaning_minutes) }
 }
 
 // Returns the waiting rooms that one attendant's list makes ready, less any that don't fit.
@@ -249,7 +255,7 @@ fn Housekeeping.offers_after(
   offers.reserve(list.size)
   for room in list {
     stop = progress.clean(@hotel, @hotel.attendants[attendant], room) else continue
-    offers.push(Offer { room, ready_at: stop.finish + @hotel.policy.inspection_minutes })
+    offers.push(Offer { room, ready_at: after_inspection(@hotel, stop.finish) })
   }
 
   offers
@@ -329,7 +335,7 @@ fn walk(hotel: Hotel, attendant: Attendant, list: [Size], edit ready_at: List<In
     free_at = progress.time
     stop = progress.clean(hotel, attendant, room) else continue
     take_breaks(attendant, free_at, progress.breaks_taken, edit breaks)
-    ready_at[room] = stop.finish + hotel.policy.inspection_minutes
+    ready_at[room] = after_inspection(hotel, stop.finish)
     stops.push(stop)
   }
 

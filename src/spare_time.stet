@@ -1,5 +1,6 @@
 // Fills the end of each list with rooms that no party is waiting for.
 import ./drafts { Day }
+import ./positions
 import ./rounds { Progress }
 
 // Returns the lists with rooms added to their ends. Whoever is free soonest chooses next.
@@ -21,7 +22,7 @@ pub fn fill_if(
     progress.push(reached)
   }
 
-  var working = List.filled_by(filled.size, attendant => Size(attendant))
+  var working = positions.up_to(filled.size)
   while working.find_min_by(attendant => progress[attendant].time) is some(turn) {
     attendant = working[turn]
     if choose(day, attendant, progress[attendant], dirty) is some(choice) {
