@@ -201,6 +201,12 @@ pub fn Day.redirects(self, attendant: Size, list: [Size]) -> Bool {
   list.first_items(@standing[attendant].size) != @standing[attendant]
 }
 
+// Returns how many rooms at the front of the list have to stay there, if changing it is to make no
+// new redirection.
+pub fn Day.fixed_count(self, attendant: Size, list: [Size]) -> Size {
+  if @redirects(attendant, list) { 0 } else { @standing[attendant].size }
+}
+
 // Is any attendant still following a list that they had?
 pub fn Day.could_redirect(self, draft: Draft) -> Bool {
   for attendant, list in @standing {

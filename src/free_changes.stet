@@ -148,7 +148,7 @@ fn Search.try_all_moves(edit self) {
     var rest = copy lists, release = Change {}
     donor = lists.find_where(list => list.has(room))
     if donor is some(from) {
-      if lists[from][..@fixed(from)].has(room) { continue }
+      if lists[from][..@day.fixed_count(from, lists[from])].has(room) { continue }
       rest[from].retain(other => other != room)
       release = Change { before: copy @offers[from], after: housekeeping.offers(from, rest[from]) }
       if @may_be_free(release) { @consider(rest) }
@@ -179,7 +179,7 @@ fn Search.try_putting_in(
 ) {
   (housekeeping, list) = (@day.housekeeping, lists[attendant])
   var change = Change { before: copy @offers[attendant] }
-  for position in @fixed(attendant)..=last {
+  for position in @day.fixed_count(attendant, @start.lists[attendant])..=last {
     longer = list[..position] + [room] + list[position..]
     change.after = housekeeping.offers(attendant, longer)
     if not change.after.any(offer => offer.room == room) { continue }
@@ -189,11 +189,6 @@ fn Search.try_putting_in(
     moved[attendant] = longer
     @consider(moved)
   }
-}
-
-// How many rooms at the front of the attendant's list have to stay there.
-fn Search.fixed(self, attendant: Size) -> Size {
-  if @start.redirected[attendant] { 0 } else { @day.standing[attendant].size }
 }
 
 fn Search.consider(edit self, lists: [List<Size>]) {

@@ -3,6 +3,7 @@
 // A full Draft is too slow to make for every change, so each is estimated as if the other parties
 // kept their rooms. A wrong estimate can cost a good plan, but can't break a rule.
 import ./drafts { Cost, Day, Draft, Goal }
+import ./openings { Opening }
 import ./rounds { Progress, after_inspection }
 
 // A draft, and what a move may do to it.
@@ -19,15 +20,6 @@ data Lead {
   cost: Cost,    // of taking it from them
 }
 
-// A list that a room could be put into, without the rooms that nobody is waiting for. `spare_time`
-// puts those back later.
-data Base {
-  attendant: Size,
-  rooms: List<Size>,
-  fixed: Size,  // how many rooms at its front have to stay there
-  cost: Cost,   // of redirecting the attendant
-}
-
 // Ties go to the move that changes floors less, and then to the one that wastes less time.
 data Estimate { cost: Cost, floor_changes: Int, minutes_added: Int, ready_at: Int }
 
@@ -41,21 +33,16 @@ pub fn Scope.best_moves(self, party: Size, count: Size) -> List<Move> {
 
   leads = @leads(party)
   var best = List<Move>()
-  for base in @bases() {
+  for opening in @openings() {
     for lead in leads {
-      @each_insertion(base, lead, (position, estimate) => {
+      @each_insertion(opening, lead, (position, estimate) => {
         if best.size == count and best.last() is some(worst) and worst.estimate <= estimate {
           return
         }
 
-        var list = copy base.rooms
-        list.insert(position, lead.room)
-        if base.rooms.find(lead.room) is some(was) {
-          _ = list.remove(if was < position { was } else { was + 1 })
-        }
-
+        list = opening.with_room(lead.room, position)
         rank = best.partition_point(move => move.estimate <= estimate)
-        best.insert(rank, Move { room: lead.room, attendant: base.attendant, list, estimate })
+        best.insert(rank, Move { room: lead.room, attendant: opening.attendant, list, estimate })
         best.truncate(count)
       })
     }
@@ -94,13 +81,11 @@ fn Scope.leads(self, party: Size) -> List<Lead> {
       }
 
       donor = @draft.lists.find_where(list => list.has(room))
-      cost = if donor is some(attendant) and @day.standing[attendant].has(room) {
-        @redirect_cost(attendant) else continue
-      } else {
-        Cost {}
-      }
-
-      leads.push(Lead { room, taker, donor, cost })
+      is_redirection = donor is some(attendant)
+        and not @draft.redirected[attendant]
+        and @day.standing[attendant].has(room)
+      if is_redirection and not @may_redirect { continue }
+      leads.push(Lead { room, taker, donor, cost: @price(is_redirection) })
     }
   }
 
@@ -144,58 +129,44 @@ fn Scope.takers(self, party: Size) -> List<Taker> {
   takers
 }
 
-// Returns none if the attendant may not be redirected.
-fn Scope.redirect_cost(self, attendant: Size) -> Cost? {
-  if @draft.redirected[attendant] { return Cost {} }
-  if not @may_redirect { return none }
-  Cost { minutes: @day.redirect_minutes() }
+fn Scope.price(self, is_redirection: Bool) -> Cost {
+  Cost { minutes: if is_redirection { @day.redirect_minutes() } else { 0 } }
 }
 
-fn Scope.bases(self) -> List<Base> {
-  var bases = List<Base>()
+fn Scope.openings(self) -> List<Opening> {
+  var openings = List<Opening>()
   for attendant, list in @draft.lists {
-    if not @draft.redirected[attendant] {
-      fixed = @day.standing[attendant].size
-      bases.push(Base {
-        attendant,
-        rooms: list[..fixed] + @wanted(list[fixed..]),
-        fixed,
-        cost: Cost {},
-      })
-
-      if fixed == 0 { continue }
+    openings.push(Opening.free(@day, attendant, list, @draft.matching.holder))
+    if @may_redirect and openings.last() is some(free) and free.fixed > 0 {
+      openings.push(free.unfixed(@draft.matching.holder))
     }
-
-    cost = @redirect_cost(attendant) else continue
-    bases.push(Base { attendant, rooms: @wanted(list), fixed: 0, cost })
   }
 
-  bases
-}
-
-fn Scope.wanted(self, rooms: [Size]) -> List<Size> {
-  rooms.filter(room => @draft.matching.holder[room] is not none)
+  openings
 }
 
 // Visits each position in the list where the room would help. Once it doesn't fit or doesn't help,
 // it won't any later, unless a break is in the way.
-fn Scope.each_insertion(self, base: Base, lead: Lead, visit: fn(Size, Estimate)) {
+fn Scope.each_insertion(self, opening: Opening, lead: Lead, visit: fn(Size, Estimate)) {
   hotel = @day.housekeeping.hotel
-  attendant = hotel.attendants[base.attendant]
-  is_own = lead.donor == base.attendant
-  if is_own and base.rooms[..base.fixed].has(lead.room) { return }
+  attendant = hotel.attendants[opening.attendant]
+  is_own = lead.donor == opening.attendant
+  if is_own and opening.is_fixed(lead.room) { return }
   var before = Progress(hotel, attendant)
-  var cost_before = if is_own { base.cost } else { base.cost.plus(lead.cost) }
+  var cost_before = @price(opening.redirects)
+  if not is_own { cost_before = cost_before.plus(lead.cost) }
 
-  for position in 0..=base.rooms.size {
+  for position in 0..=opening.rooms.size {
     if position > 0 {
-      if base.rooms[position - 1] == lead.room { continue }
-      cost_before = cost_before.plus(@clean(edit before, base, base.rooms[position - 1], lead))
+      if opening.rooms[position - 1] == lead.room { continue }
+      cost_before =
+        cost_before.plus(@clean(edit before, opening, opening.rooms[position - 1], lead))
     }
 
-    if position < base.fixed { continue }
+    if position < opening.fixed { continue }
     var after = copy before
-    may_go_on = @day.housekeeping.may_gain_after(base.attendant, lead.room, base.rooms[position..])
+    may_go_on =
+      @day.housekeeping.may_gain_after(opening.attendant, lead.room, opening.rooms[position..])
     stop = after.clean(hotel, attendant, lead.room) else {
       if may_go_on { continue } else { return }
     }
@@ -208,19 +179,19 @@ fn Scope.each_insertion(self, base: Base, lead: Lead, visit: fn(Size, Estimate))
 
     minutes_added = after.time - before.time
     var cost = cost_before.plus(gain)
-    for room in base.rooms[position..] {
-      if room != lead.room { cost = cost.plus(@clean(edit after, base, room, lead)) }
+    for room in opening.rooms[position..] {
+      if room != lead.room { cost = cost.plus(@clean(edit after, opening, room, lead)) }
     }
 
-    floor_changes = after.floor_changes - @draft.schedule.rounds[base.attendant].floor_changes
+    floor_changes = after.floor_changes - @draft.schedule.rounds[opening.attendant].floor_changes
     visit(position, Estimate { cost, floor_changes, minutes_added, ready_at })
   }
 }
 
 // Cleans a room next, and returns what its new time costs whoever is waiting for it.
-fn Scope.clean(self, edit progress: Progress, base: Base, room: Size, lead: Lead) -> Cost {
+fn Scope.clean(self, edit progress: Progress, opening: Opening, room: Size, lead: Lead) -> Cost {
   hotel = @day.housekeeping.hotel
-  stop = progress.clean(hotel, hotel.attendants[base.attendant], room)
+  stop = progress.clean(hotel, hotel.attendants[opening.attendant], room)
   holder = @draft.matching.holder[room] else return Cost {}
   if holder == lead.taker.party { return Cost {} }
   @change(holder, stop.map(made => after_inspection(hotel, made.finish)))

@@ -5,6 +5,7 @@
 // may take the room from another party, or push another's room off a list. That party is then given
 // a room in the same way, and so on, until nobody is displaced.
 import ./drafts { Day, Draft }
+import ./openings { Opening }
 import ./rounds { Progress, after_inspection }
 
 // A chain so far. It serves as many parties as the draft did, and `party` is next to need a room.
@@ -14,14 +15,6 @@ data Chain {
   holder: List<Size?>,    // for each room: the party that it serves
   touched: List<Size>,    // the attendants whose lists or deadlines have changed
   dropped: Size? = none,  // the party's room, if that was pushed off a list
-}
-
-// A list that a room could be put into, without the rooms that serve nobody.
-data Opening {
-  attendant: Size,
-  rooms: List<Size>,
-  fixed: Size = 0,        // how many rooms at its front have to stay there
-  dropped: Size? = none,  // a room that serves a party, and has been taken off to make space
 }
 
 // A breadth-first search. It stays quick by displacing a room's party only once in each way.
@@ -93,18 +86,16 @@ fn Search.extend(edit self, chain: Chain) -> List<List<Size>>? {
   untried = too_late.filter(room => room == chain.dropped or @tried_by[room] < due)
   for room in untried { @tried_by[room] = max(@tried_by[room], due) }
 
-  for opening in @openings(chain) {
+  for (opening, dropped) in @openings(chain) {
     for room in if chain.touched.has(opening.attendant) { too_late } else { untried } {
-      if opening.dropped is some(dropped) and @was_dropped[dropped] { break }
-      if chain.holder[room] is not none and (opening.dropped is not none or @was_taken[room]) {
-        continue
-      }
+      if dropped is some(lost) and @was_dropped[lost] { break }
+      if chain.holder[room] is not none and (dropped is not none or @was_taken[room]) { continue }
 
       list = @fit(chain, opening, room) else continue
       var lists = chain.lists.map(rooms => rooms.filter(other => other != room))
       lists[opening.attendant] = list
       if not @serves_the_others(chain, lists, room) { continue }
-      if @give(chain, room, lists, opening.dropped) { return lists }
+      if @give(chain, room, lists, dropped) { return lists }
     }
   }
 
@@ -153,31 +144,29 @@ fn Search.give(edit self, chain: Chain, room: Size, lists: [List<Size>], dropped
   false
 }
 
-// Those that redirect nobody come first, and those that drop a room last.
-fn Search.openings(self, chain: Chain) -> List<Opening> {
-  var free = List<Opening>(), redirecting = List<Opening>(), dropping = List<Opening>()
+// Returns each opening, with any party's room that has been dropped from it to make space. Those
+// that redirect nobody come first, and those that drop a room last.
+fn Search.openings(self, chain: Chain) -> List<(Opening, Size?)> {
+  var free = List<(Opening, Size?)>(), redirecting = List<(Opening, Size?)>()
+  var dropping = List<(Opening, Size?)>()
   for attendant, list in chain.lists {
-    fixed = if @day.redirects(attendant, list) { 0 } else { @day.standing[attendant].size }
-    free.push(Opening { attendant, rooms: list[..fixed] + chain.needed(list[fixed..]), fixed })
-    rooms = chain.needed(list)
-    if fixed > 0 { redirecting.push(Opening { attendant, rooms }) }
-    for dropped in rooms {
-      if @was_dropped[dropped] { continue }
-      dropping.push(Opening { attendant, rooms: rooms.filter(room => room != dropped), dropped })
+    opening = Opening.free(@day, attendant, list, chain.holder)
+    unfixed = opening.unfixed(chain.holder)
+    for dropped in unfixed.rooms {
+      if not @was_dropped[dropped] { dropping.push((unfixed.without(dropped), dropped)) }
     }
+
+    free.push((opening, none))
+    if unfixed.redirects { redirecting.push((unfixed, none)) }
   }
 
   free + redirecting + dropping
 }
 
-fn Chain.needed(self, rooms: [Size]) -> List<Size> {
-  rooms.filter(room => @holder[room] is not none)
-}
-
 // Returns the opening's list with the room in it for the chain's party, and everyone on it still
 // served.
 fn Search.fit(self, chain: Chain, opening: Opening, room: Size) -> List<Size>? {
-  if opening.rooms[..opening.fixed].has(room) { return none }
+  if opening.is_fixed(room) { return none }
   hotel = @day.housekeeping.hotel
   var before = Progress(hotel, hotel.attendants[opening.attendant])
   for position in 0..=opening.rooms.size {
@@ -200,11 +189,7 @@ fn Search.fit(self, chain: Chain, opening: Opening, room: Size) -> List<Size>? {
         is_in_time and (other == room or @clean(edit after, opening, other, chain.holder[other]))
     }
 
-    if is_in_time {
-      return opening.rooms[..position].filter(other => other != room)
-        + [room]
-        + opening.rooms[position..].filter(other => other != room)
-    }
+    if is_in_time { return opening.with_room(room, position) }
   }
 
   none

@@ -108,7 +108,7 @@ fn Terms.could_do_better(self, start: Draft, lists: [List<Size>], undecided: [Si
 // A room that nobody needs is left to `spare_time`, and isn't put first just to shorten a wait.
 fn Terms.adds_spare_room(self, draft: Draft) -> Bool {
   for attendant, list in draft.lists {
-    fixed = if draft.redirected[attendant] { 0 } else { @day.standing[attendant].size }
+    fixed = @day.fixed_count(attendant, list)
     if list[fixed..].any(room => draft.matching.holder[room] is none) { return true }
   }
 
