@@ -3,9 +3,12 @@
 // That is too slow to do for thousands of lists. So each set of lists that turns out no better
 // leaves a Bottleneck, which rules out the others that would fail for the same reason.
 import ./contest
-import ./drafts { Day, Draft, Goal }
+import ./days { Day }
+import ./drafts { Draft }
+import ./goals { Goal }
 import ./matching { Offer }
 import ./pledges { Pledge }
+import ./prices
 
 // A party, and when its room has to be ready.
 pub data Need { party: Size, by: Int }
@@ -110,11 +113,11 @@ pub fn Trial.consider(edit self, lists: [List<Size>]) {
   change = @change_to(lists)
   if @rules_out(bottleneck => bottleneck.relief(change)) { return }
 
-  draft = @day.draft(@goal, lists)
+  draft = Draft(@day, @goal, lists)
   if draft.guest_cost.missed_deadlines > @max_missed() {
     @bottlenecks.push(Bottleneck(@day, contested(@day, draft), @start))
   } else if @pledge.is_honored_by(@day, draft)
-      and (@best is not some(best) or drafts.is_improvement(best, draft, @day.redirect_minutes())) {
+      and (@best is not some(best) or prices.is_improvement(best, draft, @day.redirect_minutes())) {
     @best = draft
   }
 }

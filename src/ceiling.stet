@@ -6,7 +6,8 @@
 // theorem.)
 import ./allocation
 import ./contest
-import ./drafts { Day, Draft }
+import ./days { Day }
+import ./drafts { Draft }
 import ./hotel { Hotel }
 import ./matching { Offer }
 import ./rounds { Schedule }
@@ -14,7 +15,7 @@ import ./rules
 
 // Panics if the draft falls short, since only a bug in the search can cause that.
 pub fn check(day: Day, draft: Draft) {
-  proved require day.is_valid(draft)
+  proved require draft.is_valid(day)
   claim rules.none_keeps_more(
     day.housekeeping.hotel,
     draft.schedule.rounds,

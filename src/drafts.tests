@@ -1,4 +1,6 @@
 import ./fixtures { at_noon, attendant, minute, promised, room, waiting }
+import ./hotel
+import ./prices { is_improvement }
 
 // Ana is to clean a plain room and then the one with a view, which is ready at 13:10.
 fn two_rooms(take parties: List<hotel.Party>) -> Day {
@@ -7,7 +9,7 @@ fn two_rooms(take parties: List<hotel.Party>) -> Day {
 }
 
 fn goal_for_everyone(day: Day) -> Goal {
-  Goal.everyone(day.demand, day.draft(Goal.promises(day.demand), day.standing).matching)
+  Goal.everyone(day.demand, Draft(day, Goal.promises(day.demand), day.standing).matching)
 }
 
 test "only a change before the end of a list is a redirection" {
@@ -18,20 +20,20 @@ test "only a change before the end of a list is a redirection" {
 
 test "an early guest counts for nothing until the promises are settled" {
   day = two_rooms([waiting("early", "11:00"), promised("later", "13:00", ["view"])])
-  expect day.draft(Goal.promises(day.demand), day.standing).guest_cost
+  expect Draft(day, Goal.promises(day.demand), day.standing).guest_cost
     == Cost { missed_deadlines: 1, minutes: 10 }
 
   goal = goal_for_everyone(day)
   expect goal.deadline == [none, minute("13:10")]
-  expect day.draft(goal, day.standing).guest_cost == Cost { minutes: 110 }
-  expect day.draft(goal, [[0]]).guest_cost
+  expect Draft(day, goal, day.standing).guest_cost == Cost { minutes: 110 }
+  expect Draft(day, goal, [[0]]).guest_cost
     == Cost { missed_deadlines: 1, roomless: 1, precedence: 2, minutes: 100 }
 }
 
 test "a redirection has to save as many minutes as it costs" {
   day = two_rooms([waiting("early", "11:00", ["view"])])
-  before = day.draft(goal_for_everyone(day), day.standing)
-  after = day.draft(goal_for_everyone(day), [[1, 0]])
+  before = Draft(day, goal_for_everyone(day), day.standing)
+  after = Draft(day, goal_for_everyone(day), [[1, 0]])
   expect is_improvement(before, after, 30) and not is_improvement(before, after, 31)
   expect not is_improvement(before, before, 0)
 }
@@ -39,5 +41,5 @@ test "a redirection has to save as many minutes as it costs" {
 test "a promise is worth any redirection" {
   day = two_rooms([promised("later", "13:09", ["view"])])
   goal = Goal.promises(day.demand)
-  expect is_improvement(day.draft(goal, day.standing), day.draft(goal, [[1, 0]]), 1440)
+  expect is_improvement(Draft(day, goal, day.standing), Draft(day, goal, [[1, 0]]), 1440)
 }

@@ -1,6 +1,8 @@
 // Takes the early guests out of a hotel. The promises are planned for in what's left, so an early
 // guest has no way to sway that plan.
-import ./drafts { Day, Draft, Goal }
+import ./days { Day }
+import ./drafts { Draft }
+import ./goals { Goal }
 import ./hotel { Hotel, Party }
 import ./matching { Offer }
 import ./rules
@@ -42,13 +44,13 @@ fn on_time(hotel: Hotel, party: Party) -> Party {
 
 // Takes a draft for the hotel that `remove` left, and returns the same draft for the whole hotel.
 pub fn carry_over(day: Day, punctual: Draft) -> Draft {
-  claim day.is_valid(result)
+  claim result.is_valid(day)
   claim has_same_rooms(day.housekeeping.hotel, punctual.matching.held, result.matching.held)
 
   parties = promised_parties(day.housekeeping.hotel)
   schedule = day.housekeeping.lay_out(punctual.lists)
   matching = day.demand.adopt(parties, punctual.matching.held, schedule.ready_at)
-  day.complete(Goal.promises(day.demand), schedule, matching)
+  Draft.complete(day, Goal.promises(day.demand), schedule, matching)
 }
 
 pub spec fn has_same_rooms(hotel: Hotel, punctual: [Offer?], held: [Offer?]) -> Bool {

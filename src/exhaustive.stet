@@ -1,6 +1,6 @@
 // Tries all possible lists, in a hotel that's small enough.
 import ./bottlenecks { Change, Trial }
-import ./drafts { Day }
+import ./days { Day }
 import ./matching { Offer }
 
 // Up to these limits, no lists keep more promises than the plan's, or house more parties.

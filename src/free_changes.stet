@@ -5,8 +5,10 @@
 // bring a room forward for someone who could use it, and leave enough rooms in time for everyone
 // else.
 import ./bottlenecks { Bottleneck, Change, Need }
-import ./drafts { Day, Draft, Goal }
+import ./days { Day }
+import ./drafts { Draft }
 import ./exhaustive
+import ./goals { Goal }
 import ./matching { Offer, any_time, no_worse_by }
 import ./redirections
 
@@ -34,14 +36,14 @@ type Search {
 // Returns the free change that gains the most, of all lists in a small hotel and of all moves of
 // one room in a larger one.
 pub fn best(day: Day, start: Draft) -> Draft? {
-  claim if result is some(better) { day.is_valid(better) }
+  claim if result is some(better) { better.is_valid(day) }
 
   is_small = exhaustive.is_small(day)
   if not is_small and start.matching.held.size > max_parties { return none }
 
   var search = Search(day, start)
   if is_small { search.try_all_lists() } else { search.try_all_moves() }
-  day.draft(search.goal, (try search.best).lists)
+  Draft(day, search.goal, (try search.best).lists)
 }
 
 fn Search.new(day: Day, start: Draft) -> Search {
@@ -196,7 +198,7 @@ fn Search.consider(edit self, lists: [List<Size>]) {
     if not @start.redirected[attendant] and @day.redirects(attendant, list) { return }
   }
 
-  draft = @day.draft(@goal, lists)
+  draft = Draft(@day, @goal, lists)
   if not @is_free(draft) { return }
   @found += 1
   if @best is not some(best) or @gain(draft) > @gain(best) { @best = draft }

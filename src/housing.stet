@@ -1,18 +1,22 @@
 // Finds a room for a party that's left out, in ways that no one move leads to.
-import ./drafts { Cost, Day, Draft, Goal, is_justified }
+import ./costs { Cost }
+import ./days { Day }
+import ./drafts { Draft }
 import ./exhaustive
+import ./goals { Goal }
 import ./matching { any_time }
+import ./prices { is_justified }
 import ./rescue
 
 // Returns a draft that does better by who has a room, or none if it finds none.
 pub fn better_draft(day: Day, goal: Goal, start: Draft) -> Draft? {
   claim if result is some(better) {
-    day.is_sound(goal, better) and is_justified(start, better, day.redirect_minutes())
+    better.is_sound(day, goal) and is_justified(start, better, day.redirect_minutes())
   }
 
   var best: Draft? = none
   while better_lists(day, goal, best else start) is some(lists) {
-    draft = day.draft(goal, lists)
+    draft = Draft(day, goal, lists)
 
     // The promises decide how the rooms are shared, which may not be as a chain meant them to be.
     if not is_better_housed(day, best else start, draft) { break }
@@ -41,7 +45,7 @@ fn is_better_housed(day: Day, before: Draft, after: Draft) -> Bool {
   claim if result { is_justified(before, after, day.redirect_minutes()) }
 
   after.guest_cost.without_waits() < before.guest_cost.without_waits()
-    and drafts.is_improvement(before, after, day.redirect_minutes())
+    and prices.is_improvement(before, after, day.redirect_minutes())
 }
 
 fn best_of_all_lists(day: Day, goal: Goal, start: Draft) -> List<List<Size>>? {
@@ -50,7 +54,7 @@ fn best_of_all_lists(day: Day, goal: Goal, start: Draft) -> List<List<Size>>? {
     if not could_do_better(day, goal, start, lists, undecided) { return false }
     if not undecided.is_empty() { return true }
 
-    draft = day.draft(goal, lists)
+    draft = Draft(day, goal, lists)
     if not is_better_housed(day, start, draft) { return false }
     if best is not some(other) or rank(draft) < rank(other) { best = draft }
 

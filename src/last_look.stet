@@ -1,9 +1,11 @@
 // Looks over a finished draft for what the search has missed: a promise that one move would keep,
 // or a change that's free.
 import ./bottlenecks { Trial }
-import ./drafts { Day, Draft, Goal }
+import ./days { Day }
+import ./drafts { Draft }
 import ./early_guests
 import ./free_changes
+import ./goals { Goal }
 import ./handovers
 import ./pledges { Pledge }
 import ./redirections
@@ -41,26 +43,26 @@ pub fn review(
 }
 
 fn make_free_change(day: Day, draft: Draft, pledge: Pledge) -> Draft? {
-  claim if result is some(better) { day.is_valid(better) and pledge.holds(day, better) }
+  claim if result is some(better) { better.is_valid(day) and pledge.holds(day, better) }
 
   better = try free_changes.best(day, draft)
   goal = goal_from(day, better)
-  filled = search.use_spare_time(day, goal, day.draft(goal, better.lists))
+  filled = search.use_spare_time(day, goal, Draft(day, goal, better.lists))
   first_to_honor(day, pledge, filled, better)
 }
 
 fn keep_another(day: Day, draft: Draft, pledge: Pledge, searched: [List<Size>]) -> Draft? {
-  claim if result is some(better) { day.is_valid(better) and pledge.holds(day, better) }
+  claim if result is some(better) { better.is_valid(day) and pledge.holds(day, better) }
 
   if draft.lists == searched or not search.may_keep_more(day, draft) { return none }
   sharing = redirections.sharing_goal(day)
-  start = day.draft(sharing, draft.lists)
+  start = Draft(day, sharing, draft.lists)
   var trial = Trial(day, sharing, start, pledge)
   handovers.try_all(edit trial)
-  better = day.draft(sharing, (try trial.best).lists)
+  better = Draft(day, sharing, (try trial.best).lists)
 
   goal = goal_from(day, better)
-  settled = search.settle_fully(day, goal, day.draft(goal, better.lists))
+  settled = search.settle_fully(day, goal, Draft(day, goal, better.lists))
   first_to_honor(day, pledge, settled, better)
 }
 

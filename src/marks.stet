@@ -3,7 +3,8 @@
 // The marks send the search down another path, which can end somewhere worse. So the hotel is
 // planned without them too, and those lists are used if they have to be.
 import ./allocation
-import ./drafts { Day, Draft }
+import ./days { Day }
+import ./drafts { Draft }
 import ./hotel { Hotel, Party }
 import ./last_look
 import ./pledges { Pledge }
@@ -37,7 +38,7 @@ pub fn undo_harm(
   var best = copy found
   if harm(day, unmarked, best) == no_harm { return best }
 
-  shared = day.draft(redirections.sharing_goal(day), unmarked.lists)
+  shared = Draft(day, redirections.sharing_goal(day), unmarked.lists)
   if not pledge.is_honored_by(day, shared) { return best }
   paid = redirections.drop_unpaid(day, shared, steady, pledge.held)
 

@@ -2,7 +2,10 @@
 //
 // A full Draft is too slow to make for every change, so each is estimated as if the other parties
 // kept their rooms. A wrong estimate can cost a good plan, but can't break a rule.
-import ./drafts { Cost, Day, Draft, Goal }
+import ./costs { Cost }
+import ./days { Day }
+import ./drafts { Draft }
+import ./goals { Goal }
 import ./openings { Opening }
 import ./rounds { Progress, after_inspection }
 

@@ -1,5 +1,5 @@
 // The lists that a search tries putting a room into.
-import ./drafts { Day }
+import ./days { Day }
 
 // An attendant's list, without the rooms that no party holds. `spare_time` puts those back later.
 pub data Opening {

@@ -2,7 +2,8 @@
 // what.
 import ./allocation
 import ./ceiling
-import ./drafts { Day, Draft }
+import ./days { Day }
+import ./drafts { Draft }
 import ./early_guests
 import ./hotel { Hotel, Party }
 import ./matching { Matching, Offer }
@@ -166,7 +167,7 @@ pub proof fn early_guests_break_no_promise(hotel: Hotel, punctual: Hotel) {
 
 // Checks the draft, and says what it means for each party and attendant.
 fn publish(day: Day, draft: Draft) -> Plan {
-  proved require day.is_valid(draft) and rules.is_consistent(day.housekeeping.hotel)
+  proved require draft.is_valid(day) and rules.is_consistent(day.housekeeping.hotel)
   spec hotel = day.housekeeping.hotel
   claim result.rounds == draft.schedule.rounds and result.redirected == draft.redirected
   claim tell_of(hotel, result.answers, draft.matching.held)

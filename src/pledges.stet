@@ -1,6 +1,7 @@
 // What the plan for the promises alone gave the promised guests, which later stages have to honor.
 import ./allocation { keeps_all, spares_all }
-import ./drafts { Day, Draft }
+import ./days { Day }
+import ./drafts { Draft }
 import ./matching { Offer }
 import ./redirections { is_paid, rivals }
 
@@ -30,7 +31,7 @@ pub fn Pledge.is_honored_by(self, day: Day, draft: Draft) -> Bool {
 
 // The draft could be published. It honors the pledge, and its redirections pay by rule 6.
 pub spec fn Pledge.allows(self, day: Day, draft: Draft, steady: List<List<Size>>?) -> Bool {
-  day.is_valid(draft) and @holds(day, draft) and every rival in rivals(day, draft.lists, steady) {
+  draft.is_valid(day) and @holds(day, draft) and every rival in rivals(day, draft.lists, steady) {
     is_paid(day.housekeeping.hotel, draft.matching.held, draft.redirected, rival, @held)
   }
 }

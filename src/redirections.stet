@@ -3,8 +3,10 @@
 // Each one paid when the search made it. But later moves and the rooms that fill spare time change
 // who gets which room, and can undo the gain or bring it about anyway.
 import ./allocation { keeps_all, spares_all }
-import ./drafts { Day, Draft, Goal }
+import ./days { Day }
+import ./drafts { Draft }
 import ./early_guests
+import ./goals { Goal }
 import ./hotel { Hotel }
 import ./matching { Offer }
 import ./positions
@@ -14,8 +16,8 @@ import ./spare_time
 // Returns a draft whose redirections pay, compared with each of its rivals. They also count as paid
 // if a promised guest would do worse with the rival than both in the draft and in `promises`.
 pub fn drop_unpaid(day: Day, start: Draft, steady: List<List<Size>>?, promises: [Offer?]) -> Draft {
-  proved require day.is_valid(start)
-  claim day.is_valid(result) and result.housed() >= start.housed()
+  proved require start.is_valid(day)
+  claim result.is_valid(day) and result.housed() >= start.housed()
   claim if keeps_all(day.demand.due, promises, start.matching.held) {
     keeps_all(day.demand.due, promises, result.matching.held)
   }
@@ -52,9 +54,9 @@ pub spec fn is_paid(
 }
 
 fn better_rival(day: Day, draft: Draft, steady: List<List<Size>>?, promises: [Offer?]) -> Draft? {
-  proved require day.is_valid(draft)
+  proved require draft.is_valid(day)
   claim if result is some(rival) {
-    day.is_valid(rival)
+    rival.is_valid(day)
       and rival.housed() >= draft.housed()
       and (spares_all(day.demand.due, day.demand.now, promises, rival.matching.held)
         or spares_all(day.demand.due, day.demand.now, draft.matching.held, rival.matching.held))
@@ -78,7 +80,7 @@ fn better_rival(day: Day, draft: Draft, steady: List<List<Size>>?, promises: [Of
 // Returns the drafts in which one redirected attendant is put back on their list, or all of them
 // are, and the draft for the `steady` lists if there are any.
 pub fn rivals(day: Day, lists: [List<Size>], steady: List<List<Size>>?) -> List<Draft> {
-  claim every rival in result { day.is_valid(rival) }
+  claim every rival in result { rival.is_valid(day) }
 
   redirected =
     positions.up_to(lists.size).filter(attendant => day.redirects(attendant, lists[attendant]))
@@ -102,7 +104,7 @@ fn put_back(day: Day, lists: [List<Size>], attendants: [Size]) -> List<List<Size
   spare_time.fill(day, restored)
 }
 
-fn share(day: Day, lists: [List<Size>]) -> Draft { day.draft(sharing_goal(day), lists) }
+fn share(day: Day, lists: [List<Size>]) -> Draft { Draft(day, sharing_goal(day), lists) }
 
 // Only the promises are scored, but the rooms are shared out as in the last stage of the search.
 pub fn sharing_goal(day: Day) -> Goal {

@@ -4,7 +4,8 @@
 // A party is served if it has a room by its deadline. One that isn't is given a room in time. That
 // may take the room from another party, or push another's room off a list. That party is then given
 // a room in the same way, and so on, until nobody is displaced.
-import ./drafts { Day, Draft }
+import ./days { Day }
+import ./drafts { Draft }
 import ./openings { Opening }
 import ./rounds { Progress, after_inspection }
 

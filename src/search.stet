@@ -1,15 +1,19 @@
 // Chooses the cleaning lists, by improving the standing ones a move at a time.
 import ./allocation
 import ./bottlenecks { Trial }
-import ./drafts { Cost, Day, Draft, Goal, is_justified }
+import ./costs { Cost }
+import ./days { Day }
+import ./drafts { Draft }
 import ./exhaustive
+import ./goals { Goal }
 import ./handovers
 import ./housing
 import ./last_look
 import ./marks
-import ./matching { Offer, any_time }
+import ./matching { any_time }
 import ./moves { Scope }
 import ./pledges { Pledge }
+import ./prices { is_justified }
 import ./redirections
 import ./rescue
 import ./spare_time
@@ -34,8 +38,8 @@ data Attempt { attendant: Size, list: List<Size>, may_repair: Bool }
 // only made later once all else has failed to find others rooms. With VIPs in the lobby, `unmarked`
 // is what this returns for the hotel without their marks.
 pub fn best_draft(day: Day, promises: Draft, steady: List<List<Size>>?, unmarked: Draft?) -> Draft {
-  proved require day.is_valid(promises)
-  claim day.is_valid(result)
+  proved require promises.is_valid(day)
+  claim result.is_valid(day)
   claim allocation.keeps_all(day.demand.due, promises.matching.held, result.matching.held)
   claim allocation.spares_all(
     day.demand.due, day.demand.now, promises.matching.held, result.matching.held,
@@ -65,9 +69,9 @@ pub fn best_draft(day: Day, promises: Draft, steady: List<List<Size>>?, unmarked
 
 // Returns a draft with rooms for more parties, if the late ones can make way by waiting longer.
 fn house_more(day: Day, draft: Draft) -> Draft? {
-  proved require day.is_valid(draft)
+  proved require draft.is_valid(day)
   claim if result is some(better) {
-    day.is_valid(better)
+    better.is_valid(day)
       and allocation.keeps_all(day.demand.due, draft.matching.held, better.matching.held)
       and better.housed() > draft.housed()
   }
@@ -77,12 +81,12 @@ fn house_more(day: Day, draft: Draft) -> Draft? {
   is_anyone_left_out = goal.helped.any(party => draft.matching.held[party] is none)
   if not is_anyone_late or not is_anyone_left_out { return none }
 
-  fuller = settle_fully(day, goal, day.draft(goal, draft.lists))
+  fuller = settle_fully(day, goal, Draft(day, goal, draft.lists))
   if not houses_more(fuller, draft) { return none }
 
   // The others' waits didn't count in that, and now they do.
   waits = Goal { ..Goal.everyone(day.demand, fuller.matching), may_delay: true }
-  better = settle_fully(day, waits, day.draft(waits, fuller.lists))
+  better = settle_fully(day, waits, Draft(day, waits, fuller.lists))
   if houses_more(better, draft) { better } else { fuller }
 }
 
@@ -92,19 +96,19 @@ fn houses_more(after: Draft, before: Draft) -> Bool {
 
 // Returns the draft in which no promised guest does worse for anyone else.
 pub fn undelayed(day: Day, promises: Draft) -> Draft {
-  proved require day.is_valid(promises)
-  claim day.is_valid(result)
+  proved require promises.is_valid(day)
+  claim result.is_valid(day)
   claim allocation.spares_all(
     day.demand.due, day.demand.now, promises.matching.held, result.matching.held,
   )
 
   goal = Goal.everyone(day.demand, promises.matching)
-  settle_fully(day, goal, day.complete(goal, promises.schedule, promises.matching))
+  settle_fully(day, goal, Draft.complete(day, goal, promises.schedule, promises.matching))
 }
 
 // Returns the draft for a day on which nobody comes before a promised time, or without one.
 pub fn promises_alone(day: Day, steady: List<List<Size>>?, unmarked: Draft?) -> Draft {
-  claim day.is_valid(result)
+  claim result.is_valid(day)
   claim every rival in redirections.rivals(day, result.lists, steady) {
     redirections.is_paid(day.housekeeping.hotel, result.matching.held, result.redirected, rival, [])
   }
@@ -134,11 +138,11 @@ pub fn promises_alone(day: Day, steady: List<List<Size>>?, unmarked: Draft?) -> 
 // Fitting in the early guests brings rooms forward, which can leave time for another promise. By
 // then rules 3 and 9 may forbid keeping it. So this looks now, as if every guest were waiting.
 fn keep_more_by_packing(day: Day, goal: Goal, draft: Draft) -> Draft? {
-  claim if result is some(better) { day.is_sound(goal, better) }
+  claim if result is some(better) { better.is_sound(day, goal) }
 
   if not may_keep_more(day, draft) or is_swamped(draft) { return none }
   eager = Goal.all_waiting(day.demand, draft.matching)
-  packed = day.draft(goal, settle(day, eager, day.draft(eager, draft.lists)).lists)
+  packed = Draft(day, goal, settle(day, eager, Draft(day, eager, draft.lists)).lists)
   if packed.guest_cost.missed_deadlines < draft.guest_cost.missed_deadlines { return packed }
   keep_more(day, goal, packed)
 }
@@ -154,13 +158,13 @@ pub fn may_keep_more(day: Day, draft: Draft) -> Bool {
 // Settles the standing lists. If the search is still swamped, it builds new lists too, which is far
 // quicker than winning each further promise by a chain or a handover.
 fn first_draft(day: Day, goal: Goal) -> Draft {
-  claim day.is_sound(goal, result)
+  claim result.is_sound(day, goal)
 
-  mended = settle(day, goal, day.draft(goal, day.standing))
+  mended = settle(day, goal, Draft(day, goal, day.standing))
   has_lists = day.standing.any(list => not list.is_empty())
   if not (has_lists and is_swamped(mended) and may_keep_more(day, mended)) { return mended }
 
-  fresh = settle(day, goal, day.draft(goal, day.standing.map(_ => List<Size>())))
+  fresh = settle(day, goal, Draft(day, goal, day.standing.map(_ => List<Size>())))
   if fresh.guest_cost.missed_deadlines < mended.guest_cost.missed_deadlines {
     fresh
   } else {
@@ -171,8 +175,8 @@ fn first_draft(day: Day, goal: Goal) -> Draft {
 fn is_swamped(draft: Draft) -> Bool { draft.guest_cost.missed_deadlines > max_missed_unswamped }
 
 fn keep_most(day: Day, goal: Goal, take start: Draft) -> Draft {
-  claim if day.is_valid(old start) { day.is_valid(result) }
-  claim if day.is_sound(goal, old start) { day.is_sound(goal, result) }
+  claim if (old start).is_valid(day) { result.is_valid(day) }
+  claim if (old start).is_sound(day, goal) { result.is_sound(day, goal) }
 
   var draft = start
   while keep_more(day, goal, draft) is some(better) { draft = settle(day, goal, better) }
@@ -183,12 +187,12 @@ fn keep_most(day: Day, goal: Goal, take start: Draft) -> Draft {
 // Returns a draft that keeps more promises, in ways that no one move leads to.
 fn keep_more(day: Day, goal: Goal, start: Draft) -> Draft? {
   claim if result is some(better) {
-    day.is_sound(goal, better) and is_justified(start, better, day.redirect_minutes())
+    better.is_sound(day, goal) and is_justified(start, better, day.redirect_minutes())
   }
 
   var best: Draft? = none
   while lists_keeping_more(day, goal, best else start) is some(lists) {
-    better = day.draft(goal, lists)
+    better = Draft(day, goal, lists)
     if better.guest_cost.missed_deadlines >= (best else start).guest_cost.missed_deadlines {
       panic("the lists were to keep more promises")
     }
@@ -216,8 +220,8 @@ fn lists_keeping_more(day: Day, goal: Goal, draft: Draft) -> List<List<Size>>? {
 }
 
 fn settle(day: Day, goal: Goal, start: Draft) -> Draft {
-  proved require day.is_sound(goal, start)
-  claim day.is_sound(goal, result)
+  proved require start.is_sound(day, goal)
+  claim result.is_sound(day, goal)
   claim result.guest_cost.missed_deadlines <= start.guest_cost.missed_deadlines
 
   use_spare_time(day, goal, improve(day, goal, start))
@@ -225,8 +229,8 @@ fn settle(day: Day, goal: Goal, start: Draft) -> Draft {
 
 // Does the job of `settle`, but looks past single moves for as long as a party is left out.
 pub fn settle_fully(day: Day, goal: Goal, start: Draft) -> Draft {
-  proved require day.is_sound(goal, start)
-  claim day.is_sound(goal, result)
+  proved require start.is_sound(day, goal)
+  claim result.is_sound(day, goal)
   claim result.guest_cost.missed_deadlines <= start.guest_cost.missed_deadlines
 
   var draft = improve(day, goal, start)
@@ -238,19 +242,19 @@ pub fn settle_fully(day: Day, goal: Goal, start: Draft) -> Draft {
 }
 
 pub fn use_spare_time(day: Day, goal: Goal, improved: Draft) -> Draft {
-  proved require day.is_sound(goal, improved)
-  claim day.is_sound(goal, result)
+  proved require improved.is_sound(day, goal)
+  claim result.is_sound(day, goal)
   claim result.guest_cost.missed_deadlines <= improved.guest_cost.missed_deadlines
 
-  filled = day.draft(goal, spare_time.fill(day, improved.lists))
+  filled = Draft(day, goal, spare_time.fill(day, improved.lists))
   if does_no_harm(goal, improved, filled) { return filled }
 
   // It's slow to try the rooms one by one, and seldom needed.
   lists = spare_time.fill_if(day, improved.lists, longer => {
-    does_no_harm(goal, improved, day.draft(goal, longer))
+    does_no_harm(goal, improved, Draft(day, goal, longer))
   })
 
-  partly_filled = day.draft(goal, lists)
+  partly_filled = Draft(day, goal, lists)
   if does_no_harm(goal, improved, partly_filled) { partly_filled } else { improved }
 }
 
@@ -263,12 +267,12 @@ fn does_no_harm(goal: Goal, before: Draft, after: Draft) -> Bool {
 
 // Does all that it can without a redirection first, so that one only gets credit for the rest.
 fn improve(day: Day, goal: Goal, start: Draft) -> Draft {
-  proved require day.is_sound(goal, start)
-  claim day.is_sound(goal, result) and is_justified(start, result, day.redirect_minutes())
+  proved require start.is_sound(day, goal)
+  claim result.is_sound(day, goal) and is_justified(start, result, day.redirect_minutes())
 
   var draft = copy start
   for may_redirect in [false, true] {
-    if may_redirect and not day.could_redirect(draft) { break }
+    if may_redirect and not could_redirect(day, draft) { break }
 
     // Each move lowers the cost, so this ends.
     var failed = Set<Attempt>()
@@ -276,6 +280,15 @@ fn improve(day: Day, goal: Goal, start: Draft) -> Draft {
   }
 
   draft
+}
+
+// Is any attendant still following a list that they had?
+fn could_redirect(day: Day, draft: Draft) -> Bool {
+  for attendant, list in day.standing {
+    if not list.is_empty() and not draft.redirected[attendant] { return true }
+  }
+
+  false
 }
 
 // Tries to help each party, the worst off first. Returns whether the draft changed.
@@ -286,8 +299,8 @@ fn sweep(
   may_redirect: Bool,
   edit failed: Set<Attempt>,
 ) -> Bool {
-  proved require day.is_sound(goal, draft)
-  claim day.is_sound(goal, draft) and is_justified(old draft, draft, day.redirect_minutes())
+  proved require draft.is_sound(day, goal)
+  claim draft.is_sound(day, goal) and is_justified(old draft, draft, day.redirect_minutes())
 
   var is_changed = false, failures = List.filled(day.demand.suitable.size, [0; 2])
   var unhelped = Set<(Size, Int, Int?)>()
@@ -319,7 +332,7 @@ fn sweep(
 // Returns a better draft, if a move for this party makes one.
 fn help(scope: Scope, party: Size, edit failed: Set<Attempt>) -> Draft? {
   claim if result is some(better) {
-    scope.day.is_sound(scope.goal, better)
+    better.is_sound(scope.day, scope.goal)
       and is_justified(scope.draft, better, scope.day.redirect_minutes())
   }
 
@@ -333,7 +346,7 @@ fn help(scope: Scope, party: Size, edit failed: Set<Attempt>) -> Draft? {
     if failed.has(attempt) { continue }
     failed.add(attempt)
 
-    after = scope.day.draft(scope.goal, scope.lists_after(move))
+    after = Draft(scope.day, scope.goal, scope.lists_after(move))
     if is_improved(scope, after) { return after }
 
     // Keeping one promise may break another, which a second move can sometimes mend.
@@ -344,7 +357,7 @@ fn help(scope: Scope, party: Size, edit failed: Set<Attempt>) -> Draft? {
 
     second = Scope { ..scope, draft: after }
     for repair in second.best_moves(loser, moves_tried) {
-      mended = scope.day.draft(scope.goal, second.lists_after(repair))
+      mended = Draft(scope.day, scope.goal, second.lists_after(repair))
       if is_improved(scope, mended) { return mended }
     }
   }
@@ -357,5 +370,5 @@ fn is_missed(goal: Goal, draft: Draft, party: Size) -> Bool {
 }
 
 fn is_improved(scope: Scope, after: Draft) -> Bool {
-  drafts.is_improvement(scope.draft, after, scope.day.redirect_minutes())
+  prices.is_improvement(scope.draft, after, scope.day.redirect_minutes())
 }

@@ -308,8 +308,8 @@ test "in small hotels, the waits are within 1% of the best" {
     promises = early_guests.carry_over(day, planner.promises_alone(hotel))
     found = best_draft(day, promises, stages.steady_lists(hotel), none)
     goal = Goal { ..Goal.everyone(day.demand, found.matching), may_delay: true }
-    cost = day.draft(goal, found.lists).cost(20)
-    least = all_lists(hotel).map(lists => day.draft(goal, lists).cost(20)).min()
+    cost = prices.full_cost(Draft(day, goal, found.lists), 20)
+    least = all_lists(hotel).map(lists => prices.full_cost(Draft(day, goal, lists), 20)).min()
       else panic("there are some")
     expect cost.roomless == least.roomless
     minutes += cost.minutes

@@ -1,5 +1,5 @@
 // Fills the end of each list with rooms that no party is waiting for.
-import ./drafts { Day }
+import ./days { Day }
 import ./positions
 import ./rounds { Progress }
 

@@ -1,5 +1,6 @@
 // Runs each stage of the search for the hotel as it is, and for the hotel without its VIPs' marks.
-import ./drafts { Day, Draft }
+import ./days { Day }
+import ./drafts { Draft }
 import ./early_guests
 import ./hotel { Hotel, Policy }
 import ./marks

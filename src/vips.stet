@@ -3,8 +3,11 @@
 // The search may have missed a way, or found one that was taken back with a redirection that didn't
 // pay. So here each change is judged as a finished draft, by rule 6 in full.
 import ./allocation { keeps_all, spares_all }
-import ./drafts { Cost, Day, Draft, Goal }
+import ./costs { Cost }
+import ./days { Day }
+import ./drafts { Draft }
 import ./exhaustive
+import ./goals { Goal }
 import ./hotel { Hotel, Party }
 import ./matching { Offer }
 import ./moves { Scope }
@@ -25,7 +28,7 @@ pub data Terms {
 // The draft's redirections pay, and it takes nothing from `before` that a rule protects.
 pub spec fn Terms.allow(self, before: Draft, after: Draft) -> Bool {
   (due, now) = (@day.demand.due, @day.demand.now)
-  @day.is_valid(after)
+  after.is_valid(@day)
     and after.housed() >= before.housed()
     and (not keeps_all(due, @promises, before.matching.held)
       or keeps_all(due, @promises, after.matching.held))
@@ -54,7 +57,7 @@ pub fn hurry(terms: Terms, start: Draft) -> Draft {
 
   if vips.is_empty() or not exhaustive.is_small(terms.day) { return draft }
   lists = terms.best_of_all_lists(draft) else return draft
-  terms.finish(draft, terms.day.draft(terms.goal, lists)) else panic("the lists were better")
+  terms.finish(draft, Draft(terms.day, terms.goal, lists)) else panic("the lists were better")
 }
 
 fn Terms.best_move(self, start: Draft, party: Size) -> Draft? {
@@ -63,7 +66,7 @@ fn Terms.best_move(self, start: Draft, party: Size) -> Draft? {
   for may_redirect in [false, true] {
     scope = Scope { day: @day, goal: @goal, draft: start, may_redirect }
     for move in scope.best_moves(party, search.moves_tried) {
-      if @finish(start, @day.draft(@goal, scope.lists_after(move))) is some(better) {
+      if @finish(start, Draft(@day, @goal, scope.lists_after(move))) is some(better) {
         return better
       }
     }
@@ -78,7 +81,7 @@ fn Terms.best_of_all_lists(self, start: Draft) -> List<List<Size>>? {
   exhaustive.explore(@day, (lists, undecided) => {
     if not undecided.is_empty() { return @could_do_better(start, lists, undecided) }
 
-    draft = @day.draft(@goal, lists)
+    draft = Draft(@day, @goal, lists)
     if @adds_spare_room(draft) or least is some(cost) and cost <= @cost(draft) { return false }
 
     finished = @cost(@finish(start, draft) else return false)
@@ -118,7 +121,7 @@ fn Terms.adds_spare_room(self, draft: Draft) -> Bool {
 // Fills the draft's spare time, and takes back any redirections that don't pay. Returns none unless
 // the VIPs then do better than in `start`.
 fn Terms.finish(self, start: Draft, draft: Draft) -> Draft? {
-  proved require @day.is_sound(@goal, draft)
+  proved require draft.is_sound(@day, @goal)
   claim if result is some(better) { @allow(start, better) }
 
   if not @is_better(start, draft) { return none }
