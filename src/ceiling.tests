@@ -4,7 +4,7 @@ import ./model
 
 test "a draft falls short if it houses nobody, or gives a promised room to an early guest" {
   day = Day(at_noon([room("101", :ready)], [waiting("early", "11:00"), promised("later", "13:00")]))
-  best = Draft(day, Goal.promises(day.demand), [])
+  best = Draft(day, Goal.promises(day), [])
   expect reaches(day, best, best.schedule)
 
   held: List<Offer?> = [each(none, best.matching.held[1]), none]
@@ -16,7 +16,7 @@ test "a draft falls short if it leaves a room dirty that the standing list had i
   day = Day(
     at_noon([room("101", :dirty)], [promised("later", "13:00")], [attendant("Ana", 1, ["101"])])
   )
-  idle = Draft(day, Goal.promises(day.demand), [[]])
+  idle = Draft(day, Goal.promises(day), [[]])
   expect reaches(day, idle, idle.schedule) and not reaches(day, idle, day.standing_schedule())
 }
 

@@ -56,7 +56,7 @@ pub fn Draft.complete(
   take matching: Matching,
 ) -> Draft {
   claim if is_feasible(day, old schedule, old matching) { result.is_sound(day, goal) }
-  claim if goal.has_early_guests and not goal.may_delay {
+  claim if goal.sharing is :without_delay {
     allocation.spares_all(
       day.demand.due,
       (old matching).now,
@@ -65,10 +65,10 @@ pub fn Draft.complete(
     )
   }
 
-  if goal.may_delay {
-    matching = day.demand.serve_most(matching, schedule.ready_at)
-  } else if goal.has_early_guests {
-    day.demand.serve_arrivals(edit matching)
+  match goal.sharing {
+    :promises_only => {}
+    :without_delay => day.demand.serve_arrivals(edit matching)
+    :with_delay => matching = day.demand.serve_most(matching, schedule.ready_at)
   }
 
   guest_cost = goal.total_cost(matching)

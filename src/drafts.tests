@@ -9,7 +9,7 @@ fn two_rooms(take parties: List<hotel.Party>) -> Day {
 }
 
 fn goal_for_everyone(day: Day) -> Goal {
-  Goal.everyone(day.demand, Draft(day, Goal.promises(day.demand), day.standing).matching)
+  Goal.everyone(day, Draft(day, Goal.promises(day), day.standing).matching)
 }
 
 test "only a change before the end of a list is a redirection" {
@@ -20,7 +20,7 @@ test "only a change before the end of a list is a redirection" {
 
 test "an early guest counts for nothing until the promises are settled" {
   day = two_rooms([waiting("early", "11:00"), promised("later", "13:00", ["view"])])
-  expect Draft(day, Goal.promises(day.demand), day.standing).guest_cost
+  expect Draft(day, Goal.promises(day), day.standing).guest_cost
     == Cost { missed_deadlines: 1, minutes: 10 }
 
   goal = goal_for_everyone(day)
@@ -40,6 +40,6 @@ test "a redirection has to save as many minutes as it costs" {
 
 test "a promise is worth any redirection" {
   day = two_rooms([promised("later", "13:09", ["view"])])
-  goal = Goal.promises(day.demand)
+  goal = Goal.promises(day)
   expect is_improvement(Draft(day, goal, day.standing), Draft(day, goal, [[1, 0]]), 1440)
 }

@@ -50,7 +50,7 @@ pub fn carry_over(day: Day, punctual: Draft) -> Draft {
   parties = promised_parties(day.housekeeping.hotel)
   schedule = day.housekeeping.lay_out(punctual.lists)
   matching = day.demand.adopt(parties, punctual.matching.held, schedule.ready_at)
-  Draft.complete(day, Goal.promises(day.demand), schedule, matching)
+  Draft.complete(day, Goal.promises(day), schedule, matching)
 }
 
 pub spec fn has_same_rooms(hotel: Hotel, punctual: [Offer?], held: [Offer?]) -> Bool {

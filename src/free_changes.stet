@@ -10,7 +10,6 @@ import ./drafts { Draft }
 import ./exhaustive
 import ./goals { Goal }
 import ./matching { Offer, any_time, no_worse_by }
-import ./redirections
 
 // Up to this limit, no move of one room is a free change.
 const max_parties = 50
@@ -51,7 +50,7 @@ fn Search.new(day: Day, start: Draft) -> Search {
   var search = Search {
     day,
     start,
-    goal: redirections.sharing_goal(day),
+    goal: Goal.comparing(day),
     offers: day.housekeeping.offers_by_attendant(start.lists),
     limits: List.filled_by(
       parties.size,

@@ -82,10 +82,9 @@ fn could_do_better(
   ready_at = exhaustive.hoped_times(day, lists, undecided)
 
   // Until the early guests come in, it's still open which promises are kept.
-  matching = if goal.has_early_guests {
-    day.demand.house_most(goal.deadline, ready_at)
-  } else {
-    day.demand.serve_promises(ready_at)
+  matching = match goal.sharing {
+    :promises_only => day.demand.serve_promises(ready_at)
+    :without_delay | :with_delay => day.demand.house_most(goal.deadline, ready_at)
   }
 
   goal.total_cost(matching).without_waits() < start.guest_cost.without_waits()

@@ -3,7 +3,6 @@
 import ./bottlenecks { Trial }
 import ./days { Day }
 import ./drafts { Draft }
-import ./early_guests
 import ./free_changes
 import ./goals { Goal }
 import ./handovers
@@ -35,7 +34,7 @@ pub fn review(
     draft = redirections.drop_unpaid(day, better, steady, pledge.held)
     if draft.redirections() < better.redirections() {
       // A rival's lists weren't chosen with the VIPs in mind.
-      goal = goal_from(day, draft)
+      goal = Goal.refining(day, draft.matching)
       terms = Terms { day, goal, steady, promises: pledge.held, may_redirect_more: false }
       draft = vips.hurry(terms, draft)
     }
@@ -46,7 +45,7 @@ fn make_free_change(day: Day, draft: Draft, pledge: Pledge) -> Draft? {
   claim if result is some(better) { better.is_valid(day) and pledge.holds(day, better) }
 
   better = try free_changes.best(day, draft)
-  goal = goal_from(day, better)
+  goal = Goal.refining(day, better.matching)
   filled = search.use_spare_time(day, goal, Draft(day, goal, better.lists))
   first_to_honor(day, pledge, filled, better)
 }
@@ -55,13 +54,13 @@ fn keep_another(day: Day, draft: Draft, pledge: Pledge, searched: [List<Size>]) 
   claim if result is some(better) { better.is_valid(day) and pledge.holds(day, better) }
 
   if draft.lists == searched or not search.may_keep_more(day, draft) { return none }
-  sharing = redirections.sharing_goal(day)
+  sharing = Goal.comparing(day)
   start = Draft(day, sharing, draft.lists)
   var trial = Trial(day, sharing, start, pledge)
   handovers.try_all(edit trial)
   better = Draft(day, sharing, (try trial.best).lists)
 
-  goal = goal_from(day, better)
+  goal = Goal.refining(day, better.matching)
   settled = search.settle_fully(day, goal, Draft(day, goal, better.lists))
   first_to_honor(day, pledge, settled, better)
 }
@@ -70,10 +69,4 @@ fn first_to_honor(day: Day, pledge: Pledge, take refined: Draft, take found: Dra
   if pledge.is_honored_by(day, refined) { return refined }
   if not pledge.is_honored_by(day, found) { panic("the change was to honor the pledge") }
   found
-}
-
-// Returns the goal for a search that goes on from a finished draft.
-pub fn goal_from(day: Day, draft: Draft) -> Goal {
-  if not early_guests.are_in(day.housekeeping.hotel) { return Goal.promises(day.demand) }
-  Goal { ..Goal.everyone(day.demand, draft.matching), may_delay: true }
 }

@@ -5,6 +5,7 @@
 import ./allocation
 import ./days { Day }
 import ./drafts { Draft }
+import ./goals { Goal }
 import ./hotel { Hotel, Party }
 import ./last_look
 import ./pledges { Pledge }
@@ -38,12 +39,12 @@ pub fn undo_harm(
   var best = copy found
   if harm(day, unmarked, best) == no_harm { return best }
 
-  shared = Draft(day, redirections.sharing_goal(day), unmarked.lists)
+  shared = Draft(day, Goal.comparing(day), unmarked.lists)
   if not pledge.is_honored_by(day, shared) { return best }
   paid = redirections.drop_unpaid(day, shared, steady, pledge.held)
 
   // Hurrying a VIP's room may house one more party instead, so the lists are tried without it too.
-  goal = last_look.goal_from(day, paid)
+  goal = Goal.refining(day, paid.matching)
   for start in [vips.hurry(Terms { day, goal, steady, promises: pledge.held }, paid), paid] {
     draft = last_look.review(day, start, steady, pledge)
     if harm(day, unmarked, draft) < harm(day, unmarked, best) { best = draft }

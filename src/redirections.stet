@@ -5,7 +5,6 @@
 import ./allocation { keeps_all, spares_all }
 import ./days { Day }
 import ./drafts { Draft }
-import ./early_guests
 import ./goals { Goal }
 import ./hotel { Hotel }
 import ./matching { Offer }
@@ -104,13 +103,7 @@ fn put_back(day: Day, lists: [List<Size>], attendants: [Size]) -> List<List<Size
   spare_time.fill(day, restored)
 }
 
-fn share(day: Day, lists: [List<Size>]) -> Draft { Draft(day, sharing_goal(day), lists) }
-
-// Only the promises are scored, but the rooms are shared out as in the last stage of the search.
-pub fn sharing_goal(day: Day) -> Goal {
-  has_early_guests = early_guests.are_in(day.housekeeping.hotel)
-  Goal { ..Goal.promises(day.demand), has_early_guests, may_delay: has_early_guests }
-}
+fn share(day: Day, lists: [List<Size>]) -> Draft { Draft(day, Goal.comparing(day), lists) }
 
 // Does the draft gain enough over the rival for the attendants that it redirects as well?
 pub fn pays(day: Day, draft: Draft, rival: Draft) -> Bool {

@@ -61,7 +61,7 @@ pub fn best_draft(day: Day, promises: Draft, steady: List<List<Size>>?, unmarked
   }
 
   paid = redirections.drop_unpaid(day, draft, steady, promises.matching.held)
-  goal = Goal { ..Goal.everyone(day.demand, paid.matching), may_delay: true }
+  goal = Goal.refining(day, paid.matching)
   hurried = vips.hurry(Terms { day, goal, steady, promises: promises.matching.held }, paid)
   found = last_look.review(day, hurried, steady, pledge, searched: promises.lists)
   marks.undo_harm(day, found, unmarked, steady, pledge)
@@ -76,7 +76,7 @@ fn house_more(day: Day, draft: Draft) -> Draft? {
       and better.housed() > draft.housed()
   }
 
-  goal = Goal.most_rooms(day.demand, draft.matching)
+  goal = Goal.most_rooms(day, draft.matching)
   is_anyone_late = goal.deadline.has(any_time)
   is_anyone_left_out = goal.helped.any(party => draft.matching.held[party] is none)
   if not is_anyone_late or not is_anyone_left_out { return none }
@@ -85,7 +85,7 @@ fn house_more(day: Day, draft: Draft) -> Draft? {
   if not houses_more(fuller, draft) { return none }
 
   // The others' waits didn't count in that, and now they do.
-  waits = Goal { ..Goal.everyone(day.demand, fuller.matching), may_delay: true }
+  waits = Goal.everyone_with_delay(day, fuller.matching)
   better = settle_fully(day, waits, Draft(day, waits, fuller.lists))
   if houses_more(better, draft) { better } else { fuller }
 }
@@ -102,7 +102,7 @@ pub fn undelayed(day: Day, promises: Draft) -> Draft {
     day.demand.due, day.demand.now, promises.matching.held, result.matching.held,
   )
 
-  goal = Goal.everyone(day.demand, promises.matching)
+  goal = Goal.everyone(day, promises.matching)
   settle_fully(day, goal, Draft.complete(day, goal, promises.schedule, promises.matching))
 }
 
@@ -113,7 +113,7 @@ pub fn promises_alone(day: Day, steady: List<List<Size>>?, unmarked: Draft?) -> 
     redirections.is_paid(day.housekeeping.hotel, result.matching.held, result.redirected, rival, [])
   }
 
-  goal = Goal.promises(day.demand)
+  goal = Goal.promises(day)
   var draft = keep_most(day, goal, first_draft(day, goal))
 
   // This waits until now, since the rooms that it adds can get in the way of keeping a promise.
@@ -141,7 +141,7 @@ fn keep_more_by_packing(day: Day, goal: Goal, draft: Draft) -> Draft? {
   claim if result is some(better) { better.is_sound(day, goal) }
 
   if not may_keep_more(day, draft) or is_swamped(draft) { return none }
-  eager = Goal.all_waiting(day.demand, draft.matching)
+  eager = Goal.all_waiting(day, draft.matching)
   packed = Draft(day, goal, settle(day, eager, Draft(day, eager, draft.lists)).lists)
   if packed.guest_cost.missed_deadlines < draft.guest_cost.missed_deadlines { return packed }
   keep_more(day, goal, packed)
@@ -262,7 +262,7 @@ pub fn use_spare_time(day: Day, goal: Goal, improved: Draft) -> Draft {
 // guest was delayed for.
 fn does_no_harm(goal: Goal, before: Draft, after: Draft) -> Bool {
   after.guest_cost.missed_deadlines <= before.guest_cost.missed_deadlines
-    and not (goal.may_delay and after.housed() < before.housed())
+    and not (goal.sharing is :with_delay and after.housed() < before.housed())
 }
 
 // Does all that it can without a redirection first, so that one only gets credit for the rest.

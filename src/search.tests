@@ -307,7 +307,7 @@ test "in small hotels, the waits are within 1% of the best" {
     day = Day(hotel)
     promises = early_guests.carry_over(day, planner.promises_alone(hotel))
     found = best_draft(day, promises, stages.steady_lists(hotel), none)
-    goal = Goal { ..Goal.everyone(day.demand, found.matching), may_delay: true }
+    goal = Goal.everyone_with_delay(day, found.matching)
     cost = prices.full_cost(Draft(day, goal, found.lists), 20)
     least = all_lists(hotel).map(lists => prices.full_cost(Draft(day, goal, lists), 20)).min()
       else panic("there are some")

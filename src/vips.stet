@@ -99,10 +99,9 @@ fn Terms.best_of_all_lists(self, start: Draft) -> List<List<Size>>? {
 // Would the VIPs do better than in `start`, if the undecided rooms were all cleaned at once too?
 fn Terms.could_do_better(self, start: Draft, lists: [List<Size>], undecided: [Size]) -> Bool {
   ready_at = exhaustive.hoped_times(@day, lists, undecided)
-  matching = if @goal.has_early_guests {
-    @day.demand.serve_by(@goal.deadline, ready_at)
-  } else {
-    @day.demand.serve_promises(ready_at)
+  matching = match @goal.sharing {
+    :promises_only => @day.demand.serve_promises(ready_at)
+    :without_delay | :with_delay => @day.demand.serve_by(@goal.deadline, ready_at)
   }
 
   @goal.total_cost(matching).for_vips() < @cost(start).for_vips()
