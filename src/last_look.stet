@@ -7,36 +7,28 @@ import ./free_changes
 import ./goals { Goal }
 import ./handovers
 import ./pledges { Pledge }
-import ./redirections
 import ./search
-import ./vips { Terms }
+import ./terms { Terms }
+import ./vips
 
 // Returns a draft in which there's neither, unless keeping the promise would break the pledge. The
 // `searched` lists are known to have no move that keeps one.
-pub fn review(
-  day: Day,
-  start: Draft,
-  steady: List<List<Size>>?,
-  pledge: Pledge,
-  searched: [List<Size>] = [],
-) -> Draft {
-  proved require pledge.allows(day, start, steady)
-  claim pledge.allows(day, result, steady)
+pub fn review(day: Day, terms: Terms, start: Draft, searched: [List<Size>] = []) -> Draft {
+  proved require terms.are_met_by(day, start)
+  claim terms.are_met_by(day, result)
 
   var draft = copy start
 
   // Each pass keeps more promises, redirects fewer attendants, or else does better by the order in
   // which rooms are shared. So this ends.
   loop {
-    better = make_free_change(day, draft, pledge)
-      else keep_another(day, draft, pledge, searched)
+    better = make_free_change(day, draft, terms.pledge)
+      else keep_another(day, draft, terms.pledge, searched)
       else return draft
-    draft = redirections.drop_unpaid(day, better, steady, pledge.held)
+    draft = terms.drop_unpaid(day, better)
     if draft.redirections() < better.redirections() {
       // A rival's lists weren't chosen with the VIPs in mind.
-      goal = Goal.refining(day, draft.matching)
-      terms = Terms { day, goal, steady, promises: pledge.held, may_redirect_more: false }
-      draft = vips.hurry(terms, draft)
+      draft = vips.hurry(day, terms, draft, :no_more)
     }
   }
 }

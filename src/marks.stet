@@ -8,10 +8,9 @@ import ./drafts { Draft }
 import ./goals { Goal }
 import ./hotel { Hotel, Party }
 import ./last_look
-import ./pledges { Pledge }
 import ./positions
-import ./redirections
-import ./vips { Terms }
+import ./terms { Terms }
+import ./vips
 
 // Only the marks of those who are here change a plan.
 pub fn vips_in_lobby(hotel: Hotel) -> List<Size> {
@@ -25,28 +24,21 @@ pub fn remove(hotel: Hotel) -> Hotel {
 
 // Returns `found` if it does as well as the draft for the same hotel without its marks. Otherwise
 // it goes on from that draft's lists, as far as rule 6 and the pledge allow.
-pub fn undo_harm(
-  day: Day,
-  found: Draft,
-  without_marks: Draft?,
-  steady: List<List<Size>>?,
-  pledge: Pledge,
-) -> Draft {
-  proved require pledge.allows(day, found, steady)
-  claim pledge.allows(day, result, steady)
+pub fn undo_harm(day: Day, terms: Terms, found: Draft, without_marks: Draft?) -> Draft {
+  proved require terms.are_met_by(day, found)
+  claim terms.are_met_by(day, result)
 
   unmarked = without_marks else return found
   var best = copy found
   if harm(day, unmarked, best) == no_harm { return best }
 
   shared = Draft(day, Goal.comparing(day), unmarked.lists)
-  if not pledge.is_honored_by(day, shared) { return best }
-  paid = redirections.drop_unpaid(day, shared, steady, pledge.held)
+  if not terms.pledge.is_honored_by(day, shared) { return best }
+  paid = terms.drop_unpaid(day, shared)
 
   // Hurrying a VIP's room may house one more party instead, so the lists are tried without it too.
-  goal = Goal.refining(day, paid.matching)
-  for start in [vips.hurry(Terms { day, goal, steady, promises: pledge.held }, paid), paid] {
-    draft = last_look.review(day, start, steady, pledge)
+  for start in [vips.hurry(day, terms, paid, :any_that_pay), paid] {
+    draft = last_look.review(day, terms, start)
     if harm(day, unmarked, draft) < harm(day, unmarked, best) { best = draft }
     if harm(day, unmarked, best) == no_harm { return best }
   }

@@ -7,7 +7,8 @@ import ./drafts { Draft }
 import ./early_guests
 import ./hotel { Hotel, Party }
 import ./matching { Matching, Offer }
-import ./redirections { is_paid, rivals }
+import ./pledges { Pledge }
+import ./redirections { is_paid, outdoes, rivals }
 import ./rounds { Round }
 import ./rules
 import ./search
@@ -89,14 +90,19 @@ pub fn plan(hotel: Hotel) -> Plan {
 
   claim if succeeds and not early_guests.are_in(hotel) {
     every rival in rivals(Day(hotel), rounds.lists_of(result.rounds), stages.steady_lists(hotel)) {
-      is_paid(hotel, rules.offers_in(hotel, result.answers), result.redirected, rival, [])
+      outdoes(hotel, rules.offers_in(hotel, result.answers), result.redirected, rival)
     }
   }
 
   claim if succeeds and early_guests.are_in(hotel) {
-    promises = early_guests.carry_over(Day(hotel), promises_alone(hotel)).matching.held
+    start = early_guests.carry_over(Day(hotel), promises_alone(hotel))
+    pledge = Pledge {
+      held: start.matching.held,
+      housed: search.undelayed(Day(hotel), start).housed(),
+    }
+
     every rival in rivals(Day(hotel), rounds.lists_of(result.rounds), stages.steady_lists(hotel)) {
-      is_paid(hotel, rules.offers_in(hotel, result.answers), result.redirected, rival, promises)
+      is_paid(hotel, rules.offers_in(hotel, result.answers), result.redirected, rival, pledge)
     }
   }
 

@@ -3,7 +3,6 @@ import ./allocation { keeps_all, spares_all }
 import ./days { Day }
 import ./drafts { Draft }
 import ./matching { Offer }
-import ./redirections { is_paid, rivals }
 
 pub data Pledge {
   held: List<Offer?>,  // for each party
@@ -12,6 +11,8 @@ pub data Pledge {
 
 // Until the early guests come in, nothing is pledged.
 pub fn Pledge.empty(day: Day) -> Pledge {
+  claim every offer in result.held { offer is none }
+
   Pledge { held: List.filled(day.demand.due.size, none), housed: 0 }
 }
 
@@ -29,9 +30,21 @@ pub fn Pledge.is_honored_by(self, day: Day, draft: Draft) -> Bool {
   day.demand.spares(@held, held) or draft.housed() > @housed and day.demand.keeps(@held, held)
 }
 
-// The draft could be published. It honors the pledge, and its redirections pay by rule 6.
-pub spec fn Pledge.allows(self, day: Day, draft: Draft, steady: List<List<Size>>?) -> Bool {
-  draft.is_valid(day) and @holds(day, draft) and every rival in rivals(day, draft.lists, steady) {
-    is_paid(day.housekeeping.hotel, draft.matching.held, draft.redirected, rival, @held)
-  }
+// Whichever of its terms `before` honors, `after` honors too.
+pub spec fn Pledge.is_passed_on(self, day: Day, before: Draft, after: Draft) -> Bool {
+  (due, now) = (day.demand.due, day.demand.now)
+  after.housed() >= before.housed()
+    and (not keeps_all(due, @held, before.matching.held)
+      or keeps_all(due, @held, after.matching.held))
+    and (not spares_all(due, now, @held, before.matching.held)
+      or spares_all(due, now, @held, after.matching.held))
+}
+
+// Going from `before` to `after` is only ruled out if it leaves promised guests worse off both than
+// they were and than the pledge has them.
+pub fn Pledge.permits(self, day: Day, before: Draft, after: Draft) -> Bool {
+  claim if result and after.housed() >= before.housed() { @is_passed_on(day, before, after) }
+
+  held = after.matching.held
+  day.demand.spares(@held, held) or day.demand.spares(before.matching.held, held)
 }

@@ -1,83 +1,40 @@
-// Takes back the redirections that a finished draft turns out not to need.
+// Judges a finished draft's redirections by rule 6, against rivals that redirect fewer attendants.
 //
 // Each one paid when the search made it. But later moves and the rooms that fill spare time change
 // who gets which room, and can undo the gain or bring it about anyway.
-import ./allocation { keeps_all, spares_all }
 import ./days { Day }
 import ./drafts { Draft }
 import ./goals { Goal }
 import ./hotel { Hotel }
 import ./matching { Offer }
+import ./pledges { Pledge }
 import ./positions
 import ./rules
 import ./spare_time
 
-// Returns a draft whose redirections pay, compared with each of its rivals. They also count as paid
-// if a promised guest would do worse with the rival than both in the draft and in `promises`.
-pub fn drop_unpaid(day: Day, start: Draft, steady: List<List<Size>>?, promises: [Offer?]) -> Draft {
-  proved require start.is_valid(day)
-  claim result.is_valid(day) and result.housed() >= start.housed()
-  claim if keeps_all(day.demand.due, promises, start.matching.held) {
-    keeps_all(day.demand.due, promises, result.matching.held)
-  }
-
-  claim if spares_all(day.demand.due, day.demand.now, promises, start.matching.held) {
-    spares_all(day.demand.due, day.demand.now, promises, result.matching.held)
-  }
-
-  claim every rival in rivals(day, result.lists, steady) {
-    is_paid(day.housekeeping.hotel, result.matching.held, result.redirected, rival, promises)
-  }
-
-  var draft = start
-
-  // Each new draft redirects fewer attendants, so this ends.
-  while better_rival(day, draft, steady, promises) is some(rival) { draft = rival }
-
-  draft
+// A plan with these rooms, and these attendants redirected, gains enough over the rival.
+pub spec fn outdoes(hotel: Hotel, held: [Offer?], redirected: [Bool], rival: Draft) -> Bool {
+  extra = redirected.count(is_redirected => is_redirected)
+    - rival.redirected.count(is_redirected => is_redirected)
+  rules.is_worth(hotel, extra, held, rival.matching.held)
 }
 
-// Rule 6, for a plan with these rooms and these attendants redirected.
+// Rule 6. The redirections also count as paid if a promised guest would do worse with the rival
+// than both in the plan and by the pledge.
 pub spec fn is_paid(
   hotel: Hotel,
   held: [Offer?],
   redirected: [Bool],
   rival: Draft,
-  promises: [Offer?],
+  pledge: Pledge,
 ) -> Bool {
-  extra = redirected.count(is_redirected => is_redirected)
-    - rival.redirected.count(is_redirected => is_redirected)
-  rules.is_worth(hotel, extra, held, rival.matching.held)
+  outdoes(hotel, held, redirected, rival)
     or rules.lets_down(hotel, held, rival.matching.held)
-      and rules.lets_down(hotel, promises, rival.matching.held)
-}
-
-fn better_rival(day: Day, draft: Draft, steady: List<List<Size>>?, promises: [Offer?]) -> Draft? {
-  proved require draft.is_valid(day)
-  claim if result is some(rival) {
-    rival.is_valid(day)
-      and rival.housed() >= draft.housed()
-      and (spares_all(day.demand.due, day.demand.now, promises, rival.matching.held)
-        or spares_all(day.demand.due, day.demand.now, draft.matching.held, rival.matching.held))
-  } else {
-    every rival in rivals(day, draft.lists, steady) {
-      is_paid(day.housekeeping.hotel, draft.matching.held, draft.redirected, rival, promises)
-    }
-  }
-
-  for rival in take rivals(day, draft.lists, steady) {
-    if pays(day, draft, rival) { continue }
-    held = rival.matching.held
-    if day.demand.spares(promises, held) or day.demand.spares(draft.matching.held, held) {
-      return rival
-    }
-  }
-
-  none
+      and rules.lets_down(hotel, pledge.held, rival.matching.held)
 }
 
 // Returns the drafts in which one redirected attendant is put back on their list, or all of them
-// are, and the draft for the `steady` lists if there are any.
+// are, and the draft for the `steady` lists of `Terms`, if there are any.
 pub fn rivals(day: Day, lists: [List<Size>], steady: List<List<Size>>?) -> List<Draft> {
   claim every rival in result { rival.is_valid(day) }
 

@@ -14,10 +14,10 @@ import ./matching { any_time }
 import ./moves { Scope }
 import ./pledges { Pledge }
 import ./prices { is_justified }
-import ./redirections
 import ./rescue
 import ./spare_time
-import ./vips { Terms }
+import ./terms { Terms }
+import ./vips
 
 // How many of the best estimates for a party are worked out in full.
 pub const moves_tried = 4
@@ -39,18 +39,11 @@ data Attempt { attendant: Size, list: List<Size>, may_repair: Bool }
 // is what this returns for the hotel without their marks.
 pub fn best_draft(day: Day, promises: Draft, steady: List<List<Size>>?, unmarked: Draft?) -> Draft {
   proved require promises.is_valid(day)
-  claim result.is_valid(day)
-  claim allocation.keeps_all(day.demand.due, promises.matching.held, result.matching.held)
-  claim allocation.spares_all(
-    day.demand.due, day.demand.now, promises.matching.held, result.matching.held,
-  ) or result.housed() > undelayed(day, promises).housed()
   claim undelayed(day, promises) returns _
-  claim every rival in redirections.rivals(day, result.lists, steady) {
-    redirections.is_paid(
-      day.housekeeping.hotel, result.matching.held, result.redirected, rival,
-      promises.matching.held,
-    )
-  }
+  claim Terms {
+    pledge: Pledge { held: promises.matching.held, housed: undelayed(day, promises).housed() },
+    steady,
+  }.are_met_by(day, result)
 
   var draft = undelayed(day, promises)
   pledge = Pledge { held: promises.matching.held, housed: draft.housed() }
@@ -60,11 +53,10 @@ pub fn best_draft(day: Day, promises: Draft, steady: List<List<Size>>?, unmarked
     draft = better
   }
 
-  paid = redirections.drop_unpaid(day, draft, steady, promises.matching.held)
-  goal = Goal.refining(day, paid.matching)
-  hurried = vips.hurry(Terms { day, goal, steady, promises: promises.matching.held }, paid)
-  found = last_look.review(day, hurried, steady, pledge, searched: promises.lists)
-  marks.undo_harm(day, found, unmarked, steady, pledge)
+  terms = Terms { pledge, steady }
+  hurried = vips.hurry(day, terms, terms.drop_unpaid(day, draft), :any_that_pay)
+  found = last_look.review(day, terms, hurried, searched: promises.lists)
+  marks.undo_harm(day, terms, found, unmarked)
 }
 
 // Returns a draft with rooms for more parties, if the late ones can make way by waiting longer.
@@ -108,10 +100,7 @@ pub fn undelayed(day: Day, promises: Draft) -> Draft {
 
 // Returns the draft for a day on which nobody comes before a promised time, or without one.
 pub fn promises_alone(day: Day, steady: List<List<Size>>?, unmarked: Draft?) -> Draft {
-  claim result.is_valid(day)
-  claim every rival in redirections.rivals(day, result.lists, steady) {
-    redirections.is_paid(day.housekeeping.hotel, result.matching.held, result.redirected, rival, [])
-  }
+  claim Terms { pledge: Pledge.empty(day), steady }.are_met_by(day, result)
 
   goal = Goal.promises(day)
   var draft = keep_most(day, goal, first_draft(day, goal))
@@ -119,18 +108,17 @@ pub fn promises_alone(day: Day, steady: List<List<Size>>?, unmarked: Draft?) -> 
   // This waits until now, since the rooms that it adds can get in the way of keeping a promise.
   if draft.guest_cost.roomless > 0 { draft = keep_most(day, goal, settle_fully(day, goal, draft)) }
 
-  pledge = Pledge.empty(day)
+  terms = Terms { pledge: Pledge.empty(day), steady }
   loop {
-    terms = Terms { day, goal, steady, promises: pledge.held }
-    paid = vips.hurry(terms, redirections.drop_unpaid(day, draft, steady, pledge.held))
+    paid = vips.hurry(day, terms, terms.drop_unpaid(day, draft), :any_that_pay)
     if paid.lists != draft.lists {
       // Other lists may open the way to keeping another promise.
       draft = keep_most(day, goal, paid)
     } else if keep_more_by_packing(day, goal, paid) is some(better) {
       draft = keep_most(day, goal, settle_fully(day, goal, better))
     } else {
-      found = last_look.review(day, paid, steady, pledge, searched: paid.lists)
-      return marks.undo_harm(day, found, unmarked, steady, pledge)
+      found = last_look.review(day, terms, paid, searched: paid.lists)
+      return marks.undo_harm(day, terms, found, unmarked)
     }
   }
 }

@@ -6,6 +6,7 @@ import ./hotel { Hotel, Policy }
 import ./marks
 import ./pledges { Pledge }
 import ./search
+import ./terms { Terms }
 
 // A second search can take as long as the first, so it's left out where that would be noticed.
 const max_parties_searched_twice = 50
@@ -35,10 +36,13 @@ pub fn with_early_guests(hotel: Hotel, alone: Drafts) -> Drafts {
   spec start = early_guests.carry_over(Day(hotel), alone.marked)
   claim early_guests.carry_over(Day(hotel), alone.marked) returns _
   claim search.undelayed(Day(hotel), start) returns _
-  claim Pledge {
-    held: start.matching.held,
-    housed: search.undelayed(Day(hotel), start).housed(),
-  }.allows(Day(hotel), result.marked, steady_lists(hotel))
+  claim Terms {
+    pledge: Pledge {
+      held: start.matching.held,
+      housed: search.undelayed(Day(hotel), start).housed(),
+    },
+    steady: steady_lists(hotel),
+  }.are_met_by(Day(hotel), result.marked)
 
   steady = steady_drafts(hotel)
   day = Day(hotel)
@@ -58,8 +62,7 @@ pub fn with_early_guests(hotel: Hotel, alone: Drafts) -> Drafts {
   Drafts { marked: search.best_draft(day, promises, steady?.marked.lists, unmarked), unmarked }
 }
 
-// Returns the drafts that the hotel would get if a redirection had to save a whole day of waiting.
-// That search takes another path, and may find nearly the same gain with fewer redirections.
+// Returns the drafts whose lists are the `steady` ones of `Terms`.
 fn steady_drafts(hotel: Hotel) -> Drafts? {
   if hotel.parties.size > max_parties_searched_twice { return none }
   if hotel.policy.redirect_minutes == whole_day { return none }

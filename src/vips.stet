@@ -2,66 +2,55 @@
 //
 // The search may have missed a way, or found one that was taken back with a redirection that didn't
 // pay. So here each change is judged as a finished draft, by rule 6 in full.
-import ./allocation { keeps_all, spares_all }
 import ./costs { Cost }
 import ./days { Day }
 import ./drafts { Draft }
 import ./exhaustive
 import ./goals { Goal }
 import ./hotel { Hotel, Party }
-import ./matching { Offer }
 import ./moves { Scope }
 import ./planner { Answer }
-import ./redirections { is_paid, rivals }
+import ./redirections
 import ./rules
 import ./search
+import ./terms { Terms }
 
-// What a finished draft is judged by. `steady` and `promises` are as for `drop_unpaid`.
-pub data Terms {
-  day: read Day,
-  goal: read Goal,
-  steady: read List<List<Size>>?,
-  promises: [Offer?],
-  may_redirect_more: Bool = true,
-}
+// Which new redirections a change for the VIPs may make.
+pub type Redirections = any_that_pay | no_more
+
+type Search { day: read Day, terms: read Terms, goal: Goal, allowed: Redirections }
 
 // The draft's redirections pay, and it takes nothing from `before` that a rule protects.
-pub spec fn Terms.allow(self, before: Draft, after: Draft) -> Bool {
-  (due, now) = (@day.demand.due, @day.demand.now)
-  after.is_valid(@day)
-    and after.housed() >= before.housed()
-    and (not keeps_all(due, @promises, before.matching.held)
-      or keeps_all(due, @promises, after.matching.held))
-    and (not spares_all(due, now, @promises, before.matching.held)
-      or spares_all(due, now, @promises, after.matching.held))
-    and every rival in rivals(@day, after.lists, @steady) {
-      is_paid(@day.housekeeping.hotel, after.matching.held, after.redirected, rival, @promises)
-    }
+pub spec fn may_replace(day: Day, terms: Terms, before: Draft, after: Draft) -> Bool {
+  after.is_valid(day)
+    and terms.pledge.is_passed_on(day, before, after)
+    and terms.are_paid_by(day, after)
 }
 
-// Returns a draft that's better for the goal's VIPs, or `start` if it finds none.
-pub fn hurry(terms: Terms, start: Draft) -> Draft {
-  proved require terms.allow(start, start)
-  claim terms.allow(start, result)
+// Returns a draft that's better for the VIPs, or `start` if it finds none.
+pub fn hurry(day: Day, terms: Terms, start: Draft, allowed: Redirections) -> Draft {
+  proved require start.is_valid(day) and terms.are_paid_by(day, start)
+  claim may_replace(day, terms, start, result)
 
-  vips = terms.goal.parties.filter(party => terms.goal.rank[party] is :vip)
+  hurrying = Search { day, terms, goal: Goal.refining(day, start.matching), allowed }
+  vips = hurrying.goal.parties.filter(party => hurrying.goal.rank[party] is :vip)
   var draft = copy start, is_changed = not vips.is_empty()
 
   // Each change lowers the VIPs' cost, so this ends.
   while replace(edit is_changed, false) {
     for party in vips {
-      draft = terms.best_move(draft, party) else continue
+      draft = hurrying.best_move(draft, party) else continue
       is_changed = true
     }
   }
 
-  if vips.is_empty() or not exhaustive.is_small(terms.day) { return draft }
-  lists = terms.best_of_all_lists(draft) else return draft
-  terms.finish(draft, Draft(terms.day, terms.goal, lists)) else panic("the lists were better")
+  if vips.is_empty() or not exhaustive.is_small(day) { return draft }
+  lists = hurrying.best_of_all_lists(draft) else return draft
+  hurrying.finish(draft, Draft(day, hurrying.goal, lists)) else panic("the lists were better")
 }
 
-fn Terms.best_move(self, start: Draft, party: Size) -> Draft? {
-  claim if result is some(better) { @allow(start, better) }
+fn Search.best_move(self, start: Draft, party: Size) -> Draft? {
+  claim if result is some(better) { may_replace(@day, @terms, start, better) }
 
   for may_redirect in [false, true] {
     scope = Scope { day: @day, goal: @goal, draft: start, may_redirect }
@@ -76,7 +65,7 @@ fn Terms.best_move(self, start: Draft, party: Size) -> Draft? {
 }
 
 // Returns the lists that `finish` makes the best draft of, or none if it refuses them all.
-fn Terms.best_of_all_lists(self, start: Draft) -> List<List<Size>>? {
+fn Search.best_of_all_lists(self, start: Draft) -> List<List<Size>>? {
   var best: List<List<Size>>? = none, least: Cost? = none
   exhaustive.explore(@day, (lists, undecided) => {
     if not undecided.is_empty() { return @could_do_better(start, lists, undecided) }
@@ -97,7 +86,7 @@ fn Terms.best_of_all_lists(self, start: Draft) -> List<List<Size>>? {
 }
 
 // Would the VIPs do better than in `start`, if the undecided rooms were all cleaned at once too?
-fn Terms.could_do_better(self, start: Draft, lists: [List<Size>], undecided: [Size]) -> Bool {
+fn Search.could_do_better(self, start: Draft, lists: [List<Size>], undecided: [Size]) -> Bool {
   ready_at = exhaustive.hoped_times(@day, lists, undecided)
   matching = match @goal.sharing {
     :promises_only => @day.demand.serve_promises(ready_at)
@@ -108,7 +97,7 @@ fn Terms.could_do_better(self, start: Draft, lists: [List<Size>], undecided: [Si
 }
 
 // A room that nobody needs is left to `spare_time`, and isn't put first just to shorten a wait.
-fn Terms.adds_spare_room(self, draft: Draft) -> Bool {
+fn Search.adds_spare_room(self, draft: Draft) -> Bool {
   for attendant, list in draft.lists {
     fixed = @day.fixed_count(attendant, list)
     if list[fixed..].any(room => draft.matching.holder[room] is none) { return true }
@@ -119,27 +108,26 @@ fn Terms.adds_spare_room(self, draft: Draft) -> Bool {
 
 // Fills the draft's spare time, and takes back any redirections that don't pay. Returns none unless
 // the VIPs then do better than in `start`.
-fn Terms.finish(self, start: Draft, draft: Draft) -> Draft? {
+fn Search.finish(self, start: Draft, draft: Draft) -> Draft? {
   proved require draft.is_sound(@day, @goal)
-  claim if result is some(better) { @allow(start, better) }
+  claim if result is some(better) { may_replace(@day, @terms, start, better) }
 
   if not @is_better(start, draft) { return none }
   filled = search.use_spare_time(@day, @goal, draft)
-  paid = redirections.drop_unpaid(@day, filled, @steady, @promises)
+  paid = @terms.drop_unpaid(@day, filled)
   if @is_better(start, paid) { paid } else { none }
 }
 
-fn Terms.is_better(self, before: Draft, after: Draft) -> Bool {
-  (demand, held) = (@day.demand, after.matching.held)
+fn Search.is_better(self, before: Draft, after: Draft) -> Bool {
   @cost(after).for_vips() < @cost(before).for_vips()
-    and (@may_redirect_more or after.redirections() <= before.redirections())
+    and (@allowed is :any_that_pay or after.redirections() <= before.redirections())
     and redirections.pays(@day, after, before)
     and after.housed() >= before.housed()
-    and (demand.spares(@promises, held) or demand.spares(before.matching.held, held))
+    and @terms.pledge.permits(@day, before, after)
 }
 
 // A draft's own cost may be for another goal.
-fn Terms.cost(self, draft: Draft) -> Cost {
+fn Search.cost(self, draft: Draft) -> Cost {
   price = draft.redirections() * @day.redirect_minutes()
   @goal.total_cost(draft.matching).plus(Cost { minutes: price })
 }
