@@ -1,10 +1,6 @@
 // Takes the early guests out of a hotel. The promises are planned for in what's left, so an early
 // guest has no way to sway that plan.
-import ./days { Day }
-import ./drafts { Draft }
-import ./goals { Goal }
 import ./hotel { Hotel, Party }
-import ./matching { Offer }
 import ./rules
 
 // An early guest has no promise, or comes before the promised time.
@@ -15,7 +11,7 @@ pub fn are_in(hotel: Hotel) -> Bool {
 }
 
 // Returns the positions of the parties that `remove` leaves in the hotel.
-fn promised_parties(hotel: Hotel) -> List<Size> {
+pub fn promised_parties(hotel: Hotel) -> List<Size> {
   claim result == rules.promised_parties(hotel.parties)
 
   var positions = List<Size>()
@@ -40,22 +36,4 @@ fn on_time(hotel: Hotel, party: Party) -> Party {
   promised = party.promised else panic("only the promised parties are left")
   if party.arrival >= promised { return party }
   Party { ..party, arrival: promised, is_here: party.is_here and promised <= hotel.now }
-}
-
-// Takes a draft for the hotel that `remove` left, and returns the same draft for the whole hotel.
-pub fn carry_over(day: Day, punctual: Draft) -> Draft {
-  claim result.is_valid(day)
-  claim has_same_rooms(day.housekeeping.hotel, punctual.matching.held, result.matching.held)
-
-  parties = promised_parties(day.housekeeping.hotel)
-  schedule = day.housekeeping.lay_out(punctual.lists)
-  matching = day.demand.adopt(parties, punctual.matching.held, schedule.ready_at)
-  Draft.complete(day, Goal.promises(day), schedule, matching)
-}
-
-pub spec fn has_same_rooms(hotel: Hotel, punctual: [Offer?], held: [Offer?]) -> Bool {
-  promised = rules.promised_parties(hotel.parties)
-  punctual.size == promised.size
-    and held.size == hotel.parties.size
-    and every index, party in promised { held[party] == punctual[index] }
 }

@@ -7,6 +7,7 @@ import ./free_changes
 import ./goals { Goal }
 import ./handovers
 import ./pledges { Pledge }
+import ./promise_search
 import ./search
 import ./terms { Terms }
 import ./vips
@@ -45,7 +46,7 @@ fn make_free_change(day: Day, draft: Draft, pledge: Pledge) -> Draft? {
 fn keep_another(day: Day, draft: Draft, pledge: Pledge, searched: [List<Size>]) -> Draft? {
   claim if result is some(better) { better.is_valid(day) and pledge.holds(day, better) }
 
-  if draft.lists == searched or not search.may_keep_more(day, draft) { return none }
+  if draft.lists == searched or not promise_search.may_keep_more(day, draft) { return none }
   sharing = Goal.comparing(day)
   start = Draft(day, sharing, draft.lists)
   var trial = Trial(day, sharing, start, pledge)

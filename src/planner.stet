@@ -1,17 +1,16 @@
 // The library's entry point: `plan` takes a Hotel, and says who gets which room and who cleans
 // what.
 import ./allocation
+import ./arrival_search
 import ./ceiling
 import ./days { Day }
 import ./drafts { Draft }
 import ./early_guests
 import ./hotel { Hotel, Party }
 import ./matching { Matching, Offer }
-import ./pledges { Pledge }
 import ./redirections { is_paid, outdoes, rivals }
 import ./rounds { Round }
 import ./rules
-import ./search
 import ./stages
 import ./vips
 
@@ -68,9 +67,9 @@ pub fn plan(hotel: Hotel) -> Plan {
   }
 
   claim if succeeds and early_guests.are_in(hotel) {
-    promises = early_guests.carry_over(Day(hotel), promises_alone(hotel))
+    promises = arrival_search.carry_over(Day(hotel), promises_alone(hotel))
     rules.spares_promises(hotel, promises_alone(hotel).matching.held, result.answers)
-      or rules.housed(result.answers) > search.undelayed(Day(hotel), promises).housed()
+      or rules.housed(result.answers) > arrival_search.undelayed(Day(hotel), promises).housed()
   }
 
   // The rounds can be carried out, which includes rules 4, 5, 12 and 13.
@@ -95,12 +94,7 @@ pub fn plan(hotel: Hotel) -> Plan {
   }
 
   claim if succeeds and early_guests.are_in(hotel) {
-    start = early_guests.carry_over(Day(hotel), promises_alone(hotel))
-    pledge = Pledge {
-      held: start.matching.held,
-      housed: search.undelayed(Day(hotel), start).housed(),
-    }
-
+    pledge = stages.pledge_after(Day(hotel), promises_alone(hotel))
     every rival in rivals(Day(hotel), rounds.lists_of(result.rounds), stages.steady_lists(hotel)) {
       is_paid(hotel, rules.offers_in(hotel, result.answers), result.redirected, rival, pledge)
     }
@@ -116,7 +110,7 @@ pub fn plan(hotel: Hotel) -> Plan {
     return publish(day, alone)
   }
 
-  spec promises = early_guests.carry_over(day, alone)
+  spec promises = arrival_search.carry_over(day, alone)
   draft = stages.with_early_guests(hotel, drafts).marked
   made = publish(day, draft)
   prove rounds.lists_of(made.rounds) == draft.lists
@@ -139,7 +133,7 @@ proof fn passes_on(
 ) {
   spec hotel = day.housekeeping.hotel
 
-  require early_guests.has_same_rooms(hotel, alone, promises)
+  require arrival_search.has_same_rooms(hotel, alone, promises)
   require tell_of(hotel, answers, held)
   require rules.is_consistent(hotel)
 

@@ -1,6 +1,5 @@
 import random
 import ./clock
-import ./early_guests
 import ./fixtures {
   crowded_hotel, late_hotel, mixed_rushed_hotel, random_hotel, rushed_hotel, with_breaks, with_vips,
 }
@@ -305,8 +304,7 @@ test "in small hotels, the waits are within 1% of the best" {
     seed += 1
     hotel = if has_breaks { with_breaks(seed, given) } else { given }
     day = Day(hotel)
-    promises = early_guests.carry_over(day, planner.promises_alone(hotel))
-    found = best_draft(day, promises, stages.steady_lists(hotel), none)
+    found = stages.with_early_guests(hotel, stages.promises_alone(hotel)).marked
     goal = Goal.everyone_with_delay(day, found.matching)
     cost = prices.full_cost(Draft(day, goal, found.lists), 20)
     least = all_lists(hotel).map(lists => prices.full_cost(Draft(day, goal, lists), 20)).min()

@@ -1,12 +1,15 @@
 // Runs each stage of the search for the hotel as it is, and for the hotel without its VIPs' marks.
+import ./arrival_search
 import ./days { Day }
 import ./drafts { Draft }
 import ./early_guests
 import ./hotel { Hotel, Policy }
+import ./last_look
 import ./marks
 import ./pledges { Pledge }
-import ./search
+import ./promise_search
 import ./terms { Terms }
+import ./vips
 
 // A second search can take as long as the first, so it's left out where that would be noticed.
 const max_parties_searched_twice = 50
@@ -23,43 +26,68 @@ pub fn promises_alone(hotel: Hotel) -> Drafts {
   steady = steady_drafts(punctual)
   plain = marks.remove(punctual)
   if marks.vips_in_lobby(punctual).is_empty() {
-    marked = search.promises_alone(Day(punctual), steady?.marked.lists, none)
+    marked = first_stage(Day(punctual), steady?.marked.lists, none)
     return Drafts { marked, unmarked: marked }
   }
 
-  unmarked = search.promises_alone(Day(plain), steady?.unmarked.lists, none)
-  Drafts { marked: search.promises_alone(Day(punctual), steady?.marked.lists, unmarked), unmarked }
+  unmarked = first_stage(Day(plain), steady?.unmarked.lists, none)
+  Drafts { marked: first_stage(Day(punctual), steady?.marked.lists, unmarked), unmarked }
 }
 
 // Fits the early guests into the drafts for the promises alone.
 pub fn with_early_guests(hotel: Hotel, alone: Drafts) -> Drafts {
-  spec start = early_guests.carry_over(Day(hotel), alone.marked)
-  claim early_guests.carry_over(Day(hotel), alone.marked) returns _
-  claim search.undelayed(Day(hotel), start) returns _
+  claim pledge_after(Day(hotel), alone.marked) returns _
   claim Terms {
-    pledge: Pledge {
-      held: start.matching.held,
-      housed: search.undelayed(Day(hotel), start).housed(),
-    },
+    pledge: pledge_after(Day(hotel), alone.marked),
     steady: steady_lists(hotel),
   }.are_met_by(Day(hotel), result.marked)
 
   steady = steady_drafts(hotel)
   day = Day(hotel)
-  promises = early_guests.carry_over(day, alone.marked)
   if marks.vips_in_lobby(hotel).is_empty() {
-    marked = search.best_draft(day, promises, steady?.marked.lists, none)
+    marked = second_stage(day, alone.marked, steady?.marked.lists, none)
     return Drafts { marked, unmarked: marked }
   }
 
   plain = Day(marks.remove(hotel))
-  unmarked = search.best_draft(
-    plain,
-    early_guests.carry_over(plain, alone.unmarked),
-    steady?.unmarked.lists,
-    none,
-  )
-  Drafts { marked: search.best_draft(day, promises, steady?.marked.lists, unmarked), unmarked }
+  unmarked = second_stage(plain, alone.unmarked, steady?.unmarked.lists, none)
+  Drafts { marked: second_stage(day, alone.marked, steady?.marked.lists, unmarked), unmarked }
+}
+
+// Plans for a day on which nobody comes before a promised time, or without one.
+fn first_stage(day: Day, steady: List<List<Size>>?, unmarked: Draft?) -> Draft {
+  claim Terms { pledge: Pledge.empty(day), steady }.are_met_by(day, result)
+
+  terms = Terms { pledge: Pledge.empty(day), steady }
+  var draft = promise_search.first_try(day)
+  loop {
+    tidied = vips.hurry(day, terms, terms.drop_unpaid(day, draft), :any_that_pay)
+    draft = promise_search.next_try(day, draft, tidied) else {
+      found = last_look.review(day, terms, tidied, searched: tidied.lists)
+      return marks.undo_harm(day, terms, found, unmarked)
+    }
+  }
+}
+
+// Fits the early guests into the first stage's draft. A guest whose promise is missed is only made
+// later once all else has failed to find others rooms.
+fn second_stage(day: Day, alone: Draft, steady: List<List<Size>>?, unmarked: Draft?) -> Draft {
+  claim pledge_after(day, alone) returns _
+  claim Terms { pledge: pledge_after(day, alone), steady }.are_met_by(day, result)
+
+  start = arrival_search.carry_over(day, alone)
+  undelayed = arrival_search.undelayed(day, start)
+  terms = Terms { pledge: Pledge { held: start.matching.held, housed: undelayed.housed() }, steady }
+  draft = arrival_search.house_most(day, undelayed)
+  tidied = vips.hurry(day, terms, terms.drop_unpaid(day, draft), :any_that_pay)
+  found = last_look.review(day, terms, tidied, searched: start.lists)
+  marks.undo_harm(day, terms, found, unmarked)
+}
+
+// Returns what the second stage owes the promised guests. Only claims call this.
+pub fn pledge_after(day: Day, alone: Draft) -> Pledge {
+  start = arrival_search.carry_over(day, alone)
+  Pledge { held: start.matching.held, housed: arrival_search.undelayed(day, start).housed() }
 }
 
 // Returns the drafts whose lists are the `steady` ones of `Terms`.
