@@ -3,13 +3,12 @@ import ./arrival_search
 import ./days { Day }
 import ./drafts { Draft }
 import ./early_guests
+import ./endings { Ending }
 import ./hotel { Hotel, Policy }
-import ./last_look
-import ./marks
 import ./pledges { Pledge }
 import ./promise_search
 import ./terms { Terms }
-import ./vips
+import ./vip_marks
 
 // A second search can take as long as the first, so it's left out where that would be noticed.
 const max_parties_searched_twice = 50
@@ -24,8 +23,8 @@ pub data Drafts { marked: Draft, unmarked: Draft }
 pub fn promises_alone(hotel: Hotel) -> Drafts {
   punctual = early_guests.remove(hotel)
   steady = steady_drafts(punctual)
-  plain = marks.remove(punctual)
-  if marks.vips_in_lobby(punctual).is_empty() {
+  plain = vip_marks.remove(punctual)
+  if vip_marks.vips_in_lobby(punctual).is_empty() {
     marked = first_stage(Day(punctual), steady?.marked.lists, none)
     return Drafts { marked, unmarked: marked }
   }
@@ -44,12 +43,12 @@ pub fn with_early_guests(hotel: Hotel, alone: Drafts) -> Drafts {
 
   steady = steady_drafts(hotel)
   day = Day(hotel)
-  if marks.vips_in_lobby(hotel).is_empty() {
+  if vip_marks.vips_in_lobby(hotel).is_empty() {
     marked = second_stage(day, alone.marked, steady?.marked.lists, none)
     return Drafts { marked, unmarked: marked }
   }
 
-  plain = Day(marks.remove(hotel))
+  plain = Day(vip_marks.remove(hotel))
   unmarked = second_stage(plain, alone.unmarked, steady?.unmarked.lists, none)
   Drafts { marked: second_stage(day, alone.marked, steady?.marked.lists, unmarked), unmarked }
 }
@@ -61,11 +60,9 @@ fn first_stage(day: Day, steady: List<List<Size>>?, unmarked: Draft?) -> Draft {
   terms = Terms { pledge: Pledge.empty(day), steady }
   var draft = promise_search.first_try(day)
   loop {
-    tidied = vips.hurry(day, terms, terms.drop_unpaid(day, draft), :any_that_pay)
-    draft = promise_search.next_try(day, draft, tidied) else {
-      found = last_look.review(day, terms, tidied, searched: tidied.lists)
-      return marks.undo_harm(day, terms, found, unmarked)
-    }
+    ending = Ending { day, terms, dead_end: draft.lists }
+    tidied = ending.tidy(draft)
+    draft = promise_search.next_try(day, draft, tidied) else return ending.finish(tidied, unmarked)
   }
 }
 
@@ -78,10 +75,8 @@ fn second_stage(day: Day, alone: Draft, steady: List<List<Size>>?, unmarked: Dra
   start = arrival_search.carry_over(day, alone)
   undelayed = arrival_search.undelayed(day, start)
   terms = Terms { pledge: Pledge { held: start.matching.held, housed: undelayed.housed() }, steady }
-  draft = arrival_search.house_most(day, undelayed)
-  tidied = vips.hurry(day, terms, terms.drop_unpaid(day, draft), :any_that_pay)
-  found = last_look.review(day, terms, tidied, searched: start.lists)
-  marks.undo_harm(day, terms, found, unmarked)
+  ending = Ending { day, terms, dead_end: start.lists }
+  ending.finish(ending.tidy(arrival_search.house_most(day, undelayed)), unmarked)
 }
 
 // Returns what the second stage owes the promised guests. Only claims call this.
