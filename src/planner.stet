@@ -57,19 +57,19 @@ pub fn plan(hotel: Hotel) -> Plan {
       and rules.none_keeps_more(hotel, Day(hotel).standing_schedule().rounds, kept)
   }
 
-  claim if succeeds { promises_alone(hotel) returns _ }
+  claim if succeeds { stages.promises_alone(hotel) returns _ }
   claim if succeeds {
-    rules.keeps_promises(hotel, promises_alone(hotel).matching.held, result.answers)
+    rules.keeps_promises(hotel, stages.promises_alone(hotel).marked.matching.held, result.answers)
   }
 
   claim if succeeds and not early_guests.are_in(hotel) {
-    tell_of(hotel, result.answers, promises_alone(hotel).matching.held)
+    tell_of(hotel, result.answers, stages.promises_alone(hotel).marked.matching.held)
   }
 
   claim if succeeds and early_guests.are_in(hotel) {
-    promises = arrival_search.carry_over(Day(hotel), promises_alone(hotel))
-    rules.spares_promises(hotel, promises_alone(hotel).matching.held, result.answers)
-      or rules.housed(result.answers) > arrival_search.undelayed(Day(hotel), promises).housed()
+    start = arrival_search.carry_over(Day(hotel), stages.promises_alone(hotel).marked)
+    rules.spares_promises(hotel, stages.promises_alone(hotel).marked.matching.held, result.answers)
+      or rules.housed(result.answers) > arrival_search.undelayed(Day(hotel), start).housed()
   }
 
   // The rounds can be carried out, which includes rules 4, 5, 12 and 13.
@@ -94,7 +94,7 @@ pub fn plan(hotel: Hotel) -> Plan {
   }
 
   claim if succeeds and early_guests.are_in(hotel) {
-    pledge = stages.pledge_after(Day(hotel), promises_alone(hotel))
+    pledge = stages.pledge_after(Day(hotel), stages.promises_alone(hotel).marked)
     every rival in rivals(Day(hotel), rounds.lists_of(result.rounds), stages.steady_lists(hotel)) {
       is_paid(hotel, rules.offers_in(hotel, result.answers), result.redirected, rival, pledge)
     }
@@ -102,46 +102,41 @@ pub fn plan(hotel: Hotel) -> Plan {
 
   hotel.validate()
   day = Day(hotel)
-  drafts = stages.promises_alone(hotel)
-  alone = drafts.marked
-  if not early_guests.are_in(hotel) {
-    prove early_guests.remove(hotel) == hotel
-    prove rounds.lists_of(alone.schedule.rounds) == alone.lists
-    return publish(day, alone)
-  }
-
-  spec promises = arrival_search.carry_over(day, alone)
-  draft = stages.with_early_guests(hotel, drafts).marked
+  draft = stages.best_drafts(hotel).marked
   made = publish(day, draft)
   prove rounds.lists_of(made.rounds) == draft.lists
-  proof passes_on(
-    day, alone.matching.held, promises.matching.held, draft.matching.held, made.answers,
-  )
+  if early_guests.are_in(hotel) {
+    spec alone = stages.promises_alone(hotel).marked
+    spec start = arrival_search.carry_over(day, alone)
+    proof passes_on(
+      day, alone.matching.held, start.matching.held, draft.matching.held, made.answers,
+    )
+  } else {
+    prove early_guests.remove(hotel) == hotel
+  }
+
   made
 }
-
-// Returns the draft for the hotel without its early guests.
-pub fn promises_alone(hotel: Hotel) -> Draft { stages.promises_alone(hotel).marked }
 
 // What the search has proved of its drafts holds of the answers too.
 proof fn passes_on(
   day: Day,
   alone: [Offer?],
-  promises: [Offer?],
+  pledged: [Offer?],
   held: [Offer?],
   answers: [Answer],
 ) {
   spec hotel = day.housekeeping.hotel
 
-  require arrival_search.has_same_rooms(hotel, alone, promises)
+  require arrival_search.has_same_rooms(hotel, alone, pledged)
   require tell_of(hotel, answers, held)
   require rules.is_consistent(hotel)
 
-  claim if allocation.keeps_all(day.demand.due, promises, held) {
+  claim if allocation.keeps_all(day.demand.due, pledged, held) {
     rules.keeps_promises(hotel, alone, answers)
   }
 
-  claim if allocation.spares_all(day.demand.due, day.demand.now, promises, held) {
+  claim if allocation.spares_all(day.demand.due, day.demand.now, pledged, held) {
     rules.spares_promises(hotel, alone, answers)
   }
 }

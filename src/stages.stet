@@ -1,4 +1,11 @@
-// Runs each stage of the search for the hotel as it is, and for the hotel without its VIPs' marks.
+// The order of planning.
+//
+// The first stage plans for the promises alone, with the early guests taken out. The second fits
+// them in, and has to honor what the first gave the promised guests. Each stage searches for lists,
+// and ends as endings.stet says.
+//
+// A stage's ending compares its draft with those of two other hotels, so the stage is run for those
+// first. One is slower to redirect, and the other has no VIPs.
 import ./arrival_search
 import ./days { Day }
 import ./drafts { Draft }
@@ -16,41 +23,54 @@ const max_parties_searched_twice = 50
 // The highest `redirect_minutes` that a policy can have.
 const whole_day = 24 * 60
 
-// With no VIP in the lobby, the two are the same.
+// A stage's draft for the hotel as it is, and for the hotel with no party marked as a VIP. With no
+// VIP in the lobby, the two are the same.
 pub data Drafts { marked: Draft, unmarked: Draft }
 
-// Plans for the hotel without its early guests.
-pub fn promises_alone(hotel: Hotel) -> Drafts {
-  punctual = early_guests.remove(hotel)
-  steady = steady_drafts(punctual)
-  plain = vip_marks.remove(punctual)
-  if vip_marks.vips_in_lobby(punctual).is_empty() {
-    marked = first_stage(Day(punctual), steady?.marked.lists, none)
-    return Drafts { marked, unmarked: marked }
-  }
+// Runs both stages, or just the first if no guest is early.
+pub fn best_drafts(hotel: Hotel) -> Drafts {
+  claim promises_alone(hotel) returns _
+  claim if early_guests.are_in(hotel) { with_early_guests(hotel, promises_alone(hotel)) returns _ }
+  claim result
+    == if early_guests.are_in(hotel) {
+      with_early_guests(hotel, promises_alone(hotel))
+    } else {
+      promises_alone(hotel)
+    }
 
-  unmarked = first_stage(Day(plain), steady?.unmarked.lists, none)
-  Drafts { marked: first_stage(Day(punctual), steady?.marked.lists, unmarked), unmarked }
+  alone = promises_alone(hotel)
+  if early_guests.are_in(hotel) { with_early_guests(hotel, alone) } else { alone }
 }
 
-// Fits the early guests into the drafts for the promises alone.
+pub fn promises_alone(hotel: Hotel) -> Drafts {
+  with_and_without_marks(early_guests.remove(hotel), none)
+}
+
 pub fn with_early_guests(hotel: Hotel, alone: Drafts) -> Drafts {
-  claim pledge_after(Day(hotel), alone.marked) returns _
+  with_and_without_marks(hotel, alone)
+}
+
+// Runs the stage that comes after `earlier`, which is none for the first.
+fn with_and_without_marks(hotel: Hotel, earlier: Drafts?) -> Drafts {
+  claim pledge_after(Day(hotel), earlier?.marked) returns _
   claim Terms {
-    pledge: pledge_after(Day(hotel), alone.marked),
+    pledge: pledge_after(Day(hotel), earlier?.marked),
     steady: steady_lists(hotel),
   }.are_met_by(Day(hotel), result.marked)
 
   steady = steady_drafts(hotel)
-  day = Day(hotel)
-  if vip_marks.vips_in_lobby(hotel).is_empty() {
-    marked = second_stage(day, alone.marked, steady?.marked.lists, none)
-    return Drafts { marked, unmarked: marked }
+  var unmarked: Draft? = none
+  if not vip_marks.vips_in_lobby(hotel).is_empty() {
+    unmarked = stage(Day(vip_marks.remove(hotel)), earlier?.unmarked, steady?.unmarked.lists, none)
   }
 
-  plain = Day(vip_marks.remove(hotel))
-  unmarked = second_stage(plain, alone.unmarked, steady?.unmarked.lists, none)
-  Drafts { marked: second_stage(day, alone.marked, steady?.marked.lists, unmarked), unmarked }
+  marked = stage(Day(hotel), earlier?.marked, steady?.marked.lists, unmarked)
+  Drafts { marked, unmarked: unmarked else marked }
+}
+
+fn stage(day: Day, earlier: Draft?, steady: List<List<Size>>?, unmarked: Draft?) -> Draft {
+  alone = earlier else return first_stage(day, steady, unmarked)
+  second_stage(day, alone, steady, unmarked)
 }
 
 // Plans for a day on which nobody comes before a promised time, or without one.
@@ -79,8 +99,9 @@ fn second_stage(day: Day, alone: Draft, steady: List<List<Size>>?, unmarked: Dra
   ending.finish(ending.tidy(arrival_search.house_most(day, undelayed)), unmarked)
 }
 
-// Returns what the second stage owes the promised guests. Only claims call this.
-pub fn pledge_after(day: Day, alone: Draft) -> Pledge {
+// Returns what the stage after `earlier` owes the promised guests. Only claims call this.
+pub fn pledge_after(day: Day, earlier: Draft?) -> Pledge {
+  alone = earlier else return Pledge.empty(day)
   start = arrival_search.carry_over(day, alone)
   Pledge { held: start.matching.held, housed: arrival_search.undelayed(day, start).housed() }
 }
@@ -90,9 +111,7 @@ fn steady_drafts(hotel: Hotel) -> Drafts? {
   if hotel.parties.size > max_parties_searched_twice { return none }
   if hotel.policy.redirect_minutes == whole_day { return none }
 
-  reluctant = Hotel { ..hotel, policy: Policy { ..hotel.policy, redirect_minutes: whole_day } }
-  alone = promises_alone(reluctant)
-  if early_guests.are_in(hotel) { with_early_guests(reluctant, alone) } else { alone }
+  best_drafts(Hotel { ..hotel, policy: Policy { ..hotel.policy, redirect_minutes: whole_day } })
 }
 
 pub fn steady_lists(hotel: Hotel) -> List<List<Size>>? { steady_drafts(hotel)?.marked.lists }
