@@ -124,7 +124,7 @@ fn front_of(parties: [Size], goes_first: pure fn(Size) -> Bool) -> List<Size> {
 
 // Returns the parties in the order that they get rooms, if those run short.
 pub fn Demand.queue(self) -> List<Size> {
-  is_vip = @marks(@vips)
+  is_vip = @membership(@vips)
   @promised + @arrivals.filter(party => @due[party] is none).sorted_by(party => not is_vip[party])
 }
 
@@ -169,15 +169,18 @@ pub fn waiting_start(hotel: Hotel, party: Party) -> Int {
 pub fn Demand.serve_promises(self, ready_at: [Int?]) -> Matching {
   claim @made(result, ready_at)
 
-  var matching = @keep(@due, ready_at)
-  if contest.better_choice(self, matching) is some(chosen) { matching = @keep(chosen, ready_at) }
+  var matching = @meet_deadlines(@due, ready_at)
+  if contest.better_choice(self, matching) is some(chosen) {
+    matching = @meet_deadlines(chosen, ready_at)
+  }
+
   @even_out_lateness(edit matching)
   matching
 }
 
 // The VIPs go first, and then give nothing back, as if they had waited longest by far.
 fn Demand.even_out_lateness(self, edit matching: Matching) {
-  is_vip = @marks(@due_vips)
+  is_vip = @membership(@due_vips)
   @put_first(edit matching, @due_vips, party => @due_of(party))
   others = @promised.filter(party => not is_vip[party])
   even_out(edit matching, others, party => if is_vip[party] {
@@ -189,7 +192,7 @@ fn Demand.even_out_lateness(self, edit matching: Matching) {
 
 // Gives each promised party in turn a room by its deadline if it can, and then finds the rest
 // rooms.
-fn Demand.keep(self, deadlines: [Int?], ready_at: [Int?]) -> Matching {
+fn Demand.meet_deadlines(self, deadlines: [Int?], ready_at: [Int?]) -> Matching {
   claim @made(result, ready_at)
 
   var matching = Matching(@group_of, @offers(ready_at), @room_count, @now)
@@ -204,7 +207,7 @@ fn Demand.keep(self, deadlines: [Int?], ready_at: [Int?]) -> Matching {
 
 // Meets these deadlines if it can, and gives rooms to as many others as it can, however late.
 pub fn Demand.house_most(self, deadlines: [Int?], ready_at: [Int?]) -> Matching {
-  var matching = @keep(deadlines, ready_at)
+  var matching = @meet_deadlines(deadlines, ready_at)
   house(edit matching, @vips)
   house(edit matching, @arrivals)
   matching
@@ -226,6 +229,8 @@ pub fn Demand.adopt(self, parties: [Size], held: [Offer?], ready_at: [Int?]) -> 
       matching.held[other] == if at < index { held[at] } else { none }
     }
 
+    // allow(slow-guard): This looks through a party's offers to check that the room is still on
+    // offer at that time. No proof shows that, and it's only done once for each party in a stage.
     if held[index] is some(offer) { matching.give(party, offer) }
   }
 
@@ -243,10 +248,10 @@ pub fn Demand.deadlines(self, matching: Matching) -> List<Int?> {
 
 // Does the job of `serve_arrivals`, but the parties whose promises are missed wait as much longer
 // as it takes to give rooms to the most parties.
-pub fn Demand.serve_most(self, take promises: Matching, ready_at: [Int?]) -> Matching {
+pub fn Demand.serve_most(self, take served: Matching, ready_at: [Int?]) -> Matching {
   claim @made(result, ready_at)
 
-  var trial = promises
+  var trial = served
   house_on_paper(edit trial, @arrivals.filter(party => @due[party] is none))
   @even_out_lateness(edit trial)
 
@@ -257,7 +262,7 @@ pub fn Demand.serve_most(self, take promises: Matching, ready_at: [Int?]) -> Mat
 pub fn Demand.serve_by(self, deadlines: [Int?], ready_at: [Int?]) -> Matching {
   claim @made(result, ready_at)
 
-  var matching = @keep(deadlines, ready_at)
+  var matching = @meet_deadlines(deadlines, ready_at)
   @let_in(edit matching)
   matching
 }
@@ -286,7 +291,7 @@ fn Demand.let_in_vips(self, edit matching: Matching) {
   claim nobody_loses((old matching).held, matching.held)
   claim every party, time in matching.deadline { time <= (old matching).deadline[party] }
 
-  is_vip = @marks(@vips)
+  is_vip = @membership(@vips)
   var trial = copy matching
   house(edit trial, @vips)
   house_on_paper(edit trial, @arrivals.filter(party => @due[party] is none and not is_vip[party]))
@@ -301,8 +306,12 @@ fn Demand.let_in_vips(self, edit matching: Matching) {
 
 // Evens out the waits of these VIPs, at any cost to the others that their deadlines allow. But only
 // a party without a promise may be moved to an imaginary room.
+//
+// `even_out` lets a party be moved to any room that's ready within the VIP's wait of when its own
+// wait began. So the others' waits are said to begin far in the future. From `far_off` that reaches
+// the imaginary rooms, which are ready then. From half of it, it reaches only the real ones.
 fn Demand.put_first(self, edit matching: Matching, vips: [Size], waits_from: pure fn(Size) -> Int) {
-  is_vip = @marks(vips)
+  is_vip = @membership(vips)
   even_out(edit matching, vips, party => {
     if is_vip[party] { return waits_from(party) }
     if @due[party] is none { far_off } else { far_off / 2 }
@@ -310,11 +319,11 @@ fn Demand.put_first(self, edit matching: Matching, vips: [Size], waits_from: pur
 }
 
 // Returns for each party whether it's one of these.
-pub fn Demand.marks(self, parties: [Size]) -> List<Bool> {
-  var marks = List.filled(@due.size, false)
-  for party in parties { marks[party] = true }
+pub fn Demand.membership(self, parties: [Size]) -> List<Bool> {
+  var is_member = List.filled(@due.size, false)
+  for party in parties { is_member[party] = true }
 
-  marks
+  is_member
 }
 
 pub fn Demand.spares(self, before: [Offer?], after: [Offer?]) -> Bool {

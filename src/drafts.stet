@@ -32,7 +32,7 @@ spec fn is_feasible(day: Day, schedule: Schedule, matching: Matching) -> Bool {
 pub spec fn Draft.is_valid(self, day: Day) -> Bool {
   is_feasible(day, @schedule, @matching)
     and rounds.are_lists_of(@schedule.rounds, @lists)
-    and rules.marks_redirections(day.standing, @schedule.rounds, @redirected)
+    and rules.flags_redirections(day.standing, @schedule.rounds, @redirected)
 }
 
 // The draft is valid, and its cost says truly whether it meets this goal's deadlines.

@@ -11,7 +11,7 @@ import ./positions
 pub type Rank = vip | usual | after_vips
 
 fn ranks(demand: Demand, vips: [Size]) -> List<Rank> {
-  is_vip = demand.marks(vips)
+  is_vip = demand.membership(vips)
   List.filled_by(is_vip.size, party => {
     if is_vip[party] { return Rank.vip }
     if vips.is_empty() or demand.due[party] is not none { :usual } else { :after_vips }

@@ -12,7 +12,6 @@ import ./redirections { is_paid, outdoes, rivals }
 import ./rounds { Round }
 import ./rules
 import ./stages
-import ./vips
 
 // Rooms are given by their positions in the Hotel, and times as minutes after midnight.
 pub data Plan {
@@ -63,7 +62,7 @@ pub fn plan(hotel: Hotel) -> Plan {
   }
 
   claim if succeeds and not early_guests.are_in(hotel) {
-    tell_of(hotel, result.answers, stages.promises_alone(hotel).marked.matching.held)
+    report_rooms(hotel, result.answers, stages.promises_alone(hotel).marked.matching.held)
   }
 
   claim if succeeds and early_guests.are_in(hotel) {
@@ -84,7 +83,7 @@ pub fn plan(hotel: Hotel) -> Plan {
 
   // Rule 6.
   claim if succeeds {
-    rules.marks_redirections(Day(hotel).standing, result.rounds, result.redirected)
+    rules.flags_redirections(Day(hotel).standing, result.rounds, result.redirected)
   }
 
   claim if succeeds and not early_guests.are_in(hotel) {
@@ -129,7 +128,7 @@ proof fn passes_on(
   spec hotel = day.housekeeping.hotel
 
   require arrival_search.has_same_rooms(hotel, alone, pledged)
-  require tell_of(hotel, answers, held)
+  require report_rooms(hotel, answers, held)
   require rules.is_consistent(hotel)
 
   claim if allocation.keeps_all(day.demand.due, pledged, held) {
@@ -165,7 +164,7 @@ fn publish(day: Day, draft: Draft) -> Plan {
   proved require draft.is_valid(day) and rules.is_consistent(day.housekeeping.hotel)
   spec hotel = day.housekeeping.hotel
   claim result.rounds == draft.schedule.rounds and result.redirected == draft.redirected
-  claim tell_of(hotel, result.answers, draft.matching.held)
+  claim report_rooms(hotel, result.answers, draft.matching.held)
   claim rules.offers_in(hotel, result.answers) == draft.matching.held
   claim rules.housed(result.answers) == draft.housed()
   claim rules.shares_rooms_properly(hotel, result.answers)
@@ -184,7 +183,7 @@ fn publish(day: Day, draft: Draft) -> Plan {
 
   ceiling.check(day, draft)
   told = answers(day.housekeeping.hotel, draft.matching)
-  if not vips.come_first(day.housekeeping.hotel, told) { panic("a VIP was passed over") }
+  if not serves_vips_first(day.housekeeping.hotel, told) { panic("a VIP was passed over") }
   Plan {
     answers: told,
     rounds: draft.schedule.rounds,
@@ -200,7 +199,7 @@ fn answers(hotel: Hotel, matching: Matching) -> List<Answer> {
   }
 
   claim rules.are_true_answers(hotel, result)
-  claim tell_of(hotel, result, matching.held)
+  claim report_rooms(hotel, result, matching.held)
   claim rules.housed(result) == matching.held.count(offer => offer is not none)
 
   List.filled_by(
@@ -209,13 +208,14 @@ fn answers(hotel: Hotel, matching: Matching) -> List<Answer> {
   )
 }
 
-spec fn tell_of(hotel: Hotel, answers: [Answer], held: [Offer?]) -> Bool {
+// Each answer gives the room that its party holds, or says that there is none.
+spec fn report_rooms(hotel: Hotel, answers: [Answer], held: [Offer?]) -> Bool {
   answers.size == hotel.parties.size and held.size == answers.size and every party in 0..held.size {
-    tells_of(hotel, hotel.parties[party], answers[party], held[party])
+    matches_offer(hotel, hotel.parties[party], answers[party], held[party])
   }
 }
 
-spec fn tells_of(hotel: Hotel, party: Party, answer: Answer, held: Offer?) -> Bool {
+spec fn matches_offer(hotel: Hotel, party: Party, answer: Answer, held: Offer?) -> Bool {
   :placed(placement) = answer else return held is none
   held == Offer { room: placement.room, ready_at: rules.inspected_at(hotel, placement) }
     and placement.ready_at == max(rules.inspected_at(hotel, placement), Int(hotel.now))
@@ -224,7 +224,7 @@ spec fn tells_of(hotel: Hotel, party: Party, answer: Answer, held: Offer?) -> Bo
 
 fn answer(hotel: Hotel, party: Party, held: Offer?) -> Answer {
   proved require if held is some(offer) { rules.is_honest_time(hotel, offer.room, offer.ready_at) }
-  claim tells_of(hotel, party, result, held) and rules.is_true_answer(hotel, party, result)
+  claim matches_offer(hotel, party, result, held) and rules.is_true_answer(hotel, party, result)
 
   offer = held else {
     return if hotel.rooms.any(room => allocation.suits(room, party)) {
@@ -243,4 +243,34 @@ fn answer(hotel: Hotel, party: Party, held: Offer?) -> Answer {
     wait_minutes: max(ready_at - Int(max(party.arrival, hotel.now)), 0),
     late_minutes: if due is some(time) and offer.ready_at > time { ready_at - time } else { 0 },
   })
+}
+
+// Checks rule 14, which only a bug in sharing out the rooms can break.
+fn serves_vips_first(hotel: Hotel, answers: [Answer]) -> Bool {
+  require answers.size == hotel.parties.size
+  claim result == rules.puts_vips_first(hotel, answers)
+
+  for first, vip in hotel.parties {
+    if not vip.is_vip { continue }
+    for second, other in hotel.parties {
+      :placed(theirs) = answers[second] else continue
+      if other.is_vip or not are_alike(vip, other) { continue }
+      :placed(ours) = answers[first] else return false
+      if ours.ready_at > theirs.ready_at { return false }
+    }
+  }
+
+  true
+}
+
+fn are_alike(one: Party, other: Party) -> Bool {
+  claim result == rules.are_alike(one, other)
+
+  one.is_here
+    and other.is_here
+    and one.promised is none
+    and other.promised is none
+    and one.room == other.room
+    and one.needs.all(need => other.needs.has(need))
+    and other.needs.all(need => one.needs.has(need))
 }

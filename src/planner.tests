@@ -398,3 +398,12 @@ test "a promise isn't missed when the early guests have left the lists one move 
     Left dirty: 105, 301
     """
 }
+
+test "the check of rule 14 fails a plan that gives a like guest a sooner room, or the only one" {
+  parties = [waiting("Ito", "11:00", ["king", "view"]), waiting("Roy", "11:50", ["view", "king"])]
+  rooms = [room("101", :ready, ["king", "view"]), room("102", :dirty, ["king", "view"])]
+  var hotel = at_noon(rooms, parties, [attendant("Ana", 1, left: each(0, 30))])
+  unmarked = plan(hotel).answers
+  hotel.parties[1].is_vip = true
+  expect not serves_vips_first(hotel, unmarked) and serves_vips_first(hotel, plan(hotel).answers)
+}

@@ -30,7 +30,7 @@ pub fn Pledge.is_honored_by(self, day: Day, draft: Draft) -> Bool {
   day.demand.spares(@held, held) or draft.housed() > @housed and day.demand.keeps(@held, held)
 }
 
-// Whichever of its terms `before` honors, `after` honors too.
+// `after` houses as many parties as `before`, and honors the pledge as far as that does.
 pub spec fn Pledge.is_passed_on(self, day: Day, before: Draft, after: Draft) -> Bool {
   (due, now) = (day.demand.due, day.demand.now)
   after.housed() >= before.housed()

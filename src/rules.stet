@@ -202,7 +202,7 @@ pub spec fn works_only_on_duty(
 }
 
 // These are the attendant's first breaks. Each is whole, and begins no sooner than it may, once
-// they're free and back from the one before. It's marked as late exactly when it is.
+// they're free and back from the one before. It's flagged as late exactly when it is.
 pub spec fn are_whole_breaks(hotel: Hotel, attendant: Attendant, breaks: [Rest]) -> Bool {
   breaks.size <= attendant.breaks.size and every index, rest in breaks {
     asked = attendant.breaks[index]
@@ -493,10 +493,10 @@ pub spec fn spares_promises(hotel: Hotel, alone: [Offer?], answers: [Answer]) ->
 
 pub spec fn rooms_of(round: Round) -> [Size] { round.stops.map(stop => stop.room) }
 
-// An attendant is marked exactly when their round doesn't begin with their standing list.
-pub spec fn marks_redirections(standing: [List<Size>], rounds: [Round], marks: [Bool]) -> Bool {
-  standing.size == rounds.size and marks.size == rounds.size and every index in 0..rounds.size {
-    marks[index] == not standing[index].is_prefix_of(rooms_of(rounds[index]))
+// An attendant is flagged exactly when their round doesn't begin with their standing list.
+pub spec fn flags_redirections(standing: [List<Size>], rounds: [Round], flags: [Bool]) -> Bool {
+  standing.size == rounds.size and flags.size == rounds.size and every index in 0..rounds.size {
+    flags[index] == not standing[index].is_prefix_of(rooms_of(rounds[index]))
   }
 }
 

@@ -1,4 +1,4 @@
-// Gets the VIPs sooner rooms in a finished draft, and checks that they come first.
+// Gets the VIPs sooner rooms in a finished draft.
 //
 // The search may have missed a way, or found one that was taken back with a redirection that didn't
 // pay. So here each change is judged as a finished draft, by rule 6 in full.
@@ -7,18 +7,15 @@ import ./days { Day }
 import ./drafts { Draft }
 import ./exhaustive
 import ./goals { Goal }
-import ./hotel { Hotel, Party }
 import ./moves { Scope }
-import ./planner { Answer }
 import ./redirections
-import ./rules
 import ./search
 import ./terms { Terms }
 
 // Which new redirections a change for the VIPs may make.
 pub type Redirections = any_that_pay | no_more
 
-type Search { day: read Day, terms: read Terms, goal: Goal, allowed: Redirections }
+type Finder { day: read Day, terms: read Terms, goal: Goal, allowed: Redirections }
 
 // The draft's redirections pay, and it takes nothing from `before` that a rule protects.
 pub spec fn may_replace(day: Day, terms: Terms, before: Draft, after: Draft) -> Bool {
@@ -32,24 +29,24 @@ pub fn hurry(day: Day, terms: Terms, start: Draft, allowed: Redirections) -> Dra
   proved require start.is_valid(day) and terms.are_paid_by(day, start)
   claim may_replace(day, terms, start, result)
 
-  hurrying = Search { day, terms, goal: Goal.refining(day, start.matching), allowed }
-  vips = hurrying.goal.parties.filter(party => hurrying.goal.rank[party] is :vip)
+  finder = Finder { day, terms, goal: Goal.refining(day, start.matching), allowed }
+  vips = finder.goal.parties.filter(party => finder.goal.rank[party] is :vip)
   var draft = copy start, is_changed = not vips.is_empty()
 
   // Each change lowers the VIPs' cost, so this ends.
   while replace(edit is_changed, false) {
     for party in vips {
-      draft = hurrying.best_move(draft, party) else continue
+      draft = finder.best_move(draft, party) else continue
       is_changed = true
     }
   }
 
   if vips.is_empty() or not exhaustive.is_small(day) { return draft }
-  lists = hurrying.best_of_all_lists(draft) else return draft
-  hurrying.finish(draft, Draft(day, hurrying.goal, lists)) else panic("the lists were better")
+  lists = finder.best_of_all_lists(draft) else return draft
+  finder.finish(draft, Draft(day, finder.goal, lists)) else panic("the lists were better")
 }
 
-fn Search.best_move(self, start: Draft, party: Size) -> Draft? {
+fn Finder.best_move(self, start: Draft, party: Size) -> Draft? {
   claim if result is some(better) { may_replace(@day, @terms, start, better) }
 
   for may_redirect in [false, true] {
@@ -65,7 +62,7 @@ fn Search.best_move(self, start: Draft, party: Size) -> Draft? {
 }
 
 // Returns the lists that `finish` makes the best draft of, or none if it refuses them all.
-fn Search.best_of_all_lists(self, start: Draft) -> List<List<Size>>? {
+fn Finder.best_of_all_lists(self, start: Draft) -> List<List<Size>>? {
   var best: List<List<Size>>? = none, least: Cost? = none
   exhaustive.explore(@day, (lists, undecided) => {
     if not undecided.is_empty() { return @could_do_better(start, lists, undecided) }
@@ -86,7 +83,7 @@ fn Search.best_of_all_lists(self, start: Draft) -> List<List<Size>>? {
 }
 
 // Would the VIPs do better than in `start`, if the undecided rooms were all cleaned at once too?
-fn Search.could_do_better(self, start: Draft, lists: [List<Size>], undecided: [Size]) -> Bool {
+fn Finder.could_do_better(self, start: Draft, lists: [List<Size>], undecided: [Size]) -> Bool {
   ready_at = exhaustive.hoped_times(@day, lists, undecided)
   matching = match @goal.sharing {
     :promises_only => @day.demand.serve_promises(ready_at)
@@ -96,8 +93,9 @@ fn Search.could_do_better(self, start: Draft, lists: [List<Size>], undecided: [S
   @goal.total_cost(matching).for_vips() < @cost(start).for_vips()
 }
 
-// A room that nobody needs is left to `spare_time`, and isn't put first just to shorten a wait.
-fn Search.adds_spare_room(self, draft: Draft) -> Bool {
+// This search leaves a room that nobody needs to `spare_time`. Such a room is only put first to
+// shorten a wait if that's a free change, which the last look makes.
+fn Finder.adds_spare_room(self, draft: Draft) -> Bool {
   for attendant, list in draft.lists {
     fixed = @day.fixed_count(attendant, list)
     if list[fixed..].any(room => draft.matching.holder[room] is none) { return true }
@@ -108,7 +106,7 @@ fn Search.adds_spare_room(self, draft: Draft) -> Bool {
 
 // Fills the draft's spare time, and takes back any redirections that don't pay. Returns none unless
 // the VIPs then do better than in `start`.
-fn Search.finish(self, start: Draft, draft: Draft) -> Draft? {
+fn Finder.finish(self, start: Draft, draft: Draft) -> Draft? {
   proved require draft.is_sound(@day, @goal)
   claim if result is some(better) { may_replace(@day, @terms, start, better) }
 
@@ -118,7 +116,7 @@ fn Search.finish(self, start: Draft, draft: Draft) -> Draft? {
   if @is_better(start, paid) { paid } else { none }
 }
 
-fn Search.is_better(self, before: Draft, after: Draft) -> Bool {
+fn Finder.is_better(self, before: Draft, after: Draft) -> Bool {
   @cost(after).for_vips() < @cost(before).for_vips()
     and (@allowed is :any_that_pay or after.redirections() <= before.redirections())
     and redirections.pays(@day, after, before)
@@ -127,37 +125,7 @@ fn Search.is_better(self, before: Draft, after: Draft) -> Bool {
 }
 
 // A draft's own cost may be for another goal.
-fn Search.cost(self, draft: Draft) -> Cost {
+fn Finder.cost(self, draft: Draft) -> Cost {
   price = draft.redirections() * @day.redirect_minutes()
   @goal.total_cost(draft.matching).plus(Cost { minutes: price })
-}
-
-// Checks rule 14, which only a bug in sharing out the rooms can break.
-pub fn come_first(hotel: Hotel, answers: [Answer]) -> Bool {
-  require answers.size == hotel.parties.size
-  claim result == rules.puts_vips_first(hotel, answers)
-
-  for first, vip in hotel.parties {
-    if not vip.is_vip { continue }
-    for second, other in hotel.parties {
-      :placed(theirs) = answers[second] else continue
-      if other.is_vip or not are_alike(vip, other) { continue }
-      :placed(ours) = answers[first] else return false
-      if ours.ready_at > theirs.ready_at { return false }
-    }
-  }
-
-  true
-}
-
-fn are_alike(one: Party, other: Party) -> Bool {
-  claim result == rules.are_alike(one, other)
-
-  one.is_here
-    and other.is_here
-    and one.promised is none
-    and other.promised is none
-    and one.room == other.room
-    and one.needs.all(need => other.needs.has(need))
-    and other.needs.all(need => one.needs.has(need))
 }

@@ -281,15 +281,6 @@ test "in small hotels, no lists that redirect nobody give a late VIP a sooner ro
   }
 }
 
-test "the check of rule 14 fails a plan that gives a like guest a sooner room, or the only one" {
-  parties = [waiting("Ito", "11:00", ["king", "view"]), waiting("Roy", "11:50", ["view", "king"])]
-  rooms = [room("101", :ready, ["king", "view"]), room("102", :dirty, ["king", "view"])]
-  var hotel = at_noon(rooms, parties, [attendant("Ana", 1, left: each(0, 30))])
-  unmarked = plan(hotel).answers
-  hotel.parties[1].is_vip = true
-  expect not come_first(hotel, unmarked) and come_first(hotel, plan(hotel).answers)
-}
-
 test "of two like guests in the lobby, the VIP is never later, and never the one left out" {
   set_time_limit(120s)
   var pairs = 0

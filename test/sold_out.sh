@@ -49,7 +49,7 @@ hotel 400 | expect_plan "400 rooms" 10 203
 hotel 600 | expect_plan "600 rooms" 10 300
 hotel 1000 | expect_plan "1,000 rooms" 60 506
 
-# Others of the kind. Each keeps as many promises as it did when it took 10 to 30 s.
+# Others of the kind, each with the fewest promises that it has to keep.
 hotel 400 '"breaks": [{"minutes": 30, "earliest": "12:30", "latest": "13:30"}],' |
   expect_plan "with lunches" 10 172
 hotel 400 | sed 's/"list": \[.*\]}/"list": []}/' | expect_plan "without lists" 10 216
