@@ -29,36 +29,27 @@ pub data Drafts { marked: Draft, unmarked: Draft }
 
 // Runs both stages, or just the first if no guest is early.
 pub fn best_drafts(hotel: Hotel) -> Drafts {
-  claim promises_alone(hotel) returns _
-  claim if early_guests.are_in(hotel) { with_early_guests(hotel, promises_alone(hotel)) returns _ }
-  claim result
-    == if early_guests.are_in(hotel) {
-      with_early_guests(hotel, promises_alone(hotel))
-    } else {
-      promises_alone(hotel)
-    }
-
   alone = promises_alone(hotel)
   if early_guests.are_in(hotel) { with_early_guests(hotel, alone) } else { alone }
 }
 
 pub fn promises_alone(hotel: Hotel) -> Drafts {
-  with_and_without_marks(early_guests.remove(hotel), none)
+  punctual = early_guests.remove(hotel)
+  with_and_without_marks(punctual, none, steady_drafts(punctual))
 }
 
 pub fn with_early_guests(hotel: Hotel, alone: Drafts) -> Drafts {
-  with_and_without_marks(hotel, alone)
-}
-
-// Runs the stage that comes after `earlier`, which is none for the first.
-fn with_and_without_marks(hotel: Hotel, earlier: Drafts?) -> Drafts {
-  claim pledge_after(Day(hotel), earlier?.marked) returns _
+  claim pledge_after(Day(hotel), alone.marked) returns _
   claim Terms {
-    pledge: pledge_after(Day(hotel), earlier?.marked),
+    pledge: pledge_after(Day(hotel), alone.marked),
     steady: steady_lists(hotel),
   }.are_met_by(Day(hotel), result.marked)
 
-  steady = steady_drafts(hotel)
+  with_and_without_marks(hotel, alone, steady_drafts(hotel))
+}
+
+// Runs the stage that comes after `earlier`, which is none for the first.
+fn with_and_without_marks(hotel: Hotel, earlier: Drafts?, steady: Drafts?) -> Drafts {
   var unmarked: Draft? = none
   if not vip_marks.vips_in_lobby(hotel).is_empty() {
     unmarked = stage(Day(vip_marks.remove(hotel)), earlier?.unmarked, steady?.unmarked.lists, none)
@@ -99,19 +90,20 @@ fn second_stage(day: Day, alone: Draft, steady: List<List<Size>>?, unmarked: Dra
   ending.finish(ending.tidy(arrival_search.house_most(day, undelayed)), unmarked)
 }
 
-// Returns what the stage after `earlier` owes the promised guests. Only claims call this.
-pub fn pledge_after(day: Day, earlier: Draft?) -> Pledge {
-  alone = earlier else return Pledge.empty(day)
+// Returns what the second stage owes the promised guests. Only claims call this.
+pub fn pledge_after(day: Day, alone: Draft) -> Pledge {
   start = arrival_search.carry_over(day, alone)
   Pledge { held: start.matching.held, housed: arrival_search.undelayed(day, start).housed() }
 }
 
-// Returns the drafts whose lists are the `steady` ones of `Terms`.
+// Returns the drafts whose lists are the `steady` ones of `Terms`. They have no such rival.
 fn steady_drafts(hotel: Hotel) -> Drafts? {
   if hotel.parties.size > max_parties_searched_twice { return none }
   if hotel.policy.redirect_minutes == whole_day { return none }
 
-  best_drafts(Hotel { ..hotel, policy: Policy { ..hotel.policy, redirect_minutes: whole_day } })
+  reluctant = Hotel { ..hotel, policy: Policy { ..hotel.policy, redirect_minutes: whole_day } }
+  alone = with_and_without_marks(early_guests.remove(reluctant), none, none)
+  if early_guests.are_in(hotel) { with_and_without_marks(reluctant, alone, none) } else { alone }
 }
 
 pub fn steady_lists(hotel: Hotel) -> List<List<Size>>? { steady_drafts(hotel)?.marked.lists }
