@@ -93,6 +93,10 @@ pub fn plan(hotel: Hotel) -> Plan {
   }
 
   claim if succeeds and early_guests.are_in(hotel) {
+    stages.pledge_after(Day(hotel), stages.promises_alone(hotel).marked) returns _
+  }
+
+  claim if succeeds and early_guests.are_in(hotel) {
     pledge = stages.pledge_after(Day(hotel), stages.promises_alone(hotel).marked)
     every rival in rivals(Day(hotel), rounds.lists_of(result.rounds), stages.steady_lists(hotel)) {
       is_paid(hotel, rules.offers_in(hotel, result.answers), result.redirected, rival, pledge)

@@ -43,6 +43,9 @@ pub spec fn Pledge.is_passed_on(self, day: Day, before: Draft, after: Draft) -> 
 // Going from `before` to `after` is only ruled out if it leaves promised guests worse off both than
 // they were and than the pledge has them.
 pub fn Pledge.permits(self, day: Day, before: Draft, after: Draft) -> Bool {
+  claim result
+    == (spares_all(day.demand.due, day.demand.now, @held, after.matching.held)
+      or spares_all(day.demand.due, day.demand.now, before.matching.held, after.matching.held))
   claim if result and after.housed() >= before.housed() { @is_passed_on(day, before, after) }
 
   held = after.matching.held

@@ -43,7 +43,7 @@ pub fn Terms.drop_unpaid(self, day: Day, start: Draft) -> Draft {
 fn Terms.better_rival(self, day: Day, draft: Draft) -> Draft? {
   proved require draft.is_valid(day)
   claim if result is some(rival) {
-    rival.is_valid(day) and @pledge.is_passed_on(day, draft, rival)
+    rival.is_valid(day) and rival.housed() >= draft.housed() and @pledge.permits(day, draft, rival)
   } else {
     @are_paid_by(day, draft)
   }
