@@ -21,7 +21,8 @@ A **small hotel** has at most three attendants, and at most five rooms still wai
    minute counts the same as anyone's. The gain is measured against the **rivals**, which are the
    plans that put that attendant, or all the redirected ones, back on their lists. With at most 50
    parties, the plan for a `redirect_minutes` of 1440 is a rival too. A redirection that helps a
-   promised guest only has to pay in the plan for the promises alone, since rules 3 and 9 come first.
+   promised guest only has to pay in the plan for the promises alone. Rules 3 and 9 then come first,
+   even if it costs other guests more waiting than it saves, or a room.
 7. The rooms that the plan makes ready keep as many promises as they can. Among the ways to do that,
    as many promised parties as possible have rooms. Only then does the earlier promise win, and of
    equal ones the first listed, even if both have passed. Who came first, who is a VIP and the parties
@@ -77,19 +78,16 @@ Sharing the rooms:
 - Of rooms that are ready together, the one with the fewest features is tried first. All rooms that
   are ready now count as ready together, unless a promise turns on when they were inspected. One that
   was inspected too late for a promise is late until now.
-- Only a room whose key is given is final. Any other may change in the next plan.
 
 Redirections:
 - An attendant is redirected if their list changes anywhere but by adding to its end, even if they
   haven't started yet. It doesn't count when a break moves, or when a room is dropped for needing no
   cleaning or for being past their limits or the end of their shift.
-- Nobody is redirected just to change whose promise is kept, who is left out or who waits, even for a
-  VIP. So rules 7 and 8 are about the rooms that get cleaned, and a VIP may be told "no room left".
+- Nobody is redirected just to change whose promise is kept or who is left out, or to move a wait from
+  a VIP to another guest. So rules 7 and 8 are about the rooms that get cleaned, and a VIP may be told
+  "no room left".
 - Nobody is redirected away from a VIP's room, even if the others would save more than the VIP loses.
   But if a redirection only pays with another room cleaned before the VIP's, that room comes first.
-- If over 50 promises are still missed once the standing lists have been improved, new lists are built
-  too. If they keep more promises they're used, though most attendants are then redirected and fewer
-  parties may have rooms.
 
 Rounds:
 - Cleaning and changing floors count as work. Breaks, inspections and waiting for a guest to leave
