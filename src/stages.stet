@@ -2,10 +2,14 @@
 //
 // The first stage plans for the promises alone, with the early guests taken out. The second fits
 // them in, and has to honor what the first gave the promised guests. Each stage searches for lists,
-// and ends as endings.stet says.
+// and then has the same ending, which is in endings.stet:
+// 1. Take back the redirections that don't pay.
+// 2. Get the VIPs sooner rooms.
+// 3. Take a last look for a free change, or one more promise.
+// 4. Undo any harm that the VIPs' marks did.
 //
-// A stage's ending compares its draft with those of two other hotels, so the stage is run for those
-// first. One is slower to redirect, and the other has no VIPs.
+// Steps 1 and 4 compare the draft with those of two other hotels, so the stage is run for those
+// first. One is reluctant to redirect, and the other has no party marked as a VIP.
 import ./arrival_search
 import ./days { Day }
 import ./drafts { Draft }
